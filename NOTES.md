@@ -1,0 +1,16 @@
+# Notes
+
+## Open questions about the spec
+- **May an alternative pass through one goal on its way to another?** We say no: a route ends at the first goal that it reaches, since a traveler who has arrived has no use for the rest.
+- **Are two steps between the same pair of nodes two alternatives?** We say no: a route is its list of nodes, and takes the cheapest step between each pair. To tell a bus from a train, put that in the node.
+- **Does a node have to be ordered?** We ask only that it can be a Map's key, which also lets in variants and plain records. Every ordered type qualifies except one that holds a float.
+
+## Rules that must always hold
+These suppose that costs are non-negative, that addition is associative and preserves order, and that estimates never overshoot. They don't suppose that addition is commutative, or that it can be undone.
+
+1. The route that I get is real: it leads from my start to one of my goals by my steps, never visits a node twice, and costs what those steps add up to.
+2. No route is cheaper than the one that I get, whichever method I choose, even if my estimates are inconsistent.
+3. I'm told that there's no route only when there is none. A pause is never mistaken for that.
+4. A call never expands more nodes than my budget, and pausing never changes the answer.
+5. Alternatives come cheapest first, with none repeated and none skipped.
+6. A negative step that a search meets, or a cost too large for its type, never silently gives me a wrong answer.
