@@ -2,3 +2,5 @@
 // the search goes.
 
 pub module
+
+part src/costs
