@@ -3,4 +3,29 @@
 
 pub module
 
-part src/costs
+part src/costs, src/one_way
+
+import ./src/frontier { Frontier }
+
+// A step between the node that a function was asked about and `node`.
+pub data Step<N, C> { node: N, cost: C }
+
+// `nodes` begins with the start and ends with a goal. It has no other goal, and no node twice.
+pub data Route<N, C> { nodes: List<N>, cost: C }
+
+pub type Outcome<N, C> = found(Route<N, C>) | no_route
+
+pub type SearchError<N> =
+  // The search met a step, from the first node to the second, that costs less than zero or is NaN.
+  | negative_step(N, N)
+  // There's no route whose cost fits its type, but there may be one whose cost doesn't.
+  | overflow
+
+SearchError<N: Shown> is Shown {
+  fn text(self) -> Text {
+    match self {
+      :negative_step(from, to) => "the step from {from} to {to} has a negative cost"
+      :overflow => "any route that's left costs more than its type can hold"
+    }
+  }
+}

@@ -1,0 +1,86 @@
+// The part of a graph that a search has explored, and the queue of what to explore next.
+
+import ../wayfinder { Cost, SearchError, Step }
+
+// One way to reach a node: the way to `parent`, and then one more step. A label never changes, and
+// a cheaper way gets a new one, so its cost is always that of the steps that lead to it.
+type Label<C> {
+  position: Size,  // The node's position in `cheapest`.
+  cost: C,
+  parent: Size?,
+}
+
+type Entry<C> { cost: C, label: Size }
+
+pub type Frontier<N: Key + Copy + Owned, C: Cost> {
+  labels: List<Label<C>> = [],
+  cheapest: Map<N, Size> = Map(),  // The best label so far, for each node that has been reached.
+  queue: Heap<Entry<C>> = Heap(),
+  pub readonly has_overflowed: Bool = false,  // A way was left out because its cost didn't fit.
+}
+
+pub fn Frontier.new(origin: N) -> Frontier<N, C> {
+  var frontier = Frontier<N, C> {}
+  frontier.reach(origin, C.zero(), none)
+  frontier
+}
+
+pub fn Frontier.node(self, label: Size) -> read N { @cheapest.key_at(@labels[label].position) }
+
+pub fn Frontier.cost(self, label: Size) -> read C { @labels[label].cost }
+
+// Returns the labels that lead from the origin to this one, in that order.
+pub fn Frontier.trail(self, label: Size) -> List<Size> {
+  var trail: List<Size> = [label], at = label
+  while @labels[at].parent is some(parent) {
+    trail.push(parent)
+    at = parent
+  }
+
+  trail.reverse()
+  trail
+}
+
+// Returns the label to expand next, and leaves it in the queue. Labels that have been beaten since
+// they were queued are dropped on the way.
+pub fn Frontier.next(edit self) -> Size? {
+  loop {
+    label = (try @queue.peek()).label
+    if @cheapest.value_at(@labels[label].position) == label { return label }
+    @queue.pop(comes_before)
+  }
+}
+
+// Takes the next label off the queue, and follows each step from its node.
+pub fn Frontier.expand<N, C, E>(edit self, steps: fn(N) -> List<Step<N, C>> fails E)
+    fails E | SearchError<N> {
+  entry = @queue.pop(comes_before) else panic("`next` has found a label to expand")
+  for step in steps(@node(entry.label)) {
+    if not C.zero().is_at_most(step.cost) {
+      fail SearchError<N>.negative_step(@node(entry.label), step.node)
+    }
+
+    match entry.cost.plus(step.cost) {
+      some(cost) => @reach(step.node, cost, entry.label)
+      none => @has_overflowed = true
+    }
+  }
+}
+
+// Records and queues a way to reach a node, unless one that's as cheap is known.
+fn Frontier.reach(edit self, node: N, cost: C, parent: Size?) {
+  label = @labels.size
+  position = Size(@cheapest.position_or_insert(node, label))
+  edit best = @cheapest.value_at(position)
+  if best != label and @labels[best].cost.is_at_most(cost) { return }
+
+  best = label
+  @labels.push(Label { position, cost, parent })
+  @queue.push(Entry { cost, label }, comes_before)
+}
+
+// No two entries tie, so the order doesn't depend on how the heap is laid out.
+fn comes_before<C: Cost>(a: Entry<C>, b: Entry<C>) -> Bool {
+  if not b.cost.is_at_most(a.cost) { return true }
+  a.label < b.label and a.cost.is_at_most(b.cost)
+}
