@@ -1,0 +1,34 @@
+// Compares each method with exhaustive search, for each kind of cost.
+
+import wayfinder { Cost, dijkstra }
+import ./model { Answer, Puzzle }
+import ./odd_costs
+
+const seeds = 2000
+
+fn solve<C: Cost>(puzzle: Puzzle<C>) -> Answer<C> {
+  outcome = dijkstra(
+    puzzle.start,
+    puzzle.goals,
+    node => puzzle.graph.outgoing(node),
+  ) catch problem {
+    expect problem == :overflow
+    return :overflow
+  }
+
+  match outcome {
+    :found(route) => :found(route)
+    :no_route => :no_route
+  }
+}
+
+fn check<C: Cost + Equal>(cost_of: fn(Int) -> C) {
+  puzzle = Puzzle<C>.random(each(0..seeds), cost_of)
+  puzzle.expect_cheapest(solve(puzzle))
+}
+
+test "the route is the cheapest, by numbers" { check(odd_costs.number) }
+test "the route is the cheapest, by its worst step" { check(odd_costs.peak) }
+test "the route is the cheapest, when addition isn't commutative" { check(odd_costs.word) }
+test "the route is the cheapest, when unequal costs tie" { check(odd_costs.ticket) }
+test "the route is the cheapest, when others overflow" { check(odd_costs.huge) }

@@ -1,0 +1,87 @@
+// Exhaustive search on small random graphs. It's written from the spec, and shares no search code
+// with the package.
+
+import random
+import wayfinder { Cost, Route }
+import ./graphs { Edge, Graph }
+
+pub const max_nodes = 8
+
+pub type Puzzle<C: Cost> { pub graph: Graph<C>, pub start: Int, pub goals: List<Int> }
+
+// The graph may have loops, parallel steps and repeated goals.
+pub fn Puzzle.random(seed: Int, cost_of: fn(Int) -> C) -> Puzzle<C> {
+  var rng = random.new(u64(seed))
+  node_count = 2 + rng.below(max_nodes - 1)
+  edges = List.filled_by(node_count + rng.below(3 * node_count), _ => {
+    Edge { from: rng.below(node_count), to: rng.below(node_count), cost: cost_of(rng.below(10)) }
+  })
+
+  // Few goals are the start, since that makes a dull puzzle.
+  lowest_goal = if seed % 20 == 0 { 0 } else { 1 }
+  goals = List.filled_by(1 + rng.below(2), _ => lowest_goal + rng.below(node_count - lowest_goal))
+  Puzzle { graph: Graph { edges }, start: 0, goals }
+}
+
+// Every loop-free route whose cost fits, cheapest first. Parallel steps each give a route.
+pub fn Puzzle.all_routes(self) -> List<Route<Int, C>> {
+  var routes = List<Route<Int, C>>()
+  var partial: List<Route<Int, C>> = [Route { nodes: [@start], cost: C.zero() }]
+  while partial.pop() is some(route) {
+    last = route.nodes[route.nodes.size - 1]
+    if @goals.has(last) {
+      routes.push(route)
+      continue
+    }
+
+    for edge in @graph.edges {
+      if edge.from != last or route.nodes.has(edge.to) { continue }
+      cost = route.cost.plus(edge.cost) else continue
+      partial.push(Route { nodes: route.nodes + [edge.to], cost })
+    }
+  }
+
+  routes.sort_with((a, b) => not b.cost.is_at_most(a.cost))
+  routes
+}
+
+// Whether any steps lead to a goal, whatever they cost.
+pub fn Puzzle.is_connected(self) -> Bool {
+  var reached = Set.of([@start])
+  for _ in 0..max_nodes {
+    for edge in @graph.edges {
+      if reached.has(edge.from) { reached.add(edge.to) }
+    }
+  }
+
+  @goals.any(goal => reached.has(goal))
+}
+
+pub fn is_tie<C: Cost>(a: C, b: C) -> Bool { a.is_at_most(b) and b.is_at_most(a) }
+
+// How a search ended, with its failure as a value that can be compared.
+pub type Answer<C> = found(Route<Int, C>) | no_route | overflow
+
+pub fn Puzzle.expect_cheapest<C: Cost + Equal>(self, answer: Answer<C>) {
+  routes = @all_routes()
+  match answer {
+    :found(route) => {
+      expect routes.has(route)
+      expect is_tie(route.cost, routes[0].cost)
+    }
+    :no_route => expect not @is_connected()
+    :overflow => expect routes.is_empty() and @can_overflow()
+  }
+}
+
+// Whether the steps are costly enough that a search could add up more than fits.
+pub fn Puzzle.can_overflow(self) -> Bool {
+  var dearest = C.zero()
+  for edge in @graph.edges {
+    if dearest.is_at_most(edge.cost) { dearest = edge.cost }
+  }
+
+  var total = C.zero()
+  for _ in 0..2 * max_nodes { total = total.plus(dearest) else return true }
+  false
+}
