@@ -5,6 +5,7 @@ pub module
 
 part src/costs, src/one_way
 
+import ./src/budget { Budget }
 import ./src/frontier { Frontier }
 
 // A step between the node that a function was asked about and `node`.
@@ -13,7 +14,11 @@ pub data Step<N, C> { node: N, cost: C }
 // `nodes` begins with the start and ends with a goal. It has no other goal, and no node twice.
 pub data Route<N, C> { nodes: List<N>, cost: C }
 
-pub type Outcome<N, C> = found(Route<N, C>) | no_route
+pub type Outcome<N, C, Search> =
+  | found(Route<N, C>)
+  | no_route
+  // The budget ran out before the answer was known. Call the search's `resume` to carry on.
+  | paused(Search)
 
 pub type SearchError<N> =
   // The search met a step, from the first node to the second, that costs less than zero or is NaN.

@@ -1,6 +1,7 @@
 // The part of a graph that a search has explored, and the queue of what to explore next.
 
-import ../wayfinder { Cost, SearchError, Step }
+import ../wayfinder { Cost, Route, SearchError, Step }
+import ./budget { Budget }
 
 // One way to reach a node: the way to `parent`, and then one more step. A label never changes, and
 // a cheaper way gets a new one, so its cost is always that of the steps that lead to it.
@@ -18,6 +19,9 @@ pub type Frontier<N: Key + Copy + Owned, C: Cost> {
   queue: Heap<Entry<C>> = Heap(),
   pub readonly has_overflowed: Bool = false,  // A way was left out because its cost didn't fit.
 }
+
+// Why `search` stopped. A goal comes with the label that reached it.
+pub type Progress = reached(Size) | exhausted | out_of_budget
 
 pub fn Frontier.new(origin: N) -> Frontier<N, C> {
   var frontier = Frontier<N, C> {}
@@ -39,6 +43,29 @@ pub fn Frontier.trail(self, label: Size) -> List<Size> {
 
   trail.reverse()
   trail
+}
+
+pub fn Frontier.route(self, label: Size) -> Route<N, C> {
+  Route { nodes: @trail(label).map(each => copy @node(each)), cost: @cost(label) }
+}
+
+// Expands nodes until the next one is a goal. It only runs out of budget if it needs another
+// expansion, and leaves everything in place for it, so a pause can't change what happens next.
+pub fn Frontier.search<N, C, E>(
+  edit self,
+  goals: Set<N>,
+  edit budget: Budget,
+  steps: fn(N) -> List<Step<N, C>> fails E,
+) -> Progress fails E | SearchError<N> {
+  if goals.is_empty() { return :exhausted }
+
+  while @next() is some(label) {
+    if goals.has(@node(label)) { return :reached(label) }
+    if not budget.spend() { return :out_of_budget }
+    @expand(steps)
+  }
+
+  :exhausted
 }
 
 // Returns the label to expand next, and leaves it in the queue. Labels that have been beaten since

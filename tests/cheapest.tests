@@ -1,30 +1,15 @@
 // Compares each method with exhaustive search, for each kind of cost.
 
-import wayfinder { Cost, dijkstra }
-import ./model { Answer, Puzzle }
+import wayfinder { Cost }
+import ./methods { Method, solve }
+import ./model { Puzzle }
 import ./odd_costs
 
 const seeds = 2000
 
-fn solve<C: Cost>(puzzle: Puzzle<C>) -> Answer<C> {
-  outcome = dijkstra(
-    puzzle.start,
-    puzzle.goals,
-    node => puzzle.graph.outgoing(node),
-  ) catch problem {
-    expect problem == :overflow
-    return :overflow
-  }
-
-  match outcome {
-    :found(route) => :found(route)
-    :no_route => :no_route
-  }
-}
-
 fn check<C: Cost + Equal>(cost_of: fn(Int) -> C) {
   puzzle = Puzzle<C>.random(each(0..seeds), cost_of)
-  puzzle.expect_cheapest(solve(puzzle))
+  puzzle.expect_cheapest(solve(each(Method.all), puzzle).answer)
 }
 
 test "the route is the cheapest, by numbers" { check(odd_costs.number) }

@@ -4,29 +4,29 @@ import ./graphs { Graph }
 test "the cheapest route needn't have the fewest steps" {
   graph = Graph.of([(0, 3, 10), (0, 1, 2), (1, 2, 3), (2, 3, 4)])
   expect dijkstra(0, [3], node => graph.outgoing(node))
-    == :found(Route { nodes: [0, 1, 2, 3], cost: 9 })
+    is :found(Route { nodes: [0, 1, 2, 3], cost: 9 })
 }
 
 test "the route goes to the cheapest goal" {
   graph = Graph.of([(0, 1, 5), (0, 2, 4)])
   expect dijkstra(0, [1, 2, 9], node => graph.outgoing(node))
-    == :found(Route { nodes: [0, 2], cost: 4 })
+    is :found(Route { nodes: [0, 2], cost: 4 })
 }
 
 test "a start that's a goal costs nothing" {
   graph = Graph.of([(0, 0, 1)])
-  expect dijkstra(0, [0], node => graph.outgoing(node)) == :found(Route { nodes: [0], cost: 0 })
+  expect dijkstra(0, [0], node => graph.outgoing(node)) is :found(Route { nodes: [0], cost: 0 })
 }
 
 test "a loop that costs nothing doesn't trap the search" {
   graph = Graph.of([(0, 1, 0), (1, 0, 0), (2, 0, 1)])
-  expect dijkstra(0, [2], node => graph.outgoing(node)) == :no_route
+  expect dijkstra(0, [2], node => graph.outgoing(node)) is :no_route
 }
 
 test "of two equal routes, the one that was found first wins" {
   graph = Graph.of([(0, 2, 1), (0, 1, 1), (1, 3, 1), (2, 3, 1)])
   expect dijkstra(0, [3], node => graph.outgoing(node))
-    == :found(Route { nodes: [0, 2, 3], cost: 2 })
+    is :found(Route { nodes: [0, 2, 3], cost: 2 })
 }
 
 test "each node is asked about once, even if a cheaper way to it turns up" {
@@ -45,8 +45,8 @@ fn add_or_double(number: Int) -> List<Step<Int, Int>> {
 }
 
 test "a graph can be endless" {
-  expect dijkstra(1, [11], add_or_double) == :found(Route { nodes: [1, 2, 4, 5, 10, 11], cost: 5 })
-  expect dijkstra(1, [], add_or_double) == :no_route
+  expect dijkstra(1, [11], add_or_double) is :found(Route { nodes: [1, 2, 4, 5, 10, 11], cost: 5 })
+  expect dijkstra(1, [], add_or_double) is :no_route
 }
 
 test "a negative step is reported" {
@@ -64,7 +64,7 @@ test "a cost that overflows is reported only if there's no other route" {
   graph = Graph.of([(0, 1, 1), (1, 2, Int.max_value()), (1, 3, 1)])
   expect dijkstra(0, [2], node => graph.outgoing(node)) fails :overflow
   expect dijkstra(0, [2, 3], node => graph.outgoing(node))
-    == :found(Route { nodes: [0, 1, 3], cost: 2 })
+    is :found(Route { nodes: [0, 1, 3], cost: 2 })
 }
 
 data MissingTile { node: Int }

@@ -1,0 +1,48 @@
+import random
+import wayfinder { Route, Step, dijkstra }
+import ./graphs { Graph }
+import ./methods { Method, solve }
+import ./model { Puzzle }
+import ./odd_costs
+
+test "pausing changes neither the answer nor the work, and each pause has spent its budget" {
+  method = each(Method.all)
+  seed = each(0..1000)
+  puzzle = Puzzle<Int>.random(seed, roll => {
+    if seed % 4 == 0 { odd_costs.huge(roll) } else { odd_costs.number(roll) }
+  })
+
+  var rng = random.new(u64(seed))
+  budgets = List.filled_by(100, _ => Size(rng.below(3)))
+  whole = solve(method, puzzle)
+  paused = solve(method, puzzle, budgets)
+  expect whole.expanded.size == 1
+  expect paused.answer == whole.answer
+  expect paused.expanded.flat_map(nodes => nodes) == whole.expanded[0]
+
+  last = paused.expanded.size - 1
+  for call in 0..last { expect paused.expanded[call].size == budgets[call] }
+  expect paused.expanded[last].size <= budgets[last]
+
+  // A search doesn't pause unless it has more to expand.
+  expect last == 0 or paused.expanded[last].size > 0
+}
+
+test "a pause is distinct from finding no route" {
+  graph = Graph.of([(0, 1, 1)])
+  expect dijkstra(0, [2], node => graph.outgoing(node), budget: 1) is :paused(_)
+  expect dijkstra(0, [2], node => graph.outgoing(node), budget: 2) is :no_route
+}
+
+fn count_up(number: Int) -> List<Step<Int, Int>> { [Step { node: number + 1, cost: 1 }] }
+
+test "a budget ends a search that would go on forever" {
+  expect dijkstra(0, [-1], count_up, budget: 1000) is :paused(_)
+}
+
+test "a paused search is a value, which can be resumed twice" {
+  :paused(search) = dijkstra(0, [2], count_up, budget: 1) else panic("one expansion is too few")
+  for _ in 0..2 {
+    expect search.resume(count_up) is :found(Route { nodes: [0, 1, 2], cost: 2 })
+  }
+}
