@@ -11,7 +11,8 @@ type Label<C> {
   parent: Size?,
 }
 
-type Entry<C> { cost: C, label: Size }
+// `bound` is the label's cost plus the estimate from its node.
+type Entry<C> { bound: C, cost: C, label: Size }
 
 pub type Frontier<N: Key + Copy + Owned, C: Cost> {
   labels: List<Label<C>> = [],
@@ -25,7 +26,7 @@ pub type Progress = reached(Size) | exhausted | out_of_budget
 
 pub fn Frontier.new(origin: N) -> Frontier<N, C> {
   var frontier = Frontier<N, C> {}
-  frontier.reach(origin, C.zero(), none)
+  frontier.reach(origin, C.zero(), none, _ => C.zero())
   frontier
 }
 
@@ -56,13 +57,14 @@ pub fn Frontier.search<N, C, E>(
   goals: Set<N>,
   edit budget: Budget,
   steps: fn(N) -> List<Step<N, C>> fails E,
+  estimate: fn(N) -> C fails E,
 ) -> Progress fails E | SearchError<N> {
   if goals.is_empty() { return :exhausted }
 
   while @next() is some(label) {
     if goals.has(@node(label)) { return :reached(label) }
     if not budget.spend() { return :out_of_budget }
-    @expand(steps)
+    @expand(steps, estimate)
   }
 
   :exhausted
@@ -79,8 +81,11 @@ pub fn Frontier.next(edit self) -> Size? {
 }
 
 // Takes the next label off the queue, and follows each step from its node.
-pub fn Frontier.expand<N, C, E>(edit self, steps: fn(N) -> List<Step<N, C>> fails E)
-    fails E | SearchError<N> {
+pub fn Frontier.expand<N, C, E>(
+  edit self,
+  steps: fn(N) -> List<Step<N, C>> fails E,
+  estimate: fn(N) -> C fails E,
+) fails E | SearchError<N> {
   entry = @queue.pop(comes_before) else panic("`next` has found a label to expand")
   for step in steps(@node(entry.label)) {
     if not C.zero().is_at_most(step.cost) {
@@ -88,14 +93,16 @@ pub fn Frontier.expand<N, C, E>(edit self, steps: fn(N) -> List<Step<N, C>> fail
     }
 
     match entry.cost.plus(step.cost) {
-      some(cost) => @reach(step.node, cost, entry.label)
+      some(cost) => @reach(step.node, cost, entry.label, estimate)
       none => @has_overflowed = true
     }
   }
 }
 
-// Records and queues a way to reach a node, unless one that's as cheap is known.
-fn Frontier.reach(edit self, node: N, cost: C, parent: Size?) {
+// Records and queues a way to reach a node, unless one that's as cheap is known. It makes no
+// difference whether the node was expanded before, which is how A* reopens it.
+fn Frontier.reach<N, C, E>(edit self, node: N, cost: C, parent: Size?, estimate: fn(N) -> C fails E)
+    fails E {
   label = @labels.size
   position = Size(@cheapest.position_or_insert(node, label))
   edit best = @cheapest.value_at(position)
@@ -103,11 +110,22 @@ fn Frontier.reach(edit self, node: N, cost: C, parent: Size?) {
 
   best = label
   @labels.push(Label { position, cost, parent })
-  @queue.push(Entry { cost, label }, comes_before)
+  match cost.plus(at_least_zero(estimate(node))) {
+    some(bound) => @queue.push(Entry { bound, cost, label }, comes_before)
+    none => @has_overflowed = true
+  }
 }
 
-// No two entries tie, so the order doesn't depend on how the heap is laid out.
+// A negative estimate doesn't overshoot, but at a goal it would let a costly route jump the queue.
+fn at_least_zero<C: Cost>(estimate: C) -> C {
+  if C.zero().is_at_most(estimate) { estimate } else { C.zero() }
+}
+
+// The lowest bound goes first. Of equal bounds, the one that has come furthest does, so A* crosses
+// open ground without trying every equal route. Then the oldest does, so no two entries tie.
 fn comes_before<C: Cost>(a: Entry<C>, b: Entry<C>) -> Bool {
-  if not b.cost.is_at_most(a.cost) { return true }
-  a.label < b.label and a.cost.is_at_most(b.cost)
+  if not b.bound.is_at_most(a.bound) { return true }
+  if not a.bound.is_at_most(b.bound) { return false }
+  if not a.cost.is_at_most(b.cost) { return true }
+  a.label < b.label and b.cost.is_at_most(a.cost)
 }

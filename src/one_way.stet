@@ -3,7 +3,10 @@
 part of wayfinder
 
 // A call of `dijkstra` that has paused.
-pub type Dijkstra<N: Key + Copy + Owned, C: Cost> { goals: Set<N>, frontier: Frontier<N, C> }
+pub type Dijkstra<N: Key + Copy + Owned, C: Cost> { search: AStar<N, C> }
+
+// A call of `a_star` that has paused.
+pub type AStar<N: Key + Copy + Owned, C: Cost> { goals: Set<N>, frontier: Frontier<N, C> }
 
 // Finds the cheapest route from `start` to any of `goals`. `steps` lists the steps out of a node,
 // and is asked about each node at most once. Given a budget, the search pauses sooner than call
@@ -14,7 +17,7 @@ pub fn dijkstra<N: Key + Copy + Owned, C: Cost, E>(
   steps: fn(N) -> List<Step<N, C>> fails E,
   budget: Size? = none,
 ) -> Outcome<N, C, Dijkstra<N, C>> fails E | SearchError<N> {
-  Dijkstra<N, C> { goals: Set.of(goals), frontier: Frontier.new(start) }.resume(steps, budget)
+  Dijkstra<N, C> { search: AStar.new(start, goals) }.resume(steps, budget)
 }
 
 // Carries on with a new budget. `steps` has to describe the same graph as before.
@@ -23,8 +26,39 @@ pub fn Dijkstra.resume<N, C, E>(
   steps: fn(N) -> List<Step<N, C>> fails E,
   budget: Size? = none,
 ) -> Outcome<N, C, Dijkstra<N, C>> fails E | SearchError<N> {
+  match @search.resume(steps, _ => C.zero(), budget) {
+    :found(route) => :found(route)
+    :no_route => :no_route
+    :paused(search) => :paused(Dijkstra { search })
+  }
+}
+
+// Like `dijkstra`, but guided by an estimate of the cost from a node to the nearest goal. The route
+// is the cheapest if the estimate never overshoots. It needn't be consistent, but then `steps` may
+// be asked about a node again, each time that a cheaper way to it is found.
+pub fn a_star<N: Key + Copy + Owned, C: Cost, E>(
+  start: N,
+  goals: [N],
+  steps: fn(N) -> List<Step<N, C>> fails E,
+  estimate: fn(N) -> C fails E,
+  budget: Size? = none,
+) -> Outcome<N, C, AStar<N, C>> fails E | SearchError<N> {
+  AStar<N, C>.new(start, goals).resume(steps, estimate, budget)
+}
+
+fn AStar.new(start: N, goals: [N]) -> AStar<N, C> {
+  AStar { goals: Set.of(goals), frontier: Frontier.new(start) }
+}
+
+// Carries on with a new budget. The functions have to give the same answers as before.
+pub fn AStar.resume<N, C, E>(
+  take self,
+  steps: fn(N) -> List<Step<N, C>> fails E,
+  estimate: fn(N) -> C fails E,
+  budget: Size? = none,
+) -> Outcome<N, C, AStar<N, C>> fails E | SearchError<N> {
   var allowance = Budget { left: budget }
-  match @frontier.search(@goals, edit allowance, steps) {
+  match @frontier.search(@goals, edit allowance, steps, estimate) {
     :reached(label) => :found(@frontier.route(label))
     :exhausted if @frontier.has_overflowed => fail SearchError<N>.overflow
     :exhausted => :no_route

@@ -1,9 +1,9 @@
 // Runs a search on a puzzle through all of its pauses, and records what it asked.
 
-import wayfinder { Cost, Outcome, Step, dijkstra }
-import ./model { Answer, Puzzle }
+import wayfinder { Cost, Outcome, Step, a_star, dijkstra }
+import ./model { Answer, Puzzle, max_nodes }
 
-pub type Method = dijkstra
+pub type Method = dijkstra | a_star
 
 // `expanded` has the nodes that each call expanded.
 pub data Run<C> { answer: Answer<C>, expanded: List<List<Int>> }
@@ -13,6 +13,7 @@ pub fn solve<C: Cost>(method: Method, puzzle: Puzzle<C>, budgets: [Size] = []) -
   var spy = Spy { puzzle, budgets }
   answer = match method {
     :dijkstra => spy.dijkstra()
+    :a_star => spy.a_star()
   } catch problem {
     expect problem == :overflow
     :overflow
@@ -41,6 +42,19 @@ fn Spy.dijkstra(edit self) -> Answer<C> {
   while outcome is :paused(search) {
     budget = @next_budget()
     outcome = search.resume(node => @outgoing(node), budget)
+  }
+
+  answer_of(outcome)
+}
+
+fn Spy.a_star(edit self) -> Answer<C> {
+  Puzzle { start, goals, .. } = copy @puzzle
+  estimates = List.filled_by(max_nodes, node => @puzzle.erratic_estimate(node))
+  var budget = @next_budget()
+  var outcome = a_star(start, goals, node => @outgoing(node), node => estimates[node], budget)
+  while outcome is :paused(search) {
+    budget = @next_budget()
+    outcome = search.resume(node => @outgoing(node), node => estimates[node], budget)
   }
 
   answer_of(outcome)

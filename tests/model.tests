@@ -45,6 +45,14 @@ pub fn Puzzle.all_routes(self) -> List<Route<Int, C>> {
   routes
 }
 
+// Never overshoots, but is exact at some nodes and zero at others, so it's seldom consistent. Where
+// there's no route, any estimate will do.
+pub fn Puzzle.erratic_estimate(self, node: Int) -> C {
+  if (node + @graph.edges.size) % 2 == 0 { return C.zero() }
+  routes = Puzzle { ..self, start: node }.all_routes()
+  if routes.first() is some(route) { route.cost } else { @graph.edges[0].cost }
+}
+
 // Whether any steps lead to a goal, whatever they cost.
 pub fn Puzzle.is_connected(self) -> Bool {
   var reached = Set.of([@start])
