@@ -14,7 +14,15 @@ type Label<C> {
 // `bound` is the label's cost plus the estimate from its node.
 type Entry<C> { bound: C, cost: C, label: Size }
 
+// Going backward, an origin is a goal, and a label's cost is that of getting from its node to
+// there.
+pub type Direction = forward | backward
+
+// The label that a forward search begins with.
+pub const origin_label = 0
+
 pub type Frontier<N: Key + Copy + Owned, C: Cost> {
+  direction: Direction,
   labels: List<Label<C>> = [],
   cheapest: Map<N, Size> = Map(),  // The best label so far, for each node that has been reached.
   queue: Heap<Entry<C>> = Heap(),
@@ -24,11 +32,26 @@ pub type Frontier<N: Key + Copy + Owned, C: Cost> {
 // Why `search` stopped. A goal comes with the label that reached it.
 pub type Progress = reached(Size) | exhausted | out_of_budget
 
-pub fn Frontier.new(origin: N) -> Frontier<N, C> {
-  var frontier = Frontier<N, C> {}
-  frontier.reach(origin, C.zero(), none, _ => C.zero())
+pub fn Frontier.forward_from(start: N) -> Frontier<N, C> {
+  var frontier = Frontier<N, C> { direction: :forward }
+  frontier.reach(start, C.zero(), none, _ => C.zero())
   frontier
 }
+
+pub fn Frontier.backward_from(goals: [N]) -> Frontier<N, C> {
+  var frontier = Frontier<N, C> { direction: :backward }
+  for goal in goals { frontier.reach(goal, C.zero(), none, _ => C.zero()) }
+  frontier
+}
+
+// Labels are numbered from 0, in the order that they were made.
+pub fn Frontier.label_count(self) -> Size { @labels.size }
+
+// Returns the cheapest way to a node so far.
+pub fn Frontier.label_of(self, node: N) -> Size? { try @cheapest.get(node) }
+
+// Whether every node that can be reached has been expanded.
+pub fn Frontier.has_tried_everything(self) -> Bool { @queue.is_empty() and not @has_overflowed }
 
 pub fn Frontier.node(self, label: Size) -> read N { @cheapest.key_at(@labels[label].position) }
 
@@ -89,10 +112,18 @@ pub fn Frontier.expand<N, C, E>(
   entry = @queue.pop(comes_before) else panic("`next` has found a label to expand")
   for step in steps(@node(entry.label)) {
     if not C.zero().is_at_most(step.cost) {
-      fail SearchError<N>.negative_step(@node(entry.label), step.node)
+      fail match @direction {
+        :forward => SearchError<N>.negative_step(@node(entry.label), step.node)
+        :backward => SearchError<N>.negative_step(step.node, @node(entry.label))
+      }
     }
 
-    match entry.cost.plus(step.cost) {
+    sum = match @direction {
+      :forward => entry.cost.plus(step.cost)
+      :backward => step.cost.plus(entry.cost)
+    }
+
+    match sum {
       some(cost) => @reach(step.node, cost, entry.label, estimate)
       none => @has_overflowed = true
     }

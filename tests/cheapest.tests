@@ -1,7 +1,7 @@
 // Compares each method with exhaustive search, for each kind of cost.
 
 import wayfinder { Cost }
-import ./methods { Method, solve }
+import ./methods { Method, Spy }
 import ./model { Puzzle }
 import ./odd_costs
 
@@ -9,7 +9,8 @@ const seeds = 2000
 
 fn check<C: Cost + Equal>(cost_of: fn(Int) -> C) {
   puzzle = Puzzle<C>.random(each(0..seeds), cost_of)
-  puzzle.expect_cheapest(solve(each(Method.all), puzzle).answer)
+  var spy = Spy {}
+  puzzle.expect_cheapest(spy.solve(each(Method.all), puzzle))
 }
 
 test "the route is the cheapest, by numbers" { check(odd_costs.number) }

@@ -13,3 +13,7 @@ pub fn Graph.of(edges: [(Int, Int, C)]) -> Graph<C> {
 pub fn Graph.outgoing(self, node: Int) -> List<Step<Int, C>> {
   @edges.filter(edge => edge.from == node).map(edge => Step { node: edge.to, cost: edge.cost })
 }
+
+pub fn Graph.incoming(self, node: Int) -> List<Step<Int, C>> {
+  @edges.filter(edge => edge.to == node).map(edge => Step { node: edge.from, cost: edge.cost })
+}

@@ -1,60 +1,110 @@
 // Runs a search on a puzzle through all of its pauses, and records what it asked.
 
-import wayfinder { Cost, Outcome, Step, a_star, dijkstra }
+import random
+import wayfinder { Cost, Outcome, Step, a_star, bidirectional, dijkstra }
 import ./model { Answer, Puzzle, max_nodes }
 
-pub type Method = dijkstra | a_star
+pub type Method = dijkstra | a_star | bidirectional
 
-// `expanded` has the nodes that each call expanded.
-pub data Run<C> { answer: Answer<C>, expanded: List<List<Int>> }
+// The nodes that a search asked about in one direction, in order.
+pub data Questions { nodes: List<Int> = [] }
 
-// Gives each call the next of `budgets`, and no limit once those run out.
-pub fn solve<C: Cost>(method: Method, puzzle: Puzzle<C>, budgets: [Size] = []) -> Run<C> {
-  var spy = Spy { puzzle, budgets }
+pub fn Questions.note<C: Cost>(
+  edit self,
+  node: Int,
+  take steps: List<Step<Int, C>>,
+) -> List<Step<Int, C>> {
+  @nodes.push(node)
+  steps
+}
+
+// Each call is given the next of `budgets`, and no limit once those run out.
+pub data Spy {
+  budgets: List<Size> = [],
+  ahead: Questions = Questions {},
+  behind: Questions = Questions {},
+  spent: List<Int> = [],  // How many nodes each finished call expanded.
+}
+
+pub fn Spy.with_small_budgets(seed: Int) -> Spy {
+  var rng = random.new(u64(seed))
+  Spy { budgets: List.filled_by(100, _ => Size(rng.below(3))) }
+}
+
+// Compares a search that had budgets with the same one that had none.
+pub fn Spy.expect_same_work(self, whole: Spy) {
+  expect whole.spent.size == 1
+  expect @ahead == whole.ahead and @behind == whole.behind
+
+  last = @spent.size - 1
+  for call in 0..last { expect @spent[call] == @budgets[call] }
+  expect @spent[last] <= @budgets[last]
+
+  // A search doesn't pause unless it has more to expand.
+  expect last == 0 or @spent[last] > 0
+}
+
+pub fn Spy.budget(self) -> Size? { try @budgets.get(@spent.size) }
+
+pub fn Spy.end_call(edit self) {
+  @spent.push(@ahead.nodes.size + @behind.nodes.size - @spent.sum())
+}
+
+pub fn Spy.solve<C: Cost>(edit self, method: Method, puzzle: Puzzle<C>) -> Answer<C> {
   answer = match method {
-    :dijkstra => spy.dijkstra()
-    :a_star => spy.a_star()
+    :dijkstra => @dijkstra(puzzle)
+    :a_star => @a_star(puzzle)
+    :bidirectional => @bidirectional(puzzle)
   } catch problem {
     expect problem == :overflow
     :overflow
   }
 
-  Run { answer, expanded: spy.expanded }
+  @end_call()
+  answer
 }
 
-type Spy<C: Cost> { puzzle: Puzzle<C>, budgets: List<Size>, expanded: List<List<Int>> = [] }
-
-// Begins a call, and returns its budget.
-fn Spy.next_budget(edit self) -> Size? {
-  @expanded.push([])
-  @budgets.get(@expanded.size - 1)
-}
-
-fn Spy.outgoing(edit self, node: Int) -> List<Step<Int, C>> {
-  @expanded[@expanded.size - 1].push(node)
-  @puzzle.graph.outgoing(node)
-}
-
-fn Spy.dijkstra(edit self) -> Answer<C> {
-  Puzzle { start, goals, .. } = copy @puzzle
-  var budget = @next_budget()
-  var outcome = dijkstra(start, goals, node => @outgoing(node), budget)
+fn Spy.dijkstra<C: Cost>(edit self, puzzle: Puzzle<C>) -> Answer<C> {
+  Puzzle { graph, start, goals } = puzzle
+  var outcome = dijkstra(start, goals, n => @ahead.note(n, graph.outgoing(n)), @budget())
   while outcome is :paused(search) {
-    budget = @next_budget()
-    outcome = search.resume(node => @outgoing(node), budget)
+    @end_call()
+    outcome = search.resume(n => @ahead.note(n, graph.outgoing(n)), @budget())
   }
 
   answer_of(outcome)
 }
 
-fn Spy.a_star(edit self) -> Answer<C> {
-  Puzzle { start, goals, .. } = copy @puzzle
-  estimates = List.filled_by(max_nodes, node => @puzzle.erratic_estimate(node))
-  var budget = @next_budget()
-  var outcome = a_star(start, goals, node => @outgoing(node), node => estimates[node], budget)
+fn Spy.a_star<C: Cost>(edit self, puzzle: Puzzle<C>) -> Answer<C> {
+  Puzzle { graph, start, goals } = puzzle
+  guesses = List.filled_by(max_nodes, node => puzzle.erratic_estimate(node))
+  var outcome =
+    a_star(start, goals, n => @ahead.note(n, graph.outgoing(n)), n => guesses[n], @budget())
   while outcome is :paused(search) {
-    budget = @next_budget()
-    outcome = search.resume(node => @outgoing(node), node => estimates[node], budget)
+    @end_call()
+    outcome = search.resume(n => @ahead.note(n, graph.outgoing(n)), n => guesses[n], @budget())
+  }
+
+  answer_of(outcome)
+}
+
+fn Spy.bidirectional<C: Cost>(edit self, puzzle: Puzzle<C>) -> Answer<C> {
+  Puzzle { graph, start, goals } = puzzle
+  var outcome = bidirectional(
+    start,
+    goals,
+    n => @ahead.note(n, graph.outgoing(n)),
+    n => @behind.note(n, graph.incoming(n)),
+    @budget(),
+  )
+
+  while outcome is :paused(search) {
+    @end_call()
+    outcome = search.resume(
+      n => @ahead.note(n, graph.outgoing(n)),
+      n => @behind.note(n, graph.incoming(n)),
+      @budget(),
+    )
   }
 
   answer_of(outcome)

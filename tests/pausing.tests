@@ -1,7 +1,6 @@
-import random
 import wayfinder { Route, Step, dijkstra }
 import ./graphs { Graph }
-import ./methods { Method, solve }
+import ./methods { Method, Spy }
 import ./model { Puzzle }
 import ./odd_costs
 
@@ -12,20 +11,9 @@ test "pausing changes neither the answer nor the work, and each pause has spent 
     if seed % 4 == 0 { odd_costs.huge(roll) } else { odd_costs.number(roll) }
   })
 
-  var rng = random.new(u64(seed))
-  budgets = List.filled_by(100, _ => Size(rng.below(3)))
-  whole = solve(method, puzzle)
-  paused = solve(method, puzzle, budgets)
-  expect whole.expanded.size == 1
-  expect paused.answer == whole.answer
-  expect paused.expanded.flat_map(nodes => nodes) == whole.expanded[0]
-
-  last = paused.expanded.size - 1
-  for call in 0..last { expect paused.expanded[call].size == budgets[call] }
-  expect paused.expanded[last].size <= budgets[last]
-
-  // A search doesn't pause unless it has more to expand.
-  expect last == 0 or paused.expanded[last].size > 0
+  var whole = Spy {}, paused = Spy.with_small_budgets(seed)
+  expect paused.solve(method, puzzle) == whole.solve(method, puzzle)
+  paused.expect_same_work(whole)
 }
 
 test "a pause is distinct from finding no route" {

@@ -1,0 +1,100 @@
+// The search that works from both ends, until they meet.
+
+part of wayfinder
+
+// A call of `bidirectional` that has paused.
+pub type Bidirectional<N: Key + Copy + Owned, C: Cost> {
+  forward: Frontier<N, C>,
+  backward: Frontier<N, C>,
+  // The sides take strict turns, so the search ends if either of them has only so far to go.
+  turn: Direction = :forward,
+  best: Meeting<C>? = none,
+}
+
+// A label from each side for the same node, and the cost of the route that they make.
+type Meeting<C> { forward: Size, backward: Size, cost: C }
+
+// Like `dijkstra`, but it also searches back from the goals, which often expands far fewer nodes.
+// `incoming` lists the steps into a node, each with the node that it comes from, and has to
+// describe the same graph as `outgoing`. A call of either counts against the budget.
+pub fn bidirectional<N: Key + Copy + Owned, C: Cost, E>(
+  start: N,
+  goals: [N],
+  outgoing: fn(N) -> List<Step<N, C>> fails E,
+  incoming: fn(N) -> List<Step<N, C>> fails E,
+  budget: Size? = none,
+) -> Outcome<N, C, Bidirectional<N, C>> fails E | SearchError<N> {
+  var search = Bidirectional<N, C> {
+    forward: Frontier.forward_from(start),
+    backward: Frontier.backward_from(goals),
+  }
+
+  if search.backward.label_of(start) is some(goal) { search.meet(origin_label, goal) }
+  search.resume(outgoing, incoming, budget)
+}
+
+// Carries on with a new budget. The functions have to describe the same graph as before.
+pub fn Bidirectional.resume<N, C, E>(
+  take self,
+  outgoing: fn(N) -> List<Step<N, C>> fails E,
+  incoming: fn(N) -> List<Step<N, C>> fails E,
+  budget: Size? = none,
+) -> Outcome<N, C, Bidirectional<N, C>> fails E | SearchError<N> {
+  var allowance = Budget { left: budget }
+  while @could_improve() {
+    if not allowance.spend() { return :paused(self) }
+    match @turn {
+      :forward => @expand_forward(outgoing)
+      :backward => @expand_backward(incoming)
+    }
+  }
+
+  if @best is some(meeting) { return :found(@route(meeting)) }
+  if @forward.has_tried_everything() or @backward.has_tried_everything() { return :no_route }
+  fail SearchError<N>.overflow
+}
+
+// The first meeting needn't be the best. A route that hasn't been met yet passes through a node in
+// each queue, so it costs at least the sum of their fronts.
+fn Bidirectional.could_improve(edit self) -> Bool {
+  ahead = @forward.next() else return false
+  behind = @backward.next() else return false
+  best = @best else return true
+  @forward.cost(ahead).plus(@backward.cost(behind)) is some(least)
+    and not best.cost.is_at_most(least)
+}
+
+fn Bidirectional.expand_forward<N, C, E>(edit self, outgoing: fn(N) -> List<Step<N, C>> fails E) {
+  first_new = @forward.label_count()
+  @forward.expand(outgoing, _ => C.zero())
+  for label in first_new..@forward.label_count() {
+    if @backward.label_of(@forward.node(label)) is some(other) { @meet(label, other) }
+  }
+
+  @turn = :backward
+}
+
+fn Bidirectional.expand_backward<N, C, E>(edit self, incoming: fn(N) -> List<Step<N, C>> fails E) {
+  first_new = @backward.label_count()
+  @backward.expand(incoming, _ => C.zero())
+  for label in first_new..@backward.label_count() {
+    if @forward.label_of(@backward.node(label)) is some(other) { @meet(other, label) }
+  }
+
+  @turn = :forward
+}
+
+// A tie has to keep the earlier meeting. If the two halves of a route shared a second node, they
+// would have met there first at no greater cost, so this is what keeps loops out of the route.
+fn Bidirectional.meet(edit self, forward: Size, backward: Size) {
+  cost = @forward.cost(forward).plus(@backward.cost(backward)) else return
+  if @best is some(best) and best.cost.is_at_most(cost) { return }
+  @best = Meeting { forward, backward, cost }
+}
+
+fn Bidirectional.route(self, meeting: Meeting<C>) -> Route<N, C> {
+  var nodes = @forward.route(meeting.forward).nodes
+  _ = nodes.pop()  // Both halves have the node where they meet.
+  nodes.append(@backward.route(meeting.backward).nodes.reversed())
+  Route { nodes, cost: meeting.cost }
+}

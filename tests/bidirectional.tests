@@ -1,0 +1,39 @@
+import wayfinder { Bidirectional, Cost, Outcome, Route, Step, bidirectional }
+import ./graphs { Graph }
+import ./odd_costs { Word }
+
+fn search<C: Cost>(graph: Graph<C>, goals: [Int]) -> Outcome<Int, C, Bidirectional<Int, C>> {
+  bidirectional(0, goals, node => graph.outgoing(node), node => graph.incoming(node))
+}
+
+test "the first meeting needn't be the cheapest" {
+  graph = Graph.of([(0, 1, 6), (1, 4, 6), (0, 2, 4), (2, 3, 3), (3, 4, 4)])
+  expect search(graph, [4]) is :found(Route { nodes: [0, 2, 3, 4], cost: 11 })
+}
+
+test "the start can be a goal, and there can be no goals" {
+  graph = Graph.of([(0, 1, 1)])
+  expect search(graph, [1, 0]) is :found(Route { nodes: [0], cost: 0 })
+  expect search(graph, []) is :no_route
+}
+
+test "the backward half adds its costs in the order that they're traveled" {
+  graph = Graph.of(List.filled_by(6, i => (i, i + 1, Word { letters: "abcdef"[i..i + 1] })))
+  expect search(graph, [6]) is :found(Route { cost: Word { letters: "abcdef" }, .. })
+}
+
+test "a negative step is reported in its own direction, from either side" {
+  expect search(Graph.of([(0, 1, -1), (1, 2, 1)]), [2]) fails :negative_step(0, 1)
+  expect search(Graph.of([(0, 1, 1), (1, 2, -1)]), [2]) fails :negative_step(1, 2)
+}
+
+test "halves that each fit can overflow together" {
+  half = Int.max_value() / 2 + 1
+  expect search(Graph.of([(0, 1, half), (1, 2, half)]), [2]) fails :overflow
+}
+
+test "a goal that's walled in is noticed, though the start has endless room" {
+  walled = Graph.of([(-2, -1, 1), (-3, -1, 1)])
+  outcome = bidirectional(0, [-1], n => [Step { node: n + 1, cost: 1 }], n => walled.incoming(n), 6)
+  expect outcome is :no_route
+}
