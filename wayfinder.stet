@@ -3,10 +3,10 @@
 
 pub module
 
-part src/costs, src/one_way, src/bidirectional
+part src/costs, src/one_way, src/bidirectional, src/alternatives
 
 import ./src/budget { Budget }
-import ./src/frontier { Direction, Frontier, origin_label }
+import ./src/frontier { Direction, Frontier, Progress, Stop, origin_label }
 
 // A step between the node that a function was asked about and `node`.
 pub data Step<N, C> { node: N, cost: C }

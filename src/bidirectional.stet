@@ -25,7 +25,7 @@ pub fn bidirectional<N: Key + Copy + Owned, C: Cost, E>(
   budget: Size? = none,
 ) -> Outcome<N, C, Bidirectional<N, C>> fails E | SearchError<N> {
   var search = Bidirectional<N, C> {
-    forward: Frontier.forward_from(start),
+    forward: Frontier.forward_from(start, C.zero()),
     backward: Frontier.backward_from(goals),
   }
 

@@ -29,12 +29,15 @@ pub type Frontier<N: Key + Copy + Owned, C: Cost> {
   pub readonly has_overflowed: Bool = false,  // A way was left out because its cost didn't fit.
 }
 
+// A node on a route, with the whole cost of getting there.
+pub data Stop<N, C> { node: N, cost: C }
+
 // Why `search` stopped. A goal comes with the label that reached it.
 pub type Progress = reached(Size) | exhausted | out_of_budget
 
-pub fn Frontier.forward_from(start: N) -> Frontier<N, C> {
+pub fn Frontier.forward_from(start: N, cost: C) -> Frontier<N, C> {
   var frontier = Frontier<N, C> { direction: :forward }
-  frontier.reach(start, C.zero(), none, _ => C.zero())
+  frontier.reach(start, cost, none, _ => C.zero())
   frontier
 }
 
@@ -58,7 +61,7 @@ pub fn Frontier.node(self, label: Size) -> read N { @cheapest.key_at(@labels[lab
 pub fn Frontier.cost(self, label: Size) -> read C { @labels[label].cost }
 
 // Returns the labels that lead from the origin to this one, in that order.
-pub fn Frontier.trail(self, label: Size) -> List<Size> {
+fn Frontier.trail(self, label: Size) -> List<Size> {
   var trail: List<Size> = [label], at = label
   while @labels[at].parent is some(parent) {
     trail.push(parent)
@@ -71,6 +74,10 @@ pub fn Frontier.trail(self, label: Size) -> List<Size> {
 
 pub fn Frontier.route(self, label: Size) -> Route<N, C> {
   Route { nodes: @trail(label).map(each => copy @node(each)), cost: @cost(label) }
+}
+
+pub fn Frontier.stops(self, label: Size) -> List<Stop<N, C>> {
+  @trail(label).map(each => Stop { node: @node(each), cost: @cost(each) })
 }
 
 // Expands nodes until the next one is a goal. It only runs out of budget if it needs another

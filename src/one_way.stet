@@ -47,7 +47,7 @@ pub fn a_star<N: Key + Copy + Owned, C: Cost, E>(
 }
 
 fn AStar.new(start: N, goals: [N]) -> AStar<N, C> {
-  AStar { goals: Set.of(goals), frontier: Frontier.forward_from(start) }
+  AStar { goals: Set.of(goals), frontier: Frontier.forward_from(start, C.zero()) }
 }
 
 // Carries on with a new budget. The functions have to give the same answers as before.

@@ -1,0 +1,118 @@
+import wayfinder { Cost, Route, Step, alternatives, cheapest_routes }
+import ./graphs { Graph }
+import ./methods { Spy }
+import ./model { Puzzle, is_tie }
+import ./odd_costs
+
+fn ranked(graph: Graph<Int>, goals: [Int], count: Size) -> List<(List<Int>, Int)> {
+  cheapest_routes(0, goals, node => graph.outgoing(node), count).map(it => (it.nodes, it.cost))
+}
+
+test "routes come cheapest first, until the count is met or there are no more" {
+  graph = Graph.of([(0, 1, 1), (0, 2, 4), (1, 2, 1), (2, 1, 1), (1, 3, 7), (2, 3, 1)])
+  expect ranked(graph, [3], 9)
+    == [([0, 1, 2, 3], 3), ([0, 2, 3], 5), ([0, 1, 3], 8), ([0, 2, 1, 3], 12)]
+  expect ranked(graph, [3], 2) == [([0, 1, 2, 3], 3), ([0, 2, 3], 5)]
+  expect ranked(graph, [3], 0) == [] and ranked(graph, [], 9) == []
+}
+
+test "a route ends at the first goal that it reaches" {
+  graph = Graph.of([(0, 1, 1), (1, 2, 1), (0, 2, 5)])
+  expect ranked(graph, [1, 2], 9) == [([0, 1], 1), ([0, 2], 5)]
+  expect ranked(graph, [0, 2], 9) == [([0], 0)]
+}
+
+test "parallel steps make one route, at the cheaper cost" {
+  expect ranked(Graph.of([(0, 1, 5), (0, 1, 2)]), [1], 9) == [([0, 1], 2)]
+}
+
+test "a negative step that only an alternative meets is reported" {
+  graph = Graph.of([(0, 2, 1), (0, 1, 5), (1, 2, -1)])
+  expect ranked(graph, [2], 1) == [([0, 2], 1)]
+  expect ranked(graph, [2], 2) fails :negative_step(1, 2)
+}
+
+fn count_up(number: Int) -> List<Step<Int, Int>> {
+  [Step { node: number + 1, cost: 1 }, Step { node: number + 2, cost: 3 }]
+}
+
+test "a budget ends the search for an alternative that an endless graph doesn't have" {
+  :found(_, rest) = alternatives(0, [1], count_up) else panic("0 leads to 1")
+  expect rest.resume(count_up, budget: 1000) is :paused(_)
+}
+
+data Ranked<C> { routes: List<Route<Int, C>> = [], overflowed: Bool = false }
+
+// Asks for routes until there are no more, through any pauses.
+fn rank_all<C: Cost>(puzzle: Puzzle<C>, edit spy: Spy) -> Ranked<C> {
+  var ranked = Ranked<C> {}
+  collect(puzzle, edit spy, edit ranked.routes) catch problem {
+    expect problem == :overflow
+    ranked.overflowed = true
+    spy.end_call()
+  }
+
+  ranked
+}
+
+fn collect<C: Cost>(puzzle: Puzzle<C>, edit spy: Spy, edit routes: List<Route<Int, C>>) {
+  Puzzle { graph, start, goals } = puzzle
+  var ranking = alternatives(start, goals, n => spy.ahead.note(n, graph.outgoing(n)), spy.budget())
+  loop {
+    budget = spy.budget()
+    spy.end_call()
+    spent = spy.spent[spy.spent.size - 1]
+    expect spent <= (budget else spent)
+    search = match take ranking {
+      :no_route => return
+      :found(route, rest) => {
+        routes.push(route)
+        rest
+      }
+      :paused(rest) => {
+        expect budget == Size(spent)
+        rest
+      }
+    }
+
+    ranking = search.resume(n => spy.ahead.note(n, graph.outgoing(n)), spy.budget())
+  }
+}
+
+fn check<C: Cost + Equal>(cost_of: fn(Int) -> C) {
+  seed = each(0..1000)
+  puzzle = Puzzle<C>.random(seed, cost_of)
+  var whole = Spy {}, paused = Spy.with_small_budgets(seed)
+  ranked = rank_all(puzzle, edit whole)
+  expect rank_all(puzzle, edit paused) == ranked and paused.ahead == whole.ahead
+
+  // Of the routes through the same nodes, only the cheapest counts.
+  all_routes = puzzle.all_routes()
+  var seen = Set<List<Int>>()
+  expected = all_routes.filter(route => seen.add(route.nodes))
+  expect ranked.routes.size == expected.size
+  expect Set.of(ranked.routes.map(route => route.nodes)) == seen
+  for rank, route in ranked.routes {
+    expect all_routes.has(route) and is_tie(route.cost, expected[rank].cost)
+  }
+
+  // The list mustn't look complete if a route was left out for its cost.
+  free = Puzzle {
+    graph: Graph.of(puzzle.graph.edges.map(edge => (edge.from, edge.to, 0))),
+    start: puzzle.start,
+    goals: puzzle.goals,
+  }
+
+  if free.all_routes().any(route => not seen.has(route.nodes)) { expect ranked.overflowed }
+  if ranked.overflowed { expect puzzle.can_overflow() }
+}
+
+test "every route comes once and in order, by numbers" { check(odd_costs.number) }
+test "every route comes once and in order, by its worst step" { check(odd_costs.peak) }
+
+test "every route comes once and in order, when addition isn't commutative" {
+  check(odd_costs.word)
+}
+
+test "every route comes once and in order, when unequal costs tie" { check(odd_costs.ticket) }
+test "every route comes once and in order, when others overflow" { check(odd_costs.huge) }
