@@ -1,0 +1,119 @@
+// Runs each search at a size that the other tests don't reach, and prints how long it took.
+
+import wayfinder { Outcome, Route, Step }
+
+type Cell = (Int, Int)
+
+data Mismatch { check: Text }
+
+fn confirm(check: Str, holds: Bool) {
+  if not holds { fail Mismatch { check } }
+}
+
+fn timed<T, E>(name: Str, work: fn() -> T fails E) -> T fails E {
+  began = Clock.monotonic()
+  value = work()
+  Console.print("{name}: {(Clock.monotonic() - began).ms()} ms")
+  value
+}
+
+// The cost of entering a cell, from 1 to 9.
+fn toll(cell: Cell) -> Int {
+  1 + (cell.0 * 7919 + cell.1 * 104_729 + cell.0 * cell.1 * 31) % 101 % 9
+}
+
+fn neighbors(cell: Cell, side: Int) -> List<Cell> {
+  (x, y) = cell
+  [(x + 1, y), (x, y + 1), (x - 1, y), (x, y - 1)].filter(
+    ((a, b)) => 0 <= a < side and 0 <= b < side
+  )
+}
+
+fn outgoing(cell: Cell, side: Int) -> List<Step<Cell, Int>> {
+  neighbors(cell, side).map(node => Step { node, cost: toll(node) })
+}
+
+fn incoming(cell: Cell, side: Int) -> List<Step<Cell, Int>> {
+  neighbors(cell, side).map(node => Step { node, cost: toll(cell) })
+}
+
+fn eastward(cell: Cell) -> List<Step<Cell, Int>> { [Step { node: (cell.0 + 1, cell.1), cost: 1 }] }
+
+fn found<N: Copy, Search>(outcome: Outcome<N, Int, Search>) -> Route<N, Int> {
+  :found(route) = outcome else fail Mismatch { check: "a route is found" }
+  route
+}
+
+fn cross_a_million_cells() {
+  side = 1000
+  start = (0, 0)
+  goal = (side - 1, side - 1)
+  plain =
+    timed("Dijkstra", () => found(wayfinder.dijkstra(start, [goal], cell => outgoing(cell, side))))
+  confirm("the cost is the sum of the tolls", plain.cost == plain.nodes[1..].sum(toll))
+
+  guided = timed("A*", () => {
+    found(
+      wayfinder.a_star(
+        start,
+        [goal],
+        cell => outgoing(cell, side),
+        ((x, y)) => goal.0 - x + goal.1 - y,
+      )
+    )
+  })
+
+  two_way = timed("Bidirectional", () => {
+    found(
+      wayfinder.bidirectional(
+        start,
+        [goal],
+        cell => outgoing(cell, side),
+        cell => incoming(cell, side),
+      )
+    )
+  })
+
+  confirm("the methods agree", guided.cost == plain.cost and two_way.cost == plain.cost)
+
+  // This would take hours if a pause copied the search.
+  resumed = timed("Dijkstra, pausing after each node", () => {
+    var outcome = wayfinder.dijkstra(start, [goal], cell => outgoing(cell, side), budget: 1)
+    while outcome is :paused(search) {
+      outcome = search.resume(cell => outgoing(cell, side), budget: 1)
+    }
+
+    found(outcome)
+  })
+
+  confirm("pausing changes nothing", resumed == plain)
+}
+
+fn follow_a_million_steps() {
+  route = timed("A route of a million steps", () => {
+    found(wayfinder.dijkstra((0, 0), [(1_000_000, 0)], eastward))
+  })
+
+  confirm("the route has every node", route.nodes.size == 1_000_001)
+}
+
+fn rank_alternatives() {
+  routes = timed("20 alternatives across 2,500 cells", () => {
+    wayfinder.cheapest_routes((0, 0), [(49, 49)], cell => outgoing(cell, 50), 20)
+  })
+
+  confirm("none is repeated", Set.of(routes.map(route => route.nodes)).size == 20)
+  confirm("the cheapest come first", routes.map(route => route.cost).is_sorted())
+
+  only = timed("No alternative to a route of 100,000 steps", () => {
+    wayfinder.cheapest_routes((0, 0), [(100_000, 0)], eastward, 2)
+  })
+
+  confirm("a line has one route", only.size == 1)
+}
+
+fn main() {
+  cross_a_million_cells()
+  follow_a_million_steps()
+  rank_alternatives()
+}
