@@ -48,7 +48,7 @@ pub fn cheapest_routes<N: Key + Copy + Owned, C: Cost, E>(
         search = rest
       }
       :no_route => break
-      :paused(rest) => search = rest
+      :paused(_) => panic("a search with no budget never pauses")
     }
   }
 
@@ -64,6 +64,8 @@ pub fn alternatives<N: Key + Copy + Owned, C: Cost, E>(
   steps: fn(N) -> List<Step<N, C>> fails E,
   budget: Size? = none,
 ) -> Ranking<N, C> fails E | SearchError<N> {
+  claim if succeeds and budget is none { result is not :paused(_) }
+
   Alternatives<N, C>.new(start, goals).resume(steps, budget)
 }
 
@@ -78,6 +80,8 @@ pub fn Alternatives.resume<N, C, E>(
   steps: fn(N) -> List<Step<N, C>> fails E,
   budget: Size? = none,
 ) -> Ranking<N, C> fails E | SearchError<N> {
+  claim if succeeds and budget is none { result is not :paused(_) }
+
   var allowance = Budget { left: budget }
   while edit @branch is some(branch) {
     match branch.search(@goals, edit allowance, steps) {

@@ -24,6 +24,8 @@ pub fn bidirectional<N: Key + Copy + Owned, C: Cost, E>(
   incoming: fn(N) -> List<Step<N, C>> fails E,
   budget: Size? = none,
 ) -> Outcome<N, C, Bidirectional<N, C>> fails E | SearchError<N> {
+  claim if succeeds and budget is none { result is not :paused(_) }
+
   var search = Bidirectional<N, C> {
     forward: Frontier.forward_from(start, C.zero()),
     backward: Frontier.backward_from(goals),
@@ -40,8 +42,12 @@ pub fn Bidirectional.resume<N, C, E>(
   incoming: fn(N) -> List<Step<N, C>> fails E,
   budget: Size? = none,
 ) -> Outcome<N, C, Bidirectional<N, C>> fails E | SearchError<N> {
+  claim if succeeds and budget is none { result is not :paused(_) }
+
   var allowance = Budget { left: budget }
   while @could_improve() {
+    invariant if budget is none { allowance.left is none }
+
     if not allowance.spend() { return :paused(self) }
     match @turn {
       :forward => @expand_forward(outgoing)

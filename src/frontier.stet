@@ -89,6 +89,9 @@ pub fn Frontier.search<N, C, E>(
   steps: fn(N) -> List<Step<N, C>> fails E,
   estimate: fn(N) -> C fails E,
 ) -> Progress fails E | SearchError<N> {
+  claim if old budget.left is none { budget.left is none }
+  claim if succeeds and result is :out_of_budget { budget.left == 0 }
+
   if goals.is_empty() { return :exhausted }
 
   while @next() is some(label) {

@@ -17,6 +17,8 @@ pub fn dijkstra<N: Key + Copy + Owned, C: Cost, E>(
   steps: fn(N) -> List<Step<N, C>> fails E,
   budget: Size? = none,
 ) -> Outcome<N, C, Dijkstra<N, C>> fails E | SearchError<N> {
+  claim if succeeds and budget is none { result is not :paused(_) }
+
   Dijkstra<N, C> { search: AStar.new(start, goals) }.resume(steps, budget)
 }
 
@@ -26,6 +28,8 @@ pub fn Dijkstra.resume<N, C, E>(
   steps: fn(N) -> List<Step<N, C>> fails E,
   budget: Size? = none,
 ) -> Outcome<N, C, Dijkstra<N, C>> fails E | SearchError<N> {
+  claim if succeeds and budget is none { result is not :paused(_) }
+
   match @search.resume(steps, _ => C.zero(), budget) {
     :found(route) => :found(route)
     :no_route => :no_route
@@ -43,6 +47,8 @@ pub fn a_star<N: Key + Copy + Owned, C: Cost, E>(
   estimate: fn(N) -> C fails E,
   budget: Size? = none,
 ) -> Outcome<N, C, AStar<N, C>> fails E | SearchError<N> {
+  claim if succeeds and budget is none { result is not :paused(_) }
+
   AStar<N, C>.new(start, goals).resume(steps, estimate, budget)
 }
 
@@ -57,6 +63,8 @@ pub fn AStar.resume<N, C, E>(
   estimate: fn(N) -> C fails E,
   budget: Size? = none,
 ) -> Outcome<N, C, AStar<N, C>> fails E | SearchError<N> {
+  claim if succeeds and budget is none { result is not :paused(_) }
+
   var allowance = Budget { left: budget }
   match @frontier.search(@goals, edit allowance, steps, estimate) {
     :reached(label) => :found(@frontier.route(label))
