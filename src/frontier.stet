@@ -37,14 +37,18 @@ pub type Progress = reached(Size) | exhausted | out_of_budget
 
 pub fn Frontier.forward_from(start: N, cost: C) -> Frontier<N, C> {
   var frontier = Frontier<N, C> { direction: :forward }
-  frontier.reach(start, cost, none, _ => C.zero())
+  frontier.add_origin(start, cost)
   frontier
 }
 
 pub fn Frontier.backward_from(goals: [N]) -> Frontier<N, C> {
   var frontier = Frontier<N, C> { direction: :backward }
-  for goal in goals { frontier.reach(goal, C.zero(), none, _ => C.zero()) }
+  for goal in goals { frontier.add_origin(goal, C.zero()) }
   frontier
+}
+
+fn Frontier.add_origin(edit self, node: N, cost: C) {
+  if @record(node, cost, none) is some(label) { @enqueue(label, C.zero()) }
 }
 
 // Labels are numbered from 0, in the order that they were made.
@@ -120,46 +124,68 @@ pub fn Frontier.expand<N, C, E>(
   estimate: fn(N) -> C fails E,
 ) fails E | SearchError<N> {
   entry = @queue.pop(comes_before) else panic("`next` has found a label to expand")
-  for step in steps(@node(entry.label)) {
-    if not C.zero().is_at_most(step.cost) {
-      fail match @direction {
-        :forward => SearchError<N>.negative_step(@node(entry.label), step.node)
-        :backward => SearchError<N>.negative_step(step.node, @node(entry.label))
-      }
-    }
-
-    sum = match @direction {
-      :forward => entry.cost.plus(step.cost)
-      :backward => step.cost.plus(entry.cost)
-    }
-
-    match sum {
-      some(cost) => @reach(step.node, cost, entry.label, estimate)
-      none => @has_overflowed = true
-    }
+  for step in checked_steps(@node(entry.label), @direction, steps) {
+    label = @follow(entry.label, step) else continue
+    @enqueue(label, checked_estimate(step.node, estimate))
   }
 }
 
-// Records and queues a way to reach a node, unless one that's as cheap is known. It makes no
+// Takes a step from a label's node. Returns the new label, if that's the best way so far.
+fn Frontier.follow(edit self, from: Size, step: Step<N, C>) -> Size? {
+  sum = match @direction {
+    :forward => @labels[from].cost.plus(step.cost)
+    :backward => step.cost.plus(@labels[from].cost)
+  }
+
+  cost = sum else {
+    @has_overflowed = true
+    return none
+  }
+
+  @record(step.node, cost, from)
+}
+
+// Makes a label for a way to reach a node, unless one that's as cheap is known. It makes no
 // difference whether the node was expanded before, which is how A* reopens it.
-fn Frontier.reach<N, C, E>(edit self, node: N, cost: C, parent: Size?, estimate: fn(N) -> C fails E)
-    fails E {
+fn Frontier.record(edit self, node: N, cost: C, parent: Size?) -> Size? {
   label = @labels.size
   position = Size(@cheapest.position_or_insert(node, label))
   edit best = @cheapest.value_at(position)
-  if best != label and @labels[best].cost.is_at_most(cost) { return }
+  if best != label and @labels[best].cost.is_at_most(cost) { return none }
 
   best = label
   @labels.push(Label { position, cost, parent })
-  match cost.plus(at_least_zero(estimate(node))) {
+  label
+}
+
+fn Frontier.enqueue(edit self, label: Size, estimate: C) {
+  cost = @labels[label].cost
+  match cost.plus(estimate) {
     some(bound) => @queue.push(Entry { bound, cost, label }, comes_before)
     none => @has_overflowed = true
   }
 }
 
-// A negative estimate doesn't overshoot, but at a goal it would let a costly route jump the queue.
-fn at_least_zero<C: Cost>(estimate: C) -> C {
-  if C.zero().is_at_most(estimate) { estimate } else { C.zero() }
+// Asks the caller for a node's steps, and fails if one of them is negative.
+fn checked_steps<N: Key + Copy + Owned, C: Cost, E>(
+  node: N,
+  direction: Direction,
+  steps: fn(N) -> List<Step<N, C>> fails E,
+) -> List<Step<N, C>> fails E | SearchError<N> {
+  listed = steps(node)
+  negative = listed.first_where(step => not C.zero().is_at_most(step.cost)) else return listed
+  fail match direction {
+    :forward => SearchError<N>.negative_step(node, negative.node)
+    :backward => SearchError<N>.negative_step(negative.node, node)
+  }
+}
+
+// Asks the caller for an estimate, and raises it to zero. A negative one doesn't overshoot, but at
+// a goal it would let a costly route jump the queue.
+fn checked_estimate<N: Key + Copy + Owned, C: Cost, E>(node: N, estimate: fn(N) -> C fails E) -> C
+    fails E {
+  guess = estimate(node)
+  if C.zero().is_at_most(guess) { guess } else { C.zero() }
 }
 
 // The lowest bound goes first. Of equal bounds, the one that has come furthest does, so A* crosses
