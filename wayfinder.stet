@@ -6,7 +6,8 @@ pub module
 part src/costs, src/one_way, src/bidirectional, src/alternatives
 
 import ./src/budget { Budget }
-import ./src/frontier { Direction, Frontier, Progress, Stop, origin_label }
+import ./src/frontier { Direction, Frontier, Progress, Stop, origin_label, route_is_real }
+import ./src/promises { Problem }
 
 // A step between the node that a function was asked about and `node`.
 pub data Step<N, C> { node: N, cost: C }

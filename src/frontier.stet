@@ -1,7 +1,10 @@
 // The part of a graph that a search has explored, and the queue of what to explore next.
 
+part frontier_proofs
+
 import ../wayfinder { Cost, Route, SearchError, Step }
 import ./budget { Budget }
+import ./promises { Problem }
 
 // One way to reach a node: the way to `parent`, and then one more step. A label never changes, and
 // a cheaper way gets a new one, so its cost is always that of the steps that lead to it.
@@ -28,6 +31,17 @@ pub type Frontier<N: Key + Copy + Owned, C: Cost> {
   queue: Heap<Entry<C>> = Heap(),
   pub readonly has_overflowed: Bool = false,  // A way was left out because its cost didn't fit.
 }
+  claim every at, label in @labels {
+    label.position < @cheapest.size
+      and (label.parent is none or label.parent is some(parent) and parent < at)
+  }
+  claim every position in 0..@cheapest.size {
+    @cheapest.value_at(position) < @labels.size
+      and @labels[@cheapest.value_at(position)].position == position
+  }
+  claim every entry in @queue.items() {
+    entry.label < @labels.size and identical(entry.cost, @labels[entry.label].cost)
+  }
 
 // A node on a route, with the whole cost of getting there.
 pub data Stop<N, C> { node: N, cost: C }
@@ -36,6 +50,10 @@ pub data Stop<N, C> { node: N, cost: C }
 pub type Progress = reached(Size) | exhausted | out_of_budget
 
 pub fn Frontier.forward_from(start: N, cost: C) -> Frontier<N, C> {
+  claim every problem: Problem<N, C> {
+    if problem.start == start and identical(cost, C.zero()) { result.is_sound(problem) }
+  }
+
   var frontier = Frontier<N, C> { direction: :forward }
   frontier.add_origin(start, cost)
   frontier
@@ -66,8 +84,16 @@ pub fn Frontier.cost(self, label: Size) -> read C { @labels[label].cost }
 
 // Returns the labels that lead from the origin to this one, in that order.
 fn Frontier.trail(self, label: Size) -> List<Size> {
+  require label < @labels.size
+  claim @is_trail(result, label)
+
   var trail: List<Size> = [label], at = label
   while @labels[at].parent is some(parent) {
+    invariant trail.size > 0 and trail[0] == label and trail[trail.size - 1] == at
+    invariant every each in trail { each < @labels.size }
+    invariant every i in 1..trail.size { @labels[trail[i - 1]].parent == trail[i] }
+    decreases at
+
     trail.push(parent)
     at = parent
   }
@@ -77,7 +103,12 @@ fn Frontier.trail(self, label: Size) -> List<Size> {
 }
 
 pub fn Frontier.route(self, label: Size) -> Route<N, C> {
-  Route { nodes: @trail(label).map(each => copy @node(each)), cost: @cost(label) }
+  claim @is_route_to(result, label)
+
+  trail = @trail(label)
+  route = Route { nodes: trail.map(each => copy @node(each)), cost: copy @cost(label) }
+  prove @is_route_along(route, trail, label)
+  route
 }
 
 pub fn Frontier.stops(self, label: Size) -> List<Stop<N, C>> {
@@ -95,10 +126,21 @@ pub fn Frontier.search<N, C, E>(
 ) -> Progress fails E | SearchError<N> {
   claim if old budget.left is none { budget.left is none }
   claim if succeeds and result is :out_of_budget { budget.left == 0 }
+  claim if succeeds and result is :reached(label) {
+    label < @label_count() and goals.has(@node(label))
+  }
+
+  claim every problem: Problem<N, C> {
+    if problem.has_steps(steps) and (old self).is_sound(problem) { @is_sound(problem) }
+  }
 
   if goals.is_empty() { return :exhausted }
 
   while @next() is some(label) {
+    invariant every problem: Problem<N, C> {
+      if problem.has_steps(steps) and (old self).is_sound(problem) { @is_sound(problem) }
+    }
+
     if goals.has(@node(label)) { return :reached(label) }
     if not budget.spend() { return :out_of_budget }
     @expand(steps, estimate)
@@ -110,6 +152,9 @@ pub fn Frontier.search<N, C, E>(
 // Returns the label to expand next, and leaves it in the queue. Labels that have been beaten since
 // they were queued are dropped on the way.
 pub fn Frontier.next(edit self) -> Size? {
+  claim identical(self, Frontier { ..old self, queue: @queue })
+  claim if result is some(label) { label < @labels.size }
+
   loop {
     label = (try @queue.peek()).label
     if @cheapest.value_at(@labels[label].position) == label { return label }
@@ -123,8 +168,18 @@ pub fn Frontier.expand<N, C, E>(
   steps: fn(N) -> List<Step<N, C>> fails E,
   estimate: fn(N) -> C fails E,
 ) fails E | SearchError<N> {
+  claim @grew_from(old self)
+  claim every problem: Problem<N, C> {
+    if problem.has_steps(steps) and (old self).is_sound(problem) { @is_sound(problem) }
+  }
+
   entry = @queue.pop(comes_before) else panic("`next` has found a label to expand")
   for step in checked_steps(@node(entry.label), @direction, steps) {
+    invariant @grew_from(old self)
+    invariant every problem: Problem<N, C> {
+      if problem.has_steps(steps) and (old self).is_sound(problem) { @is_sound(problem) }
+    }
+
     label = @follow(entry.label, step) else continue
     @enqueue(label, checked_estimate(step.node, estimate))
   }
@@ -132,6 +187,16 @@ pub fn Frontier.expand<N, C, E>(
 
 // Takes a step from a label's node. Returns the new label, if that's the best way so far.
 fn Frontier.follow(edit self, from: Size, step: Step<N, C>) -> Size? {
+  proved require from < @labels.size
+  claim @grew_from(old self)
+  claim if result is some(label) { label < @labels.size }
+  claim every problem: Problem<N, C> {
+    if (old self).is_sound(problem)
+        and problem.steps_from((old self).node(from)).any(each => identical(each, step)) {
+      @is_sound(problem)
+    }
+  }
+
   sum = match @direction {
     :forward => @labels[from].cost.plus(step.cost)
     :backward => step.cost.plus(@labels[from].cost)
@@ -148,6 +213,17 @@ fn Frontier.follow(edit self, from: Size, step: Step<N, C>) -> Size? {
 // Makes a label for a way to reach a node, unless one that's as cheap is known. It makes no
 // difference whether the node was expanded before, which is how A* reopens it.
 fn Frontier.record(edit self, node: N, cost: C, parent: Size?) -> Size? {
+  proved require if parent is some(from) { from < @labels.size }
+  claim @grew_from(old self)
+  claim if result is none { identical(self, old self) and @cheapest.has(node) }
+  claim if result is some(label) {
+    label == old @labels.size
+      and @labels.size == label + 1
+      and @node(label) == node
+      and identical(@labels[label].cost, cost)
+      and @labels[label].parent == parent
+  }
+
   label = @labels.size
   position = Size(@cheapest.position_or_insert(node, label))
   edit best = @cheapest.value_at(position)
@@ -159,6 +235,8 @@ fn Frontier.record(edit self, node: N, cost: C, parent: Size?) -> Size? {
 }
 
 fn Frontier.enqueue(edit self, label: Size, estimate: C) {
+  claim identical(self, Frontier { ..old self, queue: @queue, has_overflowed: @has_overflowed })
+
   cost = @labels[label].cost
   match cost.plus(estimate) {
     some(bound) => @queue.push(Entry { bound, cost, label }, comes_before)
@@ -172,6 +250,10 @@ fn checked_steps<N: Key + Copy + Owned, C: Cost, E>(
   direction: Direction,
   steps: fn(N) -> List<Step<N, C>> fails E,
 ) -> List<Step<N, C>> fails E | SearchError<N> {
+  claim every problem: Problem<N, C> {
+    if succeeds and problem.has_steps(steps) { identical(result[..], problem.steps_from(node)) }
+  }
+
   listed = steps(node)
   negative = listed.first_where(step => not C.zero().is_at_most(step.cost)) else return listed
   fail match direction {

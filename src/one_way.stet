@@ -18,6 +18,11 @@ pub fn dijkstra<N: Key + Copy + Owned, C: Cost, E>(
   budget: Size? = none,
 ) -> Outcome<N, C, Dijkstra<N, C>> fails E | SearchError<N> {
   claim if succeeds and budget is none { result is not :paused(_) }
+  claim every problem: Problem<N, C> {
+    if succeeds and problem.has_ends(start, goals) and problem.has_steps(steps) {
+      is_dijkstra_right(result, problem)
+    }
+  }
 
   Dijkstra<N, C> { search: AStar.new(start, goals) }.resume(steps, budget)
 }
@@ -29,6 +34,11 @@ pub fn Dijkstra.resume<N, C, E>(
   budget: Size? = none,
 ) -> Outcome<N, C, Dijkstra<N, C>> fails E | SearchError<N> {
   claim if succeeds and budget is none { result is not :paused(_) }
+  claim every problem: Problem<N, C> {
+    if succeeds and (old self).is_solving(problem) and problem.has_steps(steps) {
+      is_dijkstra_right(result, problem)
+    }
+  }
 
   match @search.resume(steps, _ => C.zero(), budget) {
     :found(route) => :found(route)
@@ -48,6 +58,11 @@ pub fn a_star<N: Key + Copy + Owned, C: Cost, E>(
   budget: Size? = none,
 ) -> Outcome<N, C, AStar<N, C>> fails E | SearchError<N> {
   claim if succeeds and budget is none { result is not :paused(_) }
+  claim every problem: Problem<N, C> {
+    if succeeds and problem.has_ends(start, goals) and problem.has_steps(steps) {
+      is_a_star_right(result, problem)
+    }
+  }
 
   AStar<N, C>.new(start, goals).resume(steps, estimate, budget)
 }
@@ -64,12 +79,55 @@ pub fn AStar.resume<N, C, E>(
   budget: Size? = none,
 ) -> Outcome<N, C, AStar<N, C>> fails E | SearchError<N> {
   claim if succeeds and budget is none { result is not :paused(_) }
+  claim every problem: Problem<N, C> {
+    if succeeds and (old self).is_solving(problem) and problem.has_steps(steps) {
+      is_a_star_right(result, problem)
+    }
+  }
 
   var allowance = Budget { left: budget }
   match @frontier.search(@goals, edit allowance, steps, estimate) {
-    :reached(label) => :found(@frontier.route(label))
+    :reached(label) => {
+      route = @frontier.route(label)
+      prove every problem: Problem<N, C> {
+        if @is_solving(problem) { problem.has_route(route) }
+      } by {
+        route_is_real(@frontier, route, label, problem)
+      }
+
+      :found(route)
+    }
     :exhausted if @frontier.has_overflowed => fail SearchError<N>.overflow
     :exhausted => :no_route
     :out_of_budget => :paused(self)
+  }
+}
+
+// Whether the search is partway through solving this problem.
+spec fn AStar.is_solving(self, problem: Problem<N, C>) -> Bool {
+  @goals == problem.goals and @frontier.is_sound(problem)
+}
+
+spec fn Dijkstra.is_solving(self, problem: Problem<N, C>) -> Bool { @search.is_solving(problem) }
+
+spec fn is_a_star_right<N: Key + Copy + Owned, C: Cost>(
+  outcome: Outcome<N, C, AStar<N, C>>,
+  problem: Problem<N, C>,
+) -> Bool {
+  match outcome {
+    :found(route) => problem.has_route(route)
+    :no_route => true
+    :paused(search) => search.is_solving(problem)
+  }
+}
+
+spec fn is_dijkstra_right<N: Key + Copy + Owned, C: Cost>(
+  outcome: Outcome<N, C, Dijkstra<N, C>>,
+  problem: Problem<N, C>,
+) -> Bool {
+  match outcome {
+    :found(route) => problem.has_route(route)
+    :no_route => true
+    :paused(search) => search.is_solving(problem)
   }
 }
