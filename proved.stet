@@ -1,11 +1,52 @@
 // This file is only here for its proofs. A generic function is proved for the types and functions
 // that it's given, so these call each search on an arbitrary graph.
 
-import ./wayfinder { Bidirectional, Outcome, Ranking, Step }
+import ./src/promises { Problem, is_lawful }
+import ./wayfinder { Bidirectional, Outcome, Ranking, Route, Step }
 
 pub data Graph { steps: Map<Int, List<Step<Int, Int>>> }
 
 fn Graph.steps_of(self, node: Int) -> List<Step<Int, Int>> { @steps.get(node) else [] }
+
+// However A* is paused, it ends with a real route that no other beats, or there's no route at all.
+pub fn search_in_stages(
+  start: Int,
+  goals: [Int],
+  graph: Graph,
+  estimates: Map<Int, Int>,
+  budgets: [Size],
+) -> Route<Int, Int>? {
+  spec problem = Problem {
+    start,
+    goals: Set.of(goals),
+    steps: SpecMap.of(graph.steps),
+    estimates: SpecMap.of(estimates),
+  }
+
+  claim if succeeds and result is some(route) {
+    problem.has_route(route) and problem.has_nothing_below(route.cost)
+  }
+
+  claim if succeeds and result is none { problem.has_no_path() }
+
+  proof built_in_costs_are_lawful()
+  var outcome =
+    wayfinder.a_star(start, goals, n => graph.steps_of(n), n => estimates.get(n) else 0, 0)
+  var stage: Size = 0
+  loop {
+    invariant problem.allows(outcome)
+      and (if outcome is :paused(search) { search.is_solving(problem) })
+
+    match take outcome {
+      :found(route) => return route
+      :no_route => return none
+      :paused(search) => outcome =
+        search.resume(n => graph.steps_of(n), n => estimates.get(n) else 0, budgets.get(stage))
+    }
+
+    stage += 1
+  }
+}
 
 pub fn search_both_ways(
   start: Int,
@@ -25,4 +66,9 @@ pub fn search_both_ways(
 
 pub fn rank(start: Int, goals: [Int], graph: Graph, budget: Size?) -> Ranking<Int, Int> {
   wayfinder.alternatives(start, goals, n => graph.steps_of(n), budget)
+}
+
+// The promises about the cheapest route suppose this of a cost.
+pub proof fn built_in_costs_are_lawful() {
+  claim is_lawful<Int>() and is_lawful<u32>() and is_lawful<u64>() and is_lawful<Duration>()
 }

@@ -6,8 +6,11 @@ pub module
 part src/costs, src/one_way, src/bidirectional, src/alternatives
 
 import ./src/budget { Budget }
-import ./src/frontier { Direction, Frontier, Progress, Stop, origin_label, route_is_real }
-import ./src/promises { Problem }
+import ./src/frontier {
+  Direction, Frontier, Progress, Stop, origin_label, drained_has_no_path, drained_has_no_walk,
+  first_is_cheapest, route_is_real,
+}
+import ./src/promises { Problem, always_answers, is_lawful }
 
 // A step between the node that a function was asked about and `node`.
 pub data Step<N, C> { node: N, cost: C }

@@ -4,7 +4,7 @@ part frontier_proofs
 
 import ../wayfinder { Cost, Route, SearchError, Step }
 import ./budget { Budget }
-import ./promises { Problem }
+import ./promises { Problem, always_answers, is_lawful, is_no_more }
 
 // One way to reach a node: the way to `parent`, and then one more step. A label never changes, and
 // a cheaper way gets a new one, so its cost is always that of the steps that lead to it.
@@ -42,6 +42,10 @@ pub type Frontier<N: Key + Copy + Owned, C: Cost> {
   claim every entry in @queue.items() {
     entry.label < @labels.size and identical(entry.cost, @labels[entry.label].cost)
   }
+  claim if is_lawful<C>() {
+    is_heap(@queue.items(), comes_before)
+      and every entry in @queue.items() { entry.cost.is_at_most(entry.bound) }
+  }
 
 // A node on a route, with the whole cost of getting there.
 pub data Stop<N, C> { node: N, cost: C }
@@ -52,6 +56,12 @@ pub type Progress = reached(Size) | exhausted | out_of_budget
 pub fn Frontier.forward_from(start: N, cost: C) -> Frontier<N, C> {
   claim every problem: Problem<N, C> {
     if problem.start == start and identical(cost, C.zero()) { result.is_sound(problem) }
+  }
+
+  claim every problem: Problem<N, C> {
+    if is_lawful<C>() and problem.start == start and identical(cost, C.zero()) {
+      result.is_complete(problem)
+    }
   }
 
   var frontier = Frontier<N, C> { direction: :forward }
@@ -134,9 +144,38 @@ pub fn Frontier.search<N, C, E>(
     if problem.has_steps(steps) and (old self).is_sound(problem) { @is_sound(problem) }
   }
 
+  claim every problem: Problem<N, C> {
+    if succeeds
+        and is_lawful<C>()
+        and problem.has_steps(steps)
+        and problem.has_estimates(estimate)
+        and problem.goals == goals
+        and (old self).is_complete(problem) {
+      @is_complete(problem)
+    }
+  }
+
+  claim if succeeds and result is :reached(label) { @is_first(label) }
+  claim if succeeds and result is :exhausted { goals.is_empty() or @is_drained() }
+  claim every problem: Problem<N, C> {
+    if fails and problem.has_steps(steps) and always_answers(steps) and always_answers(estimate) {
+      problem.has_negative_step()
+    }
+  }
+
   if goals.is_empty() { return :exhausted }
 
   while @next() is some(label) {
+    invariant every problem: Problem<N, C> {
+      if is_lawful<C>()
+          and problem.has_steps(steps)
+          and problem.has_estimates(estimate)
+          and problem.goals == goals
+          and (old self).is_complete(problem) {
+        @is_complete(problem)
+      }
+    }
+
     invariant every problem: Problem<N, C> {
       if problem.has_steps(steps) and (old self).is_sound(problem) { @is_sound(problem) }
     }
@@ -154,10 +193,19 @@ pub fn Frontier.search<N, C, E>(
 pub fn Frontier.next(edit self) -> Size? {
   claim identical(self, Frontier { ..old self, queue: @queue })
   claim if result is some(label) { label < @labels.size }
+  claim if result is some(label) { @is_first(label) } else { @is_drained() }
+  claim every problem: Problem<N, C> {
+    if (old self).is_complete(problem) { @is_complete(problem) }
+  }
 
   loop {
+    invariant every problem: Problem<N, C> {
+      if (old self).is_complete(problem) { @is_complete(problem) }
+    }
+
     label = (try @queue.peek()).label
     if @cheapest.value_at(@labels[label].position) == label { return label }
+    proof entries_are_ranked(@queue.items())
     @queue.pop(comes_before)
   }
 }
@@ -173,8 +221,39 @@ pub fn Frontier.expand<N, C, E>(
     if problem.has_steps(steps) and (old self).is_sound(problem) { @is_sound(problem) }
   }
 
+  claim every problem: Problem<N, C> {
+    if succeeds
+        and is_lawful<C>()
+        and problem.has_steps(steps)
+        and problem.has_estimates(estimate)
+        and (every first: Size {
+          if (old self).is_first(first) { not problem.goals.has((old self).node(first)) }
+        })
+        and (old self).is_complete(problem) {
+      @is_complete(problem)
+    }
+  }
+
+  claim every problem: Problem<N, C> {
+    if fails and problem.has_steps(steps) and always_answers(steps) and always_answers(estimate) {
+      problem.has_negative_step()
+    }
+  }
+
+  proof entries_are_ranked(@queue.items())
   entry = @queue.pop(comes_before) else panic("`next` has found a label to expand")
-  for step in checked_steps(@node(entry.label), @direction, steps) {
+  listed = checked_steps(@node(entry.label), @direction, steps)
+  for at, step in listed {
+    invariant if is_lawful<C>() and @direction == :forward {
+      every done in 0..at { @has_followed(entry.cost, listed[done]) }
+    }
+
+    invariant every problem: Problem<N, C> {
+      if is_lawful<C>() and problem.has_estimates(estimate) and (old self).is_complete(problem) {
+        @is_complete_but(problem, entry.label, none)
+      }
+    }
+
     invariant @grew_from(old self)
     invariant every problem: Problem<N, C> {
       if problem.has_steps(steps) and (old self).is_sound(problem) { @is_sound(problem) }
@@ -194,6 +273,17 @@ fn Frontier.follow(edit self, from: Size, step: Step<N, C>) -> Size? {
     if (old self).is_sound(problem)
         and problem.steps_from((old self).node(from)).any(each => identical(each, step)) {
       @is_sound(problem)
+    }
+  }
+
+  claim if is_lawful<C>() and @direction == :forward {
+    @keeps_up_with(old self) and @has_followed(@labels[from].cost, step)
+  }
+
+  claim if result is some(label) { @node(label) == step.node }
+  claim every problem: Problem<N, C> {
+    if is_lawful<C>() and (old self).is_complete_but(problem, from, none) {
+      @is_complete_but(problem, from, result)
     }
   }
 
@@ -224,6 +314,14 @@ fn Frontier.record(edit self, node: N, cost: C, parent: Size?) -> Size? {
       and @labels[label].parent == parent
   }
 
+  claim identical(@queue, old @queue) and @has_overflowed == old @has_overflowed
+  claim if is_lawful<C>() { @keeps_up_with(old self) and @reaches(node, cost) }
+  claim every position in 0..@cheapest.size {
+    @cheapest.value_at(position) == result
+      or position < old @cheapest.size
+        and @cheapest.value_at(position) == (old @cheapest).value_at(position)
+  }
+
   label = @labels.size
   position = Size(@cheapest.position_or_insert(node, label))
   edit best = @cheapest.value_at(position)
@@ -235,11 +333,26 @@ fn Frontier.record(edit self, node: N, cost: C, parent: Size?) -> Size? {
 }
 
 fn Frontier.enqueue(edit self, label: Size, estimate: C) {
+  require label < @labels.size
+  proved require if is_lawful<C>() { C.zero().is_at_most(estimate) }
   claim identical(self, Frontier { ..old self, queue: @queue, has_overflowed: @has_overflowed })
+  claim if old @has_overflowed { @has_overflowed }
+  claim every problem: Problem<N, C> {
+    every expanding: Size? {
+      if is_lawful<C>()
+          and estimate.is_at_most(problem.estimate_at(@node(label)))
+          and (old self).is_complete_but(problem, expanding, label) {
+        @is_complete_but(problem, expanding, none)
+      }
+    }
+  }
 
   cost = @labels[label].cost
   match cost.plus(estimate) {
-    some(bound) => @queue.push(Entry { bound, cost, label }, comes_before)
+    some(bound) => {
+      proof entries_are_ranked(@queue.items() + [Entry { bound, cost, label }])
+      @queue.push(Entry { bound, cost, label }, comes_before)
+    }
     none => @has_overflowed = true
   }
 }
@@ -250,8 +363,16 @@ fn checked_steps<N: Key + Copy + Owned, C: Cost, E>(
   direction: Direction,
   steps: fn(N) -> List<Step<N, C>> fails E,
 ) -> List<Step<N, C>> fails E | SearchError<N> {
+  claim if succeeds {
+    every step in result { C.zero().is_at_most(step.cost) }
+  }
+
   claim every problem: Problem<N, C> {
     if succeeds and problem.has_steps(steps) { identical(result[..], problem.steps_from(node)) }
+  }
+
+  claim every problem: Problem<N, C> {
+    if fails and problem.has_steps(steps) and always_answers(steps) { problem.has_negative_step() }
   }
 
   listed = steps(node)
@@ -266,6 +387,13 @@ fn checked_steps<N: Key + Copy + Owned, C: Cost, E>(
 // a goal it would let a costly route jump the queue.
 fn checked_estimate<N: Key + Copy + Owned, C: Cost, E>(node: N, estimate: fn(N) -> C fails E) -> C
     fails E {
+  claim if succeeds and is_lawful<C>() { C.zero().is_at_most(result) }
+  claim every problem: Problem<N, C> {
+    if succeeds and problem.has_estimates(estimate) { identical(result, problem.estimate_at(node)) }
+  }
+
+  claim if always_answers(estimate) { succeeds }
+
   guess = estimate(node)
   if C.zero().is_at_most(guess) { guess } else { C.zero() }
 }

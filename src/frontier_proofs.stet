@@ -59,3 +59,158 @@ pub proof fn route_is_real<N: Key + Copy + Owned, C: Cost>(
     }
   }
 }
+
+// Whether a way to `node` is known that costs at most `cost`.
+spec fn Frontier.reaches(self, node: N, cost: C) -> Bool {
+  @cheapest.get(node) is some(label) and @labels[label].cost.is_at_most(cost)
+}
+
+// Whether a step has been taken from a node that was reached at `cost`.
+spec fn Frontier.has_followed(self, cost: C, step: Step<N, C>) -> Bool {
+  if cost.plus(step.cost) is some(sum) { @reaches(step.node, sum) } else { @has_overflowed }
+}
+
+// Whether the label is in the queue, no later than its estimate puts it, unless that overflowed.
+spec fn Frontier.is_waiting(self, label: Size, problem: Problem<N, C>) -> Bool {
+  bound = @labels[label].cost.plus(problem.estimate_at(@node(label)))
+  (bound is none and @has_overflowed)
+    or any entry in @queue.items() { entry.label == label and is_no_more(entry.bound, bound) }
+}
+
+spec fn Frontier.is_expanded(self, label: Size, problem: Problem<N, C>) -> Bool {
+  not problem.goals.has(@node(label)) and every step in problem.steps_from(@node(label)) {
+    C.zero().is_at_most(step.cost) and @has_followed(@labels[label].cost, step)
+  }
+}
+
+// No way forward has been lost: each node's best label is either waiting or expanded.
+pub spec fn Frontier.is_complete(self, problem: Problem<N, C>) -> Bool {
+  @is_complete_but(problem, none, none)
+}
+
+// In the middle of an expansion, up to two labels are neither.
+spec fn Frontier.is_complete_but(
+  self,
+  problem: Problem<N, C>,
+  expanding: Size?,
+  unqueued: Size?,
+) -> Bool {
+  @direction == :forward
+    and @reaches(problem.start, C.zero())
+    and every position in 0..@cheapest.size {
+      label = @cheapest.value_at(position)
+      label == expanding
+        or label == unqueued
+        or @is_waiting(label, problem)
+        or @is_expanded(label, problem)
+    }
+}
+
+// Whatever had been reached still has, at no more cost.
+spec fn Frontier.keeps_up_with(self, earlier: Frontier<N, C>) -> Bool {
+  (if earlier.has_overflowed { @has_overflowed }) and every node: N {
+    every cost: C {
+      if earlier.reaches(node, cost) { @reaches(node, cost) }
+    }
+  }
+}
+
+pub spec fn Frontier.is_first(self, label: Size) -> Bool {
+  @queue.items().size > 0 and @queue.items()[0].label == label
+}
+
+pub spec fn Frontier.is_drained(self) -> Bool { @queue.items().size == 0 }
+
+proof fn entries_are_ranked<C: Cost>(entries: [Entry<C>]) {
+  claim if is_lawful<C>() { is_strict_weak_order(entries, comes_before) }
+}
+
+// The search keeps up with any walk, until it comes to a node that's waiting in the queue.
+proof fn keeps_pace<N: Key + Copy + Owned, C: Cost>(
+  frontier: Frontier<N, C>,
+  problem: Problem<N, C>,
+  nodes: List<N>,
+  totals: List<C>,
+  at: Int,
+) {
+  require is_lawful<C>(), frontier.is_complete(problem)
+  require problem.has_walk(nodes, totals), problem.never_overshoots(nodes, totals)
+  require 0 <= at < nodes.size, frontier.reaches(nodes[at], totals[at])
+  decreases nodes.size - at
+  claim any entry in frontier.queue.items() { entry.bound.is_at_most(totals[totals.size - 1]) }
+
+  if frontier.cheapest.get(nodes[at]) is some(label) {
+    prove frontier.node(label) == nodes[at]
+    prove frontier.is_waiting(label, problem) or frontier.is_expanded(label, problem)
+    if frontier.is_expanded(label, problem) {
+      prove problem.has_step(nodes[at], totals[at], nodes[at + 1], totals[at + 1])
+      keeps_pace(frontier, problem, nodes, totals, at + 1)
+    }
+  }
+}
+
+// So the label at the front of the queue costs no more than any walk.
+pub proof fn first_is_cheapest<N: Key + Copy + Owned, C: Cost>(
+  frontier: Frontier<N, C>,
+  problem: Problem<N, C>,
+  label: Size,
+) {
+  require is_lawful<C>(), frontier.is_complete(problem), frontier.is_first(label)
+  claim problem.has_nothing_below(frontier.labels[label].cost)
+
+  entries_are_ranked(frontier.queue.items())
+  prove is_minimum(frontier.queue.items()[0], frontier.queue.items(), comes_before)
+  prove every nodes: List<N> {
+    every totals: List<C> {
+      if problem.has_walk(nodes, totals) and problem.never_overshoots(nodes, totals) {
+        frontier.labels[label].cost.is_at_most(totals[totals.size - 1])
+      }
+    }
+  } by {
+    keeps_pace(frontier, problem, nodes, totals, 0)
+  }
+}
+
+pub proof fn drained_has_no_walk<N: Key + Copy + Owned, C: Cost>(
+  frontier: Frontier<N, C>,
+  problem: Problem<N, C>,
+) {
+  require is_lawful<C>(), frontier.is_complete(problem), frontier.is_drained()
+  claim problem.has_no_walk()
+
+  prove every nodes: List<N> {
+    every totals: List<C> {
+      not (problem.has_walk(nodes, totals) and problem.never_overshoots(nodes, totals))
+    }
+  } by {
+    keeps_pace(frontier, problem, nodes, totals, 0)
+  }
+}
+
+// With nothing waiting, the search has reached every node of any path, and none is a goal.
+proof fn covers_path<N: Key + Copy + Owned, C: Cost>(
+  frontier: Frontier<N, C>,
+  problem: Problem<N, C>,
+  nodes: List<N>,
+  at: Int,
+) {
+  require frontier.is_complete(problem), frontier.is_drained(), not frontier.has_overflowed
+  require problem.has_path(nodes), 0 <= at < nodes.size
+  claim frontier.cheapest.get(nodes[at]) is some(label)
+    and frontier.node(label) == nodes[at]
+    and frontier.is_expanded(label, problem)
+
+  if at > 0 { covers_path(frontier, problem, nodes, at - 1) }
+}
+
+pub proof fn drained_has_no_path<N: Key + Copy + Owned, C: Cost>(
+  frontier: Frontier<N, C>,
+  problem: Problem<N, C>,
+) {
+  require frontier.is_complete(problem), frontier.is_drained(), not frontier.has_overflowed
+  claim problem.has_no_path()
+
+  prove every nodes: List<N> { not problem.has_path(nodes) } by {
+    covers_path(frontier, problem, nodes, nodes.size - 1)
+  }
+}

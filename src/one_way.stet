@@ -19,8 +19,12 @@ pub fn dijkstra<N: Key + Copy + Owned, C: Cost, E>(
 ) -> Outcome<N, C, Dijkstra<N, C>> fails E | SearchError<N> {
   claim if succeeds and budget is none { result is not :paused(_) }
   claim every problem: Problem<N, C> {
-    if succeeds and problem.has_ends(start, goals) and problem.has_steps(steps) {
-      is_dijkstra_right(result, problem)
+    if problem.has_ends(start, goals) and problem.has_steps(steps) and problem.has_no_estimates() {
+      if succeeds {
+        problem.allows(result) and (if result is :paused(search) { search.is_solving(problem) })
+      } else if always_answers(steps) {
+        problem.allows_failure()
+      }
     }
   }
 
@@ -35,8 +39,12 @@ pub fn Dijkstra.resume<N, C, E>(
 ) -> Outcome<N, C, Dijkstra<N, C>> fails E | SearchError<N> {
   claim if succeeds and budget is none { result is not :paused(_) }
   claim every problem: Problem<N, C> {
-    if succeeds and (old self).is_solving(problem) and problem.has_steps(steps) {
-      is_dijkstra_right(result, problem)
+    if (old self).is_solving(problem) and problem.has_steps(steps) and problem.has_no_estimates() {
+      if succeeds {
+        problem.allows(result) and (if result is :paused(search) { search.is_solving(problem) })
+      } else if always_answers(steps) {
+        problem.allows_failure()
+      }
     }
   }
 
@@ -59,8 +67,14 @@ pub fn a_star<N: Key + Copy + Owned, C: Cost, E>(
 ) -> Outcome<N, C, AStar<N, C>> fails E | SearchError<N> {
   claim if succeeds and budget is none { result is not :paused(_) }
   claim every problem: Problem<N, C> {
-    if succeeds and problem.has_ends(start, goals) and problem.has_steps(steps) {
-      is_a_star_right(result, problem)
+    if problem.has_ends(start, goals)
+        and problem.has_steps(steps)
+        and problem.has_estimates(estimate) {
+      if succeeds {
+        problem.allows(result) and (if result is :paused(search) { search.is_solving(problem) })
+      } else if always_answers(steps) and always_answers(estimate) {
+        problem.allows_failure()
+      }
     }
   }
 
@@ -80,8 +94,14 @@ pub fn AStar.resume<N, C, E>(
 ) -> Outcome<N, C, AStar<N, C>> fails E | SearchError<N> {
   claim if succeeds and budget is none { result is not :paused(_) }
   claim every problem: Problem<N, C> {
-    if succeeds and (old self).is_solving(problem) and problem.has_steps(steps) {
-      is_a_star_right(result, problem)
+    if (old self).is_solving(problem)
+        and problem.has_steps(steps)
+        and problem.has_estimates(estimate) {
+      if succeeds {
+        problem.allows(result) and (if result is :paused(search) { search.is_solving(problem) })
+      } else if always_answers(steps) and always_answers(estimate) {
+        problem.allows_failure()
+      }
     }
   }
 
@@ -89,45 +109,57 @@ pub fn AStar.resume<N, C, E>(
   match @frontier.search(@goals, edit allowance, steps, estimate) {
     :reached(label) => {
       route = @frontier.route(label)
-      prove every problem: Problem<N, C> {
-        if @is_solving(problem) { problem.has_route(route) }
-      } by {
-        route_is_real(@frontier, route, label, problem)
-      }
-
+      proof found_is_right(self, label, route)
       :found(route)
     }
-    :exhausted if @frontier.has_overflowed => fail SearchError<N>.overflow
-    :exhausted => :no_route
+    :exhausted => {
+      proof exhausted_is_right(self)
+      if @frontier.has_overflowed { fail SearchError<N>.overflow }
+      :no_route
+    }
     :out_of_budget => :paused(self)
   }
 }
 
 // Whether the search is partway through solving this problem.
-spec fn AStar.is_solving(self, problem: Problem<N, C>) -> Bool {
-  @goals == problem.goals and @frontier.is_sound(problem)
+internal spec fn AStar.is_solving(self, problem: Problem<N, C>) -> Bool {
+  @goals == problem.goals
+    and @frontier.is_sound(problem)
+    and (if is_lawful<C>() { @frontier.is_complete(problem) })
 }
 
-spec fn Dijkstra.is_solving(self, problem: Problem<N, C>) -> Bool { @search.is_solving(problem) }
+internal spec fn Dijkstra.is_solving(self, problem: Problem<N, C>) -> Bool {
+  @search.is_solving(problem)
+}
 
-spec fn is_a_star_right<N: Key + Copy + Owned, C: Cost>(
-  outcome: Outcome<N, C, AStar<N, C>>,
-  problem: Problem<N, C>,
-) -> Bool {
-  match outcome {
-    :found(route) => problem.has_route(route)
-    :no_route => true
-    :paused(search) => search.is_solving(problem)
+proof fn found_is_right<N: Key + Copy + Owned, C: Cost>(
+  search: AStar<N, C>,
+  label: Size,
+  route: Route<N, C>,
+) {
+  require search.frontier.is_route_to(route, label),
+    search.frontier.is_first(label),
+    search.goals.has(search.frontier.node(label))
+  claim every problem: Problem<N, C> {
+    if search.is_solving(problem) {
+      problem.has_route(route) and (if is_lawful<C>() { problem.has_nothing_below(route.cost) })
+    }
+  } by {
+    route_is_real(search.frontier, route, label, problem)
+    if is_lawful<C>() { first_is_cheapest(search.frontier, problem, label) }
   }
 }
 
-spec fn is_dijkstra_right<N: Key + Copy + Owned, C: Cost>(
-  outcome: Outcome<N, C, Dijkstra<N, C>>,
-  problem: Problem<N, C>,
-) -> Bool {
-  match outcome {
-    :found(route) => problem.has_route(route)
-    :no_route => true
-    :paused(search) => search.is_solving(problem)
+proof fn exhausted_is_right<N: Key + Copy + Owned, C: Cost>(search: AStar<N, C>) {
+  require search.goals.is_empty() or search.frontier.is_drained()
+  claim every problem: Problem<N, C> {
+    if search.is_solving(problem) and is_lawful<C>() {
+      problem.has_no_walk() and (search.frontier.has_overflowed or problem.has_no_path())
+    }
+  } by {
+    if search.frontier.is_drained() {
+      drained_has_no_walk(search.frontier, problem)
+      if not search.frontier.has_overflowed { drained_has_no_path(search.frontier, problem) }
+    }
   }
 }

@@ -1,17 +1,23 @@
 // The words that the searches' claims are written in. None of this is ever built.
 
-import ../wayfinder { Cost, Route, Step }
+import ../wayfinder { Cost, Outcome, Route, Step }
 
 // Everything that a search is about, as data. The claims are for every problem that the caller's
 // functions describe, so the proofs never have to look inside those.
-pub data Problem<N: Key + Copy + Owned, C: Cost> {
+pub spec data Problem<N: Key + Copy + Owned, C: Cost> {
   start: N,
   goals: Set<N>,
-  steps: Map<N, List<Step<N, C>>>,
+  steps: SpecMap<N, List<Step<N, C>>>,
+  estimates: SpecMap<N, C>,
 }
 
 pub spec fn Problem.steps_from(self, node: N) -> [Step<N, C>] {
   if @steps.get(node) is some(listed) { listed } else { [] }
+}
+
+// A negative estimate says no more than zero does.
+pub spec fn Problem.estimate_at(self, node: N) -> C {
+  if @estimates.get(node) is some(guess) and C.zero().is_at_most(guess) { guess } else { C.zero() }
 }
 
 pub spec fn Problem.has_ends(self, start: N, goals: [N]) -> Bool {
@@ -24,6 +30,18 @@ pub spec fn Problem.has_steps<N, C, E>(self, steps: fn(N) -> List<Step<N, C>> fa
   every node: N {
     if steps(node) returns listed { identical(listed[..], @steps_from(node)) }
   }
+}
+
+// Whether `estimate` gives the problem's estimate, for each node that it doesn't fail on.
+pub spec fn Problem.has_estimates<N, C, E>(self, estimate: fn(N) -> C fails E) -> Bool {
+  opaque
+  every node: N {
+    if estimate(node) returns guess { identical(guess, @estimates.get(node) else C.zero()) }
+  }
+}
+
+pub spec fn Problem.has_no_estimates(self) -> Bool {
+  every node: N { @estimates.get(node) is none }
 }
 
 // Whether a step leads from one node to another, and takes the total from `before` to `after`.
@@ -48,4 +66,99 @@ pub spec fn Problem.has_route(self, route: Route<N, C>) -> Bool {
   any totals: List<C> {
     @has_walk(route.nodes, totals) and identical(totals[totals.size - 1], route.cost)
   }
+}
+
+// Whether the total so far plus the estimate is never more than a walk's whole cost. That's true of
+// every walk if no step is negative, no estimate overshoots and addition is associative.
+pub spec fn Problem.never_overshoots(self, nodes: [N], totals: [C]) -> Bool {
+  nodes.size == totals.size and every i, total in totals {
+    total.plus(@estimate_at(nodes[i])) is some(bound) and bound.is_at_most(totals[totals.size - 1])
+  }
+}
+
+// Whether no such walk costs less than `cost`.
+pub spec fn Problem.has_nothing_below(self, cost: C) -> Bool {
+  every nodes: List<N> {
+    every totals: List<C> {
+      if @has_walk(nodes, totals) and @never_overshoots(nodes, totals) {
+        cost.is_at_most(totals[totals.size - 1])
+      }
+    }
+  }
+}
+
+// Whether steps lead from the start through `nodes` to a goal, whatever they cost.
+pub spec fn Problem.has_path(self, nodes: [N]) -> Bool {
+  nodes.size > 0
+    and nodes[0] == @start
+    and @goals.has(nodes[nodes.size - 1])
+    and every i in 1..nodes.size {
+      any step in @steps_from(nodes[i - 1]) { step.node == nodes[i] }
+    }
+}
+
+pub spec fn Problem.has_no_path(self) -> Bool {
+  every nodes: List<N> { not @has_path(nodes) }
+}
+
+// The promise about a search that returns. A route is real and the cheapest, and `no_route` is
+// true.
+pub spec fn Problem.allows<N, C, Search>(self, outcome: Outcome<N, C, Search>) -> Bool {
+  match outcome {
+    :found(route) => @has_route(route) and (if is_lawful<C>() { @has_nothing_below(route.cost) })
+    :no_route => if is_lawful<C>() { @has_no_path() }
+    :paused(_) => true
+  }
+}
+
+// The promise about a search that fails, unless one of the caller's functions did.
+pub spec fn Problem.allows_failure(self) -> Bool {
+  if is_lawful<C>() { @has_negative_step() or @has_no_walk() }
+}
+
+pub spec fn Problem.has_negative_step(self) -> Bool {
+  any node: N {
+    any step in @steps_from(node) { not C.zero().is_at_most(step.cost) }
+  }
+}
+
+// Whether every walk overflows, or has an estimate that overshoots.
+pub spec fn Problem.has_no_walk(self) -> Bool {
+  every nodes: List<N> {
+    every totals: List<C> {
+      not (@has_walk(nodes, totals) and @never_overshoots(nodes, totals))
+    }
+  }
+}
+
+pub spec fn always_answers<N: Key + Copy + Owned, T: Owned, E>(ask: fn(N) -> T fails E) -> Bool {
+  opaque
+  every node: N { ask(node) returns _ }
+}
+
+// Whether costs are ranked, adding zero changes nothing, and addition preserves order.
+pub spec fn is_lawful<C: Cost>() -> Bool {
+  (every a: C { a.plus(C.zero()) is some(sum) and identical(sum, a) })
+    and (every a: C {
+      every b: C { a.is_at_most(b) or b.is_at_most(a) }
+    })
+    and every a: C {
+      every b: C {
+        every c: C { preserves_order(a, b, c) }
+      }
+    }
+}
+
+// This is only about adding what isn't negative, since an Int can also overflow downward.
+spec fn preserves_order<C: Cost>(a: C, b: C, c: C) -> Bool {
+  if a.is_at_most(b) {
+    (if b.is_at_most(c) { a.is_at_most(c) })
+      and (if C.zero().is_at_most(c) { is_no_more(a.plus(c), b.plus(c)) })
+      and (if C.zero().is_at_most(a) { is_no_more(c.plus(a), c.plus(b)) })
+  }
+}
+
+// Compares two sums. One that doesn't fit is more than any that does.
+pub spec fn is_no_more<C: Cost>(sum: C?, other: C?) -> Bool {
+  if other is some(high) { sum is some(low) and low.is_at_most(high) } else { true }
 }
