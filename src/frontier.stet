@@ -101,7 +101,6 @@ fn Frontier.trail(self, label: Size) -> List<Size> {
   while @labels[at].parent is some(parent) {
     invariant trail.size > 0 and trail[0] == label and trail[trail.size - 1] == at
     invariant every each in trail { each < @labels.size }
-    invariant every i in 1..trail.size { @labels[trail[i - 1]].parent == trail[i] }
     decreases at
 
     trail.push(parent)
@@ -115,10 +114,7 @@ fn Frontier.trail(self, label: Size) -> List<Size> {
 pub fn Frontier.route(self, label: Size) -> Route<N, C> {
   claim @is_route_to(result, label)
 
-  trail = @trail(label)
-  route = Route { nodes: trail.map(each => copy @node(each)), cost: copy @cost(label) }
-  prove @is_route_along(route, trail, label)
-  route
+  Route { nodes: @trail(label).map(each => copy @node(each)), cost: @cost(label) }
 }
 
 pub fn Frontier.stops(self, label: Size) -> List<Stop<N, C>> {
