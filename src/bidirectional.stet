@@ -61,7 +61,8 @@ pub fn Bidirectional.resume<N, C, E>(
 }
 
 // The first meeting needn't be the best. A route that hasn't been met yet passes through a node in
-// each queue, so it costs at least the sum of their fronts.
+// each queue, so it costs at least the sum of their fronts. This also stops the search before both
+// sides have expanded the same node, which keeps loops out of the route.
 fn Bidirectional.could_improve(edit self) -> Bool {
   ahead = @forward.next() else return false
   behind = @backward.next() else return false
@@ -90,8 +91,7 @@ fn Bidirectional.expand_backward<N, C, E>(edit self, incoming: fn(N) -> List<Ste
   @turn = :forward
 }
 
-// A tie has to keep the earlier meeting. If the two halves of a route shared a second node, they
-// would have met there first at no greater cost, so this is what keeps loops out of the route.
+// Keeps the meeting if it beats the best so far.
 fn Bidirectional.meet(edit self, forward: Size, backward: Size) {
   cost = @forward.cost(forward).plus(@backward.cost(backward)) else return
   if @best is some(best) and best.cost.is_at_most(cost) { return }

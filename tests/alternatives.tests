@@ -22,6 +22,11 @@ test "a route ends at the first goal that it reaches" {
   expect ranked(graph, [0, 2], 9) == [([0], 0)]
 }
 
+test "of two alternatives that tie, the one that was found first comes first" {
+  graph = Graph.of([(0, 1, 1), (1, 4, 1), (0, 2, 2), (2, 4, 2), (1, 3, 1), (3, 4, 2)])
+  expect ranked(graph, [4], 9) == [([0, 1, 4], 2), ([0, 2, 4], 4), ([0, 1, 3, 4], 4)]
+}
+
 test "parallel steps make one route, at the cheaper cost" {
   expect ranked(Graph.of([(0, 1, 5), (0, 1, 2)]), [1], 9) == [([0, 1], 2)]
 }

@@ -22,6 +22,13 @@ test "the backward half adds its costs in the order that they're traveled" {
   expect search(graph, [6]) is :found(Route { cost: Word { letters: "abcdef" }, .. })
 }
 
+test "the test for when to stop adds its costs in that order too" {
+  // The fronts come to be "a" and "b", when the best route so far is "ba".
+  edges = [(0, 1, "a"), (1, 2, ""), (2, 3, "b"), (0, 3, "ba")]
+  graph = Graph.of(edges.map(((from, to, letters)) => (from, to, Word { letters })))
+  expect search(graph, [3]) is :found(Route { nodes: [0, 1, 2, 3], .. })
+}
+
 test "a negative step is reported in its own direction, from either side" {
   expect search(Graph.of([(0, 1, -1), (1, 2, 1)]), [2]) fails :negative_step(0, 1)
   expect search(Graph.of([(0, 1, 1), (1, 2, -1)]), [2]) fails :negative_step(1, 2)
