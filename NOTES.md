@@ -14,3 +14,13 @@ These suppose that costs are non-negative, that addition is associative and pres
 4. A call never expands more nodes than my budget, and pausing never changes the answer.
 5. Alternatives come cheapest first, with none repeated and none skipped.
 6. A negative step that a search meets, or a cost too large for its type, never silently gives me a wrong answer.
+
+## Other rules that a user would notice
+- The same call always gives the same route. Among nodes that tie, the one that has cost the most so far is expanded first, and then the one that was reached first, so the order of a node's steps can decide between equal routes. Different methods may choose different ones.
+- Among alternatives that tie, the one that was found first is given first.
+- A start that's a goal gives a route of that one node, at zero cost, and no alternatives. No goals gives `:no_route`, and expands nothing.
+- An estimate that's negative or NaN counts as zero. One that overshoots still gives a real route at its real cost, but maybe not the cheapest.
+- A call pauses only if it needs another expansion, so a budget of 0 can still give an answer.
+- A bidirectional search expands from each end in turn, so it ends if either end can reach only finitely many nodes.
+- An infinite float counts as an overflow. To block a step, leave it out.
+- A `resume` that fails returns no search, and a `cheapest_routes` that fails returns none of its routes. Keep a copy of the search to try again, or use `alternatives` to get routes one at a time.

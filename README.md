@@ -1,2 +1,70 @@
 # wayfinder
-Finds the cheapest route from a start to any of several goals, in a graph that is discovered as the search goes.
+Finds the cheapest route from a start to any of several goals, in a graph that is discovered as the search goes. It has Dijkstra's search, A* and bidirectional search, and ranks alternative routes by Yen's algorithm. Any of them can pause and resume.
+
+Add it to your program with `stet add PATH/TO/wayfinder local/wayfinder`.
+
+```stet
+import local/wayfinder { Step }
+
+// Lists the steps out of a node.
+fn moves(number: Int) -> List<Step<Int, Int>> {
+  [Step { node: number + 1, cost: 1 }, Step { node: number * 2, cost: 2 }]
+}
+
+fn main() {
+  if wayfinder.dijkstra(1, [11, 40], moves) is :found(route) {
+    Console.print("{route.nodes} costs {route.cost}")  // [1, 2, 4, 5, 10, 11] costs 7
+  }
+
+  // The same search, three expansions at a time.
+  var outcome = wayfinder.dijkstra(1, [11, 40], moves, budget: 3)
+  while outcome is :paused(search) { outcome = search.resume(moves, budget: 3) }
+
+  for route in wayfinder.cheapest_routes(1, [11, 40], moves, count: 3) {
+    Console.print("{route.nodes} costs {route.cost}")
+  }
+}
+```
+
+demo/game.stet spreads A* across a game's frames, and demo/journeys.stet offers itineraries, with a cost type of its own.
+
+## The calls
+| Call | What it returns |
+|-|-|
+| `dijkstra(start, goals, steps)` | `:found(route)`, `:no_route` or `:paused(search)` |
+| `a_star(start, goals, steps, estimate)` | The same. `estimate` guesses the cost from a node to the nearest goal, and mustn't overshoot. It needn't be consistent. |
+| `bidirectional(start, goals, outgoing, incoming)` | The same. `incoming` lists the steps into a node, each with the node that it comes from. |
+| `alternatives(start, goals, steps)` | `:found(route, search)`, `:no_route` or `:paused(search)`. Resume the search for the next cheapest loop-free route. |
+| `cheapest_routes(start, goals, steps, count)` | A list of the first `count` alternatives. |
+
+A route has its `nodes`, from the start to the first goal that it reaches, and its `cost`. Each alternative after the first takes up to one search for each step of the route before it.
+
+**Nodes** are of any type that can be a Map's key, such as an integer, a Text, or a tuple, record or variant of those.
+
+**Costs** are Int, u32, u64, F32, F64 or Duration, or a type of your own that meets the trait `Cost`, with `zero`, `plus` and `is_at_most`. Addition has to be associative and preserve order, but needn't be commutative. Floats round, so with those a route is only the cheapest to within that rounding.
+
+**Pausing.** All but `cheapest_routes` take a `budget`, which is how many times that call may ask for a node's steps. A paused search is a plain value. Call its `resume` with the same functions and a new budget, or none to run to the end. If the graph has changed, start again. On an endless graph, only a budget ends a search for a route that isn't there, and that includes the search for another alternative.
+
+**Failures.** A call fails with a `SearchError` of your node type, or with whatever your own functions fail with.
+- `:negative_step(from, to)` means that the search met a step that costs less than zero, or is NaN. A search can't report one that it never meets, and its route may then not be the cheapest.
+- `:overflow` means that no route that's left has a cost that fits its type, and that the search skipped a step for that reason. A step that overflows doesn't stop it from finding a cheaper route.
+
+## What's proved
+These hold for `dijkstra` and `a_star`, on any graph and through any pauses, if your functions give the same answers each time.
+- The route leads from the start to a goal by your steps, and costs what they add up to.
+- No other route is cheaper, provided that at each of its nodes, the cost so far plus the estimate is at most its total. Non-negative steps and an estimate that never overshoots give you that.
+- `:no_route` means that no steps lead from the start to a goal.
+- If your functions never fail and no step is negative, the search doesn't fail while there's such a route whose cost fits.
+
+The last three suppose that costs are ranked, that adding zero changes nothing and that addition preserves order. That's proved of Int, u32, u64 and Duration. The proofs are checked for the node and cost types that this project uses, and src/promises.stet has their exact words.
+
+It's also proved that none of the searches pauses without a budget.
+
+## What's only tested
+All three methods, and the whole list of alternatives, are compared with exhaustive search on thousands of small graphs. That's done with five kinds of cost, including one whose addition isn't commutative and one that overflows. These rest on the tests alone:
+- The answers of `bidirectional`, `alternatives` and `cheapest_routes`.
+- That a route has no loop and no earlier goal, and that a search of a finite graph ends.
+- That a call keeps to its budget, and that pausing changes neither the route nor the order of the work.
+- Which step a failure names.
+
+The package's indexes are checked at run time wherever they aren't proved. test/large.stet crosses a grid of a million cells by each method, which takes about half a second and 100 MB.
