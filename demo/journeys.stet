@@ -11,10 +11,7 @@ Effort is Cost {
   fn zero() -> Effort { Effort { minutes: 0, fare: 0 } }
 
   fn plus(self, later: Effort) -> Effort? {
-    Effort {
-      minutes: try @minutes.checked_add(later.minutes),
-      fare: try @fare.checked_add(later.fare),
-    }
+    Effort { minutes: @minutes + later.minutes, fare: @fare + later.fare }
   }
 
   fn is_at_most(self, other: Effort) -> Bool { (@minutes, @fare) <= (other.minutes, other.fare) }
