@@ -56,7 +56,7 @@ These hold for `dijkstra` and `a_star`, on any graph and through any pauses, if 
 - `:no_route` means that no steps lead from the start to a goal.
 - If your functions never fail and no step is negative, the search doesn't fail while there's such a route whose cost fits.
 
-The last three suppose that costs are ranked, that adding zero changes nothing and that addition preserves order. That's proved of Int, u32, u64 and Duration. The proofs are checked for the node and cost types that this project uses, and src/promises.stet has their exact words.
+The last three suppose that costs are ranked, that adding zero changes nothing, and that addition preserves order and never panics. That's proved of Int, u32, u64 and Duration. The proofs are checked for the node and cost types that this project uses, and src/promises.stet has their exact words.
 
 It's also proved that none of the searches pauses without a budget.
 
