@@ -112,8 +112,31 @@ fn rank_alternatives() {
   confirm("a line has one route", only.size == 1)
 }
 
+// A line of steps that cost 2, with a bypass of the two steps from each multiple of 1,000. A bypass
+// adds as much to the cost as that multiple.
+fn with_bypasses(cell: Cell) -> List<Step<Cell, Int>> {
+  x = cell.0
+  onward = Step { node: (x + 1, 0), cost: 2 }
+  if x % 1000 != 0 or x == 0 { return [onward] }
+  [onward, Step { node: (x + 2, 0), cost: 4 + x }]
+}
+
+// Each set of the 12 bypasses makes one route, so the whole ranking is known.
+fn rank_long_routes() {
+  length = 12_500
+  routes = timed("300 alternatives of 12,500 steps", () => {
+    wayfinder.cheapest_routes((0, 0), [(length, 0)], with_bypasses, 300)
+  })
+
+  var costs: List<Int> = [2 * length]
+  for bypass in 1..=12 { costs += costs.map(cost => cost + 1000 * bypass) }
+  confirm("none is skipped", routes.map(route => route.cost) == costs.sorted()[..300])
+  confirm("none is given twice", Set.of(routes.map(route => route.nodes)).size == 300)
+}
+
 fn main() {
   cross_a_million_cells()
   follow_a_million_steps()
   rank_alternatives()
+  rank_long_routes()
 }

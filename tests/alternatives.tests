@@ -1,7 +1,7 @@
 import wayfinder { Cost, Route, Step, alternatives, cheapest_routes }
 import ./graphs { Graph }
 import ./methods { Spy }
-import ./model { Puzzle, is_tie }
+import ./model { Puzzle, Shape, is_tie }
 import ./odd_costs
 
 fn ranked(graph: Graph<Int>, goals: [Int], count: Size) -> List<(List<Int>, Int)> {
@@ -29,6 +29,11 @@ test "of two alternatives that tie, the one that was found first comes first" {
 
 test "parallel steps make one route, at the cheaper cost" {
   expect ranked(Graph.of([(0, 1, 5), (0, 1, 2)]), [1], 9) == [([0, 1], 2)]
+}
+
+test "a route can fork from the last step but one of a long route" {
+  graph = Graph.of(List.filled_by(14, node => (node, node + 1, 1)) + [(12, 14, 5)])
+  expect ranked(graph, [14], 9).map(route => route.1) == [14, 17]
 }
 
 test "a negative step that only an alternative meets is reported" {
@@ -86,10 +91,25 @@ fn collect<C: Cost>(puzzle: Puzzle<C>, edit spy: Spy, edit routes: List<Route<In
 
 fn check<C: Cost + Equal>(cost_of: fn(Int) -> C) {
   seed = each(0..1000)
-  puzzle = Puzzle<C>.random(seed, cost_of)
+  puzzle = Puzzle<C>.random(each(Shape.all), seed, cost_of)
   var whole = Spy {}, paused = Spy.with_small_budgets(seed)
   ranked = rank_all(puzzle, edit whole)
   expect rank_all(puzzle, edit paused) == ranked and paused.ahead == whole.ahead
+
+  // Asking for a number of routes gives the first of the same list.
+  Puzzle { graph, start, goals } = puzzle
+  if ranked.overflowed {
+    expect cheapest_routes(
+      start,
+      goals,
+      n => graph.outgoing(n),
+      ranked.routes.size + 1,
+    ) fails :overflow
+  }
+
+  count = if ranked.overflowed or seed % 2 == 0 { ranked.routes.size } else { Size(seed % 7) }
+  expect cheapest_routes(start, goals, n => graph.outgoing(n), count)
+    == ranked.routes.first_items(count)
 
   // Of the routes through the same nodes, only the cheapest counts.
   all_routes = puzzle.all_routes()
@@ -102,12 +122,7 @@ fn check<C: Cost + Equal>(cost_of: fn(Int) -> C) {
   }
 
   // The list mustn't look complete if a route was left out for its cost.
-  free = Puzzle {
-    graph: Graph.of(puzzle.graph.edges.map(edge => (edge.from, edge.to, 0))),
-    start: puzzle.start,
-    goals: puzzle.goals,
-  }
-
+  free = Puzzle { graph: Graph.of(graph.edges.map(edge => (edge.from, edge.to, 0))), start, goals }
   if free.all_routes().any(route => not seen.has(route.nodes)) { expect ranked.overflowed }
   if ranked.overflowed { expect puzzle.can_overflow() }
 }

@@ -2,13 +2,13 @@
 
 import wayfinder { Cost }
 import ./methods { Method, Spy }
-import ./model { Puzzle }
+import ./model { Puzzle, Shape }
 import ./odd_costs
 
 const seeds = 2000
 
 fn check<C: Cost + Equal>(cost_of: fn(Int) -> C) {
-  puzzle = Puzzle<C>.random(each(0..seeds), cost_of)
+  puzzle = Puzzle<C>.random(each(Shape.all), each(0..seeds), cost_of)
   var spy = Spy {}
   puzzle.expect_cheapest(spy.solve(each(Method.all), puzzle))
 }

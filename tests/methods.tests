@@ -2,7 +2,7 @@
 
 import random
 import wayfinder { Cost, Outcome, Step, a_star, bidirectional, dijkstra }
-import ./model { Answer, Puzzle, max_nodes }
+import ./model { Answer, Puzzle }
 
 pub type Method = dijkstra | a_star | bidirectional
 
@@ -28,7 +28,7 @@ pub data Spy {
 
 pub fn Spy.with_small_budgets(seed: Int) -> Spy {
   var rng = random.new(u64(seed))
-  Spy { budgets: List.filled_by(100, _ => Size(rng.below(3))) }
+  Spy { budgets: List.filled_by(200, _ => Size(rng.below(3))) }
 }
 
 // Compares a search that had budgets with the same one that had none.
@@ -77,7 +77,7 @@ fn Spy.dijkstra<C: Cost>(edit self, puzzle: Puzzle<C>) -> Answer<C> {
 
 fn Spy.a_star<C: Cost>(edit self, puzzle: Puzzle<C>) -> Answer<C> {
   Puzzle { graph, start, goals } = puzzle
-  guesses = List.filled_by(max_nodes, node => puzzle.erratic_estimate(node))
+  guesses = List.filled_by(puzzle.node_count(), node => puzzle.erratic_estimate(node))
   var outcome =
     a_star(start, goals, n => @ahead.note(n, graph.outgoing(n)), n => guesses[n], @budget())
   while outcome is :paused(search) {

@@ -1,18 +1,45 @@
-// Exhaustive search on small random graphs. It's written from the spec, and shares no search code
-// with the package.
+// Exhaustive search on random graphs. It's written from the spec, and shares no search code with
+// the package.
 
 import random
 import wayfinder { Cost, Route }
 import ./graphs { Edge, Graph }
 
-pub const max_nodes = 8
-
 pub type Puzzle<C: Cost> { pub graph: Graph<C>, pub start: Int, pub goals: List<Int> }
 
-// The graph may have loops, parallel steps and repeated goals.
-pub fn Puzzle.random(seed: Int, cost_of: fn(Int) -> C) -> Puzzle<C> {
+pub type Shape = dense | long
+
+// Either shape may have loops, parallel steps and repeated goals.
+pub fn Puzzle.random(shape: Shape, seed: Int, cost_of: fn(Int) -> C) -> Puzzle<C> {
+  match shape {
+    :dense => Puzzle.dense(seed, cost_of)
+    :long => Puzzle.long(seed, cost_of)
+  }
+}
+
+// A chain of up to 60 nodes, with few enough other steps that all of its routes can be listed.
+fn Puzzle.long(seed: Int, cost_of: fn(Int) -> C) -> Puzzle<C> {
   var rng = random.new(u64(seed))
-  node_count = 2 + rng.below(max_nodes - 1)
+  last = 10 + rng.below(50)
+  var edges =
+    List.filled_by(last, from => Edge { from, to: from + 1, cost: cost_of(rng.below(10)) })
+  for _ in 0..rng.below(8) {
+    from = rng.below(last)
+    reach = if rng.below(2) == 0 { 3 } else { last }
+    to = (from - reach + rng.below(2 * reach + 1)).clamp(0, last)
+    edges.push(Edge { from, to, cost: cost_of(rng.below(10)) })
+  }
+
+  // Now and then the chain is broken.
+  if rng.below(5) == 0 { edges.remove(rng.below(last)) }
+  rng.shuffle(edit edges)
+  Puzzle { graph: Graph { edges }, start: 0, goals: [last, last - rng.below(4)] }
+}
+
+// Up to 8 nodes, with up to four steps for each.
+fn Puzzle.dense(seed: Int, cost_of: fn(Int) -> C) -> Puzzle<C> {
+  var rng = random.new(u64(seed))
+  node_count = 2 + rng.below(7)
   edges = List.filled_by(node_count + rng.below(3 * node_count), _ => {
     Edge { from: rng.below(node_count), to: rng.below(node_count), cost: cost_of(rng.below(10)) }
   })
@@ -21,6 +48,10 @@ pub fn Puzzle.random(seed: Int, cost_of: fn(Int) -> C) -> Puzzle<C> {
   lowest_goal = if seed % 20 == 0 { 0 } else { 1 }
   goals = List.filled_by(1 + rng.below(2), _ => lowest_goal + rng.below(node_count - lowest_goal))
   Puzzle { graph: Graph { edges }, start: 0, goals }
+}
+
+pub fn Puzzle.node_count(self) -> Int {
+  1 + (@graph.edges.map(edge => max(edge.from, edge.to)).max() else 0)
 }
 
 // Every loop-free route whose cost fits, cheapest first. Parallel steps each give a route.
@@ -56,7 +87,7 @@ pub fn Puzzle.erratic_estimate(self, node: Int) -> C {
 // Whether any steps lead to a goal, whatever they cost.
 pub fn Puzzle.is_connected(self) -> Bool {
   var reached = Set.of([@start])
-  for _ in 0..max_nodes {
+  for _ in 0..@node_count() {
     for edge in @graph.edges {
       if reached.has(edge.from) { reached.add(edge.to) }
     }
@@ -90,6 +121,6 @@ pub fn Puzzle.can_overflow(self) -> Bool {
   }
 
   var total = C.zero()
-  for _ in 0..2 * max_nodes { total = total.plus(dearest) else return true }
+  for _ in 0..2 * @node_count() { total = total.plus(dearest) else return true }
   false
 }

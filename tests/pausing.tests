@@ -1,13 +1,13 @@
 import wayfinder { Route, Step, dijkstra }
 import ./graphs { Graph }
 import ./methods { Method, Spy }
-import ./model { Puzzle }
+import ./model { Puzzle, Shape }
 import ./odd_costs
 
 test "pausing changes neither the answer nor the work, and each pause has spent its budget" {
   method = each(Method.all)
   seed = each(0..1000)
-  puzzle = Puzzle<Int>.random(seed, roll => {
+  puzzle = Puzzle<Int>.random(each(Shape.all), seed, roll => {
     if seed % 4 == 0 { odd_costs.huge(roll) } else { odd_costs.number(roll) }
   })
 
