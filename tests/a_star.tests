@@ -1,5 +1,6 @@
 import wayfinder { Route, Step, a_star }
 import ./graphs { Graph }
+import ./methods { Questions }
 
 test "a node is reopened when a cheaper way to it turns up" {
   // The estimate at 1 holds back the cheap way to 2 until 2 has been expanded.
@@ -23,6 +24,27 @@ test "a negative estimate at a goal doesn't let a costly route win" {
   graph = Graph.of([(0, 2, 10), (0, 1, 1), (1, 2, 1)])
   outcome = a_star(0, [2], node => graph.outgoing(node), node => if node == 2 { -100 } else { 0 })
   expect outcome is :found(Route { nodes: [0, 1, 2], cost: 2 })
+}
+
+test "an estimate that's NaN or negative counts as zero, at any node" {
+  graph = Graph.of([(0, 3, 9.0), (0, 1, 1.0), (1, 2, 1.0), (2, 3, 1.0)])
+  odd = each(0.0 / 0.0, -1.0, -F64.infinity())
+  (first, last) = each((0, 3), (1, 1), (2, 2), (3, 3))
+  outcome = a_star(0, [3], n => graph.outgoing(n), n => if first <= n <= last { odd } else { 0.0 })
+  expect outcome is :found(route) and route == Route { nodes: [0, 1, 2, 3], cost: 3.0 }
+}
+
+test "a node is skipped as an overflow if its cost and its estimate don't fit together" {
+  graph = Graph.of([(0, 1, 1.0), (1, 2, 1.0)])
+  estimates = [0.0, F64.infinity(), 0.0]
+  expect a_star(0, [each(2, 9)], n => graph.outgoing(n), n => estimates[n]) fails :overflow
+}
+
+test "of the nodes that tie, the costliest so far is expanded first, and then the oldest" {
+  graph = Graph.of([(0, 1, 1), (0, 2, 2), (0, 3, 1), (0, 4, 2), (0, 5, 1), (0, 6, 2)])
+  var spy = Questions {}
+  outcome = a_star(0, [9], n => spy.note(n, graph.outgoing(n)), n => 1 + n % 2)
+  expect outcome is :no_route and spy.nodes == [0, 2, 4, 6, 1, 3, 5]
 }
 
 test "a dead end may have the largest estimate" {

@@ -1,5 +1,7 @@
 import wayfinder { Bidirectional, Cost, Outcome, Route, Step, bidirectional }
 import ./graphs { Graph }
+import ./methods { Spy }
+import ./model { Puzzle }
 import ./odd_costs { Word }
 
 fn search<C: Cost>(graph: Graph<C>, goals: [Int]) -> Outcome<Int, C, Bidirectional<Int, C>> {
@@ -43,4 +45,28 @@ test "a goal that's walled in is noticed, though the start has endless room" {
   walled = Graph.of([(-2, -1, 1), (-3, -1, 1)])
   outcome = bidirectional(0, [-1], n => [Step { node: n + 1, cost: 1 }], n => walled.incoming(n), 6)
   expect outcome is :no_route
+}
+
+test "a start that's walled in is noticed, though endless room leads to the goal" {
+  walled = Graph.of([(0, 1, 1), (0, 2, 1)])
+  outcome = bidirectional(0, [-1], n => walled.outgoing(n), n => [Step { node: n - 1, cost: 1 }], 6)
+  expect outcome is :no_route
+}
+
+test "the two ends take turns, whichever is cheaper and wherever the search pauses" {
+  (first_cost, second_cost) = each((1, 100), (100, 1), (0, 0))
+  graph =
+    Graph.of(List.filled_by(40, i => (i, i + 1, if i < 20 { first_cost } else { second_cost })))
+  var spy = Spy { budgets: List.filled(40, Size(each(1, 2, 3, 40))) }
+  expect spy.solve(:bidirectional, Puzzle { graph, start: 0, goals: [40] }) is :found(_)
+  expect spy.ahead.nodes == List.filled_by(20, i => i)
+  expect spy.behind.nodes == List.filled_by(20, i => 40 - i)
+}
+
+test "an end that has been searched in full rules out a route, though the other overflowed" {
+  most = Int.max_value()
+  costly_start = [(0, 1, most), (1, 2, 1), (1, 3, 0), (8, 9, 1)]
+  costly_goal = [(8, 9, most), (7, 8, 1), (6, 8, 0), (0, 1, 1), (1, 2, 1)]
+  expect search(Graph.of(costly_start), [9]) is :no_route
+  expect search(Graph.of(costly_goal), [9]) is :no_route
 }
