@@ -87,6 +87,24 @@ fn cross_a_million_cells() {
   })
 
   confirm("pausing changes nothing", resumed == plain)
+
+  two_way_resumed = timed("Bidirectional, pausing after each node", () => {
+    var outcome = wayfinder.bidirectional(
+      start,
+      [goal],
+      cell => outgoing(cell, side),
+      cell => incoming(cell, side),
+      budget: 1,
+    )
+
+    while outcome is :paused(search) {
+      outcome = search.resume(cell => outgoing(cell, side), cell => incoming(cell, side), budget: 1)
+    }
+
+    found(outcome)
+  })
+
+  confirm("pausing both ends changes nothing", two_way_resumed == two_way)
 }
 
 fn follow_a_million_steps() {

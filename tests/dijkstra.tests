@@ -60,6 +60,10 @@ test "a step that costs NaN is reported as negative" {
   expect dijkstra(0, [1], node => graph.outgoing(node)) fails :negative_step(0, 1)
 }
 
+test "an overflow says that no route is left" {
+  expect "{SearchError<Int>.overflow}" == "any route that's left costs more than its type can hold"
+}
+
 test "a cost that overflows is reported only if there's no other route" {
   graph = Graph.of([(0, 1, 1), (1, 2, Int.max_value()), (1, 3, 1)])
   expect dijkstra(0, [2], node => graph.outgoing(node)) fails :overflow

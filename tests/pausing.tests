@@ -34,3 +34,13 @@ test "a paused search is a value, which can be resumed twice" {
     expect search.resume(count_up) is :found(Route { nodes: [0, 1, 2], cost: 2 })
   }
 }
+
+test "every search answers with a budget of 0, if the start is a goal or there's no goal" {
+  method = each(Method.all)
+  graph = Graph.of([(0, 1, 1), (1, 0, 1)])
+  var arrived = Spy { budgets: [0] }, aimless = Spy { budgets: [0] }
+  expect arrived.solve(method, Puzzle { graph, start: 0, goals: [1, 0] })
+    is :found(Route { nodes: [0], cost: 0 })
+  expect aimless.solve(method, Puzzle { graph, start: 0, goals: [] }) is :no_route
+  expect arrived.spent == [0] and aimless.spent == [0]
+}
