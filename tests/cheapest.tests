@@ -10,7 +10,13 @@ const seeds = 2000
 fn check<C: Cost + Equal>(cost_of: fn(Int) -> C) {
   puzzle = Puzzle<C>.random(each(Shape.all), each(0..seeds), cost_of)
   var spy = Spy {}
-  puzzle.expect_cheapest(spy.solve(each(Method.all), puzzle))
+  method = each(Method.all)
+  puzzle.expect_cheapest(spy.solve(method, puzzle))
+
+  // Only an estimate gives a reason to ask a function about a node again.
+  for asked in [spy.ahead.nodes, spy.behind.nodes] {
+    expect method == :a_star or Set.of(asked).size == asked.size
+  }
 }
 
 test "the route is the cheapest, by numbers" { check(odd_costs.number) }
