@@ -8,9 +8,9 @@ part src/costs, src/one_way, src/bidirectional, src/alternatives
 import ./src/budget { Budget }
 import ./src/frontier {
   Direction, Frontier, Progress, Stop, origin_label, drained_has_no_path, drained_has_no_walk,
-  first_is_cheapest, route_is_real,
+  first_is_cheapest, way_is_real,
 }
-import ./src/promises { Problem, always_answers, is_lawful }
+import ./src/promises { Problem, always_answers, is_lawful, is_route_along }
 
 // A step between the node that a function was asked about and `node`.
 pub data Step<N, C> { node: N, cost: C }

@@ -4,7 +4,7 @@ part frontier_proofs
 
 import ../wayfinder { Cost, Route, SearchError, Step }
 import ./budget { Budget }
-import ./promises { Problem, always_answers, is_lawful, is_no_more }
+import ./promises { Problem, always_answers, is_lawful, is_no_more, is_route_along }
 
 // One way to reach a node: the way to `parent`, and then one more step. A label never changes, and
 // a cheaper way gets a new one, so its cost is always that of the steps that lead to it.
@@ -112,13 +112,19 @@ fn Frontier.trail(self, label: Size) -> List<Size> {
 }
 
 pub fn Frontier.route(self, label: Size) -> Route<N, C> {
-  claim @is_route_to(result, label)
+  claim label < @labels.size and is_route_along(result, @way_to(label))
 
-  Route { nodes: @trail(label).map(each => copy @node(each)), cost: @cost(label) }
+  trail = @trail(label)
+  proof trail_is_way(self, trail, trail.size - 1)
+  Route { nodes: trail.map(each => copy @node(each)), cost: @cost(label) }
 }
 
 pub fn Frontier.stops(self, label: Size) -> List<Stop<N, C>> {
-  @trail(label).map(each => Stop { node: @node(each), cost: @cost(each) })
+  claim label < @labels.size and identical(result[..], @way_to(label))
+
+  trail = @trail(label)
+  proof trail_is_way(self, trail, trail.size - 1)
+  trail.map(each => Stop { node: @node(each), cost: @cost(each) })
 }
 
 // Expands nodes until the next one is a goal. It only runs out of budget if it needs another

@@ -21,6 +21,18 @@ spec fn Frontier.grew_from(self, earlier: Frontier<N, C>) -> Bool {
     }
 }
 
+// The stops that lead from an origin to a label.
+pub spec fn Frontier.way_to(self, label: Int) -> [Stop<N, C>] {
+  require 0 <= label < @labels.size
+  decreases label
+  claim 0 < result.size <= label + 1
+  claim result[result.size - 1].node == @node(label)
+  claim identical(result[result.size - 1].cost, @labels[label].cost)
+
+  stop = Stop<N, C> { node: @node(label), cost: @labels[label].cost }
+  if @labels[label].parent is some(parent) { @way_to(parent) + [stop] } else { [stop] }
+}
+
 // Whether `trail` has the labels that lead from an origin to `label`.
 spec fn Frontier.is_trail(self, trail: [Size], label: Size) -> Bool {
   trail.size > 0
@@ -30,34 +42,32 @@ spec fn Frontier.is_trail(self, trail: [Size], label: Size) -> Bool {
     and every i in 1..trail.size { @labels[trail[i]].parent == trail[i - 1] }
 }
 
-// Whether a route has the nodes and the cost of the way to `label`.
-pub spec fn Frontier.is_route_to(self, route: Route<N, C>, label: Size) -> Bool {
-  any trail: List<Size> { @is_route_along(route, trail, label) }
-}
-
-spec fn Frontier.is_route_along(self, route: Route<N, C>, trail: [Size], label: Size) -> Bool {
-  @is_trail(trail, label)
-    and identical(route.cost, @labels[label].cost)
-    and route.nodes.size == trail.size
-    and every i, each in trail { route.nodes[i] == @node(each) }
-}
-
-// A trail is a walk, whose totals are the costs of its labels.
-pub proof fn route_is_real<N: Key + Copy + Owned, C: Cost>(
+// A trail's labels are the stops of the way to any one of them.
+proof fn trail_is_way<N: Key + Copy + Owned, C: Cost>(
   frontier: Frontier<N, C>,
-  route: Route<N, C>,
-  label: Size,
-  problem: Problem<N, C>,
+  trail: [Size],
+  at: Int,
 ) {
-  require frontier.is_route_to(route, label), frontier.is_sound(problem)
-  require problem.goals.has(frontier.node(label))
-  claim problem.has_route(route)
-
-  prove every trail: List<Size> {
-    if frontier.is_route_along(route, trail, label) {
-      problem.has_walk(route.nodes, trail.map(each => frontier.labels[each].cost))
-    }
+  require 0 <= at < trail.size, frontier.is_trail(trail, trail[trail.size - 1])
+  decreases at
+  claim frontier.way_to(trail[at]).size == at + 1 and every i in 0..=at {
+    frontier.way_to(trail[at])[i].node == frontier.node(trail[i])
+      and identical(frontier.way_to(trail[at])[i].cost, frontier.labels[trail[i]].cost)
   }
+
+  if at > 0 { trail_is_way(frontier, trail, at - 1) }
+}
+
+pub proof fn way_is_real<N: Key + Copy + Owned, C: Cost>(
+  frontier: Frontier<N, C>,
+  problem: Problem<N, C>,
+  label: Size,
+) {
+  require frontier.is_sound(problem), label < frontier.labels.size
+  decreases label
+  claim problem.has_way(frontier.way_to(label))
+
+  if frontier.labels[label].parent is some(parent) { way_is_real(frontier, problem, parent) }
 }
 
 // Whether a way to `node` is known that costs at most `cost`.
@@ -129,22 +139,21 @@ proof fn entries_are_ranked<C: Cost>(entries: [Entry<C>]) {
 proof fn keeps_pace<N: Key + Copy + Owned, C: Cost>(
   frontier: Frontier<N, C>,
   problem: Problem<N, C>,
-  nodes: List<N>,
-  totals: List<C>,
+  walk: [Stop<N, C>],
   at: Int,
 ) {
   require is_lawful<C>(), frontier.is_complete(problem)
-  require problem.has_walk(nodes, totals), problem.never_overshoots(nodes, totals)
-  require 0 <= at < nodes.size, frontier.reaches(nodes[at], totals[at])
-  decreases nodes.size - at
-  claim any entry in frontier.queue.items() { entry.bound.is_at_most(totals[totals.size - 1]) }
+  require problem.has_walk(walk), problem.never_overshoots(walk)
+  require 0 <= at < walk.size, frontier.reaches(walk[at].node, walk[at].cost)
+  decreases walk.size - at
+  claim any entry in frontier.queue.items() { entry.bound.is_at_most(walk[walk.size - 1].cost) }
 
-  if frontier.cheapest.get(nodes[at]) is some(label) {
-    prove frontier.node(label) == nodes[at]
+  if frontier.cheapest.get(walk[at].node) is some(label) {
+    prove frontier.node(label) == walk[at].node
     prove frontier.is_waiting(label, problem) or frontier.is_expanded(label, problem)
     if frontier.is_expanded(label, problem) {
-      prove problem.has_step(nodes[at], totals[at], nodes[at + 1], totals[at + 1])
-      keeps_pace(frontier, problem, nodes, totals, at + 1)
+      prove problem.has_step(walk[at].node, walk[at].cost, walk[at + 1].node, walk[at + 1].cost)
+      keeps_pace(frontier, problem, walk, at + 1)
     }
   }
 }
@@ -160,14 +169,12 @@ pub proof fn first_is_cheapest<N: Key + Copy + Owned, C: Cost>(
 
   entries_are_ranked(frontier.queue.items())
   prove is_minimum(frontier.queue.items()[0], frontier.queue.items(), comes_before)
-  prove every nodes: List<N> {
-    every totals: List<C> {
-      if problem.has_walk(nodes, totals) and problem.never_overshoots(nodes, totals) {
-        frontier.labels[label].cost.is_at_most(totals[totals.size - 1])
-      }
+  prove every walk: List<Stop<N, C>> {
+    if problem.has_walk(walk) and problem.never_overshoots(walk) {
+      frontier.labels[label].cost.is_at_most(walk[walk.size - 1].cost)
     }
   } by {
-    keeps_pace(frontier, problem, nodes, totals, 0)
+    keeps_pace(frontier, problem, walk, 0)
   }
 }
 
@@ -178,12 +185,10 @@ pub proof fn drained_has_no_walk<N: Key + Copy + Owned, C: Cost>(
   require is_lawful<C>(), frontier.is_complete(problem), frontier.is_drained()
   claim problem.has_no_walk()
 
-  prove every nodes: List<N> {
-    every totals: List<C> {
-      not (problem.has_walk(nodes, totals) and problem.never_overshoots(nodes, totals))
-    }
+  prove every walk: List<Stop<N, C>> {
+    not (problem.has_walk(walk) and problem.never_overshoots(walk))
   } by {
-    keeps_pace(frontier, problem, nodes, totals, 0)
+    keeps_pace(frontier, problem, walk, 0)
   }
 }
 

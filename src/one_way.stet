@@ -137,7 +137,8 @@ proof fn found_is_right<N: Key + Copy + Owned, C: Cost>(
   label: Size,
   route: Route<N, C>,
 ) {
-  require search.frontier.is_route_to(route, label),
+  require label < search.frontier.label_count(),
+    is_route_along(route, search.frontier.way_to(label)),
     search.frontier.is_first(label),
     search.goals.has(search.frontier.node(label))
   claim every problem: Problem<N, C> {
@@ -145,7 +146,8 @@ proof fn found_is_right<N: Key + Copy + Owned, C: Cost>(
       problem.has_route(route) and (if is_lawful<C>() { problem.has_nothing_below(route.cost) })
     }
   } by {
-    route_is_real(search.frontier, route, label, problem)
+    way_is_real(search.frontier, problem, label)
+    prove if search.is_solving(problem) { problem.has_walk(search.frontier.way_to(label)) }
     if is_lawful<C>() { first_is_cheapest(search.frontier, problem, label) }
   }
 }

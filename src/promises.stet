@@ -1,6 +1,7 @@
 // The words that the searches' claims are written in. None of this is ever built.
 
 import ../wayfinder { Cost, Outcome, Route, Step }
+import ./frontier { Stop }
 
 // Everything that a search is about, as data. The claims are for every problem that the caller's
 // functions describe, so the proofs never have to look inside those.
@@ -51,39 +52,51 @@ pub spec fn Problem.has_step(self, from: N, before: C, to: N, after: C) -> Bool 
   }
 }
 
-// Whether steps lead from the start through `nodes` to a goal, with these running totals.
-pub spec fn Problem.has_walk(self, nodes: [N], totals: [C]) -> Bool {
-  nodes.size == totals.size
-    and nodes.size > 0
-    and nodes[0] == @start
-    and identical(totals[0], C.zero())
-    and @goals.has(nodes[nodes.size - 1])
-    and every i in 1..nodes.size { @has_step(nodes[i - 1], totals[i - 1], nodes[i], totals[i]) }
+// Whether there's a first stop, and a step leads from each to the next.
+pub spec fn Problem.has_chain(self, stops: [Stop<N, C>]) -> Bool {
+  stops.size > 0 and every i in 1..stops.size {
+    @has_step(stops[i - 1].node, stops[i - 1].cost, stops[i].node, stops[i].cost)
+  }
 }
 
-// Whether the route is such a walk, and costs what its steps add up to.
+// A way is such a chain from the start. Its costs are the running totals.
+pub spec fn Problem.has_way(self, way: [Stop<N, C>]) -> Bool {
+  @has_chain(way) and way[0].node == @start and identical(way[0].cost, C.zero())
+}
+
+// A walk is a way that ends at a goal. It may have loops.
+pub spec fn Problem.has_walk(self, walk: [Stop<N, C>]) -> Bool {
+  @has_way(walk) and @goals.has(walk[walk.size - 1].node)
+}
+
+// Whether the route is a walk, and costs what its steps add up to.
 pub spec fn Problem.has_route(self, route: Route<N, C>) -> Bool {
-  any totals: List<C> {
-    @has_walk(route.nodes, totals) and identical(totals[totals.size - 1], route.cost)
-  }
+  any walk: List<Stop<N, C>> { @has_walk(walk) and is_route_along(route, walk) }
+}
+
+pub spec fn is_route_along<N: Key + Copy + Owned, C: Cost>(
+  route: Route<N, C>,
+  stops: [Stop<N, C>],
+) -> Bool {
+  stops.size > 0
+    and identical(route.cost, stops[stops.size - 1].cost)
+    and route.nodes.size == stops.size
+    and every i in 0..stops.size { route.nodes[i] == stops[i].node }
 }
 
 // Whether the total so far plus the estimate is never more than a walk's whole cost. That's true of
 // every walk if no step is negative, no estimate overshoots and addition is associative.
-pub spec fn Problem.never_overshoots(self, nodes: [N], totals: [C]) -> Bool {
-  nodes.size == totals.size and every i, total in totals {
-    total.plus(@estimate_at(nodes[i])) is some(bound) and bound.is_at_most(totals[totals.size - 1])
+pub spec fn Problem.never_overshoots(self, walk: [Stop<N, C>]) -> Bool {
+  every stop in walk {
+    stop.cost.plus(@estimate_at(stop.node)) is some(bound)
+      and bound.is_at_most(walk[walk.size - 1].cost)
   }
 }
 
 // Whether no such walk costs less than `cost`.
 pub spec fn Problem.has_nothing_below(self, cost: C) -> Bool {
-  every nodes: List<N> {
-    every totals: List<C> {
-      if @has_walk(nodes, totals) and @never_overshoots(nodes, totals) {
-        cost.is_at_most(totals[totals.size - 1])
-      }
-    }
+  every walk: List<Stop<N, C>> {
+    if @has_walk(walk) and @never_overshoots(walk) { cost.is_at_most(walk[walk.size - 1].cost) }
   }
 }
 
@@ -124,11 +137,7 @@ pub spec fn Problem.has_negative_step(self) -> Bool {
 
 // Whether every walk overflows, or has an estimate that overshoots.
 pub spec fn Problem.has_no_walk(self) -> Bool {
-  every nodes: List<N> {
-    every totals: List<C> {
-      not (@has_walk(nodes, totals) and @never_overshoots(nodes, totals))
-    }
-  }
+  every walk: List<Stop<N, C>> { not (@has_walk(walk) and @never_overshoots(walk)) }
 }
 
 pub spec fn always_answers<N: Key + Copy + Owned, T: Owned, E>(ask: fn(N) -> T fails E) -> Bool {
