@@ -1,7 +1,7 @@
 // This file is only here for its proofs. A generic function is proved for the types and functions
 // that it's given, so these call each search on an arbitrary graph.
 
-import ./src/promises { Problem, is_lawful }
+import ./src/promises { Problem, is_associative, is_lawful }
 import ./wayfinder { Bidirectional, Outcome, Ranking, Route, Step }
 
 pub data Graph { steps: Map<Int, List<Step<Int, Int>>> }
@@ -24,7 +24,13 @@ pub fn search_in_stages(
   }
 
   claim if succeeds and result is some(route) {
-    problem.has_route(route) and problem.has_nothing_below(route.cost)
+    problem.has_route(route) and problem.has_nothing_fair_below(route.cost)
+  }
+
+  claim if succeeds and result is some(route) {
+    if not problem.has_negative_step() and problem.has_fair_estimates() {
+      problem.has_nothing_below(route.cost)
+    }
   }
 
   claim if succeeds and result is none { problem.has_no_path() }
@@ -71,4 +77,8 @@ pub fn rank(start: Int, goals: [Int], graph: Graph, budget: Size?) -> Ranking<In
 // The promises about the cheapest route suppose this of a cost.
 pub proof fn built_in_costs_are_lawful() {
   claim is_lawful<Int>() and is_lawful<u32>() and is_lawful<u64>() and is_lawful<Duration>()
+  claim is_associative<Int>()
+    and is_associative<u32>()
+    and is_associative<u64>()
+    and is_associative<Duration>()
 }

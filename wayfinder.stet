@@ -10,7 +10,7 @@ import ./src/frontier {
   Direction, Frontier, Progress, Stop, origin_label, drained_has_no_path, drained_has_no_walk,
   first_is_cheapest, way_is_real,
 }
-import ./src/promises { Problem, always_answers, is_lawful, is_route_along }
+import ./src/promises { Problem, always_answers, is_lawful, is_route_along, no_walk_overshoots }
 
 // A step between the node that a function was asked about and `node`.
 pub data Step<N, C> { node: N, cost: C }

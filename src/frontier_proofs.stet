@@ -165,7 +165,7 @@ pub proof fn first_is_cheapest<N: Key + Copy + Owned, C: Cost>(
   label: Size,
 ) {
   require is_lawful<C>(), frontier.is_complete(problem), frontier.is_first(label)
-  claim problem.has_nothing_below(frontier.labels[label].cost)
+  claim problem.has_nothing_fair_below(frontier.labels[label].cost)
 
   entries_are_ranked(frontier.queue.items())
   prove is_minimum(frontier.queue.items()[0], frontier.queue.items(), comes_before)

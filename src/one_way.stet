@@ -142,13 +142,12 @@ proof fn found_is_right<N: Key + Copy + Owned, C: Cost>(
     search.frontier.is_first(label),
     search.goals.has(search.frontier.node(label))
   claim every problem: Problem<N, C> {
-    if search.is_solving(problem) {
-      problem.has_route(route) and (if is_lawful<C>() { problem.has_nothing_below(route.cost) })
-    }
+    if search.is_solving(problem) { problem.allows(Outcome<N, C, AStar<N, C>>.found(route)) }
   } by {
     way_is_real(search.frontier, problem, label)
     prove if search.is_solving(problem) { problem.has_walk(search.frontier.way_to(label)) }
     if is_lawful<C>() { first_is_cheapest(search.frontier, problem, label) }
+    if problem.meets_conditions() { no_walk_overshoots(problem) }
   }
 }
 

@@ -1,5 +1,7 @@
 // The words that the searches' claims are written in. None of this is ever built.
 
+part walk_proofs
+
 import ../wayfinder { Cost, Outcome, Route, Step }
 import ./frontier { Stop }
 
@@ -84,8 +86,31 @@ pub spec fn is_route_along<N: Key + Copy + Owned, C: Cost>(
     and every i in 0..stops.size { route.nodes[i] == stops[i].node }
 }
 
-// Whether the total so far plus the estimate is never more than a walk's whole cost. That's true of
-// every walk if no step is negative, no estimate overshoots and addition is associative.
+// The conditions that SPEC.md puts on the cheapest route.
+pub spec fn Problem.meets_conditions(self) -> Bool {
+  is_lawful<C>() and is_associative<C>() and not @has_negative_step() and @has_fair_estimates()
+}
+
+// Whether no estimate is more than the cost of any steps from its node to a goal.
+pub spec fn Problem.has_fair_estimates(self) -> Bool {
+  every rest: List<Stop<N, C>> {
+    if @has_chain(rest)
+        and identical(rest[0].cost, C.zero())
+        and @goals.has(rest[rest.size - 1].node) {
+      @estimate_at(rest[0].node).is_at_most(rest[rest.size - 1].cost)
+    }
+  }
+}
+
+// Whether no walk at all costs less than `cost`.
+pub spec fn Problem.has_nothing_below(self, cost: C) -> Bool {
+  every walk: List<Stop<N, C>> {
+    if @has_walk(walk) { cost.is_at_most(walk[walk.size - 1].cost) }
+  }
+}
+
+// Whether the total so far plus the estimate is never more than a walk's whole cost. Where the
+// conditions aren't met, a search from the start still does as well as any such walk.
 pub spec fn Problem.never_overshoots(self, walk: [Stop<N, C>]) -> Bool {
   every stop in walk {
     stop.cost.plus(@estimate_at(stop.node)) is some(bound)
@@ -94,7 +119,7 @@ pub spec fn Problem.never_overshoots(self, walk: [Stop<N, C>]) -> Bool {
 }
 
 // Whether no such walk costs less than `cost`.
-pub spec fn Problem.has_nothing_below(self, cost: C) -> Bool {
+pub spec fn Problem.has_nothing_fair_below(self, cost: C) -> Bool {
   every walk: List<Stop<N, C>> {
     if @has_walk(walk) and @never_overshoots(walk) { cost.is_at_most(walk[walk.size - 1].cost) }
   }
@@ -118,7 +143,9 @@ pub spec fn Problem.has_no_path(self) -> Bool {
 // true.
 pub spec fn Problem.allows<N, C, Search>(self, outcome: Outcome<N, C, Search>) -> Bool {
   match outcome {
-    :found(route) => @has_route(route) and (if is_lawful<C>() { @has_nothing_below(route.cost) })
+    :found(route) => @has_route(route)
+      and (if @meets_conditions() { @has_nothing_below(route.cost) })
+      and (if is_lawful<C>() { @has_nothing_fair_below(route.cost) })
     :no_route => if is_lawful<C>() { @has_no_path() }
     :paused(_) => true
   }
@@ -164,6 +191,24 @@ spec fn preserves_order<C: Cost>(a: C, b: C, c: C) -> Bool {
     (if b.is_at_most(c) { a.is_at_most(c) })
       and (if C.zero().is_at_most(c) { is_no_more(a.plus(c), b.plus(c)) })
       and (if C.zero().is_at_most(a) { is_no_more(c.plus(a), c.plus(b)) })
+  }
+}
+
+// Whether it makes no difference how a sum of costs is grouped, or that it begins with zero.
+pub spec fn is_associative<C: Cost>() -> Bool {
+  (every a: C { identical(C.zero().plus(a), a) }) and every a: C {
+    every b: C {
+      every c: C { regroups(a, b, c) }
+    }
+  }
+}
+
+pub spec fn regroups<C: Cost>(a: C, b: C, c: C) -> Bool {
+  if C.zero().is_at_most(a) and C.zero().is_at_most(b) and C.zero().is_at_most(c) {
+    identical(
+      if a.plus(b) is some(front) { front.plus(c) } else { none },
+      if b.plus(c) is some(back) { a.plus(back) } else { none },
+    )
   }
 }
 

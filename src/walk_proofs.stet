@@ -1,0 +1,116 @@
+// Facts about walks, which don't depend on any search.
+
+part of promises
+
+pub proof fn sums_rise<C: Cost>(low: C, step: C) {
+  require is_lawful<C>(), C.zero().is_at_most(step)
+  claim if low.plus(step) is some(sum) { low.is_at_most(sum) }
+
+  prove preserves_order(C.zero(), step, low)
+}
+
+// Without negative steps, the running total never falls.
+pub proof fn totals_rise<N: Key + Copy + Owned, C: Cost>(
+  problem: Problem<N, C>,
+  chain: [Stop<N, C>],
+  from: Int,
+  to: Int,
+) {
+  require is_lawful<C>(), not problem.has_negative_step(), problem.has_chain(chain)
+  require 0 <= from <= to < chain.size
+  decreases to
+  claim chain[from].cost.is_at_most(chain[to].cost)
+
+  if from < to {
+    totals_rise(problem, chain, from, to - 1)
+    sums_rise(chain[to - 1].cost, problem.step_to(chain, to).cost)
+  }
+}
+
+// The step that a chain takes to one of its stops.
+pub spec fn Problem.step_to(self, chain: [Stop<N, C>], at: Int) -> Step<N, C> {
+  require 0 < at < chain.size
+  claim if @has_chain(chain) {
+    (any step in @steps_from(chain[at - 1].node) { identical(step, result) })
+      and result.node == chain[at].node
+      and identical(chain[at - 1].cost.plus(result.cost), chain[at].cost)
+  }
+
+  @steps_from(chain[at - 1].node).first_where(step => {
+    step.node == chain[at].node and identical(chain[at - 1].cost.plus(step.cost), chain[at].cost)
+  }) else Step { node: chain[at].node, cost: C.zero() }
+}
+
+// A part of a chain, with its costs counted from where the part begins.
+spec fn Problem.leg(self, chain: [Stop<N, C>], from: Int, to: Int) -> [Stop<N, C>] {
+  require 0 <= from <= to < chain.size
+  decreases to
+  claim result.size == to - from + 1 and result[to - from].node == chain[to].node
+  claim result[0].node == chain[from].node and identical(result[0].cost, C.zero())
+
+  if from == to {
+    return [Stop<N, C> { node: chain[from].node, cost: C.zero() }]
+  }
+
+  earlier = @leg(chain, from, to - 1)
+  cost = earlier[earlier.size - 1].cost.plus(@step_to(chain, to).cost) else C.zero()
+  earlier + [Stop<N, C> { node: chain[to].node, cost }]
+}
+
+// A leg is a chain too, and its cost is what it adds to the total.
+proof fn leg_adds_up<N: Key + Copy + Owned, C: Cost>(
+  problem: Problem<N, C>,
+  way: [Stop<N, C>],
+  from: Int,
+  to: Int,
+) {
+  require is_lawful<C>(), is_associative<C>(), not problem.has_negative_step()
+  require problem.has_way(way), 0 <= from <= to < way.size
+  decreases to
+
+  spec leg = problem.leg(way, from, to)
+  claim problem.has_chain(leg) and C.zero().is_at_most(leg[to - from].cost)
+  claim identical(way[from].cost.plus(leg[to - from].cost), way[to].cost)
+
+  if from < to {
+    leg_adds_up(problem, way, from, to - 1)
+    totals_rise(problem, way, 0, from)
+    so_far = problem.leg(way, from, to - 1)[to - 1 - from].cost
+    step = problem.step_to(way, to)
+    prove regroups(way[from].cost, so_far, step.cost)
+    sums_rise(so_far, step.cost)
+  }
+}
+
+// So under the spec's conditions, what's proved of the walks that never overshoot is true of all.
+pub proof fn no_walk_overshoots<N: Key + Copy + Owned, C: Cost>(problem: Problem<N, C>) {
+  require problem.meets_conditions()
+  claim every walk: List<Stop<N, C>> {
+    if problem.has_walk(walk) { problem.never_overshoots(walk) }
+  } by {
+    prove every at in 0..walk.size {
+      is_no_more(walk[at].cost.plus(problem.estimate_at(walk[at].node)), walk[walk.size - 1].cost)
+    } by {
+      leg_adds_up(problem, walk, at, walk.size - 1)
+      leg = problem.leg(walk, at, walk.size - 1)
+      prove problem.estimate_at(walk[at].node).is_at_most(leg[leg.size - 1].cost)
+      prove preserves_order(
+        problem.estimate_at(walk[at].node),
+        leg[leg.size - 1].cost,
+        walk[at].cost,
+      )
+    }
+  }
+}
+
+// Dijkstra's search has no estimates, so only the other conditions matter to it.
+pub proof fn zero_is_a_fair_estimate<N: Key + Copy + Owned, C: Cost>(problem: Problem<N, C>) {
+  require is_lawful<C>(), not problem.has_negative_step(), problem.has_no_estimates()
+  claim problem.has_fair_estimates()
+
+  prove every rest: List<Stop<N, C>> {
+    if problem.has_chain(rest) { rest[0].cost.is_at_most(rest[rest.size - 1].cost) }
+  } by {
+    totals_rise(problem, rest, 0, rest.size - 1)
+  }
+}
