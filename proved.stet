@@ -24,7 +24,9 @@ pub fn search_in_stages(
   }
 
   claim if succeeds and result is some(route) {
-    problem.has_route(route) and problem.has_nothing_fair_below(route.cost)
+    problem.has_route(route)
+      and problem.is_direct(route.nodes)
+      and problem.has_nothing_fair_below(route.cost)
   }
 
   claim if succeeds and result is some(route) {

@@ -4,7 +4,7 @@ part frontier_proofs
 
 import ../wayfinder { Cost, Route, SearchError, Step }
 import ./budget { Budget }
-import ./promises { Problem, always_answers, is_lawful, is_no_more, is_route_along }
+import ./promises { Problem, always_answers, is_lawful, is_no_more, is_route_along, nodes_of }
 
 // One way to reach a node: the way to `parent`, and then one more step. A label never changes, and
 // a cheaper way gets a new one, so its cost is always that of the steps that lead to it.
@@ -33,6 +33,7 @@ pub type Frontier<N: Key + Copy + Owned, C: Cost> {
 }
   claim every at, label in @labels {
     label.position < @cheapest.size
+      and at <= @cheapest.value_at(label.position)
       and (label.parent is none or label.parent is some(parent) and parent < at)
   }
   claim every position in 0..@cheapest.size {
@@ -41,6 +42,16 @@ pub type Frontier<N: Key + Copy + Owned, C: Cost> {
   }
   claim every entry in @queue.items() {
     entry.label < @labels.size and identical(entry.cost, @labels[entry.label].cost)
+  }
+  // Each of a node's labels is cheaper than the ones before it.
+  claim if is_lawful<C>() {
+    every later in 0..@labels.size {
+      every earlier in 0..later {
+        if @labels[earlier].position == @labels[later].position {
+          not @labels[earlier].cost.is_at_most(@labels[later].cost)
+        }
+      }
+    }
   }
   claim if is_lawful<C>() {
     is_heap(@queue.items(), comes_before)
@@ -143,7 +154,9 @@ pub fn Frontier.search<N, C, E>(
   }
 
   claim every problem: Problem<N, C> {
-    if problem.has_steps(steps) and (old self).is_sound(problem) { @is_sound(problem) }
+    if problem.has_steps(steps) and problem.goals == goals and (old self).is_sound(problem) {
+      @is_sound(problem)
+    }
   }
 
   claim every problem: Problem<N, C> {
@@ -179,7 +192,9 @@ pub fn Frontier.search<N, C, E>(
     }
 
     invariant every problem: Problem<N, C> {
-      if problem.has_steps(steps) and (old self).is_sound(problem) { @is_sound(problem) }
+      if problem.has_steps(steps) and problem.goals == goals and (old self).is_sound(problem) {
+        @is_sound(problem)
+      }
     }
 
     if goals.has(@node(label)) { return :reached(label) }
@@ -220,7 +235,9 @@ pub fn Frontier.expand<N, C, E>(
 ) fails E | SearchError<N> {
   claim @grew_from(old self)
   claim every problem: Problem<N, C> {
-    if problem.has_steps(steps) and (old self).is_sound(problem) { @is_sound(problem) }
+    if problem.has_steps(steps) and (old self).may_go_on(problem) and (old self).is_sound(problem) {
+      @is_sound(problem)
+    }
   }
 
   claim every problem: Problem<N, C> {
@@ -228,9 +245,7 @@ pub fn Frontier.expand<N, C, E>(
         and is_lawful<C>()
         and problem.has_steps(steps)
         and problem.has_estimates(estimate)
-        and (every first: Size {
-          if (old self).is_first(first) { not problem.goals.has((old self).node(first)) }
-        })
+        and (old self).may_go_on(problem)
         and (old self).is_complete(problem) {
       @is_complete(problem)
     }
@@ -258,7 +273,11 @@ pub fn Frontier.expand<N, C, E>(
 
     invariant @grew_from(old self)
     invariant every problem: Problem<N, C> {
-      if problem.has_steps(steps) and (old self).is_sound(problem) { @is_sound(problem) }
+      if problem.has_steps(steps)
+          and (old self).may_go_on(problem)
+          and (old self).is_sound(problem) {
+        @is_sound(problem)
+      }
     }
 
     label = @follow(entry.label, step) else continue
@@ -273,6 +292,7 @@ fn Frontier.follow(edit self, from: Size, step: Step<N, C>) -> Size? {
   claim if result is some(label) { label < @labels.size }
   claim every problem: Problem<N, C> {
     if (old self).is_sound(problem)
+        and (old self).may_expand(from, problem)
         and problem.steps_from((old self).node(from)).any(each => identical(each, step)) {
       @is_sound(problem)
     }

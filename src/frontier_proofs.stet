@@ -7,9 +7,16 @@ pub spec fn Frontier.is_sound(self, problem: Problem<N, C>) -> Bool {
   @direction == :forward and every at, label in @labels {
     match label.parent {
       some(parent) => problem.has_step(@node(parent), @labels[parent].cost, @node(at), label.cost)
+        and @may_expand(parent, problem)
       none => @node(at) == problem.start and identical(label.cost, C.zero())
     }
   }
+}
+
+// A search only goes on from a node that isn't a goal, and has no negative step.
+spec fn Frontier.may_expand(self, label: Size, problem: Problem<N, C>) -> Bool {
+  not problem.goals.has(@node(label))
+    and every step in problem.steps_from(@node(label)) { C.zero().is_at_most(step.cost) }
 }
 
 // Labels are only ever added.
@@ -70,6 +77,44 @@ pub proof fn way_is_real<N: Key + Copy + Owned, C: Cost>(
   if frontier.labels[label].parent is some(parent) { way_is_real(frontier, problem, parent) }
 }
 
+// Whether the stop is that of an older label than this one, from which the search went on.
+spec fn Frontier.came_through(self, label: Size, stop: Stop<N, C>, problem: Problem<N, C>) -> Bool {
+  any earlier in 0..label {
+    @node(earlier) == stop.node
+      and identical(@labels[earlier].cost, stop.cost)
+      and @may_expand(earlier, problem)
+  }
+}
+
+// Costs never fall along a way, and a node's later labels are cheaper, so no way has a node twice.
+pub proof fn way_is_direct<N: Key + Copy + Owned, C: Cost>(
+  frontier: Frontier<N, C>,
+  problem: Problem<N, C>,
+  label: Size,
+) {
+  require is_lawful<C>(), frontier.is_sound(problem), label < frontier.labels.size
+  decreases label
+
+  spec way = frontier.way_to(label)
+  claim every i in 0..way.size - 1 {
+    frontier.came_through(label, way[i], problem)
+      and way[i].cost.is_at_most(frontier.labels[label].cost)
+  }
+
+  claim problem.is_direct(nodes_of(way))
+
+  if frontier.labels[label].parent is some(parent) {
+    way_is_direct(frontier, problem, parent)
+    prove frontier.labels[parent].cost.is_at_most(frontier.labels[label].cost)
+    prove every i in 0..way.size - 1 {
+      frontier.came_through(label, way[i], problem)
+        and way[i].cost.is_at_most(frontier.labels[label].cost)
+    }
+
+    prove every i in 0..way.size - 1 { way[i].node != frontier.node(label) }
+  }
+}
+
 // Whether a way to `node` is known that costs at most `cost`.
 spec fn Frontier.reaches(self, node: N, cost: C) -> Bool {
   @cheapest.get(node) is some(label) and @labels[label].cost.is_at_most(cost)
@@ -127,6 +172,11 @@ spec fn Frontier.keeps_up_with(self, earlier: Frontier<N, C>) -> Bool {
 
 pub spec fn Frontier.is_first(self, label: Size) -> Bool {
   @queue.items().size > 0 and @queue.items()[0].label == label
+}
+
+// Whether the label at the front of the queue isn't a goal's.
+pub spec fn Frontier.may_go_on(self, problem: Problem<N, C>) -> Bool {
+  @queue.items().size > 0 and not problem.goals.has(@node(@queue.items()[0].label))
 }
 
 pub spec fn Frontier.is_drained(self) -> Bool { @queue.items().size == 0 }

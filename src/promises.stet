@@ -82,8 +82,24 @@ pub spec fn is_route_along<N: Key + Copy + Owned, C: Cost>(
 ) -> Bool {
   stops.size > 0
     and identical(route.cost, stops[stops.size - 1].cost)
-    and route.nodes.size == stops.size
-    and every i in 0..stops.size { route.nodes[i] == stops[i].node }
+    and route.nodes == nodes_of(stops)
+}
+
+pub spec fn nodes_of<N: Key + Copy + Owned, C: Cost>(stops: [Stop<N, C>]) -> [N] {
+  claim result.size == stops.size and every i in 0..stops.size { result[i] == stops[i].node }
+
+  stops.map(stop => copy stop.node)
+}
+
+// Whether no node comes twice, and none but the last is a goal.
+pub spec fn Problem.is_direct(self, nodes: [N]) -> Bool {
+  (every i in 0..nodes.size - 1 { not @goals.has(nodes[i]) }) and has_no_repeats(nodes)
+}
+
+pub spec fn has_no_repeats<N: Key + Copy + Owned>(nodes: [N]) -> Bool {
+  every later in 0..nodes.size {
+    every earlier in 0..later { nodes[earlier] != nodes[later] }
+  }
 }
 
 // The conditions that SPEC.md puts on the cheapest route.
@@ -145,7 +161,9 @@ pub spec fn Problem.allows<N, C, Search>(self, outcome: Outcome<N, C, Search>) -
   match outcome {
     :found(route) => @has_route(route)
       and (if @meets_conditions() { @has_nothing_below(route.cost) })
-      and (if is_lawful<C>() { @has_nothing_fair_below(route.cost) })
+      and (if is_lawful<C>() {
+        @is_direct(route.nodes) and @has_nothing_fair_below(route.cost)
+      })
     :no_route => if is_lawful<C>() { @has_no_path() }
     :paused(_) => true
   }
