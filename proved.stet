@@ -36,6 +36,8 @@ pub fn search_in_stages(
   }
 
   claim if succeeds and result is none { problem.has_no_path() }
+  claim if fails :negative_step(from, to) { problem.allows_negative_step(from, to) }
+  claim if fails :overflow { problem.allows_overflow() }
 
   proof built_in_costs_are_lawful()
   var outcome =

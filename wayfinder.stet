@@ -8,7 +8,7 @@ part src/costs, src/one_way, src/bidirectional, src/alternatives
 import ./src/budget { Budget }
 import ./src/frontier {
   Direction, Frontier, Progress, Stop, origin_label, drained_has_no_path, drained_has_no_walk,
-  first_is_cheapest, way_is_direct, way_is_real,
+  first_is_cheapest, overflow_is_real, way_is_direct, way_is_real,
 }
 import ./src/promises { Problem, always_answers, is_lawful, is_route_along, no_walk_overshoots }
 

@@ -66,13 +66,7 @@ pub type Progress = reached(Size) | exhausted | out_of_budget
 
 pub fn Frontier.forward_from(start: N, cost: C) -> Frontier<N, C> {
   claim every problem: Problem<N, C> {
-    if problem.start == start and identical(cost, C.zero()) { result.is_sound(problem) }
-  }
-
-  claim every problem: Problem<N, C> {
-    if is_lawful<C>() and problem.start == start and identical(cost, C.zero()) {
-      result.is_complete(problem)
-    }
+    if problem.start == start and identical(cost, C.zero()) { result.is_solving(problem) }
   }
 
   var frontier = Frontier<N, C> { direction: :forward }
@@ -153,28 +147,20 @@ pub fn Frontier.search<N, C, E>(
     label < @label_count() and goals.has(@node(label))
   }
 
-  claim every problem: Problem<N, C> {
-    if problem.has_steps(steps) and problem.goals == goals and (old self).is_sound(problem) {
-      @is_sound(problem)
-    }
-  }
-
-  claim every problem: Problem<N, C> {
-    if succeeds
-        and is_lawful<C>()
-        and problem.has_steps(steps)
-        and problem.has_estimates(estimate)
-        and problem.goals == goals
-        and (old self).is_complete(problem) {
-      @is_complete(problem)
-    }
-  }
-
   claim if succeeds and result is :reached(label) { @is_first(label) }
   claim if succeeds and result is :exhausted { goals.is_empty() or @is_drained() }
+  claim never fails :overflow
+  claim if fails and always_answers(steps) and always_answers(estimate) {
+    fails :negative_step(_, _)
+  }
+
   claim every problem: Problem<N, C> {
-    if fails and problem.has_steps(steps) and always_answers(steps) and always_answers(estimate) {
-      problem.has_negative_step()
+    if (old self).is_solving(problem)
+        and problem.has_steps(steps)
+        and problem.has_estimates(estimate)
+        and problem.goals == goals {
+      (if succeeds { @is_solving(problem) })
+        and (if fails :negative_step(from, to) { problem.allows_negative_step(from, to) })
     }
   }
 
@@ -182,18 +168,11 @@ pub fn Frontier.search<N, C, E>(
 
   while @next() is some(label) {
     invariant every problem: Problem<N, C> {
-      if is_lawful<C>()
+      if (old self).is_solving(problem)
           and problem.has_steps(steps)
           and problem.has_estimates(estimate)
-          and problem.goals == goals
-          and (old self).is_complete(problem) {
-        @is_complete(problem)
-      }
-    }
-
-    invariant every problem: Problem<N, C> {
-      if problem.has_steps(steps) and problem.goals == goals and (old self).is_sound(problem) {
-        @is_sound(problem)
+          and problem.goals == goals {
+        @is_solving(problem)
       }
     }
 
@@ -212,7 +191,7 @@ pub fn Frontier.next(edit self) -> Size? {
   claim if result is some(label) { label < @labels.size }
   claim if result is some(label) { @is_first(label) } else { @is_drained() }
   claim every problem: Problem<N, C> {
-    if (old self).is_complete(problem) { @is_complete(problem) }
+    if (old self).is_solving(problem) { @is_solving(problem) }
   }
 
   loop {
@@ -234,31 +213,29 @@ pub fn Frontier.expand<N, C, E>(
   estimate: fn(N) -> C fails E,
 ) fails E | SearchError<N> {
   claim @grew_from(old self)
-  claim every problem: Problem<N, C> {
-    if problem.has_steps(steps) and (old self).may_go_on(problem) and (old self).is_sound(problem) {
-      @is_sound(problem)
-    }
+  claim never fails :overflow
+  claim if fails and always_answers(steps) and always_answers(estimate) {
+    fails :negative_step(_, _)
   }
 
   claim every problem: Problem<N, C> {
-    if succeeds
-        and is_lawful<C>()
-        and problem.has_steps(steps)
-        and problem.has_estimates(estimate)
+    if (old self).is_solving(problem)
         and (old self).may_go_on(problem)
-        and (old self).is_complete(problem) {
-      @is_complete(problem)
-    }
-  }
-
-  claim every problem: Problem<N, C> {
-    if fails and problem.has_steps(steps) and always_answers(steps) and always_answers(estimate) {
-      problem.has_negative_step()
+        and problem.has_steps(steps)
+        and problem.has_estimates(estimate) {
+      (if succeeds { @is_solving(problem) })
+        and (if fails :negative_step(from, to) { problem.allows_negative_step(from, to) })
     }
   }
 
   proof entries_are_ranked(@queue.items())
   entry = @queue.pop(comes_before) else panic("`next` has found a label to expand")
+  prove every problem: Problem<N, C> {
+    if @is_sound(problem) { problem.has_way(@way_to(entry.label)) }
+  } by {
+    way_is_real(self, problem, entry.label)
+  }
+
   listed = checked_steps(@node(entry.label), @direction, steps)
   for at, step in listed {
     invariant if is_lawful<C>() and @direction == :forward {
@@ -268,6 +245,15 @@ pub fn Frontier.expand<N, C, E>(
     invariant every problem: Problem<N, C> {
       if is_lawful<C>() and problem.has_estimates(estimate) and (old self).is_complete(problem) {
         @is_complete_but(problem, entry.label, none)
+      }
+    }
+
+    invariant every problem: Problem<N, C> {
+      if problem.has_steps(steps)
+          and problem.has_estimates(estimate)
+          and (old self).is_sound(problem)
+          and (old self).explains_overflow(problem) {
+        @explains_overflow(problem)
       }
     }
 
@@ -303,6 +289,10 @@ fn Frontier.follow(edit self, from: Size, step: Step<N, C>) -> Size? {
   }
 
   claim if result is some(label) { @node(label) == step.node }
+  claim if @has_overflowed and @direction == :forward {
+    old @has_overflowed or @labels[from].cost.plus(step.cost) is none
+  }
+
   claim every problem: Problem<N, C> {
     if is_lawful<C>() and (old self).is_complete_but(problem, from, none) {
       @is_complete_but(problem, from, result)
@@ -358,7 +348,7 @@ fn Frontier.enqueue(edit self, label: Size, estimate: C) {
   require label < @labels.size
   proved require if is_lawful<C>() { C.zero().is_at_most(estimate) }
   claim identical(self, Frontier { ..old self, queue: @queue, has_overflowed: @has_overflowed })
-  claim if old @has_overflowed { @has_overflowed }
+  claim @has_overflowed == (old @has_overflowed or @labels[label].cost.plus(estimate) is none)
   claim every problem: Problem<N, C> {
     every expanding: Size? {
       if is_lawful<C>()
@@ -393,8 +383,12 @@ fn checked_steps<N: Key + Copy + Owned, C: Cost, E>(
     if succeeds and problem.has_steps(steps) { identical(result[..], problem.steps_from(node)) }
   }
 
+  claim never fails :overflow
+  claim if fails and always_answers(steps) { fails :negative_step(_, _) }
   claim every problem: Problem<N, C> {
-    if fails and problem.has_steps(steps) and always_answers(steps) { problem.has_negative_step() }
+    if fails :negative_step(from, to) and problem.has_steps(steps) and direction == :forward {
+      from == node and problem.is_negative(from, to)
+    }
   }
 
   listed = steps(node)

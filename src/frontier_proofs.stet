@@ -2,6 +2,20 @@
 
 part of frontier
 
+// Whether the search is partway through solving this problem.
+pub spec fn Frontier.is_solving(self, problem: Problem<N, C>) -> Bool {
+  opaque
+  @is_sound(problem)
+    and (if is_lawful<C>() { @is_complete(problem) and @explains_overflow(problem) })
+}
+
+// The search only says that it has overflowed if it has, at one of its labels.
+spec fn Frontier.explains_overflow(self, problem: Problem<N, C>) -> Bool {
+  if @has_overflowed {
+    any label in 0..@labels.size { problem.overflows_at(@node(label), @labels[label].cost) }
+  }
+}
+
 // Every label is the start's, or follows from its parent's by one of the problem's steps.
 pub spec fn Frontier.is_sound(self, problem: Problem<N, C>) -> Bool {
   @direction == :forward and every at, label in @labels {
@@ -112,6 +126,23 @@ pub proof fn way_is_direct<N: Key + Copy + Owned, C: Cost>(
     }
 
     prove every i in 0..way.size - 1 { way[i].node != frontier.node(label) }
+  }
+}
+
+pub proof fn overflow_is_real<N: Key + Copy + Owned, C: Cost>(
+  frontier: Frontier<N, C>,
+  problem: Problem<N, C>,
+) {
+  require is_lawful<C>(), frontier.is_solving(problem), frontier.has_overflowed
+  claim problem.can_overflow()
+
+  prove every label in 0..frontier.labels.size {
+    if problem.overflows_at(frontier.node(label), frontier.labels[label].cost) {
+      problem.can_overflow()
+    }
+  } by {
+    way_is_real(frontier, problem, label)
+    way_is_direct(frontier, problem, label)
   }
 }
 
@@ -233,7 +264,7 @@ pub proof fn drained_has_no_walk<N: Key + Copy + Owned, C: Cost>(
   problem: Problem<N, C>,
 ) {
   require is_lawful<C>(), frontier.is_complete(problem), frontier.is_drained()
-  claim problem.has_no_walk()
+  claim problem.has_no_fair_walk()
 
   prove every walk: List<Stop<N, C>> {
     not (problem.has_walk(walk) and problem.never_overshoots(walk))

@@ -20,13 +20,14 @@ pub fn dijkstra<N: Key + Copy + Owned, C: Cost, E>(
   claim if succeeds and budget is none { result is not :paused(_) }
   claim every problem: Problem<N, C> {
     if problem.has_ends(start, goals) and problem.has_steps(steps) and problem.has_no_estimates() {
-      if succeeds {
-        problem.allows(result) and (if result is :paused(search) { search.is_solving(problem) })
-      } else if always_answers(steps) {
-        problem.allows_failure()
-      }
+      (if succeeds { problem.allows(result) })
+        and (if succeeds and result is :paused(search) { search.is_solving(problem) })
+        and (if fails :negative_step(from, to) { problem.allows_negative_step(from, to) })
+        and (if fails :overflow { problem.allows_overflow() })
     }
   }
+
+  claim if fails and always_answers(steps) { fails :negative_step(_, _) or fails :overflow }
 
   Dijkstra<N, C> { search: AStar.new(start, goals) }.resume(steps, budget)
 }
@@ -40,13 +41,14 @@ pub fn Dijkstra.resume<N, C, E>(
   claim if succeeds and budget is none { result is not :paused(_) }
   claim every problem: Problem<N, C> {
     if (old self).is_solving(problem) and problem.has_steps(steps) and problem.has_no_estimates() {
-      if succeeds {
-        problem.allows(result) and (if result is :paused(search) { search.is_solving(problem) })
-      } else if always_answers(steps) {
-        problem.allows_failure()
-      }
+      (if succeeds { problem.allows(result) })
+        and (if succeeds and result is :paused(search) { search.is_solving(problem) })
+        and (if fails :negative_step(from, to) { problem.allows_negative_step(from, to) })
+        and (if fails :overflow { problem.allows_overflow() })
     }
   }
+
+  claim if fails and always_answers(steps) { fails :negative_step(_, _) or fails :overflow }
 
   match @search.resume(steps, _ => C.zero(), budget) {
     :found(route) => :found(route)
@@ -70,12 +72,15 @@ pub fn a_star<N: Key + Copy + Owned, C: Cost, E>(
     if problem.has_ends(start, goals)
         and problem.has_steps(steps)
         and problem.has_estimates(estimate) {
-      if succeeds {
-        problem.allows(result) and (if result is :paused(search) { search.is_solving(problem) })
-      } else if always_answers(steps) and always_answers(estimate) {
-        problem.allows_failure()
-      }
+      (if succeeds { problem.allows(result) })
+        and (if succeeds and result is :paused(search) { search.is_solving(problem) })
+        and (if fails :negative_step(from, to) { problem.allows_negative_step(from, to) })
+        and (if fails :overflow { problem.allows_overflow() })
     }
+  }
+
+  claim if fails and always_answers(steps) and always_answers(estimate) {
+    fails :negative_step(_, _) or fails :overflow
   }
 
   AStar<N, C>.new(start, goals).resume(steps, estimate, budget)
@@ -97,12 +102,15 @@ pub fn AStar.resume<N, C, E>(
     if (old self).is_solving(problem)
         and problem.has_steps(steps)
         and problem.has_estimates(estimate) {
-      if succeeds {
-        problem.allows(result) and (if result is :paused(search) { search.is_solving(problem) })
-      } else if always_answers(steps) and always_answers(estimate) {
-        problem.allows_failure()
-      }
+      (if succeeds { problem.allows(result) })
+        and (if succeeds and result is :paused(search) { search.is_solving(problem) })
+        and (if fails :negative_step(from, to) { problem.allows_negative_step(from, to) })
+        and (if fails :overflow { problem.allows_overflow() })
     }
+  }
+
+  claim if fails and always_answers(steps) and always_answers(estimate) {
+    fails :negative_step(_, _) or fails :overflow
   }
 
   var allowance = Budget { left: budget }
@@ -123,9 +131,7 @@ pub fn AStar.resume<N, C, E>(
 
 // Whether the search is partway through solving this problem.
 internal spec fn AStar.is_solving(self, problem: Problem<N, C>) -> Bool {
-  @goals == problem.goals
-    and @frontier.is_sound(problem)
-    and (if is_lawful<C>() { @frontier.is_complete(problem) })
+  @goals == problem.goals and @frontier.is_solving(problem)
 }
 
 internal spec fn Dijkstra.is_solving(self, problem: Problem<N, C>) -> Bool {
@@ -159,9 +165,11 @@ proof fn exhausted_is_right<N: Key + Copy + Owned, C: Cost>(search: AStar<N, C>)
   require search.goals.is_empty() or search.frontier.is_drained()
   claim every problem: Problem<N, C> {
     if search.is_solving(problem) and is_lawful<C>() {
-      problem.has_no_walk() and (search.frontier.has_overflowed or problem.has_no_path())
+      if search.frontier.has_overflowed { problem.allows_overflow() } else { problem.has_no_path() }
     }
   } by {
+    if search.frontier.has_overflowed { overflow_is_real(search.frontier, problem) }
+    if problem.meets_conditions() { no_walk_overshoots(problem) }
     if search.frontier.is_drained() {
       drained_has_no_walk(search.frontier, problem)
       if not search.frontier.has_overflowed { drained_has_no_path(search.frontier, problem) }

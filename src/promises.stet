@@ -169,9 +169,35 @@ pub spec fn Problem.allows<N, C, Search>(self, outcome: Outcome<N, C, Search>) -
   }
 }
 
-// The promise about a search that fails, unless one of the caller's functions did.
-pub spec fn Problem.allows_failure(self) -> Bool {
-  if is_lawful<C>() { @has_negative_step() or @has_no_walk() }
+// The promise about `:negative_step`. The step is negative, and the start leads to it.
+pub spec fn Problem.allows_negative_step(self, from: N, to: N) -> Bool {
+  @is_negative(from, to)
+    and any way: List<Stop<N, C>> { @has_way(way) and way[way.size - 1].node == from }
+}
+
+pub spec fn Problem.is_negative(self, from: N, to: N) -> Bool {
+  any step in @steps_from(from) { step.node == to and not C.zero().is_at_most(step.cost) }
+}
+
+// The promise about `:overflow`. No route fits, and some sum really is too large.
+pub spec fn Problem.allows_overflow(self) -> Bool {
+  (if @meets_conditions() { @has_no_walk() })
+    and (if is_lawful<C>() { @has_no_fair_walk() and @can_overflow() })
+}
+
+// The way mustn't have a loop, since going round one often enough would overflow in most graphs.
+pub spec fn Problem.can_overflow(self) -> Bool {
+  any way: List<Stop<N, C>> {
+    @has_way(way)
+      and @is_direct(nodes_of(way))
+      and @overflows_at(way[way.size - 1].node, way[way.size - 1].cost)
+  }
+}
+
+// Whether the estimate from a node, or a step from it, doesn't fit on top of `cost`.
+pub spec fn Problem.overflows_at(self, node: N, cost: C) -> Bool {
+  cost.plus(@estimate_at(node)) is none
+    or any step in @steps_from(node) { cost.plus(step.cost) is none }
 }
 
 pub spec fn Problem.has_negative_step(self) -> Bool {
@@ -180,8 +206,13 @@ pub spec fn Problem.has_negative_step(self) -> Bool {
   }
 }
 
-// Whether every walk overflows, or has an estimate that overshoots.
+// Whether no steps lead from the start to a goal at a cost that fits.
 pub spec fn Problem.has_no_walk(self) -> Bool {
+  every walk: List<Stop<N, C>> { not @has_walk(walk) }
+}
+
+// Whether every walk overflows, or has an estimate that overshoots.
+pub spec fn Problem.has_no_fair_walk(self) -> Bool {
   every walk: List<Stop<N, C>> { not (@has_walk(walk) and @never_overshoots(walk)) }
 }
 
