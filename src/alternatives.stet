@@ -19,6 +19,7 @@ pub type Alternatives<N: Key + Copy + Owned, C: Cost> {
   candidates: Heap<Candidate<N, C>> = Heap(),
   candidates_found: Int = 0,
   has_overflowed: Bool = false,
+  asked: ProofOnly<List<N>> = proof_only([]),  // What the searches of finished groups asked about.
 }
 
 // The cheapest of the routes that begin with `stops[..=fork]`, and don't go next to any of `taken`.
@@ -64,7 +65,13 @@ pub fn alternatives<N: Key + Copy + Owned, C: Cost, E>(
   steps: fn(N) -> List<Step<N, C>> fails E,
   budget: Size? = none,
 ) -> Ranking<N, C> fails E | SearchError<N> {
-  claim if succeeds and budget is none { result is not :paused(_) }
+  claim if succeeds and result is :paused(search) {
+    budget is some(limit) and search.expansions() == limit
+  }
+
+  claim if succeeds and result is :found(_, rest) and budget is some(limit) {
+    rest.expansions() <= limit
+  }
 
   Alternatives<N, C>.new(start, goals).resume(steps, budget)
 }
@@ -80,21 +87,16 @@ pub fn Alternatives.resume<N, C, E>(
   steps: fn(N) -> List<Step<N, C>> fails E,
   budget: Size? = none,
 ) -> Ranking<N, C> fails E | SearchError<N> {
-  claim if succeeds and budget is none { result is not :paused(_) }
+  claim if succeeds and result is :paused(search) {
+    budget is some(limit) and search.expansions() == @expansions() + limit
+  }
+
+  claim if succeeds and result is :found(_, rest) and budget is some(limit) {
+    rest.expansions() <= @expansions() + limit
+  }
 
   var allowance = Budget { left: budget }
-  while edit @branch is some(branch) {
-    match branch.search(@goals, edit allowance, steps) {
-      :out_of_budget => return :paused(self)
-      :exhausted => if branch.frontier.has_overflowed { @has_overflowed = true }
-      :reached(label) => {
-        @candidates.push(branch.candidate(label, @candidates_found), ranks_before)
-        @candidates_found += 1
-      }
-    }
-
-    if not branch.advance() { @branch = none }
-  }
+  if not @search(edit allowance, steps) { return :paused(self) }
 
   var Candidate { stops, fork, taken, .. } = @candidates.pop(ranks_before) else {
     if @has_overflowed { fail SearchError<N>.overflow }
@@ -108,6 +110,40 @@ pub fn Alternatives.resume<N, C, E>(
   }
 
   :found(route, self)
+}
+
+// Finds the candidate of each group that has none yet. Returns false if the budget runs out first.
+fn Alternatives.search<N, C, E>(
+  edit self,
+  edit budget: Budget,
+  steps: fn(N) -> List<Step<N, C>> fails E,
+) -> Bool fails E | SearchError<N> {
+  claim budget.has_spent(old budget, @expansions() - (old self).expansions())
+  claim if succeeds {
+    if result { @branch is none } else { budget.left == 0 }
+  }
+
+  while edit @branch is some(branch) {
+    invariant budget.has_spent(old budget, @expansions() - (old self).expansions())
+
+    match branch.search(@goals, edit budget, steps) {
+      :out_of_budget => return false
+      :exhausted => if branch.frontier.has_overflowed { @has_overflowed = true }
+      :reached(label) => {
+        @candidates.push(branch.candidate(label, @candidates_found), ranks_before)
+        @candidates_found += 1
+      }
+    }
+
+    @asked = proof_only(@asked + branch.frontier.asked)
+    if not branch.advance() { @branch = none }
+  }
+
+  true
+}
+
+internal spec fn Alternatives.expansions(self) -> Int {
+  @asked.size + if @branch is some(branch) { branch.frontier.asked.size } else { 0 }
 }
 
 fn total<N, C: Cost>(stops: [Stop<N, C>]) -> read C { stops[stops.size - 1].cost }

@@ -24,7 +24,9 @@ pub fn bidirectional<N: Key + Copy + Owned, C: Cost, E>(
   incoming: fn(N) -> List<Step<N, C>> fails E,
   budget: Size? = none,
 ) -> Outcome<N, C, Bidirectional<N, C>> fails E | SearchError<N> {
-  claim if succeeds and budget is none { result is not :paused(_) }
+  claim if succeeds and result is :paused(search) {
+    budget is some(limit) and search.expansions() == limit
+  }
 
   var search = Bidirectional<N, C> {
     forward: Frontier.forward_from(start, C.zero()),
@@ -42,22 +44,43 @@ pub fn Bidirectional.resume<N, C, E>(
   incoming: fn(N) -> List<Step<N, C>> fails E,
   budget: Size? = none,
 ) -> Outcome<N, C, Bidirectional<N, C>> fails E | SearchError<N> {
-  claim if succeeds and budget is none { result is not :paused(_) }
+  claim if succeeds and result is :paused(search) {
+    budget is some(limit) and search.expansions() == @expansions() + limit
+  }
 
   var allowance = Budget { left: budget }
-  while @could_improve() {
-    invariant if budget is none { allowance.left is none }
+  if not @search(edit allowance, outgoing, incoming) { return :paused(self) }
 
-    if not allowance.spend() { return :paused(self) }
+  if @best is some(meeting) { return :found(@route(meeting)) }
+  if @forward.has_tried_everything() or @backward.has_tried_everything() { return :no_route }
+  fail SearchError<N>.overflow
+}
+
+// Expands nodes until no route could beat the best. Returns false if the budget runs out first.
+fn Bidirectional.search<N, C, E>(
+  edit self,
+  edit budget: Budget,
+  outgoing: fn(N) -> List<Step<N, C>> fails E,
+  incoming: fn(N) -> List<Step<N, C>> fails E,
+) -> Bool fails E | SearchError<N> {
+  claim budget.has_spent(old budget, @expansions() - (old self).expansions())
+  claim if succeeds and not result { budget.left == 0 }
+
+  while @could_improve() {
+    invariant budget.has_spent(old budget, @expansions() - (old self).expansions())
+
+    if not budget.spend() { return false }
     match @turn {
       :forward => @expand_forward(outgoing)
       :backward => @expand_backward(incoming)
     }
   }
 
-  if @best is some(meeting) { return :found(@route(meeting)) }
-  if @forward.has_tried_everything() or @backward.has_tried_everything() { return :no_route }
-  fail SearchError<N>.overflow
+  true
+}
+
+internal spec fn Bidirectional.expansions(self) -> Int {
+  @forward.asked.size + @backward.asked.size
 }
 
 // The first meeting needn't be the best. A route that hasn't been met yet passes through a node in

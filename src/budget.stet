@@ -8,3 +8,12 @@ pub fn Budget.spend(edit self) -> Bool {
   @left = left - 1
   true
 }
+
+// Whether this is what's left of an earlier budget, after so many expansions.
+pub spec fn Budget.has_spent(self, earlier: Budget, expansions: Int) -> Bool {
+  if earlier.left is some(limit) {
+    @left is some(left) and left + expansions == limit
+  } else {
+    @left is none
+  }
+}

@@ -30,6 +30,7 @@ pub type Frontier<N: Key + Copy + Owned, C: Cost> {
   cheapest: Map<N, Size> = Map(),  // The best label so far, for each node that has been reached.
   queue: Heap<Entry<C>> = Heap(),
   pub readonly has_overflowed: Bool = false,  // A way was left out because its cost didn't fit.
+  pub readonly asked: ProofOnly<List<N>> = proof_only([]),  // Each node whose steps were asked for.
 }
   claim every at, label in @labels {
     label.position < @cheapest.size
@@ -65,6 +66,7 @@ pub data Stop<N, C> { node: N, cost: C }
 pub type Progress = reached(Size) | exhausted | out_of_budget
 
 pub fn Frontier.forward_from(start: N, cost: C) -> Frontier<N, C> {
+  claim result.asked.size == 0
   claim every problem: Problem<N, C> {
     if problem.start == start and identical(cost, C.zero()) { result.is_solving(problem) }
   }
@@ -75,6 +77,8 @@ pub fn Frontier.forward_from(start: N, cost: C) -> Frontier<N, C> {
 }
 
 pub fn Frontier.backward_from(goals: [N]) -> Frontier<N, C> {
+  claim result.asked.size == 0
+
   var frontier = Frontier<N, C> { direction: :backward }
   for goal in goals { frontier.add_origin(goal, C.zero()) }
   frontier
@@ -141,7 +145,7 @@ pub fn Frontier.search<N, C, E>(
   steps: fn(N) -> List<Step<N, C>> fails E,
   estimate: fn(N) -> C fails E,
 ) -> Progress fails E | SearchError<N> {
-  claim if old budget.left is none { budget.left is none }
+  claim budget.has_spent(old budget, @asked.size - old @asked.size)
   claim if succeeds and result is :out_of_budget { budget.left == 0 }
   claim if succeeds and result is :reached(label) {
     label < @label_count() and goals.has(@node(label))
@@ -167,6 +171,7 @@ pub fn Frontier.search<N, C, E>(
   if goals.is_empty() { return :exhausted }
 
   while @next() is some(label) {
+    invariant budget.has_spent(old budget, @asked.size - old @asked.size)
     invariant every problem: Problem<N, C> {
       if (old self).is_solving(problem)
           and problem.has_steps(steps)
@@ -213,6 +218,7 @@ pub fn Frontier.expand<N, C, E>(
   estimate: fn(N) -> C fails E,
 ) fails E | SearchError<N> {
   claim @grew_from(old self)
+  claim @asked.size == old @asked.size + 1
   claim never fails :overflow
   claim if fails and always_answers(steps) and always_answers(estimate) {
     fails :negative_step(_, _)
@@ -236,6 +242,7 @@ pub fn Frontier.expand<N, C, E>(
     way_is_real(self, problem, entry.label)
   }
 
+  @asked = proof_only(@asked + [@node(entry.label)])
   listed = checked_steps(@node(entry.label), @direction, steps)
   for at, step in listed {
     invariant if is_lawful<C>() and @direction == :forward {

@@ -17,7 +17,10 @@ pub fn dijkstra<N: Key + Copy + Owned, C: Cost, E>(
   steps: fn(N) -> List<Step<N, C>> fails E,
   budget: Size? = none,
 ) -> Outcome<N, C, Dijkstra<N, C>> fails E | SearchError<N> {
-  claim if succeeds and budget is none { result is not :paused(_) }
+  claim if succeeds and result is :paused(search) {
+    budget is some(limit) and search.expansions() == limit
+  }
+
   claim every problem: Problem<N, C> {
     if problem.has_ends(start, goals) and problem.has_steps(steps) and problem.has_no_estimates() {
       (if succeeds { problem.allows(result) })
@@ -38,7 +41,10 @@ pub fn Dijkstra.resume<N, C, E>(
   steps: fn(N) -> List<Step<N, C>> fails E,
   budget: Size? = none,
 ) -> Outcome<N, C, Dijkstra<N, C>> fails E | SearchError<N> {
-  claim if succeeds and budget is none { result is not :paused(_) }
+  claim if succeeds and result is :paused(search) {
+    budget is some(limit) and search.expansions() == @expansions() + limit
+  }
+
   claim every problem: Problem<N, C> {
     if (old self).is_solving(problem) and problem.has_steps(steps) and problem.has_no_estimates() {
       (if succeeds { problem.allows(result) })
@@ -67,7 +73,10 @@ pub fn a_star<N: Key + Copy + Owned, C: Cost, E>(
   estimate: fn(N) -> C fails E,
   budget: Size? = none,
 ) -> Outcome<N, C, AStar<N, C>> fails E | SearchError<N> {
-  claim if succeeds and budget is none { result is not :paused(_) }
+  claim if succeeds and result is :paused(search) {
+    budget is some(limit) and search.expansions() == limit
+  }
+
   claim every problem: Problem<N, C> {
     if problem.has_ends(start, goals)
         and problem.has_steps(steps)
@@ -97,7 +106,10 @@ pub fn AStar.resume<N, C, E>(
   estimate: fn(N) -> C fails E,
   budget: Size? = none,
 ) -> Outcome<N, C, AStar<N, C>> fails E | SearchError<N> {
-  claim if succeeds and budget is none { result is not :paused(_) }
+  claim if succeeds and result is :paused(search) {
+    budget is some(limit) and search.expansions() == @expansions() + limit
+  }
+
   claim every problem: Problem<N, C> {
     if (old self).is_solving(problem)
         and problem.has_steps(steps)
@@ -128,6 +140,11 @@ pub fn AStar.resume<N, C, E>(
     :out_of_budget => :paused(self)
   }
 }
+
+// How many times the search has asked for a node's steps, in all of its calls.
+internal spec fn AStar.expansions(self) -> Int { @frontier.asked.size }
+
+internal spec fn Dijkstra.expansions(self) -> Int { @search.expansions() }
 
 // Whether the search is partway through solving this problem.
 internal spec fn AStar.is_solving(self, problem: Problem<N, C>) -> Bool {
