@@ -4,7 +4,10 @@ part frontier_proofs
 
 import ../wayfinder { Cost, Route, SearchError, Step }
 import ./budget { Budget }
-import ./promises { Problem, always_answers, is_lawful, is_no_more, is_route_along, nodes_of }
+import ./promises {
+  Problem, always_answers, extended, is_associative, steps_keep_order, sums_rise, is_lawful,
+  is_no_more, is_route_along, nodes_of,
+}
 
 // One way to reach a node: the way to `parent`, and then one more step. A label never changes, and
 // a cheaper way gets a new one, so its cost is always that of the steps that lead to it.
@@ -68,7 +71,9 @@ pub type Progress = reached(Size) | exhausted | out_of_budget
 pub fn Frontier.forward_from(start: N, cost: C) -> Frontier<N, C> {
   claim result.asked.size == 0
   claim every problem: Problem<N, C> {
-    if problem.start == start and identical(cost, C.zero()) { result.is_solving(problem) }
+    if problem.direction == :forward and problem.start == start and identical(cost, C.zero()) {
+      result.is_solving(problem)
+    }
   }
 
   var frontier = Frontier<N, C> { direction: :forward }
@@ -78,13 +83,51 @@ pub fn Frontier.forward_from(start: N, cost: C) -> Frontier<N, C> {
 
 pub fn Frontier.backward_from(goals: [N]) -> Frontier<N, C> {
   claim result.asked.size == 0
+  claim every problem: Problem<N, C> {
+    if problem.direction == :backward and problem.goals == Set.of(goals) {
+      result.is_solving(problem)
+    }
+  }
 
   var frontier = Frontier<N, C> { direction: :backward }
-  for goal in goals { frontier.add_origin(goal, C.zero()) }
+  for at, goal in goals {
+    invariant frontier.direction == :backward and frontier.asked.size == 0
+    invariant if is_lawful<C>() {
+      not frontier.has_overflowed
+        and every done in 0..at { frontier.reaches(goals[done], C.zero()) }
+    }
+
+    invariant every problem: Problem<N, C> {
+      if problem.direction == :backward and problem.goals == Set.of(goals) {
+        frontier.is_sound(problem)
+          and (if is_lawful<C>() { frontier.is_complete_but(problem, none, none) })
+      }
+    }
+
+    frontier.add_origin(goal, C.zero())
+  }
+
   frontier
 }
 
 fn Frontier.add_origin(edit self, node: N, cost: C) {
+  claim @grew_from(old self) and identical(@asked, old @asked)
+  claim if is_lawful<C>() {
+    @keeps_up_with(old self) and @reaches(node, cost) and @has_overflowed == old @has_overflowed
+  }
+
+  claim every problem: Problem<N, C> {
+    if (old self).is_sound(problem) and problem.is_origin(node) and identical(cost, C.zero()) {
+      @is_sound(problem)
+    }
+  }
+
+  claim every problem: Problem<N, C> {
+    if is_lawful<C>() and (old self).is_complete_but(problem, none, none) {
+      @is_complete_but(problem, none, none)
+    }
+  }
+
   if @record(node, cost, none) is some(label) { @enqueue(label, C.zero()) }
 }
 
@@ -162,6 +205,7 @@ pub fn Frontier.search<N, C, E>(
     if (old self).is_solving(problem)
         and problem.has_steps(steps)
         and problem.has_estimates(estimate)
+        and problem.direction == :forward
         and problem.goals == goals {
       (if succeeds { @is_solving(problem) })
         and (if fails :negative_step(from, to) { problem.allows_negative_step(from, to) })
@@ -176,6 +220,7 @@ pub fn Frontier.search<N, C, E>(
       if (old self).is_solving(problem)
           and problem.has_steps(steps)
           and problem.has_estimates(estimate)
+          and problem.direction == :forward
           and problem.goals == goals {
         @is_solving(problem)
       }
@@ -245,8 +290,8 @@ pub fn Frontier.expand<N, C, E>(
   @asked = proof_only(@asked + [@node(entry.label)])
   listed = checked_steps(@node(entry.label), @direction, steps)
   for at, step in listed {
-    invariant if is_lawful<C>() and @direction == :forward {
-      every done in 0..at { @has_followed(entry.cost, listed[done]) }
+    invariant if is_lawful<C>() {
+      @keeps_up_with(old self) and every done in 0..at { @has_followed(entry.cost, listed[done]) }
     }
 
     invariant every problem: Problem<N, C> {
@@ -291,13 +336,13 @@ fn Frontier.follow(edit self, from: Size, step: Step<N, C>) -> Size? {
     }
   }
 
-  claim if is_lawful<C>() and @direction == :forward {
+  claim if is_lawful<C>() {
     @keeps_up_with(old self) and @has_followed(@labels[from].cost, step)
   }
 
   claim if result is some(label) { @node(label) == step.node }
-  claim if @has_overflowed and @direction == :forward {
-    old @has_overflowed or @labels[from].cost.plus(step.cost) is none
+  claim if @has_overflowed {
+    old @has_overflowed or extended(@direction, @labels[from].cost, step.cost) is none
   }
 
   claim every problem: Problem<N, C> {
@@ -393,8 +438,12 @@ fn checked_steps<N: Key + Copy + Owned, C: Cost, E>(
   claim never fails :overflow
   claim if fails and always_answers(steps) { fails :negative_step(_, _) }
   claim every problem: Problem<N, C> {
-    if fails :negative_step(from, to) and problem.has_steps(steps) and direction == :forward {
-      from == node and problem.is_negative(from, to)
+    if fails :negative_step(from, to) and problem.has_steps(steps) {
+      if direction == :forward {
+        from == node and problem.is_negative(from, to)
+      } else {
+        to == node and problem.is_negative(to, from)
+      }
     }
   }
 

@@ -1,4 +1,4 @@
-// What stays true of a forward search, and why that makes its answer right.
+// What stays true of a search, and why that makes its answer right.
 
 part of frontier
 
@@ -16,20 +16,20 @@ spec fn Frontier.explains_overflow(self, problem: Problem<N, C>) -> Bool {
   }
 }
 
-// Every label is the start's, or follows from its parent's by one of the problem's steps.
+// Every label is an origin's, or follows from its parent's by one of the problem's steps.
 pub spec fn Frontier.is_sound(self, problem: Problem<N, C>) -> Bool {
-  @direction == :forward and every at, label in @labels {
+  @direction == problem.direction and every at, label in @labels {
     match label.parent {
       some(parent) => problem.has_step(@node(parent), @labels[parent].cost, @node(at), label.cost)
         and @may_expand(parent, problem)
-      none => @node(at) == problem.start and identical(label.cost, C.zero())
+      none => problem.is_origin(@node(at)) and identical(label.cost, C.zero())
     }
   }
 }
 
 // A search only goes on from a node that isn't a goal, and has no negative step.
 spec fn Frontier.may_expand(self, label: Size, problem: Problem<N, C>) -> Bool {
-  not problem.goals.has(@node(label))
+  not problem.is_target(@node(label))
     and every step in problem.steps_from(@node(label)) { C.zero().is_at_most(step.cost) }
 }
 
@@ -106,10 +106,12 @@ pub proof fn way_is_direct<N: Key + Copy + Owned, C: Cost>(
   problem: Problem<N, C>,
   label: Size,
 ) {
-  require is_lawful<C>(), frontier.is_sound(problem), label < frontier.labels.size
+  require is_lawful<C>(), problem.direction == :forward or is_associative<C>()
+  require frontier.is_sound(problem), label < frontier.labels.size
   decreases label
 
   spec way = frontier.way_to(label)
+  claim C.zero().is_at_most(frontier.labels[label].cost)
   claim every i in 0..way.size - 1 {
     frontier.came_through(label, way[i], problem)
       and way[i].cost.is_at_most(frontier.labels[label].cost)
@@ -119,6 +121,15 @@ pub proof fn way_is_direct<N: Key + Copy + Owned, C: Cost>(
 
   if frontier.labels[label].parent is some(parent) {
     way_is_direct(frontier, problem, parent)
+    prove every step in problem.steps_from(frontier.node(parent)) {
+      is_no_more(
+        frontier.labels[parent].cost,
+        extended(problem.direction, frontier.labels[parent].cost, step.cost),
+      )
+    } by {
+      sums_rise(frontier.labels[parent].cost, step.cost)
+    }
+
     prove frontier.labels[parent].cost.is_at_most(frontier.labels[label].cost)
     prove every i in 0..way.size - 1 {
       frontier.came_through(label, way[i], problem)
@@ -133,7 +144,8 @@ pub proof fn overflow_is_real<N: Key + Copy + Owned, C: Cost>(
   frontier: Frontier<N, C>,
   problem: Problem<N, C>,
 ) {
-  require is_lawful<C>(), frontier.is_solving(problem), frontier.has_overflowed
+  require is_lawful<C>(), problem.direction == :forward or is_associative<C>()
+  require frontier.is_solving(problem), frontier.has_overflowed
   claim problem.can_overflow()
 
   prove every label in 0..frontier.labels.size {
@@ -153,7 +165,11 @@ spec fn Frontier.reaches(self, node: N, cost: C) -> Bool {
 
 // Whether a step has been taken from a node that was reached at `cost`.
 spec fn Frontier.has_followed(self, cost: C, step: Step<N, C>) -> Bool {
-  if cost.plus(step.cost) is some(sum) { @reaches(step.node, sum) } else { @has_overflowed }
+  if extended(@direction, cost, step.cost) is some(sum) {
+    @reaches(step.node, sum)
+  } else {
+    @has_overflowed
+  }
 }
 
 // Whether the label is in the queue, no later than its estimate puts it, unless that overflowed.
@@ -164,14 +180,16 @@ spec fn Frontier.is_waiting(self, label: Size, problem: Problem<N, C>) -> Bool {
 }
 
 spec fn Frontier.is_expanded(self, label: Size, problem: Problem<N, C>) -> Bool {
-  not problem.goals.has(@node(label)) and every step in problem.steps_from(@node(label)) {
+  not problem.is_target(@node(label)) and every step in problem.steps_from(@node(label)) {
     C.zero().is_at_most(step.cost) and @has_followed(@labels[label].cost, step)
   }
 }
 
 // No way forward has been lost: each node's best label is either waiting or expanded.
 pub spec fn Frontier.is_complete(self, problem: Problem<N, C>) -> Bool {
-  @is_complete_but(problem, none, none)
+  @is_complete_but(problem, none, none) and every node: N {
+    if problem.is_origin(node) { @reaches(node, C.zero()) }
+  }
 }
 
 // In the middle of an expansion, up to two labels are neither.
@@ -181,15 +199,13 @@ spec fn Frontier.is_complete_but(
   expanding: Size?,
   unqueued: Size?,
 ) -> Bool {
-  @direction == :forward
-    and @reaches(problem.start, C.zero())
-    and every position in 0..@cheapest.size {
-      label = @cheapest.value_at(position)
-      label == expanding
-        or label == unqueued
-        or @is_waiting(label, problem)
-        or @is_expanded(label, problem)
-    }
+  @direction == problem.direction and every position in 0..@cheapest.size {
+    label = @cheapest.value_at(position)
+    label == expanding
+      or label == unqueued
+      or @is_waiting(label, problem)
+      or @is_expanded(label, problem)
+  }
 }
 
 // Whatever had been reached still has, at no more cost.
@@ -207,13 +223,37 @@ pub spec fn Frontier.is_first(self, label: Size) -> Bool {
 
 // Whether the label at the front of the queue isn't a goal's.
 pub spec fn Frontier.may_go_on(self, problem: Problem<N, C>) -> Bool {
-  @queue.items().size > 0 and not problem.goals.has(@node(@queue.items()[0].label))
+  @queue.items().size > 0 and not problem.is_target(@node(@queue.items()[0].label))
 }
 
 pub spec fn Frontier.is_drained(self) -> Bool { @queue.items().size == 0 }
 
 proof fn entries_are_ranked<C: Cost>(entries: [Entry<C>]) {
   claim if is_lawful<C>() { is_strict_weak_order(entries, comes_before) }
+}
+
+// An expanded label keeps up with any step that's taken from its node at no less cost.
+proof fn step_is_followed<N: Key + Copy + Owned, C: Cost>(
+  frontier: Frontier<N, C>,
+  problem: Problem<N, C>,
+  label: Size,
+  before: C,
+  next: Stop<N, C>,
+) {
+  require is_lawful<C>(), frontier.direction == problem.direction, label < frontier.labels.size
+  require frontier.is_expanded(label, problem), frontier.labels[label].cost.is_at_most(before)
+  require problem.direction == :forward or C.zero().is_at_most(frontier.labels[label].cost)
+  require problem.has_step(frontier.node(label), before, next.node, next.cost)
+  claim frontier.reaches(next.node, next.cost)
+
+  prove every step in problem.steps_from(frontier.node(label)) {
+    is_no_more(
+      extended(problem.direction, frontier.labels[label].cost, step.cost),
+      extended(problem.direction, before, step.cost),
+    )
+  } by {
+    steps_keep_order(frontier.labels[label].cost, before, step.cost)
+  }
 }
 
 // The search keeps up with any walk, until it comes to a node that's waiting in the queue.
@@ -224,6 +264,7 @@ proof fn keeps_pace<N: Key + Copy + Owned, C: Cost>(
   at: Int,
 ) {
   require is_lawful<C>(), frontier.is_complete(problem)
+  require problem.direction == :forward
   require problem.has_walk(walk), problem.never_overshoots(walk)
   require 0 <= at < walk.size, frontier.reaches(walk[at].node, walk[at].cost)
   decreases walk.size - at
@@ -234,6 +275,7 @@ proof fn keeps_pace<N: Key + Copy + Owned, C: Cost>(
     prove frontier.is_waiting(label, problem) or frontier.is_expanded(label, problem)
     if frontier.is_expanded(label, problem) {
       prove problem.has_step(walk[at].node, walk[at].cost, walk[at + 1].node, walk[at + 1].cost)
+      step_is_followed(frontier, problem, label, walk[at].cost, walk[at + 1])
       keeps_pace(frontier, problem, walk, at + 1)
     }
   }
@@ -246,6 +288,7 @@ pub proof fn first_is_cheapest<N: Key + Copy + Owned, C: Cost>(
   label: Size,
 ) {
   require is_lawful<C>(), frontier.is_complete(problem), frontier.is_first(label)
+  require problem.direction == :forward
   claim problem.has_nothing_fair_below(frontier.labels[label].cost)
 
   entries_are_ranked(frontier.queue.items())
@@ -264,6 +307,7 @@ pub proof fn drained_has_no_walk<N: Key + Copy + Owned, C: Cost>(
   problem: Problem<N, C>,
 ) {
   require is_lawful<C>(), frontier.is_complete(problem), frontier.is_drained()
+  require problem.direction == :forward
   claim problem.has_no_fair_walk()
 
   prove every walk: List<Stop<N, C>> {

@@ -3,7 +3,7 @@
 part walk_proofs
 
 import ../wayfinder { Cost, Outcome, Route, Step }
-import ./frontier { Stop }
+import ./frontier { Direction, Stop }
 
 // Everything that a search is about, as data. The claims are for every problem that the caller's
 // functions describe, so the proofs never have to look inside those.
@@ -12,6 +12,22 @@ pub spec data Problem<N: Key + Copy + Owned, C: Cost> {
   goals: Set<N>,
   steps: SpecMap<N, List<Step<N, C>>>,
   estimates: SpecMap<N, C>,
+  // A caller's problem is always forward. Half of a bidirectional search solves a backward one,
+  // from the goals to the start, whose `steps` lead into each node.
+  direction: Direction = :forward,
+}
+
+pub spec fn Problem.is_origin(self, node: N) -> Bool {
+  if @direction == :forward { node == @start } else { @goals.has(node) }
+}
+
+pub spec fn Problem.is_target(self, node: N) -> Bool {
+  if @direction == :forward { @goals.has(node) } else { node == @start }
+}
+
+// Costs are added in the order that they're traveled.
+pub spec fn extended<C: Cost>(direction: Direction, total: C, step: C) -> C? {
+  if direction == :forward { total.plus(step) } else { step.plus(total) }
 }
 
 pub spec fn Problem.steps_from(self, node: N) -> [Step<N, C>] {
@@ -24,7 +40,7 @@ pub spec fn Problem.estimate_at(self, node: N) -> C {
 }
 
 pub spec fn Problem.has_ends(self, start: N, goals: [N]) -> Bool {
-  @start == start and @goals == Set.of(goals)
+  @direction == :forward and @start == start and @goals == Set.of(goals)
 }
 
 // Whether `steps` lists the problem's steps, for each node that it doesn't fail on.
@@ -50,7 +66,9 @@ pub spec fn Problem.has_no_estimates(self) -> Bool {
 // Whether a step leads from one node to another, and takes the total from `before` to `after`.
 pub spec fn Problem.has_step(self, from: N, before: C, to: N, after: C) -> Bool {
   any step in @steps_from(from) {
-    step.node == to and before.plus(step.cost) is some(sum) and identical(sum, after)
+    step.node == to
+      and extended(@direction, before, step.cost) is some(sum)
+      and identical(sum, after)
   }
 }
 
@@ -63,12 +81,12 @@ pub spec fn Problem.has_chain(self, stops: [Stop<N, C>]) -> Bool {
 
 // A way is such a chain from the start. Its costs are the running totals.
 pub spec fn Problem.has_way(self, way: [Stop<N, C>]) -> Bool {
-  @has_chain(way) and way[0].node == @start and identical(way[0].cost, C.zero())
+  @has_chain(way) and @is_origin(way[0].node) and identical(way[0].cost, C.zero())
 }
 
 // A walk is a way that ends at a goal. It may have loops.
 pub spec fn Problem.has_walk(self, walk: [Stop<N, C>]) -> Bool {
-  @has_way(walk) and @goals.has(walk[walk.size - 1].node)
+  @has_way(walk) and @is_target(walk[walk.size - 1].node)
 }
 
 // Whether the route is a walk, and costs what its steps add up to.
@@ -93,7 +111,7 @@ pub spec fn nodes_of<N: Key + Copy + Owned, C: Cost>(stops: [Stop<N, C>]) -> [N]
 
 // Whether no node comes twice, and none but the last is a goal.
 pub spec fn Problem.is_direct(self, nodes: [N]) -> Bool {
-  (every i in 0..nodes.size - 1 { not @goals.has(nodes[i]) }) and has_no_repeats(nodes)
+  (every i in 0..nodes.size - 1 { not @is_target(nodes[i]) }) and has_no_repeats(nodes)
 }
 
 pub spec fn has_no_repeats<N: Key + Copy + Owned>(nodes: [N]) -> Bool {
@@ -104,7 +122,11 @@ pub spec fn has_no_repeats<N: Key + Copy + Owned>(nodes: [N]) -> Bool {
 
 // The conditions that SPEC.md puts on the cheapest route.
 pub spec fn Problem.meets_conditions(self) -> Bool {
-  is_lawful<C>() and is_associative<C>() and not @has_negative_step() and @has_fair_estimates()
+  @direction == :forward
+    and is_lawful<C>()
+    and is_associative<C>()
+    and not @has_negative_step()
+    and @has_fair_estimates()
 }
 
 // Whether no estimate is more than the cost of any steps from its node to a goal.
@@ -144,8 +166,8 @@ pub spec fn Problem.has_nothing_fair_below(self, cost: C) -> Bool {
 // Whether steps lead from the start through `nodes` to a goal, whatever they cost.
 pub spec fn Problem.has_path(self, nodes: [N]) -> Bool {
   nodes.size > 0
-    and nodes[0] == @start
-    and @goals.has(nodes[nodes.size - 1])
+    and @is_origin(nodes[0])
+    and @is_target(nodes[nodes.size - 1])
     and every i in 1..nodes.size {
       any step in @steps_from(nodes[i - 1]) { step.node == nodes[i] }
     }
@@ -169,10 +191,17 @@ pub spec fn Problem.allows<N, C, Search>(self, outcome: Outcome<N, C, Search>) -
   }
 }
 
-// The promise about `:negative_step`. The step is negative, and the start leads to it.
+// The promise about `:negative_step`. The step is negative, and the search has a way to it.
 pub spec fn Problem.allows_negative_step(self, from: N, to: N) -> Bool {
-  @is_negative(from, to)
-    and any way: List<Stop<N, C>> { @has_way(way) and way[way.size - 1].node == from }
+  if @direction == :forward {
+    @is_negative(from, to) and @leads_to(from)
+  } else {
+    @is_negative(to, from) and @leads_to(to)
+  }
+}
+
+pub spec fn Problem.leads_to(self, node: N) -> Bool {
+  any way: List<Stop<N, C>> { @has_way(way) and way[way.size - 1].node == node }
 }
 
 pub spec fn Problem.is_negative(self, from: N, to: N) -> Bool {
@@ -197,7 +226,7 @@ pub spec fn Problem.can_overflow(self) -> Bool {
 // Whether the estimate from a node, or a step from it, doesn't fit on top of `cost`.
 pub spec fn Problem.overflows_at(self, node: N, cost: C) -> Bool {
   cost.plus(@estimate_at(node)) is none
-    or any step in @steps_from(node) { cost.plus(step.cost) is none }
+    or any step in @steps_from(node) { extended(@direction, cost, step.cost) is none }
 }
 
 pub spec fn Problem.has_negative_step(self) -> Bool {

@@ -5,8 +5,19 @@ part of promises
 pub proof fn sums_rise<C: Cost>(low: C, step: C) {
   require is_lawful<C>(), C.zero().is_at_most(step)
   claim if low.plus(step) is some(sum) { low.is_at_most(sum) }
+  claim if is_associative<C>() and step.plus(low) is some(sum) and C.zero().is_at_most(low) {
+    low.is_at_most(sum)
+  }
 
   prove preserves_order(C.zero(), step, low)
+}
+
+pub proof fn steps_keep_order<C: Cost>(low: C, high: C, step: C) {
+  require is_lawful<C>(), low.is_at_most(high), C.zero().is_at_most(step)
+  claim is_no_more(low.plus(step), high.plus(step))
+  claim if C.zero().is_at_most(low) { is_no_more(step.plus(low), step.plus(high)) }
+
+  prove preserves_order(low, high, step)
 }
 
 // Without negative steps, the running total never falls.
@@ -17,7 +28,7 @@ pub proof fn totals_rise<N: Key + Copy + Owned, C: Cost>(
   to: Int,
 ) {
   require is_lawful<C>(), not problem.has_negative_step(), problem.has_chain(chain)
-  require 0 <= from <= to < chain.size
+  require problem.direction == :forward, 0 <= from <= to < chain.size
   decreases to
   claim chain[from].cost.is_at_most(chain[to].cost)
 
@@ -30,7 +41,7 @@ pub proof fn totals_rise<N: Key + Copy + Owned, C: Cost>(
 // The step that a chain takes to one of its stops.
 pub spec fn Problem.step_to(self, chain: [Stop<N, C>], at: Int) -> Step<N, C> {
   require 0 < at < chain.size
-  claim if @has_chain(chain) {
+  claim if @direction == :forward and @has_chain(chain) {
     (any step in @steps_from(chain[at - 1].node) { identical(step, result) })
       and result.node == chain[at].node
       and identical(chain[at - 1].cost.plus(result.cost), chain[at].cost)
@@ -65,7 +76,7 @@ proof fn leg_adds_up<N: Key + Copy + Owned, C: Cost>(
   to: Int,
 ) {
   require is_lawful<C>(), is_associative<C>(), not problem.has_negative_step()
-  require problem.has_way(way), 0 <= from <= to < way.size
+  require problem.direction == :forward, problem.has_way(way), 0 <= from <= to < way.size
   decreases to
 
   spec leg = problem.leg(way, from, to)
@@ -106,6 +117,7 @@ pub proof fn no_walk_overshoots<N: Key + Copy + Owned, C: Cost>(problem: Problem
 // Dijkstra's search has no estimates, so only the other conditions matter to it.
 pub proof fn zero_is_a_fair_estimate<N: Key + Copy + Owned, C: Cost>(problem: Problem<N, C>) {
   require is_lawful<C>(), not problem.has_negative_step(), problem.has_no_estimates()
+  require problem.direction == :forward
   claim problem.has_fair_estimates()
 
   prove every rest: List<Stop<N, C>> {
