@@ -3,14 +3,18 @@
 
 pub module
 
-part src/costs, src/one_way, src/bidirectional, src/alternatives
+part src/costs, src/one_way, src/bidirectional, src/bidirectional_proofs, src/alternatives
 
 import ./src/budget { Budget }
 import ./src/frontier {
   Direction, Frontier, Progress, Stop, origin_label, drained_has_no_path, drained_has_no_walk,
-  first_is_cheapest, overflow_is_real, way_is_direct, way_is_real,
+  first_is_cheapest, overflow_is_real, way_is_direct, way_is_real, no_cost_is_negative,
+  best_labels_join_best, target_has_been_met, meeting_is_real,
 }
-import ./src/promises { Problem, always_answers, is_lawful, is_route_along, no_walk_overshoots }
+import ./src/promises {
+  Problem, always_answers, is_lawful, is_no_more, is_route_along, no_walk_overshoots,
+  no_path_back_is_no_path,
+}
 
 // A step between the node that a function was asked about and `node`.
 pub data Step<N, C> { node: N, cost: C }

@@ -28,12 +28,37 @@ pub fn bidirectional<N: Key + Copy + Owned, C: Cost, E>(
     budget is some(limit) and search.expansions() == limit
   }
 
+  claim every problem: Problem<N, C> {
+    if problem.is_two_way()
+        and problem.has_ends(start, goals)
+        and problem.has_steps(outgoing)
+        and problem.reversed().has_steps(incoming) {
+      (if succeeds { problem.allows_from_both_ends(result) })
+        and (if succeeds and result is :paused(search) { search.is_solving(problem) })
+        and (if fails :negative_step(from, to) {
+          problem.allows_negative_step_from_both_ends(from, to)
+        })
+    }
+  }
+
+  claim if fails and always_answers(outgoing) and always_answers(incoming) {
+    fails :negative_step(_, _) or fails :overflow
+  }
+
   var search = Bidirectional<N, C> {
     forward: Frontier.forward_from(start, C.zero()),
     backward: Frontier.backward_from(goals),
   }
 
   if search.backward.label_of(start) is some(goal) { search.meet(origin_label, goal) }
+  prove every problem: Problem<N, C> {
+    if problem.is_two_way() and problem.has_ends(start, goals) { search.is_solving(problem) }
+  } by {
+    no_cost_is_negative(search.forward, problem)
+    no_cost_is_negative(search.backward, problem.reversed())
+    best_labels_join_best(search.forward, search.backward)
+  }
+
   search.resume(outgoing, incoming, budget)
 }
 
@@ -48,10 +73,32 @@ pub fn Bidirectional.resume<N, C, E>(
     budget is some(limit) and search.expansions() == @expansions() + limit
   }
 
+  claim every problem: Problem<N, C> {
+    if @is_solving(problem)
+        and problem.has_steps(outgoing)
+        and problem.reversed().has_steps(incoming) {
+      (if succeeds { problem.allows_from_both_ends(result) })
+        and (if succeeds and result is :paused(search) { search.is_solving(problem) })
+        and (if fails :negative_step(from, to) {
+          problem.allows_negative_step_from_both_ends(from, to)
+        })
+    }
+  }
+
+  claim if fails and always_answers(outgoing) and always_answers(incoming) {
+    fails :negative_step(_, _) or fails :overflow
+  }
+
   var allowance = Budget { left: budget }
   if not @search(edit allowance, outgoing, incoming) { return :paused(self) }
 
-  if @best is some(meeting) { return :found(@route(meeting)) }
+  if @best is some(meeting) {
+    route = @route(meeting)
+    proof meeting_is_right(self, meeting, route)
+    return :found(route)
+  }
+
+  proof no_meeting_is_right(self)
   if @forward.has_tried_everything() or @backward.has_tried_everything() { return :no_route }
   fail SearchError<N>.overflow
 }
@@ -65,9 +112,31 @@ fn Bidirectional.search<N, C, E>(
 ) -> Bool fails E | SearchError<N> {
   claim budget.has_spent(old budget, @expansions() - (old self).expansions())
   claim if succeeds and not result { budget.left == 0 }
+  claim never fails :overflow
+  claim if fails and always_answers(outgoing) and always_answers(incoming) {
+    fails :negative_step(_, _)
+  }
+
+  claim every problem: Problem<N, C> {
+    if (old self).is_solving(problem)
+        and problem.has_steps(outgoing)
+        and problem.reversed().has_steps(incoming) {
+      (if succeeds { @is_solving(problem) })
+        and (if fails :negative_step(from, to) {
+          problem.allows_negative_step_from_both_ends(from, to)
+        })
+    }
+  }
 
   while @could_improve() {
     invariant budget.has_spent(old budget, @expansions() - (old self).expansions())
+    invariant every problem: Problem<N, C> {
+      if (old self).is_solving(problem)
+          and problem.has_steps(outgoing)
+          and problem.reversed().has_steps(incoming) {
+        @is_solving(problem)
+      }
+    }
 
     if not budget.spend() { return false }
     match @turn {
@@ -79,25 +148,52 @@ fn Bidirectional.search<N, C, E>(
   true
 }
 
-internal spec fn Bidirectional.expansions(self) -> Int {
-  @forward.asked.size + @backward.asked.size
-}
-
 // The first meeting needn't be the best. A route that hasn't been met yet passes through a node in
 // each queue, so it costs at least the sum of their fronts. This also stops the search before both
 // sides have expanded the same node, which keeps loops out of the route.
 fn Bidirectional.could_improve(edit self) -> Bool {
+  claim @expansions() == (old self).expansions()
+  claim every problem: Problem<N, C> {
+    if (old self).is_solving(problem) {
+      @is_solving(problem) and (if result { @may_go_on(problem) })
+    }
+  }
+
   ahead = @forward.next() else return false
   behind = @backward.next() else return false
+  proof fronts_may_go_on(self, ahead, behind)
   best = @best else return true
   @forward.cost(ahead).plus(@backward.cost(behind)) is some(least)
     and not best.cost.is_at_most(least)
 }
 
 fn Bidirectional.expand_forward<N, C, E>(edit self, outgoing: fn(N) -> List<Step<N, C>> fails E) {
+  claim @expansions() == (old self).expansions() + 1
+  claim never fails :overflow
+  claim if fails and always_answers(outgoing) { fails :negative_step(_, _) }
+  claim every problem: Problem<N, C> {
+    if (old self).is_solving(problem)
+        and (old self).may_go_on(problem)
+        and problem.has_steps(outgoing) {
+      (if succeeds { @is_solving(problem) })
+        and (if fails :negative_step(from, to) { problem.allows_negative_step(from, to) })
+    }
+  }
+
   first_new = @forward.label_count()
   @forward.expand(outgoing, _ => C.zero())
+  proof has_grown(old self, self)
+  spec grown = self
   for label in first_new..@forward.label_count() {
+    invariant identical(self, Bidirectional { ..grown, best: @best })
+    invariant if grown.has_kept_best((old self).label_counts()) {
+      @has_kept_best((label, @backward.label_count()))
+    }
+
+    proof if @has_kept_best((label, @backward.label_count())) {
+      best_labels_join_best(@forward, @backward)
+    }
+
     if @backward.label_of(@forward.node(label)) is some(other) { @meet(label, other) }
   }
 
@@ -105,9 +201,34 @@ fn Bidirectional.expand_forward<N, C, E>(edit self, outgoing: fn(N) -> List<Step
 }
 
 fn Bidirectional.expand_backward<N, C, E>(edit self, incoming: fn(N) -> List<Step<N, C>> fails E) {
+  claim @expansions() == (old self).expansions() + 1
+  claim never fails :overflow
+  claim if fails and always_answers(incoming) { fails :negative_step(_, _) }
+  claim every problem: Problem<N, C> {
+    if (old self).is_solving(problem)
+        and (old self).may_go_on(problem)
+        and problem.reversed().has_steps(incoming) {
+      (if succeeds { @is_solving(problem) })
+        and (if fails :negative_step(from, to) {
+          problem.reversed().allows_negative_step(from, to)
+        })
+    }
+  }
+
   first_new = @backward.label_count()
   @backward.expand(incoming, _ => C.zero())
+  proof has_grown(old self, self)
+  spec grown = self
   for label in first_new..@backward.label_count() {
+    invariant identical(self, Bidirectional { ..grown, best: @best })
+    invariant if grown.has_kept_best((old self).label_counts()) {
+      @has_kept_best((@forward.label_count(), label))
+    }
+
+    proof if @has_kept_best((@forward.label_count(), label)) {
+      best_labels_join_best(@forward, @backward)
+    }
+
     if @forward.label_of(@backward.node(label)) is some(other) { @meet(other, label) }
   }
 
@@ -122,6 +243,9 @@ fn Bidirectional.meet(edit self, forward: Size, backward: Size) {
 }
 
 fn Bidirectional.route(self, meeting: Meeting<C>) -> Route<N, C> {
+  claim @forward.joins_into(meeting.forward, @backward, meeting.backward, result)
+    and identical(result.cost, meeting.cost)
+
   var nodes = @forward.route(meeting.forward).nodes
   _ = nodes.pop()  // Both halves have the node where they meet.
   nodes.append(@backward.route(meeting.backward).nodes.reversed())

@@ -1,12 +1,12 @@
 // The part of a graph that a search has explored, and the queue of what to explore next.
 
-part frontier_proofs
+part frontier_proofs, meeting_proofs
 
 import ../wayfinder { Cost, Route, SearchError, Step }
 import ./budget { Budget }
 import ./promises {
-  Problem, always_answers, extended, is_associative, steps_keep_order, sums_rise, is_lawful,
-  is_no_more, is_route_along, nodes_of,
+  Problem, always_answers, extended, is_associative, steps_keep_order, sums_keep_order, sums_rise,
+  regroups, is_lawful, is_no_more, is_route_along, nodes_of,
 }
 
 // One way to reach a node: the way to `parent`, and then one more step. A label never changes, and
@@ -69,7 +69,7 @@ pub data Stop<N, C> { node: N, cost: C }
 pub type Progress = reached(Size) | exhausted | out_of_budget
 
 pub fn Frontier.forward_from(start: N, cost: C) -> Frontier<N, C> {
-  claim result.asked.size == 0
+  claim result.asked.size == 0 and result.label_count() == 1 and result.node(origin_label) == start
   claim every problem: Problem<N, C> {
     if problem.direction == :forward and problem.start == start and identical(cost, C.zero()) {
       result.is_solving(problem)
@@ -82,7 +82,7 @@ pub fn Frontier.forward_from(start: N, cost: C) -> Frontier<N, C> {
 }
 
 pub fn Frontier.backward_from(goals: [N]) -> Frontier<N, C> {
-  claim result.asked.size == 0
+  claim result.asked.size == 0 and result.began_at(Set.of(goals))
   claim every problem: Problem<N, C> {
     if problem.direction == :backward and problem.goals == Set.of(goals) {
       result.is_solving(problem)
@@ -92,6 +92,8 @@ pub fn Frontier.backward_from(goals: [N]) -> Frontier<N, C> {
   var frontier = Frontier<N, C> { direction: :backward }
   for at, goal in goals {
     invariant frontier.direction == :backward and frontier.asked.size == 0
+    invariant every label in frontier.labels { label.parent is none }
+    invariant every done in 0..at { frontier.cheapest.has(goals[done]) }
     invariant if is_lawful<C>() {
       not frontier.has_overflowed
         and every done in 0..at { frontier.reaches(goals[done], C.zero()) }

@@ -34,7 +34,7 @@ spec fn Frontier.may_expand(self, label: Size, problem: Problem<N, C>) -> Bool {
 }
 
 // Labels are only ever added.
-spec fn Frontier.grew_from(self, earlier: Frontier<N, C>) -> Bool {
+pub spec fn Frontier.grew_from(self, earlier: Frontier<N, C>) -> Bool {
   @direction == earlier.direction
     and earlier.labels.size <= @labels.size
     and every label in 0..earlier.labels.size {
@@ -50,8 +50,17 @@ pub spec fn Frontier.way_to(self, label: Int) -> [Stop<N, C>] {
   claim result[result.size - 1].node == @node(label)
   claim identical(result[result.size - 1].cost, @labels[label].cost)
 
-  stop = Stop<N, C> { node: @node(label), cost: @labels[label].cost }
-  if @labels[label].parent is some(parent) { @way_to(parent) + [stop] } else { [stop] }
+  if @labels[label].parent is some(parent) {
+    @way_to(parent) + [@stop(label)]
+  } else {
+    [@stop(label)]
+  }
+}
+
+spec fn Frontier.stop(self, label: Int) -> Stop<N, C> {
+  require 0 <= label < @labels.size
+
+  Stop { node: @node(label), cost: @labels[label].cost }
 }
 
 // Whether `trail` has the labels that lead from an origin to `label`.
@@ -337,7 +346,10 @@ pub proof fn drained_has_no_path<N: Key + Copy + Owned, C: Cost>(
   frontier: Frontier<N, C>,
   problem: Problem<N, C>,
 ) {
-  require frontier.is_complete(problem), frontier.is_drained(), not frontier.has_overflowed
+  require is_lawful<C>(),
+    frontier.is_solving(problem),
+    frontier.is_drained(),
+    not frontier.has_overflowed
   claim problem.has_no_path()
 
   prove every nodes: List<N> { not problem.has_path(nodes) } by {

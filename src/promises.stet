@@ -12,9 +12,34 @@ pub spec data Problem<N: Key + Copy + Owned, C: Cost> {
   goals: Set<N>,
   steps: SpecMap<N, List<Step<N, C>>>,
   estimates: SpecMap<N, C>,
+  incoming: SpecMap<N, List<Step<N, C>>> = SpecMap(),
   // A caller's problem is always forward. Half of a bidirectional search solves a backward one,
   // from the goals to the start, whose `steps` lead into each node.
   direction: Direction = :forward,
+}
+
+pub spec fn Problem.reversed(self) -> Problem<N, C> {
+  Problem { ..self, steps: @incoming, incoming: @steps, direction: :backward }
+}
+
+// What a bidirectional search supposes. The steps into each node are the same as those out of them.
+pub spec fn Problem.is_two_way(self) -> Bool {
+  @direction == :forward
+    and is_lawful<C>()
+    and is_associative<C>()
+    and @has_no_estimates()
+    and @is_mirrored_in(@reversed())
+    and @reversed().is_mirrored_in(self)
+}
+
+pub spec fn Problem.is_mirrored_in(self, other: Problem<N, C>) -> Bool {
+  every node: N {
+    every step in @steps_from(node) {
+      any twin in other.steps_from(step.node) {
+        twin.node == node and identical(twin.cost, step.cost)
+      }
+    }
+  }
 }
 
 pub spec fn Problem.is_origin(self, node: N) -> Bool {
@@ -189,6 +214,21 @@ pub spec fn Problem.allows<N, C, Search>(self, outcome: Outcome<N, C, Search>) -
     :no_route => if is_lawful<C>() { @has_no_path() }
     :paused(_) => true
   }
+}
+
+pub spec fn Problem.allows_from_both_ends<N, C, Search>(
+  self,
+  outcome: Outcome<N, C, Search>,
+) -> Bool {
+  match outcome {
+    :found(route) => @has_route(route)
+    :no_route => @has_no_path()
+    :paused(_) => true
+  }
+}
+
+pub spec fn Problem.allows_negative_step_from_both_ends(self, from: N, to: N) -> Bool {
+  @allows_negative_step(from, to) or @reversed().allows_negative_step(from, to)
 }
 
 // The promise about `:negative_step`. The step is negative, and the search has a way to it.

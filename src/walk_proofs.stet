@@ -20,6 +20,15 @@ pub proof fn steps_keep_order<C: Cost>(low: C, high: C, step: C) {
   prove preserves_order(low, high, step)
 }
 
+pub proof fn sums_keep_order<C: Cost>(first: C, high_first: C, second: C, high_second: C) {
+  require is_lawful<C>(), C.zero().is_at_most(first), C.zero().is_at_most(second)
+  require first.is_at_most(high_first), second.is_at_most(high_second)
+  claim is_no_more(first.plus(second), high_first.plus(high_second))
+
+  steps_keep_order(first, high_first, second)
+  steps_keep_order(second, high_second, high_first)
+}
+
 // Without negative steps, the running total never falls.
 pub proof fn totals_rise<N: Key + Copy + Owned, C: Cost>(
   problem: Problem<N, C>,
@@ -34,22 +43,21 @@ pub proof fn totals_rise<N: Key + Copy + Owned, C: Cost>(
 
   if from < to {
     totals_rise(problem, chain, from, to - 1)
-    sums_rise(chain[to - 1].cost, problem.step_to(chain, to).cost)
+    sums_rise(chain[to - 1].cost, problem.step_between(chain[to - 1], chain[to]).cost)
   }
 }
 
-// The step that a chain takes to one of its stops.
-pub spec fn Problem.step_to(self, chain: [Stop<N, C>], at: Int) -> Step<N, C> {
-  require 0 < at < chain.size
-  claim if @direction == :forward and @has_chain(chain) {
-    (any step in @steps_from(chain[at - 1].node) { identical(step, result) })
-      and result.node == chain[at].node
-      and identical(chain[at - 1].cost.plus(result.cost), chain[at].cost)
+// A step that leads from one stop to another, if there is one.
+pub spec fn Problem.step_between(self, from: Stop<N, C>, to: Stop<N, C>) -> Step<N, C> {
+  claim if @has_step(from.node, from.cost, to.node, to.cost) {
+    (any step in @steps_from(from.node) { identical(step, result) })
+      and result.node == to.node
+      and identical(extended(@direction, from.cost, result.cost), to.cost)
   }
 
-  @steps_from(chain[at - 1].node).first_where(step => {
-    step.node == chain[at].node and identical(chain[at - 1].cost.plus(step.cost), chain[at].cost)
-  }) else Step { node: chain[at].node, cost: C.zero() }
+  @steps_from(from.node).first_where(step => {
+    step.node == to.node and identical(extended(@direction, from.cost, step.cost), to.cost)
+  }) else Step { node: to.node, cost: C.zero() }
 }
 
 // A part of a chain, with its costs counted from where the part begins.
@@ -64,7 +72,8 @@ spec fn Problem.leg(self, chain: [Stop<N, C>], from: Int, to: Int) -> [Stop<N, C
   }
 
   earlier = @leg(chain, from, to - 1)
-  cost = earlier[earlier.size - 1].cost.plus(@step_to(chain, to).cost) else C.zero()
+  cost =
+    earlier[earlier.size - 1].cost.plus(@step_between(chain[to - 1], chain[to]).cost) else C.zero()
   earlier + [Stop<N, C> { node: chain[to].node, cost }]
 }
 
@@ -87,7 +96,7 @@ proof fn leg_adds_up<N: Key + Copy + Owned, C: Cost>(
     leg_adds_up(problem, way, from, to - 1)
     totals_rise(problem, way, 0, from)
     so_far = problem.leg(way, from, to - 1)[to - 1 - from].cost
-    step = problem.step_to(way, to)
+    step = problem.step_between(way[to - 1], way[to])
     prove regroups(way[from].cost, so_far, step.cost)
     sums_rise(so_far, step.cost)
   }
@@ -124,5 +133,15 @@ pub proof fn zero_is_a_fair_estimate<N: Key + Copy + Owned, C: Cost>(problem: Pr
     if problem.has_chain(rest) { rest[0].cost.is_at_most(rest[rest.size - 1].cost) }
   } by {
     totals_rise(problem, rest, 0, rest.size - 1)
+  }
+}
+
+// A path can be followed backward, by the steps into each of its nodes.
+pub proof fn no_path_back_is_no_path<N: Key + Copy + Owned, C: Cost>(problem: Problem<N, C>) {
+  require problem.is_two_way(), problem.reversed().has_no_path()
+  claim problem.has_no_path()
+
+  prove every nodes: List<N> {
+    if problem.has_path(nodes) { problem.reversed().has_path(nodes.reversed()) }
   }
 }

@@ -1,0 +1,120 @@
+// What stays true of a bidirectional search. meeting_proofs.stet has why that makes it right.
+
+part of wayfinder
+
+// How many times the search has asked for a node's steps, in all of its calls.
+internal spec fn Bidirectional.expansions(self) -> Int {
+  @forward.asked.size + @backward.asked.size
+}
+
+// Whether the search is partway through solving this problem.
+internal spec fn Bidirectional.is_solving(self, problem: Problem<N, C>) -> Bool {
+  opaque
+  problem.is_two_way()
+    and @forward.is_solving(problem)
+    and @backward.is_solving(problem.reversed())
+    and @backward.began_at(problem.goals)
+    and @has_kept_best(@label_counts())
+}
+
+// Whether `best` is a true meeting, and the best among the first so many labels of each side.
+spec fn Bidirectional.has_kept_best(self, counts: (Int, Int)) -> Bool {
+  is_lawful<C>()
+    and @forward.has_no_negative_cost()
+    and @backward.has_no_negative_cost()
+    and @forward.has_met(@backward, counts, @best_cost())
+    and (if @best is some(best) {
+      @forward.first_meets(best.forward, @backward, best.backward, best.cost)
+    })
+}
+
+spec fn Bidirectional.best_cost(self) -> C? {
+  if @best is some(best) { best.cost } else { none }
+}
+
+spec fn Bidirectional.label_counts(self) -> (Int, Int) {
+  (@forward.label_count(), @backward.label_count())
+}
+
+spec fn Bidirectional.may_go_on(self, problem: Problem<N, C>) -> Bool {
+  @forward.may_go_on(problem) and @backward.may_go_on(problem.reversed())
+}
+
+proof fn has_grown<N: Key + Copy + Owned, C: Cost>(
+  earlier: Bidirectional<N, C>,
+  later: Bidirectional<N, C>,
+) {
+  require later.forward.grew_from(earlier.forward), later.backward.grew_from(earlier.backward)
+  require identical(later.best, earlier.best)
+  claim every problem: Problem<N, C> {
+    if earlier.is_solving(problem)
+        and later.forward.is_solving(problem)
+        and later.backward.is_solving(problem.reversed()) {
+      later.has_kept_best(earlier.label_counts()) and later.backward.began_at(problem.goals)
+    }
+  } by {
+    no_cost_is_negative(later.forward, problem)
+    no_cost_is_negative(later.backward, problem.reversed())
+    prove every ahead in 0..earlier.forward.label_count() {
+      every behind in 0..earlier.backward.label_count() {
+        identical(
+          later.forward.joined(ahead, later.backward, behind),
+          earlier.forward.joined(ahead, earlier.backward, behind),
+        )
+      }
+    }
+  }
+}
+
+// So neither side goes on from the far end, since the search stops first.
+proof fn fronts_may_go_on<N: Key + Copy + Owned, C: Cost>(
+  search: Bidirectional<N, C>,
+  ahead: Size,
+  behind: Size,
+) {
+  require search.forward.is_first(ahead), search.backward.is_first(behind)
+  claim every problem: Problem<N, C> {
+    if search.is_solving(problem) {
+      search.may_go_on(problem)
+        or search.best is not none
+          and is_no_more(
+            search.best_cost(),
+            search.forward.cost(ahead).plus(search.backward.cost(behind)),
+          )
+    }
+  } by {
+    target_has_been_met(search.forward, search.backward, problem, ahead, behind, search.best_cost())
+  }
+}
+
+proof fn meeting_is_right<N: Key + Copy + Owned, C: Cost>(
+  search: Bidirectional<N, C>,
+  meeting: Meeting<C>,
+  route: Route<N, C>,
+) {
+  require identical(search.best, meeting), identical(route.cost, meeting.cost)
+  require search.forward.joins_into(meeting.forward, search.backward, meeting.backward, route)
+  claim every problem: Problem<N, C> {
+    if search.is_solving(problem) { problem.has_route(route) }
+  } by {
+    meeting_is_real(
+      search.forward, search.backward, problem, meeting.forward, meeting.backward, route,
+    )
+  }
+}
+
+proof fn no_meeting_is_right<N: Key + Copy + Owned, C: Cost>(search: Bidirectional<N, C>) {
+  claim every problem: Problem<N, C> {
+    if search.is_solving(problem)
+        and (search.forward.has_tried_everything() or search.backward.has_tried_everything()) {
+      problem.has_no_path()
+    }
+  } by {
+    if search.forward.has_tried_everything() {
+      drained_has_no_path(search.forward, problem)
+    } else {
+      drained_has_no_path(search.backward, problem.reversed())
+      no_path_back_is_no_path(problem)
+    }
+  }
+}

@@ -1,0 +1,245 @@
+// Why two frontiers that have met give the right answer.
+
+part of frontier
+
+// Whether each goal has a label that's older than any which has a parent.
+pub spec fn Frontier.began_at(self, goals: Set<N>) -> Bool {
+  every goal in goals {
+    any label in 0..@labels.size { @node(label) == goal and @is_among_first(label) }
+  }
+}
+
+spec fn Frontier.is_among_first(self, label: Size) -> Bool {
+  label < @labels.size and every earlier in 0..=label { @labels[earlier].parent is none }
+}
+
+pub spec fn Frontier.has_no_negative_cost(self) -> Bool {
+  every label in @labels { C.zero().is_at_most(label.cost) }
+}
+
+pub proof fn no_cost_is_negative<N: Key + Copy + Owned, C: Cost>(
+  frontier: Frontier<N, C>,
+  problem: Problem<N, C>,
+) {
+  require is_lawful<C>(), is_associative<C>(), frontier.is_solving(problem)
+  claim frontier.has_no_negative_cost()
+
+  prove every label in 0..frontier.labels.size {
+    C.zero().is_at_most(frontier.labels[label].cost)
+  } by {
+    way_is_direct(frontier, problem, label)
+  }
+}
+
+// The cost of the route that a label from each side makes, if they're for the same node.
+pub spec fn Frontier.joined(self, ahead: Int, backward: Frontier<N, C>, behind: Int) -> C? {
+  if 0 <= ahead < @labels.size
+      and 0 <= behind < backward.labels.size
+      and @node(ahead) == backward.node(behind) {
+    @labels[ahead].cost.plus(backward.labels[behind].cost)
+  } else {
+    none
+  }
+}
+
+// Whether no two labels, of the first so many on each side, make a route that beats `best`.
+pub spec fn Frontier.has_met(self, backward: Frontier<N, C>, counts: (Int, Int), best: C?) -> Bool {
+  every ahead in 0..counts.0 {
+    every behind in 0..counts.1 { is_no_more(best, @joined(ahead, backward, behind)) }
+  }
+}
+
+pub spec fn Frontier.has_met_all(self, backward: Frontier<N, C>, best: C?) -> Bool {
+  @has_met(backward, (@labels.size, backward.labels.size), best)
+}
+
+// Whether two labels make a route at this cost, and no two older ones do as well.
+pub spec fn Frontier.first_meets(
+  self,
+  ahead: Size,
+  backward: Frontier<N, C>,
+  behind: Size,
+  cost: C,
+) -> Bool {
+  identical(@joined(ahead, backward, behind), cost) and every older in 0..ahead {
+    every other in 0..behind { not is_no_more(@joined(older, backward, other), cost) }
+  }
+}
+
+// A label need only be joined to the other side's best for its node.
+proof fn best_label_joins_best<N: Key + Copy + Owned, C: Cost>(
+  forward: Frontier<N, C>,
+  backward: Frontier<N, C>,
+  ahead: Int,
+  behind: Int,
+) {
+  require is_lawful<C>(), forward.has_no_negative_cost(), backward.has_no_negative_cost()
+
+  spec sum = forward.joined(ahead, backward, behind)
+  claim if sum is not none {
+    backward.cheapest.get(forward.node(ahead)) is some(best)
+      and is_no_more(forward.joined(ahead, backward, best), sum)
+  }
+
+  claim if sum is not none {
+    forward.cheapest.get(backward.node(behind)) is some(best)
+      and is_no_more(forward.joined(best, backward, behind), sum)
+  }
+
+  if sum is not none {
+    first = forward.cheapest.value_at(forward.labels[ahead].position)
+    second = backward.cheapest.value_at(backward.labels[behind].position)
+    steps_keep_order(
+      forward.labels[first].cost,
+      forward.labels[ahead].cost,
+      backward.labels[behind].cost,
+    )
+    steps_keep_order(
+      backward.labels[second].cost,
+      backward.labels[behind].cost,
+      forward.labels[ahead].cost,
+    )
+  }
+}
+
+pub proof fn best_labels_join_best<N: Key + Copy + Owned, C: Cost>(
+  forward: Frontier<N, C>,
+  backward: Frontier<N, C>,
+) {
+  require is_lawful<C>(), forward.has_no_negative_cost(), backward.has_no_negative_cost()
+  claim every ahead in 0..forward.labels.size {
+    every behind in 0..backward.labels.size {
+      sum = forward.joined(ahead, backward, behind)
+      if sum is not none {
+        (backward.label_of(forward.node(ahead)) is some(best)
+            and is_no_more(forward.joined(ahead, backward, best), sum))
+          and (forward.label_of(backward.node(behind)) is some(other)
+            and is_no_more(forward.joined(other, backward, behind), sum))
+      }
+    }
+  } by {
+    best_label_joins_best(forward, backward, ahead, behind)
+  }
+}
+
+// If the label at the front of either queue is at the far end, the best route costs no more than
+// it.
+pub proof fn target_has_been_met<N: Key + Copy + Owned, C: Cost>(
+  forward: Frontier<N, C>,
+  backward: Frontier<N, C>,
+  problem: Problem<N, C>,
+  ahead: Size,
+  behind: Size,
+  best: C?,
+) {
+  require problem.is_two_way(), forward.is_solving(problem), backward.is_solving(problem.reversed())
+  require forward.is_first(ahead), backward.is_first(behind), forward.has_met_all(backward, best)
+  claim (forward.may_go_on(problem) and backward.may_go_on(problem.reversed()))
+    or best is not none
+      and is_no_more(best, forward.labels[ahead].cost.plus(backward.labels[behind].cost))
+
+  no_cost_is_negative(forward, problem)
+  no_cost_is_negative(backward, problem.reversed())
+  there = forward.labels[ahead].cost
+  back = backward.labels[behind].cost
+  sums_rise(there, back)
+  sums_rise(back, there)
+  if problem.is_target(forward.node(ahead)) {
+    prove problem.reversed().is_origin(forward.node(ahead))
+    halves_have_met(forward, backward, forward.node(ahead), there, C.zero(), best)
+  }
+
+  if problem.reversed().is_target(backward.node(behind)) {
+    prove problem.is_origin(backward.node(behind))
+    halves_have_met(forward, backward, backward.node(behind), C.zero(), back, best)
+  }
+}
+
+proof fn halves_have_met<N: Key + Copy + Owned, C: Cost>(
+  forward: Frontier<N, C>,
+  backward: Frontier<N, C>,
+  node: N,
+  there: C,
+  back: C,
+  best: C?,
+) {
+  require is_lawful<C>(), forward.has_no_negative_cost(), backward.has_no_negative_cost()
+  require forward.reaches(node, there),
+    backward.reaches(node, back),
+    forward.has_met_all(backward, best)
+  claim is_no_more(best, there.plus(back))
+
+  if forward.cheapest.get(node) is some(ahead) and backward.cheapest.get(node) is some(behind) {
+    prove is_no_more(best, forward.joined(ahead, backward, behind))
+    sums_keep_order(forward.labels[ahead].cost, there, backward.labels[behind].cost, back)
+  }
+}
+
+// A way from the start can be carried on to a goal, by the steps that led the other side to it.
+proof fn way_goes_on<N: Key + Copy + Owned, C: Cost>(
+  backward: Frontier<N, C>,
+  problem: Problem<N, C>,
+  way: [Stop<N, C>],
+  behind: Size,
+  route: Route<N, C>,
+) {
+  require problem.is_two_way(),
+    backward.is_sound(problem.reversed()),
+    backward.has_no_negative_cost()
+  require problem.has_way(way), behind < backward.labels.size
+  require way[way.size - 1].node == backward.node(behind),
+    C.zero().is_at_most(way[way.size - 1].cost)
+  require identical(way[way.size - 1].cost.plus(backward.labels[behind].cost), route.cost)
+  require route.nodes
+    == nodes_of(way)[..way.size - 1] + nodes_of(backward.way_to(behind)).reversed()
+  decreases behind
+  claim problem.has_route(route)
+
+  so_far = way[way.size - 1].cost
+  if backward.labels[behind].parent is some(parent) {
+    step = problem.reversed().step_between(backward.stop(parent), backward.stop(behind))
+    prove regroups(so_far, step.cost, backward.labels[parent].cost)
+    sums_rise(so_far, step.cost)
+    if so_far.plus(step.cost) is some(cost) {
+      longer = way + [Stop<N, C> { node: backward.node(parent), cost }]
+      prove problem.has_step(backward.node(behind), so_far, backward.node(parent), cost)
+      way_goes_on(backward, problem, longer, parent, route)
+    }
+  } else {
+    prove problem.has_walk(way) and is_route_along(route, way)
+  }
+}
+
+// Whether a route is the way to one label, and then the way back from the other.
+pub spec fn Frontier.joins_into(
+  self,
+  ahead: Size,
+  backward: Frontier<N, C>,
+  behind: Size,
+  route: Route<N, C>,
+) -> Bool {
+  ahead < @labels.size
+    and behind < backward.labels.size
+    and route.nodes
+      == nodes_of(@way_to(ahead))[..@way_to(ahead).size - 1]
+        + nodes_of(backward.way_to(behind)).reversed()
+}
+
+pub proof fn meeting_is_real<N: Key + Copy + Owned, C: Cost>(
+  forward: Frontier<N, C>,
+  backward: Frontier<N, C>,
+  problem: Problem<N, C>,
+  ahead: Size,
+  behind: Size,
+  route: Route<N, C>,
+) {
+  require problem.is_two_way(), forward.is_solving(problem), backward.is_solving(problem.reversed())
+  require forward.first_meets(ahead, backward, behind, route.cost),
+    forward.joins_into(ahead, backward, behind, route)
+  claim problem.has_route(route)
+
+  no_cost_is_negative(forward, problem)
+  no_cost_is_negative(backward, problem.reversed())
+  way_is_real(forward, problem, ahead)
+  way_goes_on(backward, problem, forward.way_to(ahead), behind, route)
+}
