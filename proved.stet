@@ -2,7 +2,7 @@
 // that it's given, so these call each search on an arbitrary graph.
 
 import ./src/promises { Problem, is_associative, is_lawful }
-import ./wayfinder { Bidirectional, Outcome, Ranking, Route, Step }
+import ./wayfinder { Ranking, Route, Step }
 
 pub data Graph { steps: Map<Int, List<Step<Int, Int>>> }
 
@@ -58,20 +58,57 @@ pub fn search_in_stages(
   }
 }
 
+// The same is true of a bidirectional search, if `incoming` has the same steps as `outgoing`.
 pub fn search_both_ways(
   start: Int,
   goals: [Int],
   outgoing: Graph,
   incoming: Graph,
-  budget: Size?,
-) -> Outcome<Int, Int, Bidirectional<Int, Int>> {
-  wayfinder.bidirectional(
+  budgets: [Size],
+) -> Route<Int, Int>? {
+  spec problem = Problem<Int, Int> {
     start,
-    goals,
-    n => outgoing.steps_of(n),
-    n => incoming.steps_of(n),
-    budget,
-  )
+    goals: Set.of(goals),
+    steps: SpecMap.of(outgoing.steps),
+    estimates: SpecMap(),
+    incoming: SpecMap.of(incoming.steps),
+  }
+
+  spec is_one_graph =
+    problem.is_mirrored_in(problem.reversed()) and problem.reversed().is_mirrored_in(problem)
+
+  claim if is_one_graph and succeeds and result is some(route) {
+    problem.has_route(route)
+      and problem.is_direct(route.nodes)
+      and (if not problem.has_negative_step() { problem.has_nothing_below(route.cost) })
+  }
+
+  claim if is_one_graph and succeeds and result is none { problem.has_no_path() }
+  claim if is_one_graph and fails :negative_step(from, to) {
+    problem.allows_negative_step_from_both_ends(from, to)
+  }
+
+  claim if is_one_graph and fails :overflow { problem.allows_overflow_from_both_ends() }
+
+  proof built_in_costs_are_lawful()
+  var outcome =
+    wayfinder.bidirectional(start, goals, n => outgoing.steps_of(n), n => incoming.steps_of(n), 0)
+  var stage: Size = 0
+  loop {
+    invariant if is_one_graph {
+      problem.allows_from_both_ends(outcome)
+        and (if outcome is :paused(search) { search.is_solving(problem) })
+    }
+
+    match take outcome {
+      :found(route) => return route
+      :no_route => return none
+      :paused(search) => outcome =
+        search.resume(n => outgoing.steps_of(n), n => incoming.steps_of(n), budgets.get(stage))
+    }
+
+    stage += 1
+  }
 }
 
 pub fn rank(start: Int, goals: [Int], graph: Graph, budget: Size?) -> Ranking<Int, Int> {

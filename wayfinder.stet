@@ -9,7 +9,8 @@ import ./src/budget { Budget }
 import ./src/frontier {
   Direction, Frontier, Progress, Stop, origin_label, drained_has_no_path, drained_has_no_walk,
   first_is_cheapest, overflow_is_real, way_is_direct, way_is_real, no_cost_is_negative,
-  best_labels_join_best, target_has_been_met, meeting_is_real,
+  best_labels_join_best, target_has_been_met, meeting_is_real, meeting_is_direct,
+  settled_is_cheapest,
 }
 import ./src/promises {
   Problem, always_answers, is_lawful, is_no_more, is_route_along, no_walk_overshoots,

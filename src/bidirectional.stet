@@ -35,6 +35,7 @@ pub fn bidirectional<N: Key + Copy + Owned, C: Cost, E>(
         and problem.reversed().has_steps(incoming) {
       (if succeeds { problem.allows_from_both_ends(result) })
         and (if succeeds and result is :paused(search) { search.is_solving(problem) })
+        and (if fails :overflow { problem.allows_overflow_from_both_ends() })
         and (if fails :negative_step(from, to) {
           problem.allows_negative_step_from_both_ends(from, to)
         })
@@ -79,6 +80,7 @@ pub fn Bidirectional.resume<N, C, E>(
         and problem.reversed().has_steps(incoming) {
       (if succeeds { problem.allows_from_both_ends(result) })
         and (if succeeds and result is :paused(search) { search.is_solving(problem) })
+        and (if fails :overflow { problem.allows_overflow_from_both_ends() })
         and (if fails :negative_step(from, to) {
           problem.allows_negative_step_from_both_ends(from, to)
         })
@@ -112,6 +114,7 @@ fn Bidirectional.search<N, C, E>(
 ) -> Bool fails E | SearchError<N> {
   claim budget.has_spent(old budget, @expansions() - (old self).expansions())
   claim if succeeds and not result { budget.left == 0 }
+  claim if succeeds and result { @has_settled() }
   claim never fails :overflow
   claim if fails and always_answers(outgoing) and always_answers(incoming) {
     fails :negative_step(_, _)
@@ -149,10 +152,10 @@ fn Bidirectional.search<N, C, E>(
 }
 
 // The first meeting needn't be the best. A route that hasn't been met yet passes through a node in
-// each queue, so it costs at least the sum of their fronts. This also stops the search before both
-// sides have expanded the same node, which keeps loops out of the route.
+// each queue, so it costs at least the sum of their fronts.
 fn Bidirectional.could_improve(edit self) -> Bool {
   claim @expansions() == (old self).expansions()
+  claim result == not @has_settled()
   claim every problem: Problem<N, C> {
     if (old self).is_solving(problem) {
       @is_solving(problem) and (if result { @may_go_on(problem) })

@@ -36,6 +36,8 @@ spec fn Bidirectional.label_counts(self) -> (Int, Int) {
   (@forward.label_count(), @backward.label_count())
 }
 
+spec fn Bidirectional.has_settled(self) -> Bool { @forward.has_settled(@backward, @best_cost()) }
+
 spec fn Bidirectional.may_go_on(self, problem: Problem<N, C>) -> Bool {
   @forward.may_go_on(problem) and @backward.may_go_on(problem.reversed())
 }
@@ -92,29 +94,42 @@ proof fn meeting_is_right<N: Key + Copy + Owned, C: Cost>(
   meeting: Meeting<C>,
   route: Route<N, C>,
 ) {
-  require identical(search.best, meeting), identical(route.cost, meeting.cost)
+  require search.has_settled(), identical(search.best, meeting), identical(route.cost, meeting.cost)
   require search.forward.joins_into(meeting.forward, search.backward, meeting.backward, route)
   claim every problem: Problem<N, C> {
-    if search.is_solving(problem) { problem.has_route(route) }
+    if search.is_solving(problem) {
+      problem.allows_from_both_ends(Outcome<N, C, Bidirectional<N, C>>.found(route))
+    }
   } by {
-    meeting_is_real(
-      search.forward, search.backward, problem, meeting.forward, meeting.backward, route,
-    )
+    Bidirectional { forward, backward, .. } = search
+    meeting_is_real(forward, backward, problem, meeting.forward, meeting.backward, route)
+    meeting_is_direct(forward, backward, problem, meeting.forward, meeting.backward, route)
+    if not problem.has_negative_step() {
+      settled_is_cheapest(forward, backward, problem, meeting.cost)
+    }
   }
 }
 
 proof fn no_meeting_is_right<N: Key + Copy + Owned, C: Cost>(search: Bidirectional<N, C>) {
+  require search.has_settled(), search.best is none
   claim every problem: Problem<N, C> {
-    if search.is_solving(problem)
-        and (search.forward.has_tried_everything() or search.backward.has_tried_everything()) {
-      problem.has_no_path()
+    if search.is_solving(problem) {
+      if search.forward.has_tried_everything() or search.backward.has_tried_everything() {
+        problem.has_no_path()
+      } else {
+        problem.allows_overflow_from_both_ends()
+      }
     }
   } by {
-    if search.forward.has_tried_everything() {
-      drained_has_no_path(search.forward, problem)
-    } else {
-      drained_has_no_path(search.backward, problem.reversed())
+    Bidirectional { forward, backward, .. } = search
+    if forward.has_tried_everything() { drained_has_no_path(forward, problem) }
+    if backward.has_tried_everything() {
+      drained_has_no_path(backward, problem.reversed())
       no_path_back_is_no_path(problem)
     }
+
+    if forward.has_overflowed { overflow_is_real(forward, problem) }
+    if backward.has_overflowed { overflow_is_real(backward, problem.reversed()) }
+    if not problem.has_negative_step() { settled_is_cheapest(forward, backward, problem, none) }
   }
 }

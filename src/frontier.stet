@@ -6,7 +6,7 @@ import ../wayfinder { Cost, Route, SearchError, Step }
 import ./budget { Budget }
 import ./promises {
   Problem, always_answers, extended, is_associative, steps_keep_order, sums_keep_order, sums_rise,
-  regroups, is_lawful, is_no_more, is_route_along, nodes_of,
+  rest_adds_up, has_no_repeats, regroups, is_lawful, is_no_more, is_route_along, nodes_of,
 }
 
 // One way to reach a node: the way to `parent`, and then one more step. A label never changes, and

@@ -243,3 +243,241 @@ pub proof fn meeting_is_real<N: Key + Copy + Owned, C: Cost>(
   way_is_real(forward, problem, ahead)
   way_goes_on(backward, problem, forward.way_to(ahead), behind, route)
 }
+
+// The halves share no other node, since the older labels for it would have made as cheap a route.
+proof fn halves_are_apart<N: Key + Copy + Owned, C: Cost>(
+  forward: Frontier<N, C>,
+  backward: Frontier<N, C>,
+  ahead: Size,
+  behind: Size,
+  cost: C,
+  older: Size,
+  other: Size,
+) {
+  require is_lawful<C>(), forward.has_no_negative_cost(), backward.has_no_negative_cost()
+  require forward.first_meets(ahead, backward, behind, cost), older < ahead, other < behind
+  require forward.labels[older].cost.is_at_most(forward.labels[ahead].cost)
+  require backward.labels[other].cost.is_at_most(backward.labels[behind].cost)
+  claim forward.node(older) != backward.node(other)
+
+  sums_keep_order(
+    forward.labels[older].cost,
+    forward.labels[ahead].cost,
+    backward.labels[other].cost,
+    backward.labels[behind].cost,
+  )
+  prove not is_no_more(forward.joined(older, backward, other), cost)
+}
+
+// A goal's first label costs nothing, so the way back from it comes to no other goal.
+proof fn way_back_has_one_goal<N: Key + Copy + Owned, C: Cost>(
+  backward: Frontier<N, C>,
+  problem: Problem<N, C>,
+  label: Size,
+) {
+  require is_lawful<C>(), backward.is_sound(problem), backward.began_at(problem.goals)
+  require backward.has_no_negative_cost(), label < backward.labels.size
+  decreases label
+
+  spec way = backward.way_to(label)
+  claim every i in 1..way.size { not problem.goals.has(way[i].node) }
+
+  if backward.labels[label].parent is some(parent) {
+    way_back_has_one_goal(backward, problem, parent)
+    prove not problem.goals.has(backward.node(label))
+  }
+}
+
+pub proof fn meeting_is_direct<N: Key + Copy + Owned, C: Cost>(
+  forward: Frontier<N, C>,
+  backward: Frontier<N, C>,
+  problem: Problem<N, C>,
+  ahead: Size,
+  behind: Size,
+  route: Route<N, C>,
+) {
+  require problem.is_two_way(), forward.is_solving(problem), backward.is_solving(problem.reversed())
+  require forward.first_meets(ahead, backward, behind, route.cost),
+    forward.joins_into(ahead, backward, behind, route)
+  require backward.began_at(problem.goals)
+  claim problem.is_direct(route.nodes)
+
+  no_cost_is_negative(forward, problem)
+  no_cost_is_negative(backward, problem.reversed())
+  way_is_direct(forward, problem, ahead)
+  way_is_direct(backward, problem.reversed(), behind)
+  way_back_has_one_goal(backward, problem.reversed(), behind)
+  prove every older in 0..ahead {
+    every other in 0..behind {
+      if forward.labels[older].cost.is_at_most(forward.labels[ahead].cost)
+          and backward.labels[other].cost.is_at_most(backward.labels[behind].cost) {
+        forward.node(older) != backward.node(other)
+      }
+    }
+  } by {
+    halves_are_apart(forward, backward, ahead, behind, route.cost, older, other)
+  }
+
+  there = nodes_of(forward.way_to(ahead))
+  back = nodes_of(backward.way_to(behind))
+  prove every i in 0..there.size - 1 {
+    every j in 0..back.size - 1 { there[i] != back[j] }
+  }
+
+  halves_make_direct(problem, there, back, route.nodes)
+}
+
+proof fn halves_make_direct<N: Key + Copy + Owned, C: Cost>(
+  problem: Problem<N, C>,
+  there: [N],
+  back: [N],
+  nodes: [N],
+) {
+  require there.size > 0, back.size > 0, there[there.size - 1] == back[back.size - 1]
+  require nodes == there[..there.size - 1] + back.reversed()
+  require problem.is_direct(there), has_no_repeats(back)
+  require every j in 1..back.size { not problem.is_target(back[j]) }
+  require every i in 0..there.size - 1 {
+    every j in 0..back.size - 1 { there[i] != back[j] }
+  }
+
+  claim problem.is_direct(nodes)
+
+  prove every i in 0..nodes.size {
+    nodes[i] == if i < there.size - 1 { there[i] } else { back[nodes.size - 1 - i] }
+  }
+}
+
+// Whether the label at the front of the queue costs at most this.
+spec fn Frontier.waits_below(self, cost: C) -> Bool {
+  @queue.items().size > 0 and @queue.items()[0].cost.is_at_most(cost)
+}
+
+// With no estimates, a node that has been reached is expanded unless the queue hasn't got that far.
+proof fn reached_is_expanded<N: Key + Copy + Owned, C: Cost>(
+  frontier: Frontier<N, C>,
+  problem: Problem<N, C>,
+  stop: Stop<N, C>,
+) {
+  require is_lawful<C>(),
+    problem.has_no_estimates(),
+    frontier.is_complete(problem),
+    frontier.reaches(stop.node, stop.cost)
+  claim frontier.waits_below(stop.cost)
+    or frontier.cheapest.get(stop.node) is some(label)
+      and frontier.node(label) == stop.node
+      and frontier.is_expanded(label, problem)
+
+  if frontier.cheapest.get(stop.node) is some(label) {
+    prove frontier.node(label) == stop.node
+    prove frontier.is_waiting(label, problem) or frontier.is_expanded(label, problem)
+    if frontier.is_waiting(label, problem) {
+      entries_are_ranked(frontier.queue.items())
+      prove is_minimum(frontier.queue.items()[0], frontier.queue.items(), comes_before)
+    }
+  }
+}
+
+// The backward side keeps up with the end of any walk, as far as its queue has got.
+proof fn keeps_pace_back<N: Key + Copy + Owned, C: Cost>(
+  backward: Frontier<N, C>,
+  problem: Problem<N, C>,
+  walk: [Stop<N, C>],
+  at: Int,
+) {
+  require problem.is_two_way(),
+    not problem.has_negative_step(),
+    problem.has_walk(walk),
+    0 <= at < walk.size
+  require backward.is_complete(problem.reversed()), backward.has_no_negative_cost()
+  decreases walk.size - at
+
+  spec rest = problem.rest_of(walk, at)
+  claim backward.reaches(walk[at].node, rest) or backward.waits_below(rest)
+
+  if at + 1 < walk.size {
+    keeps_pace_back(backward, problem, walk, at + 1)
+    rest_adds_up(problem, walk, at)
+    later = Stop<N, C> { node: walk[at + 1].node, cost: problem.rest_of(walk, at + 1) }
+    if not backward.waits_below(later.cost) {
+      reached_is_expanded(backward, problem.reversed(), later)
+      prove problem.reversed().has_step(later.node, later.cost, walk[at].node, rest)
+      if backward.cheapest.get(later.node) is some(label) {
+        step_is_followed(backward, problem.reversed(), label, later.cost, Stop {
+          node: walk[at].node,
+          cost: rest,
+        })
+      }
+    }
+  } else {
+    prove problem.reversed().is_origin(walk[at].node)
+  }
+}
+
+// Whether a queue is empty, or their fronts add up to no less than the best route.
+pub spec fn Frontier.has_settled(self, backward: Frontier<N, C>, best: C?) -> Bool {
+  @is_drained()
+    or backward.is_drained()
+    or best is not none
+      and is_no_more(best, @queue.items()[0].cost.plus(backward.queue.items()[0].cost))
+}
+
+// Along any walk, either the two sides meet, or each has a label waiting that's no further on.
+proof fn best_keeps_pace<N: Key + Copy + Owned, C: Cost>(
+  forward: Frontier<N, C>,
+  backward: Frontier<N, C>,
+  problem: Problem<N, C>,
+  best: C?,
+  walk: [Stop<N, C>],
+  at: Int,
+) {
+  require problem.is_two_way(),
+    not problem.has_negative_step(),
+    problem.has_walk(walk),
+    0 <= at < walk.size
+  require forward.is_complete(problem), forward.has_no_negative_cost()
+  require backward.is_complete(problem.reversed()), backward.has_no_negative_cost()
+  require forward.has_met_all(backward, best), forward.has_settled(backward, best)
+  require forward.reaches(walk[at].node, walk[at].cost)
+  decreases walk.size - at
+  claim is_no_more(best, walk[walk.size - 1].cost)
+
+  rest = problem.rest_of(walk, at)
+  rest_adds_up(problem, walk, at)
+  keeps_pace_back(backward, problem, walk, at)
+  reached_is_expanded(forward, problem, walk[at])
+  if backward.reaches(walk[at].node, rest) {
+    halves_have_met(forward, backward, walk[at].node, walk[at].cost, rest, best)
+  } else if forward.waits_below(walk[at].cost) {
+    sums_keep_order(
+      forward.queue.items()[0].cost,
+      walk[at].cost,
+      backward.queue.items()[0].cost,
+      rest,
+    )
+  } else if forward.cheapest.get(walk[at].node) is some(label) {
+    step_is_followed(forward, problem, label, walk[at].cost, walk[at + 1])
+    best_keeps_pace(forward, backward, problem, best, walk, at + 1)
+  }
+}
+
+pub proof fn settled_is_cheapest<N: Key + Copy + Owned, C: Cost>(
+  forward: Frontier<N, C>,
+  backward: Frontier<N, C>,
+  problem: Problem<N, C>,
+  best: C?,
+) {
+  require problem.is_two_way(), forward.is_solving(problem), backward.is_solving(problem.reversed())
+  require not problem.has_negative_step(),
+    forward.has_met_all(backward, best),
+    forward.has_settled(backward, best)
+  claim if best is some(cost) { problem.has_nothing_below(cost) } else { problem.has_no_walk() }
+
+  no_cost_is_negative(forward, problem)
+  no_cost_is_negative(backward, problem.reversed())
+  prove every walk: List<Stop<N, C>> {
+    if problem.has_walk(walk) { is_no_more(best, walk[walk.size - 1].cost) }
+  } by {
+    best_keeps_pace(forward, backward, problem, best, walk, 0)
+  }
+}

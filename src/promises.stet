@@ -216,15 +216,23 @@ pub spec fn Problem.allows<N, C, Search>(self, outcome: Outcome<N, C, Search>) -
   }
 }
 
+// The same promises, of a bidirectional search.
 pub spec fn Problem.allows_from_both_ends<N, C, Search>(
   self,
   outcome: Outcome<N, C, Search>,
 ) -> Bool {
   match outcome {
     :found(route) => @has_route(route)
+      and @is_direct(route.nodes)
+      and (if not @has_negative_step() { @has_nothing_below(route.cost) })
     :no_route => @has_no_path()
     :paused(_) => true
   }
+}
+
+pub spec fn Problem.allows_overflow_from_both_ends(self) -> Bool {
+  (if not @has_negative_step() { @has_no_walk() })
+    and (@can_overflow() or @reversed().can_overflow())
 }
 
 pub spec fn Problem.allows_negative_step_from_both_ends(self, from: N, to: N) -> Bool {

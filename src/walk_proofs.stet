@@ -145,3 +145,40 @@ pub proof fn no_path_back_is_no_path<N: Key + Copy + Owned, C: Cost>(problem: Pr
     if problem.has_path(nodes) { problem.reversed().has_path(nodes.reversed()) }
   }
 }
+
+// What the steps after one of a chain's stops cost, added up from its end.
+pub spec fn Problem.rest_of(self, chain: [Stop<N, C>], at: Int) -> C {
+  require 0 <= at < chain.size
+  decreases chain.size - at
+
+  if at + 1 == chain.size { return C.zero() }
+  @step_between(chain[at], chain[at + 1]).cost.plus(@rest_of(chain, at + 1)) else C.zero()
+}
+
+pub proof fn rest_adds_up<N: Key + Copy + Owned, C: Cost>(
+  problem: Problem<N, C>,
+  way: [Stop<N, C>],
+  at: Int,
+) {
+  require is_lawful<C>(), is_associative<C>(), not problem.has_negative_step()
+  require problem.direction == :forward, problem.has_way(way), 0 <= at < way.size
+  decreases way.size - at
+
+  spec rest = problem.rest_of(way, at)
+  claim C.zero().is_at_most(rest) and identical(way[at].cost.plus(rest), way[way.size - 1].cost)
+  claim if at + 1 < way.size {
+    problem.rest_of(way, at + 1).is_at_most(rest)
+      and identical(
+        problem.step_between(way[at], way[at + 1]).cost.plus(problem.rest_of(way, at + 1)),
+        rest,
+      )
+  }
+
+  if at + 1 < way.size {
+    rest_adds_up(problem, way, at + 1)
+    totals_rise(problem, way, 0, at)
+    step = problem.step_between(way[at], way[at + 1])
+    prove regroups(way[at].cost, step.cost, problem.rest_of(way, at + 1))
+    sums_rise(problem.rest_of(way, at + 1), step.cost)
+  }
+}
