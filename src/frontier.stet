@@ -6,7 +6,8 @@ import ../wayfinder { Cost, Route, SearchError, Step }
 import ./budget { Budget }
 import ./promises {
   Problem, always_answers, extended, is_associative, steps_keep_order, sums_keep_order, sums_rise,
-  rest_adds_up, has_no_repeats, regroups, is_lawful, is_no_more, is_route_along, nodes_of,
+  step_is_mirrored, totals_rise, rest_adds_up, has_no_repeats, regroups, is_lawful, is_no_more,
+  is_route_along, nodes_of,
 }
 
 // One way to reach a node: the way to `parent`, and then one more step. A label never changes, and
@@ -71,7 +72,9 @@ pub type Progress = reached(Size) | exhausted | out_of_budget
 pub fn Frontier.forward_from(start: N, cost: C) -> Frontier<N, C> {
   claim result.asked.size == 0 and result.label_count() == 1 and result.node(origin_label) == start
   claim every problem: Problem<N, C> {
-    if problem.direction == :forward and problem.start == start and identical(cost, C.zero()) {
+    if problem.direction == :forward
+        and problem.start == start
+        and identical(cost, problem.start_cost) {
       result.is_solving(problem)
     }
   }
@@ -84,7 +87,9 @@ pub fn Frontier.forward_from(start: N, cost: C) -> Frontier<N, C> {
 pub fn Frontier.backward_from(goals: [N]) -> Frontier<N, C> {
   claim result.asked.size == 0 and result.began_at(Set.of(goals))
   claim every problem: Problem<N, C> {
-    if problem.direction == :backward and problem.goals == Set.of(goals) {
+    if problem.direction == :backward
+        and problem.goals == Set.of(goals)
+        and identical(problem.start_cost, C.zero()) {
       result.is_solving(problem)
     }
   }
@@ -100,7 +105,9 @@ pub fn Frontier.backward_from(goals: [N]) -> Frontier<N, C> {
     }
 
     invariant every problem: Problem<N, C> {
-      if problem.direction == :backward and problem.goals == Set.of(goals) {
+      if problem.direction == :backward
+          and problem.goals == Set.of(goals)
+          and identical(problem.start_cost, C.zero()) {
         frontier.is_sound(problem)
           and (if is_lawful<C>() { frontier.is_complete_but(problem, none, none) })
       }
@@ -119,7 +126,9 @@ fn Frontier.add_origin(edit self, node: N, cost: C) {
   }
 
   claim every problem: Problem<N, C> {
-    if (old self).is_sound(problem) and problem.is_origin(node) and identical(cost, C.zero()) {
+    if (old self).is_sound(problem)
+        and problem.is_origin(node)
+        and identical(cost, problem.start_cost) {
       @is_sound(problem)
     }
   }
@@ -312,6 +321,7 @@ pub fn Frontier.expand<N, C, E>(
     }
 
     invariant @grew_from(old self)
+    invariant every made in old @labels.size..@labels.size { @labels[made].parent == entry.label }
     invariant every problem: Problem<N, C> {
       if problem.has_steps(steps)
           and (old self).may_go_on(problem)
@@ -323,6 +333,8 @@ pub fn Frontier.expand<N, C, E>(
     label = @follow(entry.label, step) else continue
     @enqueue(label, checked_estimate(step.node, estimate))
   }
+
+  proof expansion_is_thrifty(old self, self, entry.label)
 }
 
 // Takes a step from a label's node. Returns the new label, if that's the best way so far.
@@ -330,6 +342,7 @@ fn Frontier.follow(edit self, from: Size, step: Step<N, C>) -> Size? {
   proved require from < @labels.size
   claim @grew_from(old self)
   claim if result is some(label) { label < @labels.size }
+  claim every made in old @labels.size..@labels.size { @labels[made].parent == from }
   claim every problem: Problem<N, C> {
     if (old self).is_sound(problem)
         and (old self).may_expand(from, problem)

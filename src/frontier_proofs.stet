@@ -6,7 +6,9 @@ part of frontier
 pub spec fn Frontier.is_solving(self, problem: Problem<N, C>) -> Bool {
   opaque
   @is_sound(problem)
-    and (if is_lawful<C>() { @is_complete(problem) and @explains_overflow(problem) })
+    and (if is_lawful<C>() {
+      @is_complete(problem) and @explains_overflow(problem) and @has_thrifty_ways(problem)
+    })
 }
 
 // The search only says that it has overflowed if it has, at one of its labels.
@@ -22,7 +24,7 @@ pub spec fn Frontier.is_sound(self, problem: Problem<N, C>) -> Bool {
     match label.parent {
       some(parent) => problem.has_step(@node(parent), @labels[parent].cost, @node(at), label.cost)
         and @may_expand(parent, problem)
-      none => problem.is_origin(@node(at)) and identical(label.cost, C.zero())
+      none => problem.is_origin(@node(at)) and identical(label.cost, problem.start_cost)
     }
   }
 }
@@ -115,12 +117,13 @@ pub proof fn way_is_direct<N: Key + Copy + Owned, C: Cost>(
   problem: Problem<N, C>,
   label: Size,
 ) {
-  require is_lawful<C>(), problem.direction == :forward or is_associative<C>()
+  require is_lawful<C>(),
+    problem.direction == :forward or is_associative<C>() and identical(problem.start_cost, C.zero())
   require frontier.is_sound(problem), label < frontier.labels.size
   decreases label
 
   spec way = frontier.way_to(label)
-  claim C.zero().is_at_most(frontier.labels[label].cost)
+  claim problem.start_cost.is_at_most(frontier.labels[label].cost)
   claim every i in 0..way.size - 1 {
     frontier.came_through(label, way[i], problem)
       and way[i].cost.is_at_most(frontier.labels[label].cost)
@@ -153,7 +156,8 @@ pub proof fn overflow_is_real<N: Key + Copy + Owned, C: Cost>(
   frontier: Frontier<N, C>,
   problem: Problem<N, C>,
 ) {
-  require is_lawful<C>(), problem.direction == :forward or is_associative<C>()
+  require is_lawful<C>(),
+    problem.direction == :forward or is_associative<C>() and identical(problem.start_cost, C.zero())
   require frontier.is_solving(problem), frontier.has_overflowed
   claim problem.can_overflow()
 
@@ -197,7 +201,7 @@ spec fn Frontier.is_expanded(self, label: Size, problem: Problem<N, C>) -> Bool 
 // No way forward has been lost: each node's best label is either waiting or expanded.
 pub spec fn Frontier.is_complete(self, problem: Problem<N, C>) -> Bool {
   @is_complete_but(problem, none, none) and every node: N {
-    if problem.is_origin(node) { @reaches(node, C.zero()) }
+    if problem.is_origin(node) { @reaches(node, problem.start_cost) }
   }
 }
 
@@ -227,12 +231,18 @@ spec fn Frontier.keeps_up_with(self, earlier: Frontier<N, C>) -> Bool {
 }
 
 pub spec fn Frontier.is_first(self, label: Size) -> Bool {
-  @queue.items().size > 0 and @queue.items()[0].label == label
+  @queue.items().size > 0 and @queue.items()[0].label == label and @is_best(label)
+}
+
+spec fn Frontier.is_best(self, label: Size) -> Bool {
+  @cheapest.value_at(@labels[label].position) == label
 }
 
 // Whether the label at the front of the queue isn't a goal's.
 pub spec fn Frontier.may_go_on(self, problem: Problem<N, C>) -> Bool {
-  @queue.items().size > 0 and not problem.is_target(@node(@queue.items()[0].label))
+  @queue.items().size > 0
+    and @is_best(@queue.items()[0].label)
+    and not problem.is_target(@node(@queue.items()[0].label))
 }
 
 pub spec fn Frontier.is_drained(self) -> Bool { @queue.items().size == 0 }
@@ -274,7 +284,9 @@ proof fn keeps_pace<N: Key + Copy + Owned, C: Cost>(
 ) {
   require is_lawful<C>(), frontier.is_complete(problem)
   require problem.direction == :forward
-  require problem.has_walk(walk), problem.never_overshoots(walk)
+  require problem.has_chain(walk),
+    problem.is_target(walk[walk.size - 1].node),
+    problem.never_overshoots(walk)
   require 0 <= at < walk.size, frontier.reaches(walk[at].node, walk[at].cost)
   decreases walk.size - at
   claim any entry in frontier.queue.items() { entry.bound.is_at_most(walk[walk.size - 1].cost) }
@@ -326,6 +338,29 @@ pub proof fn drained_has_no_walk<N: Key + Copy + Owned, C: Cost>(
   }
 }
 
+// With no estimates, that's true too of a chain that leaves the start at a higher cost.
+pub proof fn first_is_below_chain<N: Key + Copy + Owned, C: Cost>(
+  frontier: Frontier<N, C>,
+  problem: Problem<N, C>,
+  chain: [Stop<N, C>],
+) {
+  require is_lawful<C>(), frontier.is_solving(problem), problem.direction == :forward
+  require problem.has_no_estimates(), not problem.has_negative_step(), problem.has_chain(chain)
+  require chain[0].node == problem.start, problem.start_cost.is_at_most(chain[0].cost)
+  require problem.goals.has(chain[chain.size - 1].node)
+  claim not frontier.is_drained() and every label: Size {
+    if frontier.is_first(label) { frontier.cost(label).is_at_most(chain[chain.size - 1].cost) }
+  }
+
+  prove every at in 0..chain.size { chain[at].cost.is_at_most(chain[chain.size - 1].cost) } by {
+    totals_rise(problem, chain, at, chain.size - 1)
+  }
+
+  keeps_pace(frontier, problem, chain, 0)
+  entries_are_ranked(frontier.queue.items())
+  prove is_minimum(frontier.queue.items()[0], frontier.queue.items(), comes_before)
+}
+
 // With nothing waiting, the search has reached every node of any path, and none is a goal.
 proof fn covers_path<N: Key + Copy + Owned, C: Cost>(
   frontier: Frontier<N, C>,
@@ -355,4 +390,76 @@ pub proof fn drained_has_no_path<N: Key + Copy + Owned, C: Cost>(
   prove every nodes: List<N> { not problem.has_path(nodes) } by {
     covers_path(frontier, problem, nodes, nodes.size - 1)
   }
+}
+
+// Of parallel steps, each node's best label came by the cheapest, and so did each label's parent.
+spec fn Frontier.has_thrifty_ways(self, problem: Problem<N, C>) -> Bool {
+  opaque
+  every at, label in @labels {
+    (if @is_best(at) { @came_cheaply(at, problem) })
+      and (if label.parent is some(parent) { @came_cheaply(parent, problem) })
+  }
+}
+
+spec fn Frontier.came_cheaply(self, label: Size, problem: Problem<N, C>) -> Bool {
+  if @labels[label].parent is some(parent) {
+    problem.has_no_cheaper_step(@stop(parent), @stop(label))
+  }
+}
+
+proof fn expansion_is_thrifty<N: Key + Copy + Owned, C: Cost>(
+  earlier: Frontier<N, C>,
+  later: Frontier<N, C>,
+  expanded: Size,
+) {
+  require later.grew_from(earlier), expanded < earlier.labels.size
+  require every label in earlier.labels.size..later.labels.size {
+    later.labels[label].parent == expanded
+  }
+
+  claim every problem: Problem<N, C> {
+    if earlier.has_thrifty_ways(problem)
+        and earlier.is_best(expanded)
+        and later.direction == problem.direction
+        and later.is_expanded(expanded, problem) {
+      later.has_thrifty_ways(problem)
+    }
+  } by {
+    prove every label in 0..earlier.labels.size {
+      if later.is_best(label) { earlier.is_best(label) }
+    }
+
+    prove every label in 0..earlier.labels.size {
+      if earlier.came_cheaply(label, problem) { later.came_cheaply(label, problem) }
+    }
+
+    prove every label in earlier.labels.size..later.labels.size {
+      if later.is_best(label) { later.came_cheaply(label, problem) }
+    }
+  }
+}
+
+pub proof fn first_is_thrifty<N: Key + Copy + Owned, C: Cost>(
+  frontier: Frontier<N, C>,
+  problem: Problem<N, C>,
+  label: Size,
+) {
+  require is_lawful<C>(), frontier.is_solving(problem), frontier.is_first(label)
+  claim problem.is_thrifty(frontier.way_to(label))
+
+  way_is_thrifty(frontier, problem, label)
+}
+
+proof fn way_is_thrifty<N: Key + Copy + Owned, C: Cost>(
+  frontier: Frontier<N, C>,
+  problem: Problem<N, C>,
+  label: Size,
+) {
+  require frontier.has_thrifty_ways(problem),
+    label < frontier.labels.size,
+    frontier.came_cheaply(label, problem)
+  decreases label
+  claim problem.is_thrifty(frontier.way_to(label))
+
+  if frontier.labels[label].parent is some(parent) { way_is_thrifty(frontier, problem, parent) }
 }

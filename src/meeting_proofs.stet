@@ -22,6 +22,7 @@ pub proof fn no_cost_is_negative<N: Key + Copy + Owned, C: Cost>(
   problem: Problem<N, C>,
 ) {
   require is_lawful<C>(), is_associative<C>(), frontier.is_solving(problem)
+  require identical(problem.start_cost, C.zero())
   claim frontier.has_no_negative_cost()
 
   prove every label in 0..frontier.labels.size {
@@ -276,7 +277,8 @@ proof fn way_back_has_one_goal<N: Key + Copy + Owned, C: Cost>(
   label: Size,
 ) {
   require is_lawful<C>(), backward.is_sound(problem), backward.began_at(problem.goals)
-  require backward.has_no_negative_cost(), label < backward.labels.size
+  require backward.has_no_negative_cost(), identical(problem.start_cost, C.zero())
+  require label < backward.labels.size
   decreases label
 
   spec way = backward.way_to(label)
@@ -401,7 +403,13 @@ proof fn keeps_pace_back<N: Key + Copy + Owned, C: Cost>(
     later = Stop<N, C> { node: walk[at + 1].node, cost: problem.rest_of(walk, at + 1) }
     if not backward.waits_below(later.cost) {
       reached_is_expanded(backward, problem.reversed(), later)
-      prove problem.reversed().has_step(later.node, later.cost, walk[at].node, rest)
+      step_is_mirrored(
+        problem,
+        walk[at].node,
+        problem.step_between(walk[at], walk[at + 1]),
+        later.cost,
+        rest,
+      )
       if backward.cheapest.get(later.node) is some(label) {
         step_is_followed(backward, problem.reversed(), label, later.cost, Stop {
           node: walk[at].node,

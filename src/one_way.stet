@@ -148,7 +148,7 @@ internal spec fn Dijkstra.expansions(self) -> Int { @search.expansions() }
 
 // Whether the search is partway through solving this problem.
 internal spec fn AStar.is_solving(self, problem: Problem<N, C>) -> Bool {
-  problem.direction == :forward and @goals == problem.goals and @frontier.is_solving(problem)
+  problem.is_whole() and @goals == problem.goals and @frontier.is_solving(problem)
 }
 
 internal spec fn Dijkstra.is_solving(self, problem: Problem<N, C>) -> Bool {

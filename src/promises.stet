@@ -16,6 +16,13 @@ pub spec data Problem<N: Key + Copy + Owned, C: Cost> {
   // A caller's problem is always forward. Half of a bidirectional search solves a backward one,
   // from the goals to the start, whose `steps` lead into each node.
   direction: Direction = :forward,
+  // This is zero, except in the search for an alternative, which starts partway along a route.
+  start_cost: C = C.zero(),
+}
+
+// Whether it's a problem that a caller could set.
+pub spec fn Problem.is_whole(self) -> Bool {
+  @direction == :forward and identical(@start_cost, C.zero())
 }
 
 pub spec fn Problem.reversed(self) -> Problem<N, C> {
@@ -24,7 +31,7 @@ pub spec fn Problem.reversed(self) -> Problem<N, C> {
 
 // What a bidirectional search supposes. The steps into each node are the same as those out of them.
 pub spec fn Problem.is_two_way(self) -> Bool {
-  @direction == :forward
+  @is_whole()
     and is_lawful<C>()
     and is_associative<C>()
     and @has_no_estimates()
@@ -65,7 +72,7 @@ pub spec fn Problem.estimate_at(self, node: N) -> C {
 }
 
 pub spec fn Problem.has_ends(self, start: N, goals: [N]) -> Bool {
-  @direction == :forward and @start == start and @goals == Set.of(goals)
+  @is_whole() and @start == start and @goals == Set.of(goals)
 }
 
 // Whether `steps` lists the problem's steps, for each node that it doesn't fail on.
@@ -106,7 +113,7 @@ pub spec fn Problem.has_chain(self, stops: [Stop<N, C>]) -> Bool {
 
 // A way is such a chain from the start. Its costs are the running totals.
 pub spec fn Problem.has_way(self, way: [Stop<N, C>]) -> Bool {
-  @has_chain(way) and @is_origin(way[0].node) and identical(way[0].cost, C.zero())
+  @has_chain(way) and @is_origin(way[0].node) and identical(way[0].cost, @start_cost)
 }
 
 // A walk is a way that ends at a goal. It may have loops.
@@ -134,6 +141,19 @@ pub spec fn nodes_of<N: Key + Copy + Owned, C: Cost>(stops: [Stop<N, C>]) -> [N]
   stops.map(stop => copy stop.node)
 }
 
+// Whether a chain takes the cheapest step between each two of its nodes.
+pub spec fn Problem.is_thrifty(self, chain: [Stop<N, C>]) -> Bool {
+  every i in 1..chain.size { @has_no_cheaper_step(chain[i - 1], chain[i]) }
+}
+
+pub spec fn Problem.has_no_cheaper_step(self, from: Stop<N, C>, to: Stop<N, C>) -> Bool {
+  every step in @steps_from(from.node) {
+    if step.node == to.node {
+      is_no_more(to.cost, extended(@direction, from.cost, step.cost))
+    }
+  }
+}
+
 // Whether no node comes twice, and none but the last is a goal.
 pub spec fn Problem.is_direct(self, nodes: [N]) -> Bool {
   (every i in 0..nodes.size - 1 { not @is_target(nodes[i]) }) and has_no_repeats(nodes)
@@ -147,7 +167,7 @@ pub spec fn has_no_repeats<N: Key + Copy + Owned>(nodes: [N]) -> Bool {
 
 // The conditions that SPEC.md puts on the cheapest route.
 pub spec fn Problem.meets_conditions(self) -> Bool {
-  @direction == :forward
+  @is_whole()
     and is_lawful<C>()
     and is_associative<C>()
     and not @has_negative_step()

@@ -85,7 +85,7 @@ proof fn leg_adds_up<N: Key + Copy + Owned, C: Cost>(
   to: Int,
 ) {
   require is_lawful<C>(), is_associative<C>(), not problem.has_negative_step()
-  require problem.direction == :forward, problem.has_way(way), 0 <= from <= to < way.size
+  require problem.is_whole(), problem.has_way(way), 0 <= from <= to < way.size
   decreases to
 
   spec leg = problem.leg(way, from, to)
@@ -136,6 +136,18 @@ pub proof fn zero_is_a_fair_estimate<N: Key + Copy + Owned, C: Cost>(problem: Pr
   }
 }
 
+pub proof fn step_is_mirrored<N: Key + Copy + Owned, C: Cost>(
+  problem: Problem<N, C>,
+  from: N,
+  step: Step<N, C>,
+  rest: C,
+  sum: C,
+) {
+  require problem.is_mirrored_in(problem.reversed()), identical(step.cost.plus(rest), sum)
+  require any each in problem.steps_from(from) { identical(each, step) }
+  claim problem.reversed().has_step(step.node, rest, from, sum)
+}
+
 // A path can be followed backward, by the steps into each of its nodes.
 pub proof fn no_path_back_is_no_path<N: Key + Copy + Owned, C: Cost>(problem: Problem<N, C>) {
   require problem.is_two_way(), problem.reversed().has_no_path()
@@ -161,7 +173,7 @@ pub proof fn rest_adds_up<N: Key + Copy + Owned, C: Cost>(
   at: Int,
 ) {
   require is_lawful<C>(), is_associative<C>(), not problem.has_negative_step()
-  require problem.direction == :forward, problem.has_way(way), 0 <= at < way.size
+  require problem.is_whole(), problem.has_way(way), 0 <= at < way.size
   decreases way.size - at
 
   spec rest = problem.rest_of(way, at)
