@@ -3,17 +3,23 @@
 
 pub module
 
-part src/costs, src/one_way, src/bidirectional, src/bidirectional_proofs, src/alternatives
+part src/costs
+part src/one_way
+part src/bidirectional
+part src/bidirectional_proofs
+part src/alternatives
+part src/alternatives_proofs
 
 import ./src/budget { Budget }
 import ./src/frontier {
   Direction, Frontier, Progress, Stop, origin_label, drained_has_no_path, drained_has_no_walk,
   first_is_cheapest, overflow_is_real, way_is_direct, way_is_real, no_cost_is_negative,
-  best_labels_join_best, target_has_been_met, meeting_is_real, meeting_is_direct,
+  best_labels_join_best, target_has_been_met, meeting_is_real, first_is_thrifty, meeting_is_direct,
   settled_is_cheapest,
 }
 import ./src/promises {
-  Problem, always_answers, is_lawful, is_no_more, is_route_along, no_walk_overshoots,
+  Group, has_no_repeats, begins_with, Problem, nodes_of, way_leaves_fork, failures_leave_fork,
+  always_answers, is_lawful, is_no_more, is_route_along, no_walk_overshoots,
   no_path_back_is_no_path,
 }
 

@@ -23,7 +23,13 @@ pub type Alternatives<N: Key + Copy + Owned, C: Cost> {
 }
 
 // The cheapest of the routes that begin with `stops[..=fork]`, and don't go next to any of `taken`.
-type Candidate<N: Key, C> { stops: List<Stop<N, C>>, fork: Size, taken: Set<N>, number: Int }
+type Candidate<N: Key + Copy + Owned, C: Cost> {
+  stops: List<Stop<N, C>>,
+  fork: Size,
+  taken: Set<N>,
+  number: Int,
+}
+  claim @fork < @stops.size
 
 // The search for such a candidate, which forks from the latest route.
 type Branch<N: Key + Copy + Owned, C: Cost> {
@@ -33,6 +39,7 @@ type Branch<N: Key + Copy + Owned, C: Cost> {
   taken: Set<N>,
   frontier: Frontier<N, C>,
 }
+  claim @fork < @stops.size and indexes(@positions, @stops)
 
 // Returns the `count` cheapest loop-free routes, cheapest first, or all of them if there are fewer.
 pub fn cheapest_routes<N: Key + Copy + Owned, C: Cost, E>(
@@ -73,10 +80,27 @@ pub fn alternatives<N: Key + Copy + Owned, C: Cost, E>(
     rest.expansions() <= limit
   }
 
+  claim every problem: Problem<N, C> {
+    if problem.is_plain() and problem.has_ends(start, goals) and problem.has_steps(steps) {
+      (if succeeds and result is :found(route, rest) {
+        problem.has_route(route) and problem.is_direct(route.nodes) and rest.is_solving(problem)
+      })
+        and (if succeeds and result is :paused(search) { search.is_solving(problem) })
+        and (if fails :negative_step(from, to) { problem.allows_negative_step(from, to) })
+    }
+  }
+
+  claim if fails and always_answers(steps) { fails :negative_step(_, _) or fails :overflow }
+
   Alternatives<N, C>.new(start, goals).resume(steps, budget)
 }
 
 fn Alternatives.new(start: N, goals: [N]) -> Alternatives<N, C> {
+  claim result.expansions() == 0
+  claim every problem: Problem<N, C> {
+    if problem.is_plain() and problem.has_ends(start, goals) { result.is_solving(problem) }
+  }
+
   branch = Branch<N, C>.new([Stop { node: start, cost: C.zero() }], 0, Set())
   Alternatives { goals: Set.of(goals), branch }
 }
@@ -94,6 +118,18 @@ pub fn Alternatives.resume<N, C, E>(
   claim if succeeds and result is :found(_, rest) and budget is some(limit) {
     rest.expansions() <= @expansions() + limit
   }
+
+  claim every problem: Problem<N, C> {
+    if @is_solving(problem) and problem.has_steps(steps) {
+      (if succeeds and result is :found(route, rest) {
+        problem.has_route(route) and problem.is_direct(route.nodes) and rest.is_solving(problem)
+      })
+        and (if succeeds and result is :paused(search) { search.is_solving(problem) })
+        and (if fails :negative_step(from, to) { problem.allows_negative_step(from, to) })
+    }
+  }
+
+  claim if fails and always_answers(steps) { fails :negative_step(_, _) or fails :overflow }
 
   var allowance = Budget { left: budget }
   if not @search(edit allowance, steps) { return :paused(self) }
@@ -123,8 +159,20 @@ fn Alternatives.search<N, C, E>(
     if result { @branch is none } else { budget.left == 0 }
   }
 
+  claim never fails :overflow
+  claim if fails and always_answers(steps) { fails :negative_step(_, _) }
+  claim every problem: Problem<N, C> {
+    if (old self).is_solving(problem) and problem.has_steps(steps) {
+      (if succeeds { @is_solving(problem) })
+        and (if fails :negative_step(from, to) { problem.allows_negative_step(from, to) })
+    }
+  }
+
   while edit @branch is some(branch) {
     invariant budget.has_spent(old budget, @expansions() - (old self).expansions())
+    invariant every problem: Problem<N, C> {
+      if (old self).is_solving(problem) and problem.has_steps(steps) { @is_solving(problem) }
+    }
 
     match branch.search(@goals, edit budget, steps) {
       :out_of_budget => return false
@@ -142,22 +190,29 @@ fn Alternatives.search<N, C, E>(
   true
 }
 
-internal spec fn Alternatives.expansions(self) -> Int {
-  @asked.size + if @branch is some(branch) { branch.frontier.asked.size } else { 0 }
-}
-
 fn total<N, C: Cost>(stops: [Stop<N, C>]) -> read C { stops[stops.size - 1].cost }
 
 // Of two candidates that tie, the one that was found first is given first.
-fn ranks_before<N: Key, C: Cost>(a: Candidate<N, C>, b: Candidate<N, C>) -> Bool {
+fn ranks_before<N: Key + Copy + Owned, C: Cost>(a: Candidate<N, C>, b: Candidate<N, C>) -> Bool {
   if not total(b.stops).is_at_most(total(a.stops)) { return true }
   a.number < b.number and total(a.stops).is_at_most(total(b.stops))
 }
 
 // The search begins at the cost of getting to the fork, since costs can't be subtracted.
 fn Branch.new(take stops: List<Stop<N, C>>, fork: Size, take taken: Set<N>) -> Branch<N, C> {
+  require fork < stops.size
+  claim identical(result.group(), Group { stops, fork, taken }) and result.frontier.asked.size == 0
+  claim every problem: Problem<N, C> {
+    if problem.direction == :forward { result.frontier.is_solving(problem.within(result.group())) }
+  }
+
   var positions = Map<N, Int>()
-  for position, stop in stops { positions[stop.node] = position }
+  for position, stop in stops {
+    invariant indexes(positions, stops[..position])
+
+    positions[stop.node] = position
+  }
+
   frontier = Frontier<N, C>.forward_from(stops[fork].node, stops[fork].cost)
   Branch { stops, positions, fork, taken, frontier }
 }
@@ -169,25 +224,99 @@ fn Branch.search<N, C, E>(
   edit budget: Budget,
   steps: fn(N) -> List<Step<N, C>> fails E,
 ) -> Progress fails E | SearchError<N> {
+  claim identical(self, Branch { ..old self, frontier: @frontier })
+  claim budget.has_spent(old budget, @frontier.asked.size - old @frontier.asked.size)
+  claim if succeeds {
+    match result {
+      :reached(label) => label < @frontier.label_count()
+        and @frontier.is_first(label)
+        and goals.has(@frontier.node(label))
+      :exhausted => goals.is_empty() or @frontier.is_drained()
+      :out_of_budget => budget.left == 0
+    }
+  }
+
+  claim never fails :overflow
+  claim if fails and always_answers(steps) { fails :negative_step(_, _) }
+  claim every problem: Problem<N, C> {
+    if (old self).is_solving(problem) and problem.has_steps(steps) and problem.goals == goals {
+      (if succeeds { @is_solving(problem) })
+        and (if fails :negative_step(from, to) { problem.allows_negative_step(from, to) })
+    }
+  }
+
+  proof branch_fails_truly(self)
+  prove every problem: Problem<N, C> {
+    if @is_solving(problem) {
+      @frontier.is_solving(problem.within(@group()))
+        and problem.within(@group()).has_no_estimates()
+        and problem.direction == :forward
+        and has_no_repeats(nodes_of(@stops))
+    }
+  }
+
   @frontier.search(
     goals,
     edit budget,
-    node => {
-      var allowed = steps(node)
-      allowed.retain(step => not (@positions.get(step.node) is some(position) and position < @fork))
-      if node == @stops[@fork].node { allowed.retain(step => not @taken.has(step.node)) }
-      allowed
-    },
+    node => allowed_steps(node, steps(node), @stops, @positions, @fork, @taken),
     _ => C.zero(),
   )
 }
 
+// Leaves out the steps to nodes before the fork, and those already taken from it.
+fn allowed_steps<N: Key + Copy + Owned, C: Cost>(
+  node: N,
+  take steps: List<Step<N, C>>,
+  stops: [Stop<N, C>],
+  positions: Map<N, Int>,
+  fork: Size,
+  taken: Set<N>,
+) -> List<Step<N, C>> {
+  require fork < stops.size
+  spec group = Group<N, C> { stops, fork, taken }
+  claim if indexes(positions, stops) and has_no_repeats(nodes_of(stops)) {
+    identical(result[..], group.allowed(node, steps))
+  }
+
+  prove if indexes(positions, stops) and has_no_repeats(nodes_of(stops)) {
+    every other: N {
+      group.is_behind(other) == (positions.get(other) is some(position) and position < fork)
+    }
+  }
+
+  is_fork = node == stops[fork].node
+  steps.retain(step => {
+    is_behind = positions.get(step.node) is some(position) and position < fork
+    not is_behind and not (is_fork and taken.has(step.node))
+  })
+
+  steps
+}
+
 fn Branch.candidate(self, label: Size, number: Int) -> Candidate<N, C> {
-  Candidate { stops: @stops[..@fork] + @frontier.stops(label), fork: @fork, taken: @taken, number }
+  proved require label < @frontier.label_count() and @frontier.is_first(label)
+  claim result.fork == @fork
+    and identical(result.taken, @taken)
+    and begins_with(nodes_of(result.stops), @stops, @fork - 1)
+  claim every problem: Problem<N, C> {
+    if @is_solving(problem) and problem.goals.has(@frontier.node(label)) {
+      result.is_right(problem)
+    }
+  }
+
+  stops = @stops[..@fork] + @frontier.stops(label)
+  candidate = Candidate { stops, fork: @fork, taken: @taken, number }
+  proof candidate_is_right(self, label, candidate)
+  candidate
 }
 
 // Moves the fork one step along the route. Returns false if that would bring it to the goal.
 fn Branch.advance(edit self) -> Bool {
+  claim if result { @frontier.asked.size == 0 }
+  claim every problem: Problem<N, C> {
+    if (old self).is_solving(problem) { @is_solving(problem) }
+  }
+
   if @fork + 2 >= @stops.size { return false }
 
   @fork += 1

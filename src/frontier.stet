@@ -6,8 +6,8 @@ import ../wayfinder { Cost, Route, SearchError, Step }
 import ./budget { Budget }
 import ./promises {
   Problem, always_answers, extended, is_associative, steps_keep_order, sums_keep_order, sums_rise,
-  step_is_mirrored, totals_rise, rest_adds_up, has_no_repeats, regroups, is_lawful, is_no_more,
-  is_route_along, nodes_of,
+  way_is_evidence, step_is_mirrored, totals_rise, rest_adds_up, has_no_repeats, regroups, is_lawful,
+  is_no_more, is_route_along, nodes_of,
 }
 
 // One way to reach a node: the way to `parent`, and then one more step. A label never changes, and
@@ -293,9 +293,10 @@ pub fn Frontier.expand<N, C, E>(
   proof entries_are_ranked(@queue.items())
   entry = @queue.pop(comes_before) else panic("`next` has found a label to expand")
   prove every problem: Problem<N, C> {
-    if @is_sound(problem) { problem.has_way(@way_to(entry.label)) }
+    if @is_sound(problem) { problem.leads_to(@node(entry.label)) }
   } by {
     way_is_real(self, problem, entry.label)
+    way_is_evidence(problem, @way_to(entry.label))
   }
 
   @asked = proof_only(@asked + [@node(entry.label)])

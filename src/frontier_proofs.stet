@@ -168,6 +168,7 @@ pub proof fn overflow_is_real<N: Key + Copy + Owned, C: Cost>(
   } by {
     way_is_real(frontier, problem, label)
     way_is_direct(frontier, problem, label)
+    way_is_evidence(problem, frontier.way_to(label))
   }
 }
 

@@ -1,6 +1,6 @@
 // The words that the searches' claims are written in. None of this is ever built.
 
-part walk_proofs
+part walk_proofs, group_proofs
 
 import ../wayfinder { Cost, Outcome, Route, Step }
 import ./frontier { Direction, Stop }
@@ -27,6 +27,11 @@ pub spec fn Problem.is_whole(self) -> Bool {
 
 pub spec fn Problem.reversed(self) -> Problem<N, C> {
   Problem { ..self, steps: @incoming, incoming: @steps, direction: :backward }
+}
+
+// What the search for alternatives supposes.
+pub spec fn Problem.is_plain(self) -> Bool {
+  @is_whole() and is_lawful<C>() and @has_no_estimates()
 }
 
 // What a bidirectional search supposes. The steps into each node are the same as those out of them.
@@ -261,6 +266,7 @@ pub spec fn Problem.allows_negative_step_from_both_ends(self, from: N, to: N) ->
 
 // The promise about `:negative_step`. The step is negative, and the search has a way to it.
 pub spec fn Problem.allows_negative_step(self, from: N, to: N) -> Bool {
+  opaque
   if @direction == :forward {
     @is_negative(from, to) and @leads_to(from)
   } else {
@@ -268,8 +274,13 @@ pub spec fn Problem.allows_negative_step(self, from: N, to: N) -> Bool {
   }
 }
 
+// A list of any length, since the code never builds the ways that explain a failure.
+pub spec data Way<N: Key + Copy + Owned, C: Cost> { stops: List<Stop<N, C>> }
+
 pub spec fn Problem.leads_to(self, node: N) -> Bool {
-  any way: List<Stop<N, C>> { @has_way(way) and way[way.size - 1].node == node }
+  any way: Way<N, C> {
+    @has_way(way.stops) and way.stops[way.stops.size - 1].node == node
+  }
 }
 
 pub spec fn Problem.is_negative(self, from: N, to: N) -> Bool {
@@ -284,10 +295,11 @@ pub spec fn Problem.allows_overflow(self) -> Bool {
 
 // The way mustn't have a loop, since going round one often enough would overflow in most graphs.
 pub spec fn Problem.can_overflow(self) -> Bool {
-  any way: List<Stop<N, C>> {
-    @has_way(way)
-      and @is_direct(nodes_of(way))
-      and @overflows_at(way[way.size - 1].node, way[way.size - 1].cost)
+  any way: Way<N, C> {
+    stops = way.stops
+    @has_way(stops)
+      and @is_direct(nodes_of(stops))
+      and @overflows_at(stops[stops.size - 1].node, stops[stops.size - 1].cost)
   }
 }
 

@@ -29,6 +29,21 @@ pub proof fn sums_keep_order<C: Cost>(first: C, high_first: C, second: C, high_s
   steps_keep_order(second, high_second, high_first)
 }
 
+pub proof fn way_is_evidence<N: Key + Copy + Owned, C: Cost>(
+  problem: Problem<N, C>,
+  stops: [Stop<N, C>],
+) {
+  require problem.has_way(stops)
+
+  spec last = stops[stops.size - 1]
+  claim problem.leads_to(last.node)
+  claim if problem.is_direct(nodes_of(stops)) and problem.overflows_at(last.node, last.cost) {
+    problem.can_overflow()
+  }
+
+  prove problem.has_way(Way<N, C> { stops }.stops)
+}
+
 // Without negative steps, the running total never falls.
 pub proof fn totals_rise<N: Key + Copy + Owned, C: Cost>(
   problem: Problem<N, C>,
