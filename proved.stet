@@ -1,8 +1,8 @@
 // This file is only here for its proofs. A generic function is proved for the types and functions
 // that it's given, so these call each search on an arbitrary graph.
 
-import ./src/promises { Problem, is_associative, is_lawful }
-import ./wayfinder { Ranking, Route, Step }
+import ./src/promises { Problem, is_associative, is_lawful, ranking_grows }
+import ./wayfinder { Route, Step }
 
 pub data Graph { steps: Map<Int, List<Step<Int, Int>>> }
 
@@ -111,8 +111,44 @@ pub fn search_both_ways(
   }
 }
 
-pub fn rank(start: Int, goals: [Int], graph: Graph, budget: Size?) -> Ranking<Int, Int> {
-  wayfinder.alternatives(start, goals, n => graph.steps_of(n), budget)
+// However the search is paused, the alternatives are real, come cheapest first and are all there,
+// with none twice.
+pub fn rank_in_stages(
+  start: Int,
+  goals: [Int],
+  graph: Graph,
+  budgets: [Size],
+) -> List<Route<Int, Int>> {
+  spec problem = Problem<Int, Int> {
+    start,
+    goals: Set.of(goals),
+    steps: SpecMap.of(graph.steps),
+    estimates: SpecMap(),
+  }
+
+  claim if succeeds {
+    problem.has_ranking(result) and problem.has_no_path_but(result)
+  }
+
+  proof built_in_costs_are_lawful()
+  var ranking = wayfinder.alternatives(start, goals, n => graph.steps_of(n), 0)
+  var routes = List<Route<Int, Int>>(), stage: Size = 0
+  loop {
+    invariant problem.has_ranking(routes) and wayfinder.allows_after(problem, routes, ranking)
+
+    search = match take ranking {
+      :found(route, rest) => {
+        proof ranking_grows(routes, route)
+        routes.push(route)
+        rest
+      }
+      :no_route => return routes
+      :paused(rest) => rest
+    }
+
+    ranking = search.resume(n => graph.steps_of(n), budgets.get(stage))
+    stage += 1
+  }
 }
 
 // The promises about the cheapest route suppose this of a cost.

@@ -14,11 +14,12 @@ import ./src/budget { Budget }
 import ./src/frontier {
   Direction, Frontier, Progress, Stop, origin_label, drained_has_no_path, drained_has_no_walk,
   first_is_cheapest, overflow_is_real, way_is_direct, way_is_real, no_cost_is_negative,
-  best_labels_join_best, target_has_been_met, meeting_is_real, first_is_thrifty, meeting_is_direct,
-  settled_is_cheapest,
+  best_labels_join_best, target_has_been_met, meeting_is_real, first_is_below_chain,
+  first_is_thrifty, meeting_is_direct, settled_is_cheapest,
 }
 import ./src/promises {
-  Group, has_no_repeats, begins_with, Problem, nodes_of, way_leaves_fork, failures_leave_fork,
+  Group, ranking_grows, paths_end_together, walk_stays_within, path_stays_within, walk_is_path,
+  is_among, has_no_repeats, begins_with, Problem, nodes_of, way_leaves_fork, failures_leave_fork,
   always_answers, is_lawful, is_no_more, is_route_along, no_walk_overshoots,
   no_path_back_is_no_path,
 }

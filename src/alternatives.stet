@@ -20,6 +20,7 @@ pub type Alternatives<N: Key + Copy + Owned, C: Cost> {
   candidates_found: Int = 0,
   has_overflowed: Bool = false,
   asked: ProofOnly<List<N>> = proof_only([]),  // What the searches of finished groups asked about.
+  given: ProofOnly<List<Route<N, C>>> = proof_only([]),
 }
 
 // The cheapest of the routes that begin with `stops[..=fork]`, and don't go next to any of `taken`.
@@ -48,10 +49,39 @@ pub fn cheapest_routes<N: Key + Copy + Owned, C: Cost, E>(
   steps: fn(N) -> List<Step<N, C>> fails E,
   count: Size,
 ) -> List<Route<N, C>> fails E | SearchError<N> {
+  claim if succeeds { result.size <= count }
+  claim every problem: Problem<N, C> {
+    if problem.is_plain() and problem.has_ends(start, goals) and problem.has_steps(steps) {
+      (if succeeds {
+        problem.has_ranking(result) and (result.size == count or problem.has_no_path_but(result))
+      })
+        and (if fails :negative_step(from, to) { problem.allows_negative_step(from, to) })
+        and (if fails :overflow {
+          any routes: List<Route<N, C>> {
+            routes.size < count
+              and problem.has_ranking(routes)
+              and problem.allows_overflow_after(routes)
+          }
+        })
+    }
+  }
+
+  claim if fails and always_answers(steps) { fails :negative_step(_, _) or fails :overflow }
+
   var routes = List<Route<N, C>>(), search = Alternatives<N, C>.new(start, goals)
   while routes.size < count {
+    invariant routes.size <= count
+    invariant every problem: Problem<N, C> {
+      if problem.is_plain() and problem.has_ends(start, goals) and problem.has_steps(steps) {
+        problem.has_ranking(routes)
+          and search.is_solving(problem)
+          and identical(search.routes_given(), routes[..])
+      }
+    }
+
     match search.resume(steps) {
       :found(route, rest) => {
+        proof ranking_grows(routes, route)
         routes.push(route)
         search = rest
       }
@@ -82,11 +112,9 @@ pub fn alternatives<N: Key + Copy + Owned, C: Cost, E>(
 
   claim every problem: Problem<N, C> {
     if problem.is_plain() and problem.has_ends(start, goals) and problem.has_steps(steps) {
-      (if succeeds and result is :found(route, rest) {
-        problem.has_route(route) and problem.is_direct(route.nodes) and rest.is_solving(problem)
-      })
-        and (if succeeds and result is :paused(search) { search.is_solving(problem) })
+      (if succeeds { allows_after(problem, [], result) })
         and (if fails :negative_step(from, to) { problem.allows_negative_step(from, to) })
+        and (if fails :overflow { problem.allows_overflow_after([]) })
     }
   }
 
@@ -96,13 +124,28 @@ pub fn alternatives<N: Key + Copy + Owned, C: Cost, E>(
 }
 
 fn Alternatives.new(start: N, goals: [N]) -> Alternatives<N, C> {
-  claim result.expansions() == 0
+  claim result.expansions() == 0 and result.given.size == 0
   claim every problem: Problem<N, C> {
     if problem.is_plain() and problem.has_ends(start, goals) { result.is_solving(problem) }
   }
 
   branch = Branch<N, C>.new([Stop { node: start, cost: C.zero() }], 0, Set())
   Alternatives { goals: Set.of(goals), branch }
+}
+
+// The promise about a call that returns, after these routes have been given.
+internal spec fn allows_after<N: Key + Copy + Owned, C: Cost>(
+  problem: Problem<N, C>,
+  given: [Route<N, C>],
+  ranking: Ranking<N, C>,
+) -> Bool {
+  match ranking {
+    :found(route, rest) => problem.is_next(given, route)
+      and rest.is_solving(problem)
+      and identical(rest.routes_given(), given + [route])
+    :no_route => problem.has_no_path_but(given)
+    :paused(search) => search.is_solving(problem) and identical(search.routes_given(), given)
+  }
 }
 
 // Looks for the next route, with a new budget. `steps` has to describe the same graph as before.
@@ -121,11 +164,9 @@ pub fn Alternatives.resume<N, C, E>(
 
   claim every problem: Problem<N, C> {
     if @is_solving(problem) and problem.has_steps(steps) {
-      (if succeeds and result is :found(route, rest) {
-        problem.has_route(route) and problem.is_direct(route.nodes) and rest.is_solving(problem)
-      })
-        and (if succeeds and result is :paused(search) { search.is_solving(problem) })
+      (if succeeds { allows_after(problem, @routes_given(), result) })
         and (if fails :negative_step(from, to) { problem.allows_negative_step(from, to) })
+        and (if fails :overflow { problem.allows_overflow_after(@routes_given()) })
     }
   }
 
@@ -134,18 +175,49 @@ pub fn Alternatives.resume<N, C, E>(
   var allowance = Budget { left: budget }
   if not @search(edit allowance, steps) { return :paused(self) }
 
-  var Candidate { stops, fork, taken, .. } = @candidates.pop(ranks_before) else {
+  route = @give_cheapest() else {
+    proof nothing_is_left(self)
     if @has_overflowed { fail SearchError<N>.overflow }
     return :no_route
   }
 
+  :found(route, self)
+}
+
+// Takes the cheapest candidate, and starts on the groups that the rest of its group splits into.
+fn Alternatives.give_cheapest(edit self) -> Route<N, C>? {
+  proved require @branch is none
+  claim @expansions() == (old self).expansions()
+  claim if result is none { identical(self, old self) and @candidates.items().size == 0 }
+  claim if result is some(route) { identical(@given, old @given + [route]) }
+  claim every problem: Problem<N, C> {
+    if (old self).is_solving(problem) and result is some(route) {
+      problem.is_next(old @given, route) and @is_solving(problem)
+    }
+  }
+
+  proof candidates_are_ranked(@candidates.items())
+  best = try @candidates.pop(ranks_before)
+  spec chosen = best
+  var Candidate { stops, fork, taken, .. } = take best
   route = Route { nodes: stops.map(stop => copy stop.node), cost: copy total(stops) }
   if stops.get(fork + 1) is some(next) {
     taken.add(next.node)
     @branch = Branch.new(stops, fork, taken)
   }
 
-  :found(route, self)
+  @given = proof_only(@given + [route])
+  prove every problem: Problem<N, C> {
+    if (old self).is_solving(problem) {
+      problem.is_next(old @given, route) and @is_solving(problem)
+    }
+  } by {
+    cheapest_is_next(old self, problem, chosen, route)
+    rest_is_split(problem, chosen, @branch)
+    giving_keeps_accounts(old self, self, problem, chosen, route)
+  }
+
+  route
 }
 
 // Finds the candidate of each group that has none yet. Returns false if the budget runs out first.
@@ -159,6 +231,7 @@ fn Alternatives.search<N, C, E>(
     if result { @branch is none } else { budget.left == 0 }
   }
 
+  claim identical(@given, old @given)
   claim never fails :overflow
   claim if fails and always_answers(steps) { fails :negative_step(_, _) }
   claim every problem: Problem<N, C> {
@@ -170,24 +243,55 @@ fn Alternatives.search<N, C, E>(
 
   while edit @branch is some(branch) {
     invariant budget.has_spent(old budget, @expansions() - (old self).expansions())
+    invariant identical(@given, old @given)
     invariant every problem: Problem<N, C> {
       if (old self).is_solving(problem) and problem.has_steps(steps) { @is_solving(problem) }
     }
 
     match branch.search(@goals, edit budget, steps) {
       :out_of_budget => return false
-      :exhausted => if branch.frontier.has_overflowed { @has_overflowed = true }
-      :reached(label) => {
-        @candidates.push(branch.candidate(label, @candidates_found), ranks_before)
-        @candidates_found += 1
-      }
+      :exhausted => @finish_group(none)
+      :reached(label) => @finish_group(label)
     }
-
-    @asked = proof_only(@asked + branch.frontier.asked)
-    if not branch.advance() { @branch = none }
   }
 
   true
+}
+
+// Keeps the candidate that a group's search has found, if it reached a goal, and moves on.
+fn Alternatives.finish_group(edit self, goal: Size?) {
+  proved require @branch is some(searched) and searched.has_ended(@goals, goal)
+  claim @expansions() == (old self).expansions() and identical(@given, old @given)
+  claim every problem: Problem<N, C> {
+    if (old self).is_solving(problem) { @is_solving(problem) }
+  }
+
+  edit branch = @branch else panic("a group has just been searched")
+  spec searched = branch
+  if goal is some(label) {
+    candidate = branch.candidate(label, @candidates_found)
+    proof candidates_are_ranked(@candidates.items() + [candidate])
+    spec found = candidate
+    @candidates.push(candidate, ranks_before)
+    proof candidate_is_kept(@candidates.items(), (old @candidates).items(), found)
+    @candidates_found += 1
+  } else {
+    prove every problem: Problem<N, C> {
+      if (old self).is_solving(problem) { searched.has_found_nothing(problem) }
+    } by {
+      exhausted_group_is_empty(searched, problem)
+    }
+
+    if branch.frontier.has_overflowed { @has_overflowed = true }
+  }
+
+  @asked = proof_only(@asked + branch.frontier.asked)
+  if not branch.advance() { @branch = none }
+  prove every problem: Problem<N, C> {
+    if (old self).is_solving(problem) { @accounts_for_paths(problem) }
+  } by {
+    finishing_keeps_accounts(old self, self, problem, searched, goal is none)
+  }
 }
 
 fn total<N, C: Cost>(stops: [Stop<N, C>]) -> read C { stops[stops.size - 1].cost }
@@ -295,9 +399,14 @@ fn allowed_steps<N: Key + Copy + Owned, C: Cost>(
 
 fn Branch.candidate(self, label: Size, number: Int) -> Candidate<N, C> {
   proved require label < @frontier.label_count() and @frontier.is_first(label)
-  claim result.fork == @fork
-    and identical(result.taken, @taken)
-    and begins_with(nodes_of(result.stops), @stops, @fork - 1)
+  claim every problem: Problem<N, C> {
+    every nodes: List<N> {
+      if @is_solving(problem) and problem.goals.has(@frontier.node(label)) {
+        result.group().has(nodes) == @group().has(nodes)
+      }
+    }
+  }
+
   claim every problem: Problem<N, C> {
     if @is_solving(problem) and problem.goals.has(@frontier.node(label)) {
       result.is_right(problem)
@@ -314,9 +423,18 @@ fn Branch.candidate(self, label: Size, number: Int) -> Candidate<N, C> {
 fn Branch.advance(edit self) -> Bool {
   claim if result { @frontier.asked.size == 0 }
   claim every problem: Problem<N, C> {
+    every nodes: List<N> {
+      if (old self).is_solving(problem) and problem.has_direct_path(nodes) {
+        one_if((old self).has_later(nodes)) == if result { @homes(nodes) } else { 0 }
+      }
+    }
+  }
+
+  claim every problem: Problem<N, C> {
     if (old self).is_solving(problem) { @is_solving(problem) }
   }
 
+  proof later_groups_split(self)
   if @fork + 2 >= @stops.size { return false }
 
   @fork += 1

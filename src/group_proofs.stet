@@ -157,3 +157,133 @@ pub proof fn failures_leave_fork<N: Key + Copy + Owned, C: Cost>(
     way_is_evidence(problem, group.stops[..group.fork] + way.stops)
   }
 }
+
+// Whether no walk in the group costs less than `cost`. None is more than any cost that fits.
+pub spec fn Problem.has_nothing_in(self, group: Group<N, C>, cost: C?) -> Bool {
+  opaque
+  every walk: List<Stop<N, C>> {
+    if not @has_negative_step()
+        and @has_walk(walk)
+        and @is_direct(nodes_of(walk))
+        and group.has(nodes_of(walk)) {
+      is_no_more(cost, walk[walk.size - 1].cost)
+    }
+  }
+}
+
+// After the fork, a path in a group only takes steps that the group allows.
+proof fn path_is_allowed<N: Key + Copy + Owned, C: Cost>(
+  problem: Problem<N, C>,
+  group: Group<N, C>,
+  nodes: [N],
+) {
+  require problem.is_direct(nodes), group.has(nodes)
+  claim every i in group.fork + 1..nodes.size { group.allows(nodes[i - 1], nodes[i]) }
+}
+
+pub proof fn path_stays_within<N: Key + Copy + Owned, C: Cost>(
+  problem: Problem<N, C>,
+  group: Group<N, C>,
+  nodes: [N],
+) {
+  require problem.has_group(group), problem.has_direct_path(nodes), group.has(nodes)
+  claim problem.within(group).has_path(nodes[group.fork..])
+
+  steps_within(problem, group)
+  path_is_allowed(problem, group, nodes)
+}
+
+// A walk in a group gets to the fork at no less cost, and the rest of it is within the group.
+pub proof fn walk_stays_within<N: Key + Copy + Owned, C: Cost>(
+  problem: Problem<N, C>,
+  group: Group<N, C>,
+  walk: [Stop<N, C>],
+) {
+  require problem.has_group(group), not problem.has_negative_step()
+  require problem.has_walk(walk), problem.is_direct(nodes_of(walk)), group.has(nodes_of(walk))
+  claim problem.within(group).has_chain(walk[group.fork..])
+    and not problem.within(group).has_negative_step()
+  claim group.stops[group.fork].cost.is_at_most(walk[group.fork].cost)
+
+  steps_within(problem, group)
+  path_is_allowed(problem, group, nodes_of(walk))
+  thrift_is_cheapest(problem, group.stops, walk, group.fork)
+  prove every i in group.fork + 1..walk.size {
+    problem.within(group).has_step(walk[i - 1].node, walk[i - 1].cost, walk[i].node, walk[i].cost)
+  }
+}
+
+proof fn thrift_is_cheapest<N: Key + Copy + Owned, C: Cost>(
+  problem: Problem<N, C>,
+  thrifty: [Stop<N, C>],
+  other: [Stop<N, C>],
+  at: Int,
+) {
+  require problem.is_plain(),
+    not problem.has_negative_step(),
+    problem.has_way(thrifty),
+    problem.has_way(other)
+  require problem.is_thrifty(thrifty), at >= 0, begins_with(nodes_of(other), thrifty, at)
+  decreases at
+  claim thrifty[at].cost.is_at_most(other[at].cost)
+
+  if at > 0 {
+    thrift_is_cheapest(problem, thrifty, other, at - 1)
+    step = problem.step_between(other[at - 1], other[at])
+    prove problem.has_no_cheaper_step(thrifty[at - 1], thrifty[at])
+    steps_keep_order(thrifty[at - 1].cost, other[at - 1].cost, step.cost)
+  }
+}
+
+// Whether no walk through these nodes has a cost that fits.
+pub spec fn Problem.is_too_costly(self, nodes: [N]) -> Bool {
+  opaque
+  every walk: List<Stop<N, C>> {
+    if not @has_negative_step() and @has_walk(walk) { nodes_of(walk) != nodes }
+  }
+}
+
+// Neither goes through a goal, so a path that follows a walk until one of them ends is the same.
+pub proof fn paths_end_together<N: Key + Copy + Owned, C: Cost>(
+  problem: Problem<N, C>,
+  walk: [Stop<N, C>],
+  nodes: [N],
+  last: Int,
+) {
+  require problem.has_walk(walk), problem.is_direct(nodes_of(walk)), problem.has_direct_path(nodes)
+  require last >= 0, begins_with(nodes, walk, last)
+  claim nodes == nodes_of(walk) or last + 1 < nodes.size and last + 1 < walk.size
+
+  prove nodes[last] == nodes_of(walk)[last]
+  prove (last + 1 == nodes.size) == (last + 1 == walk.size)
+}
+
+pub proof fn ranking_grows<N: Key + Copy + Owned, C: Cost>(
+  routes: [Route<N, C>],
+  route: Route<N, C>,
+) {
+  claim every problem: Problem<N, C> {
+    if problem.has_ranking(routes) and problem.is_next(routes, route) {
+      problem.has_ranking(routes + [route])
+    }
+  }
+
+  prove every i in 0..=routes.size { identical((routes + [route])[..i], routes[..i]) }
+}
+
+// What a ranking means to someone who reads down it: no route comes twice, or before a cheaper one.
+pub proof fn ranking_is_in_order<N: Key + Copy + Owned, C: Cost>(
+  problem: Problem<N, C>,
+  routes: [Route<N, C>],
+  earlier: Int,
+  later: Int,
+) {
+  require problem.has_ranking(routes), 0 <= earlier < later < routes.size
+  claim routes[earlier].nodes != routes[later].nodes
+  claim if not problem.has_negative_step() { routes[earlier].cost.is_at_most(routes[later].cost) }
+
+  prove problem.is_next(routes[..earlier], routes[earlier])
+    and problem.is_next(routes[..later], routes[later])
+  prove every i in 0..later { routes[..later][i].nodes != routes[later].nodes }
+  prove not is_among(routes[later].nodes, routes[..earlier])
+}

@@ -264,6 +264,53 @@ pub spec fn Problem.allows_negative_step_from_both_ends(self, from: N, to: N) ->
   @allows_negative_step(from, to) or @reversed().allows_negative_step(from, to)
 }
 
+// The promise about a list of alternatives.
+pub spec fn Problem.has_ranking(self, routes: [Route<N, C>]) -> Bool {
+  every i in 0..routes.size { @is_next(routes[..i], routes[i]) }
+}
+
+// Whether a route is real, has no loop, is new, and is the cheapest of those that haven't been
+// given.
+pub spec fn Problem.is_next(self, given: [Route<N, C>], route: Route<N, C>) -> Bool {
+  opaque
+  @has_route(route)
+    and @is_direct(route.nodes)
+    and not is_among(route.nodes, given)
+    and every walk: List<Stop<N, C>> {
+      if not @has_negative_step()
+          and @has_walk(walk)
+          and @is_direct(nodes_of(walk))
+          and not is_among(nodes_of(walk), given) {
+        route.cost.is_at_most(walk[walk.size - 1].cost)
+      }
+    }
+}
+
+pub spec fn is_among<N: Key + Copy + Owned, C: Cost>(nodes: [N], routes: [Route<N, C>]) -> Bool {
+  any route in routes { route.nodes == nodes }
+}
+
+// The promise when the alternatives run out. Every path with no loop has been given.
+pub spec fn Problem.has_no_path_but(self, given: [Route<N, C>]) -> Bool {
+  every nodes: List<N> {
+    if @has_direct_path(nodes) { is_among(nodes, given) }
+  }
+}
+
+pub spec fn Problem.has_direct_path(self, nodes: [N]) -> Bool {
+  @has_path(nodes) and @is_direct(nodes)
+}
+
+// The promise when they end in `:overflow`. Every one that fits has been given, and some sum
+// doesn't.
+pub spec fn Problem.allows_overflow_after(self, given: [Route<N, C>]) -> Bool {
+  @can_overflow() and every walk: List<Stop<N, C>> {
+    if not @has_negative_step() and @has_walk(walk) and @is_direct(nodes_of(walk)) {
+      is_among(nodes_of(walk), given)
+    }
+  }
+}
+
 // The promise about `:negative_step`. The step is negative, and the search has a way to it.
 pub spec fn Problem.allows_negative_step(self, from: N, to: N) -> Bool {
   opaque

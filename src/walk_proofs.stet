@@ -44,6 +44,14 @@ pub proof fn way_is_evidence<N: Key + Copy + Owned, C: Cost>(
   prove problem.has_way(Way<N, C> { stops }.stops)
 }
 
+pub proof fn walk_is_path<N: Key + Copy + Owned, C: Cost>(
+  problem: Problem<N, C>,
+  walk: [Stop<N, C>],
+) {
+  require problem.has_walk(walk)
+  claim problem.has_path(nodes_of(walk))
+}
+
 // Without negative steps, the running total never falls.
 pub proof fn totals_rise<N: Key + Copy + Owned, C: Cost>(
   problem: Problem<N, C>,
