@@ -1,8 +1,8 @@
 // This file is only here for its proofs. A generic function is proved for the types and functions
 // that it's given, so these call each search on an arbitrary graph.
 
-import ./src/promises { Problem, is_associative, is_lawful, ranking_grows }
-import ./wayfinder { Route, Step }
+import ./src/promises { Ending, Problem, is_associative, is_lawful, ranking_grows }
+import ./wayfinder { AStar, Cost, Route, SearchError, Step }
 
 pub data Graph { steps: Map<Int, List<Step<Int, Int>>> }
 
@@ -149,6 +149,60 @@ pub fn rank_in_stages(
     ranking = search.resume(n => graph.steps_of(n), budgets.get(stage))
     stage += 1
   }
+}
+
+// However `a_star` is paused, it ends in the same way, with the very same route.
+pub fn a_star_ignores_pauses<N: Key + Copy + Owned, C: Cost>(
+  start: N,
+  goals: [N],
+  steps: fn(N) -> List<Step<N, C>>,
+  estimate: fn(N) -> C,
+  budgets: [Size],
+  others: [Size],
+) -> (Ending<N, C>, Ending<N, C>) {
+  claim identical(result.0, result.1)
+
+  first = AStar<N, C>.new(start, goals)
+  proof first.has_one_ending(steps, estimate)
+  (
+    a_star_ending(start, goals, steps, estimate, budgets),
+    a_star_ending(start, goals, steps, estimate, others),
+  )
+}
+
+// Each call has the next of `budgets`, and no limit once those run out.
+fn a_star_ending<N: Key + Copy + Owned, C: Cost>(
+  start: N,
+  goals: [N],
+  steps: fn(N) -> List<Step<N, C>>,
+  estimate: fn(N) -> C,
+  budgets: [Size],
+) -> Ending<N, C> {
+  spec first = AStar<N, C>.new(start, goals)
+  claim first.ends_in(result, steps, estimate)
+
+  var outcome = wayfinder.a_star(start, goals, steps, estimate, budgets.get(0)) catch error {
+    return ending_of(error)
+  }
+
+  var stage: Size = 1
+  loop {
+    invariant first.foretells(outcome, steps, estimate)
+
+    match take outcome {
+      :found(route) => return :found(route)
+      :no_route => return :no_route
+      :paused(search) => outcome = search.resume(steps, estimate, budgets.get(stage)) catch error {
+        return ending_of(error)
+      }
+    }
+
+    stage += 1
+  }
+}
+
+fn ending_of<N, C>(error: SearchError<N>) -> Ending<N, C> {
+  if error is :overflow { :overflow } else { :failed }
 }
 
 // The promises about the cheapest route suppose this of a cost.

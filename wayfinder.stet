@@ -5,6 +5,7 @@ pub module
 
 part src/costs
 part src/one_way
+part src/one_way_proofs
 part src/bidirectional
 part src/bidirectional_proofs
 part src/alternatives
@@ -18,9 +19,9 @@ import ./src/frontier {
   first_is_thrifty, meeting_is_direct, settled_is_cheapest,
 }
 import ./src/promises {
-  Group, ranking_grows, paths_end_together, walk_stays_within, path_stays_within, walk_is_path,
-  is_among, has_no_repeats, begins_with, Problem, nodes_of, way_leaves_fork, failures_leave_fork,
-  always_answers, is_lawful, is_no_more, is_route_along, no_walk_overshoots,
+  Ending, Group, ranking_grows, paths_end_together, walk_stays_within, path_stays_within,
+  walk_is_path, is_among, has_no_repeats, begins_with, Problem, nodes_of, way_leaves_fork,
+  failures_leave_fork, always_answers, is_lawful, is_no_more, is_route_along, no_walk_overshoots,
   no_path_back_is_no_path,
 }
 

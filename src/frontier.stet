@@ -1,13 +1,13 @@
 // The part of a graph that a search has explored, and the queue of what to explore next.
 
-part frontier_proofs, meeting_proofs
+part frontier_proofs, meeting_proofs, course_proofs
 
 import ../wayfinder { Cost, Route, SearchError, Step }
 import ./budget { Budget }
 import ./promises {
-  Problem, always_answers, extended, is_associative, steps_keep_order, sums_keep_order, sums_rise,
-  way_is_evidence, step_is_mirrored, totals_rise, rest_adds_up, has_no_repeats, regroups, is_lawful,
-  is_no_more, is_route_along, nodes_of,
+  Ending, Problem, always_answers, extended, is_associative, steps_keep_order, sums_keep_order,
+  sums_rise, way_is_evidence, step_is_mirrored, totals_rise, rest_adds_up, has_no_repeats, regroups,
+  is_lawful, is_no_more, is_route_along, nodes_of,
 }
 
 // One way to reach a node: the way to `parent`, and then one more step. A label never changes, and
@@ -70,7 +70,10 @@ pub data Stop<N, C> { node: N, cost: C }
 pub type Progress = reached(Size) | exhausted | out_of_budget
 
 pub fn Frontier.forward_from(start: N, cost: C) -> Frontier<N, C> {
-  claim result.asked.size == 0 and result.label_count() == 1 and result.node(origin_label) == start
+  claim result.is_tidy()
+    and result.asked.size == 0
+    and result.label_count() == 1
+    and result.node(origin_label) == start
   claim every problem: Problem<N, C> {
     if problem.direction == :forward
         and problem.start == start
@@ -223,6 +226,16 @@ pub fn Frontier.search<N, C, E>(
     }
   }
 
+  claim every first: Frontier<N, C> {
+    if first.comes_to(old self, goals, steps, estimate) {
+      if succeeds {
+        first.comes_to(self, goals, steps, estimate)
+      } else {
+        first.ends_in(:failed, goals, steps, estimate)
+      }
+    }
+  }
+
   if goals.is_empty() { return :exhausted }
 
   while @next() is some(label) {
@@ -234,6 +247,21 @@ pub fn Frontier.search<N, C, E>(
           and problem.direction == :forward
           and problem.goals == goals {
         @is_solving(problem)
+      }
+    }
+
+    invariant every first: Frontier<N, C> {
+      if first.comes_to(old self, goals, steps, estimate) {
+        identical(
+          first.after(@asked.size, goals, steps, estimate),
+          if @is_tidy() { self } else { @tidied() },
+        )
+      }
+    }
+
+    prove every first: Frontier<N, C> {
+      if first.comes_to(old self, goals, steps, estimate) {
+        first.comes_to(self, goals, steps, estimate)
       }
     }
 
@@ -249,6 +277,7 @@ pub fn Frontier.search<N, C, E>(
 // they were queued are dropped on the way.
 pub fn Frontier.next(edit self) -> Size? {
   claim identical(self, Frontier { ..old self, queue: @queue })
+  claim if (old self).is_tidy() { identical(self, old self) }
   claim if result is some(label) { label < @labels.size }
   claim if result is some(label) { @is_first(label) } else { @is_drained() }
   claim every problem: Problem<N, C> {
@@ -259,6 +288,8 @@ pub fn Frontier.next(edit self) -> Size? {
     invariant every problem: Problem<N, C> {
       if (old self).is_complete(problem) { @is_complete(problem) }
     }
+
+    invariant if (old self).is_tidy() { identical(self, old self) }
 
     label = (try @queue.peek()).label
     if @cheapest.value_at(@labels[label].position) == label { return label }

@@ -92,10 +92,17 @@ pub fn a_star<N: Key + Copy + Owned, C: Cost, E>(
     fails :negative_step(_, _) or fails :overflow
   }
 
+  claim if succeeds {
+    AStar<N, C>.new(start, goals).foretells(result, steps, estimate)
+  } else {
+    AStar<N, C>.new(start, goals)
+      .ends_in(if fails :overflow { :overflow } else { :failed }, steps, estimate)
+  }
+
   AStar<N, C>.new(start, goals).resume(steps, estimate, budget)
 }
 
-fn AStar.new(start: N, goals: [N]) -> AStar<N, C> {
+internal fn AStar.new(start: N, goals: [N]) -> AStar<N, C> {
   AStar { goals: Set.of(goals), frontier: Frontier.forward_from(start, C.zero()) }
 }
 
@@ -125,6 +132,16 @@ pub fn AStar.resume<N, C, E>(
     fails :negative_step(_, _) or fails :overflow
   }
 
+  claim every first: AStar<N, C> {
+    if first.comes_to(self, steps, estimate) {
+      if succeeds {
+        first.foretells(result, steps, estimate)
+      } else {
+        first.ends_in(if fails :overflow { :overflow } else { :failed }, steps, estimate)
+      }
+    }
+  }
+
   var allowance = Budget { left: budget }
   match @frontier.search(@goals, edit allowance, steps, estimate) {
     :reached(label) => {
@@ -138,58 +155,5 @@ pub fn AStar.resume<N, C, E>(
       :no_route
     }
     :out_of_budget => :paused(self)
-  }
-}
-
-// How many times the search has asked for a node's steps, in all of its calls.
-internal spec fn AStar.expansions(self) -> Int { @frontier.asked.size }
-
-internal spec fn Dijkstra.expansions(self) -> Int { @search.expansions() }
-
-// Whether the search is partway through solving this problem.
-internal spec fn AStar.is_solving(self, problem: Problem<N, C>) -> Bool {
-  problem.is_whole() and @goals == problem.goals and @frontier.is_solving(problem)
-}
-
-internal spec fn Dijkstra.is_solving(self, problem: Problem<N, C>) -> Bool {
-  @search.is_solving(problem)
-}
-
-proof fn found_is_right<N: Key + Copy + Owned, C: Cost>(
-  search: AStar<N, C>,
-  label: Size,
-  route: Route<N, C>,
-) {
-  require label < search.frontier.label_count(),
-    is_route_along(route, search.frontier.way_to(label)),
-    search.frontier.is_first(label),
-    search.goals.has(search.frontier.node(label))
-  claim every problem: Problem<N, C> {
-    if search.is_solving(problem) { problem.allows(Outcome<N, C, AStar<N, C>>.found(route)) }
-  } by {
-    way_is_real(search.frontier, problem, label)
-    prove if search.is_solving(problem) { problem.has_walk(search.frontier.way_to(label)) }
-    if is_lawful<C>() {
-      way_is_direct(search.frontier, problem, label)
-      first_is_cheapest(search.frontier, problem, label)
-    }
-
-    if problem.meets_conditions() { no_walk_overshoots(problem) }
-  }
-}
-
-proof fn exhausted_is_right<N: Key + Copy + Owned, C: Cost>(search: AStar<N, C>) {
-  require search.goals.is_empty() or search.frontier.is_drained()
-  claim every problem: Problem<N, C> {
-    if search.is_solving(problem) and is_lawful<C>() {
-      if search.frontier.has_overflowed { problem.allows_overflow() } else { problem.has_no_path() }
-    }
-  } by {
-    if search.frontier.has_overflowed { overflow_is_real(search.frontier, problem) }
-    if problem.meets_conditions() { no_walk_overshoots(problem) }
-    if search.frontier.is_drained() {
-      drained_has_no_walk(search.frontier, problem)
-      if not search.frontier.has_overflowed { drained_has_no_path(search.frontier, problem) }
-    }
   }
 }

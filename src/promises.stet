@@ -264,6 +264,9 @@ pub spec fn Problem.allows_negative_step_from_both_ends(self, from: N, to: N) ->
   @allows_negative_step(from, to) or @reversed().allows_negative_step(from, to)
 }
 
+// How a search ends, after any pauses. `failed` is a negative step, or the caller's own failure.
+pub type Ending<N, C> = found(Route<N, C>) | no_route | overflow | failed
+
 // The promise about a list of alternatives.
 pub spec fn Problem.has_ranking(self, routes: [Route<N, C>]) -> Bool {
   every i in 0..routes.size { @is_next(routes[..i], routes[i]) }

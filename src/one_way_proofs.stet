@@ -1,0 +1,106 @@
+// The words for the claims of Dijkstra and A*, and how a frontier's lemmas give those claims.
+
+part of wayfinder
+
+// How many times the search has asked for a node's steps, in all of its calls.
+internal spec fn AStar.expansions(self) -> Int { @frontier.asked.size }
+
+internal spec fn Dijkstra.expansions(self) -> Int { @search.expansions() }
+
+// Whether the search is partway through solving this problem.
+internal spec fn AStar.is_solving(self, problem: Problem<N, C>) -> Bool {
+  problem.is_whole() and @goals == problem.goals and @frontier.is_solving(problem)
+}
+
+internal spec fn Dijkstra.is_solving(self, problem: Problem<N, C>) -> Bool {
+  @search.is_solving(problem)
+}
+
+proof fn found_is_right<N: Key + Copy + Owned, C: Cost>(
+  search: AStar<N, C>,
+  label: Size,
+  route: Route<N, C>,
+) {
+  require label < search.frontier.label_count(),
+    is_route_along(route, search.frontier.way_to(label)),
+    search.frontier.is_first(label),
+    search.goals.has(search.frontier.node(label))
+  claim every problem: Problem<N, C> {
+    if search.is_solving(problem) { problem.allows(Outcome<N, C, AStar<N, C>>.found(route)) }
+  } by {
+    way_is_real(search.frontier, problem, label)
+    prove if search.is_solving(problem) { problem.has_walk(search.frontier.way_to(label)) }
+    if is_lawful<C>() {
+      way_is_direct(search.frontier, problem, label)
+      first_is_cheapest(search.frontier, problem, label)
+    }
+
+    if problem.meets_conditions() { no_walk_overshoots(problem) }
+  }
+}
+
+proof fn exhausted_is_right<N: Key + Copy + Owned, C: Cost>(search: AStar<N, C>) {
+  require search.goals.is_empty() or search.frontier.is_drained()
+  claim every problem: Problem<N, C> {
+    if search.is_solving(problem) and is_lawful<C>() {
+      if search.frontier.has_overflowed { problem.allows_overflow() } else { problem.has_no_path() }
+    }
+  } by {
+    if search.frontier.has_overflowed { overflow_is_real(search.frontier, problem) }
+    if problem.meets_conditions() { no_walk_overshoots(problem) }
+    if search.frontier.is_drained() {
+      drained_has_no_walk(search.frontier, problem)
+      if not search.frontier.has_overflowed { drained_has_no_path(search.frontier, problem) }
+    }
+  }
+}
+
+// Whether this search, if it's never paused, comes to the state of a later one.
+internal spec fn AStar.comes_to<N, C, E>(
+  self,
+  later: AStar<N, C>,
+  steps: fn(N) -> List<Step<N, C>> fails E,
+  estimate: fn(N) -> C fails E,
+) -> Bool {
+  identical(later.goals, @goals) and @frontier.comes_to(later.frontier, @goals, steps, estimate)
+}
+
+// Whether this search, if it's never paused, ends in this way.
+internal spec fn AStar.ends_in<N, C, E>(
+  self,
+  ending: Ending<N, C>,
+  steps: fn(N) -> List<Step<N, C>> fails E,
+  estimate: fn(N) -> C fails E,
+) -> Bool {
+  @frontier.ends_in(ending, @goals, steps, estimate)
+}
+
+// Whether this search, if it's never paused, comes to this outcome, or to where it has paused.
+internal spec fn AStar.foretells<N, C, E>(
+  self,
+  outcome: Outcome<N, C, AStar<N, C>>,
+  steps: fn(N) -> List<Step<N, C>> fails E,
+  estimate: fn(N) -> C fails E,
+) -> Bool {
+  match outcome {
+    :found(route) => @ends_in(:found(route), steps, estimate)
+    :no_route => @ends_in(:no_route, steps, estimate)
+    :paused(later) => @comes_to(later, steps, estimate)
+  }
+}
+
+internal proof fn AStar.has_one_ending<N, C, E>(
+  self,
+  steps: fn(N) -> List<Step<N, C>> fails E,
+  estimate: fn(N) -> C fails E,
+) {
+  claim every one: Ending<N, C> {
+    every other: Ending<N, C> {
+      if @ends_in(one, steps, estimate) and @ends_in(other, steps, estimate) {
+        identical(one, other)
+      }
+    }
+  } by {
+    @frontier.has_one_ending(one, other, @goals, steps, estimate)
+  }
+}
