@@ -2,7 +2,7 @@
 // that it's given, so these call each search on an arbitrary graph.
 
 import ./src/promises { Ending, Problem, is_associative, is_lawful, ranking_grows }
-import ./wayfinder { AStar, Cost, Route, SearchError, Step }
+import ./wayfinder { AStar, Bidirectional, Cost, Route, SearchError, Step }
 
 pub data Graph { steps: Map<Int, List<Step<Int, Int>>> }
 
@@ -193,6 +193,65 @@ fn a_star_ending<N: Key + Copy + Owned, C: Cost>(
       :found(route) => return :found(route)
       :no_route => return :no_route
       :paused(search) => outcome = search.resume(steps, estimate, budgets.get(stage)) catch error {
+        return ending_of(error)
+      }
+    }
+
+    stage += 1
+  }
+}
+
+// And so does `bidirectional`.
+pub fn bidirectional_ignores_pauses<N: Key + Copy + Owned, C: Cost>(
+  start: N,
+  goals: [N],
+  outgoing: fn(N) -> List<Step<N, C>>,
+  incoming: fn(N) -> List<Step<N, C>>,
+  budgets: [Size],
+  others: [Size],
+) -> (Ending<N, C>, Ending<N, C>) {
+  claim identical(result.0, result.1)
+
+  first = Bidirectional<N, C>.new(start, goals)
+  proof first.has_one_ending(outgoing, incoming)
+  (
+    bidirectional_ending(start, goals, outgoing, incoming, budgets),
+    bidirectional_ending(start, goals, outgoing, incoming, others),
+  )
+}
+
+fn bidirectional_ending<N: Key + Copy + Owned, C: Cost>(
+  start: N,
+  goals: [N],
+  outgoing: fn(N) -> List<Step<N, C>>,
+  incoming: fn(N) -> List<Step<N, C>>,
+  budgets: [Size],
+) -> Ending<N, C> {
+  spec first = Bidirectional<N, C>.new(start, goals)
+  claim first.ends_in(result, outgoing, incoming)
+
+  var outcome = wayfinder.bidirectional(
+    start,
+    goals,
+    outgoing,
+    incoming,
+    budgets.get(0),
+  ) catch error {
+    return ending_of(error)
+  }
+
+  var stage: Size = 1
+  loop {
+    invariant first.foretells(outcome, outgoing, incoming)
+
+    match take outcome {
+      :found(route) => return :found(route)
+      :no_route => return :no_route
+      :paused(search) => outcome = search.resume(
+        outgoing,
+        incoming,
+        budgets.get(stage),
+      ) catch error {
         return ending_of(error)
       }
     }

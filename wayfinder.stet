@@ -8,6 +8,7 @@ part src/one_way
 part src/one_way_proofs
 part src/bidirectional
 part src/bidirectional_proofs
+part src/bidirectional_course
 part src/alternatives
 part src/alternatives_proofs
 
@@ -15,8 +16,8 @@ import ./src/budget { Budget }
 import ./src/frontier {
   Direction, Frontier, Progress, Stop, origin_label, drained_has_no_path, drained_has_no_walk,
   first_is_cheapest, overflow_is_real, way_is_direct, way_is_real, no_cost_is_negative,
-  best_labels_join_best, target_has_been_met, meeting_is_real, first_is_below_chain,
-  first_is_thrifty, meeting_is_direct, settled_is_cheapest,
+  forward_label_has_met, backward_label_has_met, better_meeting_is_first, target_has_been_met,
+  meeting_is_real, first_is_below_chain, first_is_thrifty, meeting_is_direct, settled_is_cheapest,
 }
 import ./src/promises {
   Ending, Group, ranking_grows, paths_end_together, walk_stays_within, path_stays_within,

@@ -5,19 +5,24 @@ import wayfinder { Cost, Step }
 
 type Station = harbor | market | central | university | east_airport | west_airport
 
-data Effort { minutes: Int, fare: Int }
+data Effort { minutes: u32, fare: u32 }
 
 Effort is Cost {
   fn zero() -> Effort { Effort { minutes: 0, fare: 0 } }
 
+  // None counts as the costliest, which suits too many minutes but not too high a fare. So the fare
+  // stops at its limit, where it's still only the costliest of the journeys that take as long.
   fn plus(self, later: Effort) -> Effort? {
-    Effort { minutes: @minutes + later.minutes, fare: @fare + later.fare }
+    Effort {
+      minutes: try @minutes.checked_add(later.minutes),
+      fare: @fare.saturating_add(later.fare),
+    }
   }
 
   fn is_at_most(self, other: Effort) -> Bool { (@minutes, @fare) <= (other.minutes, other.fare) }
 }
 
-fn ride(to: Station, minutes: Int, fare: Int) -> Step<Station, Effort> {
+fn ride(to: Station, minutes: u32, fare: u32) -> Step<Station, Effort> {
   Step { node: to, cost: Effort { minutes, fare } }
 }
 

@@ -248,7 +248,10 @@ fn Alternatives.search<N, C, E>(
       if (old self).is_solving(problem) and problem.has_steps(steps) { @is_solving(problem) }
     }
 
-    match branch.search(@goals, edit budget, steps) {
+    spec earlier = self
+    progress = branch.search(@goals, edit budget, steps)
+    proof searching_keeps_accounts(earlier, self)
+    match progress {
       :out_of_budget => return false
       :exhausted => @finish_group(none)
       :reached(label) => @finish_group(label)
@@ -287,6 +290,16 @@ fn Alternatives.finish_group(edit self, goal: Size?) {
 
   @asked = proof_only(@asked + branch.frontier.asked)
   if not branch.advance() { @branch = none }
+  prove every problem: Problem<N, C> {
+    if (old self).is_solving(problem) {
+      searched.is_solving(problem) and (if @branch is some(next) { next.is_solving(problem) })
+    }
+  }
+
+  prove every problem: Problem<N, C> {
+    if (old self).is_solving(problem) { are_right(@candidates.items(), problem) }
+  }
+
   prove every problem: Problem<N, C> {
     if (old self).is_solving(problem) { @accounts_for_paths(problem) }
   } by {
@@ -354,32 +367,51 @@ fn Branch.search<N, C, E>(
     if @is_solving(problem) {
       @frontier.is_solving(problem.within(@group()))
         and problem.within(@group()).has_no_estimates()
-        and problem.direction == :forward
+        and problem.within(@group()).direction == :forward
+        and problem.within(@group()).has_estimates(_ => C.zero())
+        and identical(problem.within(@group()).goals, problem.goals)
         and has_no_repeats(nodes_of(@stops))
+    }
+  }
+
+  // So the closure below lists the steps of the group's problem.
+  prove every problem: Problem<N, C> {
+    every node: N {
+      if @is_solving(problem)
+          and problem.has_steps(steps)
+          and allowed_steps(node, steps, @stops, @positions, @fork, @taken) returns allowed {
+        identical(allowed[..], problem.within(@group()).steps_from(node))
+      }
     }
   }
 
   @frontier.search(
     goals,
     edit budget,
-    node => allowed_steps(node, steps(node), @stops, @positions, @fork, @taken),
+    node => allowed_steps(node, steps, @stops, @positions, @fork, @taken),
     _ => C.zero(),
   )
 }
 
-// Leaves out the steps to nodes before the fork, and those already taken from it.
-fn allowed_steps<N: Key + Copy + Owned, C: Cost>(
+// Lists a node's steps, but not those to nodes before the fork, or those already taken from it.
+fn allowed_steps<N: Key + Copy + Owned, C: Cost, E>(
   node: N,
-  take steps: List<Step<N, C>>,
+  steps: fn(N) -> List<Step<N, C>> fails E,
   stops: [Stop<N, C>],
   positions: Map<N, Int>,
   fork: Size,
   taken: Set<N>,
-) -> List<Step<N, C>> {
+) -> List<Step<N, C>> fails E {
   require fork < stops.size
   spec group = Group<N, C> { stops, fork, taken }
-  claim if indexes(positions, stops) and has_no_repeats(nodes_of(stops)) {
-    identical(result[..], group.allowed(node, steps))
+  claim if always_answers(steps) { succeeds }
+  claim every problem: Problem<N, C> {
+    if succeeds
+        and problem.has_steps(steps)
+        and indexes(positions, stops)
+        and has_no_repeats(nodes_of(stops)) {
+      identical(result[..], group.allowed(node, problem.steps_from(node)))
+    }
   }
 
   prove if indexes(positions, stops) and has_no_repeats(nodes_of(stops)) {
@@ -388,13 +420,14 @@ fn allowed_steps<N: Key + Copy + Owned, C: Cost>(
     }
   }
 
+  var allowed = steps(node)
   is_fork = node == stops[fork].node
-  steps.retain(step => {
+  allowed.retain(step => {
     is_behind = positions.get(step.node) is some(position) and position < fork
     not is_behind and not (is_fork and taken.has(step.node))
   })
 
-  steps
+  allowed
 }
 
 fn Branch.candidate(self, label: Size, number: Int) -> Candidate<N, C> {

@@ -226,6 +226,25 @@ proof fn candidate_is_kept<N: Key + Copy + Owned, C: Cost>(
   }
 }
 
+// Searching a group changes only its frontier, so no path changes its home.
+proof fn searching_keeps_accounts<N: Key + Copy + Owned, C: Cost>(
+  earlier: Alternatives<N, C>,
+  later: Alternatives<N, C>,
+) {
+  require identical(later, Alternatives { ..earlier, branch: later.branch })
+  require earlier.branch is some(before)
+    and later.branch is some(after)
+    and identical(after, Branch { ..before, frontier: after.frontier })
+  claim every problem: Problem<N, C> {
+    if earlier.is_solving(problem) and later.branch is some(branch) and branch.is_solving(problem) {
+      later.is_solving(problem)
+    }
+  } by {
+    prove every nodes: List<N> { later.homes(nodes) == earlier.homes(nodes) }
+    prove later.accounts_for_paths(problem)
+  }
+}
+
 // The paths of a group that has been searched move to its candidate, or else are too costly.
 proof fn finishing_keeps_accounts<N: Key + Copy + Owned, C: Cost>(
   earlier: Alternatives<N, C>,

@@ -46,21 +46,38 @@ pub fn bidirectional<N: Key + Copy + Owned, C: Cost, E>(
     fails :negative_step(_, _) or fails :overflow
   }
 
+  claim if succeeds {
+    Bidirectional<N, C>.new(start, goals).foretells(result, outgoing, incoming)
+  } else {
+    Bidirectional<N, C>.new(start, goals)
+      .ends_in(if fails :overflow { :overflow } else { :failed }, outgoing, incoming)
+  }
+
+  Bidirectional<N, C>.new(start, goals).resume(outgoing, incoming, budget)
+}
+
+internal fn Bidirectional.new(start: N, goals: [N]) -> Bidirectional<N, C> {
+  claim result.expansions() == 0
+  claim every problem: Problem<N, C> {
+    if problem.is_two_way() and problem.has_ends(start, goals) { result.is_solving(problem) }
+  }
+
   var search = Bidirectional<N, C> {
     forward: Frontier.forward_from(start, C.zero()),
     backward: Frontier.backward_from(goals),
   }
 
-  if search.backward.label_of(start) is some(goal) { search.meet(origin_label, goal) }
   prove every problem: Problem<N, C> {
-    if problem.is_two_way() and problem.has_ends(start, goals) { search.is_solving(problem) }
+    if problem.is_two_way() and problem.has_ends(start, goals) {
+      search.has_kept_best((0, search.backward.label_count()))
+    }
   } by {
     no_cost_is_negative(search.forward, problem)
     no_cost_is_negative(search.backward, problem.reversed())
-    best_labels_join_best(search.forward, search.backward)
   }
 
-  search.resume(outgoing, incoming, budget)
+  if search.backward.label_of(start) is some(goal) { search.meet(origin_label, goal) }
+  search
 }
 
 // Carries on with a new budget. The functions have to describe the same graph as before.
@@ -89,6 +106,16 @@ pub fn Bidirectional.resume<N, C, E>(
 
   claim if fails and always_answers(outgoing) and always_answers(incoming) {
     fails :negative_step(_, _) or fails :overflow
+  }
+
+  claim every first: Bidirectional<N, C> {
+    if first.comes_to(self, outgoing, incoming) {
+      if succeeds {
+        first.foretells(result, outgoing, incoming)
+      } else {
+        first.ends_in(if fails :overflow { :overflow } else { :failed }, outgoing, incoming)
+      }
+    }
   }
 
   var allowance = Budget { left: budget }
@@ -131,6 +158,17 @@ fn Bidirectional.search<N, C, E>(
     }
   }
 
+  claim if succeeds { @is_tidy() }
+  claim every first: Bidirectional<N, C> {
+    if first.comes_to(old self, outgoing, incoming) {
+      if succeeds {
+        first.comes_to(self, outgoing, incoming)
+      } else {
+        first.ends_in(:failed, outgoing, incoming)
+      }
+    }
+  }
+
   while @could_improve() {
     invariant budget.has_spent(old budget, @expansions() - (old self).expansions())
     invariant every problem: Problem<N, C> {
@@ -141,14 +179,30 @@ fn Bidirectional.search<N, C, E>(
       }
     }
 
-    if not budget.spend() { return false }
-    match @turn {
-      :forward => @expand_forward(outgoing)
-      :backward => @expand_backward(incoming)
+    invariant every first: Bidirectional<N, C> {
+      if first.comes_to(old self, outgoing, incoming) { first.comes_to(self, outgoing, incoming) }
     }
+
+    prove every first: Bidirectional<N, C> {
+      if first.comes_to(old self, outgoing, incoming) { first.comes_to(self, outgoing, incoming) }
+    }
+
+    if not budget.spend() { return false }
+    @take_turn(outgoing, incoming)
   }
 
   true
+}
+
+fn Bidirectional.take_turn<N, C, E>(
+  edit self,
+  outgoing: fn(N) -> List<Step<N, C>> fails E,
+  incoming: fn(N) -> List<Step<N, C>> fails E,
+) {
+  match @turn {
+    :forward => @expand_forward(outgoing)
+    :backward => @expand_backward(incoming)
+  }
 }
 
 // The first meeting needn't be the best. A route that hasn't been met yet passes through a node in
@@ -156,6 +210,7 @@ fn Bidirectional.search<N, C, E>(
 fn Bidirectional.could_improve(edit self) -> Bool {
   claim @expansions() == (old self).expansions()
   claim result == not @has_settled()
+  claim @is_tidy() and (if (old self).is_tidy() { identical(self, old self) })
   claim every problem: Problem<N, C> {
     if (old self).is_solving(problem) {
       @is_solving(problem) and (if result { @may_go_on(problem) })
@@ -193,11 +248,10 @@ fn Bidirectional.expand_forward<N, C, E>(edit self, outgoing: fn(N) -> List<Step
       @has_kept_best((label, @backward.label_count()))
     }
 
-    proof if @has_kept_best((label, @backward.label_count())) {
-      best_labels_join_best(@forward, @backward)
-    }
-
     if @backward.label_of(@forward.node(label)) is some(other) { @meet(label, other) }
+    proof if grown.has_kept_best((old self).label_counts()) {
+      forward_label_has_met(@forward, @backward, label, @best_cost())
+    }
   }
 
   @turn = :backward
@@ -228,11 +282,10 @@ fn Bidirectional.expand_backward<N, C, E>(edit self, incoming: fn(N) -> List<Ste
       @has_kept_best((@forward.label_count(), label))
     }
 
-    proof if @has_kept_best((@forward.label_count(), label)) {
-      best_labels_join_best(@forward, @backward)
-    }
-
     if @forward.label_of(@backward.node(label)) is some(other) { @meet(other, label) }
+    proof if grown.has_kept_best((old self).label_counts()) {
+      backward_label_has_met(@forward, @backward, label, @best_cost())
+    }
   }
 
   @turn = :forward
@@ -240,8 +293,19 @@ fn Bidirectional.expand_backward<N, C, E>(edit self, incoming: fn(N) -> List<Ste
 
 // Keeps the meeting if it beats the best so far.
 fn Bidirectional.meet(edit self, forward: Size, backward: Size) {
+  proved require forward < @forward.label_count() and backward < @backward.label_count()
+  proved require @forward.node(forward) == @backward.node(backward)
+  claim identical(self, Bidirectional { ..old self, best: @best })
+  claim every counts: (Int, Int) {
+    if (old self).has_kept_best(counts) and forward <= counts.0 and backward <= counts.1 {
+      @has_kept_best(counts)
+        and is_no_more(@best_cost(), @forward.joined(forward, @backward, backward))
+    }
+  }
+
   cost = @forward.cost(forward).plus(@backward.cost(backward)) else return
   if @best is some(best) and best.cost.is_at_most(cost) { return }
+  proof better_meeting_is_first(@forward, @backward, forward, backward, @best_cost(), cost)
   @best = Meeting { forward, backward, cost }
 }
 

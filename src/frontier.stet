@@ -6,8 +6,8 @@ import ../wayfinder { Cost, Route, SearchError, Step }
 import ./budget { Budget }
 import ./promises {
   Ending, Problem, always_answers, extended, is_associative, steps_keep_order, sums_keep_order,
-  sums_rise, way_is_evidence, step_is_mirrored, totals_rise, rest_adds_up, has_no_repeats, regroups,
-  is_lawful, is_no_more, is_route_along, nodes_of,
+  sums_rise, way_is_evidence, step_is_mirrored, step_back_is_mirrored, totals_rise, rest_adds_up,
+  has_no_repeats, regroups, is_lawful, is_no_more, is_route_along, nodes_of,
 }
 
 // One way to reach a node: the way to `parent`, and then one more step. A label never changes, and
@@ -366,7 +366,19 @@ pub fn Frontier.expand<N, C, E>(
     @enqueue(label, checked_estimate(step.node, estimate))
   }
 
-  proof expansion_is_thrifty(old self, self, entry.label)
+  prove every problem: Problem<N, C> {
+    if is_lawful<C>()
+        and (old self).is_solving(problem)
+        and (old self).may_go_on(problem)
+        and problem.has_steps(steps)
+        and problem.has_estimates(estimate) {
+      @is_complete(problem) and @has_thrifty_ways(problem)
+    }
+  } by {
+    prove @is_expanded(entry.label, problem)
+    expansion_is_complete(old self, self, entry.label, problem)
+    expansion_is_thrifty(old self, self, entry.label)
+  }
 }
 
 // Takes a step from a label's node. Returns the new label, if that's the best way so far.

@@ -222,6 +222,17 @@ spec fn Frontier.is_complete_but(
   }
 }
 
+proof fn expansion_is_complete<N: Key + Copy + Owned, C: Cost>(
+  earlier: Frontier<N, C>,
+  later: Frontier<N, C>,
+  expanded: Size,
+  problem: Problem<N, C>,
+) {
+  require earlier.is_complete(problem), later.keeps_up_with(earlier), expanded < later.labels.size
+  require later.is_complete_but(problem, expanded, none), later.is_expanded(expanded, problem)
+  claim later.is_complete(problem)
+}
+
 // Whatever had been reached still has, at no more cost.
 spec fn Frontier.keeps_up_with(self, earlier: Frontier<N, C>) -> Bool {
   (if earlier.has_overflowed { @has_overflowed }) and every node: N {

@@ -231,7 +231,12 @@ proof fn thrift_is_cheapest<N: Key + Copy + Owned, C: Cost>(
     thrift_is_cheapest(problem, thrifty, other, at - 1)
     step = problem.step_between(other[at - 1], other[at])
     prove problem.has_no_cheaper_step(thrifty[at - 1], thrifty[at])
+    prove problem.has_step(other[at - 1].node, other[at - 1].cost, other[at].node, other[at].cost)
+    prove is_no_more(thrifty[at].cost, thrifty[at - 1].cost.plus(step.cost))
     steps_keep_order(thrifty[at - 1].cost, other[at - 1].cost, step.cost)
+    if thrifty[at - 1].cost.plus(step.cost) is some(sum) {
+      prove preserves_order(thrifty[at].cost, sum, other[at].cost)
+    }
   }
 }
 

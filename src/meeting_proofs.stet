@@ -103,23 +103,73 @@ proof fn best_label_joins_best<N: Key + Copy + Owned, C: Cost>(
   }
 }
 
-pub proof fn best_labels_join_best<N: Key + Copy + Owned, C: Cost>(
+// So one meeting does for each new label, on either side.
+pub proof fn forward_label_has_met<N: Key + Copy + Owned, C: Cost>(
   forward: Frontier<N, C>,
   backward: Frontier<N, C>,
+  ahead: Size,
+  best: C?,
 ) {
-  require is_lawful<C>(), forward.has_no_negative_cost(), backward.has_no_negative_cost()
-  claim every ahead in 0..forward.labels.size {
-    every behind in 0..backward.labels.size {
-      sum = forward.joined(ahead, backward, behind)
-      if sum is not none {
-        (backward.label_of(forward.node(ahead)) is some(best)
-            and is_no_more(forward.joined(ahead, backward, best), sum))
-          and (forward.label_of(backward.node(behind)) is some(other)
-            and is_no_more(forward.joined(other, backward, behind), sum))
-      }
-    }
+  require is_lawful<C>(),
+    forward.has_no_negative_cost(),
+    backward.has_no_negative_cost(),
+    ahead < forward.labels.size
+  require forward.has_met(backward, (ahead, backward.labels.size), best)
+  require if backward.label_of(forward.node(ahead)) is some(other) {
+    is_no_more(best, forward.joined(ahead, backward, other))
+  }
+
+  claim forward.has_met(backward, (ahead + 1, backward.labels.size), best)
+
+  prove every behind in 0..backward.labels.size {
+    is_no_more(best, forward.joined(ahead, backward, behind))
   } by {
     best_label_joins_best(forward, backward, ahead, behind)
+  }
+}
+
+pub proof fn backward_label_has_met<N: Key + Copy + Owned, C: Cost>(
+  forward: Frontier<N, C>,
+  backward: Frontier<N, C>,
+  behind: Size,
+  best: C?,
+) {
+  require is_lawful<C>(),
+    forward.has_no_negative_cost(),
+    backward.has_no_negative_cost(),
+    behind < backward.labels.size
+  require forward.has_met(backward, (forward.labels.size, behind), best)
+  require if forward.label_of(backward.node(behind)) is some(other) {
+    is_no_more(best, forward.joined(other, backward, behind))
+  }
+
+  claim forward.has_met(backward, (forward.labels.size, behind + 1), best)
+
+  prove every ahead in 0..forward.labels.size {
+    is_no_more(best, forward.joined(ahead, backward, behind))
+  } by {
+    best_label_joins_best(forward, backward, ahead, behind)
+  }
+}
+
+// A meeting that beats the best so far beats all that came before it.
+pub proof fn better_meeting_is_first<N: Key + Copy + Owned, C: Cost>(
+  forward: Frontier<N, C>,
+  backward: Frontier<N, C>,
+  ahead: Size,
+  behind: Size,
+  best: C?,
+  cost: C,
+) {
+  claim every counts: (Int, Int) {
+    if is_lawful<C>()
+        and forward.has_met(backward, counts, best)
+        and not is_no_more(best, cost)
+        and ahead <= counts.0
+        and behind <= counts.1
+        and identical(forward.joined(ahead, backward, behind), cost) {
+      forward.has_met(backward, counts, cost) and forward.first_meets(ahead, backward, behind, cost)
+    }
   }
 }
 
@@ -203,7 +253,7 @@ proof fn way_goes_on<N: Key + Copy + Owned, C: Cost>(
     sums_rise(so_far, step.cost)
     if so_far.plus(step.cost) is some(cost) {
       longer = way + [Stop<N, C> { node: backward.node(parent), cost }]
-      prove problem.has_step(backward.node(behind), so_far, backward.node(parent), cost)
+      step_back_is_mirrored(problem, backward.node(parent), step, so_far, cost)
       way_goes_on(backward, problem, longer, parent, route)
     }
   } else {

@@ -171,6 +171,19 @@ pub proof fn step_is_mirrored<N: Key + Copy + Owned, C: Cost>(
   claim problem.reversed().has_step(step.node, rest, from, sum)
 }
 
+pub proof fn step_back_is_mirrored<N: Key + Copy + Owned, C: Cost>(
+  problem: Problem<N, C>,
+  to: N,
+  step: Step<N, C>,
+  so_far: C,
+  sum: C,
+) {
+  require problem.direction == :forward, problem.reversed().is_mirrored_in(problem)
+  require identical(so_far.plus(step.cost), sum)
+  require any each in problem.reversed().steps_from(to) { identical(each, step) }
+  claim problem.has_step(step.node, so_far, to, sum)
+}
+
 // A path can be followed backward, by the steps into each of its nodes.
 pub proof fn no_path_back_is_no_path<N: Key + Copy + Owned, C: Cost>(problem: Problem<N, C>) {
   require problem.is_two_way(), problem.reversed().has_no_path()
