@@ -47,24 +47,41 @@ A route has its `nodes`, from the start to the first goal that it reaches, and i
 
 **Failures.** A call fails with a `SearchError` of your node type, or with whatever your own functions fail with.
 - `:negative_step(from, to)` means that the search met a step that costs less than zero, or is NaN. A search can't report one that it never meets, and its route may then not be the cheapest.
-- `:overflow` means that no route that's left has a cost that fits its type, and that the search skipped a step for that reason. A step that overflows doesn't stop it from finding a cheaper route.
+- `:overflow` means that no route that's left has a cost that fits its type, and that the search skipped a step for that reason. A* also skips a node whose cost and estimate don't fit together. A step that overflows doesn't stop it from finding a cheaper route.
 
 ## What's proved
-These hold for `dijkstra` and `a_star`, on any graph and through any pauses, if your functions give the same answers each time.
-- The route leads from the start to a goal by your steps, and costs what they add up to.
-- No other route is cheaper, provided that at each of its nodes, the cost so far plus the estimate is at most its total. Non-negative steps and an estimate that never overshoots give you that.
+These hold on any graph and through any pauses, if your functions give the same answers each time, change nothing and use no ports. They're proved for any types of node and cost, and only of calls that return or fail. src/promises.stet has their exact words, and proved.stet puts the calls together.
+
+**One route,** from `dijkstra`, `a_star` or `bidirectional`:
+- It leads from the start to a goal by your steps, and costs what they add up to. It has no node twice, and no earlier goal.
+- No other route is cheaper, if no step is negative and no estimate overshoots.
 - `:no_route` means that no steps lead from the start to a goal.
-- If your functions never fail and no step is negative, the search doesn't fail while there's such a route whose cost fits.
 
-The last three suppose that costs are ranked, that adding zero changes nothing, and that addition preserves order and never panics. That's proved of Int, u32, u64 and Duration. The proofs are checked for the node and cost types that this project uses, and src/promises.stet has their exact words.
+**Alternatives,** from `alternatives` or `cheapest_routes`:
+- Each is a real route in the same sense, and none is given twice.
+- If no step is negative, each is the cheapest loop-free route that hasn't been given yet.
+- `:no_route`, or a list that's shorter than `count`, means that every loop-free route has been given.
 
-It's also proved that none of the searches pauses without a budget.
+**Failures,** from any of them:
+- `:negative_step(from, to)` names a step that's really negative, and that the start leads to. For `bidirectional`, it may lead to a goal instead.
+- `:overflow` means that a sum really doesn't fit: the cost of some loop-free way from the start, plus one more step or the estimate there. For `bidirectional`, the way may be from a goal. If no step is negative and no estimate overshoots, it also means that no route that's left has a cost that fits.
+- Any other failure is one of your own functions'.
+
+**Pausing:**
+- Each search's loop expands no more nodes than the call's budget, and a call only pauses once it has spent all of it. It's only tested that your function is called just there, once for each expansion.
+- Whatever the budgets are, `a_star` and `bidirectional` end in the same way, with the very same route.
+
+**What they suppose.** All but those on pausing suppose that costs are ranked, that adding zero changes nothing, and that addition preserves order and never panics. Those about `bidirectional`, and those that mention estimates, also suppose that addition is associative. That's all proved of Int, u32, u64 and Duration. For your own cost type, it's up to you. `bidirectional` also needs `incoming` to list the same steps as `outgoing`.
+
+It isn't true of floats. With those, what's proved is the part on pausing, and that a route from `dijkstra` or `a_star` follows your steps and costs what they add up to.
 
 ## What's only tested
-All three methods, and the whole list of alternatives, are compared with exhaustive search on thousands of small graphs. That's done with five kinds of cost, including one whose addition isn't commutative and one that overflows. These rest on the tests alone:
-- The answers of `bidirectional`, `alternatives` and `cheapest_routes`.
-- That a route has no loop and no earlier goal, and that a search of a finite graph ends.
-- That a call keeps to its budget, and that pausing changes neither the route nor the order of the work.
-- Which step a failure names.
+All three methods, and the whole list of alternatives, are compared with exhaustive search on thousands of graphs, both dense ones of up to 8 nodes and long ones of up to 60. That's done with five kinds of cost, including one whose addition isn't commutative and one that overflows. These rest on the tests alone:
+- That a search of a finite graph ends, and that a bidirectional one ends if either end is walled in.
+- That pausing doesn't change which of several equal routes `dijkstra` or `alternatives` gives, or which negative step a search names. `dijkstra` is a thin wrapper of `a_star`, but the proof doesn't reach through it.
+- That a call only pauses if it needs another expansion.
+- That every negative step which a search is shown is reported.
+- The order among ties, and that no node is asked about twice unless A* reopens it.
+- That a NaN or negative estimate counts as zero with floats. The other tests of floats are a few examples.
 
-The package's indexes are checked at run time wherever they aren't proved. test/large.stet crosses a grid of a million cells by each method, which takes about half a second and 100 MB.
+The package's indexes are checked at run time wherever they aren't proved. test/large.stet crosses a grid of a million cells by each method, which takes about half a second and 100 MB. It also checks 300 alternatives of 12,500 steps against their known costs.

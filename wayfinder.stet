@@ -8,22 +8,23 @@ part src/one_way
 part src/one_way_proofs
 part src/bidirectional
 part src/bidirectional_proofs
-part src/bidirectional_course
+part src/bidirectional_course_proofs
 part src/alternatives
 part src/alternatives_proofs
 
 import ./src/budget { Budget }
 import ./src/frontier {
-  Direction, Frontier, Progress, Stop, origin_label, drained_has_no_path, drained_has_no_walk,
-  first_is_cheapest, overflow_is_real, way_is_direct, way_is_real, no_cost_is_negative,
-  forward_label_has_met, backward_label_has_met, better_meeting_is_first, target_has_been_met,
-  meeting_is_real, first_is_below_chain, first_is_thrifty, meeting_is_direct, settled_is_cheapest,
+  Direction, Frontier, Progress, Stop, backward_label_has_met, better_meeting_is_first,
+  drained_has_no_path, drained_has_no_walk, first_is_below_chain, first_is_cheapest,
+  first_is_thrifty, forward_label_has_met, meeting_is_direct, meeting_is_real, no_cost_is_negative,
+  origin_label, overflow_is_real, settled_is_cheapest, target_has_been_met, way_is_direct,
+  way_is_real,
 }
 import ./src/promises {
-  Ending, Group, ranking_grows, paths_end_together, walk_stays_within, path_stays_within,
-  walk_is_path, is_among, has_no_repeats, begins_with, Problem, nodes_of, way_leaves_fork,
-  failures_leave_fork, always_answers, is_lawful, is_no_more, is_route_along, no_walk_overshoots,
-  no_path_back_is_no_path,
+  Ending, Group, Problem, always_answers, begins_with, failures_leave_fork, has_no_repeats,
+  is_among, is_lawful, is_no_more, is_route_along, no_path_back_is_no_path, no_walk_overshoots,
+  nodes_of, path_stays_within, paths_end_together, ranking_grows, walk_is_path, walk_stays_within,
+  way_leaves_fork,
 }
 
 // A step between the node that a function was asked about and `node`.

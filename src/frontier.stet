@@ -5,9 +5,9 @@ part frontier_proofs, meeting_proofs, course_proofs
 import ../wayfinder { Cost, Route, SearchError, Step }
 import ./budget { Budget }
 import ./promises {
-  Ending, Problem, always_answers, extended, is_associative, steps_keep_order, sums_keep_order,
-  sums_rise, way_is_evidence, step_is_mirrored, step_back_is_mirrored, totals_rise, rest_adds_up,
-  has_no_repeats, regroups, is_lawful, is_no_more, is_route_along, nodes_of,
+  Ending, Problem, always_answers, extended, has_no_repeats, is_associative, is_lawful, is_no_more,
+  is_route_along, nodes_of, regroups, rest_adds_up, step_back_is_mirrored, step_is_mirrored,
+  steps_keep_order, sums_keep_order, sums_rise, totals_rise, way_is_evidence,
 }
 
 // One way to reach a node: the way to `parent`, and then one more step. A label never changes, and
