@@ -2,7 +2,7 @@
 // that it's given, so these call each search on an arbitrary graph.
 
 import ./src/promises { Ending, Problem, is_associative, is_lawful, ranking_grows }
-import ./wayfinder { AStar, Bidirectional, Cost, Route, SearchError, Step }
+import ./wayfinder { AStar, Bidirectional, Cost, Ranking, Route, SearchError, Step }
 
 pub data Graph { steps: Map<Int, List<Step<Int, Int>>> }
 
@@ -149,6 +149,16 @@ pub fn rank_in_stages(
     ranking = search.resume(n => graph.steps_of(n), budgets.get(stage))
     stage += 1
   }
+}
+
+// A generic call has `alternatives` proved for any types, as the other searches are.
+pub fn rank_any_graph<N: Key + Copy + Owned, C: Cost>(
+  start: N,
+  goals: [N],
+  steps: fn(N) -> List<Step<N, C>>,
+  budget: Size?,
+) -> Ranking<N, C> {
+  wayfinder.alternatives(start, goals, steps, budget)
 }
 
 // However `a_star` is paused, it ends in the same way, with the very same route.
