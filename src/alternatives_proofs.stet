@@ -241,7 +241,6 @@ proof fn searching_keeps_accounts<N: Key + Copy + Owned, C: Cost>(
     }
   } by {
     prove every nodes: List<N> { later.homes(nodes) == earlier.homes(nodes) }
-    prove later.accounts_for_paths(problem)
   }
 }
 
@@ -265,8 +264,6 @@ proof fn finishing_keeps_accounts<N: Key + Copy + Owned, C: Cost>(
   }
 
   claim later.accounts_for_paths(problem)
-
-  prove every nodes: List<N> { later.homes(nodes) >= 0 }
 }
 
 // Another path that follows a route as far as some stop either forks there, or follows it further.
@@ -299,10 +296,7 @@ proof fn cheapest_is_next<N: Key + Copy + Owned, C: Cost>(
 
   prove chosen.is_right(problem)
   walk_is_path(problem, chosen.stops)
-  prove problem.has_direct_path(route.nodes) and homes_among(candidates, route.nodes) >= 1
-  prove not is_among(route.nodes, search.given)
   candidates_are_ranked(candidates)
-  prove is_minimum(chosen, candidates, ranks_before)
   prove every walk: List<Stop<N, C>> {
     if not problem.has_negative_step()
         and problem.has_walk(walk)
@@ -348,10 +342,6 @@ proof fn rest_is_split<N: Key + Copy + Owned, C: Cost>(
         == one_if(nodes == nodes_of(chosen.stops))
           + if rest is some(branch) { branch.homes(nodes) } else { 0 }
     }
-  } by {
-    if chosen.group().has(nodes) {
-      paths_end_together(problem, chosen.stops, nodes, chosen.fork)
-    }
   }
 }
 
@@ -383,13 +373,6 @@ proof fn giving_keeps_accounts<N: Key + Copy + Owned, C: Cost>(
   }
 
   candidate_is_kept(earlier.candidates.items(), later.candidates.items(), chosen)
-  prove every nodes: List<N> {
-    is_among(nodes, later.given) == (is_among(nodes, earlier.given) or nodes == route.nodes)
-  }
-
-  prove every nodes: List<N> {
-    if problem.has_direct_path(nodes) { later.homes(nodes) == earlier.homes(nodes) }
-  }
 }
 
 proof fn nothing_is_left<N: Key + Copy + Owned, C: Cost>(search: Alternatives<N, C>) {

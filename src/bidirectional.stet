@@ -243,6 +243,7 @@ fn Bidirectional.expand_forward<N, C, E>(edit self, outgoing: fn(N) -> List<Step
   proof has_grown(old self, self)
   spec grown = self
   for label in first_new..@forward.label_count() {
+    // Meeting changes only `best`.
     invariant identical(self, Bidirectional { ..grown, best: @best })
     invariant if grown.has_kept_best((old self).label_counts()) {
       @has_kept_best((label, @backward.label_count()))

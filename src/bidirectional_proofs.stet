@@ -124,12 +124,17 @@ proof fn no_meeting_is_right<N: Key + Copy + Owned, C: Cost>(search: Bidirection
     Bidirectional { forward, backward, .. } = search
     if forward.has_tried_everything() { drained_has_no_path(forward, problem) }
     if backward.has_tried_everything() {
+      // No steps lead back from a goal to the start.
       drained_has_no_path(backward, problem.reversed())
       no_path_back_is_no_path(problem)
     }
 
     if forward.has_overflowed { overflow_is_real(forward, problem) }
-    if backward.has_overflowed { overflow_is_real(backward, problem.reversed()) }
+    if backward.has_overflowed {
+      // The sum that doesn't fit is on a way back from a goal.
+      overflow_is_real(backward, problem.reversed())
+    }
+
     if not problem.has_negative_step() { settled_is_cheapest(forward, backward, problem, none) }
   }
 }

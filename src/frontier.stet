@@ -7,7 +7,7 @@ import ./budget { Budget }
 import ./promises {
   Ending, Problem, always_answers, extended, has_no_repeats, is_associative, is_lawful, is_no_more,
   is_route_along, nodes_of, regroups, rest_adds_up, step_back_is_mirrored, step_is_mirrored,
-  steps_keep_order, sums_keep_order, sums_rise, totals_rise, way_is_evidence,
+  steps_keep_order, sums_keep_order, sums_rise, totals_rise,
 }
 
 // One way to reach a node: the way to `parent`, and then one more step. A label never changes, and
@@ -239,6 +239,7 @@ pub fn Frontier.search<N, C, E>(
   if goals.is_empty() { return :exhausted }
 
   while @next() is some(label) {
+    // Each expansion is paid for.
     invariant budget.has_spent(old budget, @asked.size - old @asked.size)
     invariant every problem: Problem<N, C> {
       if (old self).is_solving(problem)
@@ -327,7 +328,6 @@ pub fn Frontier.expand<N, C, E>(
     if @is_sound(problem) { problem.leads_to(@node(entry.label)) }
   } by {
     way_is_real(self, problem, entry.label)
-    way_is_evidence(problem, @way_to(entry.label))
   }
 
   @asked = proof_only(@asked + [@node(entry.label)])
@@ -353,7 +353,6 @@ pub fn Frontier.expand<N, C, E>(
     }
 
     invariant @grew_from(old self)
-    invariant every made in old @labels.size..@labels.size { @labels[made].parent == entry.label }
     invariant every problem: Problem<N, C> {
       if problem.has_steps(steps)
           and (old self).may_go_on(problem)

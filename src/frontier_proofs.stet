@@ -168,7 +168,6 @@ pub proof fn overflow_is_real<N: Key + Copy + Owned, C: Cost>(
   } by {
     way_is_real(frontier, problem, label)
     way_is_direct(frontier, problem, label)
-    way_is_evidence(problem, frontier.way_to(label))
   }
 }
 
@@ -276,15 +275,6 @@ proof fn step_is_followed<N: Key + Copy + Owned, C: Cost>(
   require problem.direction == :forward or C.zero().is_at_most(frontier.labels[label].cost)
   require problem.has_step(frontier.node(label), before, next.node, next.cost)
   claim frontier.reaches(next.node, next.cost)
-
-  prove every step in problem.steps_from(frontier.node(label)) {
-    is_no_more(
-      extended(problem.direction, frontier.labels[label].cost, step.cost),
-      extended(problem.direction, before, step.cost),
-    )
-  } by {
-    steps_keep_order(frontier.labels[label].cost, before, step.cost)
-  }
 }
 
 // The search keeps up with any walk, until it comes to a node that's waiting in the queue.
@@ -370,7 +360,6 @@ pub proof fn first_is_below_chain<N: Key + Copy + Owned, C: Cost>(
 
   keeps_pace(frontier, problem, chain, 0)
   entries_are_ranked(frontier.queue.items())
-  prove is_minimum(frontier.queue.items()[0], frontier.queue.items(), comes_before)
 }
 
 // With nothing waiting, the search has reached every node of any path, and none is a goal.
@@ -435,18 +424,6 @@ proof fn expansion_is_thrifty<N: Key + Copy + Owned, C: Cost>(
         and later.direction == problem.direction
         and later.is_expanded(expanded, problem) {
       later.has_thrifty_ways(problem)
-    }
-  } by {
-    prove every label in 0..earlier.labels.size {
-      if later.is_best(label) { earlier.is_best(label) }
-    }
-
-    prove every label in 0..earlier.labels.size {
-      if earlier.came_cheaply(label, problem) { later.came_cheaply(label, problem) }
-    }
-
-    prove every label in earlier.labels.size..later.labels.size {
-      if later.is_best(label) { later.came_cheaply(label, problem) }
     }
   }
 }

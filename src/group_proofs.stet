@@ -154,7 +154,6 @@ pub proof fn failures_leave_fork<N: Key + Copy + Owned, C: Cost>(
     }
   } by {
     way_leaves_fork(problem, group, way.stops)
-    way_is_evidence(problem, group.stops[..group.fork] + way.stops)
   }
 }
 
@@ -189,7 +188,6 @@ pub proof fn path_stays_within<N: Key + Copy + Owned, C: Cost>(
   require problem.has_group(group), problem.has_direct_path(nodes), group.has(nodes)
   claim problem.within(group).has_path(nodes[group.fork..])
 
-  steps_within(problem, group)
   path_is_allowed(problem, group, nodes)
 }
 
@@ -231,12 +229,7 @@ proof fn thrift_is_cheapest<N: Key + Copy + Owned, C: Cost>(
     thrift_is_cheapest(problem, thrifty, other, at - 1)
     step = problem.step_between(other[at - 1], other[at])
     prove problem.has_no_cheaper_step(thrifty[at - 1], thrifty[at])
-    prove problem.has_step(other[at - 1].node, other[at - 1].cost, other[at].node, other[at].cost)
-    prove is_no_more(thrifty[at].cost, thrifty[at - 1].cost.plus(step.cost))
     steps_keep_order(thrifty[at - 1].cost, other[at - 1].cost, step.cost)
-    if thrifty[at - 1].cost.plus(step.cost) is some(sum) {
-      prove preserves_order(thrifty[at].cost, sum, other[at].cost)
-    }
   }
 }
 
@@ -258,9 +251,6 @@ pub proof fn paths_end_together<N: Key + Copy + Owned, C: Cost>(
   require problem.has_walk(walk), problem.is_direct(nodes_of(walk)), problem.has_direct_path(nodes)
   require last >= 0, begins_with(nodes, walk, last)
   claim nodes == nodes_of(walk) or last + 1 < nodes.size and last + 1 < walk.size
-
-  prove nodes[last] == nodes_of(walk)[last]
-  prove (last + 1 == nodes.size) == (last + 1 == walk.size)
 }
 
 pub proof fn ranking_grows<N: Key + Copy + Owned, C: Cost>(
@@ -272,8 +262,6 @@ pub proof fn ranking_grows<N: Key + Copy + Owned, C: Cost>(
       problem.has_ranking(routes + [route])
     }
   }
-
-  prove every i in 0..=routes.size { identical((routes + [route])[..i], routes[..i]) }
 }
 
 // What a ranking means to someone who reads down it: no route comes twice, or before a cheaper one.
@@ -286,9 +274,4 @@ pub proof fn ranking_is_in_order<N: Key + Copy + Owned, C: Cost>(
   require problem.has_ranking(routes), 0 <= earlier < later < routes.size
   claim routes[earlier].nodes != routes[later].nodes
   claim if not problem.has_negative_step() { routes[earlier].cost.is_at_most(routes[later].cost) }
-
-  prove problem.is_next(routes[..earlier], routes[earlier])
-    and problem.is_next(routes[..later], routes[later])
-  prove every i in 0..later { routes[..later][i].nodes != routes[later].nodes }
-  prove not is_among(routes[later].nodes, routes[..earlier])
 }

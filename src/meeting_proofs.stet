@@ -67,43 +67,7 @@ pub spec fn Frontier.first_meets(
   }
 }
 
-// A label need only be joined to the other side's best for its node.
-proof fn best_label_joins_best<N: Key + Copy + Owned, C: Cost>(
-  forward: Frontier<N, C>,
-  backward: Frontier<N, C>,
-  ahead: Int,
-  behind: Int,
-) {
-  require is_lawful<C>(), forward.has_no_negative_cost(), backward.has_no_negative_cost()
-
-  spec sum = forward.joined(ahead, backward, behind)
-  claim if sum is not none {
-    backward.cheapest.get(forward.node(ahead)) is some(best)
-      and is_no_more(forward.joined(ahead, backward, best), sum)
-  }
-
-  claim if sum is not none {
-    forward.cheapest.get(backward.node(behind)) is some(best)
-      and is_no_more(forward.joined(best, backward, behind), sum)
-  }
-
-  if sum is not none {
-    first = forward.cheapest.value_at(forward.labels[ahead].position)
-    second = backward.cheapest.value_at(backward.labels[behind].position)
-    steps_keep_order(
-      forward.labels[first].cost,
-      forward.labels[ahead].cost,
-      backward.labels[behind].cost,
-    )
-    steps_keep_order(
-      backward.labels[second].cost,
-      backward.labels[behind].cost,
-      forward.labels[ahead].cost,
-    )
-  }
-}
-
-// So one meeting does for each new label, on either side.
+// A new label need only meet the other side's best label for its node.
 pub proof fn forward_label_has_met<N: Key + Copy + Owned, C: Cost>(
   forward: Frontier<N, C>,
   backward: Frontier<N, C>,
@@ -123,8 +87,6 @@ pub proof fn forward_label_has_met<N: Key + Copy + Owned, C: Cost>(
 
   prove every behind in 0..backward.labels.size {
     is_no_more(best, forward.joined(ahead, backward, behind))
-  } by {
-    best_label_joins_best(forward, backward, ahead, behind)
   }
 }
 
@@ -147,8 +109,6 @@ pub proof fn backward_label_has_met<N: Key + Copy + Owned, C: Cost>(
 
   prove every ahead in 0..forward.labels.size {
     is_no_more(best, forward.joined(ahead, backward, behind))
-  } by {
-    best_label_joins_best(forward, backward, ahead, behind)
   }
 }
 
@@ -201,7 +161,6 @@ pub proof fn target_has_been_met<N: Key + Copy + Owned, C: Cost>(
   }
 
   if problem.reversed().is_target(backward.node(behind)) {
-    prove problem.is_origin(backward.node(behind))
     halves_have_met(forward, backward, backward.node(behind), C.zero(), back, best)
   }
 }
@@ -256,8 +215,6 @@ proof fn way_goes_on<N: Key + Copy + Owned, C: Cost>(
       step_back_is_mirrored(problem, backward.node(parent), step, so_far, cost)
       way_goes_on(backward, problem, longer, parent, route)
     }
-  } else {
-    prove problem.has_walk(way) and is_route_along(route, way)
   }
 }
 
@@ -290,7 +247,6 @@ pub proof fn meeting_is_real<N: Key + Copy + Owned, C: Cost>(
   claim problem.has_route(route)
 
   no_cost_is_negative(forward, problem)
-  no_cost_is_negative(backward, problem.reversed())
   way_is_real(forward, problem, ahead)
   way_goes_on(backward, problem, forward.way_to(ahead), behind, route)
 }
@@ -317,7 +273,6 @@ proof fn halves_are_apart<N: Key + Copy + Owned, C: Cost>(
     backward.labels[other].cost,
     backward.labels[behind].cost,
   )
-  prove not is_no_more(forward.joined(older, backward, other), cost)
 }
 
 // A goal's first label costs nothing, so the way back from it comes to no other goal.
@@ -355,7 +310,6 @@ pub proof fn meeting_is_direct<N: Key + Copy + Owned, C: Cost>(
   claim problem.is_direct(route.nodes)
 
   no_cost_is_negative(forward, problem)
-  no_cost_is_negative(backward, problem.reversed())
   way_is_direct(forward, problem, ahead)
   way_is_direct(backward, problem.reversed(), behind)
   way_back_has_one_goal(backward, problem.reversed(), behind)
@@ -394,10 +348,6 @@ proof fn halves_make_direct<N: Key + Copy + Owned, C: Cost>(
   }
 
   claim problem.is_direct(nodes)
-
-  prove every i in 0..nodes.size {
-    nodes[i] == if i < there.size - 1 { there[i] } else { back[nodes.size - 1 - i] }
-  }
 }
 
 // Whether the label at the front of the queue costs at most this.
@@ -421,12 +371,7 @@ proof fn reached_is_expanded<N: Key + Copy + Owned, C: Cost>(
       and frontier.is_expanded(label, problem)
 
   if frontier.cheapest.get(stop.node) is some(label) {
-    prove frontier.node(label) == stop.node
-    prove frontier.is_waiting(label, problem) or frontier.is_expanded(label, problem)
-    if frontier.is_waiting(label, problem) {
-      entries_are_ranked(frontier.queue.items())
-      prove is_minimum(frontier.queue.items()[0], frontier.queue.items(), comes_before)
-    }
+    if frontier.is_waiting(label, problem) { entries_are_ranked(frontier.queue.items()) }
   }
 }
 
@@ -467,8 +412,6 @@ proof fn keeps_pace_back<N: Key + Copy + Owned, C: Cost>(
         })
       }
     }
-  } else {
-    prove problem.reversed().is_origin(walk[at].node)
   }
 }
 
@@ -532,7 +475,6 @@ pub proof fn settled_is_cheapest<N: Key + Copy + Owned, C: Cost>(
   claim if best is some(cost) { problem.has_nothing_below(cost) } else { problem.has_no_walk() }
 
   no_cost_is_negative(forward, problem)
-  no_cost_is_negative(backward, problem.reversed())
   prove every walk: List<Stop<N, C>> {
     if problem.has_walk(walk) { is_no_more(best, walk[walk.size - 1].cost) }
   } by {

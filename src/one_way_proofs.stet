@@ -29,7 +29,6 @@ proof fn found_is_right<N: Key + Copy + Owned, C: Cost>(
     if search.is_solving(problem) { problem.allows(Outcome<N, C, AStar<N, C>>.found(route)) }
   } by {
     way_is_real(search.frontier, problem, label)
-    prove if search.is_solving(problem) { problem.has_walk(search.frontier.way_to(label)) }
     if is_lawful<C>() {
       way_is_direct(search.frontier, problem, label)
       first_is_cheapest(search.frontier, problem, label)

@@ -8,16 +8,12 @@ pub proof fn sums_rise<C: Cost>(low: C, step: C) {
   claim if is_associative<C>() and step.plus(low) is some(sum) and C.zero().is_at_most(low) {
     low.is_at_most(sum)
   }
-
-  prove preserves_order(C.zero(), step, low)
 }
 
 pub proof fn steps_keep_order<C: Cost>(low: C, high: C, step: C) {
   require is_lawful<C>(), low.is_at_most(high), C.zero().is_at_most(step)
   claim is_no_more(low.plus(step), high.plus(step))
   claim if C.zero().is_at_most(low) { is_no_more(step.plus(low), step.plus(high)) }
-
-  prove preserves_order(low, high, step)
 }
 
 pub proof fn sums_keep_order<C: Cost>(first: C, high_first: C, second: C, high_second: C) {
@@ -27,21 +23,6 @@ pub proof fn sums_keep_order<C: Cost>(first: C, high_first: C, second: C, high_s
 
   steps_keep_order(first, high_first, second)
   steps_keep_order(second, high_second, high_first)
-}
-
-pub proof fn way_is_evidence<N: Key + Copy + Owned, C: Cost>(
-  problem: Problem<N, C>,
-  stops: [Stop<N, C>],
-) {
-  require problem.has_way(stops)
-
-  spec last = stops[stops.size - 1]
-  claim problem.leads_to(last.node)
-  claim if problem.is_direct(nodes_of(stops)) and problem.overflows_at(last.node, last.cost) {
-    problem.can_overflow()
-  }
-
-  prove problem.has_way(Way<N, C> { stops }.stops)
 }
 
 pub proof fn walk_is_path<N: Key + Copy + Owned, C: Cost>(
@@ -64,10 +45,7 @@ pub proof fn totals_rise<N: Key + Copy + Owned, C: Cost>(
   decreases to
   claim chain[from].cost.is_at_most(chain[to].cost)
 
-  if from < to {
-    totals_rise(problem, chain, from, to - 1)
-    sums_rise(chain[to - 1].cost, problem.step_between(chain[to - 1], chain[to]).cost)
-  }
+  if from < to { totals_rise(problem, chain, from, to - 1) }
 }
 
 // A step that leads from one stop to another, if there is one.
@@ -135,13 +113,6 @@ pub proof fn no_walk_overshoots<N: Key + Copy + Owned, C: Cost>(problem: Problem
       is_no_more(walk[at].cost.plus(problem.estimate_at(walk[at].node)), walk[walk.size - 1].cost)
     } by {
       leg_adds_up(problem, walk, at, walk.size - 1)
-      leg = problem.leg(walk, at, walk.size - 1)
-      prove problem.estimate_at(walk[at].node).is_at_most(leg[leg.size - 1].cost)
-      prove preserves_order(
-        problem.estimate_at(walk[at].node),
-        leg[leg.size - 1].cost,
-        walk[at].cost,
-      )
     }
   }
 }
