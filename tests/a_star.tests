@@ -34,10 +34,15 @@ test "an estimate that's NaN or negative counts as zero, at any node" {
   expect outcome is :found(route) and route == Route { nodes: [0, 1, 2, 3], cost: 3.0 }
 }
 
-test "a node is skipped as an overflow if its cost and its estimate don't fit together" {
+test "an infinite estimate at a dead end doesn't turn no route into a failure" {
   graph = Graph.of([(0, 1, 1.0), (1, 2, 1.0)])
-  estimates = [0.0, F64.infinity(), 0.0]
-  expect a_star(0, [each(2, 9)], n => graph.outgoing(n), n => estimates[n]) fails :overflow
+  expect a_star(0, [9], n => graph.outgoing(n), _ => F64.infinity()) is :no_route
+}
+
+test "an infinite estimate doesn't hide the only route" {
+  graph = Graph.of([(0, 1, 1.0), (1, 2, 1.0)])
+  outcome = a_star(0, [2], n => graph.outgoing(n), _ => F64.infinity())
+  expect outcome is :found(route) and route == Route { nodes: [0, 1, 2], cost: 2.0 }
 }
 
 test "of the nodes that tie, the costliest so far is expanded first, and then the oldest" {
