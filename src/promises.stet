@@ -353,10 +353,9 @@ pub spec fn Problem.can_overflow(self) -> Bool {
   }
 }
 
-// Whether the estimate from a node, or a step from it, doesn't fit on top of `cost`.
+// Whether a step from a node doesn't fit on top of `cost`.
 pub spec fn Problem.overflows_at(self, node: N, cost: C) -> Bool {
-  cost.plus(@estimate_at(node)) is none
-    or any step in @steps_from(node) { extended(@direction, cost, step.cost) is none }
+  any step in @steps_from(node) { extended(@direction, cost, step.cost) is none }
 }
 
 pub spec fn Problem.has_negative_step(self) -> Bool {
