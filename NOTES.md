@@ -4,7 +4,6 @@
 - **May an alternative pass through one goal on its way to another?** We say no: a route ends at the first goal that it reaches, since a traveler who has arrived has no use for the rest.
 - **Are two steps between the same pair of nodes two alternatives?** We say no: a route is its list of nodes, and takes the cheapest step between each pair. To tell a bus from a train, put that in the node.
 - **Does a node have to be ordered?** We ask only that it can be a Map's key, which also lets in variants and plain records. Every ordered type qualifies except one that holds a float.
-- **What if a node's cost and its estimate are too large to add up?** We skip the node, as we do a step that overflows, and fail with `:overflow` if no other route is found. So an infinite estimate at a dead end turns `:no_route` into `:overflow`, and one on the only route hides that route. Searching such nodes last would answer both, but an infinite estimate would then no longer prune.
 
 ## Rules that must always hold
 These suppose that costs are non-negative, that addition is associative and preserves order, and that estimates never overshoot. They don't suppose that addition is commutative, or that it can be undone.
@@ -20,8 +19,9 @@ These suppose that costs are non-negative, that addition is associative and pres
 - The same call always gives the same route. Among nodes that tie, the one that has cost the most so far is expanded first, and then the one that was reached first, so the order of a node's steps can decide between equal routes. Different methods may choose different ones.
 - Among alternatives that tie, the one that was found first is given first.
 - A start that's a goal gives a route of that one node, at zero cost, and no alternatives. No goals gives `:no_route`, and expands nothing.
-- An estimate that's negative or NaN counts as zero. One that overshoots still gives a real route at its real cost, but maybe not the cheapest, unless it's so large that it overflows.
+- An estimate that's negative or NaN counts as zero. One that overshoots still gives a real route at its real cost, but maybe not the cheapest.
+- An infinite estimate, or one too large to add to a node's cost, puts that node last but doesn't rule it out.
 - A call pauses only if it needs another expansion, so a budget of 0 can still give an answer.
 - A bidirectional search expands from each end in turn, so it ends if either end can reach only finitely many nodes.
-- An infinite float counts as an overflow. To block a step, leave it out.
+- A step whose cost is an infinite float counts as an overflow. To block a step, leave it out.
 - A `resume` that fails returns no search, and a `cheapest_routes` that fails returns none of its routes. Keep a copy of the search to try again, or use `alternatives` to get routes one at a time.

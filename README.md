@@ -47,7 +47,7 @@ A route has its `nodes`, from the start to the first goal that it reaches, and i
 
 **Failures.** A call fails with a `SearchError` of your node type, or with whatever your own functions fail with.
 - `:negative_step(from, to)` means that the search met a step that costs less than zero, or is NaN. A search can't report one that it never meets, and its route may then not be the cheapest.
-- `:overflow` means that no route that's left has a cost that fits its type, and that the search skipped a step for that reason. A* also skips a node whose cost and estimate don't fit together. A step that overflows doesn't stop it from finding a cheaper route.
+- `:overflow` means that no route that's left has a cost that fits its type, and that the search skipped a step for that reason. A step that overflows doesn't stop it from finding a cheaper route.
 
 ## What's proved
 These hold on any graph and through any pauses, if your functions give the same answers each time, change nothing and use no ports. They're proved for any types of node and cost, and only of calls that return or fail. src/promises.stet has their exact words, and proved.stet puts the calls together.
@@ -64,7 +64,7 @@ These hold on any graph and through any pauses, if your functions give the same 
 
 **Failures,** from any of them:
 - `:negative_step(from, to)` names a step that's really negative, and that the start leads to. For `bidirectional`, it may lead to a goal instead.
-- `:overflow` means that a sum really doesn't fit: the cost of some loop-free way from the start, plus one more step or the estimate there. For `bidirectional`, the way may be from a goal. If no step is negative and no estimate overshoots, it also means that no route that's left has a cost that fits.
+- `:overflow` means that a sum really doesn't fit: the cost of some loop-free way from the start, plus one more step. No estimate can cause it. For `bidirectional`, the way may be from a goal. If no step is negative and no estimate overshoots, it also means that no route that's left has a cost that fits.
 - Any other failure is one of your own functions'.
 
 **Pausing:**

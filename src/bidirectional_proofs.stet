@@ -57,13 +57,26 @@ proof fn has_grown<N: Key + Copy + Owned, C: Cost>(
   } by {
     no_cost_is_negative(later.forward, problem)
     no_cost_is_negative(later.backward, problem.reversed())
-    prove every ahead in 0..earlier.forward.label_count() {
-      every behind in 0..earlier.backward.label_count() {
-        identical(
-          later.forward.joined(ahead, later.backward, behind),
-          earlier.forward.joined(ahead, earlier.backward, behind),
-        )
-      }
+    growth_keeps_meetings(earlier, later)
+    prove later.backward.began_at(problem.goals)
+  }
+}
+
+proof fn growth_keeps_meetings<N: Key + Copy + Owned, C: Cost>(
+  earlier: Bidirectional<N, C>,
+  later: Bidirectional<N, C>,
+) {
+  require later.forward.grew_from(earlier.forward), later.backward.grew_from(earlier.backward)
+  require later.forward.has_no_negative_cost(), later.backward.has_no_negative_cost()
+  require identical(later.best, earlier.best), earlier.has_kept_best(earlier.label_counts())
+  claim later.has_kept_best(earlier.label_counts())
+
+  prove every ahead in 0..earlier.forward.label_count() {
+    every behind in 0..earlier.backward.label_count() {
+      identical(
+        later.forward.joined(ahead, later.backward, behind),
+        earlier.forward.joined(ahead, earlier.backward, behind),
+      )
     }
   }
 }

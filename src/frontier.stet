@@ -18,8 +18,9 @@ type Label<C> {
   parent: Size?,
 }
 
-// `bound` is the label's cost plus the estimate from its node.
-type Entry<C> { bound: C, cost: C, label: Size }
+// `bound` is the label's cost plus the estimate from its node, or none if that doesn't fit. Such a
+// label goes last. It isn't dropped, since only its steps can show whether it leads to a goal.
+type Entry<C> { bound: C?, cost: C, label: Size }
 
 // Going backward, an origin is a goal, and a label's cost is that of getting from its node to
 // there.
@@ -60,7 +61,7 @@ pub type Frontier<N: Key + Copy + Owned, C: Cost> {
   }
   claim if is_lawful<C>() {
     is_heap(@queue.items(), comes_before)
-      and every entry in @queue.items() { entry.cost.is_at_most(entry.bound) }
+      and every entry in @queue.items() { is_no_more(entry.cost, entry.bound) }
   }
 
 // A node on a route, with the whole cost of getting there.
@@ -345,7 +346,6 @@ pub fn Frontier.expand<N, C, E>(
 
     invariant every problem: Problem<N, C> {
       if problem.has_steps(steps)
-          and problem.has_estimates(estimate)
           and (old self).is_sound(problem)
           and (old self).explains_overflow(problem) {
         @explains_overflow(problem)
@@ -457,8 +457,7 @@ fn Frontier.record(edit self, node: N, cost: C, parent: Size?) -> Size? {
 fn Frontier.enqueue(edit self, label: Size, estimate: C) {
   require label < @labels.size
   proved require if is_lawful<C>() { C.zero().is_at_most(estimate) }
-  claim identical(self, Frontier { ..old self, queue: @queue, has_overflowed: @has_overflowed })
-  claim @has_overflowed == (old @has_overflowed or @labels[label].cost.plus(estimate) is none)
+  claim identical(self, Frontier { ..old self, queue: @queue })
   claim every problem: Problem<N, C> {
     every expanding: Size? {
       if is_lawful<C>()
@@ -470,13 +469,9 @@ fn Frontier.enqueue(edit self, label: Size, estimate: C) {
   }
 
   cost = @labels[label].cost
-  match cost.plus(estimate) {
-    some(bound) => {
-      proof entries_are_ranked(@queue.items() + [Entry { bound, cost, label }])
-      @queue.push(Entry { bound, cost, label }, comes_before)
-    }
-    none => @has_overflowed = true
-  }
+  entry = Entry { bound: cost.plus(estimate), cost, label }
+  proof entries_are_ranked(@queue.items() + [entry])
+  @queue.push(entry, comes_before)
 }
 
 // Asks the caller for a node's steps, and fails if one of them is negative.
@@ -531,8 +526,12 @@ fn checked_estimate<N: Key + Copy + Owned, C: Cost, E>(node: N, estimate: fn(N) 
 // The lowest bound goes first. Of equal bounds, the one that has come furthest does, so A* crosses
 // open ground without trying every equal route. Then the oldest does, so no two entries tie.
 fn comes_before<C: Cost>(a: Entry<C>, b: Entry<C>) -> Bool {
-  if not b.bound.is_at_most(a.bound) { return true }
-  if not a.bound.is_at_most(b.bound) { return false }
+  if is_below(a.bound, b.bound) { return true }
+  if is_below(b.bound, a.bound) { return false }
   if not a.cost.is_at_most(b.cost) { return true }
   a.label < b.label and b.cost.is_at_most(a.cost)
+}
+
+fn is_below<C: Cost>(bound: C?, other: C?) -> Bool {
+  bound is some(low) and not (other is some(high) and high.is_at_most(low))
 }

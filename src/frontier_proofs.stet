@@ -185,11 +185,10 @@ spec fn Frontier.has_followed(self, cost: C, step: Step<N, C>) -> Bool {
   }
 }
 
-// Whether the label is in the queue, no later than its estimate puts it, unless that overflowed.
+// Whether the label is in the queue, no later than its estimate puts it.
 spec fn Frontier.is_waiting(self, label: Size, problem: Problem<N, C>) -> Bool {
   bound = @labels[label].cost.plus(problem.estimate_at(@node(label)))
-  (bound is none and @has_overflowed)
-    or any entry in @queue.items() { entry.label == label and is_no_more(entry.bound, bound) }
+  any entry in @queue.items() { entry.label == label and is_no_more(entry.bound, bound) }
 }
 
 spec fn Frontier.is_expanded(self, label: Size, problem: Problem<N, C>) -> Bool {
@@ -291,7 +290,7 @@ proof fn keeps_pace<N: Key + Copy + Owned, C: Cost>(
     problem.never_overshoots(walk)
   require 0 <= at < walk.size, frontier.reaches(walk[at].node, walk[at].cost)
   decreases walk.size - at
-  claim any entry in frontier.queue.items() { entry.bound.is_at_most(walk[walk.size - 1].cost) }
+  claim any entry in frontier.queue.items() { is_no_more(entry.bound, walk[walk.size - 1].cost) }
 
   if frontier.cheapest.get(walk[at].node) is some(label) {
     prove frontier.node(label) == walk[at].node
