@@ -45,6 +45,14 @@ test "an infinite estimate doesn't hide the only route" {
   expect outcome is :found(route) and route == Route { nodes: [0, 1, 2], cost: 2.0 }
 }
 
+test "a walled-in room is only searched once, however large its estimate is" {
+  room = Graph.of([(0, 1, 1.0), (0, 2, 5.0), (1, 2, 1.0), (2, 3, 1.0)])
+  estimate = each(1e30, F64.max_value(), F64.infinity())
+  var spy = Questions {}
+  outcome = a_star(0, [9], n => spy.note(n, room.outgoing(n)), _ => estimate)
+  expect outcome is :no_route and spy.nodes == [0, 1, 2, 3]
+}
+
 test "of the nodes that tie, the costliest so far is expanded first, and then the oldest" {
   graph = Graph.of([(0, 1, 1), (0, 2, 2), (0, 3, 1), (0, 4, 2), (0, 5, 1), (0, 6, 2)])
   var spy = Questions {}
