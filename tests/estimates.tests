@@ -2,6 +2,7 @@
 
 import random
 import wayfinder { Cost, a_star }
+import ./methods { Questions, Spy }
 import ./model { Puzzle, Shape }
 import ./odd_costs
 
@@ -25,4 +26,37 @@ test "no integer estimate changes whether there's a route" {
 
 test "no float estimate changes whether there's a route" {
   check(roll => F64(roll) / 10.0, [0.0 / 0.0, -1.0, 0.3, F64.max_value(), F64.infinity()])
+}
+
+fn check_flat<C: Cost>(cost_of: fn(Int) -> C, estimate: C) {
+  puzzle = Puzzle<C>.random(each(Shape.all), each(0..300), cost_of)
+  Puzzle { graph, start, goals } = puzzle
+  var plain = Spy {}, guided = Questions {}
+  _ = plain.solve(:dijkstra, puzzle)
+  _ = a_star(start, goals, n => guided.note(n, graph.outgoing(n)), _ => estimate)
+  expect guided == plain.ahead
+}
+
+test "an estimate that's the same everywhere makes A* do just what Dijkstra does" {
+  match each(0..3) {
+    0 => check_flat(odd_costs.number, each(5, Int.max_value() - 5, Int.max_value()))
+    1 => check_flat(roll => F32(roll), each(F32(0.1), F32(1e8), F32.max_value(), F32.infinity()))
+    else => check_flat(odd_costs.peak, odd_costs.peak(each(4, 9)))
+  }
+}
+
+test "a consistent estimate has no node asked about twice, however large it is" {
+  puzzle = Puzzle<Int>.random(each(Shape.all), each(0..500), odd_costs.number)
+  Puzzle { graph, start, goals } = puzzle
+  horizon = 20
+  floor = each(0, Int.max_value() - 2 * horizon, Int.max_value() - horizon)
+  estimates = List.filled_by(puzzle.node_count(), node => {
+    routes = Puzzle { ..puzzle, start: node }.all_routes()
+    floor + min(routes.first()?.cost else horizon, horizon)
+  })
+
+  // With a goal that isn't there, the search goes on through every node.
+  var spy = Questions {}
+  _ = a_star(start, each(goals, [-1]), n => spy.note(n, graph.outgoing(n)), n => estimates[n])
+  expect Set.of(spy.nodes).size == spy.nodes.size
 }
