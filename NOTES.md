@@ -16,11 +16,11 @@ These suppose that costs are non-negative, that addition is associative and pres
 6. A negative step that a search meets, or a cost too large for its type, never silently gives me a wrong answer.
 
 ## Other rules that a user would notice
-- The same call always gives the same route. Among nodes that tie, the one that has cost the most so far is expanded first, and then the one that was reached first, so the order of a node's steps can decide between equal routes. Different methods may choose different ones.
+- The same call always gives the same route. Among nodes that tie, the one with the lowest estimate is expanded first, then the cheapest so far, and then the one that was reached first, so the order of a node's steps can decide between equal routes. Different methods may choose different ones.
 - Among alternatives that tie, the one that was found first is given first.
 - A start that's a goal gives a route of that one node, at zero cost, and no alternatives. No goals gives `:no_route`, and expands nothing.
 - An estimate that's negative or NaN counts as zero. One that overshoots still gives a real route at its real cost, but maybe not the cheapest.
-- An infinite estimate, or one too large to add to a node's cost, puts that node last but doesn't rule it out.
+- An infinite estimate, or one too large to add to a node's cost, puts that node last but doesn't rule it out. Such nodes go cheapest first.
 - A call pauses only if it needs another expansion, so a budget of 0 can still give an answer.
 - A bidirectional search expands from each end in turn, so it ends if either end can reach only finitely many nodes.
 - A step whose cost is an infinite float counts as an overflow. To block a step, leave it out.

@@ -20,7 +20,7 @@ type Label<C> {
 
 // `bound` is the label's cost plus the estimate from its node, or none if that doesn't fit. Such a
 // label goes last. It isn't dropped, since only its steps can show whether it leads to a goal.
-type Entry<C> { bound: C?, cost: C, label: Size }
+type Entry<C> { bound: C?, cost: C, estimate: C, label: Size }
 
 // Going backward, an origin is a goal, and a label's cost is that of getting from its node to
 // there.
@@ -469,7 +469,7 @@ fn Frontier.enqueue(edit self, label: Size, estimate: C) {
   }
 
   cost = @labels[label].cost
-  entry = Entry { bound: cost.plus(estimate), cost, label }
+  entry = Entry { bound: cost.plus(estimate), cost, estimate, label }
   proof entries_are_ranked(@queue.items() + [entry])
   @queue.push(entry, comes_before)
 }
@@ -523,15 +523,21 @@ fn checked_estimate<N: Key + Copy + Owned, C: Cost, E>(node: N, estimate: fn(N) 
   if C.zero().is_at_most(guess) { guess } else { C.zero() }
 }
 
-// The lowest bound goes first. Of equal bounds, the one that has come furthest does, so A* crosses
-// open ground without trying every equal route. Then the oldest does, so no two entries tie.
+// The lowest bound goes first. Of equal bounds, the lowest estimate does, so A* crosses open ground
+// without trying every equal route. If costs still differ, the bounds have lost them to rounding or
+// overflow, and the cheapest goes first so that it needn't be reopened. Then the oldest does, so no
+// two entries tie.
 fn comes_before<C: Cost>(a: Entry<C>, b: Entry<C>) -> Bool {
-  if is_below(a.bound, b.bound) { return true }
-  if is_below(b.bound, a.bound) { return false }
-  if not a.cost.is_at_most(b.cost) { return true }
-  a.label < b.label and b.cost.is_at_most(a.cost)
-}
+  if a.bound is some(bound) {
+    other = b.bound else return true
+    if not other.is_at_most(bound) { return true }
+    if not bound.is_at_most(other) { return false }
+    if not b.estimate.is_at_most(a.estimate) { return true }
+    if not a.estimate.is_at_most(b.estimate) { return false }
+  } else if b.bound is not none {
+    return false
+  }
 
-fn is_below<C: Cost>(bound: C?, other: C?) -> Bool {
-  bound is some(low) and not (other is some(high) and high.is_at_most(low))
+  if not b.cost.is_at_most(a.cost) { return true }
+  a.label < b.label and a.cost.is_at_most(b.cost)
 }

@@ -53,7 +53,7 @@ test "a walled-in room is only searched once, however large its estimate is" {
   expect outcome is :no_route and spy.nodes == [0, 1, 2, 3]
 }
 
-test "of the nodes that tie, the costliest so far is expanded first, and then the oldest" {
+test "of the nodes that tie, the lowest estimate is expanded first, and then the oldest" {
   graph = Graph.of([(0, 1, 1), (0, 2, 2), (0, 3, 1), (0, 4, 2), (0, 5, 1), (0, 6, 2)])
   var spy = Questions {}
   outcome = a_star(0, [9], n => spy.note(n, graph.outgoing(n)), n => 1 + n % 2)
