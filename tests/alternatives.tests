@@ -42,6 +42,13 @@ test "a negative step that only an alternative meets is reported" {
   expect ranked(graph, [2], 2) fails :negative_step(1, 2)
 }
 
+test "a negative step back to an earlier part of the route is reported" {
+  // The search that forks at 2 is shown the step from 4 to 1, which makes [0, 4, 1, 2, 3] cost -48.
+  graph =
+    Graph.of([(0, 1, 1), (1, 2, 1), (2, 3, 1), (0, 3, 20), (0, 4, 50), (2, 4, 5), (4, 1, -100)])
+  expect ranked(graph, [3], 2) fails :negative_step(4, 1)
+}
+
 fn count_up(number: Int) -> List<Step<Int, Int>> {
   [Step { node: number + 1, cost: 1 }, Step { node: number + 2, cost: 3 }]
 }
