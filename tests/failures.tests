@@ -4,7 +4,7 @@ import wayfinder { Step, a_star, alternatives, bidirectional, cheapest_routes, d
 import ./methods { Questions }
 import ./model { Puzzle, Shape }
 
-type Call = dijkstra | a_star | bidirectional | alternatives
+type Call = dijkstra | a_star | bidirectional | alternatives | cheapest_routes
 
 fn search(call: Call, puzzle: Puzzle<Int>, edit ahead: Questions, edit behind: Questions) {
   Puzzle { graph, start, goals } = puzzle
@@ -12,6 +12,7 @@ fn search(call: Call, puzzle: Puzzle<Int>, edit ahead: Questions, edit behind: Q
     :dijkstra => _ = dijkstra(start, goals, n => ahead.note(n, graph.outgoing(n)))
     :a_star => _ = a_star(start, goals, n => ahead.note(n, graph.outgoing(n)), n => n % 3)
     :alternatives => _ = alternatives(start, goals, n => ahead.note(n, graph.outgoing(n)))
+    :cheapest_routes => _ = cheapest_routes(start, goals, n => ahead.note(n, graph.outgoing(n)), 50)
     :bidirectional => _ = bidirectional(
       start,
       goals,
@@ -22,7 +23,7 @@ fn search(call: Call, puzzle: Puzzle<Int>, edit ahead: Questions, edit behind: Q
 }
 
 test "a search fails if it's shown a negative step, and names the first" {
-  puzzle = Puzzle<Int>.random(each(Shape.all), each(0..500), roll => roll - 1)
+  puzzle = Puzzle<Int>.random(each(Shape.all), each(0..3000), roll => roll - 1)
   var ahead = Questions {}, behind = Questions {}, named: (Int, Int)? = none
   search(each(Call.all), puzzle, edit ahead, edit behind) catch problem {
     :negative_step(from, to) = problem else panic("these costs are too small to overflow")
