@@ -393,7 +393,8 @@ fn Branch.search<N, C, E>(
   )
 }
 
-// Lists a node's steps, but not those to nodes before the fork, or those already taken from it.
+// Lists a node's steps, but not those to nodes before the fork, or those already taken from it. A
+// negative step stays in, wherever it leads, for the search to report.
 fn allowed_steps<N: Key + Copy + Owned, C: Cost, E>(
   node: N,
   steps: fn(N) -> List<Step<N, C>> fails E,
@@ -424,7 +425,8 @@ fn allowed_steps<N: Key + Copy + Owned, C: Cost, E>(
   is_fork = node == stops[fork].node
   allowed.retain(step => {
     is_behind = positions.get(step.node) is some(position) and position < fork
-    not is_behind and not (is_fork and taken.has(step.node))
+    is_barred = is_behind or is_fork and taken.has(step.node)
+    not is_barred or not C.zero().is_at_most(step.cost)
   })
 
   allowed

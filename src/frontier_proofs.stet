@@ -97,7 +97,7 @@ pub proof fn way_is_real<N: Key + Copy + Owned, C: Cost>(
 ) {
   require frontier.is_sound(problem), label < frontier.labels.size
   decreases label
-  claim problem.has_way(frontier.way_to(label))
+  claim problem.has_way(frontier.way_to(label)) and problem.is_clear(frontier.way_to(label))
 
   if frontier.labels[label].parent is some(parent) { way_is_real(frontier, problem, parent) }
 }

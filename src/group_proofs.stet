@@ -33,12 +33,13 @@ pub spec fn Group.allows(self, from: N, to: N) -> Bool {
 }
 
 pub spec fn Group.allowed(self, from: N, steps: [Step<N, C>]) -> [Step<N, C>] {
-  steps.filter(step => @allows(from, step.node))
+  steps.filter(step => @allows(from, step.node) or not C.zero().is_at_most(step.cost))
 }
 
 pub spec fn Problem.has_group(self, group: Group<N, C>) -> Bool {
   @is_plain()
     and @has_way(group.stops)
+    and @is_clear(group.stops)
     and @is_direct(nodes_of(group.stops))
     and @is_thrifty(group.stops)
 }
@@ -86,14 +87,14 @@ proof fn steps_within<N: Key + Copy + Owned, C: Cost>(problem: Problem<N, C>, gr
   spec part = problem.within(group)
   claim every node: N {
     every step in part.steps_from(node) {
-      group.allows(node, step.node)
+      (group.allows(node, step.node) or not C.zero().is_at_most(step.cost))
         and any each in problem.steps_from(node) { identical(each, step) }
     }
   }
 
   claim every node: N {
     every step in problem.steps_from(node) {
-      if group.allows(node, step.node) {
+      if group.allows(node, step.node) or not C.zero().is_at_most(step.cost) {
         any each in part.steps_from(node) { identical(each, step) }
       }
     }
@@ -107,13 +108,16 @@ pub proof fn way_leaves_fork<N: Key + Copy + Owned, C: Cost>(
   way: [Stop<N, C>],
 ) {
   require problem.has_group(group), problem.within(group).has_way(way)
+  require problem.within(group).is_clear(way)
 
   spec whole = group.stops[..group.fork] + way
   claim problem.has_way(whole) and group.has(nodes_of(whole))
+  claim problem.is_clear(whole)
   claim if problem.is_direct(nodes_of(way)) { problem.is_direct(nodes_of(whole)) }
   claim if problem.within(group).is_thrifty(way) { problem.is_thrifty(whole) }
 
   steps_within(problem, group)
+  prove problem.is_clear(way)
   prove every i in 1..way.size {
     group.allows(way[i - 1].node, way[i].node)
       and problem.has_step(way[i - 1].node, way[i - 1].cost, way[i].node, way[i].cost)
@@ -145,7 +149,7 @@ pub proof fn failures_leave_fork<N: Key + Copy + Owned, C: Cost>(
 
   steps_within(problem, group)
   prove every way: Way<N, C> {
-    if part.has_way(way.stops) {
+    if part.has_way(way.stops) and part.is_clear(way.stops) {
       last = way.stops[way.stops.size - 1]
       problem.leads_to(last.node)
         and (if part.is_direct(nodes_of(way.stops)) and part.overflows_at(last.node, last.cost) {

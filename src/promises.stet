@@ -327,9 +327,17 @@ pub spec fn Problem.allows_negative_step(self, from: N, to: N) -> Bool {
 // A list of any length, since the code never builds the ways that explain a failure.
 pub spec data Way<N: Key + Copy + Owned, C: Cost> { stops: List<Stop<N, C>> }
 
+// Whether a search could get to the last of these stops without being shown a negative step.
+pub spec fn Problem.is_clear(self, stops: [Stop<N, C>]) -> Bool {
+  opaque
+  every i in 0..stops.size - 1 {
+    every step in @steps_from(stops[i].node) { C.zero().is_at_most(step.cost) }
+  }
+}
+
 pub spec fn Problem.leads_to(self, node: N) -> Bool {
   any way: Way<N, C> {
-    @has_way(way.stops) and way.stops[way.stops.size - 1].node == node
+    @has_way(way.stops) and @is_clear(way.stops) and way.stops[way.stops.size - 1].node == node
   }
 }
 
@@ -348,6 +356,7 @@ pub spec fn Problem.can_overflow(self) -> Bool {
   any way: Way<N, C> {
     stops = way.stops
     @has_way(stops)
+      and @is_clear(stops)
       and @is_direct(nodes_of(stops))
       and @overflows_at(stops[stops.size - 1].node, stops[stops.size - 1].cost)
   }
