@@ -1,5 +1,6 @@
 // A ranking's memory should grow with the routes that it gives, and not with their squares.
 
+import random
 import tasks
 import wayfinder { Step, cheapest_routes }
 
@@ -14,4 +15,26 @@ test "two routes of a thousand steps fit in two megabytes" {
   })
 
   expect routes.map(route => route.cost) == [1000, 1001]
+}
+
+// A one-way road, on which each step may change lanes. Where that's dear, an alternative keeps to
+// its new lane, and shares no more of the route that it left.
+data Road { length: Int, lanes: Int, toll: Int, seed: Int }
+
+fn Road.steps(self, place: (Int, Int)) -> List<Step<(Int, Int), Int>> {
+  (mile, lane) = place
+  var rng = random.new(u64((mile * @lanes + lane) * 100 + @seed))
+  List.filled_by(@lanes, next => {
+    Step { node: (mile + 1, next), cost: 1 + rng.below(3) + if next == lane { 0 } else { @toll } }
+  })
+}
+
+test "a ranking's memory is in proportion to the graph and the routes that it gives" {
+  road = Road { length: 300, lanes: each(2, 3), toll: each(0, 1000), seed: each(0..2) }
+  count = Size(each(2, 4))
+  goals = List.filled_by(road.lanes, lane => (road.length, lane))
+  bytes_per_node = 800
+  limits = tasks.Limits { memory: bytes_per_node * road.length * (road.lanes + count) }
+  routes = tasks.isolated(limits, () => cheapest_routes((0, 0), goals, at => road.steps(at), count))
+  expect routes.size == count
 }
