@@ -37,7 +37,7 @@ demo/game.stet spreads A* across a game's frames, and demo/journeys.stet offers 
 | `alternatives(start, goals, steps)` | `:found(route, search)`, `:no_route` or `:paused(search)`. Resume the search for the next cheapest loop-free route. |
 | `cheapest_routes(start, goals, steps, count)` | A list of the first `count` alternatives. |
 
-A route has its `nodes`, from the start to the first goal that it reaches, and its `cost`. Each alternative after the first takes up to one search for each step of the route before it.
+A route has its `nodes`, from the start to the first goal that it reaches, and its `cost`. Each alternative after the first takes up to one search for each node of the route before it, and memory in proportion to that route.
 
 **Nodes** are of any type that can be a Map's key, such as an integer, a Text, or a tuple, record or variant of those.
 

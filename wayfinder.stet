@@ -21,10 +21,10 @@ import ./src/frontier {
   way_is_real,
 }
 import ./src/promises {
-  Ending, Group, Problem, always_answers, begins_with, failures_leave_fork, has_no_repeats,
-  is_among, is_lawful, is_no_more, is_route_along, no_path_back_is_no_path, no_walk_overshoots,
-  nodes_of, path_stays_within, paths_end_together, ranking_grows, walk_is_path, walk_stays_within,
-  way_leaves_fork,
+  Ending, Group, Problem, Way, always_answers, begins_with, bounds_are_ordered, failures_leave_fork,
+  has_no_repeats, is_among, is_lawful, is_no_more, is_route_along, no_path_back_is_no_path,
+  no_walk_overshoots, nodes_of, path_stays_within, paths_end_together, ranking_grows,
+  something_stays_in, walk_is_path, walk_stays_within, way_leaves_fork,
 }
 
 // A step between the node that a function was asked about and `node`.

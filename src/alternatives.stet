@@ -1,7 +1,7 @@
 // Yen's algorithm, with Lawler's refinement. The routes that haven't been given yet are split into
-// groups, by where they fork from one that has. The cheapest of each group is a candidate, and when
-// one is given, the rest of its group is split in the same way. No route is in two groups, so none
-// can be found twice.
+// groups, by where they fork from one that has. Each group is searched for its cost, and becomes a
+// candidate. The cheapest candidate is chosen and searched again for its route, and the rest of its
+// group is split in the same way. No route is in two groups, so none can be found twice.
 
 part of wayfinder
 
@@ -23,22 +23,25 @@ pub type Alternatives<N: Key + Copy + Owned, C: Cost> {
   given: ProofOnly<List<Route<N, C>>> = proof_only([]),
 }
 
-// The cheapest of the routes that begin with `stops[..=fork]`, and don't go next to any of `taken`.
+// The group of routes that begin with `stops[..=fork]`, and don't go next to any of `taken`. It
+// keeps only the cheapest one's cost, since a whole route for each fork takes too much memory.
 type Candidate<N: Key + Copy + Owned, C: Cost> {
-  stops: List<Stop<N, C>>,
+  stops: Frozen<List<Stop<N, C>>>,  // The route that it forks from.
   fork: Size,
   taken: Set<N>,
+  cost: C,
   number: Int,
 }
   claim @fork < @stops.size
 
-// The search for such a candidate, which forks from the latest route.
+// The search of such a group.
 type Branch<N: Key + Copy + Owned, C: Cost> {
-  stops: List<Stop<N, C>>,
+  stops: Frozen<List<Stop<N, C>>>,
   positions: Map<N, Int>,  // Where each node is in `stops`.
   fork: Size,
   taken: Set<N>,
   frontier: Frontier<N, C>,
+  is_chosen: Bool,  // No other group is cheaper, so this one's route is the next to give.
 }
   claim @fork < @stops.size and indexes(@positions, @stops)
 
@@ -95,7 +98,7 @@ pub fn cheapest_routes<N: Key + Copy + Owned, C: Cost, E>(
 
 // Finds the cheapest route, as `dijkstra` does, with a search to resume for the next cheapest, and
 // so on. No two have the same nodes in the same order. Each later route takes up to one search for
-// each step of the route before it, and those share the budget.
+// each node of the route before it, and those share the budget.
 pub fn alternatives<N: Key + Copy + Owned, C: Cost, E>(
   start: N,
   goals: [N],
@@ -129,7 +132,8 @@ fn Alternatives.new(start: N, goals: [N]) -> Alternatives<N, C> {
     if problem.is_plain() and problem.has_ends(start, goals) { result.is_solving(problem) }
   }
 
-  branch = Branch<N, C>.new([Stop { node: start, cost: C.zero() }], 0, Set())
+  stops: List<Stop<N, C>> = [Stop { node: start, cost: C.zero() }]
+  branch = Branch<N, C>.new(Frozen.of(stops), 0, Set(), is_chosen: true)
   Alternatives { goals: Set.of(goals), branch }
 }
 
@@ -173,62 +177,70 @@ pub fn Alternatives.resume<N, C, E>(
   claim if fails and always_answers(steps) { fails :negative_step(_, _) or fails :overflow }
 
   var allowance = Budget { left: budget }
-  if not @search(edit allowance, steps) { return :paused(self) }
-
-  route = @give_cheapest() else {
-    proof nothing_is_left(self)
-    if @has_overflowed { fail SearchError<N>.overflow }
-    return :no_route
+  match @search(edit allowance, steps) {
+    :reached(label) => {
+      route = @give_route(label)
+      :found(route, self)
+    }
+    :exhausted => {
+      proof nothing_is_left(self)
+      if @has_overflowed { fail SearchError<N>.overflow }
+      :no_route
+    }
+    :out_of_budget => :paused(self)
   }
-
-  :found(route, self)
 }
 
-// Takes the cheapest candidate, and starts on the groups that the rest of its group splits into.
-fn Alternatives.give_cheapest(edit self) -> Route<N, C>? {
-  proved require @branch is none
-  claim @expansions() == (old self).expansions()
-  claim if result is none { identical(self, old self) and @candidates.items().size == 0 }
-  claim if result is some(route) { identical(@given, old @given + [route]) }
+// Returns the chosen group's route, and starts on the groups that the rest of it splits into.
+fn Alternatives.give_route(edit self, goal: Size) -> Route<N, C> {
+  proved require @branch is some(chosen) and chosen.is_chosen and chosen.has_ended(@goals, goal)
+  claim @expansions() == (old self).expansions() and identical(@given, old @given + [result])
   claim every problem: Problem<N, C> {
-    if (old self).is_solving(problem) and result is some(route) {
-      problem.is_next(old @given, route) and @is_solving(problem)
+    if (old self).is_solving(problem) {
+      problem.is_next(old @given, result) and @is_solving(problem)
     }
   }
 
-  proof candidates_are_ranked(@candidates.items())
-  best = try @candidates.pop(ranks_before)
-  spec chosen = best
-  var Candidate { stops, fork, taken, .. } = take best
-  route = Route { nodes: stops.map(stop => copy stop.node), cost: copy total(stops) }
-  if stops.get(fork + 1) is some(next) {
+  branch = @branch.take() else panic("a group has just been searched")
+  stops = branch.stops[..branch.fork] + branch.frontier.stops(goal)
+  spec found = Group<N, C> { stops, fork: branch.fork, taken: branch.taken }
+  proof branch_finds_best(branch, goal, found)
+  route = Route { nodes: stops.map(stop => copy stop.node), cost: copy branch.frontier.cost(goal) }
+  if stops.get(branch.fork + 1) is some(next) {
+    var taken = copy branch.taken
     taken.add(next.node)
-    @branch = Branch.new(stops, fork, taken)
+    @branch = Branch.new(Frozen.of(stops), branch.fork, taken, is_chosen: false)
   }
 
+  @asked = proof_only(@asked + branch.frontier.asked)
   @given = proof_only(@given + [route])
   prove every problem: Problem<N, C> {
     if (old self).is_solving(problem) {
       problem.is_next(old @given, route) and @is_solving(problem)
     }
   } by {
-    cheapest_is_next(old self, problem, chosen, route)
-    rest_is_split(problem, chosen, @branch)
-    giving_keeps_accounts(old self, self, problem, chosen, route)
+    chosen_is_next(old self, problem, branch, found, route)
+    rest_is_split(problem, found, @branch)
+    giving_keeps_accounts(old self, self, problem, branch, route)
   }
 
   route
 }
 
-// Finds the candidate of each group that has none yet. Returns false if the budget runs out first.
+// Finds the cost of each group that isn't a candidate yet, and then the chosen group's goal.
 fn Alternatives.search<N, C, E>(
   edit self,
   edit budget: Budget,
   steps: fn(N) -> List<Step<N, C>> fails E,
-) -> Bool fails E | SearchError<N> {
+) -> Progress fails E | SearchError<N> {
   claim budget.has_spent(old budget, @expansions() - (old self).expansions())
   claim if succeeds {
-    if result { @branch is none } else { budget.left == 0 }
+    match result {
+      :reached(label) =>
+        @branch is some(chosen) and chosen.is_chosen and chosen.has_ended(@goals, label)
+      :exhausted => @branch is none and @candidates.items().size == 0
+      :out_of_budget => budget.left == 0
+    }
   }
 
   claim identical(@given, old @given)
@@ -241,29 +253,49 @@ fn Alternatives.search<N, C, E>(
     }
   }
 
-  while edit @branch is some(branch) {
+  loop {
     invariant budget.has_spent(old budget, @expansions() - (old self).expansions())
     invariant identical(@given, old @given)
     invariant every problem: Problem<N, C> {
       if (old self).is_solving(problem) and problem.has_steps(steps) { @is_solving(problem) }
     }
 
+    if @branch is none { @choose_cheapest() }
     spec earlier = self
+    edit branch = @branch else return :exhausted
     progress = branch.search(@goals, edit budget, steps)
+    is_chosen = branch.is_chosen
     proof searching_keeps_accounts(earlier, self)
     match progress {
-      :out_of_budget => return false
+      :reached(label) if not is_chosen => @finish_group(label)
       :exhausted => @finish_group(none)
-      :reached(label) => @finish_group(label)
+      :reached(_) | :out_of_budget => return progress
     }
   }
-
-  true
 }
 
-// Keeps the candidate that a group's search has found, if it reached a goal, and moves on.
+// Starts to search the cheapest candidate again, if there is one.
+fn Alternatives.choose_cheapest(edit self) {
+  proved require @branch is none
+  claim @expansions() == (old self).expansions() and identical(@given, old @given)
+  claim if @branch is none { @candidates.items().size == 0 }
+  claim every problem: Problem<N, C> {
+    if (old self).is_solving(problem) { @is_solving(problem) }
+  }
+
+  proof candidates_are_ranked(@candidates.items())
+  best = @candidates.pop(ranks_before) else return
+  spec chosen = best
+  Candidate { stops, fork, taken, .. } = take best
+  @branch = Branch.new(stops, fork, taken, is_chosen: true)
+  proof choosing_keeps_accounts(old self, self, chosen)
+}
+
+// Keeps the group as a candidate, if its search reached a goal, and moves on.
 fn Alternatives.finish_group(edit self, goal: Size?) {
-  proved require @branch is some(searched) and searched.has_ended(@goals, goal)
+  proved require @branch is some(searched)
+    and searched.has_ended(@goals, goal)
+    and (goal is none or not searched.is_chosen)
   claim @expansions() == (old self).expansions() and identical(@given, old @given)
   claim every problem: Problem<N, C> {
     if (old self).is_solving(problem) { @is_solving(problem) }
@@ -307,18 +339,22 @@ fn Alternatives.finish_group(edit self, goal: Size?) {
   }
 }
 
-fn total<N, C: Cost>(stops: [Stop<N, C>]) -> read C { stops[stops.size - 1].cost }
-
 // Of two candidates that tie, the one that was found first is given first.
 fn ranks_before<N: Key + Copy + Owned, C: Cost>(a: Candidate<N, C>, b: Candidate<N, C>) -> Bool {
-  if not total(b.stops).is_at_most(total(a.stops)) { return true }
-  a.number < b.number and total(a.stops).is_at_most(total(b.stops))
+  if not b.cost.is_at_most(a.cost) { return true }
+  a.number < b.number and a.cost.is_at_most(b.cost)
 }
 
 // The search begins at the cost of getting to the fork, since costs can't be subtracted.
-fn Branch.new(take stops: List<Stop<N, C>>, fork: Size, take taken: Set<N>) -> Branch<N, C> {
+fn Branch.new(
+  take stops: Frozen<List<Stop<N, C>>>,
+  fork: Size,
+  take taken: Set<N>,
+  is_chosen: Bool,
+) -> Branch<N, C> {
   require fork < stops.size
-  claim identical(result.group(), Group { stops, fork, taken }) and result.frontier.asked.size == 0
+  claim identical(result.group(), Group { stops: stops.value, fork, taken })
+  claim result.is_chosen == is_chosen and result.frontier.asked.size == 0
   claim every problem: Problem<N, C> {
     if problem.direction == :forward { result.frontier.is_solving(problem.within(result.group())) }
   }
@@ -331,7 +367,7 @@ fn Branch.new(take stops: List<Stop<N, C>>, fork: Size, take taken: Set<N>) -> B
   }
 
   frontier = Frontier<N, C>.forward_from(stops[fork].node, stops[fork].cost)
-  Branch { stops, positions, fork, taken, frontier }
+  Branch { stops, positions, fork, taken, frontier, is_chosen }
 }
 
 // Searches the graph without the nodes that lead to the fork, or the steps already taken from it.
@@ -434,27 +470,26 @@ fn allowed_steps<N: Key + Copy + Owned, C: Cost, E>(
 
 fn Branch.candidate(self, label: Size, number: Int) -> Candidate<N, C> {
   proved require label < @frontier.label_count() and @frontier.is_first(label)
-  claim every problem: Problem<N, C> {
-    every nodes: List<N> {
-      if @is_solving(problem) and problem.goals.has(@frontier.node(label)) {
-        result.group().has(nodes) == @group().has(nodes)
-      }
-    }
-  }
-
+  claim identical(result.group(), @group())
   claim every problem: Problem<N, C> {
     if @is_solving(problem) and problem.goals.has(@frontier.node(label)) {
       result.is_right(problem)
     }
   }
 
-  stops = @stops[..@fork] + @frontier.stops(label)
-  candidate = Candidate { stops, fork: @fork, taken: @taken, number }
+  candidate = Candidate {
+    stops: @stops,
+    fork: @fork,
+    taken: @taken,
+    cost: @frontier.cost(label),
+    number,
+  }
+
   proof candidate_is_right(self, label, candidate)
   candidate
 }
 
-// Moves the fork one step along the route. Returns false if that would bring it to the goal.
+// Moves the fork one step along the route. Returns false if the route has no group left to search.
 fn Branch.advance(edit self) -> Bool {
   claim if result { @frontier.asked.size == 0 }
   claim every problem: Problem<N, C> {
@@ -470,7 +505,7 @@ fn Branch.advance(edit self) -> Bool {
   }
 
   proof later_groups_split(self)
-  if @fork + 2 >= @stops.size { return false }
+  if @is_chosen or @fork + 2 >= @stops.size { return false }
 
   @fork += 1
   @taken = Set.of([@stops[@fork + 1].node])

@@ -14,6 +14,9 @@ internal spec fn Alternatives.is_solving(self, problem: Problem<N, C>) -> Bool {
     and @goals == problem.goals
     and (if @branch is some(branch) { branch.is_solving(problem) })
     and are_right(@candidates.items(), problem)
+    and (if @branch is some(branch) and branch.is_chosen {
+      every other in @candidates.items() { problem.has_something_in(branch.group(), other.cost) }
+    })
     and is_heap(@candidates.items(), ranks_before)
     and (if @has_overflowed { problem.can_overflow() })
     and @accounts_for_paths(problem)
@@ -51,7 +54,7 @@ spec fn Branch.homes(self, nodes: [N]) -> Int {
 
 // Whether a path forks from the branch's route further on than its fork has got.
 spec fn Branch.has_later(self, nodes: [N]) -> Bool {
-  begins_with(nodes, @stops, @fork + 1) and nodes != nodes_of(@stops)
+  not @is_chosen and begins_with(nodes, @stops, @fork + 1) and nodes != nodes_of(@stops)
 }
 
 spec fn one_if(holds: Bool) -> Int {
@@ -76,14 +79,15 @@ spec fn Branch.has_found_nothing(self, problem: Problem<N, C>) -> Bool {
   }
 }
 
-spec fn Candidate.group(self) -> Group<N, C> { Group { stops: @stops, fork: @fork, taken: @taken } }
+spec fn Candidate.group(self) -> Group<N, C> {
+  Group { stops: @stops.value, fork: @fork, taken: @taken }
+}
 
 spec fn Candidate.is_right(self, problem: Problem<N, C>) -> Bool {
   opaque
   problem.has_group(@group())
-    and problem.has_walk(@stops)
-    and @group().has(nodes_of(@stops))
-    and problem.has_nothing_in(@group(), @stops[@stops.size - 1].cost)
+    and problem.has_something_in(@group(), @cost)
+    and problem.has_nothing_in(@group(), @cost)
 }
 
 spec fn are_right<N: Key + Copy + Owned, C: Cost>(
@@ -94,13 +98,15 @@ spec fn are_right<N: Key + Copy + Owned, C: Cost>(
   every candidate in candidates { candidate.is_right(problem) }
 }
 
-spec fn Branch.group(self) -> Group<N, C> { Group { stops: @stops, fork: @fork, taken: @taken } }
+spec fn Branch.group(self) -> Group<N, C> {
+  Group { stops: @stops.value, fork: @fork, taken: @taken }
+}
 
 spec fn Branch.is_solving(self, problem: Problem<N, C>) -> Bool {
   opaque
   problem.has_group(@group())
     and @frontier.is_solving(problem.within(@group()))
-    and (@stops.size == 1
+    and (@is_chosen
       or problem.has_walk(@stops)
         and @fork + 1 < @stops.size
         and @taken.has(@stops[@fork + 1].node))
@@ -122,15 +128,37 @@ proof fn candidate_is_right<N: Key + Copy + Owned, C: Cost>(
   candidate: Candidate<N, C>,
 ) {
   require branch.frontier.is_first(label), label < branch.frontier.label_count()
-  require identical(
-    candidate.stops[..],
-    branch.stops[..branch.fork] + branch.frontier.way_to(label),
-  )
-  require candidate.fork == branch.fork, identical(candidate.taken, branch.taken)
+  require identical(candidate.group(), branch.group())
+  require identical(candidate.cost, branch.frontier.cost(label))
   claim every problem: Problem<N, C> {
     if branch.is_solving(problem) and problem.goals.has(branch.frontier.node(label)) {
       candidate.is_right(problem)
-        and every nodes: List<N> { candidate.group().has(nodes) == branch.group().has(nodes) }
+    }
+  } by {
+    found = Group {
+      ..branch.group(),
+      stops: branch.stops[..branch.fork] + branch.frontier.way_to(label),
+    }
+
+    branch_finds_best(branch, label, found)
+  }
+}
+
+// `found` is the branch's group again, with the route that its search has found as its stops.
+proof fn branch_finds_best<N: Key + Copy + Owned, C: Cost>(
+  branch: Branch<N, C>,
+  label: Size,
+  found: Group<N, C>,
+) {
+  require branch.frontier.is_first(label), label < branch.frontier.label_count()
+  require identical(found.stops[..], branch.stops[..branch.fork] + branch.frontier.way_to(label))
+  require found.fork == branch.fork, identical(found.taken, branch.taken)
+  claim every problem: Problem<N, C> {
+    if branch.is_solving(problem) and problem.goals.has(branch.frontier.node(label)) {
+      problem.has_best(found)
+        and problem.has_something_in(branch.group(), branch.frontier.cost(label))
+        and problem.has_nothing_in(branch.group(), branch.frontier.cost(label))
+        and every nodes: List<N> { found.has(nodes) == branch.group().has(nodes) }
     }
   } by {
     part = problem.within(branch.group())
@@ -138,20 +166,20 @@ proof fn candidate_is_right<N: Key + Copy + Owned, C: Cost>(
     way_is_direct(branch.frontier, part, label)
     first_is_thrifty(branch.frontier, part, label)
     way_leaves_fork(problem, branch.group(), branch.frontier.way_to(label))
-    prove every walk: List<Stop<N, C>> {
+    prove every way: Way<N, C> {
       if not problem.has_negative_step()
-          and problem.has_walk(walk)
-          and problem.is_direct(nodes_of(walk))
-          and branch.group().has(nodes_of(walk)) {
-        branch.frontier.cost(label).is_at_most(walk[walk.size - 1].cost)
+          and problem.has_walk(way.stops)
+          and problem.is_direct(nodes_of(way.stops))
+          and branch.group().has(nodes_of(way.stops)) {
+        branch.frontier.cost(label).is_at_most(way.stops[way.stops.size - 1].cost)
       }
     } by {
-      walk_stays_within(problem, branch.group(), walk)
-      first_is_below_chain(branch.frontier, part, walk[branch.fork..])
+      walk_stays_within(problem, branch.group(), way.stops)
+      first_is_below_chain(branch.frontier, part, way.stops[branch.fork..])
     }
 
-    prove every nodes: List<N> { candidate.group().has(nodes) == branch.group().has(nodes) }
-    prove problem.has_nothing_in(candidate.group(), branch.frontier.cost(label))
+    prove every nodes: List<N> { found.has(nodes) == branch.group().has(nodes) }
+    prove problem.has_nothing_in(found, branch.frontier.cost(label))
   }
 }
 
@@ -279,24 +307,63 @@ proof fn later_groups_split<N: Key + Copy + Owned, C: Cost>(branch: Branch<N, C>
   }
 }
 
-// Each walk that hasn't been given is in some candidate's group, and this candidate is the
-// cheapest.
-proof fn cheapest_is_next<N: Key + Copy + Owned, C: Cost>(
+// The cheapest candidate's paths move to the branch, and no other candidate costs less.
+proof fn choosing_keeps_accounts<N: Key + Copy + Owned, C: Cost>(
+  earlier: Alternatives<N, C>,
+  later: Alternatives<N, C>,
+  chosen: Candidate<N, C>,
+) {
+  require identical(later, Alternatives {
+    ..earlier,
+    branch: later.branch,
+    candidates: later.candidates,
+  })
+
+  require is_permutation(later.candidates.items() + [chosen], earlier.candidates.items())
+  require earlier.branch is none, identical(earlier.candidates.items()[0], chosen)
+  claim every problem: Problem<N, C> {
+    if earlier.is_solving(problem)
+        and later.branch is some(branch)
+        and branch.is_chosen
+        and identical(branch.group(), chosen.group())
+        and branch.frontier.is_solving(problem.within(branch.group()))
+        and is_heap(later.candidates.items(), ranks_before) {
+      later.is_solving(problem)
+    }
+  } by {
+    candidate_is_kept(earlier.candidates.items(), later.candidates.items(), chosen)
+    candidates_are_ranked(earlier.candidates.items())
+    prove chosen.is_right(problem)
+    prove every other in later.candidates.items() { chosen.cost.is_at_most(other.cost) }
+    prove every other in later.candidates.items() {
+      problem.has_something_in(chosen.group(), other.cost)
+    } by {
+      something_stays_in(problem, chosen.group(), chosen.cost, other.cost)
+    }
+
+    prove every nodes: List<N> { later.homes(nodes) == earlier.homes(nodes) }
+  }
+}
+
+// Each walk that hasn't been given is in the chosen group, or in a candidate's that costs no less.
+proof fn chosen_is_next<N: Key + Copy + Owned, C: Cost>(
   search: Alternatives<N, C>,
   problem: Problem<N, C>,
-  chosen: Candidate<N, C>,
+  chosen: Branch<N, C>,
+  found: Group<N, C>,
   route: Route<N, C>,
 ) {
-  spec candidates = search.candidates.items()
+  require search.is_solving(problem), identical(search.branch, chosen), chosen.is_chosen
+  require problem.has_best(found), is_route_along(route, found.stops)
+  require problem.has_nothing_in(chosen.group(), route.cost)
+  require every nodes: List<N> { found.has(nodes) == chosen.group().has(nodes) }
+  claim problem.is_next(search.given, route)
 
-  require search.is_solving(problem), search.branch is none, is_route_along(route, chosen.stops)
-  require search.candidates.items().size > 0, identical(search.candidates.items()[0], chosen)
-
-  claim problem.is_next(search.given, route) and chosen.is_right(problem)
-
-  prove chosen.is_right(problem)
-  walk_is_path(problem, chosen.stops)
-  candidates_are_ranked(candidates)
+  candidates = search.candidates.items()
+  walk_is_path(problem, found.stops)
+  prove problem.has_direct_path(route.nodes) and found.has(route.nodes)
+  prove chosen.group().has(route.nodes) and search.homes(route.nodes) == 1
+  prove not is_among(route.nodes, search.given)
   prove every walk: List<Stop<N, C>> {
     if not problem.has_negative_step()
         and problem.has_walk(walk)
@@ -308,38 +375,46 @@ proof fn cheapest_is_next<N: Key + Copy + Owned, C: Cost>(
     walk_is_path(problem, walk)
     prove search.homes(nodes_of(walk)) == 1
     if candidates.first_where(candidate => candidate.group().has(nodes_of(walk))) is some(home) {
-      prove home.is_right(problem) and not ranks_before(home, chosen)
-      prove home.stops[home.stops.size - 1].cost.is_at_most(walk[walk.size - 1].cost)
+      prove home.is_right(problem) and problem.has_something_in(chosen.group(), home.cost)
+      bounds_are_ordered(problem, chosen.group(), route.cost, home.cost)
+      prove home.cost.is_at_most(walk[walk.size - 1].cost)
+    } else {
+      prove found.has(nodes_of(walk))
     }
   }
 }
 
-// Whether a branch is about to search what's left of a candidate's group, if anything is.
-spec fn Candidate.splits_into(self, rest: Branch<N, C>?) -> Bool {
+// Whether a branch is about to search what's left of a group without its stops, if anything is.
+spec fn splits_into<N: Key + Copy + Owned, C: Cost>(
+  found: Group<N, C>,
+  rest: Branch<N, C>?,
+) -> Bool {
   if rest is some(branch) {
-    @fork + 1 < @stops.size
-      and identical(branch.stops, @stops)
-      and branch.fork == @fork
+    found.fork + 1 < found.stops.size
+      and not branch.is_chosen
+      and identical(branch.stops.value, found.stops)
+      and branch.fork == found.fork
       and every node: N {
-        branch.taken.has(node) == (@taken.has(node) or node == @stops[@fork + 1].node)
+        branch.taken.has(node)
+          == (found.taken.has(node) or node == found.stops[found.fork + 1].node)
       }
   } else {
-    @fork + 1 == @stops.size
+    found.fork + 1 == found.stops.size
   }
 }
 
 proof fn rest_is_split<N: Key + Copy + Owned, C: Cost>(
   problem: Problem<N, C>,
-  chosen: Candidate<N, C>,
+  found: Group<N, C>,
   rest: Branch<N, C>?,
 ) {
-  require chosen.is_right(problem), chosen.splits_into(rest)
+  require problem.has_best(found), splits_into(found, rest)
   require if rest is some(branch) { branch.frontier.is_solving(problem.within(branch.group())) }
   claim if rest is some(branch) { branch.is_solving(problem) }
   claim every nodes: List<N> {
     if problem.has_direct_path(nodes) {
-      one_if(chosen.group().has(nodes))
-        == one_if(nodes == nodes_of(chosen.stops))
+      one_if(found.has(nodes))
+        == one_if(nodes == nodes_of(found.stops))
           + if rest is some(branch) { branch.homes(nodes) } else { 0 }
     }
   }
@@ -349,30 +424,22 @@ proof fn giving_keeps_accounts<N: Key + Copy + Owned, C: Cost>(
   earlier: Alternatives<N, C>,
   later: Alternatives<N, C>,
   problem: Problem<N, C>,
-  chosen: Candidate<N, C>,
+  chosen: Branch<N, C>,
   route: Route<N, C>,
 ) {
-  require earlier.accounts_for_paths(problem),
-    earlier.branch is none,
-    later.has_overflowed == earlier.has_overflowed
-  require is_permutation(later.candidates.items() + [chosen], earlier.candidates.items())
-  require identical(later.given, earlier.given + [route]),
-    route.nodes == nodes_of(chosen.stops),
-    not is_among(route.nodes, earlier.given)
+  require earlier.accounts_for_paths(problem), identical(earlier.branch, chosen), chosen.is_chosen
+  require later.has_overflowed == earlier.has_overflowed,
+    identical(later.candidates, earlier.candidates)
+  require identical(later.given, earlier.given + [route]), not is_among(route.nodes, earlier.given)
   require every nodes: List<N> {
     if problem.has_direct_path(nodes) {
       one_if(chosen.group().has(nodes))
-        == one_if(nodes == nodes_of(chosen.stops))
+        == one_if(nodes == route.nodes)
           + if later.branch is some(branch) { branch.homes(nodes) } else { 0 }
     }
   }
 
   claim later.accounts_for_paths(problem)
-  claim if are_right(earlier.candidates.items(), problem) {
-    are_right(later.candidates.items(), problem)
-  }
-
-  candidate_is_kept(earlier.candidates.items(), later.candidates.items(), chosen)
 }
 
 proof fn nothing_is_left<N: Key + Copy + Owned, C: Cost>(search: Alternatives<N, C>) {

@@ -161,17 +161,56 @@ pub proof fn failures_leave_fork<N: Key + Copy + Owned, C: Cost>(
   }
 }
 
-// Whether no walk in the group costs less than `cost`. None is more than any cost that fits.
-pub spec fn Problem.has_nothing_in(self, group: Group<N, C>, cost: C?) -> Bool {
+spec fn Problem.has_walk_in(self, group: Group<N, C>, walk: [Stop<N, C>]) -> Bool {
+  @has_walk(walk) and @is_direct(nodes_of(walk)) and group.has(nodes_of(walk))
+}
+
+// Whether no walk in the group costs less than `cost`.
+pub spec fn Problem.has_nothing_in(self, group: Group<N, C>, cost: C) -> Bool {
   opaque
-  every walk: List<Stop<N, C>> {
-    if not @has_negative_step()
-        and @has_walk(walk)
-        and @is_direct(nodes_of(walk))
-        and group.has(nodes_of(walk)) {
-      is_no_more(cost, walk[walk.size - 1].cost)
+  every way: Way<N, C> {
+    if not @has_negative_step() and @has_walk_in(group, way.stops) {
+      cost.is_at_most(way.stops[way.stops.size - 1].cost)
     }
   }
+}
+
+// Whether some walk in the group costs no more than `cost`.
+pub spec fn Problem.has_something_in(self, group: Group<N, C>, cost: C) -> Bool {
+  opaque
+  any way: Way<N, C> {
+    @has_walk_in(group, way.stops) and way.stops[way.stops.size - 1].cost.is_at_most(cost)
+  }
+}
+
+pub proof fn something_stays_in<N: Key + Copy + Owned, C: Cost>(
+  problem: Problem<N, C>,
+  group: Group<N, C>,
+  low: C,
+  high: C,
+) {
+  require is_lawful<C>(), problem.has_something_in(group, low), low.is_at_most(high)
+  claim problem.has_something_in(group, high)
+}
+
+// Whether the group's own stops are its cheapest walk.
+pub spec fn Problem.has_best(self, group: Group<N, C>) -> Bool {
+  opaque
+  @has_group(group)
+    and @has_walk(group.stops)
+    and group.has(nodes_of(group.stops))
+    and @has_nothing_in(group, group.stops[group.stops.size - 1].cost)
+}
+
+pub proof fn bounds_are_ordered<N: Key + Copy + Owned, C: Cost>(
+  problem: Problem<N, C>,
+  group: Group<N, C>,
+  low: C,
+  high: C,
+) {
+  require is_lawful<C>(), not problem.has_negative_step()
+  require problem.has_nothing_in(group, low), problem.has_something_in(group, high)
+  claim low.is_at_most(high)
 }
 
 // After the fork, a path in a group only takes steps that the group allows.
