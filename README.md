@@ -68,7 +68,7 @@ These hold on any graph and through any pauses, if your functions give the same 
 - Any other failure is one of your own functions'.
 
 **Pausing:**
-- Each search's loop expands no more nodes than the call's budget, and a call only pauses once it has spent all of it. It's only tested that your function is called just there, once for each expansion.
+- A call that pauses has spent exactly its budget. The `resume` of `a_star` and of `bidirectional` never returns having expanded more nodes than that, and nor does a call that finds an alternative. It's only tested that the other calls keep to their budgets, and that your function is called just once for each expansion.
 - Whatever the budgets are, `a_star` and `bidirectional` end in the same way, with the very same route.
 
 **What they suppose.** All but those on pausing suppose that costs are ranked, that adding zero changes nothing, and that addition preserves order and never panics. Those about `bidirectional`, and those that mention estimates, also suppose that addition is associative. That's all proved of Int, u32, u64 and Duration. For your own cost type, it's up to you. `bidirectional` also needs `incoming` to list the same steps as `outgoing`.

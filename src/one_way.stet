@@ -143,7 +143,11 @@ pub fn AStar.resume<N, C, E>(
   }
 
   var allowance = Budget { left: budget }
-  match @frontier.search(@goals, edit allowance, steps, estimate) {
+  progress = @frontier.search(@goals, edit allowance, steps, estimate)
+
+  // The claims above would allow a call that ignored its budget, and never paused.
+  prove if budget is some(limit) { @expansions() <= (old self).expansions() + limit }
+  match progress {
     :reached(label) => {
       route = @frontier.route(label)
       proof found_is_right(self, label, route)

@@ -1,6 +1,6 @@
-import wayfinder { Route, Step, dijkstra }
+import wayfinder { Route, Step, a_star, alternatives, bidirectional, dijkstra }
 import ./graphs { Graph }
-import ./methods { Method, Spy }
+import ./methods { Method, Questions, Spy }
 import ./model { Puzzle, Shape }
 import ./odd_costs
 
@@ -26,6 +26,38 @@ fn count_up(number: Int) -> List<Step<Int, Int>> { [Step { node: number + 1, cos
 
 test "a budget ends a search that would go on forever" {
   expect dijkstra(0, [-1], count_up, budget: 1000) is :paused(_)
+}
+
+fn count_down(number: Int) -> List<Step<Int, Int>> { [Step { node: number - 1, cost: 1 }] }
+
+// The goal is just out of reach, so a call that ignored its budget would find it.
+test "every call spends its budget and no more, whatever the size" {
+  budget = Size(each(0..300))
+  goal = 2 * budget + 1
+  var spy = Questions {}, behind = Questions {}
+  match each(0..4) {
+    0 => expect dijkstra(0, [goal], n => spy.note(n, count_up(n)), budget) is :paused(search)
+      and search.resume(n => spy.note(n, count_up(n)), budget) is :paused(_)
+    1 => expect a_star(0, [goal], n => spy.note(n, count_up(n)), _ => 0, budget) is :paused(search)
+      and search.resume(n => spy.note(n, count_up(n)), _ => 0, budget) is :paused(_)
+    2 => expect alternatives(0, [goal], n => spy.note(n, count_up(n)), budget) is :paused(search)
+      and search.resume(n => spy.note(n, count_up(n)), budget) is :paused(_)
+    else => {
+      outcome = bidirectional(
+        0,
+        [goal],
+        n => spy.note(n, count_up(n)),
+        n => behind.note(n, count_down(n)),
+        budget,
+      )
+      :paused(search) = outcome else panic("the goal is out of reach")
+      later =
+        search.resume(n => spy.note(n, count_up(n)), n => behind.note(n, count_down(n)), budget)
+      expect later is :paused(_)
+    }
+  }
+
+  expect spy.nodes.size + behind.nodes.size == 2 * budget
 }
 
 test "a paused search is a value, which can be resumed twice" {
