@@ -76,12 +76,12 @@ These hold on any graph and through any pauses, if your functions give the same 
 It isn't true of floats. With those, what's proved is the part on pausing, and that a route from `dijkstra` or `a_star` follows your steps and costs what they add up to.
 
 ## What's only tested
-All three methods, and the whole list of alternatives, are compared with exhaustive search on thousands of graphs, both dense ones of up to 8 nodes and long ones of up to 60. That's done with five kinds of cost, including one whose addition isn't commutative and one that overflows. These rest on the tests alone:
+All three methods, and the whole list of alternatives, are compared with exhaustive search on thousands of graphs, both dense ones of up to 8 nodes and long ones of up to 60. That's done with six kinds of cost, including one whose addition isn't commutative, one that overflows and one that rounds. These rest on the tests alone:
 - That a search of a finite graph ends, and that a bidirectional one ends if either end is walled in.
 - That pausing doesn't change which of several equal routes `dijkstra` or `alternatives` gives, or which negative step a search names. `dijkstra` is a thin wrapper of `a_star`, but the proof doesn't reach through it.
 - That a call only pauses if it needs another expansion.
 - That every negative step which a search is shown is reported.
 - The order among ties, and that no node is asked about twice unless A* reopens it.
-- That a NaN or negative estimate counts as zero with floats. The other tests of floats are a few examples.
+- With floats, that a route is the cheapest to within rounding, that a NaN or negative estimate counts as zero, and that an infinite one hides no route.
 
 The package's indexes are checked at run time wherever they aren't proved. test/large.stet crosses a grid of a million cells by each method, which takes about half a second and 100 MB. It also checks 300 alternatives of 12,500 steps against their known costs.

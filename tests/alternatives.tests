@@ -149,3 +149,4 @@ test "every route comes once and in order, when addition isn't commutative" {
 
 test "every route comes once and in order, when unequal costs tie" { check(odd_costs.ticket) }
 test "every route comes once and in order, when others overflow" { check(odd_costs.huge) }
+test "every route comes once and in order, when sums round" { check(odd_costs.rough) }

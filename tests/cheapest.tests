@@ -24,3 +24,20 @@ test "the route is the cheapest, by its worst step" { check(odd_costs.peak) }
 test "the route is the cheapest, when addition isn't commutative" { check(odd_costs.word) }
 test "the route is the cheapest, when unequal costs tie" { check(odd_costs.ticket) }
 test "the route is the cheapest, when others overflow" { check(odd_costs.huge) }
+
+test "with floats, the route is real, and the cheapest to within rounding" {
+  puzzle = Puzzle<F64>.random(each(Shape.all), each(0..seeds), odd_costs.rough)
+  var spy = Spy {}
+  method = each(Method.all)
+  answer = spy.solve(method, puzzle)
+
+  // Only Dijkstra's search makes every sum in the order that the model does.
+  if method != :dijkstra and answer is :found(route) {
+    routes = puzzle.all_routes()
+    slack = route.cost * F64(puzzle.node_count()) * F64.epsilon()
+    expect routes.any(real => real.nodes == route.nodes and (real.cost - route.cost).abs() <= slack)
+    expect (route.cost - routes[0].cost).abs() <= slack
+  } else {
+    puzzle.expect_cheapest(answer)
+  }
+}

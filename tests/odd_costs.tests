@@ -43,3 +43,8 @@ pub fn ticket(roll: Int) -> Ticket { Ticket { price: roll / 3, points: roll } }
 
 // Many routes of these overflow.
 pub fn huge(roll: Int) -> Int { Int.max_value() / 9 * roll }
+
+// These round as they're added, and the largest swallows the others.
+pub fn rough(roll: Int) -> F64 {
+  [0.0, 1e-17, 0.1, 0.1, 0.2, 0.3, 0.7, 1.0 / 3.0, 1.0, 1e16][roll]
+}
