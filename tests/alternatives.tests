@@ -1,4 +1,4 @@
-import wayfinder { Cost, Route, Step, alternatives, cheapest_routes }
+import wayfinder { Cost, Route, SearchError, Step, alternatives, cheapest_routes }
 import ./graphs { Graph }
 import ./methods { Spy }
 import ./model { Puzzle, Shape, is_tie }
@@ -100,6 +100,18 @@ fn collect<C: Cost>(puzzle: Puzzle<C>, edit spy: Spy, edit routes: List<Route<In
 
     ranking = search.resume(n => spy.ahead.note(n, graph.outgoing(n)), spy.budget())
   }
+}
+
+fn failure_of(puzzle: Puzzle<Int>, take spy: Spy) -> SearchError<Int>? {
+  var routes = List<Route<Int, Int>>()
+  collect(puzzle, edit spy, edit routes) catch problem { return problem }
+  none
+}
+
+test "pausing doesn't change which negative step a ranking names" {
+  seed = each(0..500)
+  puzzle = Puzzle<Int>.random(each(Shape.all), seed, roll => roll - 1)
+  expect failure_of(puzzle, Spy.with_small_budgets(seed)) == failure_of(puzzle, Spy {})
 }
 
 fn check<C: Cost + Equal>(cost_of: fn(Int) -> C) {

@@ -56,8 +56,10 @@ pub fn Spy.solve<C: Cost>(edit self, method: Method, puzzle: Puzzle<C>) -> Answe
     :a_star => @a_star(puzzle)
     :bidirectional => @bidirectional(puzzle)
   } catch problem {
-    expect problem == :overflow
-    :overflow
+    match problem {
+      :overflow => :overflow
+      :negative_step(from, to) => :negative_step(from, to)
+    }
   }
 
   @end_call()

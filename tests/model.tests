@@ -99,7 +99,7 @@ pub fn Puzzle.is_connected(self) -> Bool {
 pub fn is_tie<C: Cost>(a: C, b: C) -> Bool { a.is_at_most(b) and b.is_at_most(a) }
 
 // How a search ended, with its failure as a value that can be compared.
-pub type Answer<C> = found(Route<Int, C>) | no_route | overflow
+pub type Answer<C> = found(Route<Int, C>) | no_route | overflow | negative_step(Int, Int)
 
 pub fn Puzzle.expect_cheapest<C: Cost + Equal>(self, answer: Answer<C>) {
   routes = @all_routes()
@@ -110,6 +110,7 @@ pub fn Puzzle.expect_cheapest<C: Cost + Equal>(self, answer: Answer<C>) {
     }
     :no_route => expect not @is_connected()
     :overflow => expect routes.is_empty() and @can_overflow()
+    :negative_step(_, _) => panic("the model is only for steps that aren't negative")
   }
 }
 

@@ -16,6 +16,14 @@ test "pausing changes neither the answer nor the work, and each pause has spent 
   paused.expect_same_work(whole)
 }
 
+test "pausing doesn't change which negative step is named" {
+  method = each(Method.all)
+  seed = each(0..500)
+  puzzle = Puzzle<Int>.random(each(Shape.all), seed, roll => roll - 1)
+  var whole = Spy {}, paused = Spy.with_small_budgets(seed)
+  expect paused.solve(method, puzzle) == whole.solve(method, puzzle)
+}
+
 test "a pause is distinct from finding no route" {
   graph = Graph.of([(0, 1, 1)])
   expect dijkstra(0, [2], node => graph.outgoing(node), budget: 1) is :paused(_)
