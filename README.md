@@ -45,6 +45,8 @@ A route has its `nodes`, from the start to the first goal that it reaches, and i
 
 **Pausing.** All but `cheapest_routes` take a `budget`, which is how many times that call may ask for a node's steps. A paused search is a plain value. Call its `resume` with the same functions and a new budget, or none to run to the end. If the graph has changed, start again. On an endless graph, only a budget ends a search for a route that isn't there, and that includes the search for another alternative.
 
+If you keep a search in a field between frames, move it out to resume it, as in `search = @search.take() else return`. Resuming one that's still in its field copies all that it has explored, on every frame. `Hero` in test/large.stet shows how.
+
 **Failures.** A call fails with a `SearchError` of your node type, or with whatever your own functions fail with.
 - `:negative_step(from, to)` means that the search met a step that costs less than zero, or is NaN. A search can't report one that it never meets, and its route may then not be the cheapest.
 - `:overflow` means that no route that's left has a cost that fits its type, and that the search skipped a step for that reason. A step that overflows doesn't stop it from finding a cheaper route.

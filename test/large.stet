@@ -1,6 +1,6 @@
 // Runs each search at a size that the other tests don't reach, and prints how long it took.
 
-import wayfinder { Outcome, Route, Step }
+import wayfinder { AStar, Outcome, Route, Step }
 
 type Cell = (Int, Int)
 
@@ -115,6 +115,31 @@ fn follow_a_million_steps() {
   confirm("the route has every node", route.nodes.size == 1_000_001)
 }
 
+// A game keeps its search in a field from one frame to the next.
+type Hero { search: AStar<Cell, Int>?, route: Route<Cell, Int>? = none }
+
+fn Hero.think(edit self) {
+  // Without `take`, each frame would copy the search, and this would run for hours.
+  search = @search.take() else return
+  match search.resume(eastward, _ => 0, budget: 1) {
+    :paused(rest) => @search = rest
+    :found(route) => @route = route
+    :no_route => {}
+  }
+}
+
+fn think_for_a_million_frames() {
+  :paused(search) = wayfinder.a_star((0, 0), [(1_000_000, 0)], eastward, _ => 0, budget: 0)
+    else fail Mismatch { check: "the search pauses" }
+
+  var hero = Hero { search }
+  timed("A*, kept in a field for a million frames", () => {
+    while hero.search is not none { hero.think() }
+  })
+
+  confirm("the hero has a route", hero.route?.cost == 1_000_000)
+}
+
 fn rank_alternatives() {
   routes = timed("20 alternatives across 2,500 cells", () => {
     wayfinder.cheapest_routes((0, 0), [(49, 49)], cell => outgoing(cell, 50), 20)
@@ -155,6 +180,7 @@ fn rank_long_routes() {
 fn main() {
   cross_a_million_cells()
   follow_a_million_steps()
+  think_for_a_million_frames()
   rank_alternatives()
   rank_long_routes()
 }
