@@ -4,6 +4,7 @@
 - **May an alternative pass through one goal on its way to another?** We say no: a route ends at the first goal that it reaches, since a traveler who has arrived has no use for the rest.
 - **Are two steps between the same pair of nodes two alternatives?** We say no: a route is its list of nodes, and takes the cheapest step between each pair. To tell a bus from a train, put that in the node.
 - **Does a node have to be ordered?** We ask only that it can be a Map's key, which also lets in variants and plain records. Every ordered type qualifies except one that holds a float.
+- **Should a step that overflows be a failure, if no route could have used it?** We say yes, since we don't follow it to find out. So one infinite step, even back to a node that was already reached, turns `:no_route` into `:overflow`, and makes a `cheapest_routes` that asks for more routes than there are return none of them. The alternatives are to treat such a step as blocked, or to go on past it without costs to see whether it leads to a goal.
 
 ## Rules that must always hold
 These suppose that costs are non-negative, that addition is associative and preserves order, and that estimates never overshoot. They don't suppose that addition is commutative, or that it can be undone.

@@ -32,7 +32,7 @@ demo/game.stet spreads A* across a game's frames, and demo/journeys.stet offers 
 | Call | What it returns |
 |-|-|
 | `dijkstra(start, goals, steps)` | `:found(route)`, `:no_route` or `:paused(search)` |
-| `a_star(start, goals, steps, estimate)` | The same. `estimate` guesses the cost from a node to the nearest goal, and mustn't overshoot. It needn't be consistent. |
+| `a_star(start, goals, steps, estimate)` | The same. `estimate` guesses the cost from a node to the nearest goal, and mustn't overshoot. It needn't be consistent, but then nodes may be reopened, exponentially often at worst. |
 | `bidirectional(start, goals, outgoing, incoming)` | The same. `incoming` lists the steps into a node, each with the node that it comes from. |
 | `alternatives(start, goals, steps)` | `:found(route, search)`, `:no_route` or `:paused(search)`. Resume the search for the next cheapest loop-free route. |
 | `cheapest_routes(start, goals, steps, count)` | A list of the first `count` alternatives. |
@@ -41,18 +41,18 @@ A route has its `nodes`, from the start to the first goal that it reaches, and i
 
 **Nodes** are of any type that can be a Map's key, such as an integer, a Text, or a tuple, record or variant of those.
 
-**Costs** are Int, u32, u64, F32, F64 or Duration, or a type of your own that meets the trait `Cost`, with `zero`, `plus` and `is_at_most`. Addition has to be associative and preserve order, but needn't be commutative. Floats round, so with those a route is only the cheapest to within that rounding.
+**Costs** are Int, u32, u64, F32, F64 or Duration, or a type of your own that meets the trait `Cost`, with `zero`, `plus` and `is_at_most`. For another number, such as i32 or Size, declare a `distinct` type and give it those. Addition has to be associative and preserve order, but needn't be commutative. Floats round, so with those a route is only the cheapest to within that rounding.
 
 **Pausing.** All but `cheapest_routes` take a `budget`, which is how many times that call may ask for a node's steps. A paused search is a plain value. Call its `resume` with the same functions and a new budget, or none to run to the end. If the graph has changed, start again. On an endless graph, only a budget ends a search for a route that isn't there, and that includes the search for another alternative.
 
 If you keep a search in a field between frames, move it out to resume it, as in `search = @search.take() else return`. Resuming one that's still in its field copies all that it has explored, on every frame. `Hero` in test/large.stet shows how.
 
-**Failures.** A call fails with a `SearchError` of your node type, or with whatever your own functions fail with.
+**Failures.** A call fails with a `SearchError` of your node type, or with whatever your own functions fail with. If one of those runs a search of its own, catch that search's `SearchError`, or it will look like this one's.
 - `:negative_step(from, to)` means that the search met a step that costs less than zero, or is NaN. A search can't report one that it never meets, and its route may then not be the cheapest.
 - `:overflow` means that no route that's left has a cost that fits its type, and that the search skipped a step for that reason. A step that overflows doesn't stop it from finding a cheaper route.
 
 ## What's proved
-These hold on any graph and through any pauses, if your functions give the same answers each time, change nothing and use no ports. They're proved for any types of node and cost, and only of calls that return or fail. src/promises.stet has their exact words, and proved.stet puts the calls together.
+These hold on any graph and through any pauses, if your functions give the same answers each time, change nothing, use no ports and don't fail with a `SearchError` themselves. They're proved for any types of node and cost, and only of calls that return or fail. src/promises.stet has their exact words, and proved.stet puts the calls together.
 
 **One route,** from `dijkstra`, `a_star` or `bidirectional`:
 - It leads from the start to a goal by your steps, and costs what they add up to. It has no node twice, and no earlier goal.
@@ -83,7 +83,8 @@ All three methods, and the whole list of alternatives, are compared with exhaust
 - That pausing doesn't change which of several equal routes `dijkstra` or `alternatives` gives, or which negative step a search names. `dijkstra` is a thin wrapper of `a_star`, but the proof doesn't reach through it.
 - That a call only pauses if it needs another expansion.
 - That every negative step which a search is shown is reported.
-- The order among ties, and that no node is asked about twice unless A* reopens it.
+- The order among ties, and that a search for one route asks each function about a node just once, unless A* reopens it. A flat estimate, or a consistent one of integers, reopens none.
+- How much memory alternatives take.
 - With floats, that a route is the cheapest to within rounding, that a NaN or negative estimate counts as zero, and that an infinite one hides no route.
 
 The package's indexes are checked at run time wherever they aren't proved. test/large.stet crosses a grid of a million cells by each method, which takes about half a second and 100 MB. It also checks 300 alternatives of 12,500 steps against their known costs.
