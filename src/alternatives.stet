@@ -421,12 +421,24 @@ fn Branch.search<N, C, E>(
     }
   }
 
-  @frontier.search(
+  progress = @frontier.search(
     goals,
     edit budget,
     node => allowed_steps(node, steps, @stops, @positions, @fork, @taken),
     _ => C.zero(),
   )
+
+  // The frontier is still on the group's problem, and the rest of the branch is as it was.
+  prove every problem: Problem<N, C> {
+    if (old self).is_solving(problem) and problem.has_steps(steps) and problem.goals == goals {
+      @is_solving(problem)
+    }
+  } by {
+    prove (old @frontier).is_solving(problem.within((old self).group()))
+    prove @frontier.is_solving(problem.within((old self).group()))
+  }
+
+  progress
 }
 
 // Lists a node's steps, but not those to nodes before the fork, or those already taken from it. A
