@@ -334,6 +334,8 @@ proof fn choosing_keeps_accounts<N: Key + Copy + Owned, C: Cost>(
     candidate_is_kept(earlier.candidates.items(), later.candidates.items(), chosen)
     candidates_are_ranked(earlier.candidates.items())
     prove chosen.is_right(problem)
+
+    // The chosen one was at the top of the heap.
     prove every other in later.candidates.items() { chosen.cost.is_at_most(other.cost) }
     prove every other in later.candidates.items() {
       problem.has_something_in(chosen.group(), other.cost)

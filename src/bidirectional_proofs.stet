@@ -56,7 +56,6 @@ proof fn has_grown<N: Key + Copy + Owned, C: Cost>(
     }
   } by {
     no_cost_is_negative(later.forward, problem)
-    no_cost_is_negative(later.backward, problem.reversed())
     growth_keeps_meetings(earlier, later)
     prove later.backward.began_at(problem.goals)
   }

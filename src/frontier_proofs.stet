@@ -293,10 +293,8 @@ proof fn keeps_pace<N: Key + Copy + Owned, C: Cost>(
   claim any entry in frontier.queue.items() { is_no_more(entry.bound, walk[walk.size - 1].cost) }
 
   if frontier.cheapest.get(walk[at].node) is some(label) {
-    prove frontier.node(label) == walk[at].node
     prove frontier.is_waiting(label, problem) or frontier.is_expanded(label, problem)
     if frontier.is_expanded(label, problem) {
-      prove problem.has_step(walk[at].node, walk[at].cost, walk[at + 1].node, walk[at + 1].cost)
       step_is_followed(frontier, problem, label, walk[at].cost, walk[at + 1])
       keeps_pace(frontier, problem, walk, at + 1)
     }

@@ -117,12 +117,15 @@ pub proof fn way_leaves_fork<N: Key + Copy + Owned, C: Cost>(
   claim if problem.within(group).is_thrifty(way) { problem.is_thrifty(whole) }
 
   steps_within(problem, group)
+
+  // The way takes no negative step, so it takes only those that the group allows.
   prove problem.is_clear(way)
   prove every i in 1..way.size {
     group.allows(way[i - 1].node, way[i].node)
       and problem.has_step(way[i - 1].node, way[i - 1].cost, way[i].node, way[i].cost)
   }
 
+  // The way's first stop is the fork's own.
   prove every i in 0..=group.fork {
     whole[i].node == group.stops[i].node and identical(whole[i].cost, group.stops[i].cost)
   }
