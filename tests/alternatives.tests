@@ -58,10 +58,10 @@ test "a budget ends the search for an alternative that an endless graph doesn't 
   expect rest.resume(count_up, budget: 1000) is :paused(_)
 }
 
-data Ranked<C> { routes: List<Route<Int, C>> = [], overflowed: Bool = false }
+pub data Ranked<C> { routes: List<Route<Int, C>> = [], overflowed: Bool = false }
 
 // Asks for routes until there are no more, through any pauses.
-fn rank_all<C: Cost>(puzzle: Puzzle<C>, edit spy: Spy) -> Ranked<C> {
+pub fn rank_all<C: Cost>(puzzle: Puzzle<C>, edit spy: Spy) -> Ranked<C> {
   var ranked = Ranked<C> {}
   collect(puzzle, edit spy, edit ranked.routes) catch problem {
     expect problem == :overflow

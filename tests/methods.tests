@@ -112,7 +112,7 @@ fn Spy.bidirectional<C: Cost>(edit self, puzzle: Puzzle<C>) -> Answer<C> {
   answer_of(outcome)
 }
 
-fn answer_of<C: Cost, Search>(outcome: Outcome<Int, C, Search>) -> Answer<C> {
+pub fn answer_of<C: Cost, Search>(outcome: Outcome<Int, C, Search>) -> Answer<C> {
   match outcome {
     :found(route) => :found(route)
     :no_route => :no_route

@@ -1,0 +1,125 @@
+// A step that costs positive infinity is closed, which is the same as leaving it out.
+
+import wayfinder { Cost, Route, a_star, alternatives, bidirectional, cheapest_routes, dijkstra }
+import ./alternatives as rankings { Ranked, rank_all }
+import ./graphs { Graph }
+import ./methods { Method, Questions, Spy, answer_of }
+import ./model { Answer, Puzzle }
+
+const infinite = F64.infinity()
+
+// Lets a test be written once, in F64s, for both float types.
+trait FloatCost: Cost + Equal { nearest(number: F64) -> Self }
+
+F64 is FloatCost {
+  fn nearest(number: F64) -> F64 { number }
+}
+
+F32 is FloatCost {
+  fn nearest(number: F64) -> F32 { F32(number) }
+}
+
+fn graph_of<C: FloatCost>(edges: [(Int, Int, F64)]) -> Graph<C> {
+  Graph.of(edges.map(((from, to, cost)) => (from, to, C.nearest(cost))))
+}
+
+// Searches from 0 by each method. A* has estimates of zero.
+fn each_answer<C: Cost>(graph: Graph<C>, goal: Int) -> Answer<C> {
+  match each(Method.all) {
+    :dijkstra => answer_of(dijkstra(0, [goal], n => graph.outgoing(n)))
+    :a_star => answer_of(a_star(0, [goal], n => graph.outgoing(n), _ => C.zero()))
+    :bidirectional =>
+      answer_of(bidirectional(0, [goal], n => graph.outgoing(n), n => graph.incoming(n)))
+  }
+}
+
+fn check_cut_off<C: FloatCost>() {
+  graph = graph_of<C>([(0, 1, 1.0), (1, 2, infinite)])
+  expect each_answer(graph, 2) is :no_route
+  expect alternatives(0, [2], n => graph.outgoing(n)) is :no_route
+  expect cheapest_routes(0, [2], n => graph.outgoing(n), 5).is_empty()
+
+  var asked = Questions {}
+  expect dijkstra(0, [2], n => asked.note(n, graph.outgoing(n))) is :no_route
+  expect asked.nodes == [0, 1]
+  expect dijkstra(0, [2], n => graph.outgoing(n), budget: 1) is :paused(_)
+  expect dijkstra(0, [2], n => graph.outgoing(n), budget: 2) is :no_route
+}
+
+test "there's no route to a goal that a closed step cuts off" {
+  check_cut_off<F64>()
+  check_cut_off<F32>()
+}
+
+fn check_ranking<C: FloatCost>() {
+  graph = graph_of<C>([(0, 1, 1.0), (1, 3, 1.0), (0, 2, 2.0), (2, 3, 2.0), (0, 3, infinite)])
+  routes: List<Route<Int, C>> = [
+    Route { nodes: [0, 1, 3], cost: C.nearest(2.0) },
+    Route { nodes: [0, 2, 3], cost: C.nearest(4.0) },
+  ]
+
+  expect cheapest_routes(0, [3], n => graph.outgoing(n), 5) == routes
+
+  var spy = each(Spy {}, Spy { budgets: List.filled(100, Size(1)) })
+  expect rank_all(Puzzle { graph, start: 0, goals: [3] }, edit spy) == Ranked { routes }
+}
+
+test "a ranking gives the open routes, and then ends" {
+  check_ranking<F64>()
+  check_ranking<F32>()
+}
+
+test "a closed step back doesn't turn no route into a failure" {
+  edges = [(0, 1, 1.0), (1, 0, infinite)]
+  expect each_answer(graph_of<F64>(edges), 2) is :no_route
+  expect each_answer(graph_of<F32>(edges), 2) is :no_route
+}
+
+fn check_parallel<C: FloatCost>() {
+  graph = graph_of<C>([(0, 1, infinite), (0, 1, 3.0)])
+  route = Route<Int, C> { nodes: [0, 1], cost: C.nearest(3.0) }
+  expect each_answer(graph, 1) == :found(route)
+  expect cheapest_routes(0, [1], n => graph.outgoing(n), 5) == [route]
+}
+
+test "a closed step doesn't close a parallel one" {
+  check_parallel<F64>()
+  check_parallel<F32>()
+}
+
+fn check_beyond<C: FloatCost>() {
+  graph = graph_of<C>([(0, 1, infinite), (1, 2, -1.0), (0, 3, 5.0)])
+  var asked = Questions {}
+  expect cheapest_routes(0, [3], n => asked.note(n, graph.outgoing(n)), 5)
+    == [Route<Int, C> { nodes: [0, 3], cost: C.nearest(5.0) }]
+  expect not asked.nodes.has(1)
+}
+
+test "a search doesn't look beyond a closed step" {
+  check_beyond<F64>()
+  check_beyond<F32>()
+}
+
+test "a step of negative infinity or NaN is negative, and not closed" {
+  edges = [(0, 1, each(-infinite, F64.nan()))]
+  expect each_answer(graph_of<F64>(edges), 1) fails :negative_step(0, 1)
+  expect each_answer(graph_of<F32>(edges), 1) fails :negative_step(0, 1)
+}
+
+fn check_overflow<C: FloatCost>(largest: C) {
+  graph = Graph.of([(0, 1, largest), (1, 2, largest), (0, 2, C.nearest(infinite))])
+  expect each_answer(graph, 2) fails :overflow
+  expect cheapest_routes(0, [2], n => graph.outgoing(n), 5) fails :overflow
+}
+
+test "finite steps whose sum is infinite are an overflow" {
+  check_overflow(F64.max_value())
+  check_overflow(F32.max_value())
+}
+
+test "an integer's largest value closes nothing" {
+  largest = Int.max_value()
+  expect each_answer(Graph.of([(0, 1, largest)]), 1)
+    == :found(Route { nodes: [0, 1], cost: largest })
+  expect each_answer(Graph.of([(0, 1, 1), (1, 2, largest)]), 2) fails :overflow
+}
