@@ -72,7 +72,7 @@ pub fn rank_all<C: Cost>(puzzle: Puzzle<C>, edit spy: Spy) -> Ranked<C> {
   ranked
 }
 
-fn collect<C: Cost>(puzzle: Puzzle<C>, edit spy: Spy, edit routes: List<Route<Int, C>>) {
+pub fn collect<C: Cost>(puzzle: Puzzle<C>, edit spy: Spy, edit routes: List<Route<Int, C>>) {
   Puzzle { graph, start, goals } = puzzle
   var ranking = alternatives(start, goals, n => spy.ahead.note(n, graph.outgoing(n)), spy.budget())
   var was_paused = false

@@ -1,22 +1,30 @@
 // A step that costs positive infinity is closed, which is the same as leaving it out.
 
-import wayfinder { Cost, Route, a_star, alternatives, bidirectional, cheapest_routes, dijkstra }
-import ./alternatives as rankings { Ranked, rank_all }
-import ./graphs { Graph }
+import random
+import wayfinder {
+  Cost, Route, SearchError, a_star, alternatives, bidirectional, cheapest_routes, dijkstra,
+}
+import ./alternatives as rankings { Ranked, collect, rank_all }
+import ./graphs { Edge, Graph }
 import ./methods { Method, Questions, Spy, answer_of }
-import ./model { Answer, Puzzle }
+import ./model { Answer, Puzzle, Shape }
 
 const infinite = F64.infinity()
 
 // Lets a test be written once, in F64s, for both float types.
-trait FloatCost: Cost + Equal { nearest(number: F64) -> Self }
+trait FloatCost: Cost + Equal {
+  nearest(number: F64) -> Self
+  max_exponent() -> Int
+}
 
 F64 is FloatCost {
   fn nearest(number: F64) -> F64 { number }
+  fn max_exponent() -> Int { 1023 }
 }
 
 F32 is FloatCost {
   fn nearest(number: F64) -> F32 { F32(number) }
+  fn max_exponent() -> Int { 127 }
 }
 
 fn graph_of<C: FloatCost>(edges: [(Int, Int, F64)]) -> Graph<C> {
@@ -93,6 +101,19 @@ fn check_beyond<C: FloatCost>() {
   expect cheapest_routes(0, [3], n => asked.note(n, graph.outgoing(n)), 5)
     == [Route<Int, C> { nodes: [0, 3], cost: C.nearest(5.0) }]
   expect not asked.nodes.has(1)
+
+  var estimated = List<Int>()
+  _ = a_star(
+    0,
+    [3],
+    n => graph.outgoing(n),
+    n => {
+      estimated.push(n)
+      C.zero()
+    },
+  )
+
+  expect estimated == [3]
 }
 
 test "a search doesn't look beyond a closed step" {
@@ -122,4 +143,95 @@ test "an integer's largest value closes nothing" {
   expect each_answer(Graph.of([(0, 1, largest)]), 1)
     == :found(Route { nodes: [0, 1], cost: largest })
   expect each_answer(Graph.of([(0, 1, 1), (1, 2, largest)]), 2) fails :overflow
+}
+
+// What a puzzle's open steps cost. Sums of the first two are exact, if they fit.
+type Terrain = cheap | huge | sometimes_negative
+
+fn open_puzzle<C: FloatCost>(terrain: Terrain, seed: Int) -> Puzzle<C> {
+  Puzzle<C>.random(each(Shape.all), seed, roll => {
+    C.nearest(match terrain {
+      :cheap => F64(roll / 2)
+      :huge => F64(roll).ldexp(C.max_exponent() - 3)
+      :sometimes_negative => F64(roll - 1)
+    })
+  })
+}
+
+// Puts closed steps anywhere among a puzzle's own. Some lead to or from nodes that it doesn't have.
+fn with_closed_steps<C: FloatCost>(puzzle: Puzzle<C>, edit rng: random.Rng) -> Graph<C> {
+  var edges = puzzle.graph.edges
+  node_count = puzzle.node_count() + 2
+  for _ in 0..rng.below(2 * node_count) {
+    edge = Edge {
+      from: rng.below(node_count),
+      to: rng.below(node_count),
+      cost: C.nearest(infinite),
+    }
+
+    edges.insert(rng.below(edges.size + 1), edge)
+  }
+
+  Graph { edges }
+}
+
+fn check_any_search<C: FloatCost>() {
+  seed = each(0..300)
+  terrain = each(Terrain.all)
+  puzzle = open_puzzle<C>(terrain, seed)
+  var rng = random.new(u64(seed) + 1)
+  forward = with_closed_steps(puzzle, edit rng)
+  backward = with_closed_steps(puzzle, edit rng)
+
+  method = each(Method.all)
+  var open = each(Spy {}, Spy.with_small_budgets(seed)), closed = copy open
+  answer =
+    closed.solve_with(method, puzzle, forward, if seed % 2 == 0 { forward } else { backward })
+  expect answer == open.solve(method, puzzle)
+  expect closed == open
+  if terrain != :sometimes_negative { puzzle.expect_cheapest(answer) }
+}
+
+test "closed steps change neither a search's answer, its expansions nor its pauses" {
+  if each(true, false) { check_any_search<F64>() } else { check_any_search<F32>() }
+}
+
+fn check_any_ranking<C: FloatCost>() {
+  seed = each(0..300)
+  puzzle = open_puzzle<C>(each(Terrain.all), seed)
+  var rng = random.new(u64(seed) + 1)
+  flooded = Puzzle { ..puzzle, graph: with_closed_steps(puzzle, edit rng) }
+  spy = each(Spy {}, Spy.with_small_budgets(seed))
+  expect watch_alternatives(flooded, spy) == watch_alternatives(puzzle, spy)
+
+  count = Size(seed % 7)
+  expect watch_cheapest_routes(flooded, count) == watch_cheapest_routes(puzzle, count)
+}
+
+// All that a caller sees of a ranking.
+data Watched<C> { spy: Spy, routes: List<Route<Int, C>> = [], failure: SearchError<Int>? = none }
+
+fn watch_alternatives<C: Cost>(puzzle: Puzzle<C>, take spy: Spy) -> Watched<C> {
+  var seen = Watched<C> { spy }
+  collect(puzzle, edit seen.spy, edit seen.routes) catch problem { seen.failure = problem }
+  seen
+}
+
+fn watch_cheapest_routes<C: Cost>(puzzle: Puzzle<C>, count: Size) -> Watched<C> {
+  Puzzle { graph, start, goals } = puzzle
+  var spy = Spy {}
+  routes = cheapest_routes(
+    start,
+    goals,
+    n => spy.ahead.note(n, graph.outgoing(n)),
+    count,
+  ) catch problem {
+    return Watched { spy, failure: problem }
+  }
+
+  Watched { spy, routes }
+}
+
+test "closed steps change neither a ranking, its expansions nor its pauses" {
+  if each(true, false) { check_any_ranking<F64>() } else { check_any_ranking<F32>() }
 }

@@ -2,6 +2,7 @@
 
 import random
 import wayfinder { Cost, Outcome, Step, a_star, bidirectional, dijkstra }
+import ./graphs { Graph }
 import ./model { Answer, Puzzle }
 
 pub type Method = dijkstra | a_star | bidirectional
@@ -51,10 +52,21 @@ pub fn Spy.end_call(edit self) {
 }
 
 pub fn Spy.solve<C: Cost>(edit self, method: Method, puzzle: Puzzle<C>) -> Answer<C> {
+  @solve_with(method, puzzle, puzzle.graph, puzzle.graph)
+}
+
+// Takes the outgoing and incoming steps from other graphs, but keeps the puzzle's estimates.
+pub fn Spy.solve_with<C: Cost>(
+  edit self,
+  method: Method,
+  puzzle: Puzzle<C>,
+  forward: Graph<C>,
+  backward: Graph<C>,
+) -> Answer<C> {
   answer = match method {
-    :dijkstra => @dijkstra(puzzle)
-    :a_star => @a_star(puzzle)
-    :bidirectional => @bidirectional(puzzle)
+    :dijkstra => @dijkstra(puzzle, forward)
+    :a_star => @a_star(puzzle, forward)
+    :bidirectional => @bidirectional(puzzle, forward, backward)
   } catch problem {
     match problem {
       :overflow => :overflow
@@ -66,8 +78,8 @@ pub fn Spy.solve<C: Cost>(edit self, method: Method, puzzle: Puzzle<C>) -> Answe
   answer
 }
 
-fn Spy.dijkstra<C: Cost>(edit self, puzzle: Puzzle<C>) -> Answer<C> {
-  Puzzle { graph, start, goals } = puzzle
+fn Spy.dijkstra<C: Cost>(edit self, puzzle: Puzzle<C>, graph: Graph<C>) -> Answer<C> {
+  Puzzle { start, goals, .. } = puzzle
   var outcome = dijkstra(start, goals, n => @ahead.note(n, graph.outgoing(n)), @budget())
   while outcome is :paused(search) {
     @end_call()
@@ -77,8 +89,8 @@ fn Spy.dijkstra<C: Cost>(edit self, puzzle: Puzzle<C>) -> Answer<C> {
   answer_of(outcome)
 }
 
-fn Spy.a_star<C: Cost>(edit self, puzzle: Puzzle<C>) -> Answer<C> {
-  Puzzle { graph, start, goals } = puzzle
+fn Spy.a_star<C: Cost>(edit self, puzzle: Puzzle<C>, graph: Graph<C>) -> Answer<C> {
+  Puzzle { start, goals, .. } = puzzle
   guesses = List.filled_by(puzzle.node_count(), node => puzzle.erratic_estimate(node))
   var outcome =
     a_star(start, goals, n => @ahead.note(n, graph.outgoing(n)), n => guesses[n], @budget())
@@ -90,21 +102,26 @@ fn Spy.a_star<C: Cost>(edit self, puzzle: Puzzle<C>) -> Answer<C> {
   answer_of(outcome)
 }
 
-fn Spy.bidirectional<C: Cost>(edit self, puzzle: Puzzle<C>) -> Answer<C> {
-  Puzzle { graph, start, goals } = puzzle
+fn Spy.bidirectional<C: Cost>(
+  edit self,
+  puzzle: Puzzle<C>,
+  forward: Graph<C>,
+  backward: Graph<C>,
+) -> Answer<C> {
+  Puzzle { start, goals, .. } = puzzle
   var outcome = bidirectional(
     start,
     goals,
-    n => @ahead.note(n, graph.outgoing(n)),
-    n => @behind.note(n, graph.incoming(n)),
+    n => @ahead.note(n, forward.outgoing(n)),
+    n => @behind.note(n, backward.incoming(n)),
     @budget(),
   )
 
   while outcome is :paused(search) {
     @end_call()
     outcome = search.resume(
-      n => @ahead.note(n, graph.outgoing(n)),
-      n => @behind.note(n, graph.incoming(n)),
+      n => @ahead.note(n, forward.outgoing(n)),
+      n => @behind.note(n, backward.incoming(n)),
       @budget(),
     )
   }
