@@ -4,7 +4,6 @@
 - **May an alternative pass through one goal on its way to another?** We say no: a route ends at the first goal that it reaches, since a traveler who has arrived has no use for the rest.
 - **Are two steps between the same pair of nodes two alternatives?** We say no: a route is its list of nodes, and takes the cheapest step between each pair. To tell a bus from a train, put that in the node.
 - **Does a node have to be ordered?** We ask only that it can be a Map's key, which also lets in variants and plain records. Every ordered type qualifies except one that holds a float.
-- **Should a step that overflows be a failure, if no route could have used it?** We say yes, since we don't follow it to find out. So one infinite step, even back to a node that was already reached, turns `:no_route` into `:overflow`, and makes a `cheapest_routes` that asks for more routes than there are return none of them. The alternatives are to treat such a step as blocked, or to go on past it without costs to see whether it leads to a goal.
 
 ## Rules that must always hold
 These suppose that costs are non-negative, that addition is associative and preserves order, and that estimates never overshoot. They don't suppose that addition is commutative, or that it can be undone.
@@ -14,7 +13,8 @@ These suppose that costs are non-negative, that addition is associative and pres
 3. I'm told that there's no route only when there is none. A pause is never mistaken for that.
 4. A call never expands more nodes than my budget, and pausing never changes the answer.
 5. Alternatives come cheapest first, with none repeated and none skipped.
-6. A negative step that a search meets, or a cost too large for its type, never silently gives me a wrong answer.
+6. A negative step that a search meets, or a cost too large for its type, never silently gives me a wrong answer. If my only routes have finite steps whose sum is too large, I'm told `:overflow`, and never that there's no route.
+7. Giving a step an infinite cost is the same as leaving it out, whichever call I use and however I pause it.
 
 ## Other rules that a user would notice
 - The same call always gives the same route. Among nodes that tie, the one with the lowest estimate is expanded first, then the cheapest so far, and then the one that was reached first, so the order of a node's steps can decide between equal routes. Different methods may choose different ones.
@@ -24,5 +24,5 @@ These suppose that costs are non-negative, that addition is associative and pres
 - An infinite estimate, or one too large to add to a node's cost, puts that node last but doesn't rule it out. Such nodes go cheapest first.
 - A call pauses only if it needs another expansion, so a budget of 0 can still give an answer.
 - A bidirectional search expands from each end in turn, so it ends if either end can reach only finitely many nodes.
-- A step whose cost is an infinite float counts as an overflow. To block a step, leave it out.
+- A cost type of the user's own closes a step if the cost isn't negative, and `plus` returns none on adding zero to it, as a wrapper of F64 may for infinity. A type that keeps README.md's laws has no such cost.
 - A `resume` that fails returns no search, and a `cheapest_routes` that fails returns none of its routes. Keep a copy of the search to try again, or use `alternatives` to get routes one at a time.

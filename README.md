@@ -41,15 +41,19 @@ A route has its `nodes`, from the start to the first goal that it reaches, and i
 
 **Nodes** are of any type that can be a Map's key, such as an integer, a Text, or a tuple, record or variant of those.
 
-**Costs** are Int, u32, u64, F32, F64 or Duration, or a type of your own that meets the trait `Cost`, with `zero`, `plus` and `is_at_most`. For another number, such as i32 or Size, declare a `distinct` type and give it those. Addition has to be associative and preserve order, but needn't be commutative. Floats round, so with those a route is only the cheapest to within that rounding.
+**Costs** are Int, u32, u64, F32, F64 or Duration, or a type of your own that meets the trait `Cost`, with `zero`, `plus` and `is_at_most`. For another number, such as i32 or Size, declare a `distinct` type and give it those. Addition has to be associative and preserve order, and adding zero has to change nothing, but addition needn't be commutative. Floats round, so with those a route is only the cheapest to within that rounding.
+
+**Closing a step.** Leave it out, or give it a cost of `F64.infinity()` or `F32.infinity()`, as a table of terrain might for water. Every call treats the two alike, with the same routes, expansions and pauses. So one of `bidirectional`'s functions may list a closed step that the other leaves out. An infinite estimate closes nothing, and only puts its node last. There are two limits:
+- An integer type's largest value is an ordinary cost, and closes nothing.
+- A sum of finite costs that doesn't fit is an overflow, even where no route could have used that step. It can turn `:no_route` into `:overflow`, and fail a `cheapest_routes` that asks for more routes than there are.
 
 **Pausing.** All but `cheapest_routes` take a `budget`, which is how many times that call may ask for a node's steps. A paused search is a plain value. Call its `resume` with the same functions and a new budget, or none to run to the end. If the graph has changed, start again. On an endless graph, only a budget ends a search for a route that isn't there, and that includes the search for another alternative.
 
 If you keep a search in a field between frames, move it out to resume it, as in `search = @search.take() else return`. Resuming one that's still in its field copies all that it has explored, on every frame. `Hero` in test/large.stet shows how.
 
 **Failures.** A call fails with a `SearchError` of your node type, or with whatever your own functions fail with. If one of those runs a search of its own, catch that search's `SearchError`, or it will look like this one's.
-- `:negative_step(from, to)` means that the search met a step that costs less than zero, or is NaN. A search can't report one that it never meets, and its route may then not be the cheapest.
-- `:overflow` means that no route that's left has a cost that fits its type, and that the search skipped a step for that reason. A step that overflows doesn't stop it from finding a cheaper route.
+- `:negative_step(from, to)` means that the search met a step that costs less than zero, as negative infinity does, or is NaN. A search can't report one that it never meets, and its route may then not be the cheapest.
+- `:overflow` means that no route that's left has a cost that fits its type, and that the search skipped a step for that reason. A step that overflows doesn't stop it from finding a cheaper route, and a closed step isn't an overflow.
 
 ## What's proved
 These hold on any graph and through any pauses, if your functions give the same answers each time, change nothing, use no ports and don't fail with a `SearchError` themselves. They're proved for any types of node and cost, and only of calls that return or fail. src/promises.stet has their exact words, and proved.stet puts the calls together.
@@ -84,6 +88,7 @@ All three methods, and the whole list of alternatives, are compared with exhaust
 - That a call only pauses if it needs another expansion.
 - That every negative step which a search is shown is reported.
 - The order among ties, and that a search for one route asks each function about a node just once, unless A* reopens it. A flat estimate, or a consistent one of integers, reopens none.
+- That every call gives the same answers, expansions and pauses with closed steps as without them, and that finite floats whose sum is too large never give `:no_route` where there's a route. Both are tested for F32 and F64.
 - How much memory alternatives take.
 - With floats, that a route is the cheapest to within rounding, that a NaN or negative estimate counts as zero, and that an infinite one hides no route.
 

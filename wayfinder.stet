@@ -27,7 +27,8 @@ import ./src/promises {
   something_stays_in, walk_is_path, walk_stays_within, way_leaves_fork,
 }
 
-// A step between the node that a function was asked about and `node`.
+// A step between the node that a function was asked about and `node`. If its cost is a float's
+// positive infinity, the step is closed, which is the same as leaving it out.
 pub data Step<N, C> { node: N, cost: C }
 
 // `nodes` begins with the start and ends with a goal. It has no other goal, and no node twice.

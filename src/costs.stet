@@ -17,6 +17,12 @@ pub trait Cost: Copy + Owned {
   is_at_most(self, other: Self) -> Bool
 }
 
+// Whether a step at this cost counts as left out. That's so if the cost is too large even with
+// nothing added, as a float's positive infinity is. No cost that keeps the laws above can be.
+internal fn is_closed<C: Cost>(cost: C) -> Bool {
+  C.zero().is_at_most(cost) and cost.plus(C.zero()) is none
+}
+
 Int is Cost {
   fn zero() -> Int { 0 }
   fn plus(self, later: Int) -> Int? { @checked_add(later) }

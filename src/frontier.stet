@@ -2,7 +2,7 @@
 
 part frontier_proofs, meeting_proofs, course_proofs
 
-import ../wayfinder { Cost, Route, SearchError, Step }
+import ../wayfinder { Cost, Route, SearchError, Step, is_closed }
 import ./budget { Budget }
 import ./promises {
   Ending, Problem, always_answers, extended, has_no_repeats, is_associative, is_lawful, is_no_more,
@@ -415,7 +415,8 @@ fn Frontier.follow(edit self, from: Size, step: Step<N, C>) -> Size? {
   }
 
   cost = sum else {
-    @has_overflowed = true
+    // No sum with a closed step fits, but no route is lost by it.
+    if not is_closed(step.cost) { @has_overflowed = true }
     return none
   }
 
