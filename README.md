@@ -79,7 +79,7 @@ These hold on any graph and through any pauses, if your functions give the same 
 
 **What they suppose.** All but those on pausing suppose that costs are ranked, that adding zero changes nothing, and that addition preserves order and never panics. Those about `bidirectional`, and those that mention estimates, also suppose that addition is associative. That's all proved of Int, u32, u64 and Duration. For your own cost type, it's up to you. `bidirectional` also needs `incoming` to list the same steps as `outgoing`.
 
-It isn't true of floats. With those, what's proved is the part on pausing, and that a route from `dijkstra` or `a_star` follows your steps and costs what they add up to.
+It isn't true of floats. With those, what's proved is the part on pausing, and that a route from `dijkstra` or `a_star` follows your steps and costs what they add up to. So such a route never takes an infinite step, which is proved of F32 and F64, with Int nodes. It's also proved that positive infinity is the only float that counts as closed, and that no cost does if its type keeps the laws above.
 
 ## What's only tested
 All three methods, and the whole list of alternatives, are compared with exhaustive search on thousands of graphs, both dense ones of up to 8 nodes and long ones of up to 60. That's done with six kinds of cost, including one whose addition isn't commutative, one that overflows and one that rounds. These rest on the tests alone:

@@ -2,7 +2,7 @@
 // that it's given, so these call each search on an arbitrary graph.
 
 import ./src/promises { Ending, Problem, is_associative, is_lawful, ranking_grows }
-import ./wayfinder { AStar, Bidirectional, Cost, Ranking, Route, SearchError, Step }
+import ./wayfinder { AStar, Bidirectional, Cost, Ranking, Route, SearchError, Step, is_closed }
 
 pub data Graph { steps: Map<Int, List<Step<Int, Int>>> }
 
@@ -281,4 +281,35 @@ pub proof fn built_in_costs_are_lawful() {
     and is_associative<u32>()
     and is_associative<u64>()
     and is_associative<Duration>()
+}
+
+// Positive infinity closes a step. No other float does, and nor does any lawful cost.
+pub proof fn only_infinity_is_closed<C: Cost>(cost: C, wide: F64, narrow: F32) {
+  claim is_closed(wide) == (wide == F64.infinity())
+  claim is_closed(narrow) == (narrow == F32.infinity())
+  claim if is_lawful<C>() { not is_closed(cost) }
+}
+
+// A route never crosses the water. `dijkstra` and `a_star` promise `has_route` even of floats, and
+// such a route has a finite step from each of its nodes to the next.
+pub proof fn no_route_takes_an_infinite_step(wide: Problem<Int, F64>, narrow: Problem<Int, F32>) {
+  claim every route: Route<Int, F64> {
+    if wide.has_route(route) {
+      every i in 1..route.nodes.size {
+        any step in wide.steps_from(route.nodes[i - 1]) {
+          step.node == route.nodes[i] and step.cost.is_finite()
+        }
+      }
+    }
+  }
+
+  claim every route: Route<Int, F32> {
+    if narrow.has_route(route) {
+      every i in 1..route.nodes.size {
+        any step in narrow.steps_from(route.nodes[i - 1]) {
+          step.node == route.nodes[i] and step.cost.is_finite()
+        }
+      }
+    }
+  }
 }

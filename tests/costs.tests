@@ -24,6 +24,13 @@ test "a sum that doesn't fit is none" {
   expect total([Duration.from_ms(Int.max_value()), 1us]) is none
 }
 
+fn never_adds_up<C: Cost>(a: C, b: C) -> Bool { a.plus(b) is none and b.plus(a) is none }
+
+test "no sum with an infinite float fits, on either side" {
+  expect never_adds_up(F64.infinity(), each(0.0, 1.0, F64.max_value(), F64.infinity()))
+  expect never_adds_up(F32.infinity(), each(F32(0), F32(1), F32.max_value(), F32.infinity()))
+}
+
 fn is_ranked<C: Cost>(low: C, high: C) -> Bool {
   low.is_at_most(low) and low.is_at_most(high) and not high.is_at_most(low)
 }
