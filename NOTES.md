@@ -1,9 +1,7 @@
 # Notes
 
 ## Open questions about the spec
-- **May an alternative pass through one goal on its way to another?** We say no: a route ends at the first goal that it reaches, since a traveler who has arrived has no use for the rest.
-- **Are two steps between the same pair of nodes two alternatives?** We say no: a route is its list of nodes, and takes the cheapest step between each pair. To tell a bus from a train, put that in the node.
-- **Does a node have to be ordered?** We ask only that it can be a Map's key, which also lets in variants and plain records. Every ordered type qualifies except one that holds a float.
+None.
 
 ## Rules that must always hold
 These suppose that costs are non-negative, that addition is associative and preserves order, and that estimates never overshoot. They don't suppose that addition is commutative, or that it can be undone.
@@ -17,6 +15,9 @@ These suppose that costs are non-negative, that addition is associative and pres
 7. Giving a step an infinite cost is the same as leaving it out, whichever call I use and however I pause it.
 
 ## Other rules that a user would notice
+- A route ends at the first goal that it reaches, so no alternative passes through one goal on its way to another.
+- Parallel steps make one alternative, by the cheapest of them, since a route is its list of nodes. To tell a bus from a train, put that in the node.
+- A node need only be a Map's key, which lets in variants and plain records. Every ordered type qualifies except one that holds a float.
 - The same call always gives the same route. Among nodes that tie, the one with the lowest estimate is expanded first, then the cheapest so far, and then the one that was reached first, so the order of a node's steps can decide between equal routes. Different methods may choose different ones.
 - Among alternatives that tie, the one that was found first is given first.
 - A start that's a goal gives a route of that one node, at zero cost, and no alternatives. No goals gives `:no_route`, and expands nothing.
