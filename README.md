@@ -92,4 +92,4 @@ All three methods, and the whole list of alternatives, are compared with exhaust
 - How much memory alternatives take.
 - With floats, that a route is the cheapest to within rounding, that a NaN or negative estimate counts as zero, and that an infinite one hides no route.
 
-The package's indexes are checked at run time wherever they aren't proved. test/large.stet crosses a grid of a million cells by each method, which takes about half a second and 100 MB. It also checks 300 alternatives of 12,500 steps against their known costs.
+The package's indexes are checked at run time wherever they aren't proved. test/large.stet crosses a grid of a million cells by each method, which takes about half a second and 100 MB. It also checks 300 alternatives of 12,500 steps against their known costs, and that a river of closed steps cuts off a goal on such a grid.

@@ -107,6 +107,22 @@ fn cross_a_million_cells() {
   confirm("pausing both ends changes nothing", two_way_resumed == two_way)
 }
 
+// A river runs down the last column but one.
+fn beside_a_river(cell: Cell, side: Int) -> List<Step<Cell, F32>> {
+  neighbors(cell, side).map(node => {
+    Step { node, cost: if node.0 == side - 2 { F32.infinity() } else { F32(toll(node)) } }
+  })
+}
+
+fn stop_at_a_river() {
+  side = 1000
+  outcome = timed("No route across a river", () => {
+    wayfinder.dijkstra((0, 0), [(side - 1, 0)], cell => beside_a_river(cell, side))
+  })
+
+  confirm("the river cuts off the goal", outcome is :no_route)
+}
+
 fn follow_a_million_steps() {
   route = timed("A route of a million steps", () => {
     found(wayfinder.dijkstra((0, 0), [(1_000_000, 0)], eastward))
@@ -179,6 +195,7 @@ fn rank_long_routes() {
 
 fn main() {
   cross_a_million_cells()
+  stop_at_a_river()
   follow_a_million_steps()
   think_for_a_million_frames()
   rank_alternatives()
