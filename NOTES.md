@@ -9,10 +9,12 @@ These suppose that costs are non-negative, that addition is associative and pres
 1. The route that I get is real: it leads from my start to one of my goals by my steps, never visits a node twice, and costs what those steps add up to.
 2. No route is cheaper than the one that I get, whichever method I choose, even if my estimates are inconsistent.
 3. I'm told that there's no route only when there is none. A pause is never mistaken for that.
-4. A call never expands more nodes than my budget, and pausing never changes the answer.
+4. A call never expands more nodes than my budget, and pausing never changes the answer, whether that's a route or a list of them.
 5. Alternatives come cheapest first, with none repeated and none skipped.
 6. A negative step that a search meets, or a cost too large for its type, never silently gives me a wrong answer. If my only routes have finite steps whose sum is too large, I'm told `:overflow`, and never that there's no route.
 7. Giving a step an infinite cost is the same as leaving it out, whichever call I use and however I pause it.
+8. Every varied route that I'm offered is real, and the first is the cheapest. Each later one keeps to my ceiling, and to my overlap with every route before it.
+9. A candidate that keeps to my limits is never passed over for a costlier one, or left out of a list of varied routes that isn't full. A candidate is a loop-free route made of the cheapest way to a node, one step, and the cheapest way on to a goal.
 
 ## Other rules that a user would notice
 - A route ends at the first goal that it reaches, so no alternative passes through one goal on its way to another.
@@ -27,3 +29,5 @@ These suppose that costs are non-negative, that addition is associative and pres
 - A bidirectional search expands from each end in turn, so it ends if either end can reach only finitely many nodes.
 - A cost type of the user's own closes a step if the cost isn't negative, and `plus` returns none on adding zero to it, as a wrapper of F64 may for infinity. A type that keeps README.md's laws has no such cost.
 - A `resume` that fails returns no search, and a `cheapest_routes` that fails returns none of its routes. Keep a copy of the search to try again, or use `alternatives` to get routes one at a time.
+- `varied_routes` asks for its limits once, when it has the first route, and not at all if the count is 1 or the start is a goal.
+- If the limits could admit a second route, `varied_routes` explores all that's within the ceiling of either end before it chooses one. So a negative step anywhere there fails the whole call, and on an endless graph, only a budget ends a search whose ceiling is infinite.
