@@ -11,10 +11,11 @@ part src/bidirectional_proofs
 part src/bidirectional_course_proofs
 part src/alternatives
 part src/alternatives_proofs
+part src/varied
 
 import ./src/budget { Budget }
 import ./src/frontier {
-  Direction, Frontier, Progress, Stop, backward_label_has_met, better_meeting_is_first,
+  Direction, Expansion, Frontier, Progress, Stop, backward_label_has_met, better_meeting_is_first,
   drained_has_no_path, drained_has_no_walk, first_is_below_chain, first_is_cheapest,
   first_is_thrifty, forward_label_has_met, meeting_is_direct, meeting_is_real, no_cost_is_negative,
   origin_label, overflow_is_real, settled_is_cheapest, target_has_been_met, way_is_direct,
@@ -26,6 +27,7 @@ import ./src/promises {
   no_walk_overshoots, nodes_of, path_stays_within, paths_end_together, ranking_grows,
   something_stays_in, walk_is_path, walk_stays_within, way_leaves_fork,
 }
+import ./src/survey { Survey }
 
 // A step between the node that a function was asked about and `node`. If its cost is a float's
 // positive infinity, the step is closed, which is the same as leaving it out.

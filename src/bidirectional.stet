@@ -227,7 +227,10 @@ fn Bidirectional.could_improve(edit self) -> Bool {
     and not best.cost.is_at_most(least)
 }
 
-fn Bidirectional.expand_forward<N, C, E>(edit self, outgoing: fn(N) -> List<Step<N, C>> fails E) {
+fn Bidirectional.expand_forward<N, C, E>(
+  edit self,
+  outgoing: fn(N) -> List<Step<N, C>> fails E,
+) -> ignorable Expansion<N, C> {
   claim @expansions() == (old self).expansions() + 1
   claim never fails :overflow
   claim if fails and always_answers(outgoing) { fails :negative_step(_, _) }
@@ -241,7 +244,7 @@ fn Bidirectional.expand_forward<N, C, E>(edit self, outgoing: fn(N) -> List<Step
   }
 
   first_new = @forward.label_count()
-  @forward.expand(outgoing, _ => C.zero())
+  expansion = @forward.expand(outgoing, _ => C.zero())
   proof has_grown(old self, self)
   spec grown = self
   for label in first_new..@forward.label_count() {
@@ -258,9 +261,13 @@ fn Bidirectional.expand_forward<N, C, E>(edit self, outgoing: fn(N) -> List<Step
   }
 
   @turn = :backward
+  expansion
 }
 
-fn Bidirectional.expand_backward<N, C, E>(edit self, incoming: fn(N) -> List<Step<N, C>> fails E) {
+fn Bidirectional.expand_backward<N, C, E>(
+  edit self,
+  incoming: fn(N) -> List<Step<N, C>> fails E,
+) -> ignorable Expansion<N, C> {
   claim @expansions() == (old self).expansions() + 1
   claim never fails :overflow
   claim if fails and always_answers(incoming) { fails :negative_step(_, _) }
@@ -276,7 +283,7 @@ fn Bidirectional.expand_backward<N, C, E>(edit self, incoming: fn(N) -> List<Ste
   }
 
   first_new = @backward.label_count()
-  @backward.expand(incoming, _ => C.zero())
+  expansion = @backward.expand(incoming, _ => C.zero())
   proof has_grown(old self, self)
   spec grown = self
   for label in first_new..@backward.label_count() {
@@ -292,6 +299,7 @@ fn Bidirectional.expand_backward<N, C, E>(edit self, incoming: fn(N) -> List<Ste
   }
 
   @turn = :forward
+  expansion
 }
 
 // Keeps the meeting if it beats the best so far.

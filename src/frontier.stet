@@ -67,6 +67,9 @@ pub type Frontier<N: Key + Copy + Owned, C: Cost> {
 // A node on a route, with the whole cost of getting there.
 pub data Stop<N, C> { node: N, cost: C }
 
+// A label that has been expanded, and the steps that were listed for its node.
+pub data Expansion<N, C> { label: Size, steps: List<Step<N, C>> }
+
 // Why `search` stopped. A goal comes with the label that reached it.
 pub type Progress = reached(Size) | exhausted | out_of_budget
 
@@ -158,6 +161,9 @@ pub fn Frontier.has_tried_everything(self) -> Bool { @queue.is_empty() and not @
 pub fn Frontier.node(self, label: Size) -> read N { @cheapest.key_at(@labels[label].position) }
 
 pub fn Frontier.cost(self, label: Size) -> read C { @labels[label].cost }
+
+// Returns the label before this one on its way, which is always an older one.
+pub fn Frontier.parent(self, label: Size) -> Size? { @labels[label].parent }
 
 // Returns the labels that lead from the origin to this one, in that order.
 fn Frontier.trail(self, label: Size) -> List<Size> {
@@ -300,12 +306,23 @@ pub fn Frontier.next(edit self) -> Size? {
   }
 }
 
+// Whether the label to expand next costs at most `ceiling`. Labels for any of `ends` are dropped
+// on the way, so that no way passes through one of those.
+pub fn Frontier.has_next_within(edit self, ceiling: C, ends: Set<N>) -> Bool {
+  while @next() is some(label) and @cost(label).is_at_most(ceiling) {
+    if not ends.has(@node(label)) { return true }
+    @queue.pop(comes_before)
+  }
+
+  false
+}
+
 // Takes the next label off the queue, and follows each step from its node.
 pub fn Frontier.expand<N, C, E>(
   edit self,
   steps: fn(N) -> List<Step<N, C>> fails E,
   estimate: fn(N) -> C fails E,
-) fails E | SearchError<N> {
+) -> ignorable Expansion<N, C> fails E | SearchError<N> {
   claim @grew_from(old self)
   claim @asked.size == old @asked.size + 1
   claim never fails :overflow
@@ -378,6 +395,8 @@ pub fn Frontier.expand<N, C, E>(
     expansion_is_complete(old self, self, entry.label, problem)
     expansion_is_thrifty(old self, self, entry.label)
   }
+
+  Expansion { label: entry.label, steps: listed }
 }
 
 // Takes a step from a label's node. Returns the new label, if that's the best way so far.

@@ -1,0 +1,133 @@
+// Chooses varied routes from a part of a graph that has been explored from both ends.
+
+import ../wayfinder { Cost, Limits, Route, Step }
+import ./frontier { Direction, Frontier }
+
+pub data Survey<N: Key + Copy + Owned, C: Cost> {
+  forward: Frontier<N, C>,
+  backward: Frontier<N, C>,
+  // The cheapest step from one node to another, of all that either side saw.
+  steps: Map<(N, N), C>,
+  goals: Set<N>,
+}
+
+// The way to a forward label, one step, and the way on from a backward label. It may have a loop,
+// and several may make the same route.
+type Candidate<C> { ahead: Size, step: C, behind: Size, cost: C }
+
+// Returns `first`, and then each candidate that keeps to the limits, until there are `count`.
+pub fn Survey.choose(
+  self,
+  take first: Route<N, C>,
+  limits: Limits<C>,
+  count: Size,
+) -> List<Route<N, C>> {
+  var routes: List<Route<N, C>> = [first], waiting = @candidates(limits.ceiling)
+  while routes.size < count {
+    @sift(edit waiting, routes[routes.size - 1].nodes, limits.overlap)
+    routes.push(@take_cheapest(edit waiting, routes) else break)
+  }
+
+  routes
+}
+
+// Returns the candidates that cost at most `ceiling`, with the cheapest last.
+fn Survey.candidates(self, ceiling: C) -> List<Candidate<C>> {
+  var candidates = List<Candidate<C>>()
+  for (from, to), step in @steps {
+    candidate = @candidate(from, to, step) else continue
+    if candidate.cost.is_at_most(ceiling) { candidates.push(candidate) }
+  }
+
+  candidates.sort_with((a, b) => comes_before(b, a))
+  candidates
+}
+
+// Returns the candidate that's made with a step, if there's one whose cost fits.
+fn Survey.candidate(self, from: N, to: N, step: C) -> Candidate<C>? {
+  if @goals.has(from) { return none }
+  ahead = try @forward.label_of(from)
+  behind = try @backward.label_of(to)
+  cost = try (try @forward.cost(ahead).plus(step)).plus(@backward.cost(behind))
+  Candidate { ahead, step, behind, cost }
+}
+
+// Ties go by the labels, since a closed step can change the order of `steps`, but not of those.
+fn comes_before<C: Cost>(a: Candidate<C>, b: Candidate<C>) -> Bool {
+  if not b.cost.is_at_most(a.cost) { return true }
+  a.cost.is_at_most(b.cost) and (a.ahead, a.behind) < (b.ahead, b.behind)
+}
+
+// Removes candidates until one makes a route that has no loop and isn't listed.
+fn Survey.take_cheapest(
+  self,
+  edit waiting: List<Candidate<C>>,
+  listed: [Route<N, C>],
+) -> Route<N, C>? {
+  while waiting.pop() is some(candidate) {
+    nodes =
+      @forward.route(candidate.ahead).nodes + @backward.route(candidate.behind).nodes.reversed()
+    if Set.of(nodes).size == nodes.size and not listed.any(route => route.nodes == nodes) {
+      return Route { nodes, cost: candidate.cost }
+    }
+  }
+
+  none
+}
+
+// Drops the candidates that share more than `overlap` with a route. It takes one pass over each
+// side and one over the candidates, however long their routes are.
+fn Survey.sift(self, edit waiting: List<Candidate<C>>, route: [N], overlap: C) {
+  var onward = Map<N, Step<N, C>>()
+  for at in 1..route.size {
+    onward[route[at - 1]] = Step { node: route[at], cost: @steps[(route[at - 1], route[at])] }
+  }
+
+  before = shares(@forward, :forward, onward)
+  after = shares(@backward, :backward, onward)
+  waiting.retain(candidate => {
+    Candidate { ahead, behind, .. } = candidate
+    between = Share<C>.of_step(@forward.node(ahead), @backward.node(behind), onward)
+    share = before[ahead].then(between).then(after[behind])
+    share.cost is some(cost) and cost.is_at_most(overlap)
+  })
+}
+
+// What some steps have in common with a route. The cost is none if it doesn't fit.
+type Share<C: Cost> { cost: C? }
+
+fn Share.nothing() -> Share<C> { Share { cost: C.zero() } }
+
+// `onward` has the route's step from each of its nodes.
+fn Share.of_step<C, N: Key + Copy + Owned>(from: N, to: N, onward: Map<N, Step<N, C>>) -> Share<C> {
+  if onward.get(from) is some(step) and step.node == to { return Share { cost: step.cost } }
+  Share.nothing()
+}
+
+fn Share.then(self, later: Share<C>) -> Share<C> {
+  cost = if @cost is some(front) and later.cost is some(back) { front.plus(back) } else { none }
+  Share { cost }
+}
+
+// Returns what each label's way shares with a route.
+fn shares<N: Key + Copy + Owned, C: Cost>(
+  side: Frontier<N, C>,
+  direction: Direction,
+  onward: Map<N, Step<N, C>>,
+) -> List<Share<C>> {
+  var totals = List<Share<C>>()
+  for label in 0..side.label_count() {
+    parent = side.parent(label) else {
+      totals.push(Share.nothing())
+      continue
+    }
+
+    totals.push(match direction {
+      :forward => totals[parent].then(Share.of_step(side.node(parent), side.node(label), onward))
+      :backward =>
+        Share<C>.of_step(side.node(label), side.node(parent), onward).then(totals[parent])
+    })
+  }
+
+  totals
+}
