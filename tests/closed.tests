@@ -2,12 +2,13 @@
 
 import random
 import wayfinder {
-  Cost, Route, SearchError, a_star, alternatives, bidirectional, cheapest_routes, dijkstra,
+  Cost, Limits, Route, SearchError, a_star, alternatives, bidirectional, cheapest_routes, dijkstra,
 }
 import ./alternatives as rankings { Ranked, collect, rank_all }
 import ./graphs { Edge, Graph }
 import ./methods { Method, Questions, Spy, answer_of }
 import ./model { Answer, Puzzle, Shape }
+import ./offers { offer, offer_with }
 
 const infinite = F64.infinity()
 
@@ -234,4 +235,22 @@ fn watch_cheapest_routes<C: Cost>(puzzle: Puzzle<C>, count: Size) -> Watched<C> 
 
 test "closed steps change neither a ranking, its expansions nor its pauses" {
   if each(true, false) { check_any_ranking<F64>() } else { check_any_ranking<F32>() }
+}
+
+fn check_any_varied<C: FloatCost>() {
+  seed = each(0..600)
+  puzzle = open_puzzle<C>(each(Terrain.all), seed)
+  var rng = random.new(u64(seed) + 1)
+  flooded = Puzzle { ..puzzle, graph: with_closed_steps(puzzle, edit rng) }
+  backward = with_closed_steps(puzzle, edit rng)
+  limits = Limits { ceiling: C.nearest(infinite), overlap: C.nearest(each(2.0, infinite)) }
+
+  var open = each(Spy {}, Spy.with_small_budgets(seed)), closed = copy open
+  expect offer_with(edit closed, flooded, backward, 9, _ => limits)
+    == offer(edit open, puzzle, 9, _ => limits)
+  expect closed == open
+}
+
+test "closed steps change neither varied routes, their expansions nor their pauses" {
+  if each(true, false) { check_any_varied<F64>() } else { check_any_varied<F32>() }
 }

@@ -1,10 +1,12 @@
 // Checks what each search reports when a step is negative, or the caller's function fails.
 
-import wayfinder { Step, a_star, alternatives, bidirectional, cheapest_routes, dijkstra }
+import wayfinder {
+  Limits, Step, a_star, alternatives, bidirectional, cheapest_routes, dijkstra, varied_routes,
+}
 import ./methods { Questions }
 import ./model { Puzzle, Shape }
 
-type Call = dijkstra | a_star | bidirectional | alternatives | cheapest_routes
+type Call = dijkstra | a_star | bidirectional | alternatives | cheapest_routes | varied_routes
 
 fn search(call: Call, puzzle: Puzzle<Int>, edit ahead: Questions, edit behind: Questions) {
   Puzzle { graph, start, goals } = puzzle
@@ -18,6 +20,14 @@ fn search(call: Call, puzzle: Puzzle<Int>, edit ahead: Questions, edit behind: Q
       goals,
       n => ahead.note(n, graph.outgoing(n)),
       n => behind.note(n, graph.incoming(n)),
+    )
+    :varied_routes => _ = varied_routes(
+      start,
+      goals,
+      n => ahead.note(n, graph.outgoing(n)),
+      n => behind.note(n, graph.incoming(n)),
+      5,
+      cheapest => Limits { ceiling: 2 * cheapest, overlap: cheapest },
     )
   }
 }
