@@ -25,7 +25,7 @@ pub fn Survey.choose(
   var routes: List<Route<N, C>> = [first], waiting = @candidates(limits.ceiling)
   while routes.size < count {
     @sift(edit waiting, routes[routes.size - 1].nodes, limits.overlap)
-    routes.push(@take_cheapest(edit waiting, routes) else break)
+    routes.push(@take_cheapest(edit waiting) else break)
   }
 
   routes
@@ -52,24 +52,19 @@ fn Survey.candidate(self, from: N, to: N, step: C) -> Candidate<C>? {
   Candidate { ahead, step, behind, cost }
 }
 
-// Ties go by the labels, since a closed step can change the order of `steps`, but not of those.
+// Ties go to the older labels, which puts a route before any that adds a loop to it. The order of
+// `steps` wouldn't do, since a closed step can change that.
 fn comes_before<C: Cost>(a: Candidate<C>, b: Candidate<C>) -> Bool {
   if not b.cost.is_at_most(a.cost) { return true }
   a.cost.is_at_most(b.cost) and (a.ahead, a.behind) < (b.ahead, b.behind)
 }
 
-// Removes candidates until one makes a route that has no loop and isn't listed.
-fn Survey.take_cheapest(
-  self,
-  edit waiting: List<Candidate<C>>,
-  listed: [Route<N, C>],
-) -> Route<N, C>? {
+// Removes candidates until one makes a route that has no loop.
+fn Survey.take_cheapest(self, edit waiting: List<Candidate<C>>) -> Route<N, C>? {
   while waiting.pop() is some(candidate) {
     nodes =
       @forward.route(candidate.ahead).nodes + @backward.route(candidate.behind).nodes.reversed()
-    if Set.of(nodes).size == nodes.size and not listed.any(route => route.nodes == nodes) {
-      return Route { nodes, cost: candidate.cost }
-    }
+    if Set.of(nodes).size == nodes.size { return Route { nodes, cost: candidate.cost } }
   }
 
   none
@@ -77,6 +72,11 @@ fn Survey.take_cheapest(
 
 // Drops the candidates that share more than `overlap` with a route. It takes one pass over each
 // side and one over the candidates, however long their routes are.
+//
+// It also drops those that share as many steps as the route has, since each is the same route or
+// has a loop. That spares `take_cheapest` from building routes with loops. Such a route without its
+// loop is an earlier candidate that shares no more, so either both are dropped or that one's
+// chosen.
 fn Survey.sift(self, edit waiting: List<Candidate<C>>, route: [N], overlap: C) {
   var onward = Map<N, Step<N, C>>()
   for at in 1..route.size {
@@ -89,24 +89,27 @@ fn Survey.sift(self, edit waiting: List<Candidate<C>>, route: [N], overlap: C) {
     Candidate { ahead, behind, .. } = candidate
     between = Share<C>.of_step(@forward.node(ahead), @backward.node(behind), onward)
     share = before[ahead].then(between).then(after[behind])
-    share.cost is some(cost) and cost.is_at_most(overlap)
+    share.steps < route.size - 1 and share.cost is some(cost) and cost.is_at_most(overlap)
   })
 }
 
-// What some steps have in common with a route. The cost is none if it doesn't fit.
-type Share<C: Cost> { cost: C? }
+// How many of a way's steps a route also takes, and what they cost, or none if that doesn't fit.
+type Share<C: Cost> { steps: Int, cost: C? }
 
-fn Share.nothing() -> Share<C> { Share { cost: C.zero() } }
+fn Share.nothing() -> Share<C> { Share { steps: 0, cost: C.zero() } }
 
 // `onward` has the route's step from each of its nodes.
 fn Share.of_step<C, N: Key + Copy + Owned>(from: N, to: N, onward: Map<N, Step<N, C>>) -> Share<C> {
-  if onward.get(from) is some(step) and step.node == to { return Share { cost: step.cost } }
+  if onward.get(from) is some(step) and step.node == to {
+    return Share { steps: 1, cost: step.cost }
+  }
+
   Share.nothing()
 }
 
 fn Share.then(self, later: Share<C>) -> Share<C> {
   cost = if @cost is some(front) and later.cost is some(back) { front.plus(back) } else { none }
-  Share { cost }
+  Share { steps: @steps + later.steps, cost }
 }
 
 // Returns what each label's way shares with a route.

@@ -1,6 +1,6 @@
 // Runs each search at a size that the other tests don't reach, and prints how long it took.
 
-import wayfinder { AStar, Outcome, Route, Step }
+import wayfinder { AStar, Limits, Outcome, Route, Step }
 
 type Cell = (Int, Int)
 
@@ -193,6 +193,121 @@ fn rank_long_routes() {
   confirm("none is given twice", Set.of(routes.map(route => route.nodes)).size == 300)
 }
 
+// A square grid. Beyond it, two two-way roads of so many steps lead away from its first corner.
+data Town { side: Int, road: Int = 0 }
+
+fn Town.neighbors(self, cell: Cell) -> List<Cell> {
+  var cells = neighbors(cell, @side)
+  (x, y) = cell
+  if y == 0 and -@road < x <= 0 { cells.push((x - 1, 0)) }
+  if x == 0 and -@road < y <= 0 { cells.push((0, y - 1)) }
+  if x < -1 { cells.push((x + 1, 0)) }
+  if y < -1 { cells.push((0, y + 1)) }
+  cells
+}
+
+fn town_toll(cell: Cell) -> Int {
+  if cell.0 < 0 or cell.1 < 0 { 1 } else { toll(cell) }
+}
+
+// Asks for five routes. The limits are percentages of the cheapest one's cost.
+fn Town.vary(
+  self,
+  start: Cell,
+  goal: Cell,
+  percent: Limits<Int>,
+  budget: Size? = none,
+) -> List<Route<Cell, Int>> {
+  var selection = wayfinder.varied_routes(
+    start,
+    [goal],
+    cell => @outgoing(cell),
+    cell => @incoming(cell),
+    5,
+    cheapest => scaled(percent, cheapest),
+    budget,
+  )
+
+  while selection is :paused(search) {
+    selection = search.resume(
+      cell => @outgoing(cell),
+      cell => @incoming(cell),
+      cheapest => scaled(percent, cheapest),
+      budget,
+    )
+  }
+
+  :found(routes) = selection else fail Mismatch { check: "varied routes are found" }
+  routes
+}
+
+fn Town.outgoing(self, cell: Cell) -> List<Step<Cell, Int>> {
+  @neighbors(cell).map(node => Step { node, cost: town_toll(node) })
+}
+
+fn Town.incoming(self, cell: Cell) -> List<Step<Cell, Int>> {
+  @neighbors(cell).map(node => Step { node, cost: town_toll(cell) })
+}
+
+fn scaled(percent: Limits<Int>, cost: Int) -> Limits<Int> {
+  Limits { ceiling: cost * percent.ceiling / 100, overlap: cost * percent.overlap / 100 }
+}
+
+fn shared_toll(route: [Cell], other: [Cell]) -> Int {
+  taken = Set.of(List.filled_by(other.size - 1, at => (other[at], other[at + 1])))
+  var total = 0
+  for at in 1..route.size {
+    if taken.has((route[at - 1], route[at])) { total += toll(route[at]) }
+  }
+
+  total
+}
+
+fn vary_routes() {
+  town = Town { side: 300 }
+  start = (0, 0)
+  goal = (299, 299)
+  percent = Limits { ceiling: 125, overlap: 50 }
+  routes = timed("5 varied routes across 90,000 cells", () => town.vary(start, goal, percent))
+  confirm("there are five", routes.size == 5)
+
+  limits = scaled(percent, routes[0].cost)
+  for at, route in routes {
+    confirm("each costs its tolls", route.cost == route.nodes[1..].sum(toll))
+    confirm("each keeps to the ceiling", route.cost <= limits.ceiling)
+    for earlier in routes[..at] {
+      confirm(
+        "each keeps to the overlap",
+        shared_toll(route.nodes, earlier.nodes) <= limits.overlap,
+      )
+    }
+  }
+
+  resumed = timed("The same, pausing after each node", () => town.vary(start, goal, percent, 1))
+  confirm("pausing doesn't change the list", resumed == routes)
+
+  apart = timed("The same, with no overlap allowed", () => {
+    town.vary(start, goal, Limits { ceiling: 1000, overlap: 0 })
+  })
+
+  confirm("only two streets leave a corner", apart.size <= 2)
+}
+
+// Overlap rules out none of these candidates. Each is the first route, or that with a loop. It
+// would take many minutes to build them all and see.
+fn turn_down_loops() {
+  loose = Limits { ceiling: 1_000_000, overlap: 1_000_000 }
+  beside = timed("No varied route through a dead end of 90,000 cells", () => {
+    Town { side: 300, road: 1 }.vary((0, -1), (-1, 0), loose)
+  })
+
+  along = timed("No varied route along a road of 100,000 steps", () => {
+    Town { side: 1, road: 50_000 }.vary((0, -50_000), (-50_000, 0), loose)
+  })
+
+  confirm("a road has one route", beside.size == 1 and along.size == 1)
+}
+
 fn main() {
   cross_a_million_cells()
   stop_at_a_river()
@@ -200,4 +315,6 @@ fn main() {
   think_for_a_million_frames()
   rank_alternatives()
   rank_long_routes()
+  vary_routes()
+  turn_down_loops()
 }

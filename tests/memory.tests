@@ -2,7 +2,7 @@
 
 import random
 import tasks
-import wayfinder { Step, cheapest_routes }
+import wayfinder { Limits, Step, cheapest_routes, varied_routes }
 
 fn hop_or_skip(node: Int) -> List<Step<Int, Int>> {
   if node >= 1000 { return [] }
@@ -37,4 +37,21 @@ test "a ranking's memory is in proportion to the graph and the routes that it gi
   limits = tasks.Limits { memory: bytes_per_node * road.length * (road.lanes + count) }
   routes = tasks.isolated(limits, () => cheapest_routes((0, 0), goals, at => road.steps(at), count))
   expect routes.size == count
+}
+
+// A step leads from `first` to each number up to 2,000, and from each of those to `last`.
+fn fan(node: Int, first: Int, last: Int) -> List<Step<Int, Int>> {
+  if node != first { return [Step { node: last, cost: node }] }
+  List.filled_by(2000, at => Step { node: at + 1, cost: at + 1 })
+}
+
+test "varied routes take no memory for each pair of a route and a node" {
+  routes = tasks.isolated(limits: tasks.Limits { memory: 2 << 20 }, () => {
+    limits = Limits { ceiling: 4000, overlap: 0 }
+    selection = varied_routes(0, [-1], n => fan(n, 0, -1), n => fan(n, -1, 0), 500, _ => limits)
+    :found(found) = take selection else panic("there are routes")
+    found
+  })
+
+  expect routes.map(route => route.cost) == List.filled_by(500, at => 2 * (at + 1))
 }

@@ -133,3 +133,9 @@ test "a start that's a goal is the only route" {
   expect search(town, _ => Limits { ceiling: 999, overlap: 999 }, goals: [9, 0])
     == found<Int>([([0], 0)])
 }
+
+test "a loop that costs nothing hides no route" {
+  edges = [(0, 9, 1), (2, 1, 0), (1, 2, 0), (1, 1, 0), (0, 1, 1), (1, 9, 1), (1, 0, 0)]
+  expect search(edges, _ => Limits { ceiling: 9, overlap: 9 })
+    == found<Int>([([0, 9], 1), ([0, 1, 9], 2)])
+}
