@@ -1,5 +1,5 @@
 # wayfinder
-Finds the cheapest route from a start to any of several goals, in a graph that is discovered as the search goes. It has Dijkstra's search, A* and bidirectional search, and ranks alternative routes by Yen's algorithm. Any of them can pause and resume.
+Finds the cheapest route from a start to any of several goals, in a graph that is discovered as the search goes. It has Dijkstra's search, A* and bidirectional search, ranks alternative routes by Yen's algorithm, and offers varied routes that really differ. Any of them can pause and resume.
 
 Add it to your program with `stet add PATH/TO/wayfinder local/wayfinder`.
 
@@ -36,6 +36,7 @@ demo/game.stet spreads A* across a game's frames, and demo/journeys.stet offers 
 | `bidirectional(start, goals, outgoing, incoming)` | The same. `incoming` lists the steps into a node, each with the node that it comes from. |
 | `alternatives(start, goals, steps)` | `:found(route, search)`, `:no_route` or `:paused(search)`. Resume the search for the next cheapest loop-free route. |
 | `cheapest_routes(start, goals, steps, count)` | A list of the first `count` alternatives. |
+| `varied_routes(start, goals, outgoing, incoming, count, limits)` | `:found(routes)`, `:no_route` or `:paused(search)`. See Varied routes, below. |
 
 A route has its `nodes`, from the start to the first goal that it reaches, and its `cost`. Each alternative after the first takes up to one search for each node of the route before it, and memory in proportion to that route.
 
@@ -54,6 +55,45 @@ If you keep a search in a field between frames, move it out to resume it, as in 
 **Failures.** A call fails with a `SearchError` of your node type, or with whatever your own functions fail with. If one of those runs a search of its own, catch that search's `SearchError`, or it will look like this one's.
 - `:negative_step(from, to)` means that the search met a step that costs less than zero, as negative infinity does, or is NaN. A search can't report one that it never meets, and its route may then not be the cheapest.
 - `:overflow` means that no route that's left has a cost that fits its type, and that the search skipped a step for that reason. A step that overflows doesn't stop it from finding a cheaper route, and a closed step isn't an overflow.
+
+## Varied routes
+On a street map, the next cheapest routes are usually the cheapest one with tiny changes. Choose `varied_routes` to offer someone real choices, and `alternatives` or `cheapest_routes` if you need every route in order, with none skipped.
+
+```stet
+import local/wayfinder { Limits, Step }
+
+// One-way streets, as from, to and cost.
+const streets: List<(Int, Int, Int)> =
+  [(0, 1, 40), (1, 2, 20), (2, 9, 40), (1, 3, 10), (3, 2, 11), (0, 5, 60), (5, 9, 60)]
+
+fn outgoing(node: Int) -> List<Step<Int, Int>> {
+  streets.filter(street => street.0 == node).map(((_, to, cost)) => Step { node: to, cost })
+}
+
+fn incoming(node: Int) -> List<Step<Int, Int>> {
+  streets.filter(street => street.1 == node).map(((from, _, cost)) => Step { node: from, cost })
+}
+
+// A route may cost a quarter more than the cheapest, and share half of that cost with another.
+fn limits(cheapest: Int) -> Limits<Int> {
+  Limits { ceiling: cheapest + cheapest / 4, overlap: cheapest / 2 }
+}
+
+fn main() {
+  if wayfinder.varied_routes(0, [9], outgoing, incoming, 5, limits) is :found(routes) {
+    // [0, 1, 2, 9] costs 100, and [0, 5, 9] costs 120. [0, 1, 3, 2, 9] is too like the first.
+    for route in routes { Console.print("{route.nodes} costs {route.cost}") }
+  }
+}
+```
+
+The first route is a cheapest one, whatever the limits are. The rest come from **candidates**, which are loop-free routes in three parts: the cheapest way from the start to some node, one step, and the cheapest way on to a goal. Those are taken cheapest first, until there are `count` routes. One is added if it's new, costs at most the `ceiling`, and shares at most the `overlap` with each route before it. What it shares is the sum of its steps that the other route also takes, in the same direction, by the cheapest of any parallel steps. A limit that's negative or NaN admits no second route, and an infinite one is no limit.
+
+**Routes that it can't offer.** A route that makes two separate detours isn't a candidate, even if it keeps to your limits. Where ways tie, only one to each node and one from it is considered. And a cheap route is never left out to make room for two costlier ones. So a short list doesn't mean that no other route keeps to your limits.
+
+**Effort.** Each function is asked about a node once at most, and never about one that's further from its end than both the ceiling and the cheapest route's cost. A count of 1 is just a bidirectional search, and a count of 0 gives an empty list at once. Otherwise it explores all that's within the ceiling before it chooses, so on an endless graph, give it a finite one. Each route then takes one pass over the steps that it saw. Those passes expand nothing, so they all happen in the last call, whatever its budget is. To carry on after a pause, call `search.resume(outgoing, incoming, limits, budget)`.
+
+It fails as the other searches do, but only with `:overflow` if there's no first route. A later candidate whose cost doesn't fit is passed over.
 
 ## What's proved
 These hold on any graph and through any pauses, if your functions give the same answers each time, change nothing, use no ports and don't fail with a `SearchError` themselves. They're proved for any types of node and cost, and only of calls that return or fail. src/promises.stet has their exact words, and proved.stet puts the calls together.
@@ -89,7 +129,8 @@ All three methods, and the whole list of alternatives, are compared with exhaust
 - That every negative step which a search is shown is reported.
 - The order among ties, and that a search for one route asks each function about a node just once, unless A* reopens it. A flat estimate, or a consistent one of integers, reopens none.
 - That every call gives the same answers, expansions and pauses with closed steps as without them, and that finite floats whose sum is too large never give `:no_route` where there's a route. Both are tested for F32 and F64.
-- How much memory alternatives take.
+- How much memory alternatives and varied routes take.
+- All that's said above of varied routes.
 - With floats, that a route is the cheapest to within rounding, that a NaN or negative estimate counts as zero, and that an infinite one hides no route.
 
 The package's indexes are checked at run time wherever they aren't proved. test/large.stet crosses a grid of a million cells by each method, which takes about half a second and 100 MB. It also checks 300 alternatives of 12,500 steps against their known costs, and that a river of closed steps cuts off a goal on such a grid.
