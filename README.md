@@ -114,8 +114,8 @@ These hold on any graph and through any pauses, if your functions give the same 
 - Any other failure is one of your own functions'.
 
 **Pausing:**
-- A call that pauses has spent exactly its budget. The `resume` of `a_star` and of `bidirectional` never returns having expanded more nodes than that, and nor does a call that finds an alternative. It's only tested that the other calls keep to their budgets, and that your function is called just once for each expansion.
-- Whatever the budgets are, `a_star` and `bidirectional` end in the same way, with the very same route.
+- A call that pauses has spent exactly its budget. The `resume` of `a_star`, of `bidirectional` and of `varied_routes` never returns having expanded more nodes than that, and nor does a call that finds an alternative. It's only tested that the other calls keep to their budgets, and that your function is called just once for each expansion.
+- Whatever the budgets are, `a_star` and `bidirectional` end in the same way, with the very same route, and so does `varied_routes`, with the very same list.
 
 **What they suppose.** All but those on pausing suppose that costs are ranked, that adding zero changes nothing, and that addition preserves order and never panics. Those about `bidirectional`, and those that mention estimates, also suppose that addition is associative. That's all proved of Int, u32, u64 and Duration. For your own cost type, it's up to you. `bidirectional` also needs `incoming` to list the same steps as `outgoing`.
 
@@ -130,7 +130,7 @@ All three methods, and the whole list of alternatives, are compared with exhaust
 - The order among ties, and that a search for one route asks each function about a node just once, unless A* reopens it. A flat estimate, or a consistent one of integers, reopens none.
 - That every call gives the same answers, expansions and pauses with closed steps as without them, and that finite floats whose sum is too large never give `:no_route` where there's a route. Both are tested for F32 and F64.
 - How much memory alternatives and varied routes take.
-- All that's said above of varied routes.
+- All that's said above of varied routes, except on pausing.
 - With floats, that a route is the cheapest to within rounding, that a NaN or negative estimate counts as zero, and that an infinite one hides no route.
 
 The package's indexes are checked at run time wherever they aren't proved. test/large.stet crosses a grid of a million cells by each method, which takes about half a second and 100 MB. It also checks 300 alternatives of 12,500 steps against their known costs, and that a river of closed steps cuts off a goal on such a grid.

@@ -1,8 +1,10 @@
 // This file is only here for its proofs. A generic function is proved for the types and functions
 // that it's given, so these call each search on an arbitrary graph.
 
-import ./src/promises { Ending, Problem, is_associative, is_lawful, ranking_grows }
-import ./wayfinder { AStar, Bidirectional, Cost, Ranking, Route, SearchError, Step, is_closed }
+import ./src/promises { Ending, ListEnding, Problem, is_associative, is_lawful, ranking_grows }
+import ./wayfinder {
+  AStar, Bidirectional, Cost, Limits, Ranking, Route, SearchError, Step, Varied, is_closed,
+}
 
 pub data Graph { steps: Map<Int, List<Step<Int, Int>>> }
 
@@ -272,6 +274,72 @@ fn bidirectional_ending<N: Key + Copy + Owned, C: Cost>(
 
 fn ending_of<N, C>(error: SearchError<N>) -> Ending<N, C> {
   if error is :overflow { :overflow } else { :failed }
+}
+
+// However `varied_routes` is paused, it ends in the same way, with the very same list.
+pub fn varied_routes_ignores_pauses<N: Key + Copy + Owned, C: Cost>(
+  start: N,
+  goals: [N],
+  outgoing: fn(N) -> List<Step<N, C>>,
+  incoming: fn(N) -> List<Step<N, C>>,
+  count: Size,
+  limits: fn(C) -> Limits<C>,
+  budgets: [Size],
+  others: [Size],
+) -> (ListEnding<N, C>, ListEnding<N, C>) {
+  claim identical(result.0, result.1)
+
+  first = Varied<N, C>.new(start, goals, count)
+  proof first.has_one_ending(outgoing, incoming, limits)
+  (
+    varied_ending(start, goals, outgoing, incoming, count, limits, budgets),
+    varied_ending(start, goals, outgoing, incoming, count, limits, others),
+  )
+}
+
+fn varied_ending<N: Key + Copy + Owned, C: Cost>(
+  start: N,
+  goals: [N],
+  outgoing: fn(N) -> List<Step<N, C>>,
+  incoming: fn(N) -> List<Step<N, C>>,
+  count: Size,
+  limits: fn(C) -> Limits<C>,
+  budgets: [Size],
+) -> ListEnding<N, C> {
+  spec first = Varied<N, C>.new(start, goals, count)
+  claim first.ends_in(result, outgoing, incoming, limits)
+
+  var selection = wayfinder.varied_routes(
+    start,
+    goals,
+    outgoing,
+    incoming,
+    count,
+    limits,
+    budgets.get(0),
+  ) catch error {
+    return if error is :overflow { :overflow } else { :failed }
+  }
+
+  var stage: Size = 1
+  loop {
+    invariant first.foretells(selection, outgoing, incoming, limits)
+
+    match take selection {
+      :found(routes) => return :found(routes)
+      :no_route => return :no_route
+      :paused(search) => selection = search.resume(
+        outgoing,
+        incoming,
+        limits,
+        budgets.get(stage),
+      ) catch error {
+        return if error is :overflow { :overflow } else { :failed }
+      }
+    }
+
+    stage += 1
+  }
 }
 
 // The promises about the cheapest route suppose this of a cost.

@@ -12,6 +12,7 @@ part src/bidirectional_course_proofs
 part src/alternatives
 part src/alternatives_proofs
 part src/varied
+part src/varied_course_proofs
 
 import ./src/budget { Budget }
 import ./src/frontier {
@@ -22,10 +23,10 @@ import ./src/frontier {
   way_is_real,
 }
 import ./src/promises {
-  Ending, Group, Problem, Way, always_answers, begins_with, bounds_are_ordered, failures_leave_fork,
-  has_no_repeats, is_among, is_lawful, is_no_more, is_route_along, no_path_back_is_no_path,
-  no_walk_overshoots, nodes_of, path_stays_within, paths_end_together, ranking_grows,
-  something_stays_in, walk_is_path, walk_stays_within, way_leaves_fork,
+  Ending, Group, ListEnding, Problem, Way, always_answers, begins_with, bounds_are_ordered,
+  failures_leave_fork, has_no_repeats, is_among, is_lawful, is_no_more, is_route_along,
+  no_path_back_is_no_path, no_walk_overshoots, nodes_of, path_stays_within, paths_end_together,
+  ranking_grows, something_stays_in, walk_is_path, walk_stays_within, way_leaves_fork,
 }
 import ./src/survey { Survey }
 

@@ -309,8 +309,11 @@ pub fn Frontier.next(edit self) -> Size? {
 // Whether the label to expand next costs at most `ceiling`. Labels for any of `ends` are dropped
 // on the way, so that no way passes through one of those.
 pub fn Frontier.has_next_within(edit self, ceiling: C, ends: Set<N>) -> Bool {
+  claim identical(self, Frontier { ..old self, queue: @queue })
+
   while @next() is some(label) and @cost(label).is_at_most(ceiling) {
     if not ends.has(@node(label)) { return true }
+    proof entries_are_ranked(@queue.items())
     @queue.pop(comes_before)
   }
 

@@ -267,6 +267,9 @@ pub spec fn Problem.allows_negative_step_from_both_ends(self, from: N, to: N) ->
 // How a search ends, after any pauses. `failed` is a negative step, or the caller's own failure.
 pub type Ending<N, C> = found(Route<N, C>) | no_route | overflow | failed
 
+// The same, of a search for varied routes.
+pub type ListEnding<N, C> = found(List<Route<N, C>>) | no_route | overflow | failed
+
 // The promise about a list of alternatives.
 pub spec fn Problem.has_ranking(self, routes: [Route<N, C>]) -> Bool {
   every i in 0..routes.size { @is_next(routes[..i], routes[i]) }

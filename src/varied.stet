@@ -45,20 +45,26 @@ pub fn varied_routes<N: Key + Copy + Owned, C: Cost, E>(
   limits: fn(C) -> Limits<C> fails E,
   budget: Size? = none,
 ) -> Selection<N, C> fails E | SearchError<N> {
-  if count == 0 { return :found([]) }
+  claim if succeeds and result is :paused(search) {
+    budget is some(limit) and search.expansions() == limit
+  }
 
-  var search = Varied<N, C>.new(start, goals, count)
-  search.turn = search.next_turn(limits)
-  search.resume(outgoing, incoming, limits, budget)
+  claim if succeeds {
+    Varied<N, C>.new(start, goals, count).foretells(result, outgoing, incoming, limits)
+  } else {
+    Varied<N, C>.new(start, goals, count)
+      .ends_in(if fails :overflow { :overflow } else { :failed }, outgoing, incoming, limits)
+  }
+
+  Varied<N, C>.new(start, goals, count).resume(outgoing, incoming, limits, budget)
 }
 
-fn Varied.new(start: N, goals: [N], count: Size) -> Varied<N, C> {
-  Varied {
-    starts: Set.of([start]),
-    goals: Set.of(goals),
-    count,
-    sides: Bidirectional.new(start, goals),
-  }
+internal fn Varied.new(start: N, goals: [N], count: Size) -> Varied<N, C> {
+  claim result.expansions() == 0
+
+  var sides = Bidirectional<N, C>.new(start, goals)
+  turn: Direction? = if count > 0 and sides.could_improve() { sides.turn } else { none }
+  Varied { starts: Set.of([start]), goals: Set.of(goals), count, sides, turn }
 }
 
 // Carries on with a new budget. The functions have to give the same answers as before.
@@ -69,14 +75,50 @@ pub fn Varied.resume<N, C, E>(
   limits: fn(C) -> Limits<C> fails E,
   budget: Size? = none,
 ) -> Selection<N, C> fails E | SearchError<N> {
-  var allowance = Budget { left: budget }
-  while @turn is some(side) {
-    if not allowance.spend() { return :paused(self) }
-    @expand(side, outgoing, incoming)
-    @turn = @next_turn(limits)
+  claim if succeeds and result is :paused(search) {
+    budget is some(limit) and search.expansions() == @expansions() + limit
   }
 
+  claim every first: Varied<N, C> {
+    if first.comes_to(self, outgoing, incoming, limits) {
+      if succeeds {
+        first.foretells(result, outgoing, incoming, limits)
+      } else {
+        first.ends_in(if fails :overflow { :overflow } else { :failed }, outgoing, incoming, limits)
+      }
+    }
+  }
+
+  var allowance = Budget { left: budget }
+  while @turn is some(side) {
+    invariant allowance.has_spent(Budget { left: budget }, @expansions() - (old self).expansions())
+    invariant every first: Varied<N, C> {
+      if first.comes_to(old self, outgoing, incoming, limits) {
+        first.comes_to(self, outgoing, incoming, limits)
+      }
+    }
+
+    if not allowance.spend() { return :paused(self) }
+    @take_turn(side, outgoing, incoming, limits)
+  }
+
+  // The claims above would allow a call that ignored its budget, and never paused.
+  prove if budget is some(limit) { @expansions() <= (old self).expansions() + limit }
   @finish()
+}
+
+fn Varied.take_turn<N, C, E>(
+  edit self,
+  side: Direction,
+  outgoing: fn(N) -> List<Step<N, C>> fails E,
+  incoming: fn(N) -> List<Step<N, C>> fails E,
+  limits: fn(C) -> Limits<C> fails E,
+) {
+  claim @expansions() == (old self).expansions() + 1
+  claim never fails :overflow
+
+  @expand(side, outgoing, incoming)
+  @turn = @next_turn(limits)
 }
 
 // Expands one side's next node, and keeps the steps that were listed for it.
@@ -109,6 +151,7 @@ fn keep_cheapest<N: Key + Copy + Owned, C: Cost>(edit seen: Map<(N, N), C>, pair
 
 // Decides which side to expand next, and asks for the limits once the first route is known.
 fn Varied.next_turn<N, C, E>(edit self, limits: fn(C) -> Limits<C> fails E) -> Direction? {
+  if @count == 0 { return none }
   if @brief is none {
     if @sides.could_improve() { return @sides.turn }
     first = @sides.route(try @sides.best)
@@ -127,6 +170,7 @@ fn Varied.next_turn<N, C, E>(edit self, limits: fn(C) -> Limits<C> fails E) -> D
 
 fn Varied.finish(take self) -> Selection<N, C> fails SearchError<N> {
   Varied { goals, count, sides, seen, brief, .. } = take self
+  if count == 0 { return :found([]) }
   if brief is some(Brief { first, limits }) {
     survey = Survey { forward: sides.forward, backward: sides.backward, steps: seen, goals }
     return :found(survey.choose(first, limits, count))
