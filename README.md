@@ -108,16 +108,22 @@ These hold on any graph and through any pauses, if your functions give the same 
 - If no step is negative, each is the cheapest loop-free route that hasn't been given yet.
 - `:no_route`, or a list that's shorter than `count`, means that every loop-free route has been given.
 
+**Varied routes,** from `varied_routes`:
+- Each is a real route in the same sense. There are at most `count`, and at least one unless that's 0.
+- If no step is negative, no route is cheaper than the first.
+- Each later one costs at most the ceiling that your function gave for the first one's cost.
+- `:no_route` means that no steps lead from the start to a goal.
+
 **Failures,** from any of them:
-- `:negative_step(from, to)` names a step that's really negative, and that the start leads to. For `bidirectional`, it may lead to a goal instead.
-- `:overflow` means that a sum really doesn't fit: the cost of some loop-free way from the start, plus one more step. No estimate can cause it. For `bidirectional`, the way may be from a goal. If no step is negative and no estimate overshoots, it also means that no route that's left has a cost that fits.
+- `:negative_step(from, to)` names a step that's really negative, and that the start leads to. For `bidirectional` and `varied_routes`, it may lead to a goal instead.
+- `:overflow` means that a sum really doesn't fit: the cost of some loop-free way from the start, plus one more step. No estimate can cause it. For `bidirectional` and `varied_routes`, the way may be from a goal. If no step is negative and no estimate overshoots, it also means that no route that's left has a cost that fits.
 - Any other failure is one of your own functions'.
 
 **Pausing:**
 - A call that pauses has spent exactly its budget. The `resume` of `a_star`, of `bidirectional` and of `varied_routes` never returns having expanded more nodes than that, and nor does a call that finds an alternative. It's only tested that the other calls keep to their budgets, and that your function is called just once for each expansion.
 - Whatever the budgets are, `a_star` and `bidirectional` end in the same way, with the very same route, and so does `varied_routes`, with the very same list.
 
-**What they suppose.** All but those on pausing suppose that costs are ranked, that adding zero changes nothing, and that addition preserves order and never panics. Those about `bidirectional`, and those that mention estimates, also suppose that addition is associative. That's all proved of Int, u32, u64 and Duration. For your own cost type, it's up to you. `bidirectional` also needs `incoming` to list the same steps as `outgoing`.
+**What they suppose.** All but those on pausing suppose that costs are ranked, that adding zero changes nothing, and that addition preserves order and never panics. Those about `bidirectional` or `varied_routes`, and those that mention estimates, also suppose that addition is associative. That's all proved of Int, u32, u64 and Duration. For your own cost type, it's up to you. `bidirectional` and `varied_routes` also need `incoming` to list the same steps as `outgoing`.
 
 It isn't true of floats. With those, what's proved is the part on pausing, and that a route from `dijkstra` or `a_star` follows your steps and costs what they add up to. So such a route never takes an infinite step, which is proved of F32 and F64, with Int nodes. It's also proved that positive infinity is the only float that counts as closed, and that no cost does if its type keeps the laws above.
 
@@ -130,7 +136,7 @@ All three methods, and the whole list of alternatives, are compared with exhaust
 - The order among ties, and that a search for one route asks each function about a node just once, unless A* reopens it. A flat estimate, or a consistent one of integers, reopens none.
 - That every call gives the same answers, expansions and pauses with closed steps as without them, and that finite floats whose sum is too large never give `:no_route` where there's a route. Both are tested for F32 and F64.
 - How much memory alternatives and varied routes take.
-- All that's said above of varied routes, except on pausing.
+- Which candidates `varied_routes` chooses, and which nodes it asks about.
 - With floats, that a route is the cheapest to within rounding, that a NaN or negative estimate counts as zero, and that an infinite one hides no route.
 
 The package's indexes are checked at run time wherever they aren't proved. test/large.stet crosses a grid of a million cells by each method, which takes about half a second and 100 MB. It also checks 300 alternatives of 12,500 steps against their known costs, and that a river of closed steps cuts off a goal on such a grid.

@@ -12,6 +12,7 @@ part src/bidirectional_course_proofs
 part src/alternatives
 part src/alternatives_proofs
 part src/varied
+part src/varied_proofs
 part src/varied_course_proofs
 
 import ./src/budget { Budget }

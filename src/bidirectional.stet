@@ -243,6 +243,18 @@ fn Bidirectional.expand_forward<N, C, E>(
     }
   }
 
+  claim if succeeds { result.label < @forward.label_count() }
+  claim every problem: Problem<N, C> {
+    if (old self).is_sound(problem)
+        and (old @forward).may_go_on(problem)
+        and problem.has_steps(outgoing) {
+      (if succeeds {
+        @is_sound(problem)
+          and problem.lists_each(:forward, @forward.node(result.label), result.steps)
+      }) and (if fails :negative_step(from, to) { problem.allows_negative_step(from, to) })
+    }
+  }
+
   first_new = @forward.label_count()
   expansion = @forward.expand(outgoing, _ => C.zero())
   proof has_grown(old self, self)
@@ -276,6 +288,21 @@ fn Bidirectional.expand_backward<N, C, E>(
         and (old self).may_go_on(problem)
         and problem.reversed().has_steps(incoming) {
       (if succeeds { @is_solving(problem) })
+        and (if fails :negative_step(from, to) {
+          problem.reversed().allows_negative_step(from, to)
+        })
+    }
+  }
+
+  claim if succeeds { result.label < @backward.label_count() }
+  claim every problem: Problem<N, C> {
+    if (old self).is_sound(problem)
+        and (old @backward).may_go_on(problem.reversed())
+        and problem.reversed().has_steps(incoming) {
+      (if succeeds {
+        @is_sound(problem)
+          and problem.lists_each(:backward, @backward.node(result.label), result.steps)
+      })
         and (if fails :negative_step(from, to) {
           problem.reversed().allows_negative_step(from, to)
         })

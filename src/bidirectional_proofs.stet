@@ -17,6 +17,14 @@ internal spec fn Bidirectional.is_solving(self, problem: Problem<N, C>) -> Bool 
     and @has_kept_best(@label_counts())
 }
 
+// Whether each side's ways are real, though it may have left others out.
+spec fn Bidirectional.is_sound(self, problem: Problem<N, C>) -> Bool {
+  problem.is_two_way()
+    and @forward.is_sound(problem)
+    and @backward.is_sound(problem.reversed())
+    and @backward.began_at(problem.goals)
+}
+
 // Whether `best` is a true meeting, and the best among the first so many labels of each side.
 spec fn Bidirectional.has_kept_best(self, counts: (Int, Int)) -> Bool {
   is_lawful<C>()

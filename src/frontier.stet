@@ -310,6 +310,9 @@ pub fn Frontier.next(edit self) -> Size? {
 // on the way, so that no way passes through one of those.
 pub fn Frontier.has_next_within(edit self, ceiling: C, ends: Set<N>) -> Bool {
   claim identical(self, Frontier { ..old self, queue: @queue })
+  claim if result {
+    any label: Size { @is_first(label) and not ends.has(@node(label)) }
+  }
 
   while @next() is some(label) and @cost(label).is_at_most(ceiling) {
     if not ends.has(@node(label)) { return true }
@@ -340,6 +343,18 @@ pub fn Frontier.expand<N, C, E>(
         and problem.has_estimates(estimate) {
       (if succeeds { @is_solving(problem) })
         and (if fails :negative_step(from, to) { problem.allows_negative_step(from, to) })
+    }
+  }
+
+  claim if succeeds {
+    result.label < @labels.size and every step in result.steps { C.zero().is_at_most(step.cost) }
+  }
+
+  claim every problem: Problem<N, C> {
+    if (old self).is_sound(problem) and (old self).may_go_on(problem) and problem.has_steps(steps) {
+      (if succeeds {
+        @is_sound(problem) and identical(result.steps[..], problem.steps_from(@node(result.label)))
+      }) and (if fails :negative_step(from, to) { problem.allows_negative_step(from, to) })
     }
   }
 

@@ -21,7 +21,7 @@ pub proof fn no_cost_is_negative<N: Key + Copy + Owned, C: Cost>(
   frontier: Frontier<N, C>,
   problem: Problem<N, C>,
 ) {
-  require is_lawful<C>(), is_associative<C>(), frontier.is_solving(problem)
+  require is_lawful<C>(), is_associative<C>(), frontier.is_sound(problem)
   require identical(problem.start_cost, C.zero())
   claim frontier.has_no_negative_cost()
 
@@ -348,6 +348,40 @@ proof fn halves_make_direct<N: Key + Copy + Owned, C: Cost>(
   }
 
   claim problem.is_direct(nodes)
+}
+
+// A way from each side, and a step between them, make a route that has no goal before its end.
+pub proof fn bridge_is_real<N: Key + Copy + Owned, C: Cost>(
+  forward: Frontier<N, C>,
+  backward: Frontier<N, C>,
+  problem: Problem<N, C>,
+  ahead: Size,
+  step: C,
+  so_far: C,
+  behind: Size,
+  route: Route<N, C>,
+) {
+  require problem.is_two_way(), forward.is_sound(problem), backward.is_sound(problem.reversed())
+  require backward.began_at(problem.goals),
+    ahead < forward.labels.size,
+    behind < backward.labels.size
+  require problem.lists(forward.node(ahead), backward.node(behind), step),
+    not problem.goals.has(forward.node(ahead))
+  require identical(forward.cost(ahead).plus(step), so_far),
+    identical(so_far.plus(backward.cost(behind)), route.cost)
+  require route.nodes
+    == nodes_of(forward.way_to(ahead)) + nodes_of(backward.way_to(behind)).reversed()
+  claim problem.has_route(route)
+  claim every i in 0..route.nodes.size - 1 { not problem.is_target(route.nodes[i]) }
+
+  no_cost_is_negative(backward, problem.reversed())
+  way_is_real(forward, problem, ahead)
+  way_is_direct(forward, problem, ahead)
+  way_back_has_one_goal(backward, problem.reversed(), behind)
+  sums_rise(forward.cost(ahead), step)
+  way = forward.way_to(ahead) + [Stop<N, C> { node: backward.node(behind), cost: so_far }]
+  prove nodes_of(way)[..way.size - 1] == nodes_of(forward.way_to(ahead))
+  way_goes_on(backward, problem, way, behind, route)
 }
 
 // Whether the label at the front of the queue costs at most this.

@@ -2,7 +2,7 @@
 
 part walk_proofs, group_proofs
 
-import ../wayfinder { Cost, Outcome, Route, Step }
+import ../wayfinder { Cost, Limits, Outcome, Route, Step }
 import ./frontier { Direction, Stop }
 
 // Everything that a search is about, as data. The claims are for every problem that the caller's
@@ -314,6 +314,52 @@ pub spec fn Problem.allows_overflow_after(self, given: [Route<N, C>]) -> Bool {
     if not @has_negative_step() and @has_walk(walk) and @is_direct(nodes_of(walk)) {
       is_among(nodes_of(walk), given)
     }
+  }
+}
+
+// The promise about the length of a list of varied routes, and its first.
+pub spec fn Problem.has_cheapest_first(self, routes: [Route<N, C>], count: Size) -> Bool {
+  min(count, 1) <= routes.size <= count and (if count > 0 { @has_cheapest(routes[0]) })
+}
+
+pub spec fn Problem.has_cheapest(self, route: Route<N, C>) -> Bool {
+  opaque
+  @has_direct_route(route) and (if not @has_negative_step() { @has_nothing_below(route.cost) })
+}
+
+pub spec fn Problem.has_direct_route(self, route: Route<N, C>) -> Bool {
+  opaque
+  @has_route(route) and @is_direct(route.nodes)
+}
+
+// The promise about the others. Each is real, and keeps to the limits.
+pub spec fn Problem.has_variety(self, routes: [Route<N, C>], limits: Limits<C>) -> Bool {
+  every later in 1..routes.size {
+    @has_direct_route(routes[later]) and routes[later].cost.is_at_most(limits.ceiling)
+  }
+}
+
+// Whether a step that isn't negative leads from one node to another at this cost.
+pub spec fn Problem.lists(self, from: N, to: N, cost: C) -> Bool {
+  opaque
+  C.zero().is_at_most(cost)
+    and any step in @steps_from(from) { step.node == to and identical(step.cost, cost) }
+}
+
+// The same, of each of some steps out of a node, or going backward, into it.
+pub spec fn Problem.lists_each(self, side: Direction, node: N, steps: [Step<N, C>]) -> Bool {
+  every step in steps {
+    if side == :forward {
+      @lists(node, step.node, step.cost)
+    } else {
+      @lists(step.node, node, step.cost)
+    }
+  }
+}
+
+pub spec fn Problem.has_all_of(self, steps: Map<(N, N), C>) -> Bool {
+  every pair: (N, N) {
+    if steps.get(pair) is some(cost) { @lists(pair.0, pair.1, cost) }
   }
 }
 

@@ -1,7 +1,10 @@
 // Chooses varied routes from a part of a graph that has been explored from both ends.
 
+part survey_proofs
+
 import ../wayfinder { Cost, Limits, Route, Step }
-import ./frontier { Direction, Frontier }
+import ./frontier { Direction, Frontier, bridge_is_real }
+import ./promises { Problem, has_no_repeats, nodes_of }
 
 pub data Survey<N: Key + Copy + Owned, C: Cost> {
   forward: Frontier<N, C>,
@@ -13,7 +16,7 @@ pub data Survey<N: Key + Copy + Owned, C: Cost> {
 
 // The way to a forward label, one step, and the way on from a backward label. It may have a loop,
 // and several may make the same route.
-type Candidate<C> { ahead: Size, step: C, behind: Size, cost: C }
+type Candidate<C> { ahead: Size, behind: Size, cost: C }
 
 // Returns `first`, and then each candidate that keeps to the limits, until there are `count`.
 pub fn Survey.choose(
@@ -22,8 +25,22 @@ pub fn Survey.choose(
   limits: Limits<C>,
   count: Size,
 ) -> List<Route<N, C>> {
+  claim 1 <= result.size <= max(count, 1) and identical(result[0], first)
+  claim every problem: Problem<N, C> {
+    if @is_of(problem) { problem.has_variety(result, limits) }
+  }
+
   var routes: List<Route<N, C>> = [first], waiting = @candidates(limits.ceiling)
   while routes.size < count {
+    invariant 1 <= routes.size <= max(count, 1) and identical(routes[0], old first)
+    invariant every candidate in waiting {
+      @has(candidate) and candidate.cost.is_at_most(limits.ceiling)
+    }
+
+    invariant every problem: Problem<N, C> {
+      if @is_of(problem) { problem.has_variety(routes, limits) }
+    }
+
     @sift(edit waiting, routes[routes.size - 1].nodes, limits.overlap)
     routes.push(@take_cheapest(edit waiting) else break)
   }
@@ -33,8 +50,12 @@ pub fn Survey.choose(
 
 // Returns the candidates that cost at most `ceiling`, with the cheapest last.
 fn Survey.candidates(self, ceiling: C) -> List<Candidate<C>> {
+  claim every candidate in result { @has(candidate) and candidate.cost.is_at_most(ceiling) }
+
   var candidates = List<Candidate<C>>()
   for (from, to), step in @steps {
+    invariant every each in candidates { @has(each) and each.cost.is_at_most(ceiling) }
+
     candidate = @candidate(from, to, step) else continue
     if candidate.cost.is_at_most(ceiling) { candidates.push(candidate) }
   }
@@ -49,7 +70,7 @@ fn Survey.candidate(self, from: N, to: N, step: C) -> Candidate<C>? {
   ahead = try @forward.label_of(from)
   behind = try @backward.label_of(to)
   cost = try (try @forward.cost(ahead).plus(step)).plus(@backward.cost(behind))
-  Candidate { ahead, step, behind, cost }
+  Candidate { ahead, behind, cost }
 }
 
 // Ties go to the older labels, which puts a route before any that adds a loop to it. The order of
@@ -61,13 +82,39 @@ fn comes_before<C: Cost>(a: Candidate<C>, b: Candidate<C>) -> Bool {
 
 // Removes candidates until one makes a route that has no loop.
 fn Survey.take_cheapest(self, edit waiting: List<Candidate<C>>) -> Route<N, C>? {
+  proved require every each in waiting { @has(each) }
+  claim waiting.is_prefix_of(old waiting)
+  claim if result is some(route) {
+    waiting.size < old waiting.size and @makes((old waiting)[waiting.size], route)
+  }
+
+  claim every problem: Problem<N, C> {
+    if @is_of(problem) and result is some(route) { problem.has_direct_route(route) }
+  }
+
   while waiting.pop() is some(candidate) {
+    invariant waiting.is_prefix_of(old waiting)
+
     nodes =
       @forward.route(candidate.ahead).nodes + @backward.route(candidate.behind).nodes.reversed()
-    if Set.of(nodes).size == nodes.size { return Route { nodes, cost: candidate.cost } }
+    if has_loop(nodes) { continue }
+    route = Route { nodes, cost: copy candidate.cost }
+    proof candidate_is_real(self, candidate, route)
+    return route
   }
 
   none
+}
+
+fn has_loop<N: Key + Copy + Owned>(nodes: [N]) -> Bool {
+  claim result == not has_no_repeats(nodes)
+
+  var visited = Set<N>()
+  for node in nodes {
+    if not visited.add(node) { return true }
+  }
+
+  false
 }
 
 // Drops the candidates that share more than `overlap` with a route. It takes one pass over each

@@ -49,6 +49,19 @@ pub fn varied_routes<N: Key + Copy + Owned, C: Cost, E>(
     budget is some(limit) and search.expansions() == limit
   }
 
+  claim every problem: Problem<N, C> {
+    if problem.is_two_way()
+        and problem.has_ends(start, goals)
+        and problem.has_steps(outgoing)
+        and problem.reversed().has_steps(incoming) {
+      (if succeeds { allows_selection(problem, count, limits, result) })
+        and (if fails :overflow { problem.allows_overflow_from_both_ends() })
+        and (if fails :negative_step(from, to) {
+          problem.allows_negative_step_from_both_ends(from, to)
+        })
+    }
+  }
+
   claim if succeeds {
     Varied<N, C>.new(start, goals, count).foretells(result, outgoing, incoming, limits)
   } else {
@@ -60,7 +73,10 @@ pub fn varied_routes<N: Key + Copy + Owned, C: Cost, E>(
 }
 
 internal fn Varied.new(start: N, goals: [N], count: Size) -> Varied<N, C> {
-  claim result.expansions() == 0
+  claim result.expansions() == 0 and result.count == count and result.brief is none
+  claim every problem: Problem<N, C> {
+    if problem.is_two_way() and problem.has_ends(start, goals) { result.is_solving(problem) }
+  }
 
   var sides = Bidirectional<N, C>.new(start, goals)
   turn: Direction? = if count > 0 and sides.could_improve() { sides.turn } else { none }
@@ -79,6 +95,19 @@ pub fn Varied.resume<N, C, E>(
     budget is some(limit) and search.expansions() == @expansions() + limit
   }
 
+  claim every problem: Problem<N, C> {
+    if @is_solving(problem)
+        and @is_set_by(@count, limits)
+        and problem.has_steps(outgoing)
+        and problem.reversed().has_steps(incoming) {
+      (if succeeds { allows_selection(problem, @count, limits, result) })
+        and (if fails :overflow { problem.allows_overflow_from_both_ends() })
+        and (if fails :negative_step(from, to) {
+          problem.allows_negative_step_from_both_ends(from, to)
+        })
+    }
+  }
+
   claim every first: Varied<N, C> {
     if first.comes_to(self, outgoing, incoming, limits) {
       if succeeds {
@@ -92,6 +121,15 @@ pub fn Varied.resume<N, C, E>(
   var allowance = Budget { left: budget }
   while @turn is some(side) {
     invariant allowance.has_spent(Budget { left: budget }, @expansions() - (old self).expansions())
+    invariant if (old self).is_set_by(old @count, limits) { @is_set_by(old @count, limits) }
+    invariant every problem: Problem<N, C> {
+      if (old self).is_solving(problem)
+          and problem.has_steps(outgoing)
+          and problem.reversed().has_steps(incoming) {
+        @is_solving(problem)
+      }
+    }
+
     invariant every first: Varied<N, C> {
       if first.comes_to(old self, outgoing, incoming, limits) {
         first.comes_to(self, outgoing, incoming, limits)
@@ -116,6 +154,18 @@ fn Varied.take_turn<N, C, E>(
 ) {
   claim @expansions() == (old self).expansions() + 1
   claim never fails :overflow
+  claim if succeeds and (old self).is_set_by(old @count, limits) { @is_set_by(old @count, limits) }
+  claim every problem: Problem<N, C> {
+    if (old self).is_solving(problem)
+        and old @turn == side
+        and problem.has_steps(outgoing)
+        and problem.reversed().has_steps(incoming) {
+      (if succeeds { @is_solving(problem) })
+        and (if fails :negative_step(from, to) {
+          problem.allows_negative_step_from_both_ends(from, to)
+        })
+    }
+  }
 
   @expand(side, outgoing, incoming)
   @turn = @next_turn(limits)
@@ -128,33 +178,72 @@ fn Varied.expand<N, C, E>(
   outgoing: fn(N) -> List<Step<N, C>> fails E,
   incoming: fn(N) -> List<Step<N, C>> fails E,
 ) {
+  claim identical(self, Varied { ..old self, sides: @sides, seen: @seen })
+  claim @expansions() == (old self).expansions() + 1
+  claim never fails :overflow
+  claim every problem: Problem<N, C> {
+    if (old self).is_on_course(problem)
+        and (old self).may_take(side, problem)
+        and problem.has_steps(outgoing)
+        and problem.reversed().has_steps(incoming) {
+      (if succeeds { @is_on_course(problem) })
+        and (if fails :negative_step(from, to) {
+          problem.allows_negative_step_from_both_ends(from, to)
+        })
+    }
+  }
+
   match side {
     :forward => {
       Expansion { label, steps } = @sides.expand_forward(outgoing)
-      for step in steps {
-        keep_cheapest(edit @seen, (@sides.forward.node(label), step.node), step.cost)
-      }
+      keep_cheapest(edit @seen, side, @sides.forward.node(label), steps)
     }
     :backward => {
       Expansion { label, steps } = @sides.expand_backward(incoming)
-      for step in steps {
-        keep_cheapest(edit @seen, (step.node, @sides.backward.node(label)), step.cost)
-      }
+      keep_cheapest(edit @seen, side, @sides.backward.node(label), steps)
     }
   }
 }
 
-fn keep_cheapest<N: Key + Copy + Owned, C: Cost>(edit seen: Map<(N, N), C>, pair: (N, N), cost: C) {
-  edit least = seen.get_or_insert(pair, cost)
-  if not least.is_at_most(cost) { least = cost }
+fn keep_cheapest<N: Key + Copy + Owned, C: Cost>(
+  edit seen: Map<(N, N), C>,
+  side: Direction,
+  node: N,
+  steps: [Step<N, C>],
+) {
+  claim every problem: Problem<N, C> {
+    if problem.has_all_of(old seen) and problem.lists_each(side, node, steps) {
+      problem.has_all_of(seen)
+    }
+  }
+
+  for step in steps {
+    invariant every problem: Problem<N, C> {
+      if problem.has_all_of(old seen) and problem.lists_each(side, node, steps) {
+        problem.has_all_of(seen)
+      }
+    }
+
+    pair: (N, N) = if side == :forward { (node, step.node) } else { (step.node, node) }
+    edit least = seen.get_or_insert(pair, step.cost)
+    if not least.is_at_most(step.cost) { least = step.cost }
+  }
 }
 
 // Decides which side to expand next, and asks for the limits once the first route is known.
 fn Varied.next_turn<N, C, E>(edit self, limits: fn(C) -> Limits<C> fails E) -> Direction? {
-  if @count == 0 { return none }
+  claim if succeeds and (old self).is_set_by(@count, limits) { @is_set_by(@count, limits) }
+  claim every problem: Problem<N, C> {
+    if succeeds and (old self).is_on_course(problem) {
+      @is_on_course(problem) and @may_take(result, problem)
+    }
+  }
+
   if @brief is none {
     if @sides.could_improve() { return @sides.turn }
-    first = @sides.route(try @sides.best)
+    meeting = try @sides.best
+    first = @sides.route(meeting)
+    proof meeting_is_right(@sides, meeting, first)
 
     // A start that's a goal has no other route.
     if @count == 1 or first.nodes.size == 1 { return none }
@@ -169,6 +258,22 @@ fn Varied.next_turn<N, C, E>(edit self, limits: fn(C) -> Limits<C> fails E) -> D
 }
 
 fn Varied.finish(take self) -> Selection<N, C> fails SearchError<N> {
+  claim if succeeds { result is not :paused(_) } else { fails :overflow }
+  claim every problem: Problem<N, C> {
+    if @is_solving(problem) and @turn is none {
+      (if succeeds and result is :found(routes) {
+        problem.has_cheapest_first(routes, @count)
+          and (if routes.size > 1 {
+            @brief is some(brief)
+              and identical(routes[0], brief.first)
+              and problem.has_variety(routes, brief.limits)
+          })
+      })
+        and (if succeeds and result is :no_route { problem.has_no_path() })
+        and (if fails { problem.allows_overflow_from_both_ends() })
+    }
+  }
+
   Varied { goals, count, sides, seen, brief, .. } = take self
   if count == 0 { return :found([]) }
   if brief is some(Brief { first, limits }) {
@@ -176,7 +281,13 @@ fn Varied.finish(take self) -> Selection<N, C> fails SearchError<N> {
     return :found(survey.choose(first, limits, count))
   }
 
-  if sides.best is some(meeting) { return :found([sides.route(meeting)]) }
+  if sides.best is some(meeting) {
+    only = sides.route(meeting)
+    proof if sides.has_settled() { meeting_is_right(sides, meeting, only) }
+    return :found([only])
+  }
+
+  proof if sides.has_settled() { no_meeting_is_right(sides) }
   if sides.forward.has_tried_everything() or sides.backward.has_tried_everything() {
     return :no_route
   }
