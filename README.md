@@ -111,7 +111,7 @@ These hold on any graph and through any pauses, if your functions give the same 
 **Varied routes,** from `varied_routes`:
 - Each is a real route in the same sense. There are at most `count`, and at least one unless that's 0.
 - If no step is negative, no route is cheaper than the first.
-- Each later one costs at most the ceiling that your function gave for the first one's cost.
+- Each later one costs at most the ceiling that your function gave for the first one's cost. If no step is negative, it shares at most the overlap with each route before it.
 - `:no_route` means that no steps lead from the start to a goal.
 
 **Failures,** from any of them:

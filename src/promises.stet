@@ -335,9 +335,55 @@ pub spec fn Problem.has_direct_route(self, route: Route<N, C>) -> Bool {
 // The promise about the others. Each is real, and keeps to the limits.
 pub spec fn Problem.has_variety(self, routes: [Route<N, C>], limits: Limits<C>) -> Bool {
   every later in 1..routes.size {
-    @has_direct_route(routes[later]) and routes[later].cost.is_at_most(limits.ceiling)
+    @has_direct_route(routes[later])
+      and routes[later].cost.is_at_most(limits.ceiling)
+      and every earlier in 0..later {
+        @differs(routes[later].nodes, routes[earlier].nodes, limits.overlap)
+      }
   }
 }
+
+pub spec fn Problem.differs(self, nodes: [N], other: [N], overlap: C) -> Bool {
+  opaque
+  if not @has_negative_step() { is_no_more<C>(@shared(nodes, other), overlap) }
+}
+
+// What a route shares with another: the sum, in its own order, of the steps that both take.
+pub spec fn Problem.shared(self, nodes: [N], other: [N]) -> C? {
+  @shared_up_to(nodes.size - 1, nodes, other)
+}
+
+pub spec fn Problem.shared_up_to(self, at: Int, nodes: [N], other: [N]) -> C? {
+  require at < nodes.size
+  decreases at
+
+  if at <= 0 { return C.zero() }
+  sum_of(@shared_up_to(at - 1, nodes, other), @shared_step(nodes[at - 1], nodes[at], other))
+}
+
+pub spec fn Problem.shared_step(self, from: N, to: N, other: [N]) -> C? {
+  opaque
+  is_taken = any i in 1..other.size { other[i - 1] == from and other[i] == to }
+  if is_taken { cheapest_to(to, @steps_from(from)) } else { C.zero() }
+}
+
+// Of parallel steps, only the cheapest counts.
+pub spec fn cheapest_to<N: Key + Copy + Owned, C: Cost>(node: N, steps: [Step<N, C>]) -> C? {
+  claim if result is some(cost) {
+    any step in steps { step.node == node and identical(step.cost, cost) }
+  }
+
+  claim every step in steps {
+    if is_lawful<C>() and step.node == node { is_no_more<C>(result, step.cost) }
+  }
+
+  last = try steps.last()
+  others = cheapest_to(node, steps[..steps.size - 1])
+  if last.node != node or is_no_more<C>(others, last.cost) { others } else { last.cost }
+}
+
+// Adds two sums, either of which may not have fit.
+pub spec fn sum_of<C: Cost>(first: C?, second: C?) -> C? { (try first).plus(try second) }
 
 // Whether a step that isn't negative leads from one node to another at this cost.
 pub spec fn Problem.lists(self, from: N, to: N, cost: C) -> Bool {

@@ -1,10 +1,13 @@
 // Chooses varied routes from a part of a graph that has been explored from both ends.
 
-part survey_proofs
+part survey_proofs, overlap_proofs
 
 import ../wayfinder { Cost, Limits, Route, Step }
 import ./frontier { Direction, Frontier, bridge_is_real }
-import ./promises { Problem, has_no_repeats, nodes_of }
+import ./promises {
+  Problem, has_no_repeats, is_associative, is_between, is_lawful, is_no_more, nodes_of, sum_of,
+  sums_regroup, sums_stay_between,
+}
 
 pub data Survey<N: Key + Copy + Owned, C: Cost> {
   forward: Frontier<N, C>,
@@ -27,7 +30,7 @@ pub fn Survey.choose(
 ) -> List<Route<N, C>> {
   claim 1 <= result.size <= max(count, 1) and identical(result[0], first)
   claim every problem: Problem<N, C> {
-    if @is_of(problem) { problem.has_variety(result, limits) }
+    if @is_of(problem) and problem.has_direct_route(first) { problem.has_variety(result, limits) }
   }
 
   var routes: List<Route<N, C>> = [first], waiting = @candidates(limits.ceiling)
@@ -38,7 +41,13 @@ pub fn Survey.choose(
     }
 
     invariant every problem: Problem<N, C> {
-      if @is_of(problem) { problem.has_variety(routes, limits) }
+      if @is_of(problem) and problem.has_direct_route(routes[0]) {
+        problem.has_variety(routes, limits) and every candidate in waiting {
+          every earlier in 0..routes.size - 1 {
+            @differs(candidate, routes[earlier].nodes, limits.overlap, problem)
+          }
+        }
+      }
     }
 
     @sift(edit waiting, routes[routes.size - 1].nodes, limits.overlap)
@@ -125,11 +134,18 @@ fn has_loop<N: Key + Copy + Owned>(nodes: [N]) -> Bool {
 // loop is an earlier candidate that shares no more, so either both are dropped or that one's
 // chosen.
 fn Survey.sift(self, edit waiting: List<Candidate<C>>, route: [N], overlap: C) {
-  var onward = Map<N, Step<N, C>>()
-  for at in 1..route.size {
-    onward[route[at - 1]] = Step { node: route[at], cost: @steps[(route[at - 1], route[at])] }
+  proved require every each in waiting { @has(each) }
+  claim every kept in waiting {
+    any each in old waiting { identical(each, kept) }
   }
 
+  claim every problem: Problem<N, C> {
+    every kept in waiting {
+      if @is_of(problem) and has_no_repeats(route) { @differs(kept, route, overlap, problem) }
+    }
+  }
+
+  onward = @steps_along(route)
   before = shares(@forward, :forward, onward)
   after = shares(@backward, :backward, onward)
   waiting.retain(candidate => {
@@ -138,6 +154,38 @@ fn Survey.sift(self, edit waiting: List<Candidate<C>>, route: [N], overlap: C) {
     share = before[ahead].then(between).then(after[behind])
     share.steps < route.size - 1 and share.cost is some(cost) and cost.is_at_most(overlap)
   })
+
+  prove every kept in waiting { @has(kept) and is_no_more<C>(@charge(kept, onward), overlap) }
+  proof kept_ones_differ(self, waiting, onward, route, overlap)
+}
+
+// Returns a route's step from each of its nodes.
+fn Survey.steps_along(self, route: [N]) -> Map<N, Step<N, C>> {
+  claim every problem: Problem<N, C> {
+    if is_lawful<C>()
+        and problem.has_all_of(@steps)
+        and not problem.has_negative_step()
+        and has_no_repeats(route) {
+      charges_enough(problem, result, route)
+    }
+  }
+
+  var onward = Map<N, Step<N, C>>()
+  for at in 1..route.size {
+    invariant every from: N {
+      if onward.get(from) is some(step) { identical(@steps.get((from, step.node)), step.cost) }
+    }
+
+    invariant if has_no_repeats(route) {
+      every done in 1..at {
+        onward.get(route[done - 1]) is some(step) and step.node == route[done]
+      }
+    }
+
+    onward[route[at - 1]] = Step { node: route[at], cost: @steps[(route[at - 1], route[at])] }
+  }
+
+  onward
 }
 
 // How many of a way's steps a route also takes, and what they cost, or none if that doesn't fit.
@@ -165,8 +213,16 @@ fn shares<N: Key + Copy + Owned, C: Cost>(
   direction: Direction,
   onward: Map<N, Step<N, C>>,
 ) -> List<Share<C>> {
+  claim result.size == side.label_count() and every at, share in result {
+    identical(share.cost, way_charge(side, direction, at, onward))
+  }
+
   var totals = List<Share<C>>()
   for label in 0..side.label_count() {
+    invariant totals.size == label and every at, share in totals {
+      identical(share.cost, way_charge(side, direction, at, onward))
+    }
+
     parent = side.parent(label) else {
       totals.push(Share.nothing())
       continue

@@ -25,6 +25,33 @@ pub proof fn sums_keep_order<C: Cost>(first: C, high_first: C, second: C, high_s
   steps_keep_order(second, high_second, high_first)
 }
 
+// Whether a sum is between zero and `high`.
+pub spec fn is_between<C: Cost>(sum: C?, high: C?) -> Bool {
+  is_no_more<C>(C.zero(), sum) and is_no_more(sum, high)
+}
+
+pub proof fn sums_stay_between<C: Cost>(first: C?, high_first: C?, second: C?, high_second: C?) {
+  require is_lawful<C>(), is_between(first, high_first), is_between(second, high_second)
+  claim is_between(sum_of(first, second), sum_of(high_first, high_second))
+
+  if first is some(a) and second is some(b) {
+    sums_rise(a, b)
+    if high_first is some(high_a) and high_second is some(high_b) {
+      sums_keep_order(a, high_a, b, high_b)
+    }
+  }
+}
+
+pub proof fn sums_regroup<C: Cost>(first: C?, second: C?, third: C?) {
+  require is_associative<C>()
+  require is_no_more<C>(C.zero(), first),
+    is_no_more<C>(C.zero(), second),
+    is_no_more<C>(C.zero(), third)
+  claim identical(sum_of(sum_of(first, second), third), sum_of(first, sum_of(second, third)))
+
+  if first is some(a) and second is some(b) and third is some(c) { prove regroups(a, b, c) }
+}
+
 pub proof fn walk_is_path<N: Key + Copy + Owned, C: Cost>(
   problem: Problem<N, C>,
   walk: [Stop<N, C>],
@@ -153,6 +180,15 @@ pub proof fn step_back_is_mirrored<N: Key + Copy + Owned, C: Cost>(
   require identical(so_far.plus(step.cost), sum)
   require any each in problem.reversed().steps_from(to) { identical(each, step) }
   claim problem.has_step(step.node, so_far, to, sum)
+}
+
+pub proof fn steps_back_are_listed<N: Key + Copy + Owned, C: Cost>(node: N, steps: [Step<N, C>]) {
+  require every step in steps { C.zero().is_at_most(step.cost) }
+  claim every problem: Problem<N, C> {
+    if problem.is_two_way() and identical(steps, problem.reversed().steps_from(node)) {
+      problem.lists_each(:backward, node, steps)
+    }
+  }
 }
 
 // A path can be followed backward, by the steps into each of its nodes.
