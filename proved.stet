@@ -153,6 +153,70 @@ pub fn rank_in_stages(
   }
 }
 
+// However the search is paused, varied routes are real, the first is the cheapest, and the rest
+// keep to the limits.
+pub fn vary_in_stages(
+  start: Int,
+  goals: [Int],
+  outgoing: Graph,
+  incoming: Graph,
+  count: Size,
+  limits: Limits<Int>,
+  budgets: [Size],
+) -> List<Route<Int, Int>>? {
+  spec problem = Problem<Int, Int> {
+    start,
+    goals: Set.of(goals),
+    steps: SpecMap.of(outgoing.steps),
+    estimates: SpecMap(),
+    incoming: SpecMap.of(incoming.steps),
+  }
+
+  spec is_one_graph =
+    problem.is_mirrored_in(problem.reversed()) and problem.reversed().is_mirrored_in(problem)
+
+  claim if is_one_graph and succeeds and result is some(routes) {
+    problem.has_cheapest_first(routes, count) and problem.has_variety(routes, limits)
+  }
+
+  claim if is_one_graph and succeeds and result is none { problem.has_no_path() }
+  claim if is_one_graph and fails :negative_step(from, to) {
+    problem.allows_negative_step_from_both_ends(from, to)
+  }
+
+  claim if is_one_graph and fails :overflow { problem.allows_overflow_from_both_ends() }
+
+  proof built_in_costs_are_lawful()
+  var selection = wayfinder.varied_routes(
+    start,
+    goals,
+    n => outgoing.steps_of(n),
+    n => incoming.steps_of(n),
+    count,
+    _ => limits,
+    0,
+  )
+  var stage: Size = 0
+  loop {
+    invariant if is_one_graph {
+      wayfinder.allows_selection(problem, count, _ => limits, selection)
+    }
+
+    match take selection {
+      :found(routes) => return routes
+      :no_route => return none
+      :paused(search) => selection = search.resume(
+        n => outgoing.steps_of(n),
+        n => incoming.steps_of(n),
+        _ => limits,
+        budgets.get(stage),
+      )
+    }
+
+    stage += 1
+  }
+}
+
 // A generic call has `alternatives` proved for any types, as the other searches are.
 pub fn rank_any_graph<N: Key + Copy + Owned, C: Cost>(
   start: N,
