@@ -254,3 +254,12 @@ fn check_any_varied<C: FloatCost>() {
 test "closed steps change neither varied routes, their expansions nor their pauses" {
   if each(true, false) { check_any_varied<F64>() } else { check_any_varied<F32>() }
 }
+
+test "a closed step doesn't break a tie between varied routes" {
+  open = [(0, 9, 1.0), (0, 1, 1.0), (0, 2, 1.0), (1, 9, 1.0), (2, 9, 1.0)]
+  graph = graph_of<F64>([(0, each(1, 2), infinite)] + open)
+  var spy = Spy {}
+  limits = Limits { ceiling: 2.0, overlap: 0.0 }
+  expect offer(edit spy, Puzzle { graph, start: 0, goals: [9] }, 2, _ => limits)
+    is :found([_, Route { nodes: [0, 1, 9], .. }])
+}
