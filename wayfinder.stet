@@ -19,9 +19,9 @@ import ./src/budget { Budget }
 import ./src/frontier {
   Direction, Expansion, Frontier, Progress, Stop, backward_label_has_met, better_meeting_is_first,
   drained_has_no_path, drained_has_no_walk, first_is_below_chain, first_is_cheapest,
-  first_is_thrifty, forward_label_has_met, meeting_is_direct, meeting_is_real, no_cost_is_negative,
-  origin_label, overflow_is_real, settled_is_cheapest, target_has_been_met, way_is_direct,
-  way_is_real,
+  first_is_thrifty, forward_label_has_met, growth_keeps_beginning, meeting_is_direct,
+  meeting_is_real, no_cost_is_negative, origin_label, overflow_is_real, settled_is_cheapest,
+  target_has_been_met, way_is_direct, way_is_real,
 }
 import ./src/promises {
   Ending, Group, ListEnding, Problem, Way, always_answers, begins_with, bounds_are_ordered,

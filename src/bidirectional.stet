@@ -325,6 +325,7 @@ fn Bidirectional.expand_backward<N, C, E>(
     }
   }
 
+  proof growth_keeps_beginning(old @backward, @backward)
   proof steps_back_are_listed(@backward.node(expansion.label), expansion.steps)
   @turn = :forward
   expansion

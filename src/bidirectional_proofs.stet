@@ -19,6 +19,7 @@ internal spec fn Bidirectional.is_solving(self, problem: Problem<N, C>) -> Bool 
 
 // Whether each side's ways are real, though it may have left others out.
 spec fn Bidirectional.is_sound(self, problem: Problem<N, C>) -> Bool {
+  opaque
   problem.is_two_way()
     and @forward.is_sound(problem)
     and @backward.is_sound(problem.reversed())

@@ -13,6 +13,20 @@ spec fn Frontier.is_among_first(self, label: Size) -> Bool {
   label < @labels.size and every earlier in 0..=label { @labels[earlier].parent is none }
 }
 
+pub proof fn growth_keeps_beginning<N: Key + Copy + Owned, C: Cost>(
+  earlier: Frontier<N, C>,
+  later: Frontier<N, C>,
+) {
+  require later.grew_from(earlier)
+  claim every goals: Set<N> {
+    if earlier.began_at(goals) { later.began_at(goals) }
+  }
+
+  prove every label in 0..earlier.labels.size {
+    if earlier.is_among_first(label) { later.is_among_first(label) }
+  }
+}
+
 pub spec fn Frontier.has_no_negative_cost(self) -> Bool {
   every label in @labels { C.zero().is_at_most(label.cost) }
 }

@@ -394,6 +394,7 @@ pub spec fn Problem.lists(self, from: N, to: N, cost: C) -> Bool {
 
 // The same, of each of some steps out of a node, or going backward, into it.
 pub spec fn Problem.lists_each(self, side: Direction, node: N, steps: [Step<N, C>]) -> Bool {
+  opaque
   every step in steps {
     if side == :forward {
       @lists(node, step.node, step.cost)
