@@ -136,7 +136,9 @@ All three methods, and the whole list of alternatives, are compared with exhaust
 - The order among ties, and that a search for one route asks each function about a node just once, unless A* reopens it. A flat estimate, or a consistent one of integers, reopens none.
 - That every call gives the same answers, expansions and pauses with closed steps as without them, and that finite floats whose sum is too large never give `:no_route` where there's a route. Both are tested for F32 and F64.
 - How much memory alternatives and varied routes take.
-- Which candidates `varied_routes` chooses, and which nodes it asks about.
+- That each later varied route is a candidate, that they come cheapest first with none twice, and that no candidate which keeps to the limits is passed over. Those are compared with exhaustive search too, with each kind of cost but the one that rounds.
+- Which nodes `varied_routes` asks about, and that it asks each function about one just once.
+- With floats, that varied routes are real and keep to the limits. A route's `cost` never passes the ceiling, but that and what it shares are only right to within rounding.
 - With floats, that a route is the cheapest to within rounding, that a NaN or negative estimate counts as zero, and that an infinite one hides no route.
 
-The package's indexes are checked at run time wherever they aren't proved. test/large.stet crosses a grid of a million cells by each method, which takes about half a second and 100 MB. It also checks 300 alternatives of 12,500 steps against their known costs, and that a river of closed steps cuts off a goal on such a grid.
+The package's indexes are checked at run time wherever they aren't proved. test/large.stet crosses a grid of a million cells by each method, which takes about half a second and 100 MB. It also checks 300 alternatives of 12,500 steps against their known costs, and that a river of closed steps cuts off a goal on such a grid. Five varied routes across 90,000 cells take it about a third of a second, even when nearly every candidate is turned down.
