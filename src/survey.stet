@@ -130,9 +130,9 @@ fn has_loop<N: Key + Copy + Owned>(nodes: [N]) -> Bool {
 // side and one over the candidates, however long their routes are.
 //
 // It also drops those that share as many steps as the route has, since each is the same route or
-// has a loop. That spares `take_cheapest` from building routes with loops. Such a route without its
-// loop is an earlier candidate that shares no more, so either both are dropped or that one's
-// chosen.
+// has a loop. So with lawful costs, `take_cheapest` never spends time on a candidate with a loop.
+// Cutting the loop out makes an earlier candidate that shares no more. If that one is dropped, so
+// is this, and if it's chosen, this takes all of its steps.
 fn Survey.sift(self, edit waiting: List<Candidate<C>>, route: [N], overlap: C) {
   proved require every each in waiting { @has(each) }
   claim every kept in waiting {

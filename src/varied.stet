@@ -24,7 +24,7 @@ pub type Varied<N: Key + Copy + Owned, C: Cost> {
   sides: Bidirectional<N, C>,
   seen: Map<(N, N), C> = Map(),  // The cheapest step that was listed from one node to another.
   brief: Brief<N, C>? = none,
-  turn: Direction? = none,  // The side to expand next, or none if there's nothing left to ask.
+  turn: Direction?,  // The side to expand next, or none if there's nothing left to ask.
 }
 
 // The first route, and the limits that the caller set by its cost.
