@@ -314,6 +314,7 @@ fn Bidirectional.expand_backward<N, C, E>(
   proof has_grown(old self, self)
   spec grown = self
   for label in first_new..@backward.label_count() {
+    // Meeting changes only `best`.
     invariant identical(self, Bidirectional { ..grown, best: @best })
     invariant if grown.has_kept_best((old self).label_counts()) {
       @has_kept_best((@forward.label_count(), label))
@@ -326,6 +327,8 @@ fn Bidirectional.expand_backward<N, C, E>(
   }
 
   proof growth_keeps_beginning(old @backward, @backward)
+
+  // Each step into this node is also a step out of another.
   proof steps_back_are_listed(@backward.node(expansion.label), expansion.steps)
   @turn = :forward
   expansion

@@ -21,10 +21,6 @@ pub proof fn growth_keeps_beginning<N: Key + Copy + Owned, C: Cost>(
   claim every goals: Set<N> {
     if earlier.began_at(goals) { later.began_at(goals) }
   }
-
-  prove every label in 0..earlier.labels.size {
-    if earlier.is_among_first(label) { later.is_among_first(label) }
-  }
 }
 
 pub spec fn Frontier.has_no_negative_cost(self) -> Bool {

@@ -98,7 +98,6 @@ proof fn way_there_is_charged<N: Key + Copy + Owned, C: Cost>(
 
   if side.parent(label) is some(parent) {
     way_there_is_charged(problem, side, parent, onward, nodes, other)
-    prove nodes[at - 1] == side.node(parent) and nodes[at] == side.node(label)
     sums_stay_between<C>(
       problem.shared_up_to(at - 1, nodes, other),
       way_charge(side, :forward, parent, onward),
@@ -130,7 +129,6 @@ proof fn way_on_is_charged<N: Key + Copy + Owned, C: Cost>(
   )
 
   if side.parent(label) is some(parent) {
-    prove nodes[at] == side.node(label) and nodes[at + 1] == side.node(parent)
     step = charge(nodes[at], nodes[at + 1], onward)
     sums_stay_between<C>(
       problem.shared_up_to(at, nodes, other),
@@ -160,7 +158,6 @@ proof fn candidate_is_charged<N: Key + Copy + Owned, C: Cost>(
   Survey { forward, backward, .. } = survey
   Candidate { ahead, behind, .. } = candidate
   at = forward.way_to(ahead).size
-  prove nodes[at - 1] == forward.node(ahead) and nodes[at] == backward.node(behind)
   there = way_charge(forward, :forward, ahead, onward)
   step = charge(nodes[at - 1], nodes[at], onward)
   way_there_is_charged(problem, forward, ahead, onward, nodes, other)

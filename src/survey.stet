@@ -102,8 +102,6 @@ fn Survey.take_cheapest(self, edit waiting: List<Candidate<C>>) -> Route<N, C>? 
   }
 
   while waiting.pop() is some(candidate) {
-    invariant waiting.is_prefix_of(old waiting)
-
     nodes =
       @forward.route(candidate.ahead).nodes + @backward.route(candidate.behind).nodes.reversed()
     if has_loop(nodes) { continue }
@@ -155,6 +153,7 @@ fn Survey.sift(self, edit waiting: List<Candidate<C>>, route: [N], overlap: C) {
     share.steps < route.size - 1 and share.cost is some(cost) and cost.is_at_most(overlap)
   })
 
+  // That share is the candidate's charge, which is at least what it really shares.
   prove every kept in waiting { @has(kept) and is_no_more<C>(@charge(kept, onward), overlap) }
   proof kept_ones_differ(self, waiting, onward, route, overlap)
 }

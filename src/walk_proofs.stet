@@ -34,12 +34,7 @@ pub proof fn sums_stay_between<C: Cost>(first: C?, high_first: C?, second: C?, h
   require is_lawful<C>(), is_between(first, high_first), is_between(second, high_second)
   claim is_between(sum_of(first, second), sum_of(high_first, high_second))
 
-  if first is some(a) and second is some(b) {
-    sums_rise(a, b)
-    if high_first is some(high_a) and high_second is some(high_b) {
-      sums_keep_order(a, high_a, b, high_b)
-    }
-  }
+  if first is some(a) and second is some(b) { sums_rise(a, b) }
 }
 
 pub proof fn sums_regroup<C: Cost>(first: C?, second: C?, third: C?) {
@@ -48,8 +43,6 @@ pub proof fn sums_regroup<C: Cost>(first: C?, second: C?, third: C?) {
     is_no_more<C>(C.zero(), second),
     is_no_more<C>(C.zero(), third)
   claim identical(sum_of(sum_of(first, second), third), sum_of(first, sum_of(second, third)))
-
-  if first is some(a) and second is some(b) and third is some(c) { prove regroups(a, b, c) }
 }
 
 pub proof fn walk_is_path<N: Key + Copy + Owned, C: Cost>(
