@@ -141,4 +141,4 @@ All three methods, and the whole list of alternatives, are compared with exhaust
 - With floats, that varied routes are real and keep to the limits. A route's `cost` never passes the ceiling, but that and what it shares are only right to within rounding.
 - With floats, that a route is the cheapest to within rounding, that a NaN or negative estimate counts as zero, and that an infinite one hides no route.
 
-The package's indexes are checked at run time wherever they aren't proved. test/large.stet crosses a grid of a million cells by each method, which takes about half a second and 100 MB. It also checks 300 alternatives of 12,500 steps against their known costs, and that a river of closed steps cuts off a goal on such a grid. Five varied routes across 90,000 cells take it about a third of a second, even when nearly every candidate is turned down.
+The package's indexes are checked at run time wherever they aren't proved. test/large.stet crosses a grid of a million cells by each method, which takes about half a second and 100 MB. It also checks 300 alternatives of 12,500 steps against their known costs, and that a river of closed steps cuts off a goal on such a grid. Five varied routes across 90,000 cells take it about a third of a second, even when nearly every candidate is turned down. Across a million cells, they took 4 seconds and 600 MB.
