@@ -15,6 +15,9 @@ These suppose that costs are non-negative, that addition is associative and pres
 7. Giving a step an infinite cost is the same as leaving it out, whichever call I use and however I pause it.
 8. Every varied route that I'm offered is real, and the first is the cheapest. Each later one keeps to my ceiling, and to my overlap with every route before it.
 9. A candidate that keeps to my limits is never passed over for a costlier one, or left out of a list of varied routes that isn't full. A candidate is a loop-free route made of the cheapest way to a node, one step, and the cheapest way on to a goal.
+10. When I change the goals of a paused Dijkstra or A* search, the rules above hold of my last list, even for a goal that the search had already gone past.
+11. Changing my goals doesn't throw the search's work away. Dijkstra's search still asks about each node once at most, however often they change.
+12. Giving a search the same goals again, with the same estimate, changes nothing. A search whose goals I never change is no slower for being able to.
 
 ## Other rules that a user would notice
 - A route ends at the first goal that it reaches, so no alternative passes through one goal on its way to another.
@@ -22,7 +25,9 @@ These suppose that costs are non-negative, that addition is associative and pres
 - A node need only be a Map's key, which lets in variants and plain records. Every ordered type qualifies except one that holds a float.
 - The same call always gives the same route. Among nodes that tie, the one with the lowest estimate is expanded first, then the cheapest so far, and then the one that was reached first, so the order of a node's steps can decide between equal routes. Different methods may choose different ones.
 - Among alternatives that tie, the one that was found first is given first.
-- A start that's a goal gives a route of that one node, at zero cost, and no alternatives. No goals gives `:no_route`, and expands nothing.
+- A start that's a goal gives a route of that one node, at zero cost, and no alternatives. No goals gives `:no_route`, expands nothing and asks for no estimate, even if the search had met an overflow before its goals changed.
+- Two lists of goals are the same if they have the same nodes, whatever their order or repeats.
+- If a search has reached some of its new goals already, they wait their turn as if their estimates were zero, and it ends at the cheapest goal that it has reached by then.
 - An estimate that's negative or NaN counts as zero. One that overshoots still gives a real route at its real cost, but maybe not the cheapest.
 - An infinite estimate, or one too large to add to a node's cost, puts that node last but doesn't rule it out. Such nodes go cheapest first.
 - A call pauses only if it needs another expansion, so a budget of 0 can still give an answer.
