@@ -6,7 +6,11 @@ part of wayfinder
 pub type Dijkstra<N: Key + Copy + Owned, C: Cost> { search: AStar<N, C> }
 
 // A call of `a_star` that has paused.
-pub type AStar<N: Key + Copy + Owned, C: Cost> { goals: Set<N>, frontier: Frontier<N, C> }
+pub type AStar<N: Key + Copy + Owned, C: Cost> {
+  goals: Set<N>,
+  frontier: Frontier<N, C>,
+  known: Size? = none,  // The label of the nearest goal, if any was reached before it became one.
+}
 
 // Finds the cheapest route from `start` to any of `goals`. `steps` lists the steps out of a node,
 // and is asked about each node at most once. Given a budget, the search pauses sooner than call
@@ -61,6 +65,12 @@ pub fn Dijkstra.resume<N, C, E>(
     :no_route => :no_route
     :paused(search) => :paused(Dijkstra { search })
   }
+}
+
+// Replaces the goals, and keeps all that has been explored. No node is asked about again.
+pub fn Dijkstra.with_goals(take self, goals: [N]) -> Dijkstra<N, C> {
+  @search.aim_at(Set.of(goals))
+  self
 }
 
 // Like `dijkstra`, but guided by an estimate of the cost from a node to the nearest goal. The route
@@ -143,7 +153,10 @@ pub fn AStar.resume<N, C, E>(
   }
 
   var allowance = Budget { left: budget }
-  progress = @frontier.search(@goals, edit allowance, steps, estimate)
+  progress = match @known {
+    some(label) => @frontier.search_for_cheaper(label, @goals, edit allowance, steps, estimate)
+    none => @frontier.search(@goals, edit allowance, steps, estimate)
+  }
 
   // The claims above would allow a call that ignored its budget, and never paused.
   prove if budget is some(limit) { @expansions() <= (old self).expansions() + limit }
@@ -155,9 +168,14 @@ pub fn AStar.resume<N, C, E>(
     }
     :exhausted => {
       proof exhausted_is_right(self)
-      if @frontier.has_overflowed { fail SearchError<N>.overflow }
+      if @frontier.has_overflowed and not @goals.is_empty() { fail SearchError<N>.overflow }
       :no_route
     }
     :out_of_budget => :paused(self)
   }
+}
+
+fn AStar.aim_at(edit self, take goals: Set<N>) {
+  @known = @frontier.nearest(goals)
+  @goals = goals
 }
