@@ -3,6 +3,20 @@
 
 part of frontier
 
+// Orders the queue by a new estimate, since the old one may overshoot the new goals. Labels that
+// have been beaten are dropped. As ever, the estimate isn't asked about an origin.
+pub fn Frontier.estimate_again<N, C, E>(edit self, estimate: fn(N) -> C fails E) fails E {
+  var entries = List<Entry<C>>()
+  for entry in @queue.unordered() {
+    label = entry.label
+    if @cheapest.value_at(@labels[label].position) != label { continue }
+    guess = if @parent(label) is none { C.zero() } else { checked_estimate(@node(label), estimate) }
+    entries.push(Entry { bound: entry.cost.plus(guess), cost: entry.cost, estimate: guess, label })
+  }
+
+  @queue = Heap.of(entries, comes_before)
+}
+
 // Returns the label of the cheapest goal that has been reached, or the oldest of those that tie. So
 // the way to it passes through no other goal.
 pub fn Frontier.nearest(self, goals: Set<N>) -> Size? {

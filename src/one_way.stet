@@ -10,6 +10,7 @@ pub type AStar<N: Key + Copy + Owned, C: Cost> {
   goals: Set<N>,
   frontier: Frontier<N, C>,
   known: Size? = none,  // The label of the nearest goal, if any was reached before it became one.
+  new_goals: Set<N>? = none,  // These take over at the next `resume`, which brings their estimate.
 }
 
 // Finds the cheapest route from `start` to any of `goals`. `steps` lists the steps out of a node,
@@ -116,7 +117,15 @@ internal fn AStar.new(start: N, goals: [N]) -> AStar<N, C> {
   AStar { goals: Set.of(goals), frontier: Frontier.forward_from(start, C.zero()) }
 }
 
-// Carries on with a new budget. The functions have to give the same answers as before.
+// Replaces the goals, and keeps all that has been explored. Give the next `resume` an estimate of
+// the cost to the new goals. It asks that about each node that's waiting to be expanded.
+pub fn AStar.with_goals(take self, goals: [N]) -> AStar<N, C> {
+  @new_goals = Set.of(goals)
+  self
+}
+
+// Carries on with a new budget. The functions have to give the same answers as before, except for
+// the estimate after a call of `with_goals`.
 pub fn AStar.resume<N, C, E>(
   take self,
   steps: fn(N) -> List<Step<N, C>> fails E,
@@ -152,6 +161,13 @@ pub fn AStar.resume<N, C, E>(
     }
   }
 
+  if @new_goals.take() is some(goals) {
+    // With no goals, there's nothing to estimate the cost to.
+    if goals.is_empty() { return :no_route }
+    @frontier.estimate_again(estimate)
+    @aim_at(goals)
+  }
+
   var allowance = Budget { left: budget }
   progress = match @known {
     some(label) => @frontier.search_for_cheaper(label, @goals, edit allowance, steps, estimate)
@@ -176,6 +192,8 @@ pub fn AStar.resume<N, C, E>(
 }
 
 fn AStar.aim_at(edit self, take goals: Set<N>) {
+  // The same goals keep their places in the queue, even if their estimates overshoot.
+  if goals == @goals { return }
   @known = @frontier.nearest(goals)
   @goals = goals
 }

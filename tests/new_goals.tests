@@ -1,6 +1,6 @@
 // Gives paused searches new goals.
 
-import wayfinder { Dijkstra, Route, Step, dijkstra }
+import wayfinder { Dijkstra, Route, Step, a_star, dijkstra }
 import ./graphs { Graph }
 import ./methods { Questions, answer_of }
 import ./model { Answer }
@@ -90,5 +90,74 @@ test "a search that hasn't begun can be given its start as a goal" {
     dijkstra(0, [10], n => asked.note(n, road(n)), budget: 0) else panic("there's no budget")
   expect plain.with_goals([0]).resume(n => asked.note(n, road(n)), budget: 0)
     is :found(Route { nodes: [0], cost: 0 })
+
+  :paused(guided) =
+    a_star(0, [10], n => asked.note(n, road(n)), _ => 0, budget: 0) else panic("there's no budget")
+  expect guided.with_goals([0]).resume(n => asked.note(n, road(n)), _ => 0, budget: 0)
+    is :found(Route { nodes: [0], cost: 0 })
   expect asked.nodes.is_empty()
+}
+
+test "A* catches a goal that moves at every pause, and asks about each node once" {
+  var asked = Questions {}, goal = 10, calls = 1
+  var outcome = a_star(0, [goal], n => asked.note(n, road(n)), n => max(goal - n, 0), budget: 3)
+  while outcome is :paused(search) {
+    goal += 1
+    calls += 1
+    outcome =
+      search.with_goals([goal]).resume(n => asked.note(n, road(n)), n => max(goal - n, 0), 3)
+  }
+
+  expect calls == 5 and answer_of(outcome) == along_road(14) and asked.nodes == span(0, 13)
+}
+
+// The estimate for the old goal holds back 1, which is on the cheap way to both 2 and 3.
+test "the old estimate doesn't hide a cheaper way to a new goal, expanded or not" {
+  graph = Graph.of([(0, 1, 1), (0, 2, 5), (1, 2, 1), (2, 3, 1), (3, 9, 9)])
+  budget = Size(each(1..=3))
+  :paused(search) = a_star(0, [9], n => graph.outgoing(n), n => if n == 1 { 11 } else { 0 }, budget)
+    else panic("the goal is further than that")
+  goal = each(2, 3)
+  expect search.with_goals([goal]).resume(n => graph.outgoing(n), _ => 0) is :found(route)
+    and route == Route { nodes: span(0, goal), cost: goal }
+}
+
+test "a goal that was passed, and is given up while it waits, isn't asked about again" {
+  graph = Graph.of([(0, 1, 1), (0, 2, 5), (2, 3, 1), (3, 4, 1)])
+  var asked = Questions {}
+  :paused(first) = a_star(
+    0,
+    [4],
+    n => asked.note(n, graph.outgoing(n)),
+    n => if n == 1 { 99 } else { 0 },
+    2,
+  ) else panic("the goal is further than that")
+  :paused(second) = first.with_goals([2]).resume(n => graph.outgoing(n), _ => 0, budget: 0)
+    else panic("1 might lead to 2 more cheaply")
+  expect second.with_goals([4]).resume(n => asked.note(n, graph.outgoing(n)), _ => 0)
+    is :found(Route { nodes: [0, 2, 3, 4], cost: 7 })
+  expect asked.nodes == [0, 2, 1, 3]
+}
+
+data NoEstimate { node: Int }
+
+fn no_estimate(node: Int) -> Int { fail NoEstimate { node } }
+
+test "the new estimate's failure passes through, but it isn't asked if there are no goals" {
+  :paused(search) = a_star(0, [10], road, _ => 0, budget: 3) else panic("the goal is further")
+  expect search.with_goals([5]).resume(road, no_estimate) fails NoEstimate { node: 3 }
+  expect search.with_goals([]).resume(road, no_estimate) is :no_route
+}
+
+test "the new estimate isn't asked about the start" {
+  :paused(search) = a_star(0, [10], road, no_estimate, budget: 0) else panic("there's no budget")
+  expect search.with_goals([5]).resume(road, no_estimate) fails NoEstimate { node: 1 }
+}
+
+test "the same goals may come with a better estimate" {
+  graph = Graph.of([(0, 1, 1), (0, 2, 1), (1, 9, 1), (2, 9, 9)])
+  :paused(search) = a_star(0, [9], n => graph.outgoing(n), n => if n == 1 { 99 } else { 0 }, 1)
+    else panic("the goal is further than that")
+  expect search.with_goals([9]).resume(n => graph.outgoing(n), _ => 0)
+    is :found(Route { nodes: [0, 1, 9], cost: 2 })
 }
