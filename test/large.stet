@@ -156,6 +156,61 @@ fn think_for_a_million_frames() {
   confirm("the hero has a route", hero.route?.cost == 1_000_000)
 }
 
+// The quarry paces up and down the far edge of the grid, a step in each frame.
+fn quarry_at(frame: Int, side: Int) -> Cell { (side - 1, side - 1 - (frame % 40 - 20).abs()) }
+
+fn distance(from: Cell, to: Cell) -> Int { (to.0 - from.0).abs() + (to.1 - from.1).abs() }
+
+// Counts the nodes that a search asks about.
+data Tally { side: Int, asked: Int = 0 }
+
+fn Tally.outgoing(edit self, cell: Cell) -> List<Step<Cell, Int>> {
+  @asked += 1
+  outgoing(cell, @side)
+}
+
+fn Tally.confirm_catch(self, route: Route<Cell, Int>, quarry: Cell) {
+  fresh = found(wayfinder.dijkstra((0, 0), [quarry], cell => outgoing(cell, @side)))
+  confirm("the route leads to the quarry", route.nodes.last() == quarry)
+  confirm("it's the cheapest", route.cost == fresh.cost)
+  confirm("no work is thrown away", @asked <= @side * @side)
+}
+
+fn chase_by_a_star(side: Int) {
+  var tally = Tally { side }, frame = 0
+  route = timed("A*, after a quarry across {(side * side).with_commas()} cells", () => {
+    var outcome =
+      wayfinder.a_star((0, 0), [quarry_at(0, side)], cell => tally.outgoing(cell), _ => 0, 0)
+    while outcome is :paused(search) {
+      frame += 1
+      quarry = quarry_at(frame, side)
+      outcome = search.with_goals([quarry])
+        .resume(cell => tally.outgoing(cell), cell => distance(cell, quarry), budget: 1000)
+    }
+
+    found(outcome)
+  })
+
+  tally.confirm_catch(route, quarry_at(frame, side))
+}
+
+// This would take many minutes if a change of goals copied the search, or went through its queue.
+fn chase_by_dijkstra(side: Int) {
+  var tally = Tally { side }, frame = 0
+  route = timed("Dijkstra, with a new goal after each node", () => {
+    var outcome = wayfinder.dijkstra((0, 0), [quarry_at(0, side)], cell => tally.outgoing(cell), 0)
+    while outcome is :paused(search) {
+      frame += 1
+      outcome =
+        search.with_goals([quarry_at(frame, side)]).resume(cell => tally.outgoing(cell), budget: 1)
+    }
+
+    found(outcome)
+  })
+
+  tally.confirm_catch(route, quarry_at(frame, side))
+}
+
 fn rank_alternatives() {
   routes = timed("20 alternatives across 2,500 cells", () => {
     wayfinder.cheapest_routes((0, 0), [(49, 49)], cell => outgoing(cell, 50), 20)
@@ -313,6 +368,9 @@ fn main() {
   stop_at_a_river()
   follow_a_million_steps()
   think_for_a_million_frames()
+  chase_by_a_star(300)
+  chase_by_a_star(1000)
+  chase_by_dijkstra(1000)
   rank_alternatives()
   rank_long_routes()
   vary_routes()
