@@ -161,3 +161,12 @@ test "the same goals may come with a better estimate" {
   expect search.with_goals([9]).resume(n => graph.outgoing(n), _ => 0)
     is :found(Route { nodes: [0, 1, 9], cost: 2 })
 }
+
+test "of the nodes that tie, the lowest new estimate is expanded first" {
+  graph = Graph.of([(0, 1, 1), (0, 2, 2), (0, 3, 3)])
+  :paused(search) =
+    a_star(0, [9], n => graph.outgoing(n), n => n, budget: 1) else panic("there's more to explore")
+  var asked = Questions {}
+  outcome = search.with_goals([8]).resume(n => asked.note(n, graph.outgoing(n)), n => 3 - n)
+  expect outcome is :no_route and asked.nodes == [3, 2, 1]
+}
