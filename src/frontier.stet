@@ -323,8 +323,9 @@ pub fn Frontier.has_next_within(edit self, ceiling: C, ends: Set<N>) -> Bool {
   false
 }
 
-// Takes the next label off the queue, and follows each step from its node.
-pub fn Frontier.expand<N, C, E>(
+// Takes the next label off the queue, and follows each step from its node. It's inline so that a
+// search isn't slowed by there being two loops that call it.
+pub inline fn Frontier.expand<N, C, E>(
   edit self,
   steps: fn(N) -> List<Step<N, C>> fails E,
   estimate: fn(N) -> C fails E,

@@ -10,7 +10,9 @@ pub type AStar<N: Key + Copy + Owned, C: Cost> {
   goals: Set<N>,
   frontier: Frontier<N, C>,
   known: Size? = none,  // The label of the nearest goal, if any was reached before it became one.
-  new_goals: Set<N>? = none,  // These take over at the next `resume`, which brings their estimate.
+  // These take over at the next `resume`, which brings their estimate. The box keeps a search quick
+  // to move, as it is at every pause.
+  new_goals: Box<Set<N>>? = none,
 }
 
 // Finds the cheapest route from `start` to any of `goals`. `steps` lists the steps out of a node,
@@ -120,7 +122,7 @@ internal fn AStar.new(start: N, goals: [N]) -> AStar<N, C> {
 // Replaces the goals, and keeps all that has been explored. Give the next `resume` an estimate of
 // the cost to the new goals. It asks that about each node that's waiting to be expanded.
 pub fn AStar.with_goals(take self, goals: [N]) -> AStar<N, C> {
-  @new_goals = Set.of(goals)
+  @new_goals = Box.of(Set.of(goals))
   self
 }
 
@@ -165,7 +167,7 @@ pub fn AStar.resume<N, C, E>(
     // With no goals, there's nothing to estimate the cost to.
     if goals.is_empty() { return :no_route }
     @frontier.estimate_again(estimate)
-    @aim_at(goals)
+    @aim_at(take goals.value)
   }
 
   var allowance = Budget { left: budget }
