@@ -3,7 +3,8 @@
 
 import ./src/promises { Ending, ListEnding, Problem, is_associative, is_lawful, ranking_grows }
 import ./wayfinder {
-  AStar, Bidirectional, Cost, Limits, Ranking, Route, SearchError, Step, Varied, is_closed,
+  AStar, Bidirectional, Cost, Dijkstra, Limits, Outcome, Ranking, Route, SearchError, Step, Varied,
+  is_closed,
 }
 
 pub data Graph { steps: Map<Int, List<Step<Int, Int>>> }
@@ -60,7 +61,80 @@ pub fn search_in_stages(
   }
 }
 
-// The same is true of a bidirectional search, if `incoming` has the same steps as `outgoing`.
+// The goals for one call, the estimates of the cost to them, and its budget.
+pub data Turn { goals: List<Int>, estimates: Map<Int, Int>, budget: Size? }
+
+spec fn Turn.problem(self, start: Int, graph: Graph) -> Problem<Int, Int> {
+  Problem {
+    start,
+    goals: Set.of(@goals),
+    steps: SpecMap.of(graph.steps),
+    estimates: SpecMap.of(@estimates),
+  }
+}
+
+// Whatever goals A* is given at its pauses, its outcome is right for those of the turn that it got
+// to, which is returned with it.
+pub fn chase_by_a_star(
+  start: Int,
+  graph: Graph,
+  turns: [Turn],
+) -> (Size, Outcome<Int, Int, AStar<Int, Int>>) {
+  require turns.size > 0
+  claim if succeeds {
+    result.0 < turns.size and turns[result.0].problem(start, graph).allows(result.1)
+  }
+
+  Turn { goals, estimates, budget } = turns[0]
+  var at: Size = 0
+  var outcome =
+    wayfinder.a_star(start, goals, n => graph.steps_of(n), n => estimates.get(n) else 0, budget)
+
+  while turns.get(at + 1) is some(turn) and outcome is :paused(search) {
+    invariant at < turns.size and turns[at].problem(start, graph).allows(outcome)
+    invariant if outcome is :paused(paused) { paused.is_solving(turns[at].problem(start, graph)) }
+
+    moved = search.with_goals(turn.goals)
+    prove moved.is_solving(turn.problem(start, graph))
+    outcome = moved.resume(n => graph.steps_of(n), n => turn.estimates.get(n) else 0, turn.budget)
+    at += 1
+  }
+
+  (at, outcome)
+}
+
+// And so is that of Dijkstra's search, which has no use for the estimates.
+pub fn chase_by_dijkstra(
+  start: Int,
+  graph: Graph,
+  turns: [Turn],
+) -> (Size, Outcome<Int, Int, Dijkstra<Int, Int>>) {
+  require turns.size > 0
+  claim if succeeds {
+    result.0 < turns.size and turns[result.0].plain_problem(start, graph).allows(result.1)
+  }
+
+  var at: Size = 0
+  var outcome = wayfinder.dijkstra(start, turns[0].goals, n => graph.steps_of(n), turns[0].budget)
+  while turns.get(at + 1) is some(turn) and outcome is :paused(search) {
+    invariant at < turns.size and turns[at].plain_problem(start, graph).allows(outcome)
+    invariant if outcome is :paused(paused) {
+      paused.is_solving(turns[at].plain_problem(start, graph))
+    }
+
+    outcome = search.with_goals(turn.goals).resume(n => graph.steps_of(n), turn.budget)
+    at += 1
+  }
+
+  (at, outcome)
+}
+
+spec fn Turn.plain_problem(self, start: Int, graph: Graph) -> Problem<Int, Int> {
+  Problem { ..@problem(start, graph), estimates: SpecMap() }
+}
+
+// What's true of A* in stages is true of a bidirectional search, if `incoming` has the same steps
+// as `outgoing`.
 pub fn search_both_ways(
   start: Int,
   goals: [Int],

@@ -19,16 +19,17 @@ import ./src/budget { Budget }
 import ./src/frontier {
   Direction, Expansion, Frontier, Progress, Stop, backward_label_has_met, better_meeting_is_first,
   drained_has_no_path, drained_has_no_walk, first_is_below_chain, first_is_cheapest,
-  first_is_thrifty, forward_label_has_met, growth_keeps_beginning, meeting_is_direct,
-  meeting_is_real, no_cost_is_negative, origin_label, overflow_is_real, settled_is_cheapest,
-  target_has_been_met, way_is_direct, way_is_real,
+  first_is_thrifty, forward_label_has_met, goals_may_change, growth_keeps_beginning,
+  nearest_is_cheapest, nearest_is_real, meeting_is_direct, meeting_is_real, no_cost_is_negative,
+  origin_label, overflow_is_real, settled_is_cheapest, target_has_been_met, way_is_direct,
+  way_is_real,
 }
 import ./src/promises {
   Ending, Group, ListEnding, Problem, Way, always_answers, begins_with, bounds_are_ordered,
-  failures_leave_fork, has_no_repeats, is_among, is_lawful, is_no_more, is_route_along,
-  no_path_back_is_no_path, no_walk_overshoots, nodes_of, path_stays_within, paths_end_together,
-  ranking_grows, something_stays_in, steps_back_are_listed, walk_is_path, walk_stays_within,
-  way_leaves_fork,
+  failures_leave_fork, goals_change_no_step, has_no_repeats, is_among, is_lawful, is_no_more,
+  is_route_along, no_path_back_is_no_path, no_walk_overshoots, nodes_of, path_stays_within,
+  paths_end_together, ranking_grows, something_stays_in, steps_back_are_listed, walk_is_path,
+  walk_stays_within, way_leaves_fork,
 }
 import ./src/survey { Survey }
 

@@ -66,7 +66,8 @@ spec fn Frontier.ending<N, C, E>(
     return if @expanded(steps, estimate) is none { :failed } else { none }
   }
 
-  if goals.is_empty() or @is_drained() {
+  if goals.is_empty() { return :no_route }
+  if @is_drained() {
     return if @has_overflowed { :overflow } else { :no_route }
   }
 

@@ -1,6 +1,6 @@
 // The part of a graph that a search has explored, and the queue of what to explore next.
 
-part new_goals, frontier_proofs, meeting_proofs, course_proofs
+part new_goals, frontier_proofs, meeting_proofs, course_proofs, new_goals_proofs
 
 import ../wayfinder { Cost, Route, SearchError, Step, is_closed }
 import ./budget { Budget }

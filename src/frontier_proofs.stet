@@ -187,8 +187,12 @@ spec fn Frontier.has_followed(self, cost: C, step: Step<N, C>) -> Bool {
 
 // Whether the label is in the queue, no later than its estimate puts it.
 spec fn Frontier.is_waiting(self, label: Size, problem: Problem<N, C>) -> Bool {
+  @is_listed(label, @queue.items(), problem)
+}
+
+spec fn Frontier.is_listed(self, label: Size, entries: [Entry<C>], problem: Problem<N, C>) -> Bool {
   bound = @labels[label].cost.plus(problem.estimate_at(@node(label)))
-  any entry in @queue.items() { entry.label == label and is_no_more(entry.bound, bound) }
+  any entry in entries { entry.label == label and is_no_more(entry.bound, bound) }
 }
 
 spec fn Frontier.is_expanded(self, label: Size, problem: Problem<N, C>) -> Bool {

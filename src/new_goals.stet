@@ -6,22 +6,65 @@ part of frontier
 // Orders the queue by a new estimate, since the old one may overshoot the new goals. Labels that
 // have been beaten are dropped. As ever, the estimate isn't asked about an origin.
 pub fn Frontier.estimate_again<N, C, E>(edit self, estimate: fn(N) -> C fails E) fails E {
+  claim identical(self, Frontier { ..old self, queue: @queue })
+  claim if always_answers(estimate) { succeeds }
+  claim every problem: Problem<N, C> {
+    every later: Problem<N, C> {
+      if succeeds
+          and (old self).is_solving(problem)
+          and identical(later, Problem { ..problem, estimates: later.estimates })
+          and later.has_estimates(estimate) {
+        @is_solving(later)
+      }
+    }
+  }
+
   var entries = List<Entry<C>>()
-  for entry in @queue.unordered() {
+  for at, entry in @queue.unordered() {
+    invariant every made in entries {
+      made.label < @labels.size
+        and identical(made.cost, @labels[made.label].cost)
+        and (if is_lawful<C>() { is_no_more(made.cost, made.bound) })
+    }
+
+    invariant every later: Problem<N, C> {
+      if is_lawful<C>() and later.has_estimates(estimate) {
+        every done in 0..at {
+          if @is_best(@queue.items()[done].label) {
+            @is_listed(@queue.items()[done].label, entries, later)
+          }
+        }
+      }
+    }
+
     label = entry.label
     if @cheapest.value_at(@labels[label].position) != label { continue }
     guess = if @parent(label) is none { C.zero() } else { checked_estimate(@node(label), estimate) }
     entries.push(Entry { bound: entry.cost.plus(guess), cost: entry.cost, estimate: guess, label })
   }
 
+  proof entries_are_ranked(entries)
   @queue = Heap.of(entries, comes_before)
 }
 
 // Returns the label of the cheapest goal that has been reached, or the oldest of those that tie. So
 // the way to it passes through no other goal.
 pub fn Frontier.nearest(self, goals: Set<N>) -> Size? {
+  claim if result is some(label) {
+    @is_nearest(label, goals)
+  } else {
+    every goal in goals { @label_of(goal) is none }
+  }
+
   var nearest: Size? = none
   for goal in goals {
+    invariant if nearest is some(best) { best < @labels.size and goals.has(@node(best)) }
+    invariant every done in goals {
+      if not _rest.has(done) and @cheapest.get(done) is some(other) {
+        nearest is some(best) and (if is_lawful<C>() { @is_as_near(best, other) })
+      }
+    }
+
     label = @label_of(goal) else continue
     if nearest is some(other) and not comes_before(@arrival(label), @arrival(other)) { continue }
     nearest = label
@@ -40,12 +83,45 @@ pub fn Frontier.search_for_cheaper<N, C, E>(
   steps: fn(N) -> List<Step<N, C>> fails E,
   estimate: fn(N) -> C fails E,
 ) -> Progress fails E | SearchError<N> {
+  require known < @labels.size
+  claim budget.has_spent(old budget, @asked.size - old @asked.size)
+  claim @grew_from(old self)
+  claim if succeeds {
+    match result {
+      :reached(label) => @is_nearest(label, goals)
+        and (if is_lawful<C>() and goals.has(@node(known)) { @has_nothing_before(label) })
+      :exhausted => false
+      :out_of_budget => budget.left == 0
+    }
+  }
+
+  claim never fails :overflow
+  claim if fails and always_answers(steps) and always_answers(estimate) {
+    fails :negative_step(_, _)
+  }
+
+  claim every problem: Problem<N, C> {
+    if (old self).is_solving(problem) and problem.is_aimless(steps, estimate) {
+      (if succeeds { @is_solving(problem) })
+        and (if fails :negative_step(from, to) { problem.allows_negative_step(from, to) })
+    }
+  }
+
   arrival = @arrival(known)
   while @next() is some(label) and not goals.has(@node(label)) and @has_next_before(arrival) {
+    invariant budget.has_spent(old budget, @asked.size - old @asked.size)
+    invariant @grew_from(old self)
+    invariant every problem: Problem<N, C> {
+      if (old self).is_solving(problem) and problem.is_aimless(steps, estimate) {
+        @is_solving(problem)
+      }
+    }
+
     if not budget.spend() { return :out_of_budget }
     @expand(steps, estimate)
   }
 
+  proof entries_are_ranked(@queue.items())
   :reached(@nearest(goals) else panic("a goal has been reached"))
 }
 

@@ -72,6 +72,13 @@ pub fn Dijkstra.resume<N, C, E>(
 
 // Replaces the goals, and keeps all that has been explored. No node is asked about again.
 pub fn Dijkstra.with_goals(take self, goals: [N]) -> Dijkstra<N, C> {
+  claim result.has_explored_as(old self)
+  claim every problem: Problem<N, C> {
+    if (old self).is_solving(problem) {
+      result.is_solving(Problem { ..problem, goals: Set.of(goals) })
+    }
+  }
+
   @search.aim_at(Set.of(goals))
   self
 }
@@ -122,6 +129,17 @@ internal fn AStar.new(start: N, goals: [N]) -> AStar<N, C> {
 // Replaces the goals, and keeps all that has been explored. Give the next `resume` an estimate of
 // the cost to the new goals. It asks that about each node that's waiting to be expanded.
 pub fn AStar.with_goals(take self, goals: [N]) -> AStar<N, C> {
+  claim result.has_explored_as(old self)
+  claim every problem: Problem<N, C> {
+    every later: Problem<N, C> {
+      if (old self).is_solving(problem)
+          and later.is_like(problem)
+          and later.goals == Set.of(goals) {
+        result.is_solving(later)
+      }
+    }
+  }
+
   @new_goals = Box.of(Set.of(goals))
   self
 }
@@ -153,6 +171,7 @@ pub fn AStar.resume<N, C, E>(
     fails :negative_step(_, _) or fails :overflow
   }
 
+  claim if succeeds and result is :paused(search) { search.new_goals is none }
   claim every first: AStar<N, C> {
     if first.comes_to(self, steps, estimate) {
       if succeeds {
@@ -163,13 +182,19 @@ pub fn AStar.resume<N, C, E>(
     }
   }
 
-  if @new_goals.take() is some(goals) {
+  if @new_goals is some(goals) {
     // With no goals, there's nothing to estimate the cost to.
     if goals.is_empty() { return :no_route }
-    @frontier.estimate_again(estimate)
-    @aim_at(take goals.value)
+    @take_new_goals(estimate)
   }
 
+  prove every problem: Problem<N, C> {
+    if (old self).is_solving(problem) and problem.has_estimates(estimate) {
+      problem.is_whole() and @new_goals is none and @is_aimed_at(problem)
+    }
+  }
+
+  proof goals_change_no_step(steps, estimate)
   var allowance = Budget { left: budget }
   progress = match @known {
     some(label) => @frontier.search_for_cheaper(label, @goals, edit allowance, steps, estimate)
@@ -181,7 +206,12 @@ pub fn AStar.resume<N, C, E>(
   match progress {
     :reached(label) => {
       route = @frontier.route(label)
-      proof found_is_right(self, label, route)
+      proof if @known is none {
+        found_is_right(self, label, route)
+      } else {
+        nearest_is_right(self, label, route)
+      }
+
       :found(route)
     }
     :exhausted => {
@@ -193,7 +223,53 @@ pub fn AStar.resume<N, C, E>(
   }
 }
 
+fn AStar.take_new_goals<N, C, E>(edit self, estimate: fn(N) -> C fails E) fails E {
+  proved require @new_goals is not none
+  claim @expansions() == (old self).expansions() and @new_goals is none
+  claim if always_answers(estimate) { succeeds }
+  claim every problem: Problem<N, C> {
+    if succeeds and (old self).is_solving(problem) and problem.has_estimates(estimate) {
+      @is_solving(problem)
+    }
+  }
+
+  goals = @new_goals.take() else panic("there are new goals")
+  @frontier.estimate_again(estimate)
+  prove every problem: Problem<N, C> {
+    every earlier: Problem<N, C> {
+      if earlier.is_like(problem)
+          and (old self).is_aimed_at(earlier)
+          and problem.has_estimates(estimate) {
+        @is_aimed_at(Problem { ..problem, goals: earlier.goals })
+      }
+    }
+  } by {
+    prove Problem { ..problem, goals: earlier.goals }.has_estimates(estimate)
+    prove problem.without_goals().has_estimates(estimate)
+  }
+
+  @aim_at(take goals.value)
+}
+
 fn AStar.aim_at(edit self, take goals: Set<N>) {
+  claim identical(@frontier, old @frontier) and identical(@new_goals, old @new_goals)
+  claim every problem: Problem<N, C> {
+    every later: Problem<N, C> {
+      if (old self).is_aimed_at(problem)
+          and problem.is_whole()
+          and identical(later, Problem { ..problem, goals: later.goals })
+          and later.goals == old goals {
+        @is_aimed_at(later)
+      }
+    }
+  } by {
+    goals_may_change(
+      @frontier,
+      if old @known is none { problem } else { problem.without_goals() },
+      if @known is none { later } else { later.without_goals() },
+    )
+  }
+
   // The same goals keep their places in the queue, even if their estimates overshoot.
   if goals == @goals { return }
   @known = @frontier.nearest(goals)

@@ -7,13 +7,43 @@ internal spec fn AStar.expansions(self) -> Int { @frontier.asked.size }
 
 internal spec fn Dijkstra.expansions(self) -> Int { @search.expansions() }
 
-// Whether the search is partway through solving this problem.
-internal spec fn AStar.is_solving(self, problem: Problem<N, C>) -> Bool {
-  problem.is_whole() and @goals == problem.goals and @frontier.is_solving(problem)
+// Whether two searches have explored the very same, and have the same nodes waiting.
+spec fn AStar.has_explored_as(self, other: AStar<N, C>) -> Bool {
+  identical(@frontier, other.frontier)
 }
 
+spec fn Dijkstra.has_explored_as(self, other: Dijkstra<N, C>) -> Bool {
+  @search.has_explored_as(other.search)
+}
+
+// Whether the search is partway through solving this problem.
+internal spec fn AStar.is_solving(self, problem: Problem<N, C>) -> Bool {
+  problem.is_whole()
+    and if @new_goals is some(goals) {
+      goals.value == problem.goals
+        and any earlier: Problem<N, C> { earlier.is_like(problem) and @is_aimed_at(earlier) }
+    } else {
+      @is_aimed_at(problem)
+    }
+}
+
+// The same, of the goals that it had before any new ones.
+spec fn AStar.is_aimed_at(self, problem: Problem<N, C>) -> Bool {
+  @goals == problem.goals
+    and if @known is some(label) {
+      label < @frontier.label_count()
+        and @goals.has(@frontier.node(label))
+        and @frontier.is_solving(problem.without_goals())
+    } else {
+      @frontier.is_solving(problem)
+    }
+}
+
+// Whether it has had the same goals all along.
+spec fn AStar.is_unchanged(self) -> Bool { @known is none and @new_goals is none }
+
 internal spec fn Dijkstra.is_solving(self, problem: Problem<N, C>) -> Bool {
-  @search.is_solving(problem)
+  @search.new_goals is none and @search.is_solving(problem)
 }
 
 proof fn found_is_right<N: Key + Copy + Owned, C: Cost>(
@@ -21,7 +51,8 @@ proof fn found_is_right<N: Key + Copy + Owned, C: Cost>(
   label: Size,
   route: Route<N, C>,
 ) {
-  require label < search.frontier.label_count(),
+  require search.is_unchanged(),
+    label < search.frontier.label_count(),
     is_route_along(route, search.frontier.way_to(label)),
     search.frontier.is_first(label),
     search.goals.has(search.frontier.node(label))
@@ -38,11 +69,35 @@ proof fn found_is_right<N: Key + Copy + Owned, C: Cost>(
   }
 }
 
+proof fn nearest_is_right<N: Key + Copy + Owned, C: Cost>(
+  search: AStar<N, C>,
+  label: Size,
+  route: Route<N, C>,
+) {
+  require search.known is not none, search.new_goals is none
+  require search.frontier.is_nearest(label, search.goals),
+    is_route_along(route, search.frontier.way_to(label))
+  claim every problem: Problem<N, C> {
+    if search.is_solving(problem)
+        and (if is_lawful<C>() { search.frontier.has_nothing_before(label) }) {
+      problem.allows(Outcome<N, C, AStar<N, C>>.found(route))
+    }
+  } by {
+    nearest_is_real(search.frontier, problem, label)
+    if is_lawful<C>() { nearest_is_cheapest(search.frontier, problem, label) }
+    if problem.meets_conditions() { no_walk_overshoots(problem) }
+  }
+}
+
 proof fn exhausted_is_right<N: Key + Copy + Owned, C: Cost>(search: AStar<N, C>) {
-  require search.goals.is_empty() or search.frontier.is_drained()
+  require search.is_unchanged(), search.goals.is_empty() or search.frontier.is_drained()
   claim every problem: Problem<N, C> {
     if search.is_solving(problem) and is_lawful<C>() {
-      if search.frontier.has_overflowed { problem.allows_overflow() } else { problem.has_no_path() }
+      if search.frontier.has_overflowed and not search.goals.is_empty() {
+        problem.allows_overflow()
+      } else {
+        problem.has_no_path()
+      }
     }
   } by {
     if search.frontier.has_overflowed { overflow_is_real(search.frontier, problem) }
@@ -61,7 +116,9 @@ internal spec fn AStar.comes_to<N, C, E>(
   steps: fn(N) -> List<Step<N, C>> fails E,
   estimate: fn(N) -> C fails E,
 ) -> Bool {
-  identical(later.goals, @goals) and @frontier.comes_to(later.frontier, @goals, steps, estimate)
+  later.is_unchanged()
+    and identical(later.goals, @goals)
+    and @frontier.comes_to(later.frontier, @goals, steps, estimate)
 }
 
 // Whether this search, if it's never paused, ends in this way.

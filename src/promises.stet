@@ -29,6 +29,13 @@ pub spec fn Problem.reversed(self) -> Problem<N, C> {
   Problem { ..self, steps: @incoming, incoming: @steps, direction: :backward }
 }
 
+pub spec fn Problem.without_goals(self) -> Problem<N, C> { Problem { ..self, goals: Set() } }
+
+// Whether two problems differ only in their goals and estimates.
+pub spec fn Problem.is_like(self, other: Problem<N, C>) -> Bool {
+  identical(self, Problem { ..other, goals: @goals, estimates: @estimates })
+}
+
 // What the search for alternatives supposes.
 pub spec fn Problem.is_plain(self) -> Bool {
   @is_whole() and is_lawful<C>() and @has_no_estimates()
@@ -94,6 +101,15 @@ pub spec fn Problem.has_estimates<N, C, E>(self, estimate: fn(N) -> C fails E) -
   every node: N {
     if estimate(node) returns guess { identical(guess, @estimates.get(node) else C.zero()) }
   }
+}
+
+// Whether it's a search by these functions that has no goals.
+pub spec fn Problem.is_aimless<N, C, E>(
+  self,
+  steps: fn(N) -> List<Step<N, C>> fails E,
+  estimate: fn(N) -> C fails E,
+) -> Bool {
+  @direction == :forward and @goals.is_empty() and @has_steps(steps) and @has_estimates(estimate)
 }
 
 pub spec fn Problem.has_no_estimates(self) -> Bool {

@@ -1,0 +1,112 @@
+// Why a search is still right when its goals have changed. If it may have expanded one of them, its
+// frontier is said to solve the problem without goals, and the answer is the nearest that it has.
+
+part of frontier
+
+// Whether the label is a goal's, and no other goal's label comes before it.
+pub spec fn Frontier.is_nearest(self, label: Size, goals: Set<N>) -> Bool {
+  label < @labels.size
+    and goals.has(@node(label))
+    and (if is_lawful<C>() {
+      every goal in goals {
+        if @cheapest.get(goal) is some(other) { @is_as_near(label, other) }
+      }
+    })
+}
+
+spec fn Frontier.is_as_near(self, label: Size, other: Size) -> Bool {
+  @labels[label].cost.is_at_most(@labels[other].cost)
+    and (label <= other or not @labels[other].cost.is_at_most(@labels[label].cost))
+}
+
+// Whether nothing in the queue has a lower bound than this label's cost.
+pub spec fn Frontier.has_nothing_before(self, label: Size) -> Bool {
+  every entry in @queue.items() { is_no_more<C>(@labels[label].cost, entry.bound) }
+}
+
+// Any goal may be dropped, and any node that hasn't been reached may become one.
+pub proof fn goals_may_change<N: Key + Copy + Owned, C: Cost>(
+  frontier: Frontier<N, C>,
+  problem: Problem<N, C>,
+  later: Problem<N, C>,
+) {
+  require frontier.is_solving(problem), problem.direction == :forward
+  require identical(later, Problem { ..problem, goals: later.goals })
+  require every goal in later.goals { problem.goals.has(goal) or frontier.label_of(goal) is none }
+  claim frontier.is_solving(later)
+}
+
+// Each stop on a way has a best label that's cheaper than the way's end, or as cheap and older. So
+// none before the end of the way to the nearest goal is a goal.
+pub proof fn nearest_is_real<N: Key + Copy + Owned, C: Cost>(
+  frontier: Frontier<N, C>,
+  problem: Problem<N, C>,
+  label: Size,
+) {
+  require problem.direction == :forward, frontier.is_solving(problem.without_goals())
+  require frontier.is_nearest(label, problem.goals)
+  claim problem.has_walk(frontier.way_to(label))
+  claim if is_lawful<C>() { problem.is_direct(nodes_of(frontier.way_to(label))) }
+
+  way_is_real(frontier, problem.without_goals(), label)
+  if is_lawful<C>() {
+    way_is_direct(frontier, problem.without_goals(), label)
+    prove every earlier in 0..label {
+      if frontier.labels[earlier].cost.is_at_most(frontier.labels[label].cost) {
+        not problem.goals.has(frontier.node(earlier))
+      }
+    } by {
+      best = frontier.cheapest.value_at(frontier.labels[earlier].position)
+      prove frontier.cheapest.get(frontier.node(earlier)) == best
+      prove not frontier.is_as_near(label, best)
+    }
+
+    way = frontier.way_to(label)
+    prove every i in 0..way.size - 1 { not problem.goals.has(way[i].node) }
+  }
+}
+
+// The search keeps up with any walk, until it comes to its end or to a node that's waiting.
+proof fn nearest_keeps_pace<N: Key + Copy + Owned, C: Cost>(
+  frontier: Frontier<N, C>,
+  problem: Problem<N, C>,
+  label: Size,
+  walk: [Stop<N, C>],
+  at: Int,
+) {
+  require is_lawful<C>(), problem.direction == :forward
+  require frontier.is_complete(problem.without_goals())
+  require frontier.is_nearest(label, problem.goals), frontier.has_nothing_before(label)
+  require problem.has_walk(walk), problem.never_overshoots(walk)
+  require 0 <= at < walk.size, frontier.reaches(walk[at].node, walk[at].cost)
+  decreases walk.size - at
+  claim frontier.labels[label].cost.is_at_most(walk[walk.size - 1].cost)
+
+  open = problem.without_goals()
+  if at + 1 < walk.size and frontier.cheapest.get(walk[at].node) is some(best) {
+    prove frontier.is_waiting(best, open) or frontier.is_expanded(best, open)
+    if frontier.is_expanded(best, open) {
+      step_is_followed(frontier, open, best, walk[at].cost, walk[at + 1])
+      nearest_keeps_pace(frontier, problem, label, walk, at + 1)
+    }
+  }
+}
+
+pub proof fn nearest_is_cheapest<N: Key + Copy + Owned, C: Cost>(
+  frontier: Frontier<N, C>,
+  problem: Problem<N, C>,
+  label: Size,
+) {
+  require is_lawful<C>(), problem.direction == :forward
+  require frontier.is_solving(problem.without_goals())
+  require frontier.is_nearest(label, problem.goals), frontier.has_nothing_before(label)
+  claim problem.has_nothing_fair_below(frontier.labels[label].cost)
+
+  prove every walk: List<Stop<N, C>> {
+    if problem.has_walk(walk) and problem.never_overshoots(walk) {
+      frontier.labels[label].cost.is_at_most(walk[walk.size - 1].cost)
+    }
+  } by {
+    nearest_keeps_pace(frontier, problem, label, walk, 0)
+  }
+}
