@@ -1,5 +1,5 @@
 # wayfinder
-Finds the cheapest route from a start to any of several goals, in a graph that is discovered as the search goes. It has Dijkstra's search, A* and bidirectional search, ranks alternative routes by Yen's algorithm, and offers varied routes that really differ. Any of them can pause and resume.
+Finds the cheapest route from a start to any of several goals, in a graph that is discovered as the search goes. It has Dijkstra's search, A* and bidirectional search, ranks alternative routes by Yen's algorithm, and offers varied routes that really differ. Any of them can pause and resume, and Dijkstra's search and A* can change their goals while they're paused.
 
 Add it to your program with `stet add PATH/TO/wayfinder local/wayfinder`.
 
@@ -56,6 +56,30 @@ If you keep a search in a field between frames, move it out to resume it, as in 
 - `:negative_step(from, to)` means that the search met a step that costs less than zero, as negative infinity does, or is NaN. A search can't report one that it never meets, and its route may then not be the cheapest.
 - `:overflow` means that no route that's left has a cost that fits its type, and that the search skipped a step for that reason. A step that overflows doesn't stop it from finding a cheaper route, and a closed step isn't an overflow.
 
+## Changing the goals
+A paused `dijkstra` or `a_star` can chase a goal that moves. `search.with_goals(goals)` returns the search with those goals in place of its old ones, and with all that it has explored. Resume it as usual, and give A* an estimate of the cost to the new goals.
+
+```stet
+import local/wayfinder { Step }
+
+fn road(mile: Int) -> List<Step<Int, Int>> { [Step { node: mile + 1, cost: 1 }] }
+
+fn main() {
+  var quarry = 10
+  var outcome = wayfinder.a_star(0, [quarry], road, mile => max(quarry - mile, 0), budget: 3)
+  while outcome is :paused(search) {
+    quarry += 1  // It takes a step in every frame.
+    outcome = search.with_goals([quarry]).resume(road, mile => max(quarry - mile, 0), budget: 3)
+  }
+
+  if outcome is :found(route) { Console.print("Caught at mile {route.cost}") }  // At mile 14.
+}
+```
+
+The start and the graph stay the same, and an old goal becomes an ordinary node. A new one may be a node that the search has already gone past. You may change the goals at every pause, or several times in one, and the last list counts. An empty list gives `:no_route`. The same goals again, with the same estimate, change nothing.
+
+**Effort.** A change asks for no steps and spends no budget, and Dijkstra's search still asks about each node once at most. It takes that search time in proportion to the list of goals. A*'s next `resume` also asks the estimate about each node that's waiting to be expanded, whatever its budget is, so skip the change in a frame where nothing has moved. If you keep the search in a field, move it out first, as you would to resume it.
+
 ## Varied routes
 On a street map, the next cheapest routes are usually the cheapest one with tiny changes. Choose `varied_routes` to offer someone real choices, and `alternatives` or `cheapest_routes` if you need every route in order, with none skipped.
 
@@ -103,6 +127,10 @@ These hold on any graph and through any pauses, if your functions give the same 
 - No other route is cheaper, if no step is negative and no estimate overshoots.
 - `:no_route` means that no steps lead from the start to a goal.
 
+**New goals,** from `with_goals`:
+- However often they change, what's said here of one route, of failures and of budgets holds for the last list, and for the estimate that you've given since. The earlier estimates may overshoot.
+- `with_goals` itself leaves what has been explored, and what's waiting, exactly as it was.
+
 **Alternatives,** from `alternatives` or `cheapest_routes`:
 - Each is a real route in the same sense, and none is given twice.
 - If no step is negative, each is the cheapest loop-free route that hasn't been given yet.
@@ -121,7 +149,7 @@ These hold on any graph and through any pauses, if your functions give the same 
 
 **Pausing:**
 - A call that pauses has spent exactly its budget. The `resume` of `a_star`, of `bidirectional` and of `varied_routes` never returns having expanded more nodes than that, and nor does a call that finds an alternative. It's only tested that the other calls keep to their budgets, and that your function is called just once for each expansion.
-- Whatever the budgets are, `a_star` and `bidirectional` end in the same way, with the very same route, and so does `varied_routes`, with the very same list.
+- Whatever the budgets are, `a_star` with no change of goals and `bidirectional` end in the same way, with the very same route, and so does `varied_routes`, with the very same list.
 
 **What they suppose.** All but those on pausing suppose that costs are ranked, that adding zero changes nothing, and that addition preserves order and never panics. Those about `bidirectional` or `varied_routes`, and those that mention estimates, also suppose that addition is associative. That's all proved of Int, u32, u64 and Duration. For your own cost type, it's up to you. `bidirectional` and `varied_routes` also need `incoming` to list the same steps as `outgoing`.
 
@@ -131,6 +159,7 @@ It isn't true of floats. With those, what's proved is the part on pausing, and t
 All three methods, and the whole list of alternatives, are compared with exhaustive search on thousands of graphs, both dense ones of up to 8 nodes and long ones of up to 60. That's done with six kinds of cost, including one whose addition isn't commutative, one that overflows and one that rounds. These rest on the tests alone:
 - That a search of a finite graph ends, and that a bidirectional one ends if either end is walled in.
 - That pausing doesn't change which of several equal routes `dijkstra` or `alternatives` gives, or which negative step a search names. `dijkstra` is a thin wrapper of `a_star`, but the proof doesn't reach through it.
+- That after a change of goals, Dijkstra's search asks about no node twice, and nor does A* if each estimate is a consistent one of integers. That Dijkstra's search then gives the very route that a new one would, that further pauses change nothing, and that nor do the same goals again. Searches whose goals change at random are compared with exhaustive search too.
 - That a call only pauses if it needs another expansion.
 - That every negative step which a search is shown is reported.
 - The order among ties, and that a search for one route asks each function about a node just once, unless A* reopens it. A flat estimate, or a consistent one of integers, reopens none.
@@ -141,4 +170,4 @@ All three methods, and the whole list of alternatives, are compared with exhaust
 - With floats, that varied routes are real and keep to the limits. A route's `cost` never passes the ceiling, but that and what it shares are only right to within rounding.
 - With floats, that a route is the cheapest to within rounding, that a NaN or negative estimate counts as zero, and that an infinite one hides no route.
 
-The package's indexes are checked at run time wherever they aren't proved. test/large.stet crosses a grid of a million cells by each method, which takes about half a second and 100 MB. It also checks 300 alternatives of 12,500 steps against their known costs, and that a river of closed steps cuts off a goal on such a grid. Five varied routes across 90,000 cells take it about a third of a second, even when nearly every candidate is turned down. Across a million cells, they took 4 seconds and 600 MB.
+The package's indexes are checked at run time wherever they aren't proved. test/large.stet crosses a grid of a million cells by each method, which takes about half a second and 100 MB. Chasing a quarry across it takes about as long, by A* with a new goal after every 1,000 nodes or by Dijkstra's search with one after every node. It also checks 300 alternatives of 12,500 steps against their known costs, and that a river of closed steps cuts off a goal on such a grid. Five varied routes across 90,000 cells take it about a third of a second, even when nearly every candidate is turned down. Across a million cells, they took 4 seconds and 600 MB.
