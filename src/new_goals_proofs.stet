@@ -58,11 +58,7 @@ pub proof fn nearest_is_real<N: Key + Copy + Owned, C: Cost>(
     } by {
       best = frontier.cheapest.value_at(frontier.labels[earlier].position)
       prove frontier.cheapest.get(frontier.node(earlier)) == best
-      prove not frontier.is_as_near(label, best)
     }
-
-    way = frontier.way_to(label)
-    prove every i in 0..way.size - 1 { not problem.goals.has(way[i].node) }
   }
 }
 
