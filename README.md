@@ -149,7 +149,7 @@ These hold on any graph and through any pauses, if your functions give the same 
 
 **Pausing:**
 - A call that pauses has spent exactly its budget. The `resume` of `a_star`, of `bidirectional` and of `varied_routes` never returns having expanded more nodes than that, and nor does a call that finds an alternative. It's only tested that the other calls keep to their budgets, and that your function is called just once for each expansion.
-- Whatever the budgets are, `a_star` with no change of goals and `bidirectional` end in the same way, with the very same route, and so does `varied_routes`, with the very same list.
+- Whatever the budgets are, `a_star` and `bidirectional` end in the same way, with the very same route, and so does `varied_routes`, with the very same list. After a change of goals, that's only tested.
 
 **What they suppose.** All but those on pausing suppose that costs are ranked, that adding zero changes nothing, and that addition preserves order and never panics. Those about `bidirectional` or `varied_routes`, and those that mention estimates, also suppose that addition is associative. That's all proved of Int, u32, u64 and Duration. For your own cost type, it's up to you. `bidirectional` and `varied_routes` also need `incoming` to list the same steps as `outgoing`.
 
@@ -159,7 +159,7 @@ It isn't true of floats. With those, what's proved is the part on pausing, and t
 All three methods, and the whole list of alternatives, are compared with exhaustive search on thousands of graphs, both dense ones of up to 8 nodes and long ones of up to 60. That's done with six kinds of cost, including one whose addition isn't commutative, one that overflows and one that rounds. These rest on the tests alone:
 - That a search of a finite graph ends, and that a bidirectional one ends if either end is walled in.
 - That pausing doesn't change which of several equal routes `dijkstra` or `alternatives` gives, or which negative step a search names. `dijkstra` is a thin wrapper of `a_star`, but the proof doesn't reach through it.
-- That after a change of goals, Dijkstra's search asks about no node twice, and nor does A* if each estimate is a consistent one of integers. That Dijkstra's search then gives the very route that a new one would, that further pauses change nothing, and that nor do the same goals again. Searches whose goals change at random are compared with exhaustive search too.
+- That after a change of goals, Dijkstra's search asks about no node twice, and nor does A* if each estimate is a consistent one of integers. That Dijkstra's search then gives the very route that a new one would, and that neither further pauses nor the same goals again change anything. Searches whose goals change at random are compared with exhaustive search too.
 - That a call only pauses if it needs another expansion.
 - That every negative step which a search is shown is reported.
 - The order among ties, and that a search for one route asks each function about a node just once, unless A* reopens it. A flat estimate, or a consistent one of integers, reopens none.

@@ -79,6 +79,7 @@ pub fn Dijkstra.with_goals(take self, goals: [N]) -> Dijkstra<N, C> {
     }
   }
 
+  // Its queue doesn't depend on the goals, so there's no estimate to wait for.
   @search.aim_at(Set.of(goals))
   self
 }
@@ -223,6 +224,7 @@ pub fn AStar.resume<N, C, E>(
   }
 }
 
+// Puts the goals from `with_goals` in force, now that there's an estimate for them.
 fn AStar.take_new_goals<N, C, E>(edit self, estimate: fn(N) -> C fails E) fails E {
   proved require @new_goals is not none
   claim @expansions() == (old self).expansions() and @new_goals is none
@@ -251,6 +253,7 @@ fn AStar.take_new_goals<N, C, E>(edit self, estimate: fn(N) -> C fails E) fails 
   @aim_at(take goals.value)
 }
 
+// Replaces the goals, and notes the nearest that has been reached. The queue is left as it is.
 fn AStar.aim_at(edit self, take goals: Set<N>) {
   claim identical(@frontier, old @frontier) and identical(@new_goals, old @new_goals)
   claim every problem: Problem<N, C> {
