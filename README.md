@@ -120,7 +120,9 @@ The first route is a cheapest one, whatever the limits are. The rest come from *
 It fails as the other searches do, but only with `:overflow` if there's no first route. A later candidate whose cost doesn't fit is passed over.
 
 ## What's proved
-These hold on any graph and through any pauses, if your functions give the same answers each time, change nothing, use no ports and don't fail with a `SearchError` themselves. They're proved for any types of node and cost, and only of calls that return or fail. src/promises.stet has their exact words, and proved.stet puts the calls together.
+These hold on any graph and through any pauses, if your functions give the same answers each time, change nothing, use no ports and don't fail with a `SearchError` themselves. src/promises.stet has their exact words, and proved.stet puts the calls together. The proofs have two gaps:
+- **They don't say that a call ends.** On an endless graph, the search for the next alternative may never end, even where there is one. REVIEWS.md has examples.
+- **`dijkstra` and `with_goals` are proved only for Int nodes and costs,** and for the few other types that test/large.stet gives them. They're thin wrappers of A*'s code. That code and the other calls are proved for any types.
 
 **One route,** from `dijkstra`, `a_star` or `bidirectional`:
 - It leads from the start to a goal by your steps, and costs what they add up to. It has no node twice, and no earlier goal.
@@ -128,8 +130,8 @@ These hold on any graph and through any pauses, if your functions give the same 
 - `:no_route` means that no steps lead from the start to a goal.
 
 **New goals,** from `with_goals`:
-- However often they change, what's said here of one route, of failures and of budgets holds for the last list, and for the estimate that you've given since. The earlier estimates may overshoot.
-- `with_goals` itself leaves what has been explored, and what's waiting, exactly as it was.
+- However often the goals change, the rules here for one route, for failures and for budgets hold for the last list. It does no harm if an estimate for an earlier list overshot.
+- The call of `with_goals` throws nothing away that has been explored. It's only tested that the next `resume` doesn't do that work again.
 
 **Alternatives,** from `alternatives` or `cheapest_routes`:
 - Each is a real route in the same sense, and none is given twice.
@@ -142,18 +144,24 @@ These hold on any graph and through any pauses, if your functions give the same 
 - Each later one costs at most the ceiling that your function gave for the first one's cost. If no step is negative, it shares at most the overlap with each route before it.
 - `:no_route` means that no steps lead from the start to a goal.
 
+It's only tested that you're offered a second route where there's one to offer, and that none comes twice.
+
 **Failures,** from any of them:
 - `:negative_step(from, to)` names a step that's really negative, and that the start leads to. For `bidirectional` and `varied_routes`, it may lead to a goal instead.
 - `:overflow` means that a sum really doesn't fit: the cost of some loop-free way from the start, plus one more step. No estimate can cause it. For `bidirectional` and `varied_routes`, the way may be from a goal. If no step is negative and no estimate overshoots, it also means that no route that's left has a cost that fits.
 - Any other failure is one of your own functions'.
 
 **Pausing:**
-- A call that pauses has spent exactly its budget. The `resume` of `a_star`, of `bidirectional` and of `varied_routes` never returns having expanded more nodes than that, and nor does a call that finds an alternative. It's only tested that the other calls keep to their budgets, and that your function is called just once for each expansion.
+- A call that pauses has spent exactly its budget.
+- A call that gives an answer has kept to its budget. That's proved of a call that finds an alternative, and of the `resume` of `a_star`, `bidirectional` and `varied_routes`. It's only tested of the other calls, and of those that fail. So is the rule that each expansion calls your function just once.
 - Whatever the budgets are, `a_star` and `bidirectional` end in the same way, with the very same route, and so does `varied_routes`, with the very same list. After a change of goals, that's only tested.
 
-**What they suppose.** All but those on pausing suppose that costs are ranked, that adding zero changes nothing, and that addition preserves order and never panics. Those about `bidirectional` or `varied_routes`, and those that mention estimates, also suppose that addition is associative. That's all proved of Int, u32, u64 and Duration. For your own cost type, it's up to you. `bidirectional` and `varied_routes` also need `incoming` to list the same steps as `outgoing`.
+**What they suppose.** Apart from those on pausing, the rules suppose that any two costs can be ranked, that adding zero changes nothing, and that addition preserves order and never panics. The rules for `bidirectional` and `varied_routes`, and any that mention estimates, also suppose that addition is associative. That's all proved of Int, u32, u64 and Duration. For your own cost type, it's up to you. `bidirectional` and `varied_routes` also need `incoming` to list the same steps as `outgoing`.
 
-It isn't true of floats. With those, what's proved is the part on pausing, and that a route from `dijkstra` or `a_star` follows your steps and costs what they add up to. So such a route never takes an infinite step, which is proved of F32 and F64, with Int nodes. It's also proved that positive infinity is the only float that counts as closed, and that no cost does if its type keeps the laws above.
+**Floats don't keep those laws,** so only this much is proved with F32 and F64:
+- The rules on pausing.
+- A route from `dijkstra` or `a_star` follows your steps, and costs what they add up to. So it never takes an infinite step, which is proved for Int nodes.
+- Positive infinity is the only float that closes a step. A type that keeps the laws has no cost that does.
 
 ## What's only tested
 All three methods, and the whole list of alternatives, are compared with exhaustive search on thousands of graphs, both dense ones of up to 8 nodes and long ones of up to 60. That's done with six kinds of cost, including one whose addition isn't commutative, one that overflows and one that rounds. These rest on the tests alone:
