@@ -153,7 +153,7 @@ It's only tested that you're offered a second route where there's one to offer, 
 
 **Pausing:**
 - A call that pauses has spent exactly its budget.
-- A call that gives an answer has kept to its budget. That's proved of a call that finds an alternative, and of the `resume` of `a_star`, `bidirectional` and `varied_routes`. It's only tested of the other calls, and of those that fail. So is the rule that each expansion calls your function just once.
+- A call that gives an answer has kept to its budget. That's proved of a call that finds an alternative, and of the `resume` of `a_star`, `bidirectional` and `varied_routes`. It's only tested that the other calls keep to theirs, and that each expansion calls your function just once.
 - Whatever the budgets are, `a_star` and `bidirectional` end in the same way, with the very same route, and so does `varied_routes`, with the very same list. After a change of goals, that's only tested.
 
 **What they suppose.** Apart from those on pausing, the rules suppose that any two costs can be ranked, that adding zero changes nothing, and that addition preserves order and never panics. The rules for `bidirectional` and `varied_routes`, and any that mention estimates, also suppose that addition is associative. That's all proved of Int, u32, u64 and Duration. For your own cost type, it's up to you. `bidirectional` and `varied_routes` also need `incoming` to list the same steps as `outgoing`.
