@@ -1,6 +1,10 @@
 // An alternative should depend only on the part of the graph that's within its cost of the start.
 
+import random
 import wayfinder { Route, Step, alternatives, cheapest_routes }
+import ./graphs { Edge }
+import ./model { Puzzle, Shape }
+import ./odd_costs
 
 // Counts a search's expansions, and stops one that would take too many.
 data Meter { limit: Int, spent: Int = 0 }
@@ -97,4 +101,50 @@ test "short alternatives to a goal with one door don't search a large map" {
   var meter = Meter { limit: 999_999 }
   routes = cheapest_routes((1000, 1000), [indoors], cell => meter.note(past_a_door(cell)), 100)
   expect routes.map(route => route.cost) == List.filled(20, 7) + List.filled(80, 9)
+}
+
+// A puzzle with steps out of town, each dearer than any route that's wanted. They lead to the
+// negative numbers, which make a road that's so long, or else endless.
+data Region { town: Puzzle<Int>, length: Int?, toll: Int }
+
+fn Region.steps(self, node: Int) -> List<Step<Int, Int>> {
+  var steps = @town.graph.outgoing(node)
+  if node < 0 and -node != @length { steps.push(Step { node: node - 1, cost: @toll }) }
+  steps
+}
+
+// Some of those steps go straight to a goal, so a route may be known that's far too costly.
+fn with_exits(puzzle: Puzzle<Int>, dearest: Int, seed: Int) -> Puzzle<Int> {
+  var town = copy puzzle, rng = random.new(u64(seed) + 1)
+  for _ in 0..=rng.below(6) {
+    from = rng.below(puzzle.node_count())
+    to = if rng.below(4) == 0 { puzzle.goals[0] } else { -1 - rng.below(3) }
+    town.graph.edges.push(Edge { from, to, cost: dearest + 1 + 1000 * rng.below(2) })
+  }
+
+  town
+}
+
+test "neither the alternatives nor their effort depend on how much lies beyond their cost" {
+  seed = each(0..500)
+  puzzle = Puzzle<Int>.random(each(Shape.all), seed, odd_costs.number)
+  var seen = Set<List<Int>>()
+  wanted = copy puzzle.all_routes().filter(route => seen.add(route.nodes)).first_items(1 + seed % 9)
+  dearest = wanted.last()?.cost else return
+  town = with_exits(puzzle, dearest, seed)
+  toll = each(0, 1)
+
+  // That's a few searches of the town for each node of each route.
+  limit = 8 * puzzle.node_count() * wanted.sum(route => route.nodes.size)
+  endless = Region { town, length: none, toll }
+  var meter = Meter { limit }
+  routes = cheapest_routes(0, town.goals, node => meter.note(endless.steps(node)), wanted.size)
+  expect routes.map(route => route.cost) == wanted.map(route => route.cost)
+  expect Set.of(routes.map(route => route.nodes)).size == wanted.size
+  expect routes.all(route => puzzle.all_routes().has(route))
+
+  finite = Region { town, length: 1000, toll }
+  var again = Meter { limit }
+  expect cheapest_routes(0, town.goals, n => again.note(finite.steps(n)), wanted.size) == routes
+  expect again == meter
 }
