@@ -10,7 +10,7 @@ These suppose that costs are non-negative, that addition is associative and pres
 2. No route is cheaper than the one that I get, whichever method I choose, even if my estimates are inconsistent.
 3. I'm told that there's no route only when there is none. A pause is never mistaken for that.
 4. A call never expands more nodes than my budget, and pausing never changes the answer, whether that's a route or a list of them.
-5. Alternatives come cheapest first, with none repeated and none skipped.
+5. Alternatives come cheapest first, with none repeated and none skipped. I get every one that has only finitely many nodes within its cost of the start, whatever my budgets are, and the effort depends on those nodes and not on how large the rest of the graph is.
 6. A negative step that a search meets, or a cost too large for its type, never silently gives me a wrong answer. If my only routes have finite steps whose sum is too large, I'm told `:overflow`, and never that there's no route.
 7. Giving a step an infinite cost is the same as leaving it out, whichever call I use and however I pause it.
 8. Every varied route that I'm offered is real, and the first is the cheapest. Each later one keeps to my ceiling, and to my overlap with every route before it.
@@ -25,6 +25,7 @@ These suppose that costs are non-negative, that addition is associative and pres
 - A node need only be a Map's key, which lets in variants and plain records. Every ordered type qualifies except one that holds a float.
 - The same call always gives the same route. Among nodes that tie, the one with the lowest estimate is expanded first, then the cheapest so far, and then the one that was reached first, so the order of a node's steps can decide between equal routes. Different methods may choose different ones.
 - Among alternatives that tie, the one that was found first is given first.
+- The search for an alternative may ask about some nodes beyond its cost, so a negative step there may be reported, or may not.
 - A start that's a goal gives a route of that one node, at zero cost, and no alternatives. No goals gives `:no_route`, expands nothing and asks for no estimate, even if the search had met an overflow before its goals changed.
 - Two lists of goals are the same if they have the same nodes, whatever their order or repeats.
 - If a search has reached some of its new goals already, they wait their turn as if their estimates were zero, and it ends at the cheapest goal that it has reached by then.

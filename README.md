@@ -38,7 +38,7 @@ demo/game.stet spreads A* across a game's frames, and demo/journeys.stet offers 
 | `cheapest_routes(start, goals, steps, count)` | A list of the first `count` alternatives. |
 | `varied_routes(start, goals, outgoing, incoming, count, limits)` | `:found(routes)`, `:no_route` or `:paused(search)`. See Varied routes, below. |
 
-A route has its `nodes`, from the start to the first goal that it reaches, and its `cost`. Each alternative after the first takes up to one search for each node of the route before it, and memory in proportion to that route.
+A route has its `nodes`, from the start to the first goal that it reaches, and its `cost`. Each alternative after the first takes about one search for each node of the route before it, and memory in proportion to that route. You get it so long as only finitely many nodes are within its cost of the start. None of its searches expands more than twice that many, however large the rest of the graph is, and one that's cut short may be tried again. So alternatives are quick nearby, but slow across a large map: three routes between opposite corners of a 300 by 300 grid take about 16 seconds, and 63 million expansions.
 
 **Nodes** are of any type that can be a Map's key, such as an integer, a Text, or a tuple, record or variant of those.
 
@@ -121,7 +121,7 @@ It fails as the other searches do, but only with `:overflow` if there's no first
 
 ## What's proved
 These hold on any graph and through any pauses, if your functions give the same answers each time, change nothing, use no ports and don't fail with a `SearchError` themselves. src/promises.stet has their exact words, and proved.stet puts the calls together. The proofs have two gaps:
-- **They don't say that a call ends.** On an endless graph, the search for the next alternative may never end, even where there is one. REVIEWS.md has examples.
+- **They don't say that a call ends.** It's only tested that you get an alternative on an endless graph.
 - **`dijkstra` and `with_goals` are proved only for Int nodes and costs,** and for the few other types that test/large.stet gives them. They're thin wrappers of A*'s code. That code and the other calls are proved for any types.
 
 **One route,** from `dijkstra`, `a_star` or `bidirectional`:
@@ -166,6 +166,7 @@ It's only tested that you're offered a second route where there's one to offer, 
 ## What's only tested
 All three methods, and the whole list of alternatives, are compared with exhaustive search on thousands of graphs, both dense ones of up to 8 nodes and long ones of up to 60. That's done with six kinds of cost, including one whose addition isn't commutative, one that overflows and one that rounds. These rest on the tests alone:
 - That a search of a finite graph ends, and that a bidirectional one ends if either end is walled in.
+- That you get each alternative that has finitely many nodes within its cost, for an effort that doesn't grow with the rest of the graph.
 - That pausing doesn't change which of several equal routes `dijkstra` or `alternatives` gives, or which negative step a search names. `dijkstra` is a thin wrapper of `a_star`, but the proof doesn't reach through it.
 - That after a change of goals, Dijkstra's search asks about no node twice, and nor does A* if each estimate is a consistent one of integers. That Dijkstra's search then gives the very route that a new one would, and that neither further pauses nor the same goals again change anything. Searches whose goals change at random are compared with exhaustive search too.
 - That a call only pauses if it needs another expansion.

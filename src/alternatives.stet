@@ -2,6 +2,10 @@
 // groups, by where they fork from one that has. Each group is searched for its cost, and becomes a
 // candidate. The cheapest candidate is chosen and searched again for its route, and the rest of its
 // group is split in the same way. No route is in two groups, so none can be found twice.
+//
+// A group may have no route, and no end of nodes to look through. So its search has an allowance,
+// and if that runs out, it becomes a candidate at the cost that it has got to. It's only searched
+// again, with a larger allowance, if that comes to be the cheapest.
 
 part of wayfinder
 
@@ -18,6 +22,8 @@ pub type Alternatives<N: Key + Copy + Owned, C: Cost> {
   branch: Branch<N, C>?,  // This is none once every group has been searched.
   candidates: Heap<Candidate<N, C>> = Heap(),
   candidates_found: Int = 0,
+  // The most nodes that one search has expanded, of those that kept within the next route's cost.
+  reach: Size = 0,
   has_overflowed: Bool = false,
   asked: ProofOnly<List<N>> = proof_only([]),  // What the searches of finished groups asked about.
   given: ProofOnly<List<Route<N, C>>> = proof_only([]),
@@ -30,6 +36,8 @@ type Candidate<N: Key + Copy + Owned, C: Cost> {
   fork: Size,
   taken: Set<N>,
   cost: C,
+  is_exact: Bool,    // Otherwise its search was cut short, and any route costs at least that much.
+  expansions: Size,  // How many that search made.
   number: Int,
 }
   claim @fork < @stops.size
@@ -41,9 +49,17 @@ type Branch<N: Key + Copy + Owned, C: Cost> {
   fork: Size,
   taken: Set<N>,
   frontier: Frontier<N, C>,
-  is_chosen: Bool,  // No other group is cheaper, so this one's route is the next to give.
+  purpose: Purpose,
 }
   claim @fork < @stops.size and indexes(@positions, @stops)
+
+type Purpose =
+  // To find the cost of this group, and then of each that forks further along the same route.
+  | split
+  // To find the cost of a group whose search was cut short.
+  | retry
+  // No other group is cheaper, so this one's route is the next to give.
+  | chosen
 
 // Returns the `count` cheapest loop-free routes, cheapest first, or all of them if there are fewer.
 pub fn cheapest_routes<N: Key + Copy + Owned, C: Cost, E>(
@@ -97,8 +113,9 @@ pub fn cheapest_routes<N: Key + Copy + Owned, C: Cost, E>(
 }
 
 // Finds the cheapest route, as `dijkstra` does, with a search to resume for the next cheapest, and
-// so on. No two have the same nodes in the same order. Each later route takes up to one search for
-// each node of the route before it, and those share the budget.
+// so on. No two have the same nodes in the same order. Each later route takes about one search for
+// each node of the route before it, and those share the budget. Their size depends on how many
+// nodes are within the route's cost of the start, and not on what lies beyond.
 pub fn alternatives<N: Key + Copy + Owned, C: Cost, E>(
   start: N,
   goals: [N],
@@ -133,7 +150,7 @@ fn Alternatives.new(start: N, goals: [N]) -> Alternatives<N, C> {
   }
 
   stops: List<Stop<N, C>> = [Stop { node: start, cost: C.zero() }]
-  branch = Branch<N, C>.new(Frozen.of(stops), 0, Set(), is_chosen: true)
+  branch = Branch<N, C>.new(Frozen.of(stops), 0, Set(), :chosen)
   Alternatives { goals: Set.of(goals), branch }
 }
 
@@ -187,13 +204,13 @@ pub fn Alternatives.resume<N, C, E>(
       if @has_overflowed { fail SearchError<N>.overflow }
       :no_route
     }
-    :out_of_budget => :paused(self)
+    :out_of_budget(_) => :paused(self)
   }
 }
 
 // Returns the chosen group's route, and starts on the groups that the rest of it splits into.
 fn Alternatives.give_route(edit self, goal: Size) -> Route<N, C> {
-  proved require @branch is some(chosen) and chosen.is_chosen and chosen.has_ended(@goals, goal)
+  proved require @branch is some(chosen) and chosen.has_route_to(goal, @goals)
   claim @expansions() == (old self).expansions() and identical(@given, old @given + [result])
   claim every problem: Problem<N, C> {
     if (old self).is_solving(problem) {
@@ -209,9 +226,10 @@ fn Alternatives.give_route(edit self, goal: Size) -> Route<N, C> {
   if stops.get(branch.fork + 1) is some(next) {
     var taken = copy branch.taken
     taken.add(next.node)
-    @branch = Branch.new(Frozen.of(stops), branch.fork, taken, is_chosen: false)
+    @branch = Branch.new(Frozen.of(stops), branch.fork, taken, :split)
   }
 
+  @reach = max(@reach, branch.frontier.expansions)
   @asked = proof_only(@asked + branch.frontier.asked)
   @given = proof_only(@given + [route])
   prove every problem: Problem<N, C> {
@@ -233,13 +251,16 @@ fn Alternatives.search<N, C, E>(
   edit budget: Budget,
   steps: fn(N) -> List<Step<N, C>> fails E,
 ) -> Progress fails E | SearchError<N> {
-  claim budget.has_spent(old budget, @expansions() - (old self).expansions())
+  claim if old budget.left is some(limit) { @expansions() <= (old self).expansions() + limit }
+  claim if succeeds {
+    budget.has_spent(old budget, @expansions() - (old self).expansions())
+  }
+
   claim if succeeds {
     match result {
-      :reached(label) =>
-        @branch is some(chosen) and chosen.is_chosen and chosen.has_ended(@goals, label)
+      :reached(label) => @branch is some(chosen) and chosen.has_route_to(label, @goals)
       :exhausted => @branch is none and @candidates.items().size == 0
-      :out_of_budget => budget.left == 0
+      :out_of_budget(_) => budget.left == 0
     }
   }
 
@@ -263,13 +284,17 @@ fn Alternatives.search<N, C, E>(
     if @branch is none { @choose_cheapest() }
     spec earlier = self
     edit branch = @branch else return :exhausted
-    progress = branch.search(@goals, edit budget, steps)
-    is_chosen = branch.is_chosen
+    var part = budget.lend(branch.allowance(@reach))
+    progress = branch.search(@goals, edit part, steps)
+    budget.take_back(part)
+    is_chosen = branch.purpose == :chosen
+    is_cut_short = branch.allowance(@reach) == 0
     proof searching_keeps_accounts(earlier, self)
     match progress {
       :reached(label) if not is_chosen => @finish_group(label)
+      :out_of_budget(label) if is_cut_short => @finish_group(label)
       :exhausted => @finish_group(none)
-      :reached(_) | :out_of_budget => return progress
+      :reached(_) | :out_of_budget(_) => return progress
     }
   }
 }
@@ -286,16 +311,19 @@ fn Alternatives.choose_cheapest(edit self) {
   proof candidates_are_ranked(@candidates.items())
   best = @candidates.pop(ranks_before) else return
   spec chosen = best
-  Candidate { stops, fork, taken, .. } = take best
-  @branch = Branch.new(stops, fork, taken, is_chosen: true)
+  Candidate { stops, fork, taken, is_exact, expansions, .. } = take best
+
+  // No route that's left is cheaper than this, so its search kept within the next one's cost.
+  @reach = max(@reach, expansions)
+  @branch = Branch.new(stops, fork, taken, if is_exact { :chosen } else { :retry })
   proof choosing_keeps_accounts(old self, self, chosen)
 }
 
-// Keeps the group as a candidate, if its search reached a goal, and moves on.
-fn Alternatives.finish_group(edit self, goal: Size?) {
+// Keeps the group as a candidate, if its search stopped at a label, and moves on.
+fn Alternatives.finish_group(edit self, last: Size?) {
   proved require @branch is some(searched)
-    and searched.has_ended(@goals, goal)
-    and (goal is none or not searched.is_chosen)
+    and searched.has_stopped_at(last, @goals)
+    and (last is none or searched.purpose != :chosen)
   claim @expansions() == (old self).expansions() and identical(@given, old @given)
   claim every problem: Problem<N, C> {
     if (old self).is_solving(problem) { @is_solving(problem) }
@@ -303,8 +331,8 @@ fn Alternatives.finish_group(edit self, goal: Size?) {
 
   edit branch = @branch else panic("a group has just been searched")
   spec searched = branch
-  if goal is some(label) {
-    candidate = branch.candidate(label, @candidates_found)
+  if last is some(label) {
+    candidate = branch.candidate(label, @goals, @candidates_found)
     proof candidates_are_ranked(@candidates.items() + [candidate])
     spec found = candidate
     @candidates.push(candidate, ranks_before)
@@ -335,7 +363,7 @@ fn Alternatives.finish_group(edit self, goal: Size?) {
   prove every problem: Problem<N, C> {
     if (old self).is_solving(problem) { @accounts_for_paths(problem) }
   } by {
-    finishing_keeps_accounts(old self, self, problem, searched, goal is none)
+    finishing_keeps_accounts(old self, self, problem, searched, last is none)
   }
 }
 
@@ -350,11 +378,11 @@ fn Branch.new(
   take stops: Frozen<List<Stop<N, C>>>,
   fork: Size,
   take taken: Set<N>,
-  is_chosen: Bool,
+  purpose: Purpose,
 ) -> Branch<N, C> {
   require fork < stops.size
   claim identical(result.group(), Group { stops: stops.value, fork, taken })
-  claim result.is_chosen == is_chosen and result.frontier.asked.size == 0
+  claim result.purpose == purpose and result.frontier.asked.size == 0
   claim every problem: Problem<N, C> {
     if problem.direction == :forward { result.frontier.is_solving(problem.within(result.group())) }
   }
@@ -367,7 +395,13 @@ fn Branch.new(
   }
 
   frontier = Frontier<N, C>.forward_from(stops[fork].node, stops[fork].cost)
-  Branch { stops, positions, fork, taken, frontier, is_chosen }
+  Branch { stops, positions, fork, taken, frontier, purpose }
+}
+
+// How many more nodes the search may expand, or none if it's sure to find the next route. Each may
+// have twice the reach, so a group that's retried gets at least twice as far as it did before.
+fn Branch.allowance(self, reach: Size) -> Size? {
+  if @purpose == :chosen { none } else { Size(2 * reach - @frontier.expansions) }
 }
 
 // Searches the graph without the nodes that lead to the fork, or the steps already taken from it.
@@ -385,7 +419,7 @@ fn Branch.search<N, C, E>(
         and @frontier.is_first(label)
         and goals.has(@frontier.node(label))
       :exhausted => goals.is_empty() or @frontier.is_drained()
-      :out_of_budget => budget.left == 0
+      :out_of_budget(label) => budget.left == 0 and @has_stopped_at(label, goals)
     }
   }
 
@@ -480,13 +514,11 @@ fn allowed_steps<N: Key + Copy + Owned, C: Cost, E>(
   allowed
 }
 
-fn Branch.candidate(self, label: Size, number: Int) -> Candidate<N, C> {
+fn Branch.candidate(self, label: Size, goals: Set<N>, number: Int) -> Candidate<N, C> {
   proved require label < @frontier.label_count() and @frontier.is_first(label)
   claim identical(result.group(), @group())
   claim every problem: Problem<N, C> {
-    if @is_solving(problem) and problem.goals.has(@frontier.node(label)) {
-      result.is_right(problem)
-    }
+    if @is_solving(problem) and problem.goals == goals { result.is_right(problem) }
   }
 
   candidate = Candidate {
@@ -494,6 +526,8 @@ fn Branch.candidate(self, label: Size, number: Int) -> Candidate<N, C> {
     fork: @fork,
     taken: @taken,
     cost: @frontier.cost(label),
+    is_exact: goals.has(@frontier.node(label)),
+    expansions: @frontier.expansions,
     number,
   }
 
@@ -517,7 +551,7 @@ fn Branch.advance(edit self) -> Bool {
   }
 
   proof later_groups_split(self)
-  if @is_chosen or @fork + 2 >= @stops.size { return false }
+  if @purpose != :split or @fork + 2 >= @stops.size { return false }
 
   @fork += 1
   @taken = Set.of([@stops[@fork + 1].node])

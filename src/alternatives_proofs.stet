@@ -14,7 +14,7 @@ internal spec fn Alternatives.is_solving(self, problem: Problem<N, C>) -> Bool {
     and @goals == problem.goals
     and (if @branch is some(branch) { branch.is_solving(problem) })
     and are_right(@candidates.items(), problem)
-    and (if @branch is some(branch) and branch.is_chosen {
+    and (if @branch is some(branch) and branch.purpose == :chosen {
       every other in @candidates.items() { problem.has_something_in(branch.group(), other.cost) }
     })
     and is_heap(@candidates.items(), ranks_before)
@@ -54,21 +54,24 @@ spec fn Branch.homes(self, nodes: [N]) -> Int {
 
 // Whether a path forks from the branch's route further on than its fork has got.
 spec fn Branch.has_later(self, nodes: [N]) -> Bool {
-  not @is_chosen and begins_with(nodes, @stops, @fork + 1) and nodes != nodes_of(@stops)
+  @purpose == :split and begins_with(nodes, @stops, @fork + 1) and nodes != nodes_of(@stops)
 }
 
 spec fn one_if(holds: Bool) -> Int {
   if holds { 1 } else { 0 }
 }
 
-spec fn Branch.has_ended(self, goals: Set<N>, goal: Size?) -> Bool {
-  if goal is some(label) {
-    label < @frontier.label_count()
-      and @frontier.is_first(label)
-      and goals.has(@frontier.node(label))
+spec fn Branch.has_stopped_at(self, last: Size?, goals: Set<N>) -> Bool {
+  if last is some(label) {
+    label < @frontier.label_count() and @frontier.is_first(label)
   } else {
     goals.is_empty() or @frontier.is_drained()
   }
+}
+
+// Whether it's the chosen group's search, and has reached a goal by this label.
+spec fn Branch.has_route_to(self, label: Size, goals: Set<N>) -> Bool {
+  @purpose == :chosen and @has_stopped_at(label, goals) and goals.has(@frontier.node(label))
 }
 
 spec fn Branch.has_found_nothing(self, problem: Problem<N, C>) -> Bool {
@@ -86,8 +89,8 @@ spec fn Candidate.group(self) -> Group<N, C> {
 spec fn Candidate.is_right(self, problem: Problem<N, C>) -> Bool {
   opaque
   problem.has_group(@group())
-    and problem.has_something_in(@group(), @cost)
     and problem.has_nothing_in(@group(), @cost)
+    and (if @is_exact { problem.has_something_in(@group(), @cost) })
 }
 
 spec fn are_right<N: Key + Copy + Owned, C: Cost>(
@@ -106,7 +109,7 @@ spec fn Branch.is_solving(self, problem: Problem<N, C>) -> Bool {
   opaque
   problem.has_group(@group())
     and @frontier.is_solving(problem.within(@group()))
-    and (@is_chosen
+    and (@purpose != :split
       or problem.has_walk(@stops)
         and @fork + 1 < @stops.size
         and @taken.has(@stops[@fork + 1].node))
@@ -131,7 +134,8 @@ proof fn candidate_is_right<N: Key + Copy + Owned, C: Cost>(
   require identical(candidate.group(), branch.group())
   require identical(candidate.cost, branch.frontier.cost(label))
   claim every problem: Problem<N, C> {
-    if branch.is_solving(problem) and problem.goals.has(branch.frontier.node(label)) {
+    if branch.is_solving(problem)
+        and (if candidate.is_exact { problem.goals.has(branch.frontier.node(label)) }) {
       candidate.is_right(problem)
     }
   } by {
@@ -140,7 +144,31 @@ proof fn candidate_is_right<N: Key + Copy + Owned, C: Cost>(
       stops: branch.stops[..branch.fork] + branch.frontier.way_to(label),
     }
 
+    group_is_above_first(branch, problem, label)
     branch_finds_best(branch, label, found)
+  }
+}
+
+// Wherever a group's search has got to, none of its routes costs less than the next label.
+proof fn group_is_above_first<N: Key + Copy + Owned, C: Cost>(
+  branch: Branch<N, C>,
+  problem: Problem<N, C>,
+  label: Size,
+) {
+  require branch.is_solving(problem)
+  require branch.frontier.is_first(label), label < branch.frontier.label_count()
+  claim problem.has_nothing_in(branch.group(), branch.frontier.cost(label))
+
+  prove every way: Way<N, C> {
+    if not problem.has_negative_step()
+        and problem.has_walk(way.stops)
+        and problem.is_direct(nodes_of(way.stops))
+        and branch.group().has(nodes_of(way.stops)) {
+      branch.frontier.cost(label).is_at_most(way.stops[way.stops.size - 1].cost)
+    }
+  } by {
+    walk_stays_within(problem, branch.group(), way.stops)
+    first_is_below_chain(branch.frontier, problem.within(branch.group()), way.stops[branch.fork..])
   }
 }
 
@@ -166,18 +194,7 @@ proof fn branch_finds_best<N: Key + Copy + Owned, C: Cost>(
     way_is_direct(branch.frontier, part, label)
     first_is_thrifty(branch.frontier, part, label)
     way_leaves_fork(problem, branch.group(), branch.frontier.way_to(label))
-    prove every way: Way<N, C> {
-      if not problem.has_negative_step()
-          and problem.has_walk(way.stops)
-          and problem.is_direct(nodes_of(way.stops))
-          and branch.group().has(nodes_of(way.stops)) {
-        branch.frontier.cost(label).is_at_most(way.stops[way.stops.size - 1].cost)
-      }
-    } by {
-      walk_stays_within(problem, branch.group(), way.stops)
-      first_is_below_chain(branch.frontier, part, way.stops[branch.fork..])
-    }
-
+    group_is_above_first(branch, problem, label)
     prove every nodes: List<N> { found.has(nodes) == branch.group().has(nodes) }
     prove problem.has_nothing_in(found, branch.frontier.cost(label))
   }
@@ -317,6 +334,7 @@ proof fn choosing_keeps_accounts<N: Key + Copy + Owned, C: Cost>(
     ..earlier,
     branch: later.branch,
     candidates: later.candidates,
+    reach: later.reach,
   })
 
   require is_permutation(later.candidates.items() + [chosen], earlier.candidates.items())
@@ -324,7 +342,7 @@ proof fn choosing_keeps_accounts<N: Key + Copy + Owned, C: Cost>(
   claim every problem: Problem<N, C> {
     if earlier.is_solving(problem)
         and later.branch is some(branch)
-        and branch.is_chosen
+        and branch.purpose == if chosen.is_exact { :chosen } else { :retry }
         and identical(branch.group(), chosen.group())
         and branch.frontier.is_solving(problem.within(branch.group()))
         and is_heap(later.candidates.items(), ranks_before) {
@@ -338,7 +356,7 @@ proof fn choosing_keeps_accounts<N: Key + Copy + Owned, C: Cost>(
     // The chosen one was at the top of the heap.
     prove every other in later.candidates.items() { chosen.cost.is_at_most(other.cost) }
     prove every other in later.candidates.items() {
-      problem.has_something_in(chosen.group(), other.cost)
+      if chosen.is_exact { problem.has_something_in(chosen.group(), other.cost) }
     } by {
       something_stays_in(problem, chosen.group(), chosen.cost, other.cost)
     }
@@ -355,7 +373,7 @@ proof fn chosen_is_next<N: Key + Copy + Owned, C: Cost>(
   found: Group<N, C>,
   route: Route<N, C>,
 ) {
-  require search.is_solving(problem), identical(search.branch, chosen), chosen.is_chosen
+  require search.is_solving(problem), identical(search.branch, chosen), chosen.purpose == :chosen
   require problem.has_best(found), is_route_along(route, found.stops)
   require problem.has_nothing_in(chosen.group(), route.cost)
   require every nodes: List<N> { found.has(nodes) == chosen.group().has(nodes) }
@@ -393,7 +411,7 @@ spec fn splits_into<N: Key + Copy + Owned, C: Cost>(
 ) -> Bool {
   if rest is some(branch) {
     found.fork + 1 < found.stops.size
-      and not branch.is_chosen
+      and branch.purpose == :split
       and identical(branch.stops.value, found.stops)
       and branch.fork == found.fork
       and every node: N {
@@ -429,7 +447,9 @@ proof fn giving_keeps_accounts<N: Key + Copy + Owned, C: Cost>(
   chosen: Branch<N, C>,
   route: Route<N, C>,
 ) {
-  require earlier.accounts_for_paths(problem), identical(earlier.branch, chosen), chosen.is_chosen
+  require earlier.accounts_for_paths(problem),
+    identical(earlier.branch, chosen),
+    chosen.purpose == :chosen
   require later.has_overflowed == earlier.has_overflowed,
     identical(later.candidates, earlier.candidates)
   require identical(later.given, earlier.given + [route]), not is_among(route.nodes, earlier.given)

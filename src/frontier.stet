@@ -35,8 +35,10 @@ pub type Frontier<N: Key + Copy + Owned, C: Cost> {
   cheapest: Map<N, Size> = Map(),  // The best label so far, for each node that has been reached.
   queue: Heap<Entry<C>> = Heap(),
   pub readonly has_overflowed: Bool = false,  // A way was left out because its cost didn't fit.
+  pub readonly expansions: Size = 0,
   pub readonly asked: ProofOnly<List<N>> = proof_only([]),  // Each node whose steps were asked for.
 }
+  claim @expansions == @asked.size
   claim every at, label in @labels {
     label.position < @cheapest.size
       and at <= @cheapest.value_at(label.position)
@@ -70,8 +72,9 @@ pub data Stop<N, C> { node: N, cost: C }
 // A label that has been expanded, and the steps that were listed for its node.
 pub data Expansion<N, C> { label: Size, steps: List<Step<N, C>> }
 
-// Why `search` stopped. A goal comes with the label that reached it.
-pub type Progress = reached(Size) | exhausted | out_of_budget
+// Why `search` stopped. A goal comes with the label that reached it, and a pause with the one
+// that's to be expanded next.
+pub type Progress = reached(Size) | exhausted | out_of_budget(Size)
 
 pub fn Frontier.forward_from(start: N, cost: C) -> Frontier<N, C> {
   claim result.is_tidy()
@@ -210,7 +213,10 @@ pub fn Frontier.search<N, C, E>(
   estimate: fn(N) -> C fails E,
 ) -> Progress fails E | SearchError<N> {
   claim budget.has_spent(old budget, @asked.size - old @asked.size)
-  claim if succeeds and result is :out_of_budget { budget.left == 0 }
+  claim if succeeds and result is :out_of_budget(label) {
+    budget.left == 0 and label < @label_count() and @is_first(label)
+  }
+
   claim if succeeds and result is :reached(label) {
     label < @label_count() and goals.has(@node(label))
   }
@@ -274,7 +280,7 @@ pub fn Frontier.search<N, C, E>(
     }
 
     if goals.has(@node(label)) { return :reached(label) }
-    if not budget.spend() { return :out_of_budget }
+    if not budget.spend() { return :out_of_budget(label) }
     @expand(steps, estimate)
   }
 
@@ -367,6 +373,7 @@ pub inline fn Frontier.expand<N, C, E>(
     way_is_real(self, problem, entry.label)
   }
 
+  @expansions += 1
   @asked = proof_only(@asked + [@node(entry.label)])
   listed = checked_steps(@node(entry.label), @direction, steps)
   for at, step in listed {

@@ -91,7 +91,7 @@ pub fn Frontier.search_for_cheaper<N, C, E>(
       :reached(label) => @is_nearest(label, goals)
         and (if is_lawful<C>() and goals.has(@node(known)) { @has_nothing_before(label) })
       :exhausted => false
-      :out_of_budget => budget.left == 0
+      :out_of_budget(_) => budget.left == 0
     }
   }
 
@@ -117,7 +117,7 @@ pub fn Frontier.search_for_cheaper<N, C, E>(
       }
     }
 
-    if not budget.spend() { return :out_of_budget }
+    if not budget.spend() { return :out_of_budget(label) }
     @expand(steps, estimate)
   }
 

@@ -220,7 +220,7 @@ pub fn AStar.resume<N, C, E>(
       if @frontier.has_overflowed and not @goals.is_empty() { fail SearchError<N>.overflow }
       :no_route
     }
-    :out_of_budget => :paused(self)
+    :out_of_budget(_) => :paused(self)
   }
 }
 

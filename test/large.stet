@@ -226,6 +226,26 @@ fn rank_alternatives() {
   confirm("a line has one route", only.size == 1)
 }
 
+// Counts the nodes that a search asks about, on a grid where every step costs 1.
+data Plain { side: Int, asked: Int = 0 }
+
+fn Plain.outgoing(edit self, cell: Cell) -> List<Step<Cell, Int>> {
+  @asked += 1
+  neighbors(cell, @side).map(node => Step { node, cost: 1 })
+}
+
+fn rank_across_a_plain() {
+  var plain = Plain { side: 300 }
+  routes = timed("3 alternatives across 90,000 cells", () => {
+    wayfinder.cheapest_routes((0, 0), [(299, 299)], cell => plain.outgoing(cell), 3)
+  })
+
+  confirm("they tie", routes.map(route => route.cost) == [598, 598, 598])
+
+  // One whole search for each fork makes 63 million expansions.
+  confirm("retries add at most a tenth", plain.asked <= 69_000_000)
+}
+
 // A line of steps that cost 2, with a bypass of the two steps from each multiple of 1,000. A bypass
 // adds as much to the cost as that multiple.
 fn with_bypasses(cell: Cell) -> List<Step<Cell, Int>> {
@@ -372,6 +392,7 @@ fn main() {
   chase_by_a_star(1000)
   chase_by_dijkstra(1000)
   rank_alternatives()
+  rank_across_a_plain()
   rank_long_routes()
   vary_routes()
   turn_down_loops()

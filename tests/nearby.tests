@@ -103,6 +103,22 @@ test "short alternatives to a goal with one door don't search a large map" {
   expect routes.map(route => route.cost) == List.filled(20, 7) + List.filled(80, 9)
 }
 
+// A step leads from 0 straight to the goal, and to each of two roads that go there the long way.
+fn by_either_road(cell: Cell) -> List<Step<Cell, Int>> {
+  (mile, road) = cell
+  if mile == 0 {
+    return [indoors, (1, 1), (1, 2)].map(node => Step { node, cost: 1 })
+  }
+
+  [Step { node: if mile == 1000 * road { indoors } else { (mile + 1, road) }, cost: 1 }]
+}
+
+test "alternatives that are far longer than the first route take only a few searches each" {
+  var meter = Meter { limit: 15_000 }
+  routes = cheapest_routes((0, 0), [indoors], cell => meter.note(by_either_road(cell)), 9)
+  expect routes.map(route => route.cost) == [1, 1001, 2001]
+}
+
 // A puzzle with steps out of town, each dearer than any route that's wanted. They lead to the
 // negative numbers, which make a road that's so long, or else endless.
 data Region { town: Puzzle<Int>, length: Int?, toll: Int }
