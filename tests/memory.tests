@@ -1,8 +1,50 @@
-// A ranking's memory should grow with the routes that it gives, and not with their squares.
+// A search's memory should grow with the nodes that it reaches, and not with the steps that it
+// sees. A ranking's should grow with the routes that it gives, and not with their squares.
 
 import random
 import tasks
-import wayfinder { Limits, Step, cheapest_routes, varied_routes }
+import wayfinder {
+  Limits, Outcome, Route, Step, a_star, bidirectional, cheapest_routes, dijkstra, varied_routes,
+}
+
+// Cuts a series into segments. Each node up to `last` has a step to every later one.
+data Series { last: Int }
+
+fn Series.cost(self, from: Int, to: Int) -> Int { (to - from) * (to - from) }
+
+fn Series.outgoing(self, from: Int) -> List<Step<Int, Int>> {
+  List.filled_by(@last - from, at => Step { node: from + 1 + at, cost: @cost(from, from + 1 + at) })
+}
+
+fn Series.incoming(self, to: Int) -> List<Step<Int, Int>> {
+  List.filled_by(to, from => Step { node: from, cost: @cost(from, to) })
+}
+
+type Call = dijkstra | a_star | bidirectional | alternative
+
+fn Series.solve(self, call: Call) -> Route<Int, Int> {
+  match call {
+    :dijkstra => route_of(dijkstra(0, [@last], n => @outgoing(n)))
+    :a_star => route_of(a_star(0, [@last], n => @outgoing(n), _ => 0))
+    :bidirectional => route_of(bidirectional(0, [@last], n => @outgoing(n), n => @incoming(n)))
+    :alternative => copy cheapest_routes(0, [@last], n => @outgoing(n), 1)[0]
+  }
+}
+
+fn route_of<Search>(take outcome: Outcome<Int, Int, Search>) -> Route<Int, Int> {
+  :found(route) = take outcome else panic("there's a route")
+  route
+}
+
+test "a route through 3,001 nodes and 4.5 million steps fits in 16 megabytes" {
+  set_time_limit(120s)
+  call = each(Call.all)
+  route = tasks.isolated(limits: tasks.Limits { memory: 16_000_000 }, () => {
+    Series { last: 3000 }.solve(call)
+  })
+
+  expect route == Route { nodes: List.filled_by(3001, node => node), cost: 3000 }
+}
 
 fn hop_or_skip(node: Int) -> List<Step<Int, Int>> {
   if node >= 1000 { return [] }
