@@ -8,19 +8,27 @@ import wayfinder {
 }
 
 // Cuts a series into segments. Each node up to `last` has a step to every later one.
-data Series { last: Int }
+data Series { last: Int, power: Int = 2, noise: Int = 0, lanes: Int = 1 }
 
-fn Series.cost(self, from: Int, to: Int) -> Int { (to - from) * (to - from) }
+// The steps between two nodes, with the cheapest last.
+fn Series.costs(self, from: Int, to: Int) -> List<Int> {
+  cost = (to - from).pow(@power) + (from * 7919 + to * 104_729) % (@noise + 1)
+  List.filled_by(@lanes, lane => cost + @lanes - 1 - lane)
+}
 
 fn Series.outgoing(self, from: Int) -> List<Step<Int, Int>> {
-  List.filled_by(@last - from, at => Step { node: from + 1 + at, cost: @cost(from, from + 1 + at) })
+  List
+    .filled_by(@last - from, at => from + 1 + at)
+    .flat_map(to => @costs(from, to).map(cost => Step { node: to, cost }))
 }
 
 fn Series.incoming(self, to: Int) -> List<Step<Int, Int>> {
-  List.filled_by(to, from => Step { node: from, cost: @cost(from, to) })
+  List
+    .filled_by(to, from => from)
+    .flat_map(from => @costs(from, to).map(cost => Step { node: from, cost }))
 }
 
-type Call = dijkstra | a_star | bidirectional | alternative
+type Call = dijkstra | a_star | bidirectional | alternative | chase
 
 fn Series.solve(self, call: Call) -> Route<Int, Int> {
   match call {
@@ -28,6 +36,15 @@ fn Series.solve(self, call: Call) -> Route<Int, Int> {
     :a_star => route_of(a_star(0, [@last], n => @outgoing(n), _ => 0))
     :bidirectional => route_of(bidirectional(0, [@last], n => @outgoing(n), n => @incoming(n)))
     :alternative => copy cheapest_routes(0, [@last], n => @outgoing(n), 1)[0]
+    :chase => {
+      // It pauses after each node, and its goal is one that it has reached already.
+      var outcome = a_star(0, [-1], n => @outgoing(n), _ => 0, budget: 1)
+      while outcome is :paused(search) {
+        outcome = search.with_goals([@last]).resume(n => @outgoing(n), n => @last - n, budget: 1)
+      }
+
+      route_of(outcome)
+    }
   }
 }
 
@@ -38,12 +55,28 @@ fn route_of<Search>(take outcome: Outcome<Int, Int, Search>) -> Route<Int, Int> 
 
 test "a route through 3,001 nodes and 4.5 million steps fits in 16 megabytes" {
   set_time_limit(120s)
-  call = each(Call.all)
+  call = each(Call.dijkstra, :a_star, :bidirectional, :alternative)
   route = tasks.isolated(limits: tasks.Limits { memory: 16_000_000 }, () => {
     Series { last: 3000 }.solve(call)
   })
 
   expect route == Route { nodes: List.filled_by(3001, node => node), cost: 3000 }
+}
+
+test "one route's memory is in proportion to the nodes and the longest list of steps" {
+  series = Series { last: each(100, 400), power: each(1..=3), noise: each(0, 9), lanes: each(1, 3) }
+  call = each(Call.all)
+  bytes_per_item = 800
+  limits = tasks.Limits { memory: bytes_per_item * (series.last + series.last * series.lanes) }
+  route = tasks.isolated(limits, () => series.solve(call))
+
+  // The steps all lead onward, so one pass finds the cheapest way to each node.
+  var least: List<Int> = [0]
+  for to in 1..=series.last {
+    least.push(series.incoming(to).map(step => least[step.node] + step.cost).min() else 0)
+  }
+
+  expect route.cost == least[series.last]
 }
 
 fn hop_or_skip(node: Int) -> List<Step<Int, Int>> {
