@@ -40,6 +40,8 @@ demo/game.stet spreads A* across a game's frames, and demo/journeys.stet offers 
 
 A route has its `nodes`, from the start to the first goal that it reaches, and its `cost`. Each alternative after the first takes about one search for each node of the route before it, and memory in proportion to that route. You get it so long as only finitely many nodes are within its cost of the start. None of its searches expands more than twice that many, however large the rest of the graph is, and one that's cut short may be tried again. So alternatives are quick nearby, but slow across a large map: three routes between opposite corners of a 300 by 300 grid take about 16 seconds, and 63 million expansions.
 
+**Memory.** A search for one route takes memory in proportion to the nodes that it reaches and the longest list of steps, however many steps it sees in all. A* takes a little more each time that it reopens a node. But `varied_routes` keeps the steps that it sees, even with a count of 1, so a dense graph can take it gigabytes.
+
 **Nodes** are of any type that can be a Map's key, such as an integer, a Text, or a tuple, record or variant of those.
 
 **Costs** are Int, u32, u64, F32, F64 or Duration, or a type of your own that meets the trait `Cost`, with `zero`, `plus` and `is_at_most`. For another number, such as i32 or Size, declare a `distinct` type and give it those. Addition has to be associative and preserve order, and adding zero has to change nothing, but addition needn't be commutative. Floats round, so with those a route is only the cheapest to within that rounding.
@@ -173,7 +175,7 @@ All three methods, and the whole list of alternatives, are compared with exhaust
 - That every negative step which a search is shown is reported.
 - The order among ties, and that a search for one route asks each function about a node just once, unless A* reopens it. A flat estimate, or a consistent one of integers, reopens none.
 - That every call gives the same answers, expansions and pauses with closed steps as without them, and that finite floats whose sum is too large never give `:no_route` where there's a route. Both are tested for F32 and F64.
-- How much memory alternatives and varied routes take.
+- How much memory each search takes.
 - That each later varied route is a candidate, that they come cheapest first with none twice, and that no candidate which keeps to the limits is passed over. Those are compared with exhaustive search too, with each kind of cost but the one that rounds.
 - Which nodes `varied_routes` asks about, and that it asks each function about one just once.
 - With floats, that varied routes are real and keep to the limits. A route's `cost` never passes the ceiling, but that and what it shares are only right to within rounding.

@@ -21,8 +21,9 @@ import ./src/frontier {
   drained_has_no_path, drained_has_no_walk, first_is_below_chain, first_is_cheapest,
   first_is_thrifty, forward_label_has_met, goals_may_change, growth_keeps_beginning,
   nearest_is_cheapest, nearest_is_real, meeting_is_direct, meeting_is_real, no_cost_is_negative,
-  origin_label, overflow_is_real, settled_is_cheapest, target_has_been_met, way_is_direct,
-  way_is_real,
+  origin_label, overflow_is_real, pruning_ahead_keeps_meetings, pruning_behind_keeps_meetings,
+  pruning_keeps_beginning, pruning_keeps_solving, settled_is_cheapest, target_has_been_met,
+  way_is_direct, way_is_real,
 }
 import ./src/promises {
   Ending, Group, ListEnding, Problem, Way, always_answers, begins_with, bounds_are_ordered,

@@ -205,6 +205,37 @@ fn Bidirectional.take_turn<N, C, E>(
     :forward => @expand_forward(outgoing)
     :backward => @expand_backward(incoming)
   }
+
+  if @forward.is_cluttered() { @prune_forward() }
+  if @backward.is_cluttered() { @prune_backward() }
+}
+
+// The best meeting keeps its labels even if they've been beaten, since a cheaper half needn't make
+// a cheaper whole.
+fn Bidirectional.prune_forward(edit self) {
+  claim @expansions() == (old self).expansions()
+  claim every problem: Problem<N, C> {
+    if (old self).is_solving(problem) { @is_solving(problem) }
+  }
+
+  plan = @forward.prune(@best?.forward)
+  if edit @best is some(best) { best.forward = plan.numbers[best.forward] }
+  proof pruning_keeps_solving(old @forward, @forward, plan)
+  proof pruning_keeps_beginning(old @forward, @forward, plan)
+  proof pruning_ahead_keeps_meetings(old @forward, @forward, plan, @backward, @best_cost())
+}
+
+fn Bidirectional.prune_backward(edit self) {
+  claim @expansions() == (old self).expansions()
+  claim every problem: Problem<N, C> {
+    if (old self).is_solving(problem) { @is_solving(problem) }
+  }
+
+  plan = @backward.prune(@best?.backward)
+  if edit @best is some(best) { best.backward = plan.numbers[best.backward] }
+  proof pruning_keeps_solving(old @backward, @backward, plan)
+  proof pruning_keeps_beginning(old @backward, @backward, plan)
+  proof pruning_behind_keeps_meetings(old @backward, @backward, plan, @forward, @best_cost())
 }
 
 // The first meeting needn't be the best. A route that hasn't been met yet passes through a node in

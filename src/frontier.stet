@@ -1,17 +1,18 @@
 // The part of a graph that a search has explored, and the queue of what to explore next.
 
-part new_goals, frontier_proofs, meeting_proofs, course_proofs, new_goals_proofs
+part new_goals, pruning
+part frontier_proofs, meeting_proofs, course_proofs, new_goals_proofs, pruning_proofs
 
 import ../wayfinder { Cost, Route, SearchError, Step, is_closed }
 import ./budget { Budget }
 import ./promises {
-  Ending, Problem, always_answers, extended, has_no_repeats, is_associative, is_lawful, is_no_more,
-  is_route_along, nodes_of, regroups, rest_adds_up, step_back_is_mirrored, step_is_mirrored,
-  steps_keep_order, sums_keep_order, sums_rise, totals_rise,
+  Ending, Problem, Way, always_answers, extended, has_no_repeats, is_associative, is_lawful,
+  is_no_more, is_route_along, nodes_of, regroups, rest_adds_up, step_back_is_mirrored,
+  step_is_mirrored, steps_keep_order, sums_keep_order, sums_rise, totals_rise,
 }
 
-// One way to reach a node: the way to `parent`, and then one more step. A label never changes, and
-// a cheaper way gets a new one, so its cost is always that of the steps that lead to it.
+// One way to reach a node: the way to `parent`, and then one more step. A cheaper way gets a new
+// label, so a label's cost is always that of the steps that lead to it. Only `prune` removes any.
 type Label<C> {
   position: Size,  // The node's position in `cheapest`.
   cost: C,
@@ -281,10 +282,48 @@ pub fn Frontier.search<N, C, E>(
 
     if goals.has(@node(label)) { return :reached(label) }
     if not budget.spend() { return :out_of_budget(label) }
-    @expand(steps, estimate)
+    @advance(origin_label, steps, estimate)
   }
 
   :exhausted
+}
+
+// Expands the next node, and prunes the labels if it's time to. Returns the new number of `held`.
+inline fn Frontier.advance<N, C, E>(
+  edit self,
+  held: Size,
+  steps: fn(N) -> List<Step<N, C>> fails E,
+  estimate: fn(N) -> C fails E,
+) -> ignorable Size fails E | SearchError<N> {
+  claim @asked.size == old @asked.size + 1
+  claim if succeeds and held < old @labels.size {
+    result < @labels.size
+      and @node(result) == (old self).node(held)
+      and identical(@labels[result].cost, (old @labels)[held].cost)
+  }
+
+  claim never fails :overflow
+  claim if fails and always_answers(steps) and always_answers(estimate) {
+    fails :negative_step(_, _)
+  }
+
+  claim every problem: Problem<N, C> {
+    if (old self).is_solving(problem)
+        and (old self).may_go_on(problem)
+        and problem.has_steps(steps)
+        and problem.has_estimates(estimate) {
+      (if succeeds { @is_solving(problem) })
+        and (if fails :negative_step(from, to) { problem.allows_negative_step(from, to) })
+    }
+  }
+
+  @expand(steps, estimate)
+  if not @is_cluttered() { return held }
+  spec cluttered = self
+  plan = @prune(held)
+  proof pruning_keeps_solving(cluttered, self, plan)
+  proof pruning_keeps_stops(cluttered, self, plan, plan.numbers[held])
+  plan.numbers[held]
 }
 
 // Returns the label to expand next, and leaves it in the queue. Labels that have been beaten since
@@ -388,10 +427,8 @@ pub inline fn Frontier.expand<N, C, E>(
     }
 
     invariant every problem: Problem<N, C> {
-      if problem.has_steps(steps)
-          and (old self).is_sound(problem)
-          and (old self).explains_overflow(problem) {
-        @explains_overflow(problem)
+      if problem.has_steps(steps) and problem.direction == @direction and @has_overflowed {
+        old @has_overflowed or problem.overflows_at((old self).node(entry.label), entry.cost)
       }
     }
 
@@ -414,12 +451,13 @@ pub inline fn Frontier.expand<N, C, E>(
         and (old self).may_go_on(problem)
         and problem.has_steps(steps)
         and problem.has_estimates(estimate) {
-      @is_complete(problem) and @has_thrifty_ways(problem)
+      @is_complete(problem) and @has_thrifty_ways(problem) and @explains_overflow(problem)
     }
   } by {
     prove @is_expanded(entry.label, problem)
     expansion_is_complete(old self, self, entry.label, problem)
     expansion_is_thrifty(old self, self, entry.label)
+    expansion_explains_overflow(old self, self, entry.label, problem)
   }
 
   Expansion { label: entry.label, steps: listed }

@@ -11,10 +11,88 @@ pub spec fn Frontier.is_solving(self, problem: Problem<N, C>) -> Bool {
     })
 }
 
-// The search only says that it has overflowed if it has, at one of its labels.
+// The search only says that it has overflowed if it has. The label where it did may have been
+// pruned.
 spec fn Frontier.explains_overflow(self, problem: Problem<N, C>) -> Bool {
-  if @has_overflowed {
-    any label in 0..@labels.size { problem.overflows_at(@node(label), @labels[label].cost) }
+  if @has_overflowed
+      and (problem.direction == :forward
+        or is_associative<C>() and identical(problem.start_cost, C.zero())) {
+    overflows_among(problem, @cheapest)
+  }
+}
+
+// Whether a step overflows at the end of a way that has only nodes which have been reached.
+spec fn overflows_among<N: Key + Copy + Owned, C: Cost>(
+  problem: Problem<N, C>,
+  reached: Map<N, Size>,
+) -> Bool {
+  opaque
+  any way: Way<N, C> {
+    problem.overflows_after(way.stops) and every stop in way.stops { reached.has(stop.node) }
+  }
+}
+
+proof fn overflow_stays_among<N: Key + Copy + Owned, C: Cost>(
+  problem: Problem<N, C>,
+  reached: Map<N, Size>,
+  more: Map<N, Size>,
+) {
+  require every node: N {
+    if reached.has(node) { more.has(node) }
+  }
+
+  claim if overflows_among(problem, reached) { overflows_among(problem, more) }
+}
+
+// It still does for other estimates, or for other goals if the new ones haven't been reached.
+proof fn overflow_outlasts_goals<N: Key + Copy + Owned, C: Cost>(
+  problem: Problem<N, C>,
+  later: Problem<N, C>,
+  reached: Map<N, Size>,
+) {
+  require later.is_like(problem)
+  require later.goals == problem.goals
+    or problem.direction == :forward
+      and every goal in later.goals { problem.goals.has(goal) or not reached.has(goal) }
+  claim if overflows_among(problem, reached) { overflows_among(later, reached) }
+
+  prove every way: Way<N, C> {
+    if problem.overflows_after(way.stops) and (every stop in way.stops { reached.has(stop.node) }) {
+      later.overflows_after(way.stops)
+    }
+  }
+}
+
+proof fn expansion_explains_overflow<N: Key + Copy + Owned, C: Cost>(
+  earlier: Frontier<N, C>,
+  later: Frontier<N, C>,
+  expanded: Size,
+  problem: Problem<N, C>,
+) {
+  require is_lawful<C>(), earlier.is_solving(problem), later.keeps_up_with(earlier)
+  require expanded < earlier.labels.size
+  require if later.has_overflowed {
+    earlier.has_overflowed or problem.overflows_at(earlier.node(expanded), earlier.cost(expanded))
+  }
+
+  claim later.explains_overflow(problem)
+
+  if problem.direction == :forward
+      or is_associative<C>() and identical(problem.start_cost, C.zero()) {
+    way_is_real(earlier, problem, expanded)
+    way_is_direct(earlier, problem, expanded)
+    way = Way<N, C> { stops: earlier.way_to(expanded) }
+    prove every stop in way.stops { earlier.cheapest.has(stop.node) }
+    prove if later.has_overflowed and not earlier.has_overflowed {
+      problem.overflows_after(way.stops)
+    }
+
+    prove if later.has_overflowed { overflows_among(problem, earlier.cheapest) }
+    prove every node: N {
+      if earlier.cheapest.get(node) is some(label) { earlier.reaches(node, earlier.cost(label)) }
+    }
+
+    overflow_stays_among(problem, earlier.cheapest, later.cheapest)
   }
 }
 
@@ -160,15 +238,6 @@ pub proof fn overflow_is_real<N: Key + Copy + Owned, C: Cost>(
     problem.direction == :forward or is_associative<C>() and identical(problem.start_cost, C.zero())
   require frontier.is_solving(problem), frontier.has_overflowed
   claim problem.can_overflow()
-
-  prove every label in 0..frontier.labels.size {
-    if problem.overflows_at(frontier.node(label), frontier.labels[label].cost) {
-      problem.can_overflow()
-    }
-  } by {
-    way_is_real(frontier, problem, label)
-    way_is_direct(frontier, problem, label)
-  }
 }
 
 // Whether a way to `node` is known that costs at most `cost`.

@@ -17,6 +17,8 @@ pub fn Frontier.estimate_again<N, C, E>(edit self, estimate: fn(N) -> C fails E)
         @is_solving(later)
       }
     }
+  } by {
+    overflow_outlasts_goals(problem, later, @cheapest)
   }
 
   var entries = List<Entry<C>>()
@@ -75,9 +77,10 @@ pub fn Frontier.nearest(self, goals: Set<N>) -> Size? {
 
 // Like `search`, when `known` is a goal's label already. It also stops when that one's turn has
 // come. The label isn't queued again, or it would be expanded twice if the goals changed once more.
+// It's given its new number if the labels are pruned.
 pub fn Frontier.search_for_cheaper<N, C, E>(
   edit self,
-  known: Size,
+  edit known: Size,
   goals: Set<N>,
   edit budget: Budget,
   steps: fn(N) -> List<Step<N, C>> fails E,
@@ -85,7 +88,10 @@ pub fn Frontier.search_for_cheaper<N, C, E>(
 ) -> Progress fails E | SearchError<N> {
   require known < @labels.size
   claim budget.has_spent(old budget, @asked.size - old @asked.size)
-  claim @grew_from(old self)
+  claim if succeeds {
+    known < @labels.size and @node(known) == (old self).node(old known)
+  }
+
   claim if succeeds {
     match result {
       :reached(label) => @is_nearest(label, goals)
@@ -107,10 +113,11 @@ pub fn Frontier.search_for_cheaper<N, C, E>(
     }
   }
 
-  arrival = @arrival(known)
-  while @next() is some(label) and not goals.has(@node(label)) and @has_next_before(arrival) {
+  while @next() is some(label)
+      and not goals.has(@node(label))
+      and @has_next_before(@arrival(known)) {
     invariant budget.has_spent(old budget, @asked.size - old @asked.size)
-    invariant @grew_from(old self)
+    invariant known < @labels.size and @node(known) == (old self).node(old known)
     invariant every problem: Problem<N, C> {
       if (old self).is_solving(problem) and problem.is_aimless(steps, estimate) {
         @is_solving(problem)
@@ -118,7 +125,7 @@ pub fn Frontier.search_for_cheaper<N, C, E>(
     }
 
     if not budget.spend() { return :out_of_budget(label) }
-    @expand(steps, estimate)
+    known = @advance(known, steps, estimate)
   }
 
   proof entries_are_ranked(@queue.items())

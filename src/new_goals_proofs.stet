@@ -34,6 +34,8 @@ pub proof fn goals_may_change<N: Key + Copy + Owned, C: Cost>(
   require identical(later, Problem { ..problem, goals: later.goals })
   require every goal in later.goals { problem.goals.has(goal) or frontier.label_of(goal) is none }
   claim frontier.is_solving(later)
+
+  overflow_outlasts_goals(problem, later, frontier.cheapest)
 }
 
 // Each stop on a way has a best label that's cheaper than the way's end, or as cheap and older. So

@@ -197,9 +197,10 @@ pub fn AStar.resume<N, C, E>(
 
   proof goals_change_no_step(steps, estimate)
   var allowance = Budget { left: budget }
-  progress = match @known {
-    some(label) => @frontier.search_for_cheaper(label, @goals, edit allowance, steps, estimate)
-    none => @frontier.search(@goals, edit allowance, steps, estimate)
+  progress = if edit @known is some(label) {
+    @frontier.search_for_cheaper(edit label, @goals, edit allowance, steps, estimate)
+  } else {
+    @frontier.search(@goals, edit allowance, steps, estimate)
   }
 
   // The claims above would allow a call that ignored its budget, and never paused.

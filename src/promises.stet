@@ -465,13 +465,14 @@ pub spec fn Problem.allows_overflow(self) -> Bool {
 
 // The way mustn't have a loop, since going round one often enough would overflow in most graphs.
 pub spec fn Problem.can_overflow(self) -> Bool {
-  any way: Way<N, C> {
-    stops = way.stops
-    @has_way(stops)
-      and @is_clear(stops)
-      and @is_direct(nodes_of(stops))
-      and @overflows_at(stops[stops.size - 1].node, stops[stops.size - 1].cost)
-  }
+  any way: Way<N, C> { @overflows_after(way.stops) }
+}
+
+pub spec fn Problem.overflows_after(self, stops: [Stop<N, C>]) -> Bool {
+  @has_way(stops)
+    and @is_clear(stops)
+    and @is_direct(nodes_of(stops))
+    and @overflows_at(stops[stops.size - 1].node, stops[stops.size - 1].cost)
 }
 
 // Whether a step from a node doesn't fit on top of `cost`.

@@ -6,6 +6,7 @@ import ./graphs { Graph }
 import ./methods { Questions, Spy, answer_of }
 import ./model { Answer, Puzzle, Shape }
 import ./odd_costs
+import ./pruning { cluttered }
 
 // One call, and the lists of goals that the search is given in the pause before it.
 data Turn { changes: List<List<Int>> = [], budget: Size? }
@@ -237,6 +238,14 @@ test "a chase fails if it's shown a negative step, and names it" {
   } else {
     expect run.ending() is not :negative_step(_, _)
   }
+}
+
+test "a chase is the same when its labels are pruned" {
+  (puzzle, turns) = each_chase(1000, odd_costs.number)
+  graph = cluttered(puzzle.graph, turns.size, (cost, extra) => cost + extra)
+  hunter = each(Hunter.all)
+  chase(hunter, Puzzle { ..puzzle, graph }, turns, wild_estimate)
+    .expect_same(chase(hunter, puzzle, turns, wild_estimate))
 }
 
 test "a chase is the same with closed steps as without them" {

@@ -1,0 +1,53 @@
+// Gives searches so many ways to better that they have to prune their labels, again and again.
+
+import random
+import wayfinder { Cost }
+import ./alternatives as rankings { rank_all }
+import ./graphs { Edge, Graph }
+import ./methods { Method, Spy }
+import ./model { Puzzle, Shape }
+import ./odd_costs { Peak }
+
+// Puts dearer copies before some of the steps, with the dearest first, so that each betters the
+// last.
+pub fn cluttered<C: Cost>(graph: Graph<C>, seed: Int, dearer: fn(C, Int) -> C) -> Graph<C> {
+  var rng = random.new(u64(seed) + 1), edges = List<Edge<C>>()
+  for edge in graph.edges {
+    for extra in reverse 1..=8 * rng.below(3) {
+      edges.push(Edge { ..edge, cost: dearer(edge.cost, extra) })
+    }
+
+    edges.push(edge)
+  }
+
+  Graph { edges }
+}
+
+test "dearer parallel steps change neither a search's answer, its expansions nor its pauses" {
+  seed = each(0..500)
+  puzzle = Puzzle<Int>.random(each(Shape.all), seed, odd_costs.number)
+  graph = cluttered(puzzle.graph, seed, (cost, extra) => cost + extra)
+  method = each(Method.all)
+  var plain = Spy.with_small_budgets(seed), pruned = copy plain
+  expect pruned.solve_with(method, puzzle, graph, graph) == plain.solve(method, puzzle)
+  expect pruned == plain
+}
+
+test "nor do they change a ranking" {
+  seed = each(0..200)
+  puzzle = Puzzle<Int>.random(each(Shape.all), seed, odd_costs.number)
+  graph = cluttered(puzzle.graph, seed, (cost, extra) => cost + extra)
+  var plain = Spy.with_small_budgets(seed), pruned = copy plain
+  expect rank_all(Puzzle { ..puzzle, graph }, edit pruned) == rank_all(puzzle, edit plain)
+  expect pruned == plain
+}
+
+// With these costs, the best meeting of a bidirectional search may have a half that has been
+// beaten.
+test "the route is still the cheapest, by its worst step" {
+  seed = each(0..1000)
+  puzzle = Puzzle<Peak>.random(each(Shape.all), seed, roll => Peak { height: 3 * roll })
+  graph = cluttered(puzzle.graph, seed, (cost, extra) => Peak { height: cost.height + extra })
+  var spy = Spy {}
+  puzzle.expect_cheapest(spy.solve_with(each(Method.all), puzzle, graph, graph))
+}
