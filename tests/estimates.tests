@@ -1,7 +1,8 @@
-// Runs A* with estimates at the limits of their type.
+// Runs A* with estimates at the limits of their type, and counts how often it asks for them.
 
 import random
-import wayfinder { Cost, a_star }
+import wayfinder { Cost, Route, Step, a_star }
+import ./graphs { Graph }
 import ./methods { Questions, Spy }
 import ./model { Puzzle, Shape }
 import ./odd_costs
@@ -59,4 +60,33 @@ test "a consistent estimate has no node asked about twice, however large it is" 
   var spy = Questions {}
   _ = a_star(start, each(goals, [-1]), n => spy.note(n, graph.outgoing(n)), n => estimates[n])
   expect Set.of(spy.nodes).size == spy.nodes.size
+}
+
+// Notes the node that a flat estimate is asked about.
+fn flat(edit asked: List<Int>, node: Int) -> Int {
+  asked.push(node)
+  0
+}
+
+test "the estimate isn't asked again when a cheaper way to a node turns up" {
+  graph = Graph.of([(0, 1, 5), (0, 2, 1), (2, 1, 1)])
+  budget: Size? = each(none, 1)
+  var asked = List<Int>()
+  var outcome = a_star(0, [1], n => graph.outgoing(n), n => flat(edit asked, n), budget)
+  while outcome is :paused(search) {
+    outcome = search.resume(n => graph.outgoing(n), n => flat(edit asked, n), budget)
+  }
+
+  expect outcome is :found(Route { nodes: [0, 2, 1], cost: 2 }) and asked == [1, 2]
+}
+
+fn segments(from: Int) -> List<Step<Int, Int>> {
+  List.filled_by(1000 - from, at => Step { node: from + at + 1, cost: (at + 1) * (at + 1) })
+}
+
+test "it's asked once about each node of a dense graph" {
+  var asked = List<Int>()
+  expect a_star(0, [1000], segments, n => flat(edit asked, n)) is :found(Route { cost: 1000, .. })
+  expect asked.size == 1000
+  expect asked == List.filled_by(1000, at => at + 1)
 }

@@ -122,6 +122,14 @@ test "the old estimate doesn't hide a cheaper way to a new goal, expanded or not
     and route == Route { nodes: span(0, goal), cost: goal }
 }
 
+test "nor is it remembered when a cheaper way to a waiting node turns up" {
+  graph = Graph.of([(0, 1, 1), (0, 2, 10), (1, 2, 1), (1, 3, 5), (2, 3, 1)])
+  :paused(search) = a_star(0, [9], n => graph.outgoing(n), n => if n == 2 { 100 } else { 0 }, 1)
+    else panic("there's more to explore")
+  expect search.with_goals([3]).resume(n => graph.outgoing(n), _ => 0)
+    is :found(Route { nodes: [0, 1, 2, 3], cost: 3 })
+}
+
 test "a goal that was passed, and is given up while it waits, isn't asked about again" {
   graph = Graph.of([(0, 1, 1), (0, 2, 5), (2, 3, 1), (3, 4, 1)])
   var asked = Questions {}
