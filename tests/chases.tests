@@ -3,7 +3,7 @@
 import random
 import wayfinder { AStar, Cost, Dijkstra, a_star, dijkstra }
 import ./graphs { Graph }
-import ./methods { Questions, Spy, answer_of }
+import ./methods { Guesses, Questions, Spy, answer_of }
 import ./model { Answer, Puzzle, Shape }
 import ./odd_costs
 import ./pruning { cluttered }
@@ -34,6 +34,7 @@ type Search<C: Cost> = dijkstra(Dijkstra<Int, C>) | a_star(AStar<Int, C>)
 type Chase<C: Cost> {
   puzzle: Puzzle<C>,
   asked: Questions = Questions {},
+  estimated: Guesses = Guesses {},
   calls: Int = 0,
   answer: Answer<C>? = none,
 }
@@ -49,6 +50,7 @@ fn chase<C: Cost>(
   for turn in turns {
     for goals in turn.changes {
       run.puzzle.goals = goals
+      run.estimated = Guesses {}
       search = match take search {
         :dijkstra(paused) => :dijkstra(paused.with_goals(goals))
         :a_star(paused) => :a_star(paused.with_goals(goals))
@@ -103,7 +105,7 @@ fn Chase.resume(
     :a_star(paused) => {
       outcome = paused.resume(
         n => @asked.note(n, puzzle.graph.outgoing(n)),
-        n => estimate(puzzle, n),
+        n => @estimated.note(n, estimate(puzzle, n)),
         budget,
       )
       if outcome is :paused(rest) { return :a_star(rest) }

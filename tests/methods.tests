@@ -19,6 +19,15 @@ pub fn Questions.note<C: Cost>(
   steps
 }
 
+// The nodes that an estimate has been asked about, since the goals last changed.
+pub data Guesses { nodes: Set<Int> = Set() }
+
+pub fn Guesses.note<C: Cost>(edit self, node: Int, take guess: C) -> C {
+  expect not @nodes.has(node)
+  @nodes.add(node)
+  guess
+}
+
 // Each call is given the next of `budgets`, and no limit once those run out.
 pub data Spy {
   budgets: List<Size> = [],
@@ -92,11 +101,21 @@ fn Spy.dijkstra<C: Cost>(edit self, puzzle: Puzzle<C>, graph: Graph<C>) -> Answe
 fn Spy.a_star<C: Cost>(edit self, puzzle: Puzzle<C>, graph: Graph<C>) -> Answer<C> {
   Puzzle { start, goals, .. } = puzzle
   guesses = List.filled_by(puzzle.node_count(), node => puzzle.erratic_estimate(node))
-  var outcome =
-    a_star(start, goals, n => @ahead.note(n, graph.outgoing(n)), n => guesses[n], @budget())
+  var estimated = Guesses {}
+  var outcome = a_star(
+    start,
+    goals,
+    n => @ahead.note(n, graph.outgoing(n)),
+    n => estimated.note(n, guesses[n]),
+    @budget(),
+  )
   while outcome is :paused(search) {
     @end_call()
-    outcome = search.resume(n => @ahead.note(n, graph.outgoing(n)), n => guesses[n], @budget())
+    outcome = search.resume(
+      n => @ahead.note(n, graph.outgoing(n)),
+      n => estimated.note(n, guesses[n]),
+      @budget(),
+    )
   }
 
   answer_of(outcome)
