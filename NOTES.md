@@ -19,6 +19,7 @@ These suppose that costs are non-negative, that addition is associative and pres
 11. Changing my goals doesn't throw the search's work away. Dijkstra's search still asks about each node once at most, however often they change.
 12. Giving a search the same goals again, with the same estimate, changes nothing. A search whose goals I never change is no slower for being able to.
 13. A search for one route takes memory for the nodes that it reaches or reopens, and for the longest list of steps, but not for every step that it sees.
+14. My estimate is asked about a node once at most, unless A* reopens it or I change the goals.
 
 ## Other rules that a user would notice
 - A route ends at the first goal that it reaches, so no alternative passes through one goal on its way to another.

@@ -32,7 +32,7 @@ demo/game.stet spreads A* across a game's frames, and demo/journeys.stet offers 
 | Call | What it returns |
 |-|-|
 | `dijkstra(start, goals, steps)` | `:found(route)`, `:no_route` or `:paused(search)` |
-| `a_star(start, goals, steps, estimate)` | The same. `estimate` guesses the cost from a node to the nearest goal, and mustn't overshoot. It needn't be consistent, but then nodes may be reopened, exponentially often at worst. |
+| `a_star(start, goals, steps, estimate)` | The same. `estimate` guesses the cost from a node to the nearest goal, and mustn't overshoot. It needn't be consistent, but then nodes may be reopened, exponentially often at worst. It's asked about a node once at most, until the goals change. |
 | `bidirectional(start, goals, outgoing, incoming)` | The same. `incoming` lists the steps into a node, each with the node that it comes from. |
 | `alternatives(start, goals, steps)` | `:found(route, search)`, `:no_route` or `:paused(search)`. Resume the search for the next cheapest loop-free route. |
 | `cheapest_routes(start, goals, steps, count)` | A list of the first `count` alternatives. |
@@ -173,7 +173,8 @@ All three methods, and the whole list of alternatives, are compared with exhaust
 - That after a change of goals, Dijkstra's search asks about no node twice, and nor does A* if each estimate is a consistent one of integers. That Dijkstra's search then gives the very route that a new one would, and that neither further pauses nor the same goals again change anything. Searches whose goals change at random are compared with exhaustive search too.
 - That a call only pauses if it needs another expansion.
 - That every negative step which a search is shown is reported.
-- The order among ties, and that a search for one route asks each function about a node just once, unless A* reopens it. A flat estimate, or a consistent one of integers, reopens none.
+- The order among ties, and that a search for one route asks each function for a node's steps just once, unless A* reopens it. A flat estimate, or a consistent one of integers, reopens none.
+- That A* asks its estimate about a node once at most, until the goals change.
 - That every call gives the same answers, expansions and pauses with closed steps as without them, and that finite floats whose sum is too large never give `:no_route` where there's a route. Both are tested for F32 and F64.
 - How much memory each search takes.
 - That each later varied route is a candidate, that they come cheapest first with none twice, and that no candidate which keeps to the limits is passed over. Those are compared with exhaustive search too, with each kind of cost but the one that rounds.

@@ -202,12 +202,15 @@ fn Bidirectional.take_turn<N, C, E>(
   incoming: fn(N) -> List<Step<N, C>> fails E,
 ) {
   match @turn {
-    :forward => @expand_forward(outgoing)
-    :backward => @expand_backward(incoming)
+    :forward => {
+      @expand_forward(outgoing)
+      if @forward.is_cluttered() { @prune_forward() }
+    }
+    :backward => {
+      @expand_backward(incoming)
+      if @backward.is_cluttered() { @prune_backward() }
+    }
   }
-
-  if @forward.is_cluttered() { @prune_forward() }
-  if @backward.is_cluttered() { @prune_backward() }
 }
 
 // The best meeting keeps its labels even if they've been beaten, since a cheaper half needn't make

@@ -1,6 +1,6 @@
 // The part of a graph that a search has explored, and the queue of what to explore next.
 
-part new_goals, pruning
+part estimates, new_goals, pruning
 part frontier_proofs, meeting_proofs, course_proofs, new_goals_proofs, pruning_proofs
 
 import ../wayfinder { Cost, Route, SearchError, Step, is_closed }
@@ -35,6 +35,7 @@ pub type Frontier<N: Key + Copy + Owned, C: Cost> {
   labels: List<Label<C>> = [],
   cheapest: Map<N, Size> = Map(),  // The best label so far, for each node that has been reached.
   queue: Heap<Entry<C>> = Heap(),
+  estimates: Estimates<C> = Estimates {},
   pub readonly has_overflowed: Bool = false,  // A way was left out because its cost didn't fit.
   pub readonly expansions: Size = 0,
   pub readonly asked: ProofOnly<List<N>> = proof_only([]),  // Each node whose steps were asked for.
@@ -77,7 +78,8 @@ pub data Expansion<N, C> { label: Size, steps: List<Step<N, C>> }
 // that's to be expanded next.
 pub type Progress = reached(Size) | exhausted | out_of_budget(Size)
 
-pub fn Frontier.forward_from(start: N, cost: C) -> Frontier<N, C> {
+// A search is guided if it has an estimate to ask.
+pub fn Frontier.forward_from(start: N, cost: C, is_guided: Bool = false) -> Frontier<N, C> {
   claim result.is_tidy()
     and result.asked.size == 0
     and result.label_count() == 1
@@ -90,7 +92,11 @@ pub fn Frontier.forward_from(start: N, cost: C) -> Frontier<N, C> {
     }
   }
 
-  var frontier = Frontier<N, C> { direction: :forward }
+  var frontier = Frontier<N, C> {
+    direction: :forward,
+    estimates: Estimates { are_kept: is_guided },
+  }
+
   frontier.add_origin(start, cost)
   frontier
 }
@@ -108,6 +114,7 @@ pub fn Frontier.backward_from(goals: [N]) -> Frontier<N, C> {
   var frontier = Frontier<N, C> { direction: :backward }
   for at, goal in goals {
     invariant frontier.direction == :backward and frontier.asked.size == 0
+    invariant frontier.estimates.guesses.size == 0
     invariant every label in frontier.labels { label.parent is none }
     invariant every done in 0..at { frontier.cheapest.has(goals[done]) }
     invariant if is_lawful<C>() {
@@ -131,7 +138,9 @@ pub fn Frontier.backward_from(goals: [N]) -> Frontier<N, C> {
 }
 
 fn Frontier.add_origin(edit self, node: N, cost: C) {
-  claim @grew_from(old self) and identical(@asked, old @asked)
+  claim @grew_from(old self)
+    and identical(@asked, old @asked)
+    and identical(@estimates, old @estimates)
   claim if is_lawful<C>() {
     @keeps_up_with(old self) and @reaches(node, cost) and @has_overflowed == old @has_overflowed
   }
@@ -328,7 +337,7 @@ inline fn Frontier.advance<N, C, E>(
 
 // Returns the label to expand next, and leaves it in the queue. Labels that have been beaten since
 // they were queued are dropped on the way.
-pub fn Frontier.next(edit self) -> Size? {
+pub inline fn Frontier.next(edit self) -> Size? {
   claim identical(self, Frontier { ..old self, queue: @queue })
   claim if (old self).is_tidy() { identical(self, old self) }
   claim if result is some(label) { label < @labels.size }
@@ -421,8 +430,8 @@ pub inline fn Frontier.expand<N, C, E>(
     }
 
     invariant every problem: Problem<N, C> {
-      if is_lawful<C>() and problem.has_estimates(estimate) and (old self).is_complete(problem) {
-        @is_complete_but(problem, entry.label, none)
+      if is_lawful<C>() and problem.has_estimates(estimate) and (old self).is_solving(problem) {
+        @is_complete_but(problem, entry.label, none) and @estimates.are_true_of(@cheapest, problem)
       }
     }
 
@@ -442,7 +451,8 @@ pub inline fn Frontier.expand<N, C, E>(
     }
 
     label = @follow(entry.label, step) else continue
-    @enqueue(label, checked_estimate(step.node, estimate))
+    guess = @estimates.recall(@cheapest, @labels[label].position, estimate)
+    @enqueue(label, guess)
   }
 
   prove every problem: Problem<N, C> {
@@ -492,6 +502,12 @@ fn Frontier.follow(edit self, from: Size, step: Step<N, C>) -> Size? {
     }
   }
 
+  claim every problem: Problem<N, C> {
+    if (old @estimates).are_true_of(old @cheapest, problem) {
+      @estimates.are_true_of(@cheapest, problem)
+    }
+  }
+
   sum = match @direction {
     :forward => @labels[from].cost.plus(step.cost)
     :backward => step.cost.plus(@labels[from].cost)
@@ -508,7 +524,7 @@ fn Frontier.follow(edit self, from: Size, step: Step<N, C>) -> Size? {
 
 // Makes a label for a way to reach a node, unless one that's as cheap is known. It makes no
 // difference whether the node was expanded before, which is how A* reopens it.
-fn Frontier.record(edit self, node: N, cost: C, parent: Size?) -> Size? {
+inline fn Frontier.record(edit self, node: N, cost: C, parent: Size?) -> Size? {
   proved require if parent is some(from) { from < @labels.size }
   claim @grew_from(old self)
   claim if result is none { identical(self, old self) and @cheapest.has(node) }
@@ -521,6 +537,7 @@ fn Frontier.record(edit self, node: N, cost: C, parent: Size?) -> Size? {
   }
 
   claim identical(@queue, old @queue) and @has_overflowed == old @has_overflowed
+  claim identical(@estimates, old @estimates) and keeps_positions(old @cheapest, @cheapest)
   claim if is_lawful<C>() { @keeps_up_with(old self) and @reaches(node, cost) }
   claim every position in 0..@cheapest.size {
     @cheapest.value_at(position) == result

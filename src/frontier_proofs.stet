@@ -7,8 +7,30 @@ pub spec fn Frontier.is_solving(self, problem: Problem<N, C>) -> Bool {
   opaque
   @is_sound(problem)
     and (if is_lawful<C>() {
-      @is_complete(problem) and @explains_overflow(problem) and @has_thrifty_ways(problem)
+      @is_complete(problem)
+        and @explains_overflow(problem)
+        and @has_thrifty_ways(problem)
+        and @estimates.are_true_of(@cheapest, problem)
     })
+}
+
+// Whether each estimate that's remembered is the problem's, for the node at its position.
+spec fn Estimates.are_true_of<C, N: Key + Copy + Owned>(
+  self,
+  reached: Map<N, Size>,
+  problem: Problem<N, C>,
+) -> Bool {
+  opaque
+  every position: Size {
+    if @get(position) is some(guess) {
+      position < reached.size and identical(guess, problem.estimate_at(reached.key_at(position)))
+    }
+  }
+}
+
+spec fn keeps_positions<N: Key + Copy + Owned>(earlier: Map<N, Size>, later: Map<N, Size>) -> Bool {
+  earlier.size <= later.size
+    and every at in 0..earlier.size { later.key_at(at) == earlier.key_at(at) }
 }
 
 // The search only says that it has overflowed if it has. The label where it did may have been

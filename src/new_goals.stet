@@ -6,7 +6,7 @@ part of frontier
 // Orders the queue by a new estimate, since the old one may overshoot the new goals. Labels that
 // have been beaten are dropped. As ever, the estimate isn't asked about an origin.
 pub fn Frontier.estimate_again<N, C, E>(edit self, estimate: fn(N) -> C fails E) fails E {
-  claim identical(self, Frontier { ..old self, queue: @queue })
+  claim identical(self, Frontier { ..old self, queue: @queue, estimates: @estimates })
   claim if always_answers(estimate) { succeeds }
   claim every problem: Problem<N, C> {
     every later: Problem<N, C> {
@@ -21,8 +21,14 @@ pub fn Frontier.estimate_again<N, C, E>(edit self, estimate: fn(N) -> C fails E)
     overflow_outlasts_goals(problem, later, @cheapest)
   }
 
+  @estimates.forget()
   var entries = List<Entry<C>>()
   for at, entry in @queue.unordered() {
+    invariant identical(self, Frontier { ..old self, estimates: @estimates })
+    invariant every later: Problem<N, C> {
+      if later.has_estimates(estimate) { @estimates.are_true_of(@cheapest, later) }
+    }
+
     invariant every made in entries {
       made.label < @labels.size
         and identical(made.cost, @labels[made.label].cost)
@@ -40,8 +46,14 @@ pub fn Frontier.estimate_again<N, C, E>(edit self, estimate: fn(N) -> C fails E)
     }
 
     label = entry.label
-    if @cheapest.value_at(@labels[label].position) != label { continue }
-    guess = if @parent(label) is none { C.zero() } else { checked_estimate(@node(label), estimate) }
+    position = @labels[label].position
+    if @cheapest.value_at(position) != label { continue }
+    guess = if @parent(label) is none {
+      C.zero()
+    } else {
+      @estimates.recall(@cheapest, position, estimate)
+    }
+
     entries.push(Entry { bound: entry.cost.plus(guess), cost: entry.cost, estimate: guess, label })
   }
 

@@ -39,7 +39,7 @@ pub fn dijkstra<N: Key + Copy + Owned, C: Cost, E>(
 
   claim if fails and always_answers(steps) { fails :negative_step(_, _) or fails :overflow }
 
-  Dijkstra<N, C> { search: AStar.new(start, goals) }.resume(steps, budget)
+  Dijkstra<N, C> { search: AStar.new(start, goals, is_guided: false) }.resume(steps, budget)
 }
 
 // Carries on with a new budget. `steps` has to describe the same graph as before.
@@ -86,7 +86,8 @@ pub fn Dijkstra.with_goals(take self, goals: [N]) -> Dijkstra<N, C> {
 
 // Like `dijkstra`, but guided by an estimate of the cost from a node to the nearest goal. The route
 // is the cheapest if the estimate never overshoots. It needn't be consistent, but then `steps` may
-// be asked about a node again, each time that a cheaper way to it is found.
+// be asked about a node again, each time that a cheaper way to it is found. `estimate` is asked
+// about a node once at most, until the goals change.
 pub fn a_star<N: Key + Copy + Owned, C: Cost, E>(
   start: N,
   goals: [N],
@@ -123,8 +124,8 @@ pub fn a_star<N: Key + Copy + Owned, C: Cost, E>(
   AStar<N, C>.new(start, goals).resume(steps, estimate, budget)
 }
 
-internal fn AStar.new(start: N, goals: [N]) -> AStar<N, C> {
-  AStar { goals: Set.of(goals), frontier: Frontier.forward_from(start, C.zero()) }
+internal fn AStar.new(start: N, goals: [N], is_guided: Bool = true) -> AStar<N, C> {
+  AStar { goals: Set.of(goals), frontier: Frontier.forward_from(start, C.zero(), is_guided) }
 }
 
 // Replaces the goals, and keeps all that has been explored. Give the next `resume` an estimate of
