@@ -421,8 +421,8 @@ pub inline fn Frontier.expand<N, C, E>(
     way_is_real(self, problem, entry.label)
   }
 
-  @expansions += 1
   @asked = proof_only(@asked + [@node(entry.label)])
+  @expansions += 1
   listed = checked_steps(@node(entry.label), @direction, steps)
   for at, step in listed {
     invariant if is_lawful<C>() {
