@@ -1,5 +1,6 @@
 // Runs each search at a size that the other tests don't reach, and prints how long it took.
 
+import tasks
 import wayfinder { AStar, Limits, Outcome, Route, Step }
 
 type Cell = (Int, Int)
@@ -129,6 +130,37 @@ fn follow_a_million_steps() {
   })
 
   confirm("the route has every node", route.nodes.size == 1_000_001)
+}
+
+// Cuts a series into segments. Each place up to `last` has a step to every later one.
+fn segments_from(cell: Cell, last: Int) -> List<Step<Cell, Int>> {
+  List.filled_by(last - cell.0, at => Step { node: (cell.0 + at + 1, 0), cost: (at + 1).pow(2) })
+}
+
+fn segments_to(cell: Cell) -> List<Step<Cell, Int>> {
+  List.filled_by(cell.0, from => Step { node: (from, 0), cost: (cell.0 - from).pow(2) })
+}
+
+fn cut_a_series() {
+  last = 10_000
+  limits = tasks.Limits { memory: 16_000_000 }
+  plain = timed("Dijkstra, over 50 million steps", () => {
+    tasks.isolated(
+      limits,
+      () => found(wayfinder.dijkstra((0, 0), [(last, 0)], cell => segments_from(cell, last))),
+    )
+  })
+
+  two_way = timed("Bidirectional, over 50 million steps", () => {
+    tasks.isolated(
+      limits,
+      () => found(
+        wayfinder.bidirectional((0, 0), [(last, 0)], cell => segments_from(cell, last), segments_to)
+      ),
+    )
+  })
+
+  confirm("each segment is short", plain.cost == last and two_way == plain)
 }
 
 // A game keeps its search in a field from one frame to the next.
@@ -387,6 +419,7 @@ fn main() {
   cross_a_million_cells()
   stop_at_a_river()
   follow_a_million_steps()
+  cut_a_series()
   think_for_a_million_frames()
   chase_by_a_star(300)
   chase_by_a_star(1000)
