@@ -27,7 +27,7 @@ fn Estimates.forget(edit self) {
 }
 
 // Returns the estimate for the node at a position in `reached`, and asks only if it isn't known.
-inline fn Estimates.recall<C, N: Key + Copy + Owned, E>(
+fn Estimates.recall<C, N: Key + Copy + Owned, E>(
   edit self,
   reached: Map<N, Size>,
   position: Size,

@@ -430,8 +430,15 @@ pub inline fn Frontier.expand<N, C, E>(
     }
 
     invariant every problem: Problem<N, C> {
-      if is_lawful<C>() and problem.has_estimates(estimate) and (old self).is_solving(problem) {
-        @is_complete_but(problem, entry.label, none) and @estimates.are_true_of(@cheapest, problem)
+      if problem.has_estimates(estimate) and (old self).remembers(problem) { @remembers(problem) }
+    }
+
+    invariant every problem: Problem<N, C> {
+      if is_lawful<C>()
+          and problem.has_estimates(estimate)
+          and (old self).remembers(problem)
+          and (old self).is_complete(problem) {
+        @is_complete_but(problem, entry.label, none)
       }
     }
 
@@ -451,8 +458,7 @@ pub inline fn Frontier.expand<N, C, E>(
     }
 
     label = @follow(entry.label, step) else continue
-    guess = @estimates.recall(@cheapest, @labels[label].position, estimate)
-    @enqueue(label, guess)
+    @enqueue_by(label, estimate)
   }
 
   prove every problem: Problem<N, C> {
@@ -503,9 +509,7 @@ fn Frontier.follow(edit self, from: Size, step: Step<N, C>) -> Size? {
   }
 
   claim every problem: Problem<N, C> {
-    if (old @estimates).are_true_of(old @cheapest, problem) {
-      @estimates.are_true_of(@cheapest, problem)
-    }
+    if (old self).remembers(problem) { @remembers(problem) }
   }
 
   sum = match @direction {
@@ -553,6 +557,26 @@ inline fn Frontier.record(edit self, node: N, cost: C, parent: Size?) -> Size? {
   best = label
   @labels.push(Label { position, cost, parent })
   label
+}
+
+// Queues a label by its node's estimate.
+inline fn Frontier.enqueue_by<N, C, E>(edit self, label: Size, estimate: fn(N) -> C fails E)
+    fails E {
+  require label < @labels.size
+  claim identical(self, Frontier { ..old self, queue: @queue, estimates: @estimates })
+  claim if always_answers(estimate) { succeeds }
+  claim every problem: Problem<N, C> {
+    if succeeds and problem.has_estimates(estimate) and (old self).remembers(problem) {
+      @remembers(problem) and every expanding: Size? {
+        if is_lawful<C>() and (old self).is_complete_but(problem, expanding, label) {
+          @is_complete_but(problem, expanding, none)
+        }
+      }
+    }
+  }
+
+  guess = @estimates.recall(@cheapest, @labels[label].position, estimate)
+  @enqueue(label, guess)
 }
 
 fn Frontier.enqueue(edit self, label: Size, estimate: C) {

@@ -10,8 +10,12 @@ pub spec fn Frontier.is_solving(self, problem: Problem<N, C>) -> Bool {
       @is_complete(problem)
         and @explains_overflow(problem)
         and @has_thrifty_ways(problem)
-        and @estimates.are_true_of(@cheapest, problem)
+        and @remembers(problem)
     })
+}
+
+spec fn Frontier.remembers(self, problem: Problem<N, C>) -> Bool {
+  @estimates.are_true_of(@cheapest, problem)
 }
 
 // Whether each estimate that's remembered is the problem's, for the node at its position.
@@ -246,6 +250,13 @@ pub proof fn way_is_direct<N: Key + Copy + Owned, C: Cost>(
     prove every i in 0..way.size - 1 {
       frontier.came_through(label, way[i], problem)
         and way[i].cost.is_at_most(frontier.labels[label].cost)
+    }
+
+    prove every earlier in 0..label {
+      if frontier.labels[earlier].cost.is_at_most(frontier.labels[label].cost) {
+        frontier.labels[earlier].position != frontier.labels[label].position
+          and frontier.node(earlier) != frontier.node(label)
+      }
     }
 
     prove every i in 0..way.size - 1 { way[i].node != frontier.node(label) }

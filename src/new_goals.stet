@@ -18,7 +18,7 @@ pub fn Frontier.estimate_again<N, C, E>(edit self, estimate: fn(N) -> C fails E)
       }
     }
   } by {
-    overflow_outlasts_goals(problem, later, @cheapest)
+    requeuing_keeps_solving(old self, self, problem, later)
   }
 
   @estimates.forget()
@@ -26,7 +26,7 @@ pub fn Frontier.estimate_again<N, C, E>(edit self, estimate: fn(N) -> C fails E)
   for at, entry in @queue.unordered() {
     invariant identical(self, Frontier { ..old self, estimates: @estimates })
     invariant every later: Problem<N, C> {
-      if later.has_estimates(estimate) { @estimates.are_true_of(@cheapest, later) }
+      if later.has_estimates(estimate) { @remembers(later) }
     }
 
     invariant every made in entries {
@@ -59,6 +59,9 @@ pub fn Frontier.estimate_again<N, C, E>(edit self, estimate: fn(N) -> C fails E)
 
   proof entries_are_ranked(entries)
   @queue = Heap.of(entries, comes_before)
+  prove every later: Problem<N, C> {
+    if is_lawful<C>() and later.has_estimates(estimate) { @has_requeued(old self, later) }
+  }
 }
 
 // Returns the label of the cheapest goal that has been reached, or the oldest of those that tie. So

@@ -38,6 +38,44 @@ pub proof fn goals_may_change<N: Key + Copy + Owned, C: Cost>(
   overflow_outlasts_goals(problem, later, frontier.cheapest)
 }
 
+// Whether each label that was waiting in an earlier queue still is, by this problem's estimates.
+spec fn Frontier.has_requeued(self, earlier: Frontier<N, C>, problem: Problem<N, C>) -> Bool {
+  @remembers(problem) and every entry in earlier.queue.items() {
+    if entry.label < @labels.size and @is_best(entry.label) { @is_waiting(entry.label, problem) }
+  }
+}
+
+// Nothing but the queue and what's remembered depends on the estimates.
+proof fn requeuing_keeps_solving<N: Key + Copy + Owned, C: Cost>(
+  earlier: Frontier<N, C>,
+  frontier: Frontier<N, C>,
+  problem: Problem<N, C>,
+  later: Problem<N, C>,
+) {
+  require identical(frontier, Frontier {
+    ..earlier,
+    queue: frontier.queue,
+    estimates: frontier.estimates,
+  })
+
+  require earlier.is_solving(problem),
+    identical(later, Problem { ..problem, estimates: later.estimates })
+  require if is_lawful<C>() { frontier.has_requeued(earlier, later) }
+  claim frontier.is_solving(later)
+
+  prove frontier.is_sound(later)
+
+  if is_lawful<C>() {
+    overflow_outlasts_goals(problem, later, frontier.cheapest)
+    prove frontier.has_thrifty_ways(later)
+    prove every label in 0..frontier.labels.size {
+      if earlier.is_expanded(label, problem) { frontier.is_expanded(label, later) }
+    }
+
+    prove frontier.is_complete(later)
+  }
+}
+
 // Each stop on a way has a best label that's cheaper than the way's end, or as cheap and older. So
 // none before the end of the way to the nearest goal is a goal.
 pub proof fn nearest_is_real<N: Key + Copy + Owned, C: Cost>(
