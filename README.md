@@ -38,7 +38,7 @@ demo/game.stet spreads A* across a game's frames, and demo/journeys.stet offers 
 | `cheapest_routes(start, goals, steps, count)` | A list of the first `count` alternatives. |
 | `varied_routes(start, goals, outgoing, incoming, count, limits)` | `:found(routes)`, `:no_route` or `:paused(search)`. See Varied routes, below. |
 
-A route has its `nodes`, from the start to the first goal that it reaches, and its `cost`. Each alternative after the first takes about one search for each node of the route before it, and memory in proportion to that route. You get it so long as only finitely many nodes are within its cost of the start. None of its searches expands more than twice that many, however large the rest of the graph is, and one that's cut short may be tried again. So alternatives are quick nearby, but slow across a large map: three routes between opposite corners of a 300 by 300 grid take about 16 seconds, and 63 million expansions.
+A route has its `nodes`, from the start to the first goal that it reaches, and its `cost`. Each alternative after the first takes about one search for each node of the route before it, and memory in proportion to that route. You get it so long as only finitely many nodes are within its cost of the start. None of its searches expands more than twice that many, however large the rest of the graph is, and one that's cut short may be tried again. So alternatives are quick nearby, but slow across a large map: three routes between opposite corners of a 300 by 300 grid take 10 to 20 seconds, and 63 million expansions.
 
 **Memory.** A search for one route takes memory in proportion to the nodes that it reaches and the longest list of steps, however many steps it sees in all. A* takes a little more each time that it reopens a node. But `varied_routes` keeps the steps that it sees, even with a count of 1, so a dense graph can take it gigabytes.
 
@@ -182,4 +182,4 @@ All three methods, and the whole list of alternatives, are compared with exhaust
 - With floats, that varied routes are real and keep to the limits. A route's `cost` never passes the ceiling, but that and what it shares are only right to within rounding.
 - With floats, that a route is the cheapest to within rounding, that a NaN or negative estimate counts as zero, and that an infinite one hides no route.
 
-The package's indexes are checked at run time wherever they aren't proved. test/large.stet crosses a grid of a million cells by each method, which takes about half a second and 100 MB. Chasing a quarry across it takes about as long, by A* with a new goal after every 1,000 nodes or by Dijkstra's search with one after every node. It also checks 300 alternatives of 12,500 steps against their known costs, and that a river of closed steps cuts off a goal on such a grid. Five varied routes across 90,000 cells take it about a third of a second, even when nearly every candidate is turned down. Across a million cells, they took 4 seconds and 600 MB.
+The package's indexes are checked at run time wherever they aren't proved. test/large.stet crosses a grid of a million cells by each method, which takes about half a second and 100 MB. Chasing a quarry across it takes about as long, by A* with a new goal after every 1,000 nodes or by Dijkstra's search with one after every node. It finds a route among 10,001 nodes and 50 million steps within 16 MB, in a few seconds. It also checks 300 alternatives of 12,500 steps against their known costs, and that a river of closed steps cuts off a goal on such a grid. Five varied routes across 90,000 cells take it about a third of a second, even when nearly every candidate is turned down. Across a million cells, they took 4 seconds and 600 MB.

@@ -134,11 +134,18 @@ fn follow_a_million_steps() {
 
 // Cuts a series into segments. Each place up to `last` has a step to every later one.
 fn segments_from(cell: Cell, last: Int) -> List<Step<Cell, Int>> {
-  List.filled_by(last - cell.0, at => Step { node: (cell.0 + at + 1, 0), cost: (at + 1).pow(2) })
+  segments(cell, cell.0 + 1, last)
 }
 
-fn segments_to(cell: Cell) -> List<Step<Cell, Int>> {
-  List.filled_by(cell.0, from => Step { node: (from, 0), cost: (cell.0 - from).pow(2) })
+fn segments_to(cell: Cell) -> List<Step<Cell, Int>> { segments(cell, 0, cell.0 - 1) }
+
+fn segments(cell: Cell, first: Int, last: Int) -> List<Step<Cell, Int>> {
+  var steps = List<Step<Cell, Int>>()
+  for x in first..=last {
+    steps.push(Step { node: (x, 0), cost: (x - cell.0) * (x - cell.0) })
+  }
+
+  steps
 }
 
 fn cut_a_series() {
