@@ -182,4 +182,6 @@ All three methods, and the whole list of alternatives, are compared with exhaust
 - With floats, that varied routes are real and keep to the limits. A route's `cost` never passes the ceiling, but that and what it shares are only right to within rounding.
 - With floats, that a route is the cheapest to within rounding, that a NaN or negative estimate counts as zero, and that an infinite one hides no route.
 
-The package's indexes are checked at run time wherever they aren't proved. test/large.stet crosses a grid of a million cells by each method, which takes about half a second and 100 MB. Chasing a quarry across it takes about as long, by A* with a new goal after every 1,000 nodes or by Dijkstra's search with one after every node. It finds a route among 10,001 nodes and 50 million steps within 16 MB, in a few seconds. It also checks 300 alternatives of 12,500 steps against their known costs, and that a river of closed steps cuts off a goal on such a grid. Five varied routes across 90,000 cells take it about a third of a second, even when nearly every candidate is turned down. Across a million cells, they took 4 seconds and 600 MB.
+The package's indexes are checked at run time wherever they aren't proved. test/large.stet crosses a grid of a million cells by each method, which takes about half a second and 100 MB. Chasing a quarry across it takes about as long, by A* with a new goal after every 1,000 nodes or by Dijkstra's search with one after every node. It also checks 300 alternatives of 12,500 steps against their known costs, and that a river of closed steps cuts off a goal on such a grid. Five varied routes across 90,000 cells take it about a third of a second, even when nearly every candidate is turned down. Across a million cells, they took 4 seconds and 600 MB.
+
+slow/effort.stet finds a route among 10,001 nodes and 50 million steps, and three alternatives across a 300 by 300 grid, each within 16 MB. `stet test` doesn't run it, so build it with `stet build slow/effort.stet`, and run that.

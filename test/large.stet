@@ -1,6 +1,5 @@
 // Runs each search at a size that the other tests don't reach, and prints how long it took.
 
-import tasks
 import wayfinder { AStar, Limits, Outcome, Route, Step }
 
 type Cell = (Int, Int)
@@ -132,44 +131,6 @@ fn follow_a_million_steps() {
   confirm("the route has every node", route.nodes.size == 1_000_001)
 }
 
-// Cuts a series into segments. Each place up to `last` has a step to every later one.
-fn segments_from(cell: Cell, last: Int) -> List<Step<Cell, Int>> {
-  segments(cell, cell.0 + 1, last)
-}
-
-fn segments_to(cell: Cell) -> List<Step<Cell, Int>> { segments(cell, 0, cell.0 - 1) }
-
-fn segments(cell: Cell, first: Int, last: Int) -> List<Step<Cell, Int>> {
-  var steps = List<Step<Cell, Int>>()
-  for x in first..=last {
-    steps.push(Step { node: (x, 0), cost: (x - cell.0) * (x - cell.0) })
-  }
-
-  steps
-}
-
-fn cut_a_series() {
-  last = 10_000
-  limits = tasks.Limits { memory: 16_000_000 }
-  plain = timed("Dijkstra, over 50 million steps", () => {
-    tasks.isolated(
-      limits,
-      () => found(wayfinder.dijkstra((0, 0), [(last, 0)], cell => segments_from(cell, last))),
-    )
-  })
-
-  two_way = timed("Bidirectional, over 50 million steps", () => {
-    tasks.isolated(
-      limits,
-      () => found(
-        wayfinder.bidirectional((0, 0), [(last, 0)], cell => segments_from(cell, last), segments_to)
-      ),
-    )
-  })
-
-  confirm("each segment is short", plain.cost == last and two_way == plain)
-}
-
 // A game keeps its search in a field from one frame to the next.
 type Hero { search: AStar<Cell, Int>?, route: Route<Cell, Int>? = none }
 
@@ -263,26 +224,6 @@ fn rank_alternatives() {
   })
 
   confirm("a line has one route", only.size == 1)
-}
-
-// Counts the nodes that a search asks about, on a grid where every step costs 1.
-data Plain { side: Int, asked: Int = 0 }
-
-fn Plain.outgoing(edit self, cell: Cell) -> List<Step<Cell, Int>> {
-  @asked += 1
-  neighbors(cell, @side).map(node => Step { node, cost: 1 })
-}
-
-fn rank_across_a_plain() {
-  var plain = Plain { side: 300 }
-  routes = timed("3 alternatives across 90,000 cells", () => {
-    wayfinder.cheapest_routes((0, 0), [(299, 299)], cell => plain.outgoing(cell), 3)
-  })
-
-  confirm("they tie", routes.map(route => route.cost) == [598, 598, 598])
-
-  // One whole search for each fork makes 63 million expansions.
-  confirm("retries add at most a tenth", plain.asked <= 69_000_000)
 }
 
 // A line of steps that cost 2, with a bypass of the two steps from each multiple of 1,000. A bypass
@@ -426,13 +367,11 @@ fn main() {
   cross_a_million_cells()
   stop_at_a_river()
   follow_a_million_steps()
-  cut_a_series()
   think_for_a_million_frames()
   chase_by_a_star(300)
   chase_by_a_star(1000)
   chase_by_dijkstra(1000)
   rank_alternatives()
-  rank_across_a_plain()
   rank_long_routes()
   vary_routes()
   turn_down_loops()
