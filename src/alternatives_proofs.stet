@@ -397,7 +397,7 @@ proof fn chosen_is_next<N: Key + Copy + Owned, C: Cost>(
     if candidates.first_where(candidate => candidate.group().has(nodes_of(walk))) is some(home) {
       prove home.is_right(problem) and problem.has_something_in(chosen.group(), home.cost)
       bounds_are_ordered(problem, chosen.group(), route.cost, home.cost)
-      prove home.cost.is_at_most(walk[walk.size - 1].cost)
+      walk_is_above(problem, home.group(), home.cost, Way { stops: walk })
     } else {
       prove found.has(nodes_of(walk))
     }

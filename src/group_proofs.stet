@@ -178,6 +178,17 @@ pub spec fn Problem.has_nothing_in(self, group: Group<N, C>, cost: C) -> Bool {
   }
 }
 
+pub proof fn walk_is_above<N: Key + Copy + Owned, C: Cost>(
+  problem: Problem<N, C>,
+  group: Group<N, C>,
+  cost: C,
+  way: Way<N, C>,
+) {
+  require not problem.has_negative_step(), problem.has_nothing_in(group, cost)
+  require problem.has_walk_in(group, way.stops)
+  claim cost.is_at_most(way.stops[way.stops.size - 1].cost)
+}
+
 // Whether some walk in the group costs no more than `cost`.
 pub spec fn Problem.has_something_in(self, group: Group<N, C>, cost: C) -> Bool {
   opaque
