@@ -399,7 +399,9 @@ proof fn chosen_is_next<N: Key + Copy + Owned, C: Cost>(
       bounds_are_ordered(problem, chosen.group(), route.cost, home.cost)
       walk_is_above(problem, home.group(), home.cost, Way { stops: walk })
     } else {
-      prove found.has(nodes_of(walk))
+      // No candidate has it, so the chosen group does.
+      prove homes_among(candidates, nodes_of(walk)) == 0
+      walk_is_above(problem, chosen.group(), route.cost, Way { stops: walk })
     }
   }
 }
