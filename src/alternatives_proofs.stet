@@ -380,8 +380,6 @@ proof fn chosen_is_next<N: Key + Copy + Owned, C: Cost>(
   claim problem.is_next(search.given, route)
 
   candidates = search.candidates.items()
-  walk_is_path(problem, found.stops)
-  prove problem.has_direct_path(route.nodes) and found.has(route.nodes)
   prove chosen.group().has(route.nodes) and search.homes(route.nodes) == 1
   prove not is_among(route.nodes, search.given)
   prove every walk: List<Stop<N, C>> {

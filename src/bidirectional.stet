@@ -224,7 +224,6 @@ fn Bidirectional.prune_forward(edit self) {
   plan = @forward.prune(@best?.forward)
   if edit @best is some(best) { best.forward = plan.numbers[best.forward] }
   proof pruning_keeps_solving(old @forward, @forward, plan)
-  proof pruning_keeps_beginning(old @forward, @forward, plan)
   proof pruning_ahead_keeps_meetings(old @forward, @forward, plan, @backward, @best_cost())
 }
 

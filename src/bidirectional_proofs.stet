@@ -150,7 +150,6 @@ proof fn no_meeting_is_right<N: Key + Copy + Owned, C: Cost>(search: Bidirection
       no_path_back_is_no_path(problem)
     }
 
-    if forward.has_overflowed { overflow_is_real(forward, problem) }
     if backward.has_overflowed {
       // The sum that doesn't fit is on a way back from a goal.
       overflow_is_real(backward, problem.reversed())

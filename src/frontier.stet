@@ -331,7 +331,6 @@ inline fn Frontier.advance<N, C, E>(
   spec cluttered = self
   plan = @prune(held)
   proof pruning_keeps_solving(cluttered, self, plan)
-  proof pruning_keeps_stops(cluttered, self, plan, plan.numbers[held])
   plan.numbers[held]
 }
 

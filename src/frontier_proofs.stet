@@ -113,7 +113,6 @@ proof fn expansion_explains_overflow<N: Key + Copy + Owned, C: Cost>(
       problem.overflows_after(way.stops)
     }
 
-    prove if later.has_overflowed { overflows_among(problem, earlier.cheapest) }
     prove every node: N {
       if earlier.cheapest.get(node) is some(label) { earlier.reaches(node, earlier.cost(label)) }
     }

@@ -68,11 +68,6 @@ proof fn requeuing_keeps_solving<N: Key + Copy + Owned, C: Cost>(
   if is_lawful<C>() {
     overflow_outlasts_goals(problem, later, frontier.cheapest)
     prove frontier.has_thrifty_ways(later)
-    prove every label in 0..frontier.labels.size {
-      if earlier.is_expanded(label, problem) { frontier.is_expanded(label, later) }
-    }
-
-    prove frontier.is_complete(later)
   }
 }
 

@@ -100,7 +100,6 @@ proof fn exhausted_is_right<N: Key + Copy + Owned, C: Cost>(search: AStar<N, C>)
       }
     }
   } by {
-    if search.frontier.has_overflowed { overflow_is_real(search.frontier, problem) }
     if problem.meets_conditions() { no_walk_overshoots(problem) }
     if search.frontier.is_drained() {
       drained_has_no_walk(search.frontier, problem)

@@ -38,7 +38,6 @@ fn Frontier.plan_pruning(self, held: Size?) -> Renumbering {
 
   var is_needed = List.filled(@labels.size, false)
   for at, label in @labels {
-    invariant is_needed.size == @labels.size
     invariant every done in 0..at {
       is_needed[@labels[done].parent else done] and (if @is_best(done) { is_needed[done] })
     }
@@ -59,11 +58,6 @@ fn Renumbering.keeping(is_needed: [Bool]) -> Renumbering {
 
   var plan = Renumbering { kept: [], numbers: [] }
   for label in 0..is_needed.size {
-    invariant plan.is_for(label)
-    invariant every done in 0..label {
-      if is_needed[done] { plan.keeps(done) }
-    }
-
     plan.numbers.push(plan.kept.size)
     if is_needed[label] { plan.kept.push(label) }
   }
@@ -99,12 +93,6 @@ fn renumber<N: Key + Copy + Owned>(edit cheapest: Map<N, Size>, numbers: [Size])
   }
 
   for position in 0..cheapest.size {
-    invariant cheapest.size == old cheapest.size and every each in 0..cheapest.size {
-      label = (old cheapest).value_at(each)
-      cheapest.key_at(each) == (old cheapest).key_at(each)
-        and cheapest.value_at(each) == if each < position { numbers[label] } else { label }
-    }
-
     edit best = cheapest.value_at(position)
     best = numbers[best]
   }

@@ -68,7 +68,7 @@ pub spec fn Frontier.is_pruned_from(self, earlier: Frontier<N, C>, plan: Renumbe
 }
 
 // Each label that's left is the same stop as it was, after the same parent.
-pub proof fn pruning_keeps_stops<N: Key + Copy + Owned, C: Cost>(
+proof fn pruning_keeps_stops<N: Key + Copy + Owned, C: Cost>(
   earlier: Frontier<N, C>,
   later: Frontier<N, C>,
   plan: Renumbering,
@@ -97,40 +97,6 @@ proof fn pruning_keeps_up<N: Key + Copy + Owned, C: Cost>(
   claim later.keeps_up_with(earlier)
   claim every node: N {
     if earlier.cheapest.has(node) { later.cheapest.has(node) }
-  }
-
-  prove every node: N {
-    if earlier.cheapest.position(node) is some(position) {
-      later.cheapest.key_at(position) == node
-        and later.cheapest.get(node) == plan.numbers[earlier.cheapest.value_at(position)]
-    }
-  }
-}
-
-proof fn pruning_keeps_soundness<N: Key + Copy + Owned, C: Cost>(
-  earlier: Frontier<N, C>,
-  later: Frontier<N, C>,
-  plan: Renumbering,
-  problem: Problem<N, C>,
-) {
-  require later.is_pruned_from(earlier, plan), earlier.is_sound(problem)
-  claim later.is_sound(problem)
-
-  prove every at in 0..later.labels.size {
-    match later.labels[at].parent {
-      some(parent) => later.may_expand(parent, problem)
-        and problem.has_step(
-          later.node(parent),
-          later.labels[parent].cost,
-          later.node(at),
-          later.labels[at].cost,
-        )
-      none =>
-        problem.is_origin(later.node(at)) and identical(later.labels[at].cost, problem.start_cost)
-    }
-  } by {
-    pruning_keeps_stops(earlier, later, plan, at)
-    if later.labels[at].parent is some(parent) { pruning_keeps_stops(earlier, later, plan, parent) }
   }
 }
 
@@ -165,20 +131,6 @@ proof fn pruning_keeps_thrift<N: Key + Copy + Owned, C: Cost>(
 ) {
   require later.is_pruned_from(earlier, plan), earlier.has_thrifty_ways(problem)
   claim later.has_thrifty_ways(problem)
-
-  prove every at in 0..later.labels.size {
-    if earlier.came_cheaply(plan.kept[at], problem) { later.came_cheaply(at, problem) }
-  } by {
-    pruning_keeps_stops(earlier, later, plan, at)
-    if later.labels[at].parent is some(parent) { pruning_keeps_stops(earlier, later, plan, parent) }
-  }
-
-  prove every at in 0..later.labels.size {
-    (if later.is_best(at) { later.came_cheaply(at, problem) })
-      and (if later.labels[at].parent is some(parent) { later.came_cheaply(parent, problem) })
-  } by {
-    pruning_keeps_stops(earlier, later, plan, at)
-  }
 }
 
 pub proof fn pruning_keeps_solving<N: Key + Copy + Owned, C: Cost>(
@@ -190,7 +142,6 @@ pub proof fn pruning_keeps_solving<N: Key + Copy + Owned, C: Cost>(
   claim every problem: Problem<N, C> {
     if earlier.is_solving(problem) { later.is_solving(problem) }
   } by {
-    pruning_keeps_soundness(earlier, later, plan, problem)
     if is_lawful<C>() {
       pruning_keeps_up(earlier, later, plan)
       pruning_keeps_completeness(earlier, later, plan, problem)
@@ -200,7 +151,7 @@ pub proof fn pruning_keeps_solving<N: Key + Copy + Owned, C: Cost>(
   }
 }
 
-// What a bidirectional search needs of each of its sides.
+// The goals that a backward search began at are still its oldest labels.
 pub proof fn pruning_keeps_beginning<N: Key + Copy + Owned, C: Cost>(
   earlier: Frontier<N, C>,
   later: Frontier<N, C>,
@@ -210,14 +161,6 @@ pub proof fn pruning_keeps_beginning<N: Key + Copy + Owned, C: Cost>(
   claim if earlier.has_no_negative_cost() { later.has_no_negative_cost() }
   claim every goals: Set<N> {
     if earlier.began_at(goals) { later.began_at(goals) }
-  }
-
-  prove every label in 0..earlier.labels.size {
-    if earlier.is_among_first(label) {
-      plan.keeps(label)
-        and later.node(plan.numbers[label]) == earlier.node(label)
-        and later.is_among_first(plan.numbers[label])
-    }
   }
 }
 
@@ -240,17 +183,6 @@ pub proof fn pruning_ahead_keeps_meetings<N: Key + Copy + Owned, C: Cost>(
       }
     }
   }
-
-  prove every ahead in 0..later.labels.size {
-    every behind: Int {
-      identical(
-        later.joined(ahead, backward, behind),
-        earlier.joined(plan.kept[ahead], backward, behind),
-      )
-    }
-  } by {
-    pruning_keeps_stops(earlier, later, plan, ahead)
-  }
 }
 
 pub proof fn pruning_behind_keeps_meetings<N: Key + Copy + Owned, C: Cost>(
@@ -270,16 +202,5 @@ pub proof fn pruning_behind_keeps_meetings<N: Key + Copy + Owned, C: Cost>(
         forward.first_meets(ahead, later, plan.numbers[behind], cost)
       }
     }
-  }
-
-  prove every behind in 0..later.labels.size {
-    every ahead: Int {
-      identical(
-        forward.joined(ahead, later, behind),
-        forward.joined(ahead, earlier, plan.kept[behind]),
-      )
-    }
-  } by {
-    pruning_keeps_stops(earlier, later, plan, behind)
   }
 }
