@@ -2,10 +2,10 @@ import wayfinder { Route, Step, a_star }
 import ./graphs { Graph }
 import ./methods { Questions }
 
-test "a node is reopened when a cheaper way to it turns up" {
+test "a node is reopened when a cheaper way to it turns up, but isn't estimated again" {
   // The estimate at 1 holds back the cheap way to 2 until 2 has been expanded.
   graph = Graph.of([(0, 1, 1), (0, 2, 3), (1, 2, 1), (2, 3, 5)])
-  var asked = List<Int>()
+  var asked = List<Int>(), estimated = List<Int>()
   outcome = a_star(
     0,
     [3],
@@ -13,11 +13,15 @@ test "a node is reopened when a cheaper way to it turns up" {
       asked.push(node)
       graph.outgoing(node)
     },
-    node => if node == 1 { 6 } else { 0 },
+    node => {
+      estimated.push(node)
+      if node == 1 { 6 } else { 0 }
+    },
   )
 
   expect outcome is :found(Route { nodes: [0, 1, 2, 3], cost: 7 })
   expect asked == [0, 2, 1, 2]
+  expect estimated == [1, 2, 3]
 }
 
 test "a negative estimate at a goal doesn't let a costly route win" {

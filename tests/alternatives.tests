@@ -49,6 +49,25 @@ test "a negative step back to an earlier part of the route is reported" {
   expect ranked(graph, [3], 2) fails :negative_step(4, 1)
 }
 
+test "two copies of a search each give the next route" {
+  graph = Graph.of([(0, 1, 1), (1, 3, 1), (0, 2, 2), (2, 3, 2), (0, 3, 9)])
+  :found(first, rest) = alternatives(0, [3], n => graph.outgoing(n)) else panic("0 leads to 3")
+  expect first == Route { nodes: [0, 1, 3], cost: 2 }
+  for search in [copy rest, rest] {
+    expect search.resume(n => graph.outgoing(n)) is :found(Route { nodes: [0, 2, 3], cost: 4 }, _)
+  }
+}
+
+test "a dead end that overflows fails a ranking only once its routes have been given" {
+  graph = Graph.of([(0, 1, 1), (1, 2, 1), (1, 3, Int.max_value())])
+  expect ranked(graph, [2], 1) == [([0, 1, 2], 2)]
+  expect ranked(graph, [2], 2) fails :overflow
+
+  :found(first, rest) = alternatives(0, [2], n => graph.outgoing(n)) else panic("0 leads to 2")
+  expect first == Route { nodes: [0, 1, 2], cost: 2 }
+  expect rest.resume(n => graph.outgoing(n)) fails :overflow
+}
+
 fn count_up(number: Int) -> List<Step<Int, Int>> {
   [Step { node: number + 1, cost: 1 }, Step { node: number + 2, cost: 3 }]
 }

@@ -146,6 +146,25 @@ test "an integer's largest value closes nothing" {
   expect each_answer(Graph.of([(0, 1, 1), (1, 2, largest)]), 2) fails :overflow
 }
 
+data Distance { miles: F64 }
+
+Distance is Cost {
+  fn zero() -> Distance { Distance { miles: 0.0 } }
+
+  fn plus(self, later: Distance) -> Distance? {
+    miles = @miles + later.miles
+    if miles.is_finite() { Distance { miles } } else { none }
+  }
+
+  fn is_at_most(self, other: Distance) -> Bool { @miles <= other.miles }
+}
+
+test "a cost type of the user's own can close a step" {
+  graph = Graph.of([(0, 1, Distance { miles: 1.0 }), (1, 2, Distance { miles: infinite })])
+  expect each_answer(graph, 2) is :no_route
+  expect cheapest_routes(0, [2], n => graph.outgoing(n), 5).is_empty()
+}
+
 // What a puzzle's open steps cost. Sums of the first two are exact, if they fit.
 type Terrain = cheap | huge | sometimes_negative
 

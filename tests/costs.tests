@@ -1,4 +1,6 @@
-import wayfinder { Cost }
+import wayfinder {
+  Cost, Limits, Route, Step, a_star, bidirectional, cheapest_routes, dijkstra, varied_routes,
+}
 
 fn total<C: Cost>(costs: [C]) -> C? {
   var sum = C.zero()
@@ -38,4 +40,33 @@ fn is_ranked<C: Cost>(low: C, high: C) -> Bool {
 test "the built-in costs compare as numbers do" {
   expect is_ranked(1, 2) and is_ranked(u32(1), 2) and is_ranked(u64(1), 2)
   expect is_ranked(1.0, 2.0) and is_ranked(F32(1), 2.0) and is_ranked(1s, 2s)
+}
+
+const commute: List<(Text, Text, Duration)> = [
+  ("home", "station", 10m),
+  ("station", "work", 25m),
+  ("home", "work", 40m),
+]
+
+fn departures(place: Text) -> List<Step<Text, Duration>> {
+  commute.filter(leg => leg.0 == place).map(((_, to, cost)) => Step { node: to, cost })
+}
+
+fn arrivals(place: Text) -> List<Step<Text, Duration>> {
+  commute.filter(leg => leg.1 == place).map(((from, _, cost)) => Step { node: from, cost })
+}
+
+test "every call takes nodes that are Text, and costs that are Durations" {
+  home: Text = "home"
+  work: List<Text> = ["work"]
+  by_train = Route<Text, Duration> { nodes: ["home", "station", "work"], cost: 35m }
+  direct = Route<Text, Duration> { nodes: ["home", "work"], cost: 40m }
+  expect dijkstra(home, work, departures) is :found(route) and route == by_train
+  expect a_star(home, work, departures, _ => 0s) is :found(route) and route == by_train
+  expect bidirectional(home, work, departures, arrivals) is :found(route) and route == by_train
+  expect cheapest_routes(home, work, departures, 5) == [by_train, direct]
+
+  limits = Limits { ceiling: 40m, overlap: 0s }
+  expect varied_routes(home, work, departures, arrivals, 5, _ => limits) is :found(routes)
+    and routes == [by_train, direct]
 }

@@ -75,6 +75,22 @@ test "a paused search is a value, which can be resumed twice" {
   }
 }
 
+data Landslide { node: Int }
+
+test "a copy of a paused search carries on after the original has failed" {
+  :paused(search) = dijkstra(0, [5], count_up, budget: 2) else panic("the goal is further")
+  spare = copy search
+  expect search.resume(node => {
+    if node == 3 { fail Landslide { node } }
+    count_up(node)
+  }) fails Landslide { node: 3 }
+
+  var asked = Questions {}
+  expect spare.resume(n => asked.note(n, count_up(n)))
+    is :found(Route { nodes: [0, 1, 2, 3, 4, 5], cost: 5 })
+  expect asked.nodes == [2, 3, 4]
+}
+
 test "every search answers with a budget of 0, if the start is a goal or there's no goal" {
   method = each(Method.all)
   graph = Graph.of([(0, 1, 1), (1, 0, 1)])

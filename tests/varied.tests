@@ -117,6 +117,30 @@ test "the ceiling ends the search of an endless graph" {
   expect ahead.nodes == [0, 1] and behind.nodes == [2, 1]
 }
 
+fn in_floats(steps: [Step<Int, Int>]) -> List<Step<Int, F64>> {
+  steps.map(step => Step { node: step.node, cost: F64(step.cost) })
+}
+
+test "with an infinite ceiling, only the budget or a count of 1 ends it" {
+  count = Size(each(1, 2))
+  var ahead = Questions {}, behind = Questions {}
+  selection = varied_routes(
+    0,
+    [2],
+    n => ahead.note(n, in_floats(hop_or_skip(n, 1))),
+    n => behind.note(n, in_floats(hop_or_skip(n, -1))),
+    count,
+    _ => Limits { ceiling: F64.infinity(), overlap: 0.0 },
+    1000,
+  )
+
+  if count == 1 {
+    expect selection is :found(routes) and routes == [Route { nodes: [0, 1, 2], cost: 4.0 }]
+  } else {
+    expect selection is :paused(_) and ahead.nodes.size + behind.nodes.size == 1000
+  }
+}
+
 test "a cost that doesn't fit is only a failure if there's no first route" {
   most = Int.max_value()
   limits = Limits { ceiling: most, overlap: most }
