@@ -1,6 +1,6 @@
 import wayfinder { Route, Step, a_star }
-import ./graphs { Graph }
-import ./methods { Questions }
+import ./helpers/graphs { Graph }
+import ./helpers/methods { Questions }
 
 test "a node is reopened when a cheaper way to it turns up, but isn't estimated again" {
   // The estimate at 1 holds back the cheap way to 2 until 2 has been expanded.

@@ -1,8 +1,8 @@
 import wayfinder { Cost, Route, SearchError, Step, alternatives, cheapest_routes }
-import ./graphs { Graph }
-import ./methods { Spy }
-import ./model { Puzzle, Shape, is_tie }
-import ./odd_costs
+import ./helpers/graphs { Graph }
+import ./helpers/methods { Spy }
+import ./helpers/model { Puzzle, Shape, is_tie }
+import ./helpers/odd_costs
 
 fn ranked(graph: Graph<Int>, goals: [Int], count: Size) -> List<(List<Int>, Int)> {
   cheapest_routes(0, goals, node => graph.outgoing(node), count).map(it => (it.nodes, it.cost))

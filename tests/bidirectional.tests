@@ -1,8 +1,8 @@
 import wayfinder { Bidirectional, Cost, Outcome, Route, Step, bidirectional }
-import ./graphs { Graph }
-import ./methods { Spy }
-import ./model { Puzzle }
-import ./odd_costs { Word }
+import ./helpers/graphs { Graph }
+import ./helpers/methods { Spy }
+import ./helpers/model { Puzzle }
+import ./helpers/odd_costs { Word }
 
 fn search<C: Cost>(graph: Graph<C>, goals: [Int]) -> Outcome<Int, C, Bidirectional<Int, C>> {
   bidirectional(0, goals, node => graph.outgoing(node), node => graph.incoming(node))

@@ -1,9 +1,9 @@
 // Compares each method with exhaustive search, for each kind of cost.
 
 import wayfinder { Cost }
-import ./methods { Method, Spy }
-import ./model { Puzzle, Shape }
-import ./odd_costs
+import ./helpers/methods { Method, Spy }
+import ./helpers/model { Puzzle, Shape }
+import ./helpers/odd_costs
 
 const seeds = 2000
 

@@ -5,10 +5,10 @@ import wayfinder {
   Cost, Limits, Route, SearchError, a_star, alternatives, bidirectional, cheapest_routes, dijkstra,
 }
 import ./alternatives as rankings { Ranked, collect, rank_all }
-import ./graphs { Edge, Graph }
-import ./methods { Method, Questions, Spy, answer_of }
-import ./model { Answer, Puzzle, Shape }
-import ./offers { offer, offer_with }
+import ./helpers/graphs { Edge, Graph }
+import ./helpers/methods { Method, Questions, Spy, answer_of }
+import ./helpers/model { Answer, Puzzle, Shape }
+import ./helpers/offers { offer, offer_with }
 
 const infinite = F64.infinity()
 

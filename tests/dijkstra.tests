@@ -1,5 +1,5 @@
 import wayfinder { Route, SearchError, Step, dijkstra }
-import ./graphs { Graph }
+import ./helpers/graphs { Graph }
 
 test "the cheapest route needn't have the fewest steps" {
   graph = Graph.of([(0, 3, 10), (0, 1, 2), (1, 2, 3), (2, 3, 4)])

@@ -2,10 +2,10 @@
 
 import random
 import wayfinder { Cost, Route, Step, a_star }
-import ./graphs { Graph }
-import ./methods { Questions, Spy }
-import ./model { Puzzle, Shape }
-import ./odd_costs
+import ./helpers/graphs { Graph }
+import ./helpers/methods { Questions, Spy }
+import ./helpers/model { Puzzle, Shape }
+import ./helpers/odd_costs
 
 // Gives each node one of `guesses`. The steps are too cheap to overflow.
 fn check<C: Cost + Equal>(cost_of: fn(Int) -> C, guesses: [C]) {

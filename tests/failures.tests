@@ -3,8 +3,8 @@
 import wayfinder {
   Limits, Step, a_star, alternatives, bidirectional, cheapest_routes, dijkstra, varied_routes,
 }
-import ./methods { Questions }
-import ./model { Puzzle, Shape }
+import ./helpers/methods { Questions }
+import ./helpers/model { Puzzle, Shape }
 
 type Call = dijkstra | a_star | bidirectional | alternatives | cheapest_routes | varied_routes
 

@@ -2,9 +2,9 @@
 
 import random
 import wayfinder { Route, Step, alternatives, cheapest_routes }
-import ./graphs { Edge }
-import ./model { Puzzle, Shape }
-import ./odd_costs
+import ./helpers/graphs { Edge }
+import ./helpers/model { Puzzle, Shape }
+import ./helpers/odd_costs
 
 // Counts a search's expansions, and stops one that would take too many.
 data Meter { limit: Int, spent: Int = 0 }

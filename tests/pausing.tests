@@ -1,8 +1,8 @@
 import wayfinder { Route, Step, a_star, alternatives, bidirectional, dijkstra }
-import ./graphs { Graph }
-import ./methods { Method, Questions, Spy }
-import ./model { Puzzle, Shape }
-import ./odd_costs
+import ./helpers/graphs { Graph }
+import ./helpers/methods { Method, Questions, Spy }
+import ./helpers/model { Puzzle, Shape }
+import ./helpers/odd_costs
 
 test "pausing changes neither the answer nor the work, and each pause has spent its budget" {
   method = each(Method.all)

@@ -3,10 +3,10 @@
 import random
 import wayfinder { Cost }
 import ./alternatives as rankings { rank_all }
-import ./graphs { Edge, Graph }
-import ./methods { Method, Spy }
-import ./model { Puzzle, Shape }
-import ./odd_costs { Peak }
+import ./helpers/graphs { Edge, Graph }
+import ./helpers/methods { Method, Spy }
+import ./helpers/model { Puzzle, Shape }
+import ./helpers/odd_costs { Peak }
 
 // Puts dearer copies before some of the steps, with the dearest first, so that each betters the
 // last.

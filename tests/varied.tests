@@ -1,8 +1,8 @@
 import wayfinder { Cost, Limits, Route, Step, varied_routes }
-import ./graphs { Graph }
-import ./methods { Questions, Spy }
-import ./model { Puzzle }
-import ./offers { Offer, offer }
+import ./helpers/graphs { Graph }
+import ./helpers/methods { Questions, Spy }
+import ./helpers/model { Puzzle }
+import ./helpers/offers { Offer, offer }
 
 const town: List<(Int, Int, Int)> = [
   (0, 1, 40),

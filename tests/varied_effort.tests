@@ -2,10 +2,10 @@
 // fails.
 
 import wayfinder { Limits, Step, varied_routes }
-import ./methods { Spy }
-import ./model { Puzzle, Shape }
-import ./odd_costs
-import ./offers { Offer, offer }
+import ./helpers/methods { Spy }
+import ./helpers/model { Puzzle, Shape }
+import ./helpers/odd_costs
+import ./helpers/offers { Offer, offer }
 import ./varied_model { random_limits }
 
 // Some of these overflow, and some have negative steps.

@@ -3,11 +3,11 @@
 
 import random
 import wayfinder { Cost, Limits, Route }
-import ./graphs { Edge, Graph }
-import ./methods { Spy }
-import ./model { Puzzle, Shape, is_tie }
-import ./odd_costs
-import ./offers { offer }
+import ./helpers/graphs { Edge, Graph }
+import ./helpers/methods { Spy }
+import ./helpers/model { Puzzle, Shape, is_tie }
+import ./helpers/odd_costs
+import ./helpers/offers { offer }
 
 type Nodes = List<Int>
 
