@@ -2,11 +2,10 @@
 
 import random
 import wayfinder { AStar, Cost, Dijkstra, a_star, dijkstra }
-import ./helpers/graphs { Graph }
+import ./helpers/graphs { Graph, cluttered }
 import ./helpers/methods { Guesses, Questions, Spy, answer_of }
 import ./helpers/model { Answer, Puzzle, Shape }
 import ./helpers/odd_costs
-import ./pruning { cluttered }
 
 // One call, and the lists of goals that the search is given in the pause before it.
 data Turn { changes: List<List<Int>> = [], budget: Size? }

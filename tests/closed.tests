@@ -4,11 +4,11 @@ import random
 import wayfinder {
   Cost, Limits, Route, SearchError, a_star, alternatives, bidirectional, cheapest_routes, dijkstra,
 }
-import ./alternatives as rankings { Ranked, collect, rank_all }
 import ./helpers/graphs { Edge, Graph }
 import ./helpers/methods { Method, Questions, Spy, answer_of }
 import ./helpers/model { Answer, Puzzle, Shape }
 import ./helpers/offers { offer, offer_with }
+import ./helpers/rankings { Ranked, collect, rank_all }
 
 const infinite = F64.infinity()
 

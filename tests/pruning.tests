@@ -1,27 +1,10 @@
 // Gives searches so many ways to better that they have to prune their labels, again and again.
 
-import random
-import wayfinder { Cost }
-import ./alternatives as rankings { rank_all }
-import ./helpers/graphs { Edge, Graph }
+import ./helpers/graphs { cluttered }
 import ./helpers/methods { Method, Spy }
 import ./helpers/model { Puzzle, Shape }
 import ./helpers/odd_costs { Peak }
-
-// Puts dearer copies before some of the steps, with the dearest first, so that each betters the
-// last.
-pub fn cluttered<C: Cost>(graph: Graph<C>, seed: Int, dearer: fn(C, Int) -> C) -> Graph<C> {
-  var rng = random.new(u64(seed) + 1), edges = List<Edge<C>>()
-  for edge in graph.edges {
-    for extra in reverse 1..=8 * rng.below(3) {
-      edges.push(Edge { ..edge, cost: dearer(edge.cost, extra) })
-    }
-
-    edges.push(edge)
-  }
-
-  Graph { edges }
-}
+import ./helpers/rankings { rank_all }
 
 test "dearer parallel steps change neither a search's answer, its expansions nor its pauses" {
   seed = each(0..500)

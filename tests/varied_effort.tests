@@ -5,8 +5,7 @@ import wayfinder { Limits, Step, varied_routes }
 import ./helpers/methods { Spy }
 import ./helpers/model { Puzzle, Shape }
 import ./helpers/odd_costs
-import ./helpers/offers { Offer, offer }
-import ./varied_model { random_limits }
+import ./helpers/offers { Offer, offer, random_limits }
 
 // Some of these overflow, and some have negative steps.
 fn each_puzzle(seed: Int) -> Puzzle<Int> {

@@ -1,13 +1,13 @@
-// Compares varied routes with exhaustive search. The model is written from the ticket's words, and
-// shares no code with the package.
+// Compares varied routes with exhaustive search. The model is written from what README.md says of
+// varied routes, and shares no code with the package.
 
 import random
 import wayfinder { Cost, Limits, Route }
-import ./helpers/graphs { Edge, Graph }
+import ./helpers/graphs { Edge, Graph, pairs_of, total }
 import ./helpers/methods { Spy }
 import ./helpers/model { Puzzle, Shape, is_tie }
 import ./helpers/odd_costs
-import ./helpers/offers { offer }
+import ./helpers/offers { offer, random_limits }
 
 type Nodes = List<Int>
 
@@ -17,22 +17,6 @@ fn cheapest_ways<C: Cost>(puzzle: Puzzle<C>, from: Int, ends: [Int]) -> List<Rou
     puzzle.graph.edges.filter(edge => edge.to != puzzle.start and not puzzle.goals.has(edge.from))
   ways = Puzzle { graph: Graph { edges }, start: from, goals: ends }.all_routes()
   ways.filter(way => is_tie(way.cost, ways[0].cost))
-}
-
-// Adds up the cheapest step between each pair of nodes, in order.
-fn total<C: Cost>(graph: Graph<C>, pairs: [(Int, Int)]) -> C? {
-  var sum = C.zero()
-  for (from, to) in pairs {
-    costs = graph.outgoing(from).filter(step => step.node == to).map(step => copy step.cost)
-    least = costs.first_where(cost => costs.all(other => cost.is_at_most(other)))
-    sum = try sum.plus(least else panic("there's no such step"))
-  }
-
-  sum
-}
-
-fn pairs_of(nodes: [Int]) -> List<(Int, Int)> {
-  List.filled_by(nodes.size - 1, at => (nodes[at], nodes[at + 1]))
 }
 
 // Whether a candidate would be added to these routes.
@@ -104,19 +88,6 @@ fn expect_few_questions<C: Cost>(puzzle: Puzzle<C>, spy: Spy, reach: C) {
   for node in spy.behind.nodes {
     expect cheapest_ways(puzzle, node, puzzle.goals)[0].cost.is_at_most(reach)
   }
-}
-
-// The ceiling is what one route costs, and the overlap is what some or all of another's steps do,
-// so that candidates often meet them exactly.
-pub fn random_limits<C: Cost>(puzzle: Puzzle<C>, seed: Int) -> Limits<C> {
-  var rng = random.new(u64(seed) + 2)
-  routes = puzzle.all_routes()
-  if routes.is_empty() { return Limits { ceiling: C.zero(), overlap: C.zero() } }
-
-  ceiling = routes[max(rng.below(routes.size), rng.below(routes.size))].cost
-  chance = rng.below(5)
-  some_steps = pairs_of(routes[rng.below(routes.size)].nodes).filter(_ => rng.below(4) < chance)
-  Limits { ceiling, overlap: total(puzzle.graph, some_steps) else panic("the whole route fits") }
 }
 
 fn check_puzzle<C: Cost + Equal>(puzzle: Puzzle<C>, seed: Int) {

@@ -1,7 +1,8 @@
 // Runs a search for varied routes through all of its pauses, and records what it asked.
 
+import random
 import wayfinder { Cost, Limits, Route, varied_routes }
-import ./graphs { Graph }
+import ./graphs { Graph, pairs_of, total }
 import ./methods { Spy }
 import ./model { Puzzle }
 
@@ -65,4 +66,17 @@ fn run<C: Cost>(
   }
 
   if selection is :found(routes) { :found(routes) } else { :no_route }
+}
+
+// The ceiling is what one route costs, and the overlap is what some or all of another's steps do,
+// so that candidates often meet them exactly.
+pub fn random_limits<C: Cost>(puzzle: Puzzle<C>, seed: Int) -> Limits<C> {
+  var rng = random.new(u64(seed) + 2)
+  routes = puzzle.all_routes()
+  if routes.is_empty() { return Limits { ceiling: C.zero(), overlap: C.zero() } }
+
+  ceiling = routes[max(rng.below(routes.size), rng.below(routes.size))].cost
+  chance = rng.below(5)
+  some_steps = pairs_of(routes[rng.below(routes.size)].nodes).filter(_ => rng.below(4) < chance)
+  Limits { ceiling, overlap: total(puzzle.graph, some_steps) else panic("the whole route fits") }
 }
