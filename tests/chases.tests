@@ -1,10 +1,11 @@
 // Changes a search's goals at random, and compares it with exhaustive search for the last of them.
 
 import random
-import wayfinder { AStar, Cost, Dijkstra, a_star, dijkstra }
+import wayfinder { AStar, Cost, Dijkstra, Route, a_star, dijkstra }
+import ./helpers/endings { Answer, answer_of, ending_of }
 import ./helpers/graphs { Graph, cluttered }
-import ./helpers/methods { Guesses, Questions, Spy, answer_of }
-import ./helpers/model { Answer, Puzzle, Shape }
+import ./helpers/methods { Guesses, Questions, Spy }
+import ./helpers/model { Puzzle, Shape }
 import ./helpers/odd_costs
 
 // One call, and the lists of goals that the search is given in the pause before it.
@@ -58,11 +59,7 @@ fn chase<C: Cost>(
 
     before = run.asked.nodes.size
     rest = run.resume(search, turn.budget, estimate) catch problem {
-      run.answer = match problem {
-        :overflow => :overflow
-        :negative_step(from, to) => :negative_step(from, to)
-      }
-
+      run.answer = ending_of<Route<Int, C>>(problem)
       none
     }
 

@@ -4,9 +4,10 @@ import random
 import wayfinder {
   Cost, Limits, Route, SearchError, a_star, alternatives, bidirectional, cheapest_routes, dijkstra,
 }
+import ./helpers/endings { Answer, answer_of }
 import ./helpers/graphs { Edge, Graph }
-import ./helpers/methods { Method, Questions, Spy, answer_of }
-import ./helpers/model { Answer, Puzzle, Shape }
+import ./helpers/methods { Method, Questions, Spy }
+import ./helpers/model { Puzzle, Shape }
 import ./helpers/offers { offer, offer_with }
 import ./helpers/rankings { Ranked, collect, rank_all }
 

@@ -1,9 +1,9 @@
 // Gives paused searches new goals.
 
 import wayfinder { Dijkstra, Route, Step, a_star, dijkstra }
+import ./helpers/endings { Answer, answer_of }
 import ./helpers/graphs { Graph }
-import ./helpers/methods { Questions, answer_of }
-import ./helpers/model { Answer }
+import ./helpers/methods { Questions }
 
 fn road(node: Int) -> List<Step<Int, Int>> { [Step { node: node + 1, cost: 1 }] }
 

@@ -1,8 +1,9 @@
 import wayfinder { Cost, Limits, Route, Step, varied_routes }
+import ./helpers/endings { Offer }
 import ./helpers/graphs { Graph }
 import ./helpers/methods { Questions, Spy }
 import ./helpers/model { Puzzle }
-import ./helpers/offers { Offer, offer }
+import ./helpers/offers { offer }
 
 const town: List<(Int, Int, Int)> = [
   (0, 1, 40),

@@ -2,10 +2,11 @@
 // fails.
 
 import wayfinder { Limits, Step, varied_routes }
+import ./helpers/endings { Offer }
 import ./helpers/methods { Spy }
 import ./helpers/model { Puzzle, Shape }
 import ./helpers/odd_costs
-import ./helpers/offers { Offer, offer, random_limits }
+import ./helpers/offers { offer, random_limits }
 
 // Some of these overflow, and some have negative steps.
 fn each_puzzle(seed: Int) -> Puzzle<Int> {

@@ -1,9 +1,10 @@
 // Runs a search on a puzzle through all of its pauses, and records what it asked.
 
 import random
-import wayfinder { Cost, Outcome, Step, a_star, bidirectional, dijkstra }
+import wayfinder { Cost, Step, a_star, bidirectional, dijkstra }
+import ./endings { Answer, answer_of, ending_of }
 import ./graphs { Graph }
-import ./model { Answer, Puzzle }
+import ./model { Puzzle }
 
 pub type Method = dijkstra | a_star | bidirectional
 
@@ -72,15 +73,12 @@ pub fn Spy.solve_with<C: Cost>(
   forward: Graph<C>,
   backward: Graph<C>,
 ) -> Answer<C> {
-  answer = match method {
+  answer: Answer<C> = match method {
     :dijkstra => @dijkstra(puzzle, forward)
     :a_star => @a_star(puzzle, forward)
     :bidirectional => @bidirectional(puzzle, forward, backward)
   } catch problem {
-    match problem {
-      :overflow => :overflow
-      :negative_step(from, to) => :negative_step(from, to)
-    }
+    ending_of(problem)
   }
 
   @end_call()
@@ -146,12 +144,4 @@ fn Spy.bidirectional<C: Cost>(
   }
 
   answer_of(outcome)
-}
-
-pub fn answer_of<C: Cost, Search>(outcome: Outcome<Int, C, Search>) -> Answer<C> {
-  match outcome {
-    :found(route) => :found(route)
-    :no_route => :no_route
-    :paused(_) => panic("the search was resumed until it ended")
-  }
 }

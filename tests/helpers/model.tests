@@ -3,6 +3,7 @@
 
 import random
 import wayfinder { Cost, Route }
+import ./endings { Answer }
 import ./graphs { Edge, Graph }
 
 pub type Puzzle<C: Cost> { pub graph: Graph<C>, pub start: Int, pub goals: List<Int> }
@@ -97,9 +98,6 @@ pub fn Puzzle.is_connected(self) -> Bool {
 }
 
 pub fn is_tie<C: Cost>(a: C, b: C) -> Bool { a.is_at_most(b) and b.is_at_most(a) }
-
-// How a search ended, with its failure as a value that can be compared.
-pub type Answer<C> = found(Route<Int, C>) | no_route | overflow | negative_step(Int, Int)
 
 pub fn Puzzle.expect_cheapest<C: Cost + Equal>(self, answer: Answer<C>) {
   routes = @all_routes()

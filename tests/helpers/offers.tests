@@ -1,13 +1,11 @@
 // Runs a search for varied routes through all of its pauses, and records what it asked.
 
 import random
-import wayfinder { Cost, Limits, Route, varied_routes }
+import wayfinder { Cost, Limits, varied_routes }
+import ./endings { Offer, ending_of }
 import ./graphs { Graph, pairs_of, total }
 import ./methods { Spy }
 import ./model { Puzzle }
-
-// How the search ended, with its failure as a value that can be compared.
-pub type Offer<C> = found(List<Route<Int, C>>) | no_route | overflow | negative_step(Int, Int)
 
 pub fn offer<C: Cost>(
   edit spy: Spy,
@@ -26,11 +24,8 @@ pub fn offer_with<C: Cost>(
   count: Size,
   limits: fn(C) -> Limits<C>,
 ) -> Offer<C> {
-  ending = run(edit spy, puzzle, backward, count, limits) catch problem {
-    match problem {
-      :overflow => :overflow
-      :negative_step(from, to) => :negative_step(from, to)
-    }
+  ending: Offer<C> = run(edit spy, puzzle, backward, count, limits) catch problem {
+    ending_of(problem)
   }
 
   spy.end_call()
