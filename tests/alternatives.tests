@@ -1,5 +1,6 @@
-import wayfinder { Cost, Route, SearchError, Step, alternatives, cheapest_routes }
+import wayfinder { Cost, Route, SearchError, alternatives, cheapest_routes }
 import ./helpers/graphs { Graph }
+import ./helpers/lines { hop_or_skip }
 import ./helpers/methods { Spy }
 import ./helpers/model { Puzzle, Shape, is_tie }
 import ./helpers/odd_costs
@@ -69,13 +70,9 @@ test "a dead end that overflows fails a ranking only once its routes have been g
   expect rest.resume(n => graph.outgoing(n)) fails :overflow
 }
 
-fn count_up(number: Int) -> List<Step<Int, Int>> {
-  [Step { node: number + 1, cost: 1 }, Step { node: number + 2, cost: 3 }]
-}
-
 test "a budget ends the search for an alternative that an endless graph doesn't have" {
-  :found(_, rest) = alternatives(0, [1], count_up) else panic("0 leads to 1")
-  expect rest.resume(count_up, budget: 1000) is :paused(_)
+  :found(_, rest) = alternatives(0, [1], hop_or_skip) else panic("0 leads to 1")
+  expect rest.resume(hop_or_skip, budget: 1000) is :paused(_)
 }
 
 fn failure_of(puzzle: Puzzle<Int>, take spy: Spy) -> SearchError<Int>? {

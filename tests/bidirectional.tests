@@ -1,5 +1,6 @@
-import wayfinder { Bidirectional, Cost, Outcome, Route, Step, bidirectional }
+import wayfinder { Bidirectional, Cost, Outcome, Route, bidirectional }
 import ./helpers/graphs { Graph }
+import ./helpers/lines { road, road_back }
 import ./helpers/methods { Spy }
 import ./helpers/model { Puzzle }
 import ./helpers/odd_costs { Word }
@@ -43,13 +44,13 @@ test "halves that each fit can overflow together" {
 
 test "a goal that's walled in is noticed, though the start has endless room" {
   walled = Graph.of([(-2, -1, 1), (-3, -1, 1)])
-  outcome = bidirectional(0, [-1], n => [Step { node: n + 1, cost: 1 }], n => walled.incoming(n), 6)
+  outcome = bidirectional(0, [-1], road, n => walled.incoming(n), 6)
   expect outcome is :no_route
 }
 
 test "a start that's walled in is noticed, though endless room leads to the goal" {
   walled = Graph.of([(0, 1, 1), (0, 2, 1)])
-  outcome = bidirectional(0, [-1], n => walled.outgoing(n), n => [Step { node: n - 1, cost: 1 }], 6)
+  outcome = bidirectional(0, [-1], n => walled.outgoing(n), road_back, 6)
   expect outcome is :no_route
 }
 

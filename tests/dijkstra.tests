@@ -1,5 +1,6 @@
 import wayfinder { Route, SearchError, Step, dijkstra }
 import ./helpers/graphs { Graph }
+import ./helpers/lines { road }
 
 test "the cheapest route needn't have the fewest steps" {
   graph = Graph.of([(0, 3, 10), (0, 1, 2), (1, 2, 3), (2, 3, 4)])
@@ -75,7 +76,7 @@ data MissingTile { node: Int }
 
 fn load_tile(node: Int) -> List<Step<Int, Int>> {
   if node == 2 { fail MissingTile { node } }
-  [Step { node: node + 1, cost: 1 }]
+  road(node)
 }
 
 test "the caller's own failure passes through" {

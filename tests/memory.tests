@@ -6,6 +6,7 @@ import tasks
 import wayfinder {
   Limits, Outcome, Route, Step, a_star, bidirectional, cheapest_routes, dijkstra, varied_routes,
 }
+import ./helpers/lines { hop_or_skip }
 
 // Cuts a series into segments. Each node up to `last` has a step to every later one.
 data Series { last: Int, power: Int = 2, noise: Int = 0, lanes: Int = 1 }
@@ -79,24 +80,19 @@ test "one route's memory is in proportion to the nodes and the longest list of s
   expect route.cost == least[series.last]
 }
 
-fn hop_or_skip(node: Int) -> List<Step<Int, Int>> {
-  if node >= 1000 { return [] }
-  [Step { node: node + 1, cost: 1 }, Step { node: node + 2, cost: 3 }]
-}
-
 test "two routes of a thousand steps fit in two megabytes" {
   routes = tasks.isolated(limits: tasks.Limits { memory: 2 << 20 }, () => {
-    cheapest_routes(0, [1000], hop_or_skip, 2)
+    cheapest_routes(0, [1000], node => if node < 1000 { hop_or_skip(node) } else { [] }, 2)
   })
 
   expect routes.map(route => route.cost) == [1000, 1001]
 }
 
-// A one-way road, on which each step may change lanes. Where that's dear, an alternative keeps to
-// its new lane, and shares no more of the route that it left.
-data Road { length: Int, lanes: Int, toll: Int, seed: Int }
+// A one-way highway, on which each step may change lanes. Where that's dear, an alternative keeps
+// to its new lane, and shares no more of the route that it left.
+data Highway { length: Int, lanes: Int, toll: Int, seed: Int }
 
-fn Road.steps(self, place: (Int, Int)) -> List<Step<(Int, Int), Int>> {
+fn Highway.steps(self, place: (Int, Int)) -> List<Step<(Int, Int), Int>> {
   (mile, lane) = place
   var rng = random.new(u64((mile * @lanes + lane) * 100 + @seed))
   List.filled_by(@lanes, next => {
@@ -105,12 +101,13 @@ fn Road.steps(self, place: (Int, Int)) -> List<Step<(Int, Int), Int>> {
 }
 
 test "a ranking's memory is in proportion to the graph and the routes that it gives" {
-  road = Road { length: 300, lanes: each(2, 3), toll: each(0, 1000), seed: each(0..2) }
+  highway = Highway { length: 300, lanes: each(2, 3), toll: each(0, 1000), seed: each(0..2) }
   count = Size(each(2, 4))
-  goals = List.filled_by(road.lanes, lane => (road.length, lane))
+  goals = List.filled_by(highway.lanes, lane => (highway.length, lane))
   bytes_per_node = 800
-  limits = tasks.Limits { memory: bytes_per_node * road.length * (road.lanes + count) }
-  routes = tasks.isolated(limits, () => cheapest_routes((0, 0), goals, at => road.steps(at), count))
+  limits = tasks.Limits { memory: bytes_per_node * highway.length * (highway.lanes + count) }
+  routes =
+    tasks.isolated(limits, () => cheapest_routes((0, 0), goals, at => highway.steps(at), count))
   expect routes.size == count
 }
 

@@ -1,11 +1,10 @@
 // Gives paused searches new goals.
 
-import wayfinder { Dijkstra, Route, Step, a_star, dijkstra }
+import wayfinder { Dijkstra, Route, a_star, dijkstra }
 import ./helpers/endings { Answer, answer_of }
 import ./helpers/graphs { Graph }
+import ./helpers/lines { road }
 import ./helpers/methods { Questions }
-
-fn road(node: Int) -> List<Step<Int, Int>> { [Step { node: node + 1, cost: 1 }] }
 
 // The numbers from `first` to `last`, with both.
 fn span(first: Int, last: Int) -> List<Int> { List.filled_by(last - first + 1, at => first + at) }

@@ -1,5 +1,6 @@
-import wayfinder { Route, Step, a_star, alternatives, bidirectional, dijkstra }
+import wayfinder { Route, a_star, alternatives, bidirectional, dijkstra }
 import ./helpers/graphs { Graph }
+import ./helpers/lines { road, road_back }
 import ./helpers/methods { Method, Questions, Spy }
 import ./helpers/model { Puzzle, Shape }
 import ./helpers/odd_costs
@@ -30,13 +31,9 @@ test "a pause is distinct from finding no route" {
   expect dijkstra(0, [2], node => graph.outgoing(node), budget: 2) is :no_route
 }
 
-fn count_up(number: Int) -> List<Step<Int, Int>> { [Step { node: number + 1, cost: 1 }] }
-
 test "a budget ends a search that would go on forever" {
-  expect dijkstra(0, [-1], count_up, budget: 1000) is :paused(_)
+  expect dijkstra(0, [-1], road, budget: 1000) is :paused(_)
 }
-
-fn count_down(number: Int) -> List<Step<Int, Int>> { [Step { node: number - 1, cost: 1 }] }
 
 // The goal is just out of reach, so a call that ignored its budget would find it.
 test "every call spends its budget and no more, whatever the size" {
@@ -44,23 +41,22 @@ test "every call spends its budget and no more, whatever the size" {
   goal = 2 * budget + 1
   var spy = Questions {}, behind = Questions {}
   match each(0..4) {
-    0 => expect dijkstra(0, [goal], n => spy.note(n, count_up(n)), budget) is :paused(search)
-      and search.resume(n => spy.note(n, count_up(n)), budget) is :paused(_)
-    1 => expect a_star(0, [goal], n => spy.note(n, count_up(n)), _ => 0, budget) is :paused(search)
-      and search.resume(n => spy.note(n, count_up(n)), _ => 0, budget) is :paused(_)
-    2 => expect alternatives(0, [goal], n => spy.note(n, count_up(n)), budget) is :paused(search)
-      and search.resume(n => spy.note(n, count_up(n)), budget) is :paused(_)
+    0 => expect dijkstra(0, [goal], n => spy.note(n, road(n)), budget) is :paused(search)
+      and search.resume(n => spy.note(n, road(n)), budget) is :paused(_)
+    1 => expect a_star(0, [goal], n => spy.note(n, road(n)), _ => 0, budget) is :paused(search)
+      and search.resume(n => spy.note(n, road(n)), _ => 0, budget) is :paused(_)
+    2 => expect alternatives(0, [goal], n => spy.note(n, road(n)), budget) is :paused(search)
+      and search.resume(n => spy.note(n, road(n)), budget) is :paused(_)
     else => {
       outcome = bidirectional(
         0,
         [goal],
-        n => spy.note(n, count_up(n)),
-        n => behind.note(n, count_down(n)),
+        n => spy.note(n, road(n)),
+        n => behind.note(n, road_back(n)),
         budget,
       )
       :paused(search) = outcome else panic("the goal is out of reach")
-      later =
-        search.resume(n => spy.note(n, count_up(n)), n => behind.note(n, count_down(n)), budget)
+      later = search.resume(n => spy.note(n, road(n)), n => behind.note(n, road_back(n)), budget)
       expect later is :paused(_)
     }
   }
@@ -69,24 +65,24 @@ test "every call spends its budget and no more, whatever the size" {
 }
 
 test "a paused search is a value, which can be resumed twice" {
-  :paused(search) = dijkstra(0, [2], count_up, budget: 1) else panic("one expansion is too few")
+  :paused(search) = dijkstra(0, [2], road, budget: 1) else panic("one expansion is too few")
   for _ in 0..2 {
-    expect search.resume(count_up) is :found(Route { nodes: [0, 1, 2], cost: 2 })
+    expect search.resume(road) is :found(Route { nodes: [0, 1, 2], cost: 2 })
   }
 }
 
 data Landslide { node: Int }
 
 test "a copy of a paused search carries on after the original has failed" {
-  :paused(search) = dijkstra(0, [5], count_up, budget: 2) else panic("the goal is further")
+  :paused(search) = dijkstra(0, [5], road, budget: 2) else panic("the goal is further")
   spare = copy search
   expect search.resume(node => {
     if node == 3 { fail Landslide { node } }
-    count_up(node)
+    road(node)
   }) fails Landslide { node: 3 }
 
   var asked = Questions {}
-  expect spare.resume(n => asked.note(n, count_up(n)))
+  expect spare.resume(n => asked.note(n, road(n)))
     is :found(Route { nodes: [0, 1, 2, 3, 4, 5], cost: 5 })
   expect asked.nodes == [2, 3, 4]
 }

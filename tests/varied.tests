@@ -86,7 +86,7 @@ test "an infinite limit is no limit, and a NaN admits no second route" {
   expect search(edges, _ => Limits { ceiling, overlap }, goals: [8, 9]) == found(routes[..given])
 }
 
-fn hop_or_skip(node: Int, by: Int) -> List<Step<Int, Int>> {
+fn walk_or_leap(node: Int, by: Int) -> List<Step<Int, Int>> {
   [Step { node: node + by, cost: 2 }, Step { node: node + 2 * by, cost: 5 }]
 }
 
@@ -97,8 +97,8 @@ test "the ceiling ends the search of an endless graph" {
   var selection = varied_routes(
     0,
     [2],
-    n => ahead.note(n, hop_or_skip(n, 1)),
-    n => behind.note(n, hop_or_skip(n, -1)),
+    n => ahead.note(n, walk_or_leap(n, 1)),
+    n => behind.note(n, walk_or_leap(n, -1)),
     5,
     _ => limits,
     budget,
@@ -106,8 +106,8 @@ test "the ceiling ends the search of an endless graph" {
 
   while selection is :paused(rest) {
     selection = rest.resume(
-      n => ahead.note(n, hop_or_skip(n, 1)),
-      n => behind.note(n, hop_or_skip(n, -1)),
+      n => ahead.note(n, walk_or_leap(n, 1)),
+      n => behind.note(n, walk_or_leap(n, -1)),
       _ => limits,
       budget,
     )
@@ -128,8 +128,8 @@ test "with an infinite ceiling, only the budget or a count of 1 ends it" {
   selection = varied_routes(
     0,
     [2],
-    n => ahead.note(n, in_floats(hop_or_skip(n, 1))),
-    n => behind.note(n, in_floats(hop_or_skip(n, -1))),
+    n => ahead.note(n, in_floats(walk_or_leap(n, 1))),
+    n => behind.note(n, in_floats(walk_or_leap(n, -1))),
     count,
     _ => Limits { ceiling: F64.infinity(), overlap: 0.0 },
     1000,

@@ -1,8 +1,9 @@
 // Checks what a search for varied routes asks of the caller's functions, and how it pauses and
 // fails.
 
-import wayfinder { Limits, Step, varied_routes }
+import wayfinder { Limits, varied_routes }
 import ./helpers/endings { Offer }
+import ./helpers/lines { road, road_back }
 import ./helpers/methods { Spy }
 import ./helpers/model { Puzzle, Shape }
 import ./helpers/odd_costs
@@ -82,8 +83,8 @@ test "the failure of any of the caller's functions passes through, before or aft
   expect varied_routes(
     0,
     [9],
-    n => [Step { node: known(n, ahead) + 1, cost: 1 }],
-    n => [Step { node: known(n, behind) - 1, cost: 1 }],
+    n => road(known(n, ahead)),
+    n => road_back(known(n, behind)),
     2,
     cheapest => Limits { ceiling: known(cheapest, cost), overlap: 0 },
   ) fails Unknown { .. }
