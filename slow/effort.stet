@@ -1,15 +1,10 @@
 // Checks the memory and expansions of searches that take too long for the other tests.
 
 import tasks
-import wayfinder { Outcome, Route, Step }
-
-type Cell = (Int, Int)
-
-data Mismatch { check: Text }
-
-fn confirm(check: Str, holds: Bool) {
-  if not holds { fail Mismatch { check } }
-}
+import wayfinder { Step }
+import ../tests/helpers/checks { confirm, found }
+import ../tests/helpers/grids { Cell, neighbors, unit_steps }
+import ../tests/helpers/series { Series }
 
 // Runs some work in 16 MB, and prints how long it took.
 fn measured<T: Copy + Owned, E: Copy>(name: Str, work: fn() -> T fails E) -> T {
@@ -19,29 +14,20 @@ fn measured<T: Copy + Owned, E: Copy>(name: Str, work: fn() -> T fails E) -> T {
   value
 }
 
-fn found<Search>(outcome: Outcome<Cell, Int, Search>) -> Route<Cell, Int> {
-  :found(route) = outcome else fail Mismatch { check: "a route is found" }
-  route
+const long_series = Series { last: 10_000 }
+
+// Lays the series along a row of cells. A second type of node would have this script prove the
+// package's claims twice.
+fn in_a_row(steps: [Step<Int, Int>]) -> List<Step<Cell, Int>> {
+  steps.map(step => Step { node: (step.node, 0), cost: step.cost })
 }
 
-const series_end = 10_000
+fn later(cell: Cell) -> List<Step<Cell, Int>> { in_a_row(long_series.outgoing(cell.0)) }
 
-// The steps between one place in a series and each of some others.
-fn segments(cell: Cell, first: Int, last: Int) -> List<Step<Cell, Int>> {
-  var steps = List<Step<Cell, Int>>()
-  for x in first..=last {
-    steps.push(Step { node: (x, 0), cost: (x - cell.0) * (x - cell.0) })
-  }
-
-  steps
-}
-
-fn later(cell: Cell) -> List<Step<Cell, Int>> { segments(cell, cell.0 + 1, series_end) }
-
-fn earlier(cell: Cell) -> List<Step<Cell, Int>> { segments(cell, 0, cell.0 - 1) }
+fn earlier(cell: Cell) -> List<Step<Cell, Int>> { in_a_row(long_series.incoming(cell.0)) }
 
 fn cut_a_series() {
-  goal = (series_end, 0)
+  goal = (long_series.last, 0)
   plain = measured(
     "Dijkstra, over 50 million steps",
     () => found(wayfinder.dijkstra((0, 0), [goal], later)),
@@ -50,7 +36,7 @@ fn cut_a_series() {
     found(wayfinder.bidirectional((0, 0), [goal], later, earlier))
   })
 
-  confirm("each segment is short", plain.cost == series_end and two_way == plain)
+  confirm("each segment is short", plain.cost == long_series.last and two_way == plain)
 }
 
 // Counts the nodes that a search asks about, on a grid where every step costs 1.
@@ -58,10 +44,7 @@ data Plain { side: Int, asked: Int = 0 }
 
 fn Plain.outgoing(edit self, cell: Cell) -> List<Step<Cell, Int>> {
   @asked += 1
-  (x, y) = cell
-  [(x + 1, y), (x, y + 1), (x - 1, y), (x, y - 1)]
-    .filter(((a, b)) => 0 <= a < @side and 0 <= b < @side)
-    .map(node => Step { node, cost: 1 })
+  unit_steps(neighbors(cell, @side))
 }
 
 fn rank_across_a_plain() {

@@ -1,14 +1,8 @@
 // Runs each search at a size that the other tests don't reach, and prints how long it took.
 
-import wayfinder { AStar, Limits, Outcome, Route, Step }
-
-type Cell = (Int, Int)
-
-data Mismatch { check: Text }
-
-fn confirm(check: Str, holds: Bool) {
-  if not holds { fail Mismatch { check } }
-}
+import wayfinder { AStar, Limits, Route, Step }
+import ../tests/helpers/checks { Mismatch, confirm, found }
+import ../tests/helpers/grids { Cell, neighbors }
 
 fn timed<T, E>(name: Str, work: fn() -> T fails E) -> T fails E {
   began = Clock.monotonic()
@@ -22,13 +16,6 @@ fn toll(cell: Cell) -> Int {
   1 + (cell.0 * 7919 + cell.1 * 104_729 + cell.0 * cell.1 * 31) % 101 % 9
 }
 
-fn neighbors(cell: Cell, side: Int) -> List<Cell> {
-  (x, y) = cell
-  [(x + 1, y), (x, y + 1), (x - 1, y), (x, y - 1)].filter(
-    ((a, b)) => 0 <= a < side and 0 <= b < side
-  )
-}
-
 fn outgoing(cell: Cell, side: Int) -> List<Step<Cell, Int>> {
   neighbors(cell, side).map(node => Step { node, cost: toll(node) })
 }
@@ -38,11 +25,6 @@ fn incoming(cell: Cell, side: Int) -> List<Step<Cell, Int>> {
 }
 
 fn eastward(cell: Cell) -> List<Step<Cell, Int>> { [Step { node: (cell.0 + 1, cell.1), cost: 1 }] }
-
-fn found<N: Copy, Search>(outcome: Outcome<N, Int, Search>) -> Route<N, Int> {
-  :found(route) = outcome else fail Mismatch { check: "a route is found" }
-  route
-}
 
 fn cross_a_million_cells() {
   side = 1000

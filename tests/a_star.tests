@@ -1,5 +1,6 @@
 import wayfinder { Route, Step, a_star }
 import ./helpers/graphs { Graph }
+import ./helpers/grids { Cell, around, unit_steps }
 import ./helpers/methods { Questions }
 
 test "a node is reopened when a cheaper way to it turns up, but isn't estimated again" {
@@ -77,10 +78,7 @@ test "an estimate that overshoots still gives a real route, at its real cost" {
   expect outcome is :found(Route { nodes: [0, 2], cost: 10 })
 }
 
-fn open_ground(cell: (Int, Int)) -> List<Step<(Int, Int), Int>> {
-  (x, y) = cell
-  [(x + 1, y), (x - 1, y), (x, y + 1), (x, y - 1)].map(node => Step { node, cost: 1 })
-}
+fn open_ground(cell: Cell) -> List<Step<Cell, Int>> { unit_steps(around(cell)) }
 
 test "an exact estimate crosses open ground with one expansion for each step" {
   outcome = a_star((0, 0), [(30, 20)], open_ground, ((x, y)) => (30 - x).abs() + (20 - y).abs(), 50)

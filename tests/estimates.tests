@@ -1,11 +1,12 @@
 // Runs A* with estimates at the limits of their type, and counts how often it asks for them.
 
 import random
-import wayfinder { Cost, Route, Step, a_star }
+import wayfinder { Cost, Route, a_star }
 import ./helpers/graphs { Graph }
 import ./helpers/methods { Questions, Spy }
 import ./helpers/model { Puzzle, Shape }
 import ./helpers/odd_costs
+import ./helpers/series { Series }
 
 // Gives each node one of `guesses`. The steps are too cheap to overflow.
 fn check<C: Cost + Equal>(cost_of: fn(Int) -> C, guesses: [C]) {
@@ -80,13 +81,11 @@ test "the estimate isn't asked again when a cheaper way to a node turns up" {
   expect outcome is :found(Route { nodes: [0, 2, 1], cost: 2 }) and asked == [1, 2]
 }
 
-fn segments(from: Int) -> List<Step<Int, Int>> {
-  List.filled_by(1000 - from, at => Step { node: from + at + 1, cost: (at + 1) * (at + 1) })
-}
-
 test "it's asked once about each node of a dense graph" {
   var asked = List<Int>()
-  expect a_star(0, [1000], segments, n => flat(edit asked, n)) is :found(Route { cost: 1000, .. })
+  series = Series { last: 1000 }
+  expect a_star(0, [1000], n => series.outgoing(n), n => flat(edit asked, n))
+    is :found(Route { cost: 1000, .. })
   expect asked.size == 1000
   expect asked == List.filled_by(1000, at => at + 1)
 }

@@ -4,38 +4,19 @@
 import random
 import tasks
 import wayfinder {
-  Limits, Outcome, Route, Step, a_star, bidirectional, cheapest_routes, dijkstra, varied_routes,
+  Limits, Route, Step, a_star, bidirectional, cheapest_routes, dijkstra, varied_routes,
 }
+import ./helpers/checks { found }
 import ./helpers/lines { hop_or_skip }
-
-// Cuts a series into segments. Each node up to `last` has a step to every later one.
-data Series { last: Int, power: Int = 2, noise: Int = 0, lanes: Int = 1 }
-
-// The steps between two nodes, with the cheapest last.
-fn Series.costs(self, from: Int, to: Int) -> List<Int> {
-  cost = (to - from).pow(@power) + (from * 7919 + to * 104_729) % (@noise + 1)
-  List.filled_by(@lanes, lane => cost + @lanes - 1 - lane)
-}
-
-fn Series.outgoing(self, from: Int) -> List<Step<Int, Int>> {
-  List
-    .filled_by(@last - from, at => from + 1 + at)
-    .flat_map(to => @costs(from, to).map(cost => Step { node: to, cost }))
-}
-
-fn Series.incoming(self, to: Int) -> List<Step<Int, Int>> {
-  List
-    .filled_by(to, from => from)
-    .flat_map(from => @costs(from, to).map(cost => Step { node: from, cost }))
-}
+import ./helpers/series { Series }
 
 type Call = dijkstra | a_star | bidirectional | alternative | chase
 
 fn Series.solve(self, call: Call) -> Route<Int, Int> {
   match call {
-    :dijkstra => route_of(dijkstra(0, [@last], n => @outgoing(n)))
-    :a_star => route_of(a_star(0, [@last], n => @outgoing(n), _ => 0))
-    :bidirectional => route_of(bidirectional(0, [@last], n => @outgoing(n), n => @incoming(n)))
+    :dijkstra => found(dijkstra(0, [@last], n => @outgoing(n)))
+    :a_star => found(a_star(0, [@last], n => @outgoing(n), _ => 0))
+    :bidirectional => found(bidirectional(0, [@last], n => @outgoing(n), n => @incoming(n)))
     :alternative => copy cheapest_routes(0, [@last], n => @outgoing(n), 1)[0]
     :chase => {
       // It pauses after each node, and its goal is one that it has reached already.
@@ -44,14 +25,9 @@ fn Series.solve(self, call: Call) -> Route<Int, Int> {
         outcome = search.with_goals([@last]).resume(n => @outgoing(n), n => @last - n, budget: 1)
       }
 
-      route_of(outcome)
+      found(outcome)
     }
   }
-}
-
-fn route_of<Search>(take outcome: Outcome<Int, Int, Search>) -> Route<Int, Int> {
-  :found(route) = take outcome else panic("there's a route")
-  route
 }
 
 test "a route through 3,001 nodes and 4.5 million steps fits in 16 megabytes" {
@@ -121,8 +97,8 @@ test "varied routes take no memory for each pair of a route and a node" {
   routes = tasks.isolated(limits: tasks.Limits { memory: 2 << 20 }, () => {
     limits = Limits { ceiling: 4000, overlap: 0 }
     selection = varied_routes(0, [-1], n => fan(n, 0, -1), n => fan(n, -1, 0), 500, _ => limits)
-    :found(found) = take selection else panic("there are routes")
-    found
+    :found(offered) = take selection else panic("there are routes")
+    offered
   })
 
   expect routes.map(route => route.cost) == List.filled_by(500, at => 2 * (at + 1))

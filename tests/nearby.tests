@@ -3,6 +3,7 @@
 import random
 import wayfinder { Route, Step, alternatives, cheapest_routes }
 import ./helpers/graphs { Edge }
+import ./helpers/grids { Cell, around, neighbors, unit_steps }
 import ./helpers/model { Puzzle, Shape }
 import ./helpers/odd_costs
 
@@ -72,19 +73,16 @@ test "it gives the very same ones with a budget of 1" {
   expect slowly_among_numbers([11, 40], 25) == routes
 }
 
-type Cell = (Int, Int)
-
-fn around(cell: Cell, is_open: fn(Cell) -> Bool) -> List<Step<Cell, Int>> {
-  (x, y) = cell
-  [(x + 1, y), (x, y + 1), (x - 1, y), (x, y - 1)].filter(is_open)
-    .map(node => Step { node, cost: 1 })
-}
-
 test "a goal with one door has alternatives on an endless grid" {
   walls = [(3, 1), (3, 3), (4, 2)]
   var meter = Meter { limit: 100_000 }
-  routes =
-    cheapest_routes((0, 0), [(3, 2)], cell => meter.note(around(cell, it => not walls.has(it))), 7)
+  routes = cheapest_routes(
+    (0, 0),
+    [(3, 2)],
+    cell => meter.note(unit_steps(around(cell).filter(it => not walls.has(it)))),
+    7,
+  )
+
   expect routes.map(route => route.cost) == [5, 5, 5, 5, 5, 5, 7]
   expect routes.all(route => route.nodes[route.nodes.size - 2] == (2, 2))
 }
@@ -92,7 +90,7 @@ test "a goal with one door has alternatives on an endless grid" {
 const indoors: Cell = (-1, -1)
 
 fn past_a_door(cell: Cell) -> List<Step<Cell, Int>> {
-  var steps = around(cell, ((x, y)) => 0 <= x < 2000 and 0 <= y < 2000)
+  var steps = unit_steps(neighbors(cell, 2000))
   if cell == (1003, 1003) { steps.push(Step { node: indoors, cost: 1 }) }
   steps
 }
