@@ -178,6 +178,12 @@ pub fn Frontier.cost(self, label: Size) -> read C { @labels[label].cost }
 // Returns the label before this one on its way, which is always an older one.
 pub fn Frontier.parent(self, label: Size) -> Size? { @labels[label].parent }
 
+// Whether a cheaper way to the label's node has been found since. The claims say `is_best`, which
+// is written apart from this so that they check it.
+fn Frontier.is_beaten(self, label: Size) -> Bool {
+  @cheapest.value_at(@labels[label].position) != label
+}
+
 // Returns the labels that lead from the origin to this one, in that order.
 fn Frontier.trail(self, label: Size) -> List<Size> {
   require label < @labels.size
@@ -353,7 +359,7 @@ pub inline fn Frontier.next(edit self) -> Size? {
     invariant if (old self).is_tidy() { identical(self, old self) }
 
     label = (try @queue.peek()).label
-    if @cheapest.value_at(@labels[label].position) == label { return label }
+    if not @is_beaten(label) { return label }
     proof entries_are_ranked(@queue.items())
     @queue.pop(comes_before)
   }

@@ -46,12 +46,11 @@ pub fn Frontier.estimate_again<N, C, E>(edit self, estimate: fn(N) -> C fails E)
     }
 
     label = entry.label
-    position = @labels[label].position
-    if @cheapest.value_at(position) != label { continue }
+    if @is_beaten(label) { continue }
     guess = if @parent(label) is none {
       C.zero()
     } else {
-      @estimates.recall(@cheapest, position, estimate)
+      @estimates.recall(@cheapest, @labels[label].position, estimate)
     }
 
     entries.push(Entry { bound: entry.cost.plus(guess), cost: entry.cost, estimate: guess, label })

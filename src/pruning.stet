@@ -43,7 +43,7 @@ fn Frontier.plan_pruning(self, held: Size?) -> Renumbering {
     }
 
     is_needed[label.parent else at] = true
-    if @cheapest.value_at(label.position) == at { is_needed[at] = true }
+    if not @is_beaten(at) { is_needed[at] = true }
   }
 
   if held is some(label) { is_needed[label] = true }
@@ -77,7 +77,7 @@ fn Frontier.pruned_queue(self, plan: Renumbering) -> Heap<Entry<C>> {
     invariant every made in entries { @is_renumbered(made, plan) }
     invariant every done in 0..at { @is_carried_into(@queue.items()[done], entries, plan) }
 
-    if @cheapest.value_at(@labels[entry.label].position) != entry.label { continue }
+    if @is_beaten(entry.label) { continue }
     entries.push(Entry { ..entry, label: plan.numbers[entry.label] })
   }
 
