@@ -455,8 +455,10 @@ fn Branch.search<N, C, E>(
     }
   }
 
+  var known: Size? = none  // Its goals never change, so none was reached before it became one.
   progress = @frontier.search(
     goals,
+    edit known,
     edit budget,
     node => allowed_steps(node, steps, @stops, @positions, @fork, @taken),
     _ => C.zero(),

@@ -17,7 +17,7 @@ fn Frontier.expanded<N, C, E>(
   estimate: fn(N) -> C fails E,
 ) -> Frontier<N, C>? {
   var frontier = copy self
-  frontier.advance(origin_label, steps, estimate) catch _ { return none }
+  frontier.advance(none, steps, estimate) catch _ { return none }
   frontier
 }
 

@@ -221,14 +221,20 @@ pub fn Frontier.stops(self, label: Size) -> List<Stop<N, C>> {
 
 // Expands nodes until the next one is a goal. It only runs out of budget if it needs another
 // expansion, and leaves everything in place for it, so a pause can't change what happens next.
+//
+// `known` is the label of a node that was reached before it became a goal, if there's one. The
+// search then also stops when that label's turn has come, and ends at the nearest goal that it has.
 pub fn Frontier.search<N, C, E>(
   edit self,
   goals: Set<N>,
+  edit known: Size?,
   edit budget: Budget,
   steps: fn(N) -> List<Step<N, C>> fails E,
   estimate: fn(N) -> C fails E,
 ) -> Progress fails E | SearchError<N> {
+  require if known is some(label) { label < @labels.size }
   claim budget.has_spent(old budget, @asked.size - old @asked.size)
+  claim if succeeds { @still_holds(known, old self, old known) }
   claim if succeeds and result is :out_of_budget(label) {
     budget.left == 0 and label < @label_count() and @is_first(label)
   }
@@ -237,26 +243,30 @@ pub fn Frontier.search<N, C, E>(
     label < @label_count() and goals.has(@node(label))
   }
 
-  claim if succeeds and result is :reached(label) { @is_first(label) }
-  claim if succeeds and result is :exhausted { goals.is_empty() or @is_drained() }
+  claim if succeeds and result is :reached(label) {
+    if known is some(goal) {
+      @is_nearest(label, goals)
+        and (if is_lawful<C>() and goals.has(@node(goal)) { @has_nothing_before(label) })
+    } else {
+      @is_first(label)
+    }
+  }
+
+  claim if succeeds and result is :exhausted { goals.is_empty() or known is none and @is_drained() }
   claim never fails :overflow
   claim if fails and always_answers(steps) and always_answers(estimate) {
     fails :negative_step(_, _)
   }
 
   claim every problem: Problem<N, C> {
-    if (old self).is_solving(problem)
-        and problem.has_steps(steps)
-        and problem.has_estimates(estimate)
-        and problem.direction == :forward
-        and problem.goals == goals {
+    if (old self).is_solving(problem) and problem.suits(goals, steps, estimate) {
       (if succeeds { @is_solving(problem) })
         and (if fails :negative_step(from, to) { problem.allows_negative_step(from, to) })
     }
   }
 
   claim every first: Frontier<N, C> {
-    if first.comes_to(old self, goals, steps, estimate) {
+    if old known is none and first.comes_to(old self, goals, steps, estimate) {
       if succeeds {
         first.comes_to(self, goals, steps, estimate)
       } else {
@@ -267,21 +277,18 @@ pub fn Frontier.search<N, C, E>(
 
   if goals.is_empty() { return :exhausted }
 
-  while @next() is some(label) {
+  while @next() is some(label) and not goals.has(@node(label)) and not @has_come_to(known) {
     // Each expansion is paid for.
     invariant budget.has_spent(old budget, @asked.size - old @asked.size)
+    invariant @still_holds(known, old self, old known)
     invariant every problem: Problem<N, C> {
-      if (old self).is_solving(problem)
-          and problem.has_steps(steps)
-          and problem.has_estimates(estimate)
-          and problem.direction == :forward
-          and problem.goals == goals {
+      if (old self).is_solving(problem) and problem.suits(goals, steps, estimate) {
         @is_solving(problem)
       }
     }
 
     invariant every first: Frontier<N, C> {
-      if first.comes_to(old self, goals, steps, estimate) {
+      if old known is none and first.comes_to(old self, goals, steps, estimate) {
         identical(
           first.after(@asked.size, goals, steps, estimate),
           if @is_tidy() { self } else { @tidied() },
@@ -290,31 +297,33 @@ pub fn Frontier.search<N, C, E>(
     }
 
     prove every first: Frontier<N, C> {
-      if first.comes_to(old self, goals, steps, estimate) {
+      if old known is none and first.comes_to(old self, goals, steps, estimate) {
         first.comes_to(self, goals, steps, estimate)
       }
     }
 
-    if goals.has(@node(label)) { return :reached(label) }
     if not budget.spend() { return :out_of_budget(label) }
-    @advance(origin_label, steps, estimate)
+    known = @advance(known, steps, estimate)
   }
 
-  :exhausted
+  if known is not none {
+    proof entries_are_ranked(@queue.items())
+    return :reached(@nearest(goals) else panic("a goal has been reached"))
+  }
+
+  if @queue.peek() is some(goal) { :reached(goal.label) } else { :exhausted }
 }
 
 // Expands the next node, and prunes the labels if it's time to. Returns the new number of `held`.
 inline fn Frontier.advance<N, C, E>(
   edit self,
-  held: Size,
+  held: Size?,
   steps: fn(N) -> List<Step<N, C>> fails E,
   estimate: fn(N) -> C fails E,
-) -> ignorable Size fails E | SearchError<N> {
+) -> ignorable Size? fails E | SearchError<N> {
   claim @asked.size == old @asked.size + 1
-  claim if succeeds and held < old @labels.size {
-    result < @labels.size
-      and @node(result) == (old self).node(held)
-      and identical(@labels[result].cost, (old @labels)[held].cost)
+  claim if succeeds and (if held is some(label) { label < old @labels.size }) {
+    @still_holds(result, old self, held)
   }
 
   claim never fails :overflow
@@ -337,7 +346,7 @@ inline fn Frontier.advance<N, C, E>(
   spec cluttered = self
   plan = @prune(held)
   proof pruning_keeps_solving(cluttered, self, plan)
-  plan.numbers[held]
+  plan.number_of(held)
 }
 
 // Returns the label to expand next, and leaves it in the queue. Labels that have been beaten since
@@ -484,8 +493,9 @@ pub inline fn Frontier.expand<N, C, E>(
   Expansion { label: entry.label, steps: listed }
 }
 
-// Takes a step from a label's node. Returns the new label, if that's the best way so far.
-fn Frontier.follow(edit self, from: Size, step: Step<N, C>) -> Size? {
+// Takes a step from a label's node. Returns the new label, if that's the best way so far. It's
+// inline because it runs for every step, where a call would cost up to 6%.
+inline fn Frontier.follow(edit self, from: Size, step: Step<N, C>) -> Size? {
   proved require from < @labels.size
   claim @grew_from(old self)
   claim if result is some(label) { label < @labels.size }

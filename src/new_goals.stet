@@ -89,69 +89,15 @@ pub fn Frontier.nearest(self, goals: Set<N>) -> Size? {
   nearest
 }
 
-// Like `search`, when `known` is a goal's label already. It also stops when that one's turn has
-// come. The label isn't queued again, or it would be expanded twice if the goals changed once more.
-// It's given its new number if the labels are pruned.
-pub fn Frontier.search_for_cheaper<N, C, E>(
-  edit self,
-  edit known: Size,
-  goals: Set<N>,
-  edit budget: Budget,
-  steps: fn(N) -> List<Step<N, C>> fails E,
-  estimate: fn(N) -> C fails E,
-) -> Progress fails E | SearchError<N> {
-  require known < @labels.size
-  claim budget.has_spent(old budget, @asked.size - old @asked.size)
-  claim if succeeds {
-    known < @labels.size and @node(known) == (old self).node(old known)
-  }
-
-  claim if succeeds {
-    match result {
-      :reached(label) => @is_nearest(label, goals)
-        and (if is_lawful<C>() and goals.has(@node(known)) { @has_nothing_before(label) })
-      :exhausted => false
-      :out_of_budget(_) => budget.left == 0
-    }
-  }
-
-  claim never fails :overflow
-  claim if fails and always_answers(steps) and always_answers(estimate) {
-    fails :negative_step(_, _)
-  }
-
-  claim every problem: Problem<N, C> {
-    if (old self).is_solving(problem) and problem.is_aimless(steps, estimate) {
-      (if succeeds { @is_solving(problem) })
-        and (if fails :negative_step(from, to) { problem.allows_negative_step(from, to) })
-    }
-  }
-
-  while @next() is some(label)
-      and not goals.has(@node(label))
-      and @has_next_before(@arrival(known)) {
-    invariant budget.has_spent(old budget, @asked.size - old @asked.size)
-    invariant known < @labels.size and @node(known) == (old self).node(old known)
-    invariant every problem: Problem<N, C> {
-      if (old self).is_solving(problem) and problem.is_aimless(steps, estimate) {
-        @is_solving(problem)
-      }
-    }
-
-    if not budget.spend() { return :out_of_budget(label) }
-    known = @advance(known, steps, estimate)
-  }
-
-  proof entries_are_ranked(@queue.items())
-  :reached(@nearest(goals) else panic("a goal has been reached"))
-}
-
 // The place that a goal's label would have in the queue, with nothing left to travel.
 fn Frontier.arrival(self, label: Size) -> Entry<C> {
   cost = @labels[label].cost
   Entry { bound: cost, cost, estimate: C.zero(), label }
 }
 
-fn Frontier.has_next_before(self, entry: Entry<C>) -> Bool {
-  @queue.peek() is some(next) and comes_before(next, entry)
+// Whether a goal is known, and nothing that's waiting comes before it. Its label isn't queued
+// again, or it would be expanded twice if the goals changed once more.
+fn Frontier.has_come_to(self, known: Size?) -> Bool {
+  goal = known else return false
+  not (@queue.peek() is some(next) and comes_before(next, @arrival(goal)))
 }

@@ -141,3 +141,19 @@ pub proof fn nearest_is_cheapest<N: Key + Copy + Owned, C: Cost>(
     nearest_keeps_pace(frontier, problem, label, walk, 0)
   }
 }
+
+// Whether `held` is a label for the same node and cost as `before` was in an earlier frontier, or
+// both are none.
+pub spec fn Frontier.still_holds(
+  self,
+  held: Size?,
+  earlier: Frontier<N, C>,
+  before: Size?,
+) -> Bool {
+  was = before else return held is none
+  held is some(label)
+    and label < @labels.size
+    and was < earlier.labels.size
+    and @node(label) == earlier.node(was)
+    and identical(@labels[label].cost, earlier.labels[was].cost)
+}

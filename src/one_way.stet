@@ -198,32 +198,30 @@ pub fn AStar.resume<N, C, E>(
 
   proof goals_change_no_step(steps, estimate)
   var allowance = Budget { left: budget }
-  progress = if edit @known is some(label) {
-    @frontier.search_for_cheaper(edit label, @goals, edit allowance, steps, estimate)
-  } else {
-    @frontier.search(@goals, edit allowance, steps, estimate)
-  }
+  progress = @frontier.search(@goals, edit @known, edit allowance, steps, estimate)
 
   // The claims above would allow a call that ignored its budget, and never paused.
   prove if budget is some(limit) { @expansions() <= (old self).expansions() + limit }
-  match progress {
-    :reached(label) => {
-      route = @frontier.route(label)
-      proof if @known is none {
-        found_is_right(self, label, route)
-      } else {
-        nearest_is_right(self, label, route)
-      }
+  if progress is :out_of_budget(_) { return :paused(self) }
+  if @answer(progress) is some(route) { :found(route) } else { :no_route }
+}
 
-      :found(route)
+// Returns the route of a search that has ended, or none if there isn't one.
+fn AStar.answer(self, progress: Progress) -> Route<N, C>? fails SearchError<N> {
+  if progress is :reached(label) {
+    route = @frontier.route(label)
+    proof if @known is none {
+      found_is_right(self, label, route)
+    } else {
+      nearest_is_right(self, label, route)
     }
-    :exhausted => {
-      proof exhausted_is_right(self)
-      if @frontier.has_overflowed and not @goals.is_empty() { fail SearchError<N>.overflow }
-      :no_route
-    }
-    :out_of_budget(_) => :paused(self)
+
+    return route
   }
+
+  proof exhausted_is_right(self)
+  if @frontier.has_overflowed and not @goals.is_empty() { fail SearchError<N>.overflow }
+  none
 }
 
 // Puts the goals from `with_goals` in force, now that there's an estimate for them.

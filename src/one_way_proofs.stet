@@ -90,7 +90,8 @@ proof fn nearest_is_right<N: Key + Copy + Owned, C: Cost>(
 }
 
 proof fn exhausted_is_right<N: Key + Copy + Owned, C: Cost>(search: AStar<N, C>) {
-  require search.is_unchanged(), search.goals.is_empty() or search.frontier.is_drained()
+  require search.new_goals is none
+  require search.goals.is_empty() or search.known is none and search.frontier.is_drained()
   claim every problem: Problem<N, C> {
     if search.is_solving(problem) and is_lawful<C>() {
       if search.frontier.has_overflowed and not search.goals.is_empty() {
@@ -101,7 +102,7 @@ proof fn exhausted_is_right<N: Key + Copy + Owned, C: Cost>(search: AStar<N, C>)
     }
   } by {
     if problem.meets_conditions() { no_walk_overshoots(problem) }
-    if search.frontier.is_drained() {
+    if search.known is none and search.frontier.is_drained() {
       drained_has_no_walk(search.frontier, problem)
       if not search.frontier.has_overflowed { drained_has_no_path(search.frontier, problem) }
     }

@@ -103,13 +103,18 @@ pub spec fn Problem.has_estimates<N, C, E>(self, estimate: fn(N) -> C fails E) -
   }
 }
 
-// Whether it's a search by these functions that has no goals.
-pub spec fn Problem.is_aimless<N, C, E>(
+// Whether a frontier that's solving this problem may search for these goals, by these functions. If
+// it may have expanded one of them, its problem has no goals.
+pub spec fn Problem.suits<N, C, E>(
   self,
+  goals: Set<N>,
   steps: fn(N) -> List<Step<N, C>> fails E,
   estimate: fn(N) -> C fails E,
 ) -> Bool {
-  @direction == :forward and @goals.is_empty() and @has_steps(steps) and @has_estimates(estimate)
+  @direction == :forward
+    and (@goals == goals or @goals.is_empty())
+    and @has_steps(steps)
+    and @has_estimates(estimate)
 }
 
 pub spec fn Problem.has_no_estimates(self) -> Bool {

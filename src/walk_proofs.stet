@@ -238,7 +238,7 @@ pub proof fn goals_change_no_step<N: Key + Copy + Owned, C: Cost, E>(
 ) {
   claim every problem: Problem<N, C> {
     if problem.is_whole() and problem.has_steps(steps) and problem.has_estimates(estimate) {
-      problem.without_goals().is_aimless(steps, estimate)
+      problem.without_goals().has_steps(steps) and problem.without_goals().has_estimates(estimate)
     }
   }
 
