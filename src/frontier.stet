@@ -314,7 +314,9 @@ pub fn Frontier.search<N, C, E>(
   if @queue.peek() is some(goal) { :reached(goal.label) } else { :exhausted }
 }
 
-// Expands the next node, and prunes the labels if it's time to. Returns the new number of `held`.
+// Expands the next node, and prunes the labels if it's time to. Returns the new number of `held`,
+// which pruning keeps. It's apart from `search` so that the proof about pauses can take one turn of
+// that loop, and inline because a call would add up to 6% to the loop's instructions.
 inline fn Frontier.advance<N, C, E>(
   edit self,
   held: Size?,
@@ -350,7 +352,8 @@ inline fn Frontier.advance<N, C, E>(
 }
 
 // Returns the label to expand next, and leaves it in the queue. Labels that have been beaten since
-// they were queued are dropped on the way.
+// they were queued are dropped on the way. It's inline because a bidirectional search calls it
+// twice for each expansion, and calls would add up to 8% to its instructions.
 pub inline fn Frontier.next(edit self) -> Size? {
   claim identical(self, Frontier { ..old self, queue: @queue })
   claim if (old self).is_tidy() { identical(self, old self) }
@@ -391,8 +394,8 @@ pub fn Frontier.has_next_within(edit self, ceiling: C, ends: Set<N>) -> Bool {
   false
 }
 
-// Takes the next label off the queue, and follows each step from its node. It's inline so that a
-// search isn't slowed by there being two loops that call it.
+// Takes the next label off the queue, and follows each step from its node. It's inline so that it's
+// part of `search`'s loop, for the same gain as `advance`.
 pub inline fn Frontier.expand<N, C, E>(
   edit self,
   steps: fn(N) -> List<Step<N, C>> fails E,
@@ -494,7 +497,7 @@ pub inline fn Frontier.expand<N, C, E>(
 }
 
 // Takes a step from a label's node. Returns the new label, if that's the best way so far. It's
-// inline because it runs for every step, where a call would cost up to 6%.
+// inline because it runs for every step, and a call would add up to 8% to a search's instructions.
 inline fn Frontier.follow(edit self, from: Size, step: Step<N, C>) -> Size? {
   proved require from < @labels.size
   claim @grew_from(old self)
@@ -542,7 +545,8 @@ inline fn Frontier.follow(edit self, from: Size, step: Step<N, C>) -> Size? {
 }
 
 // Makes a label for a way to reach a node, unless one that's as cheap is known. It makes no
-// difference whether the node was expanded before, which is how A* reopens it.
+// difference whether the node was expanded before, which is how A* reopens it. It's inline for the
+// same reason as `follow`.
 inline fn Frontier.record(edit self, node: N, cost: C, parent: Size?) -> Size? {
   proved require if parent is some(from) { from < @labels.size }
   claim @grew_from(old self)
@@ -574,7 +578,7 @@ inline fn Frontier.record(edit self, node: N, cost: C, parent: Size?) -> Size? {
   label
 }
 
-// Queues a label by its node's estimate.
+// Queues a label by its node's estimate. It's inline for the same reason as `follow`.
 inline fn Frontier.enqueue_by<N, C, E>(edit self, label: Size, estimate: fn(N) -> C fails E)
     fails E {
   require label < @labels.size
