@@ -123,15 +123,24 @@ pub fn Bidirectional.resume<N, C, E>(
 
   // The claims above would allow a call that ignored its budget, and never paused.
   prove if budget is some(limit) { @expansions() <= (old self).expansions() + limit }
-  if @best is some(meeting) {
-    route = @route(meeting)
-    proof meeting_is_right(self, meeting, route)
-    return :found(route)
-  }
+  if @answer() is some(route) { :found(route) } else { :no_route }
+}
 
-  proof no_meeting_is_right(self)
-  if @forward.has_tried_everything() or @backward.has_tried_everything() { return :no_route }
+// Returns the route of a search that has ended, or none if there isn't one.
+fn Bidirectional.answer(self) -> Route<N, C>? fails SearchError<N> {
+  if @best_route() is some(route) { return route }
+
+  proof if @has_settled() { no_meeting_is_right(self) }
+  if @forward.has_tried_everything() or @backward.has_tried_everything() { return none }
   fail SearchError<N>.overflow
+}
+
+// Returns the route through the best meeting, if the sides have met.
+fn Bidirectional.best_route(self) -> Route<N, C>? {
+  meeting = try @best
+  route = @route(meeting)
+  proof if @has_settled() { meeting_is_right(self, meeting, route) }
+  route
 }
 
 // Expands nodes until no route could beat the best. Returns false if the budget runs out first.

@@ -53,7 +53,8 @@ internal spec fn Bidirectional.comes_to<N, C, E>(
   identical(@after(later.expansions(), outgoing, incoming), later.tidy_form())
 }
 
-// How a search ends if it has got here, or none if it goes on.
+// How a search ends if it has got here, or none if it goes on. It's written apart from `answer`,
+// which it checks.
 spec fn Bidirectional.ending<N, C, E>(
   self,
   outgoing: fn(N) -> List<Step<N, C>> fails E,

@@ -241,12 +241,11 @@ fn Varied.next_turn<N, C, E>(edit self, limits: fn(C) -> Limits<C> fails E) -> D
 
   if @brief is none {
     if @sides.could_improve() { return @sides.turn }
-    meeting = try @sides.best
-    first = @sides.route(meeting)
-    proof meeting_is_right(@sides, meeting, first)
+    if @count == 1 { return none }
+    first = try @sides.best_route()
 
     // A start that's a goal has no other route.
-    if @count == 1 or first.nodes.size == 1 { return none }
+    if first.nodes.size == 1 { return none }
     @brief = Brief { limits: limits(first.cost), first }
   }
 
@@ -281,16 +280,5 @@ fn Varied.finish(take self) -> Selection<N, C> fails SearchError<N> {
     return :found(survey.choose(first, limits, count))
   }
 
-  if sides.best is some(meeting) {
-    only = sides.route(meeting)
-    proof if sides.has_settled() { meeting_is_right(sides, meeting, only) }
-    return :found([only])
-  }
-
-  proof if sides.has_settled() { no_meeting_is_right(sides) }
-  if sides.forward.has_tried_everything() or sides.backward.has_tried_everything() {
-    return :no_route
-  }
-
-  fail SearchError<N>.overflow
+  if sides.answer() is some(only) { :found([only]) } else { :no_route }
 }
