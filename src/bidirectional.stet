@@ -210,15 +210,20 @@ fn Bidirectional.take_turn<N, C, E>(
   outgoing: fn(N) -> List<Step<N, C>> fails E,
   incoming: fn(N) -> List<Step<N, C>> fails E,
 ) {
-  match @turn {
-    :forward => {
-      @expand_forward(outgoing)
-      if @forward.is_cluttered() { @prune_forward() }
-    }
-    :backward => {
-      @expand_backward(incoming)
-      if @backward.is_cluttered() { @prune_backward() }
-    }
+  side = @turn
+  match side {
+    :forward => @expand_forward(outgoing)
+    :backward => @expand_backward(incoming)
+  }
+
+  @prune_if_cluttered(side)
+}
+
+// Only the side that has just grown needs this. It may renumber that side's labels.
+fn Bidirectional.prune_if_cluttered(edit self, side: Direction) {
+  match side {
+    :forward => if @forward.is_cluttered() { @prune_forward() }
+    :backward => if @backward.is_cluttered() { @prune_backward() }
   }
 }
 
@@ -227,7 +232,8 @@ fn Bidirectional.take_turn<N, C, E>(
 fn Bidirectional.prune_forward(edit self) {
   claim @expansions() == (old self).expansions()
   claim every problem: Problem<N, C> {
-    if (old self).is_solving(problem) { @is_solving(problem) }
+    (if (old self).is_solving(problem) { @is_solving(problem) })
+      and (if (old self).is_sound(problem) { @is_sound(problem) })
   }
 
   plan = @forward.prune(@best?.forward)
@@ -239,7 +245,8 @@ fn Bidirectional.prune_forward(edit self) {
 fn Bidirectional.prune_backward(edit self) {
   claim @expansions() == (old self).expansions()
   claim every problem: Problem<N, C> {
-    if (old self).is_solving(problem) { @is_solving(problem) }
+    (if (old self).is_solving(problem) { @is_solving(problem) })
+      and (if (old self).is_sound(problem) { @is_sound(problem) })
   }
 
   plan = @backward.prune(@best?.backward)

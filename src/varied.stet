@@ -171,7 +171,9 @@ fn Varied.take_turn<N, C, E>(
   @turn = @next_turn(limits)
 }
 
-// Expands one side's next node, and keeps the steps that were listed for it.
+// Expands one side's next node, and keeps the steps that were listed for it. It can't leave this to
+// `Bidirectional.take_turn`, since the sides stop taking turns once the first route is known, and
+// the node has to be read before pruning renumbers its label.
 fn Varied.expand<N, C, E>(
   edit self,
   side: Direction,
@@ -203,6 +205,9 @@ fn Varied.expand<N, C, E>(
       keep_cheapest(edit @seen, side, @sides.backward.node(label), steps)
     }
   }
+
+  // The survey needs only each node's cheapest way and the order of the labels, which this keeps.
+  @sides.prune_if_cluttered(side)
 }
 
 fn keep_cheapest<N: Key + Copy + Owned, C: Cost>(

@@ -87,6 +87,19 @@ test "a ranking's memory is in proportion to the graph and the routes that it gi
   expect routes.size == count
 }
 
+test "varied routes take no memory for each way that they better" {
+  series = Series { last: 100, lanes: 20 }
+  routes = tasks.isolated(limits: tasks.Limits { memory: 2 << 20 }, () => {
+    limits = Limits { ceiling: 102, overlap: 102 }
+    selection =
+      varied_routes(0, [100], n => series.outgoing(n), n => series.incoming(n), 2, _ => limits)
+    :found(offered) = take selection else panic("there are routes")
+    offered
+  })
+
+  expect routes.map(route => route.cost) == [100, 102]
+}
+
 // A step leads from `first` to each number up to 2,000, and from each of those to `last`.
 fn fan(node: Int, first: Int, last: Int) -> List<Step<Int, Int>> {
   if node != first { return [Step { node: last, cost: node }] }

@@ -4,6 +4,7 @@ import ./helpers/graphs { cluttered }
 import ./helpers/methods { Method, Spy }
 import ./helpers/model { Puzzle, Shape }
 import ./helpers/odd_costs { Peak }
+import ./helpers/offers { offer, random_limits }
 import ./helpers/rankings { rank_all }
 
 test "dearer parallel steps change neither a search's answer, its expansions nor its pauses" {
@@ -22,6 +23,17 @@ test "nor do they change a ranking" {
   graph = cluttered(puzzle.graph, seed, (cost, extra) => cost + extra)
   var plain = Spy.with_small_budgets(seed), pruned = copy plain
   expect rank_all(Puzzle { ..puzzle, graph }, edit pruned) == rank_all(puzzle, edit plain)
+  expect pruned == plain
+}
+
+test "nor do they change varied routes" {
+  seed = each(0..500)
+  puzzle = Puzzle<Int>.random(each(Shape.all), seed, odd_costs.number)
+  graph = cluttered(puzzle.graph, seed, (cost, extra) => cost + extra)
+  limits = random_limits(puzzle, seed)
+  var plain = Spy.with_small_budgets(seed), pruned = copy plain
+  expect offer(edit pruned, Puzzle { ..puzzle, graph }, 9, _ => limits)
+    == offer(edit plain, puzzle, 9, _ => limits)
   expect pruned == plain
 }
 
