@@ -1,11 +1,12 @@
 // Yen's algorithm, with Lawler's refinement. The routes that haven't been given yet are split into
-// groups, by where they fork from one that has. Each group is searched for its cost, and becomes a
-// candidate. The cheapest candidate is chosen and searched again for its route, and the rest of its
-// group is split in the same way. No route is in two groups, so none can be found twice.
+// groups, by where they fork from one that has. Each group is searched for its cost, and then waits
+// its turn. The cheapest is chosen and searched again for its route, and the rest of it is split in
+// the same way. No route is in two groups, so none can be found twice.
 //
-// A group may have no route, and no end of nodes to look through. So its search has an allowance,
-// and if that runs out, it becomes a candidate at the cost that it has got to. It's only searched
-// again, with a larger allowance, if that comes to be the cheapest.
+// A group may have no route, and no end of nodes to look through. So its search has an allowance of
+// its own, apart from the caller's budget. If that runs out, the search is cut short, and the group
+// waits at the cost that it has got to. It's only searched again, with a larger allowance, if that
+// comes to be the cheapest.
 
 part of wayfinder
 
@@ -20,8 +21,8 @@ pub type Ranking<N: Key + Copy + Owned, C: Cost> =
 pub type Alternatives<N: Key + Copy + Owned, C: Cost> {
   goals: Set<N>,
   branch: Branch<N, C>?,  // This is none once every group has been searched.
-  candidates: Heap<Candidate<N, C>> = Heap(),
-  candidates_found: Int = 0,
+  waiting: Heap<WaitingGroup<N, C>> = Heap(),
+  groups_queued: Int = 0,
   // The most nodes that one search has expanded, of those that kept within the next route's cost.
   reach: Size = 0,
   has_overflowed: Bool = false,
@@ -31,7 +32,7 @@ pub type Alternatives<N: Key + Copy + Owned, C: Cost> {
 
 // The group of routes that begin with `stops[..=fork]`, and don't go next to any of `taken`. It
 // keeps only the cheapest one's cost, since a whole route for each fork takes too much memory.
-type Candidate<N: Key + Copy + Owned, C: Cost> {
+type WaitingGroup<N: Key + Copy + Owned, C: Cost> {
   stops: Frozen<List<Stop<N, C>>>,  // The route that it forks from.
   fork: Size,
   taken: Set<N>,
@@ -193,8 +194,8 @@ pub fn Alternatives.resume<N, C, E>(
 
   claim if fails and always_answers(steps) { fails :negative_step(_, _) or fails :overflow }
 
-  var allowance = Budget { left: budget }
-  match @search(edit allowance, steps) {
+  var remaining = Budget { left: budget }
+  match @search(edit remaining, steps) {
     :reached(label) => {
       route = @give_route(label)
       :found(route, self)
@@ -245,7 +246,7 @@ fn Alternatives.give_route(edit self, goal: Size) -> Route<N, C> {
   route
 }
 
-// Finds the cost of each group that isn't a candidate yet, and then the chosen group's goal.
+// Finds the cost of each group that isn't waiting yet, and then the chosen group's goal.
 fn Alternatives.search<N, C, E>(
   edit self,
   edit budget: Budget,
@@ -259,7 +260,7 @@ fn Alternatives.search<N, C, E>(
   claim if succeeds {
     match result {
       :reached(label) => @branch is some(chosen) and chosen.has_route_to(label, @goals)
-      :exhausted => @branch is none and @candidates.items().size == 0
+      :exhausted => @branch is none and @waiting.items().size == 0
       :out_of_budget(_) => budget.left == 0
     }
   }
@@ -299,19 +300,19 @@ fn Alternatives.search<N, C, E>(
   }
 }
 
-// Starts to search the cheapest candidate again, if there is one.
+// Starts to search the cheapest waiting group again, if there is one.
 fn Alternatives.choose_cheapest(edit self) {
   proved require @branch is none
   claim @expansions() == (old self).expansions() and identical(@given, old @given)
-  claim if @branch is none { @candidates.items().size == 0 }
+  claim if @branch is none { @waiting.items().size == 0 }
   claim every problem: Problem<N, C> {
     if (old self).is_solving(problem) { @is_solving(problem) }
   }
 
-  proof candidates_are_ranked(@candidates.items())
-  best = @candidates.pop(ranks_before) else return
+  proof waiting_groups_are_ranked(@waiting.items())
+  best = @waiting.pop(ranks_before) else return
   spec chosen = best
-  Candidate { stops, fork, taken, is_exact, expansions, .. } = take best
+  WaitingGroup { stops, fork, taken, is_exact, expansions, .. } = take best
 
   // No route that's left is cheaper than this, so its search kept within the next one's cost.
   @reach = max(@reach, expansions)
@@ -319,7 +320,7 @@ fn Alternatives.choose_cheapest(edit self) {
   proof choosing_keeps_accounts(old self, self, chosen)
 }
 
-// Keeps the group as a candidate, if its search stopped at a label, and moves on.
+// Has the group wait its turn, if its search stopped at a label, and moves on.
 fn Alternatives.finish_group(edit self, last: Size?) {
   proved require @branch is some(searched)
     and searched.has_stopped_at(last, @goals)
@@ -332,12 +333,12 @@ fn Alternatives.finish_group(edit self, last: Size?) {
   edit branch = @branch else panic("a group has just been searched")
   spec searched = branch
   if last is some(label) {
-    candidate = branch.candidate(label, @goals, @candidates_found)
-    proof candidates_are_ranked(@candidates.items() + [candidate])
-    spec found = candidate
-    @candidates.push(candidate, ranks_before)
-    proof candidate_is_kept(@candidates.items(), (old @candidates).items(), found)
-    @candidates_found += 1
+    queued = branch.as_waiting(label, @goals, @groups_queued)
+    proof waiting_groups_are_ranked(@waiting.items() + [queued])
+    spec found = queued
+    @waiting.push(queued, ranks_before)
+    proof waiting_group_is_kept(@waiting.items(), (old @waiting).items(), found)
+    @groups_queued += 1
   } else {
     prove every problem: Problem<N, C> {
       if (old self).is_solving(problem) { searched.has_found_nothing(problem) }
@@ -349,7 +350,7 @@ fn Alternatives.finish_group(edit self, last: Size?) {
   }
 
   @asked = proof_only(@asked + branch.frontier.asked)
-  if not branch.advance() { @branch = none }
+  if not branch.move_fork() { @branch = none }
   prove every problem: Problem<N, C> {
     if (old self).is_solving(problem) {
       searched.is_solving(problem) and (if @branch is some(next) { next.is_solving(problem) })
@@ -357,7 +358,7 @@ fn Alternatives.finish_group(edit self, last: Size?) {
   }
 
   prove every problem: Problem<N, C> {
-    if (old self).is_solving(problem) { are_right(@candidates.items(), problem) }
+    if (old self).is_solving(problem) { are_right(@waiting.items(), problem) }
   }
 
   prove every problem: Problem<N, C> {
@@ -367,8 +368,11 @@ fn Alternatives.finish_group(edit self, last: Size?) {
   }
 }
 
-// Of two candidates that tie, the one that was found first is given first.
-fn ranks_before<N: Key + Copy + Owned, C: Cost>(a: Candidate<N, C>, b: Candidate<N, C>) -> Bool {
+// Of two groups that tie, the one that was found first is given first.
+fn ranks_before<N: Key + Copy + Owned, C: Cost>(
+  a: WaitingGroup<N, C>,
+  b: WaitingGroup<N, C>,
+) -> Bool {
   if not b.cost.is_at_most(a.cost) { return true }
   a.number < b.number and a.cost.is_at_most(b.cost)
 }
@@ -516,14 +520,14 @@ fn allowed_steps<N: Key + Copy + Owned, C: Cost, E>(
   allowed
 }
 
-fn Branch.candidate(self, label: Size, goals: Set<N>, number: Int) -> Candidate<N, C> {
+fn Branch.as_waiting(self, label: Size, goals: Set<N>, number: Int) -> WaitingGroup<N, C> {
   proved require label < @frontier.label_count() and @frontier.is_first(label)
   claim identical(result.group(), @group())
   claim every problem: Problem<N, C> {
     if @is_solving(problem) and problem.goals == goals { result.is_right(problem) }
   }
 
-  candidate = Candidate {
+  queued = WaitingGroup {
     stops: @stops,
     fork: @fork,
     taken: @taken,
@@ -533,12 +537,12 @@ fn Branch.candidate(self, label: Size, goals: Set<N>, number: Int) -> Candidate<
     number,
   }
 
-  proof candidate_is_right(self, label, candidate)
-  candidate
+  proof waiting_group_is_right(self, label, queued)
+  queued
 }
 
 // Moves the fork one step along the route. Returns false if the route has no group left to search.
-fn Branch.advance(edit self) -> Bool {
+fn Branch.move_fork(edit self) -> Bool {
   claim if result { @frontier.asked.size == 0 }
   claim every problem: Problem<N, C> {
     every nodes: List<N> {

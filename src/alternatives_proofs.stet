@@ -13,11 +13,11 @@ internal spec fn Alternatives.is_solving(self, problem: Problem<N, C>) -> Bool {
   problem.is_plain()
     and @goals == problem.goals
     and (if @branch is some(branch) { branch.is_solving(problem) })
-    and are_right(@candidates.items(), problem)
+    and are_right(@waiting.items(), problem)
     and (if @branch is some(branch) and branch.purpose == :chosen {
-      every other in @candidates.items() { problem.has_something_in(branch.group(), other.cost) }
+      every other in @waiting.items() { problem.has_something_in(branch.group(), other.cost) }
     })
-    and is_heap(@candidates.items(), ranks_before)
+    and is_heap(@waiting.items(), ranks_before)
     and (if @has_overflowed { problem.can_overflow() })
     and @accounts_for_paths(problem)
 }
@@ -34,18 +34,18 @@ spec fn Alternatives.accounts_for_paths(self, problem: Problem<N, C>) -> Bool {
   }
 }
 
-// A path's home is a group that's still to be searched, a candidate's group, or the routes given.
+// A path's home is a group that's still to be searched, one that's waiting, or the routes given.
 spec fn Alternatives.homes(self, nodes: [N]) -> Int {
   (if @branch is some(branch) { branch.homes(nodes) } else { 0 })
-    + homes_among(@candidates.items(), nodes)
+    + homes_among(@waiting.items(), nodes)
     + one_if(is_among(nodes, @given))
 }
 
 spec fn homes_among<N: Key + Copy + Owned, C: Cost>(
-  candidates: [Candidate<N, C>],
+  waiting: [WaitingGroup<N, C>],
   nodes: [N],
 ) -> Int {
-  candidates.count(candidate => candidate.group().has(nodes))
+  waiting.count(each => each.group().has(nodes))
 }
 
 spec fn Branch.homes(self, nodes: [N]) -> Int {
@@ -82,11 +82,11 @@ spec fn Branch.has_found_nothing(self, problem: Problem<N, C>) -> Bool {
   }
 }
 
-spec fn Candidate.group(self) -> Group<N, C> {
+spec fn WaitingGroup.group(self) -> Group<N, C> {
   Group { stops: @stops.value, fork: @fork, taken: @taken }
 }
 
-spec fn Candidate.is_right(self, problem: Problem<N, C>) -> Bool {
+spec fn WaitingGroup.is_right(self, problem: Problem<N, C>) -> Bool {
   opaque
   problem.has_group(@group())
     and problem.has_nothing_in(@group(), @cost)
@@ -94,11 +94,11 @@ spec fn Candidate.is_right(self, problem: Problem<N, C>) -> Bool {
 }
 
 spec fn are_right<N: Key + Copy + Owned, C: Cost>(
-  candidates: [Candidate<N, C>],
+  waiting: [WaitingGroup<N, C>],
   problem: Problem<N, C>,
 ) -> Bool {
   opaque
-  every candidate in candidates { candidate.is_right(problem) }
+  every each in waiting { each.is_right(problem) }
 }
 
 spec fn Branch.group(self) -> Group<N, C> {
@@ -125,18 +125,18 @@ spec fn indexes<N: Key + Copy + Owned, C: Cost>(
   }
 }
 
-proof fn candidate_is_right<N: Key + Copy + Owned, C: Cost>(
+proof fn waiting_group_is_right<N: Key + Copy + Owned, C: Cost>(
   branch: Branch<N, C>,
   label: Size,
-  candidate: Candidate<N, C>,
+  queued: WaitingGroup<N, C>,
 ) {
   require branch.frontier.is_first(label), label < branch.frontier.label_count()
-  require identical(candidate.group(), branch.group())
-  require identical(candidate.cost, branch.frontier.cost(label))
+  require identical(queued.group(), branch.group())
+  require identical(queued.cost, branch.frontier.cost(label))
   claim every problem: Problem<N, C> {
     if branch.is_solving(problem)
-        and (if candidate.is_exact { problem.goals.has(branch.frontier.node(label)) }) {
-      candidate.is_right(problem)
+        and (if queued.is_exact { problem.goals.has(branch.frontier.node(label)) }) {
+      queued.is_right(problem)
     }
   } by {
     found = Group {
@@ -252,14 +252,14 @@ proof fn exhausted_group_is_empty<N: Key + Copy + Owned, C: Cost>(
   }
 }
 
-proof fn candidates_are_ranked<N: Key + Copy + Owned, C: Cost>(candidates: [Candidate<N, C>]) {
-  claim if is_lawful<C>() { is_strict_weak_order(candidates, ranks_before) }
+proof fn waiting_groups_are_ranked<N: Key + Copy + Owned, C: Cost>(waiting: [WaitingGroup<N, C>]) {
+  claim if is_lawful<C>() { is_strict_weak_order(waiting, ranks_before) }
 }
 
-proof fn candidate_is_kept<N: Key + Copy + Owned, C: Cost>(
-  more: [Candidate<N, C>],
-  fewer: [Candidate<N, C>],
-  extra: Candidate<N, C>,
+proof fn waiting_group_is_kept<N: Key + Copy + Owned, C: Cost>(
+  more: [WaitingGroup<N, C>],
+  fewer: [WaitingGroup<N, C>],
+  extra: WaitingGroup<N, C>,
 ) {
   require is_permutation(more, fewer + [extra]) or is_permutation(fewer + [extra], more)
   claim every problem: Problem<N, C> {
@@ -289,7 +289,7 @@ proof fn searching_keeps_accounts<N: Key + Copy + Owned, C: Cost>(
   }
 }
 
-// The paths of a group that has been searched move to its candidate, or else are too costly.
+// The paths of a group that has been searched wait with it, or else are too costly.
 proof fn finishing_keeps_accounts<N: Key + Copy + Owned, C: Cost>(
   earlier: Alternatives<N, C>,
   later: Alternatives<N, C>,
@@ -324,38 +324,38 @@ proof fn later_groups_split<N: Key + Copy + Owned, C: Cost>(branch: Branch<N, C>
   }
 }
 
-// The cheapest candidate's paths move to the branch, and no other candidate costs less.
+// The cheapest waiting group's paths move to the branch, and no other that's waiting costs less.
 proof fn choosing_keeps_accounts<N: Key + Copy + Owned, C: Cost>(
   earlier: Alternatives<N, C>,
   later: Alternatives<N, C>,
-  chosen: Candidate<N, C>,
+  chosen: WaitingGroup<N, C>,
 ) {
   require identical(later, Alternatives {
     ..earlier,
     branch: later.branch,
-    candidates: later.candidates,
+    waiting: later.waiting,
     reach: later.reach,
   })
 
-  require is_permutation(later.candidates.items() + [chosen], earlier.candidates.items())
-  require earlier.branch is none, identical(earlier.candidates.items()[0], chosen)
+  require is_permutation(later.waiting.items() + [chosen], earlier.waiting.items())
+  require earlier.branch is none, identical(earlier.waiting.items()[0], chosen)
   claim every problem: Problem<N, C> {
     if earlier.is_solving(problem)
         and later.branch is some(branch)
         and branch.purpose == if chosen.is_exact { :chosen } else { :retry }
         and identical(branch.group(), chosen.group())
         and branch.frontier.is_solving(problem.within(branch.group()))
-        and is_heap(later.candidates.items(), ranks_before) {
+        and is_heap(later.waiting.items(), ranks_before) {
       later.is_solving(problem)
     }
   } by {
-    candidate_is_kept(earlier.candidates.items(), later.candidates.items(), chosen)
-    candidates_are_ranked(earlier.candidates.items())
+    waiting_group_is_kept(earlier.waiting.items(), later.waiting.items(), chosen)
+    waiting_groups_are_ranked(earlier.waiting.items())
     prove chosen.is_right(problem)
 
     // The chosen one was at the top of the heap.
-    prove every other in later.candidates.items() { chosen.cost.is_at_most(other.cost) }
-    prove every other in later.candidates.items() {
+    prove every other in later.waiting.items() { chosen.cost.is_at_most(other.cost) }
+    prove every other in later.waiting.items() {
       if chosen.is_exact { problem.has_something_in(chosen.group(), other.cost) }
     } by {
       something_stays_in(problem, chosen.group(), chosen.cost, other.cost)
@@ -365,7 +365,7 @@ proof fn choosing_keeps_accounts<N: Key + Copy + Owned, C: Cost>(
   }
 }
 
-// Each walk that hasn't been given is in the chosen group, or in a candidate's that costs no less.
+// Each walk that hasn't been given is in the chosen group, or in a waiting one that costs no less.
 proof fn chosen_is_next<N: Key + Copy + Owned, C: Cost>(
   search: Alternatives<N, C>,
   problem: Problem<N, C>,
@@ -379,7 +379,7 @@ proof fn chosen_is_next<N: Key + Copy + Owned, C: Cost>(
   require every nodes: List<N> { found.has(nodes) == chosen.group().has(nodes) }
   claim problem.is_next(search.given, route)
 
-  candidates = search.candidates.items()
+  waiting = search.waiting.items()
   prove chosen.group().has(route.nodes) and search.homes(route.nodes) == 1
   prove not is_among(route.nodes, search.given)
   prove every walk: List<Stop<N, C>> {
@@ -392,13 +392,13 @@ proof fn chosen_is_next<N: Key + Copy + Owned, C: Cost>(
   } by {
     walk_is_path(problem, walk)
     prove search.homes(nodes_of(walk)) == 1
-    if candidates.first_where(candidate => candidate.group().has(nodes_of(walk))) is some(home) {
+    if waiting.first_where(each => each.group().has(nodes_of(walk))) is some(home) {
       prove home.is_right(problem) and problem.has_something_in(chosen.group(), home.cost)
       bounds_are_ordered(problem, chosen.group(), route.cost, home.cost)
       walk_is_above(problem, home.group(), home.cost, Way { stops: walk })
     } else {
-      // No candidate has it, so the chosen group does.
-      prove homes_among(candidates, nodes_of(walk)) == 0
+      // No waiting group has it, so the chosen group does.
+      prove homes_among(waiting, nodes_of(walk)) == 0
       walk_is_above(problem, chosen.group(), route.cost, Way { stops: walk })
     }
   }
@@ -450,8 +450,7 @@ proof fn giving_keeps_accounts<N: Key + Copy + Owned, C: Cost>(
   require earlier.accounts_for_paths(problem),
     identical(earlier.branch, chosen),
     chosen.purpose == :chosen
-  require later.has_overflowed == earlier.has_overflowed,
-    identical(later.candidates, earlier.candidates)
+  require later.has_overflowed == earlier.has_overflowed, identical(later.waiting, earlier.waiting)
   require identical(later.given, earlier.given + [route]), not is_among(route.nodes, earlier.given)
   require every nodes: List<N> {
     if problem.has_direct_path(nodes) {
@@ -465,7 +464,7 @@ proof fn giving_keeps_accounts<N: Key + Copy + Owned, C: Cost>(
 }
 
 proof fn nothing_is_left<N: Key + Copy + Owned, C: Cost>(search: Alternatives<N, C>) {
-  require search.branch is none, search.candidates.items().size == 0
+  require search.branch is none, search.waiting.items().size == 0
   claim every problem: Problem<N, C> {
     if search.is_solving(problem) {
       if search.has_overflowed {

@@ -118,8 +118,8 @@ pub fn Bidirectional.resume<N, C, E>(
     }
   }
 
-  var allowance = Budget { left: budget }
-  if not @search(edit allowance, outgoing, incoming) { return :paused(self) }
+  var remaining = Budget { left: budget }
+  if not @search(edit remaining, outgoing, incoming) { return :paused(self) }
 
   // The claims above would allow a call that ignored its budget, and never paused.
   prove if budget is some(limit) { @expansions() <= (old self).expansions() + limit }

@@ -197,8 +197,8 @@ pub fn AStar.resume<N, C, E>(
   }
 
   proof goals_change_no_step(steps, estimate)
-  var allowance = Budget { left: budget }
-  progress = @frontier.search(@goals, edit @known, edit allowance, steps, estimate)
+  var remaining = Budget { left: budget }
+  progress = @frontier.search(@goals, edit @known, edit remaining, steps, estimate)
 
   // The claims above would allow a call that ignored its budget, and never paused.
   prove if budget is some(limit) { @expansions() <= (old self).expansions() + limit }

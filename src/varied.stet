@@ -118,9 +118,9 @@ pub fn Varied.resume<N, C, E>(
     }
   }
 
-  var allowance = Budget { left: budget }
+  var remaining = Budget { left: budget }
   while @turn is some(side) {
-    invariant allowance.has_spent(Budget { left: budget }, @expansions() - (old self).expansions())
+    invariant remaining.has_spent(Budget { left: budget }, @expansions() - (old self).expansions())
     invariant if (old self).is_set_by(old @count, limits) { @is_set_by(old @count, limits) }
     invariant every problem: Problem<N, C> {
       if (old self).is_solving(problem)
@@ -136,7 +136,7 @@ pub fn Varied.resume<N, C, E>(
       }
     }
 
-    if not allowance.spend() { return :paused(self) }
+    if not remaining.spend() { return :paused(self) }
     @take_turn(side, outgoing, incoming, limits)
   }
 
