@@ -62,6 +62,19 @@ type Purpose =
   // No other group is cheaper, so this one's route is the next to give.
   | chosen
 
+// Why the search of a group stopped.
+type Halt =
+  // It's the chosen group, and this label is the goal of its route.
+  | chosen_route(Size)
+  // It's ready to wait, at the cost of a label that's a goal's or where it was cut short. With no
+  // label, it has no route.
+  | finished(Size?)
+  // The caller's budget ran out.
+  | paused
+
+// How a call ends. A route comes as its goal's label, in the chosen group's search.
+type Next = route(Size) | no_route | paused
+
 // Returns the `count` cheapest loop-free routes, cheapest first, or all of them if there are fewer.
 pub fn cheapest_routes<N: Key + Copy + Owned, C: Cost, E>(
   start: N,
@@ -196,16 +209,16 @@ pub fn Alternatives.resume<N, C, E>(
 
   var remaining = Budget { left: budget }
   match @search(edit remaining, steps) {
-    :reached(label) => {
+    :route(label) => {
       route = @give_route(label)
       :found(route, self)
     }
-    :exhausted => {
+    :no_route => {
       proof nothing_is_left(self)
       if @has_overflowed { fail SearchError<N>.overflow }
       :no_route
     }
-    :out_of_budget(_) => :paused(self)
+    :paused => :paused(self)
   }
 }
 
@@ -251,7 +264,7 @@ fn Alternatives.search<N, C, E>(
   edit self,
   edit budget: Budget,
   steps: fn(N) -> List<Step<N, C>> fails E,
-) -> Progress fails E | SearchError<N> {
+) -> Next fails E | SearchError<N> {
   claim if old budget.left is some(limit) { @expansions() <= (old self).expansions() + limit }
   claim if succeeds {
     budget.has_spent(old budget, @expansions() - (old self).expansions())
@@ -259,9 +272,9 @@ fn Alternatives.search<N, C, E>(
 
   claim if succeeds {
     match result {
-      :reached(label) => @branch is some(chosen) and chosen.has_route_to(label, @goals)
-      :exhausted => @branch is none and @waiting.items().size == 0
-      :out_of_budget(_) => budget.left == 0
+      :route(label) => @branch is some(chosen) and chosen.has_route_to(label, @goals)
+      :no_route => @branch is none and @waiting.items().size == 0
+      :paused => budget.left == 0
     }
   }
 
@@ -284,18 +297,13 @@ fn Alternatives.search<N, C, E>(
 
     if @branch is none { @choose_cheapest() }
     spec earlier = self
-    edit branch = @branch else return :exhausted
-    var part = budget.lend(branch.allowance(@reach))
-    progress = branch.search(@goals, edit part, steps)
-    budget.take_back(part)
-    is_chosen = branch.purpose == :chosen
-    is_cut_short = branch.allowance(@reach) == 0
+    edit branch = @branch else return :no_route
+    halt = branch.search_within_allowance(@goals, @reach, edit budget, steps)
     proof searching_keeps_accounts(earlier, self)
-    match progress {
-      :reached(label) if not is_chosen => @finish_group(label)
-      :out_of_budget(label) if is_cut_short => @finish_group(label)
-      :exhausted => @finish_group(none)
-      :reached(_) | :out_of_budget(_) => return progress
+    match halt {
+      :chosen_route(goal) => return :route(goal)
+      :finished(last) => @finish_group(last)
+      :paused => return :paused
     }
   }
 }
@@ -406,6 +414,24 @@ fn Branch.new(
 // have twice the reach, so a group that's retried gets at least twice as far as it did before.
 fn Branch.allowance(self, reach: Size) -> Size? {
   if @purpose == :chosen { none } else { Size(2 * reach - @frontier.expansions) }
+}
+
+// Searches until the group's allowance or the caller's budget runs out, and says which.
+fn Branch.search_within_allowance<N, C, E>(
+  edit self,
+  goals: Set<N>,
+  reach: Size,
+  edit budget: Budget,
+  steps: fn(N) -> List<Step<N, C>> fails E,
+) -> Halt fails E | SearchError<N> {
+  var part = budget.lend(@allowance(reach))
+  progress = @search(goals, edit part, steps)
+  budget.take_back(part)
+  match progress {
+    :reached(goal) => if @purpose == :chosen { :chosen_route(goal) } else { :finished(goal) }
+    :exhausted => :finished(none)
+    :out_of_budget(next) => if @allowance(reach) == 0 { :finished(next) } else { :paused }
+  }
 }
 
 // Searches the graph without the nodes that lead to the fork, or the steps already taken from it.
