@@ -3,17 +3,11 @@
 
 pub module
 
-part src/costs
-part src/one_way
-part src/one_way_proofs
-part src/bidirectional
-part src/bidirectional_proofs
-part src/bidirectional_course_proofs
-part src/alternatives
-part src/alternatives_proofs
-part src/varied
-part src/varied_proofs
-part src/varied_course_proofs
+part src/costs, src/one_way, src/bidirectional, src/alternatives, src/varied
+part src/proofs/one_way/answer, src/proofs/one_way/pausing
+part src/proofs/bidirectional/answer, src/proofs/bidirectional/pausing
+part src/proofs/alternatives/answer
+part src/proofs/varied/answer, src/proofs/varied/pausing
 
 import ./src/budget { Budget }
 import ./src/frontier {

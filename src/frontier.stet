@@ -1,7 +1,8 @@
 // The part of a graph that a search has explored, and the queue of what to explore next.
 
 part estimates, new_goals, pruning
-part frontier_proofs, meeting_proofs, course_proofs, new_goals_proofs, pruning_proofs
+part proofs/frontier/answer, proofs/frontier/pausing, proofs/frontier/pruning
+part proofs/new_goals/nearest, proofs/bidirectional/meetings
 
 import ../wayfinder { Cost, Route, SearchError, Step, is_closed }
 import ./budget { Budget }

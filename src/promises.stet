@@ -1,6 +1,6 @@
 // The words that the searches' claims are written in. None of this is ever built.
 
-part walk_proofs, group_proofs
+part proofs/walks, proofs/alternatives/groups
 
 import ../wayfinder { Cost, Limits, Outcome, Route, Step }
 import ./frontier { Direction, Stop }

@@ -1,6 +1,6 @@
 // Chooses varied routes from a part of a graph that has been explored from both ends.
 
-part survey_proofs, overlap_proofs
+part proofs/varied/choices, proofs/varied/overlap
 
 import ../wayfinder { Cost, Limits, Route, Step }
 import ./frontier { Direction, Frontier, bridge_is_real }

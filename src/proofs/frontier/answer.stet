@@ -1,4 +1,4 @@
-// What stays true of a search, and why that makes its answer right.
+// What stays true of a frontier, and why that makes its answer right.
 
 part of frontier
 

@@ -1,4 +1,4 @@
-// What stays true of a bidirectional search. meeting_proofs.stet has why that makes it right.
+// What stays true of a bidirectional search. meetings.stet has why that makes it right.
 
 part of wayfinder
 

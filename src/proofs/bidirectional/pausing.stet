@@ -1,5 +1,5 @@
-// Why pausing a bidirectional search changes nothing, by the argument in course_proofs.stet. Only
-// proofs call the functions here.
+// Why pausing a bidirectional search changes nothing, by the argument in frontier/pausing.stet.
+// Only proofs call the functions here.
 
 part of wayfinder
 

@@ -1,4 +1,4 @@
-// What stays true of a search for varied routes. survey_proofs.stet has why its choices are right.
+// What stays true of a search for varied routes. choices.stet has why its choices are right.
 
 part of wayfinder
 
