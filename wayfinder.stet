@@ -5,6 +5,7 @@ pub module
 
 part src/costs, src/one_way, src/bidirectional, src/alternatives, src/varied
 part src/proofs/one_way/answer, src/proofs/one_way/pausing
+part src/proofs/new_goals/answer
 part src/proofs/bidirectional/answer, src/proofs/bidirectional/pausing
 part src/proofs/alternatives/answer
 part src/proofs/varied/answer, src/proofs/varied/pausing

@@ -1,6 +1,6 @@
 // The words that the searches' claims are written in. None of this is ever built.
 
-part proofs/walks, proofs/alternatives/groups
+part proofs/walks, proofs/new_goals/problems, proofs/alternatives/groups
 
 import ../wayfinder { Cost, Limits, Outcome, Route, Step }
 import ./frontier { Direction, Stop }
@@ -28,8 +28,6 @@ pub spec fn Problem.is_whole(self) -> Bool {
 pub spec fn Problem.reversed(self) -> Problem<N, C> {
   Problem { ..self, steps: @incoming, incoming: @steps, direction: :backward }
 }
-
-pub spec fn Problem.without_goals(self) -> Problem<N, C> { Problem { ..self, goals: Set() } }
 
 // Whether two problems differ only in their goals and estimates.
 pub spec fn Problem.is_like(self, other: Problem<N, C>) -> Bool {
@@ -101,20 +99,6 @@ pub spec fn Problem.has_estimates<N, C, E>(self, estimate: fn(N) -> C fails E) -
   every node: N {
     if estimate(node) returns guess { identical(guess, @estimates.get(node) else C.zero()) }
   }
-}
-
-// Whether a frontier that's solving this problem may search for these goals, by these functions. If
-// it may have expanded one of them, its problem has no goals.
-pub spec fn Problem.suits<N, C, E>(
-  self,
-  goals: Set<N>,
-  steps: fn(N) -> List<Step<N, C>> fails E,
-  estimate: fn(N) -> C fails E,
-) -> Bool {
-  @direction == :forward
-    and (@goals == goals or @goals.is_empty())
-    and @has_steps(steps)
-    and @has_estimates(estimate)
 }
 
 pub spec fn Problem.has_no_estimates(self) -> Bool {

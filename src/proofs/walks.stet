@@ -230,25 +230,3 @@ pub proof fn rest_adds_up<N: Key + Copy + Owned, C: Cost>(
     sums_rise(problem.rest_of(way, at + 1), step.cost)
   }
 }
-
-// A problem without its goals has the same steps and estimates.
-pub proof fn goals_change_no_step<N: Key + Copy + Owned, C: Cost, E>(
-  steps: fn(N) -> List<Step<N, C>> fails E,
-  estimate: fn(N) -> C fails E,
-) {
-  claim every problem: Problem<N, C> {
-    if problem.is_whole() and problem.has_steps(steps) and problem.has_estimates(estimate) {
-      problem.without_goals().has_steps(steps) and problem.without_goals().has_estimates(estimate)
-    }
-  }
-
-  claim every problem: Problem<N, C> {
-    every from: N {
-      every to: N {
-        if problem.is_whole() and problem.without_goals().allows_negative_step(from, to) {
-          problem.allows_negative_step(from, to)
-        }
-      }
-    }
-  }
-}

@@ -70,25 +70,6 @@ proof fn overflow_stays_among<N: Key + Copy + Owned, C: Cost>(
   claim if overflows_among(problem, reached) { overflows_among(problem, more) }
 }
 
-// It still does for other estimates, or for other goals if the new ones haven't been reached.
-proof fn overflow_outlasts_goals<N: Key + Copy + Owned, C: Cost>(
-  problem: Problem<N, C>,
-  later: Problem<N, C>,
-  reached: Map<N, Size>,
-) {
-  require later.is_like(problem)
-  require later.goals == problem.goals
-    or problem.direction == :forward
-      and every goal in later.goals { problem.goals.has(goal) or not reached.has(goal) }
-  claim if overflows_among(problem, reached) { overflows_among(later, reached) }
-
-  prove every way: Way<N, C> {
-    if problem.overflows_after(way.stops) and (every stop in way.stops { reached.has(stop.node) }) {
-      later.overflows_after(way.stops)
-    }
-  }
-}
-
 proof fn expansion_explains_overflow<N: Key + Copy + Owned, C: Cost>(
   earlier: Frontier<N, C>,
   later: Frontier<N, C>,

@@ -24,6 +24,26 @@ pub spec fn Frontier.has_nothing_before(self, label: Size) -> Bool {
   every entry in @queue.items() { is_no_more<C>(@labels[label].cost, entry.bound) }
 }
 
+// An overflow is still real for other estimates, or for other goals if the new ones haven't been
+// reached.
+proof fn overflow_outlasts_goals<N: Key + Copy + Owned, C: Cost>(
+  problem: Problem<N, C>,
+  later: Problem<N, C>,
+  reached: Map<N, Size>,
+) {
+  require later.is_like(problem)
+  require later.goals == problem.goals
+    or problem.direction == :forward
+      and every goal in later.goals { problem.goals.has(goal) or not reached.has(goal) }
+  claim if overflows_among(problem, reached) { overflows_among(later, reached) }
+
+  prove every way: Way<N, C> {
+    if problem.overflows_after(way.stops) and (every stop in way.stops { reached.has(stop.node) }) {
+      later.overflows_after(way.stops)
+    }
+  }
+}
+
 // Any goal may be dropped, and any node that hasn't been reached may become one.
 pub proof fn goals_may_change<N: Key + Copy + Owned, C: Cost>(
   frontier: Frontier<N, C>,
