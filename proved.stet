@@ -1,7 +1,12 @@
-// This file is only here for its proofs. A generic function is proved for the types and functions
-// that it's given, so these call each search on an arbitrary graph.
+// What's proved of the calls when they're put together, in the words of src/promises.stet. Nothing
+// calls this file, which is for a reader and the prover. A generic function is proved for the types
+// and functions that it's given, so these call each search on an arbitrary graph.
 
-import ./src/promises { Ending, ListEnding, Problem, is_associative, is_lawful, ranking_grows }
+import ./src/frontier { Stop }
+import ./src/promises {
+  Ending, ListEnding, Problem, allows_after, allows_selection, is_associative, is_lawful,
+  ranking_grows, totals_rise,
+}
 import ./wayfinder {
   AStar, Bidirectional, Cost, Dijkstra, Limits, Outcome, Ranking, Route, SearchError, Step, Varied,
   is_closed,
@@ -58,6 +63,20 @@ pub fn search_in_stages(
     }
 
     stage += 1
+  }
+}
+
+// Dijkstra's search has no estimates, and that counts as never overshooting. So the other
+// conditions are enough to make its route the cheapest.
+pub proof fn zero_is_a_fair_estimate<N: Key + Copy + Owned, C: Cost>(problem: Problem<N, C>) {
+  require is_lawful<C>(), not problem.has_negative_step(), problem.has_no_estimates()
+  require problem.direction == :forward
+  claim problem.has_fair_estimates()
+
+  prove every rest: List<Stop<N, C>> {
+    if problem.has_chain(rest) { rest[0].cost.is_at_most(rest[rest.size - 1].cost) }
+  } by {
+    totals_rise(problem, rest, 0, rest.size - 1)
   }
 }
 
@@ -210,7 +229,7 @@ pub fn rank_in_stages(
   var ranking = wayfinder.alternatives(start, goals, n => graph.steps_of(n), 0)
   var routes = List<Route<Int, Int>>(), stage: Size = 0
   loop {
-    invariant problem.has_ranking(routes) and wayfinder.allows_after(problem, routes, ranking)
+    invariant problem.has_ranking(routes) and allows_after(problem, routes, ranking)
 
     search = match take ranking {
       :found(route, rest) => {
@@ -225,6 +244,18 @@ pub fn rank_in_stages(
     ranking = search.resume(n => graph.steps_of(n), budgets.get(stage))
     stage += 1
   }
+}
+
+// What a ranking means to someone who reads down it: no route comes twice, or before a cheaper one.
+pub proof fn ranking_is_in_order<N: Key + Copy + Owned, C: Cost>(
+  problem: Problem<N, C>,
+  routes: [Route<N, C>],
+  earlier: Int,
+  later: Int,
+) {
+  require problem.has_ranking(routes), 0 <= earlier < later < routes.size
+  claim routes[earlier].nodes != routes[later].nodes
+  claim if not problem.has_negative_step() { routes[earlier].cost.is_at_most(routes[later].cost) }
 }
 
 // However the search is paused, varied routes are real, the first is the cheapest, and the rest
@@ -272,9 +303,7 @@ pub fn vary_in_stages(
   )
   var stage: Size = 0
   loop {
-    invariant if is_one_graph {
-      wayfinder.allows_selection(problem, count, _ => limits, selection)
-    }
+    invariant if is_one_graph { allows_selection(problem, count, _ => limits, selection) }
 
     match take selection {
       :found(routes) => return routes

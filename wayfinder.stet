@@ -21,11 +21,11 @@ import ./src/frontier {
   way_is_direct, way_is_real,
 }
 import ./src/promises {
-  Ending, Group, ListEnding, Problem, Way, always_answers, begins_with, bounds_are_ordered,
-  failures_leave_fork, goals_change_no_step, has_no_repeats, is_among, is_lawful, is_no_more,
-  is_route_along, no_path_back_is_no_path, no_walk_overshoots, nodes_of, path_stays_within,
-  paths_end_together, ranking_grows, something_stays_in, steps_back_are_listed, walk_is_above,
-  walk_is_path, walk_stays_within, way_leaves_fork,
+  Ending, Group, ListEnding, Problem, Way, allows_after, allows_selection, always_answers,
+  begins_with, bounds_are_ordered, failures_leave_fork, goals_change_no_step, has_no_repeats,
+  is_among, is_lawful, is_no_more, is_route_along, no_path_back_is_no_path, no_walk_overshoots,
+  nodes_of, path_stays_within, paths_end_together, ranking_grows, something_stays_in,
+  steps_back_are_listed, walk_is_above, walk_is_path, walk_stays_within, way_leaves_fork,
 }
 import ./src/survey { Survey }
 

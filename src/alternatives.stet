@@ -168,21 +168,6 @@ fn Alternatives.new(start: N, goals: [N]) -> Alternatives<N, C> {
   Alternatives { goals: Set.of(goals), branch }
 }
 
-// The promise about a call that returns, after these routes have been given.
-internal spec fn allows_after<N: Key + Copy + Owned, C: Cost>(
-  problem: Problem<N, C>,
-  given: [Route<N, C>],
-  ranking: Ranking<N, C>,
-) -> Bool {
-  match ranking {
-    :found(route, rest) => problem.is_next(given, route)
-      and rest.is_solving(problem)
-      and identical(rest.routes_given(), given + [route])
-    :no_route => problem.has_no_path_but(given)
-    :paused(search) => search.is_solving(problem) and identical(search.routes_given(), given)
-  }
-}
-
 // Looks for the next route, with a new budget. `steps` has to describe the same graph as before.
 pub fn Alternatives.resume<N, C, E>(
   take self,

@@ -1,8 +1,8 @@
 // The words that the searches' claims are written in. None of this is ever built.
 
-part proofs/walks, proofs/new_goals/problems, proofs/alternatives/groups
+part proofs/walks, proofs/new_goals/problems, proofs/alternatives/groups, proofs/varied/steps
 
-import ../wayfinder { Cost, Limits, Outcome, Route, Step }
+import ../wayfinder { Cost, Limits, Outcome, Ranking, Route, Selection, Step }
 import ./frontier { Direction, Stop }
 
 // Everything that a search is about, as data. The claims are for every problem that the caller's
@@ -151,19 +151,6 @@ pub spec fn nodes_of<N: Key + Copy + Owned, C: Cost>(stops: [Stop<N, C>]) -> [N]
   stops.map(stop => copy stop.node)
 }
 
-// Whether a chain takes the cheapest step between each two of its nodes.
-pub spec fn Problem.is_thrifty(self, chain: [Stop<N, C>]) -> Bool {
-  every i in 1..chain.size { @has_no_cheaper_step(chain[i - 1], chain[i]) }
-}
-
-pub spec fn Problem.has_no_cheaper_step(self, from: Stop<N, C>, to: Stop<N, C>) -> Bool {
-  every step in @steps_from(from.node) {
-    if step.node == to.node {
-      is_no_more(to.cost, extended(@direction, from.cost, step.cost))
-    }
-  }
-}
-
 // Whether no node comes twice, and none but the last is a goal.
 pub spec fn Problem.is_direct(self, nodes: [N]) -> Bool {
   (every i in 0..nodes.size - 1 { not @is_target(nodes[i]) }) and has_no_repeats(nodes)
@@ -275,6 +262,21 @@ pub type Ending<N, C> = found(Route<N, C>) | no_route | overflow | failed
 // The same, of a search for varied routes.
 pub type ListEnding<N, C> = found(List<Route<N, C>>) | no_route | overflow | failed
 
+// The promise about a call for an alternative that returns, after these routes have been given.
+pub spec fn allows_after<N: Key + Copy + Owned, C: Cost>(
+  problem: Problem<N, C>,
+  given: [Route<N, C>],
+  ranking: Ranking<N, C>,
+) -> Bool {
+  match ranking {
+    :found(route, rest) => problem.is_next(given, route)
+      and rest.is_solving(problem)
+      and identical(rest.routes_given(), given + [route])
+    :no_route => problem.has_no_path_but(given)
+    :paused(search) => search.is_solving(problem) and identical(search.routes_given(), given)
+  }
+}
+
 // The promise about a list of alternatives.
 pub spec fn Problem.has_ranking(self, routes: [Route<N, C>]) -> Bool {
   every i in 0..routes.size { @is_next(routes[..i], routes[i]) }
@@ -319,6 +321,23 @@ pub spec fn Problem.allows_overflow_after(self, given: [Route<N, C>]) -> Bool {
     if not @has_negative_step() and @has_walk(walk) and @is_direct(nodes_of(walk)) {
       is_among(nodes_of(walk), given)
     }
+  }
+}
+
+// The promise about a search for varied routes that returns.
+pub spec fn allows_selection<N: Key + Copy + Owned, C: Cost, E>(
+  problem: Problem<N, C>,
+  count: Size,
+  limits: fn(C) -> Limits<C> fails E,
+  selection: Selection<N, C>,
+) -> Bool {
+  match selection {
+    :found(routes) => problem.has_cheapest_first(routes, count)
+      and (if routes.size > 1 {
+        limits(routes[0].cost) returns given and problem.has_variety(routes, given)
+      })
+    :no_route => problem.has_no_path()
+    :paused(search) => search.is_solving(problem) and search.is_set_by(count, limits)
   }
 }
 
@@ -389,31 +408,6 @@ pub spec fn cheapest_to<N: Key + Copy + Owned, C: Cost>(node: N, steps: [Step<N,
 
 // Adds two sums, either of which may not have fit.
 pub spec fn sum_of<C: Cost>(first: C?, second: C?) -> C? { (try first).plus(try second) }
-
-// Whether a step that isn't negative leads from one node to another at this cost.
-pub spec fn Problem.lists(self, from: N, to: N, cost: C) -> Bool {
-  opaque
-  C.zero().is_at_most(cost)
-    and any step in @steps_from(from) { step.node == to and identical(step.cost, cost) }
-}
-
-// The same, of each of some steps out of a node, or going backward, into it.
-pub spec fn Problem.lists_each(self, side: Direction, node: N, steps: [Step<N, C>]) -> Bool {
-  opaque
-  every step in steps {
-    if side == :forward {
-      @lists(node, step.node, step.cost)
-    } else {
-      @lists(step.node, node, step.cost)
-    }
-  }
-}
-
-pub spec fn Problem.has_all_of(self, steps: Map<(N, N), C>) -> Bool {
-  every pair: (N, N) {
-    if steps.get(pair) is some(cost) { @lists(pair.0, pair.1, cost) }
-  }
-}
 
 // The promise about `:negative_step`. The step is negative, and the search has a way to it.
 pub spec fn Problem.allows_negative_step(self, from: N, to: N) -> Bool {

@@ -68,6 +68,19 @@ pub proof fn totals_rise<N: Key + Copy + Owned, C: Cost>(
   if from < to { totals_rise(problem, chain, from, to - 1) }
 }
 
+// Whether a chain takes the cheapest step between each two of its nodes.
+pub spec fn Problem.is_thrifty(self, chain: [Stop<N, C>]) -> Bool {
+  every i in 1..chain.size { @has_no_cheaper_step(chain[i - 1], chain[i]) }
+}
+
+pub spec fn Problem.has_no_cheaper_step(self, from: Stop<N, C>, to: Stop<N, C>) -> Bool {
+  every step in @steps_from(from.node) {
+    if step.node == to.node {
+      is_no_more(to.cost, extended(@direction, from.cost, step.cost))
+    }
+  }
+}
+
 // A step that leads from one stop to another, if there is one.
 pub spec fn Problem.step_between(self, from: Stop<N, C>, to: Stop<N, C>) -> Step<N, C> {
   claim if @has_step(from.node, from.cost, to.node, to.cost) {
@@ -137,19 +150,6 @@ pub proof fn no_walk_overshoots<N: Key + Copy + Owned, C: Cost>(problem: Problem
   }
 }
 
-// Dijkstra's search has no estimates, so only the other conditions matter to it.
-pub proof fn zero_is_a_fair_estimate<N: Key + Copy + Owned, C: Cost>(problem: Problem<N, C>) {
-  require is_lawful<C>(), not problem.has_negative_step(), problem.has_no_estimates()
-  require problem.direction == :forward
-  claim problem.has_fair_estimates()
-
-  prove every rest: List<Stop<N, C>> {
-    if problem.has_chain(rest) { rest[0].cost.is_at_most(rest[rest.size - 1].cost) }
-  } by {
-    totals_rise(problem, rest, 0, rest.size - 1)
-  }
-}
-
 pub proof fn step_is_mirrored<N: Key + Copy + Owned, C: Cost>(
   problem: Problem<N, C>,
   from: N,
@@ -173,15 +173,6 @@ pub proof fn step_back_is_mirrored<N: Key + Copy + Owned, C: Cost>(
   require identical(so_far.plus(step.cost), sum)
   require any each in problem.reversed().steps_from(to) { identical(each, step) }
   claim problem.has_step(step.node, so_far, to, sum)
-}
-
-pub proof fn steps_back_are_listed<N: Key + Copy + Owned, C: Cost>(node: N, steps: [Step<N, C>]) {
-  require every step in steps { C.zero().is_at_most(step.cost) }
-  claim every problem: Problem<N, C> {
-    if problem.is_two_way() and identical(steps, problem.reversed().steps_from(node)) {
-      problem.lists_each(:backward, node, steps)
-    }
-  }
 }
 
 // A path can be followed backward, by the steps into each of its nodes.

@@ -320,15 +320,3 @@ pub proof fn ranking_grows<N: Key + Copy + Owned, C: Cost>(
     }
   }
 }
-
-// What a ranking means to someone who reads down it: no route comes twice, or before a cheaper one.
-pub proof fn ranking_is_in_order<N: Key + Copy + Owned, C: Cost>(
-  problem: Problem<N, C>,
-  routes: [Route<N, C>],
-  earlier: Int,
-  later: Int,
-) {
-  require problem.has_ranking(routes), 0 <= earlier < later < routes.size
-  claim routes[earlier].nodes != routes[later].nodes
-  claim if not problem.has_negative_step() { routes[earlier].cost.is_at_most(routes[later].cost) }
-}

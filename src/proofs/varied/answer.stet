@@ -41,20 +41,3 @@ spec fn Varied.may_take(self, turn: Direction?, problem: Problem<N, C>) -> Bool 
     none => @count == 0 or @brief is not none or @sides.has_settled()
   }
 }
-
-// The promise about a search that returns.
-internal spec fn allows_selection<N: Key + Copy + Owned, C: Cost, E>(
-  problem: Problem<N, C>,
-  count: Size,
-  limits: fn(C) -> Limits<C> fails E,
-  selection: Selection<N, C>,
-) -> Bool {
-  match selection {
-    :found(routes) => problem.has_cheapest_first(routes, count)
-      and (if routes.size > 1 {
-        limits(routes[0].cost) returns given and problem.has_variety(routes, given)
-      })
-    :no_route => problem.has_no_path()
-    :paused(search) => search.is_solving(problem) and search.is_set_by(count, limits)
-  }
-}
