@@ -1,7 +1,8 @@
 # wayfinder
-Finds the cheapest route from a start to any of several goals, in a graph that is discovered as the search goes. It has Dijkstra's search, A* and bidirectional search, ranks alternative routes by Yen's algorithm, and offers varied routes that really differ. Any of them can pause and resume, and Dijkstra's search and A* can change their goals while they're paused.
+This package finds the cheapest route from a start to any of several goals, in a graph that is discovered as the search goes. You bring the nodes, the costs and a function that lists the steps out of a node. A game can spread a search across its frames, and a journey planner can offer several itineraries.
 
-Add it to your program with `stet add PATH/TO/wayfinder local/wayfinder`.
+## Finding a route
+Add the package to your program with `stet add PATH/TO/wayfinder local/wayfinder`.
 
 ```stet
 import local/wayfinder { Step }
@@ -13,53 +14,45 @@ fn moves(number: Int) -> List<Step<Int, Int>> {
 
 fn main() {
   if wayfinder.dijkstra(1, [11, 40], moves) is :found(route) {
-    Console.print("{route.nodes} costs {route.cost}")  // [1, 2, 4, 5, 10, 11] costs 7
+    Console.print("The cheapest is {route.nodes}, at {route.cost}.")
   }
-
-  // The same search, three expansions at a time.
-  var outcome = wayfinder.dijkstra(1, [11, 40], moves, budget: 3)
-  while outcome is :paused(search) { outcome = search.resume(moves, budget: 3) }
 
   for route in wayfinder.cheapest_routes(1, [11, 40], moves, count: 3) {
     Console.print("{route.nodes} costs {route.cost}")
   }
 }
 ```
+```text
+The cheapest is [1, 2, 4, 5, 10, 11], at 7.
+[1, 2, 4, 5, 10, 11] costs 7
+[1, 2, 3, 4, 5, 10, 11] costs 7
+[1, 2, 4, 8, 9, 10, 11] costs 8
+```
 
-demo/game.stet spreads A* across a game's frames, and demo/journeys.stet offers itineraries, with a cost type of its own.
+A route's `nodes` lead from the start to the first goal that it reaches. The first three of these calls return `:found(route)`, `:no_route` or `:paused(search)`.
 
-## The calls
-| Call | What it returns |
+| Call | What it's for |
 |-|-|
-| `dijkstra(start, goals, steps)` | `:found(route)`, `:no_route` or `:paused(search)` |
-| `a_star(start, goals, steps, estimate)` | The same. `estimate` guesses the cost from a node to the nearest goal, and mustn't overshoot. It needn't be consistent, but then nodes may be reopened, exponentially often at worst. It's asked about a node once at most, until the goals change. |
-| `bidirectional(start, goals, outgoing, incoming)` | The same. `incoming` lists the steps into a node, each with the node that it comes from. |
-| `alternatives(start, goals, steps)` | `:found(route, search)`, `:no_route` or `:paused(search)`. Resume the search for the next cheapest loop-free route. |
-| `cheapest_routes(start, goals, steps, count)` | A list of the first `count` alternatives. |
-| `varied_routes(start, goals, outgoing, incoming, count, limits)` | `:found(routes)`, `:no_route` or `:paused(search)`. See Varied routes, below. |
+| `dijkstra(start, goals, steps)` | It finds the cheapest route. |
+| `a_star(start, goals, steps, estimate)` | It's guided by your estimate of the cost from a node to the nearest goal, which mustn't overshoot. |
+| `bidirectional(start, goals, outgoing, incoming)` | It searches from both ends. `incoming` lists the same steps as `outgoing`, but into a node, each with the node that it comes from. |
+| `cheapest_routes(start, goals, steps, count)` | It lists the `count` cheapest loop-free routes, by Yen's algorithm. These are called alternatives. |
+| `alternatives(start, goals, steps)` | It gives those one at a time, as `:found(route, search)`. Resume the search for the next. |
+| `varied_routes(start, goals, outgoing, incoming, count, limits)` | It gives routes that really differ, as `:found(routes)`. |
 
-A route has its `nodes`, from the start to the first goal that it reaches, and its `cost`. Each alternative after the first takes about one search for each node of the route before it, and memory in proportion to that route. You get it so long as only finitely many nodes are within its cost of the start. None of its searches expands more than twice that many, however large the rest of the graph is, and one that's cut short may be tried again. So alternatives are quick nearby, but slow across a large map: three routes between opposite corners of a 300 by 300 grid take 10 to 20 seconds, and 63 million expansions.
+demo/ has a game, and a journey planner with a cost type of its own.
 
-**Memory.** A search for one route takes memory in proportion to the nodes that it reaches and the longest list of steps, however many steps it sees in all. A* takes a little more each time that it reopens a node. But `varied_routes` keeps the steps that it sees, even with a count of 1, so a dense graph can take it gigabytes.
+## Nodes and costs
+A node can be of any type that can be a Map's key, such as an integer, a Text, or a tuple, record or variant of those.
 
-**Nodes** are of any type that can be a Map's key, such as an integer, a Text, or a tuple, record or variant of those.
+A cost can be an Int, u32, u64, F32, F64 or Duration. For anything else, give a type of your own the trait `Cost`, with `zero`, `plus` and `is_at_most`. A number such as i32 or Size needs a `distinct` type. Costs have to keep these **laws**: any two can be ranked, adding zero changes nothing, and addition is associative, preserves order and never panics. It needn't be commutative. Floats round, so their routes are only right to within rounding.
 
-**Costs** are Int, u32, u64, F32, F64 or Duration, or a type of your own that meets the trait `Cost`, with `zero`, `plus` and `is_at_most`. For another number, such as i32 or Size, declare a `distinct` type and give it those. Addition has to be associative and preserve order, and adding zero has to change nothing, but addition needn't be commutative. Floats round, so with those a route is only the cheapest to within that rounding.
+To close a step, leave it out or give it a cost of `F64.infinity()` or `F32.infinity()`, which every call treats alike. An integer's largest value closes nothing. Nor does an infinite estimate, which only puts its node last.
 
-**Closing a step.** Leave it out, or give it a cost of `F64.infinity()` or `F32.infinity()`, as a table of terrain might for water. Every call treats the two alike, with the same routes, expansions and pauses. So one of `bidirectional`'s functions may list a closed step that the other leaves out. An infinite estimate closes nothing, and only puts its node last. There are two limits:
-- An integer type's largest value is an ordinary cost, and closes nothing.
-- A sum of finite costs that doesn't fit is an overflow, even where no route could have used that step. It can turn `:no_route` into `:overflow`, and fail a `cheapest_routes` that asks for more routes than there are.
+## Pausing, and changing the goals
+Every call but `cheapest_routes` takes a `budget`, which is how many times it may expand a node by asking for its steps. If it needs more, it returns a paused search, which is a plain value. Call its `resume` with the same functions and a new budget, or with none to run to the end. If the graph has changed, start again. On an endless graph, only a budget ends the search for a route or an alternative that isn't there.
 
-**Pausing.** All but `cheapest_routes` take a `budget`, which is how many times that call may ask for a node's steps. A paused search is a plain value. Call its `resume` with the same functions and a new budget, or none to run to the end. If the graph has changed, start again. On an endless graph, only a budget ends a search for a route that isn't there, and that includes the search for another alternative.
-
-If you keep a search in a field between frames, move it out to resume it, as in `search = @search.take() else return`. Resuming one that's still in its field copies all that it has explored, on every frame. `Hero` in test/large.stet shows how.
-
-**Failures.** A call fails with a `SearchError` of your node type, or with whatever your own functions fail with. If one of those runs a search of its own, catch that search's `SearchError`, or it will look like this one's.
-- `:negative_step(from, to)` means that the search met a step that costs less than zero, as negative infinity does, or is NaN. A search can't report one that it never meets, and its route may then not be the cheapest.
-- `:overflow` means that no route that's left has a cost that fits its type, and that the search skipped a step for that reason. A step that overflows doesn't stop it from finding a cheaper route, and a closed step isn't an overflow.
-
-## Changing the goals
-A paused `dijkstra` or `a_star` can chase a goal that moves. `search.with_goals(goals)` returns the search with those goals in place of its old ones, and with all that it has explored. Resume it as usual, and give A* an estimate of the cost to the new goals.
+A paused `dijkstra` or `a_star` can chase a goal that moves. `with_goals` replaces its goals and keeps what it has explored. Give A* an estimate for the new goals when you resume it.
 
 ```stet
 import local/wayfinder { Step }
@@ -74,16 +67,19 @@ fn main() {
     outcome = search.with_goals([quarry]).resume(road, mile => max(quarry - mile, 0), budget: 3)
   }
 
-  if outcome is :found(route) { Console.print("Caught at mile {route.cost}") }  // At mile 14.
+  if outcome is :found(route) { Console.print("Caught at mile {route.cost}") }
 }
 ```
+```text
+Caught at mile 14
+```
 
-The start and the graph stay the same, and an old goal becomes an ordinary node. A new one may be a node that the search has already gone past. You may change the goals at every pause, or several times in one, and the last list counts. An empty list gives `:no_route`. The same goals again, with the same estimate, change nothing.
+The start and the graph stay the same, and the last list of goals counts. An old goal becomes an ordinary node, and a new one may be a node that the search has gone past.
 
-**Effort.** A change asks for no steps and spends no budget, and Dijkstra's search still asks about each node once at most. It takes that search time in proportion to the list of goals. A*'s next `resume` also asks the estimate about each node that's waiting to be expanded, whatever its budget is, so skip the change in a frame where nothing has moved. If you keep the search in a field, move it out first, as you would to resume it.
+If you keep a search in a field, move it out before you resume it or change its goals, as in `search = @search.take() else return`. Otherwise every frame copies all that it has explored.
 
 ## Varied routes
-On a street map, the next cheapest routes are usually the cheapest one with tiny changes. Choose `varied_routes` to offer someone real choices, and `alternatives` or `cheapest_routes` if you need every route in order, with none skipped.
+On a street map, alternatives are usually the cheapest route with tiny changes. Use `varied_routes` to offer someone real choices.
 
 ```stet
 import local/wayfinder { Limits, Step }
@@ -107,81 +103,68 @@ fn limits(cheapest: Int) -> Limits<Int> {
 
 fn main() {
   if wayfinder.varied_routes(0, [9], outgoing, incoming, 5, limits) is :found(routes) {
-    // [0, 1, 2, 9] costs 100, and [0, 5, 9] costs 120. [0, 1, 3, 2, 9] is too like the first.
+    // [0, 1, 3, 2, 9] is left out, since it's too like the first.
     for route in routes { Console.print("{route.nodes} costs {route.cost}") }
   }
 }
 ```
+```text
+[0, 1, 2, 9] costs 100
+[0, 5, 9] costs 120
+```
 
-The first route is a cheapest one, whatever the limits are. The rest come from **candidates**, which are loop-free routes in three parts: the cheapest way from the start to some node, one step, and the cheapest way on to a goal. Those are taken cheapest first, until there are `count` routes. One is added if it's new, costs at most the `ceiling`, and shares at most the `overlap` with each route before it. What it shares is the sum of its steps that the other route also takes, in the same direction, by the cheapest of any parallel steps. A limit that's negative or NaN admits no second route, and an infinite one is no limit.
+The first route is a cheapest one, whatever the limits are. The rest are **candidates**, which are loop-free routes made of the cheapest way to some node, one step, and the cheapest way on to a goal. They're taken cheapest first. One is added if it's new, costs at most the `ceiling`, and shares at most the `overlap` with each route before it. What it shares is the sum of the steps that both take in the same direction, by the cheapest of any parallel steps. A negative or NaN limit admits no second route, and an infinite one is no limit.
 
-**Routes that it can't offer.** A route that makes two separate detours isn't a candidate, even if it keeps to your limits. Where ways tie, only one to each node and one from it is considered. And a cheap route is never left out to make room for two costlier ones. So a short list doesn't mean that no other route keeps to your limits.
+A short list doesn't mean that no other route keeps to your limits. A route with two separate detours isn't a candidate. Where ways tie, only one to each node and one from it is considered. And a cheap route is never left out to make room for two costlier ones.
 
-**Effort.** Each function is asked about a node once at most, and never about one that's further from its end than both the ceiling and the cheapest route's cost. A count of 1 is just a bidirectional search, and a count of 0 gives an empty list at once. Otherwise it explores all that's within the ceiling before it chooses, so on an endless graph, give it a finite one. Each route then takes one pass over the steps that it saw. Those passes expand nothing, so they all happen in the last call, whatever its budget is. To carry on after a pause, call `search.resume(outgoing, incoming, limits, budget)`.
+## Failures
+A call fails with whatever your own functions fail with, or with a `SearchError`. If one of your functions runs a search, catch that search's error, or it will look like this one's.
+- `:negative_step(from, to)` names a step whose cost is negative or NaN. A search can't report one that it never meets, and its route may then not be the cheapest.
+- `:overflow` means that no route that's left has a cost that fits its type, and that a step was skipped for that reason. Even a step that no route could have used can turn `:no_route` into `:overflow`, or fail a `cheapest_routes` that asks for more routes than there are. `varied_routes` only fails in this way if it has no first route.
 
-It fails as the other searches do, but only with `:overflow` if there's no first route. A later candidate whose cost doesn't fit is passed over.
+## Time and memory
+**One route** takes memory in proportion to the nodes that the search reaches and the longest list of steps. Each function is asked for a node's steps once at most, unless A* reopens the node, which takes a little more memory. An inconsistent estimate can make it do so exponentially often, but a flat one, or a consistent one of integers, never does. The estimate is asked about a node once at most, until the goals change. Crossing a grid of a million cells takes about half a second and 100 MB.
+
+**A change of goals** asks for no steps, and takes Dijkstra's search time in proportion to the list. But A*'s next `resume` asks the estimate about every node that's waiting, whatever its budget is, so skip the change when nothing has moved.
+
+**Each alternative** after the first takes about one search for each node of the route before it, and memory in proportion to that route. You get it so long as finitely many nodes are within its cost of the start. No search expands more than twice that many, though one that's cut short may be tried again. So alternatives are quick nearby, but three across a 300 by 300 grid take 10 to 20 seconds and 63 million expansions.
+
+**Varied routes** ask each function about a node once at most, and never about one that's further from its end than both the ceiling and the cheapest route's cost. A count of 0 gives an empty list at once, and a count of 1 takes just a bidirectional search. Otherwise it explores all that's within the ceiling, so give it a finite one on an endless graph. Each route then takes a pass over the steps, and those passes all happen in the last call, whatever its budget is. It keeps the steps that it sees, even with a count of 1, so a dense graph can take gigabytes. Five routes take a third of a second across 90,000 cells, and 4 seconds and 600 MB across a million.
 
 ## What's proved
-These hold on any graph and through any pauses, if your functions give the same answers each time, change nothing, use no ports and don't fail with a `SearchError` themselves. src/promises.stet has their exact words, and proved.stet puts the calls together. The proofs have two gaps:
-- **They don't say that a call ends.** It's only tested that you get an alternative on an endless graph.
-- **`dijkstra` and `with_goals` are proved only for Int nodes and costs,** and for the few other types that test/large.stet gives them. They're thin wrappers of A*'s code. That code and the other calls are proved for any types.
+These hold on any graph and through any pauses, if your functions give the same answers each time, change nothing, use no ports and don't fail with a `SearchError`. src/promises.stet has their exact words, and proved.stet puts the calls together.
 
-**One route,** from `dijkstra`, `a_star` or `bidirectional`:
-- It leads from the start to a goal by your steps, and costs what they add up to. It has no node twice, and no earlier goal.
-- No other route is cheaper, if no step is negative and no estimate overshoots.
-- `:no_route` means that no steps lead from the start to a goal.
+- **Every route** leads from the start to a goal by your steps, and costs what they add up to. It has no node twice, and no earlier goal.
+- **No route is cheaper** than the one from `dijkstra`, `a_star` or `bidirectional`, or than the first varied one, if no step is negative and no estimate overshoots.
+- **`:no_route`** means that no steps lead from the start to a goal.
+- **Alternatives** never repeat, and if no step is negative, each is the cheapest loop-free route that's left. `:no_route`, or a list shorter than `count`, means that all have been given.
+- **Varied routes** number at most `count`, and at least one unless that's 0. Each after the first keeps to the ceiling, and to the overlap if no step is negative.
+- **New goals** keep the rules for one route, for failures and for budgets, even if an estimate for earlier goals overshot. `with_goals` itself throws no work away.
+- **`:negative_step`** names a step that's really negative, and that the start leads to. In a search from both ends, it may lead to a goal instead.
+- **`:overflow`** means that some loop-free way from the start, plus one more step, really costs too much for its type, so no estimate can cause it. In a search from both ends, the way may be from a goal. If no step is negative and no estimate overshoots, no route that's left fits. Any other failure is your own functions'.
+- **A call that pauses** has spent exactly its budget. A call that finds an alternative keeps to its budget, and so does any `resume` of `a_star`, `bidirectional` or `varied_routes` that gives an answer.
+- **Pauses don't change** how `a_star`, `bidirectional` or `varied_routes` ends, or the very routes that it gives, if its goals stay the same.
 
-**New goals,** from `with_goals`:
-- However often the goals change, the rules here for one route, for failures and for budgets hold for the last list. It does no harm if an estimate for an earlier list overshot.
-- The call of `with_goals` throws nothing away that has been explored. It's only tested that the next `resume` doesn't do that work again.
-
-**Alternatives,** from `alternatives` or `cheapest_routes`:
-- Each is a real route in the same sense, and none is given twice.
-- If no step is negative, each is the cheapest loop-free route that hasn't been given yet.
-- `:no_route`, or a list that's shorter than `count`, means that every loop-free route has been given.
-
-**Varied routes,** from `varied_routes`:
-- Each is a real route in the same sense. There are at most `count`, and at least one unless that's 0.
-- If no step is negative, no route is cheaper than the first.
-- Each later one costs at most the ceiling that your function gave for the first one's cost. If no step is negative, it shares at most the overlap with each route before it.
-- `:no_route` means that no steps lead from the start to a goal.
-
-It's only tested that you're offered a second route where there's one to offer, and that none comes twice.
-
-**Failures,** from any of them:
-- `:negative_step(from, to)` names a step that's really negative, and that the start leads to. For `bidirectional` and `varied_routes`, it may lead to a goal instead.
-- `:overflow` means that a sum really doesn't fit: the cost of some loop-free way from the start, plus one more step. No estimate can cause it. For `bidirectional` and `varied_routes`, the way may be from a goal. If no step is negative and no estimate overshoots, it also means that no route that's left has a cost that fits.
-- Any other failure is one of your own functions'.
-
-**Pausing:**
-- A call that pauses has spent exactly its budget.
-- A call that gives an answer has kept to its budget. That's proved of a call that finds an alternative, and of the `resume` of `a_star`, `bidirectional` and `varied_routes`. It's only tested that the other calls keep to theirs, and that each expansion calls your function just once.
-- Whatever the budgets are, `a_star` and `bidirectional` end in the same way, with the very same route, and so does `varied_routes`, with the very same list. After a change of goals, that's only tested.
-
-**What they suppose.** Apart from those on pausing, the rules suppose that any two costs can be ranked, that adding zero changes nothing, and that addition preserves order and never panics. The rules for `bidirectional` and `varied_routes`, and any that mention estimates, also suppose that addition is associative. That's all proved of Int, u32, u64 and Duration. For your own cost type, it's up to you. `bidirectional` and `varied_routes` also need `incoming` to list the same steps as `outgoing`.
-
-**Floats don't keep those laws,** so only this much is proved with F32 and F64:
-- The rules on pausing.
-- A route from `dijkstra` or `a_star` follows your steps, and costs what they add up to. So it never takes an infinite step, which is proved for Int nodes.
-- Positive infinity is the only float that closes a step. A type that keeps the laws has no cost that does.
+The proofs have these limits:
+- They don't say that a call ends. Indexes that aren't proved are checked at run time.
+- `dijkstra` and `with_goals` are proved only for Int nodes and costs, and the few other types in test/large.stet. The A* code that they wrap, and the other calls, are proved for any types.
+- All but the last two rules suppose the laws of costs, though only estimates and searches from both ends need associativity. The laws are proved of Int, u32, u64 and Duration. For your own type, they're up to you.
+- For a search from both ends, those rules also suppose that `incoming` and `outgoing` agree.
+- Floats break the laws. Besides the last two rules, it's proved that a route from `dijkstra` or `a_star` follows your steps and costs what they add up to, and with Int nodes, that it takes no infinite step. It's also proved that positive infinity is the only float that closes a step, and that no lawful cost does.
 
 ## What's only tested
-All three methods, and the whole list of alternatives, are compared with exhaustive search on thousands of graphs, both dense ones of up to 8 nodes and long ones of up to 60. That's done with six kinds of cost, including one whose addition isn't commutative, one that overflows and one that rounds. These rest on the tests alone:
-- That a search of a finite graph ends, and that a bidirectional one ends if either end is walled in.
-- That you get each alternative that has finitely many nodes within its cost, for an effort that doesn't grow with the rest of the graph.
-- That pausing doesn't change which of several equal routes `dijkstra` or `alternatives` gives, or which negative step a search names. `dijkstra` is a thin wrapper of `a_star`, but the proof doesn't reach through it.
-- That after a change of goals, Dijkstra's search asks about no node twice, and nor does A* if each estimate is a consistent one of integers. That Dijkstra's search then gives the very route that a new one would, and that neither further pauses nor the same goals again change anything. Searches whose goals change at random are compared with exhaustive search too.
-- That a call only pauses if it needs another expansion.
-- That every negative step which a search is shown is reported.
-- The order among ties, and that a search for one route asks each function for a node's steps just once, unless A* reopens it. A flat estimate, or a consistent one of integers, reopens none.
-- That A* asks its estimate about a node once at most, until the goals change.
-- That every call gives the same answers, expansions and pauses with closed steps as without them, and that finite floats whose sum is too large never give `:no_route` where there's a route. Both are tested for F32 and F64.
-- How much memory each search takes.
-- That each later varied route is a candidate, that they come cheapest first with none twice, and that no candidate which keeps to the limits is passed over. Those are compared with exhaustive search too, with each kind of cost but the one that rounds.
-- Which nodes `varied_routes` asks about, and that it asks each function about one just once.
-- With floats, that varied routes are real and keep to the limits. A route's `cost` never passes the ceiling, but that and what it shares are only right to within rounding.
-- With floats, that a route is the cheapest to within rounding, that a NaN or negative estimate counts as zero, and that an infinite one hides no route.
+Each kind of search is compared with exhaustive search on thousands of graphs of up to 60 nodes. That's done with up to six kinds of cost, including ones that don't commute, that overflow and that round. These rest on the tests alone:
+- A search of a finite graph ends, and so does a bidirectional one if either end is walled in. An alternative comes even on an endless graph.
+- Searches keep to the memory and the effort that Time and memory gives, and a `resume` after new goals doesn't repeat work.
+- The other calls keep to their budgets. Each expansion calls your function just once, and a call only pauses if it needs another.
+- Pauses don't change which of several equal routes `dijkstra` or `alternatives` gives, which negative step is named, or the answer after new goals.
+- After new goals, Dijkstra's search gives the very route that a new one would. The same goals again, with the same estimate, change nothing.
+- Every negative step that a search is shown is reported, and ties are broken as NOTES.md says.
+- Closed steps change no answer, expansion or pause.
+- Later varied routes are candidates, and come cheapest first with none twice. No candidate that keeps to the limits is passed over, which isn't tested with costs that round.
+- With floats, a route is the cheapest, and varied routes are real and keep to the limits, all to within rounding. A route's `cost` never passes the ceiling. A sum that's too large never gives `:no_route` where there's a route, and nor does an infinite estimate. A negative or NaN estimate counts as zero.
 
-The package's indexes are checked at run time wherever they aren't proved. test/large.stet crosses a grid of a million cells by each method, which takes about half a second and 100 MB. Chasing a quarry across it takes about as long, by A* with a new goal after every 1,000 nodes or by Dijkstra's search with one after every node. It also checks 300 alternatives of 12,500 steps against their known costs, and that a river of closed steps cuts off a goal on such a grid. Five varied routes across 90,000 cells take it about a third of a second, even when nearly every candidate is turned down. Across a million cells, they took 4 seconds and 600 MB.
+test/large.stet runs the searches on grids of up to a million cells. slow/effort.stet finds a route among 10,001 nodes and 50 million steps, and three alternatives across 300 by 300, each within 16 MB. `stet test` doesn't run that one, so build it with `stet build slow/effort.stet`, and run it.
 
-slow/effort.stet finds a route among 10,001 nodes and 50 million steps, and three alternatives across a 300 by 300 grid, each within 16 MB. `stet test` doesn't run it, so build it with `stet build slow/effort.stet`, and run that.
+## Working on the package
+src/README.md is a map of the code, its proofs and its tests. NOTES.md has the rules that must always hold, and the finer points.
