@@ -208,6 +208,8 @@ pub fn AStar.resume<N, C, E>(
 
 // Returns the route of a search that has ended, or none if there isn't one.
 fn AStar.answer(self, progress: Progress) -> Route<N, C>? fails SearchError<N> {
+  proved require @has_stopped_for(progress)
+
   if progress is :reached(label) {
     route = @frontier.route(label)
     proof if @known is none {

@@ -23,6 +23,21 @@ internal spec fn Dijkstra.is_solving(self, problem: Problem<N, C>) -> Bool {
   @search.new_goals is none and @search.is_solving(problem)
 }
 
+// Whether the search has ended, and `progress` is why.
+spec fn AStar.has_stopped_for(self, progress: Progress) -> Bool {
+  @new_goals is none and match progress {
+    :reached(label) => label < @frontier.label_count()
+      and @goals.has(@frontier.node(label))
+      and if @known is none {
+        @frontier.is_first(label)
+      } else {
+        @frontier.is_nearest(label, @goals)
+      }
+    :exhausted => @goals.is_empty() or @known is none and @frontier.is_drained()
+    :out_of_budget(_) => false
+  }
+}
+
 proof fn found_is_right<N: Key + Copy + Owned, C: Cost>(
   search: AStar<N, C>,
   label: Size,
