@@ -65,7 +65,13 @@ pub proof fn totals_rise<N: Key + Copy + Owned, C: Cost>(
   decreases to
   claim chain[from].cost.is_at_most(chain[to].cost)
 
-  if from < to { totals_rise(problem, chain, from, to - 1) }
+  if from < to {
+    totals_rise(problem, chain, from, to - 1)
+
+    // The last step doesn't lower it either.
+    sums_rise(chain[to - 1].cost, problem.step_between(chain[to - 1], chain[to]).cost)
+    prove chain[to - 1].cost.is_at_most(chain[to].cost)
+  }
 }
 
 // Whether a chain takes the cheapest step between each two of its nodes.
