@@ -70,7 +70,6 @@ pub proof fn totals_rise<N: Key + Copy + Owned, C: Cost>(
 
     // The last step doesn't lower it either.
     sums_rise(chain[to - 1].cost, problem.step_between(chain[to - 1], chain[to]).cost)
-    prove chain[to - 1].cost.is_at_most(chain[to].cost)
   }
 }
 

@@ -381,6 +381,8 @@ proof fn chosen_is_next<N: Key + Copy + Owned, C: Cost>(
 
   waiting = search.waiting.items()
   prove chosen.group().has(route.nodes) and search.homes(route.nodes) == 1
+
+  // That's its only home, so it hasn't been given before.
   prove not is_among(route.nodes, search.given)
   prove every walk: List<Stop<N, C>> {
     if not problem.has_negative_step()
